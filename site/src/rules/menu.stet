@@ -1,0 +1,35 @@
+// A menu as the owner means it, once her typing has been read and corrected.
+
+pub type Cents = Int where it >= 0
+
+// `not_offered` is the dash in "-/13", which keeps the place of a size that a dish doesn't come in.
+pub type Price = amount(Cents) | market | not_offered
+
+// What stands where a price belongs. A price that can't be read is kept apart from a blank, since
+// only a blank may be filled in from the section.
+pub type Asking = blank | unreadable | prices(List<Price>)
+
+// Where something was typed. `line` is a line's id, and `part` tells apart the extras on one line.
+pub data Spot { line: Int, part: Int = 0 }
+
+// A heading, a dish or an extra. A heading's description is its note, such as "All served with
+// rice", and its prices and sizes are those that its dishes share.
+pub data Item {
+  spot: Spot,
+  name: Text,
+  description: Text = "",
+  symbols: List<Text> = [],
+  asking: Asking = :blank,
+  sizes: List<Text> = [],
+}
+
+pub data Dish { item: Item, extras: List<Item> = [] }
+
+pub data Section { heading: Item, dishes: List<Dish> = [], extras: List<Item> = [] }
+
+pub data Menu {
+  title: Text = "",
+  intro: List<Text> = [],
+  sections: List<Section> = [],
+  footer: List<Text> = [],
+}

@@ -1,0 +1,85 @@
+// Works out what a dish costs in each size, or why it has to be held for review.
+import ./menu { Item, Price, Spot }
+
+// A price for each size. A dish that has no sizes has one, whose name is empty. `source` is where
+// the prices were typed, which is at the dish or at its section's heading.
+pub data Quote { source: Spot, sizes: List<Text>, prices: List<Price> }
+  where sizes.size == prices.size
+
+pub type Hold =
+  | no_name
+  | no_price
+  | unreadable_price
+  | unreadable_shared_price
+  | miscount(prices: Size, sizes: Size)
+  // The section's prices were typed for its own sizes, and the dish names others.
+  | other_sizes
+
+pub type Verdict = quoted(Quote) | held(Hold)
+
+// The sizes that a dish comes in are its own, or else its section's, or else one with no name.
+pub fn sizes_of(dish: Item, heading: Item) -> List<Text> {
+  claim if not dish.sizes.is_empty() { result == dish.sizes }
+  claim if dish.sizes.is_empty() and not heading.sizes.is_empty() { result == heading.sizes }
+  claim if dish.sizes.is_empty() and heading.sizes.is_empty() {
+    result.size == 1 and result[0] == ""
+  }
+
+  if not dish.sizes.is_empty() { return dish.sizes }
+  if not heading.sizes.is_empty() { return heading.sizes }
+  [""]
+}
+
+pub fn judge(dish: Item, heading: Item) -> Verdict {
+  spec sizes = sizes_of(dish, heading)
+
+  // A dish's own price beats its section's. It's quoted exactly when it has a price for each size.
+  claim if dish.asking is :prices(own) and not dish.name.is_blank() {
+    if own.size == sizes.size {
+      result is :quoted(quote) and quote.prices == own and quote.source == dish.spot
+    } else {
+      result == :held(:miscount(own.size, sizes.size))
+    }
+  }
+
+  // A dish with no price or sizes of its own takes its section's, on the same terms.
+  claim if dish.asking is :blank and dish.sizes.is_empty() and not dish.name.is_blank() {
+    match heading.asking {
+      :prices(shared) => (result is :quoted(_)) == (shared.size == sizes.size)
+      else => result is :held(_)
+    }
+  }
+
+  // No diner is shown a price that wasn't typed for that dish, or one under the wrong size.
+  claim if result is :quoted(quote) {
+    quote.sizes == sizes
+      and if dish.asking is :blank {
+        heading.asking == :prices(quote.prices)
+          and quote.source == heading.spot
+          and (heading.sizes.is_empty() or quote.sizes == heading.sizes)
+      } else {
+        dish.asking == :prices(quote.prices) and quote.source == dish.spot
+      }
+  }
+
+  if dish.name.is_blank() { return :held(:no_name) }
+  match dish.asking {
+    :prices(own) => pair_up(dish.spot, own, sizes_of(dish, heading))
+    :unreadable => :held(:unreadable_price)
+    :blank => share(heading, sizes_of(dish, heading))
+  }
+}
+
+fn share(heading: Item, sizes: [Text]) -> Verdict {
+  match heading.asking {
+    :blank => :held(:no_price)
+    :unreadable => :held(:unreadable_shared_price)
+    :prices(_) if not heading.sizes.is_empty() and sizes != heading.sizes => :held(:other_sizes)
+    :prices(shared) => pair_up(heading.spot, shared, sizes)
+  }
+}
+
+fn pair_up(source: Spot, prices: [Price], sizes: [Text]) -> Verdict {
+  if prices.size != sizes.size { return :held(:miscount(prices.size, sizes.size)) }
+  :quoted(Quote { source, sizes, prices })
+}

@@ -1,0 +1,37 @@
+import ./menu { Asking, Cents }
+
+fn asking(amounts: [Cents]) -> Asking {
+  if amounts.is_empty() { :blank } else { :prices(amounts.map(cents => Price.amount(cents))) }
+}
+
+fn soups(amounts: [Cents], sizes: [Text] = []) -> Item {
+  Item { spot: Spot { line: 1 }, name: "Soups", asking: asking(amounts), sizes }
+}
+
+fn soup(amounts: [Cents], sizes: [Text] = []) -> Item {
+  Item { spot: Spot { line: 2 }, name: "Tom Yum", asking: asking(amounts), sizes }
+}
+
+test "a dish's own price beats its section's, even when it's lower" {
+  expect judge(soup([500]), soups([900])) is :quoted(Quote { prices: [:amount(500)], .. })
+  expect judge(soup([]), soups([900])) is :quoted(Quote { prices: [:amount(900)], .. })
+}
+
+test "a dish is held when its prices and sizes differ in number" {
+  expect judge(soup([900, 1300]), soups([])) == :held(:miscount(2, 1))
+  expect judge(soup([500, 800, 1200]), soups([], ["Cup", "Bowl"])) == :held(:miscount(3, 2))
+  expect judge(soup([]), soups([900], ["Cup", "Bowl"])) == :held(:miscount(1, 2))
+  expect judge(soup([]), soups([])) == :held(:no_price)
+}
+
+test "a section's prices never stand in for a dish's own that don't fit" {
+  heading = soups([900, 1300], ["Cup", "Bowl"])
+  expect judge(soup([1500]), heading) == :held(:miscount(1, 2))
+  expect judge(Item { ..soup([]), asking: :unreadable }, heading) == :held(:unreadable_price)
+}
+
+test "a dish's own sizes beat its section's, but can't borrow its prices" {
+  heading = soups([900, 1300], ["Cup", "Bowl"])
+  expect judge(soup([1500], ["Pot"]), heading) is :quoted(Quote { sizes: ["Pot"], .. })
+  expect judge(soup([], ["Bowl", "Cup"]), heading) == :held(:other_sizes)
+}
