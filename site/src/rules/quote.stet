@@ -70,6 +70,24 @@ pub fn judge(dish: Item, heading: Item) -> Verdict {
   }
 }
 
+// An extra never takes its section's price. It may have none, or one, or one for each of `sizes`.
+pub fn judge_extra(extra: Item, sizes: [Text]) -> Verdict {
+  claim if result is :quoted(quote) {
+    quote.source == extra.spot
+      and (extra.asking == :prices(quote.prices)
+        or (extra.asking is :blank and quote.prices.is_empty()))
+      and (quote.prices.size <= 1 or quote.sizes == sizes)
+  }
+
+  if extra.name.is_blank() { return :held(:no_name) }
+  match extra.asking {
+    :blank => pair_up(extra.spot, [], [])
+    :unreadable => :held(:unreadable_price)
+    :prices(own) if own.size == 1 => pair_up(extra.spot, own, [""])
+    :prices(own) => pair_up(extra.spot, own, sizes)
+  }
+}
+
 fn share(heading: Item, sizes: [Text]) -> Verdict {
   match heading.asking {
     :blank => :held(:no_price)

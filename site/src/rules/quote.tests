@@ -35,3 +35,11 @@ test "a dish's own sizes beat its section's, but can't borrow its prices" {
   expect judge(soup([1500], ["Pot"]), heading) is :quoted(Quote { sizes: ["Pot"], .. })
   expect judge(soup([], ["Bowl", "Cup"]), heading) == :held(:other_sizes)
 }
+
+test "an extra has one price for every size, or else one for each" {
+  sizes: List<Text> = ["Cup", "Bowl"]
+  expect judge_extra(soup([]), sizes) is :quoted(Quote { prices: [], .. })
+  expect judge_extra(soup([200]), sizes) is :quoted(Quote { sizes: [""], .. })
+  expect judge_extra(soup([200, 300]), sizes) is :quoted(Quote { sizes: ["Cup", "Bowl"], .. })
+  expect judge_extra(soup([200, 300, 400]), sizes) == :held(:miscount(3, 2))
+}

@@ -1,0 +1,175 @@
+// The card is the menu as diners will see it, with every price worked out and held dishes left off.
+// The preview, the downloaded page and the list of changes are all drawn from it.
+import ./marks { Mark, marks_for, printed_key }
+import ./menu { Dish, Item, Menu, Price, Section, Spot }
+import ./quote { Quote, judge, judge_extra, sizes_of }
+import ./raise { Raise }
+
+// What one size costs, before and after the raise.
+pub data Offer { size: Text, was: Price, now: Price }
+
+// A dish or an extra.
+pub data Listing {
+  key spot: Spot,
+  name: Text,
+  description: Text,
+  marks: List<Mark>,
+  offers: List<Offer>,
+}
+
+pub data Plate { listing: Listing, extras: List<Listing> }
+
+pub data Course {
+  key spot: Spot,
+  name: Text,
+  note: Text,
+  marks: List<Mark>,
+  sizes: List<Text>,
+  plates: List<Plate>,
+  extras: List<Listing>,
+}
+
+pub data Card {
+  title: Text,
+  intro: List<Text>,
+  courses: List<Course>,
+  legend: List<Mark>,
+  footer: List<Text>,
+}
+
+// Whether `listing` shows `item` at the prices in `quote`, and with no marks but its own symbols'.
+spec fn shows(listing: Listing, item: Item, quote: Quote, legend: [Mark], raise: Raise) -> Bool {
+  listing.spot == item.spot
+    and listing.name == item.name
+    and listing.marks == marks_for(item.symbols, legend)
+    and listing.offers.size == quote.prices.size
+    and every i, offer in listing.offers {
+      offer.size == quote.sizes[i]
+        and offer.was == quote.prices[i]
+        and offer.now == raise.price_for(quote.source, offer.was)
+    }
+}
+
+spec fn serves(plate: Plate, dish: Dish, heading: Item, legend: [Mark], raise: Raise) -> Bool {
+  judge(dish.item, heading) is :quoted(quote)
+    and shows(plate.listing, dish.item, quote, legend, raise)
+}
+
+// Whether `course` has every dish of `section` that isn't held, and nothing else.
+spec fn presents(course: Course, section: Section, legend: [Mark], raise: Raise) -> Bool {
+  (every plate in course.plates {
+    any dish in section.dishes { serves(plate, dish, section.heading, legend, raise) }
+  })
+    and every dish in section.dishes {
+      judge(dish.item, section.heading) is :held(_)
+        or any plate in course.plates { serves(plate, dish, section.heading, legend, raise) }
+    }
+}
+
+pub fn publish(menu: Menu, legend: [Mark], raise: Raise) -> Card {
+  claim every course in result.courses {
+    any section in menu.sections { presents(course, section, legend, raise) }
+  }
+
+  claim every section in menu.sections {
+    is_all_held(section)
+      or any course in result.courses { presents(course, section, legend, raise) }
+  }
+
+  var courses = List<Course>()
+  for at, section in menu.sections {
+    invariant every course in courses {
+      any source in menu.sections { presents(course, source, legend, raise) }
+    }
+
+    invariant every done in menu.sections[..at] {
+      is_all_held(done) or any course in courses { presents(course, done, legend, raise) }
+    }
+
+    if not is_all_held(section) { courses.push(course_of(section, legend, raise)) }
+  }
+
+  Card {
+    title: menu.title,
+    intro: menu.intro,
+    courses,
+    legend: printed_key(legend),
+    footer: menu.footer,
+  }
+}
+
+// A heading that never had dishes is kept, since it may stand over other headings.
+fn is_all_held(section: Section) -> Bool {
+  claim if result {
+    every dish in section.dishes { judge(dish.item, section.heading) is :held(_) }
+  }
+
+  not section.dishes.is_empty()
+    and section.dishes.all(dish => judge(dish.item, section.heading) is :held(_))
+}
+
+fn course_of(section: Section, legend: [Mark], raise: Raise) -> Course {
+  claim presents(result, section, legend, raise)
+
+  heading = section.heading
+  Course {
+    spot: heading.spot,
+    name: heading.name,
+    note: heading.description,
+    marks: marks_for(heading.symbols, legend),
+    sizes: heading.sizes,
+    plates: section.dishes.filter_map(dish => plate_of(dish, heading, legend, raise)),
+    extras: extras_of(section.extras, sizes_of(heading, heading), legend, raise),
+  }
+}
+
+fn plate_of(dish: Dish, heading: Item, legend: [Mark], raise: Raise) -> Plate? {
+  claim match result {
+    some(plate) => serves(plate, dish, heading, legend, raise)
+    none => judge(dish.item, heading) is :held(_)
+  }
+
+  :quoted(quote) = judge(dish.item, heading) else return none
+  Plate {
+    listing: listing_of(dish.item, quote, legend, raise),
+    extras: extras_of(dish.extras, quote.sizes, legend, raise),
+  }
+}
+
+fn extras_of(extras: [Item], sizes: [Text], legend: [Mark], raise: Raise) -> List<Listing> {
+  extras.filter_map(extra => {
+    :quoted(quote) = judge_extra(extra, sizes) else return none
+    listing_of(extra, quote, legend, raise)
+  })
+}
+
+fn listing_of(item: Item, quote: Quote, legend: [Mark], raise: Raise) -> Listing {
+  claim shows(result, item, quote, legend, raise)
+
+  Listing {
+    spot: item.spot,
+    name: item.name,
+    description: item.description,
+    marks: marks_for(item.symbols, legend),
+    offers: List.filled_by(quote.prices.size, i => Offer {
+      size: quote.sizes[i],
+      was: quote.prices[i],
+      now: raise.price_for(quote.source, quote.prices[i]),
+    }),
+  }
+}
+
+// However a dish is named or described, its symbols alone decide its marks.
+pub proof fn words_make_no_marks(
+  item: Item,
+  other: Item,
+  quote: Quote,
+  legend: [Mark],
+  raise: Raise,
+) {
+  claim if item.symbols == other.symbols {
+    listing_of(item, quote, legend, raise).marks == listing_of(other, quote, legend, raise).marks
+  }
+
+  claim if item.symbols.is_empty() { listing_of(item, quote, legend, raise).marks.is_empty() }
+}

@@ -1,0 +1,40 @@
+import ./menu { Asking }
+
+fn item(line: Int, name: Str, asking: Asking = :blank) -> Item {
+  Item { spot: Spot { line }, name, asking }
+}
+
+fn curries() -> Section {
+  Section {
+    heading: item(1, "Curries", :prices([:amount(1400)])),
+    dishes: [
+      Dish { item: Item { ..item(2, "Green"), description: "vegan, gluten-free and spicy" } },
+      Dish { item: Item { ..item(3, "Duck", :prices([:amount(1800)])), symbols: ["*"] } },
+      Dish { item: item(4, "Crab", :prices([:amount(900), :amount(1300)])) },
+    ],
+  }
+}
+
+const legend: List<Mark> = [
+  Mark { symbol: "*", meaning: "spicy" },
+  Mark { symbol: "V", meaning: "vegan" },
+]
+
+test "a held dish is left off, and a raised shared price doesn't touch a dish's own" {
+  raise = Raise { increase: :amount(1), endings: [], chosen: [Spot { line: 1 }] }
+  card = publish(Menu { sections: [curries()] }, legend, raise)
+  prices = card.courses[0].plates.map(plate => (plate.listing.name, plate.listing.offers[0].now))
+  expect prices == [("Green", :amount(1500)), ("Duck", :amount(1800))]
+}
+
+test "a description that says vegan makes no mark" {
+  plates = publish(Menu { sections: [curries()] }, legend, Raise {}).courses[0].plates
+  expect plates[0].listing.marks.is_empty()
+  expect plates[1].listing.marks == [legend[0]]
+}
+
+test "a section whose dishes are all held is left off, but a bare heading stays" {
+  held = Section { heading: item(1, "Specials"), dishes: [Dish { item: item(2, "Crab") }] }
+  card = publish(Menu { sections: [held, Section { heading: item(3, "Drinks") }] }, [], Raise {})
+  expect card.courses.map(course => course.name) == ["Drinks"]
+}

@@ -1,0 +1,54 @@
+// Turns the owner's symbols into the marks that diners see. Nothing here is given a description.
+
+pub table Showing | title: Str {
+  label           | "Label beside the dish"
+  footnote        | "Footnote"
+  hidden          | "Leave off"
+}
+
+// A symbol, and what the owner says it means. `meaning` is empty until she has explained it.
+pub data Mark { symbol: Text, meaning: Text = "", showing: Showing = :footnote }
+
+pub fn Mark.is_explained(self) -> Bool { not @meaning.is_blank() }
+
+// A label needs words, so a symbol that isn't explained is shown as it was typed.
+pub fn Mark.is_label(self) -> Bool { @showing == :label and @is_explained() }
+
+// The marks for these symbols, by the owner's key.
+pub fn marks_for(symbols: [Text], key: [Mark]) -> List<Mark> {
+  // Every mark is one of these symbols, and says only what the owner said of it.
+  claim every mark in result {
+    symbols.has(mark.symbol) and mark.showing != :hidden and (mark.meaning == "" or key.has(mark))
+  }
+
+  // A symbol, which may be a warning, is lost only if she chose to leave it off.
+  claim every symbol in symbols {
+    (any mark in result { mark.symbol == symbol })
+      or (any mark in key { mark.symbol == symbol and mark.showing == :hidden })
+  }
+
+  symbols.map(symbol => look_up(symbol, key)).filter(mark => mark.showing != :hidden)
+}
+
+fn look_up(symbol: Str, key: [Mark]) -> Mark {
+  claim result.symbol == symbol
+  claim if (any mark in key { mark.symbol == symbol }) {
+    key.has(result)
+  } else {
+    result == Mark { symbol }
+  }
+
+  key.first_where(mark => mark.symbol == symbol) else Mark { symbol }
+}
+
+// The key that's printed at the foot of the page.
+pub fn printed_key(key: [Mark]) -> List<Mark> {
+  key.filter(mark => mark.is_explained() and mark.showing != :hidden)
+}
+
+test "a symbol has the owner's meaning, or none, unless she leaves it off" {
+  spicy = Mark { symbol: "*", meaning: "Spicy", showing: :label }
+  key = [spicy, Mark { symbol: "†", meaning: "Sold out", showing: :hidden }]
+  expect marks_for(["**", "†", "*"], key) == [Mark { symbol: "**" }, spicy]
+  expect printed_key(key + [Mark { symbol: "V" }]) == [spicy]
+}
