@@ -1,0 +1,223 @@
+// Cuts a typed line into words, amounts, symbols and punctuation.
+import unicode
+import ../rules/menu { Cents }
+import ./amounts { currency_signs, read_amount }
+
+// What comes before a token. A leader is a row of dots, or of dashes or underscores.
+pub type Gap = joined | space | wide | leader
+
+pub type Kind =
+  | word
+  | amount(Cents)
+  | market
+  | symbols(List<Text>)
+  | dash
+  | slash
+  | comma
+  | colon
+  | equals
+  | open
+  | close
+
+pub data Token { text: Text, kind: Kind, gap: Gap }
+
+pub fn tokens_of(line: Str) -> List<Token> {
+  var tokens = List<Token>(), rest = without_bullet(line)
+  loop {
+    gap = take_gap(edit rest)
+    if rest.is_empty() { return tokens }
+    (size, kind) = first_token(rest, gap)
+    tokens.push(Token { text: rest[..size], kind, gap })
+    rest = rest[size..]
+  }
+}
+
+fn without_bullet(line: Str) -> Str {
+  text = unicode.trim_where(line, is_space)
+  for bullet in ["•", "◦", "▪", "· ", "- ", "– "] {
+    if text.strip_prefix(bullet) is some(rest) and not rest.starts_with("/") { return rest }
+  }
+
+  text
+}
+
+pub fn is_space(c: Char) -> Bool {
+  c is ' ' | '\t' | '\r' | '\u{a0}' | '\u{2000}'..='\u{200b}' | '\u{202f}' | '\u{3000}' | '\u{feff}'
+}
+
+fn take_gap(edit rest: Str) -> Gap {
+  var gap = Gap.joined
+  loop {
+    (spaces, after) = unicode.split_prefix_where(rest, is_space)
+    if gap != :leader and not spaces.is_empty() {
+      gap = if spaces.char_count() > 1 or spaces == "\t" { :wide } else { :space }
+    }
+
+    size = leader_size(after)
+    rest = after[size..]
+    if size == 0 { return gap }
+    gap = :leader
+  }
+}
+
+// The size of the leader that `text` starts with. In "... .50", the last dot is the price's.
+fn leader_size(text: Str) -> Size {
+  if text.starts_with(". .") {
+    var rest = text[1..]
+    while rest.strip_prefix(" .") is some(after) { rest = after }
+    return text.size - rest.size
+  }
+
+  if not ["..", "…", ".…", "··", "__", "---", "——"].any(start => text.starts_with(start)) {
+    return 0
+  }
+
+  fill = if text.starts_with("-") { "-" } else { ".…·_—" }
+  unicode.split_prefix_where(text, c => fill.chars.any(other => other == c)).0.size
+}
+
+fn first_token(text: Str, gap: Gap) -> (Size, Kind) {
+  if bracketed_codes(text) is some((size, codes)) { return (size, :symbols(codes)) }
+  if text.starts_with("--") { return (2, :dash) }
+  if text.first_bytes(12).equals_no_case_ascii("market price") { return (12, :market) }
+
+  first = unicode.first_graphemes(text, 1)
+  if punctuation(first) is some(kind) { return (first.size, kind) }
+  if starts_symbol(text, gap) {
+    // Two stars are one symbol, and seldom mean what one star does.
+    var rest = text
+    while rest.strip_prefix(first) is some(after) { rest = after }
+    size = text.size - rest.size
+    return (size, :symbols([text[..size]]))
+  }
+
+  word = text[..word_size(text)]
+  (word.size, kind_of_word(word, gap))
+}
+
+table punctuation(text: Str) -> Kind? {
+  "-" or "–" or "—" or "~" or "·" or "•" => :dash
+  "/" or "|"                             => :slash
+  "," or ";"                             => :comma
+  ":"                                    => :colon
+  "="                                    => :equals
+  "(" or "["                             => :open
+  ")" or "]"                             => :close
+  else                                   => none
+}
+
+fn starts_symbol(text: Str, gap: Gap) -> Bool {
+  var rest = text
+  first = rest.next_char() else return false
+  match first {
+    '*' | '†' | '‡' | '^' | '§' | '¹' | '²' | '³' => true
+    '#' => not starts_with_amount(rest)
+    '+' => gap == :joined and not starts_with_amount(rest) and not starts_with_letter(rest.trim())
+    '®' | '™' | '©' | '°' | '№' => false
+    else => first > '~' and unicode.category(first) == :other_symbol
+  }
+}
+
+// Letter codes in brackets, such as "(V)" or "[gf, vg]". Their case is kept, since some menus have
+// "v" for vegetarian and "V" for vegan.
+fn bracketed_codes(text: Str) -> (Size, List<Text>)? {
+  if not (text.starts_with("(") or text.starts_with("[")) { return none }
+  (inside, some(_)) = text[1..].cut_in(ascii_set(")]")) else return none
+  codes: List<Text> =
+    inside.split_in(ascii_set(" ,/")).filter(code => code != "").map(code => "{code}")
+  if codes.is_empty() or not codes.all(is_code) { return none }
+  (inside.size + 2, codes)
+}
+
+const usual_codes: List<Text> = ["v", "vg", "ve", "vgn", "gf", "df", "nf", "gfo", "vo"]
+
+pub fn is_usual_code(word: Str) -> Bool { usual_codes.has(word.lower_ascii()) }
+
+pub fn is_code(word: Str) -> Bool {
+  is_capitals = word.bytes.all(c => c is 'A'..='Z')
+  is_usual_code(word)
+    or (1 <= word.size <= 3 and is_capitals)
+    or (word.size == 1 and word[0] is 'a'..='z')
+}
+
+fn word_size(text: Str) -> Size {
+  var size = 0
+  for grapheme in unicode.graphemes(text) {
+    if size > 0 and ends_word(text[..size], grapheme, text[size + grapheme.size..]) { break }
+    size += grapheme.size
+  }
+
+  size
+}
+
+fn ends_word(word: Str, next: Str, after: Str) -> Bool {
+  ends_in_digit = word[word.size - 1].is_digit()
+  if next.chars.any(is_space) {
+    // One space doesn't part a sign from its number, as in "$ 9" and "9,50 €".
+    is_sign = word == "+" or currency_signs.has(word)
+    sign_follows =
+      ends_in_digit and after.starts_with("€") and not starts_with_digit(after["€".size..])
+    return not (sign_follows or (is_sign and starts_with_amount(after)))
+  }
+
+  if next is "," | ":" | "-" | "–" and ends_in_digit and starts_with_digit(after) { return false }
+  if next == "-" and starts_with_letter(after) { return false }
+  rest = "{next}{after.first_chars(3)}"
+  punctuation(next) is not none
+    or leader_size(rest) > 0
+    or starts_symbol(rest, :joined)
+    or (next == "+" and starts_with_amount(after))
+}
+
+fn kind_of_word(word: Str, gap: Gap) -> Kind {
+  if read_amount(word) is some(cents) { return :amount(cents) }
+  match word.lower_ascii()[..] {
+    "mp" | "m.p." | "mkt" | "mkt." => :market
+    "market" if gap == :leader => :market
+    "free" if gap == :leader => :amount(0)
+    else => :word
+  }
+}
+
+pub fn starts_with_digit(text: Str) -> Bool { text.get(0)?.is_digit() else false }
+
+pub fn starts_with_amount(text: Str) -> Bool {
+  starts_with_digit(text.trim_prefix(".")) or currency_signs.any(sign => text.starts_with(sign))
+}
+
+fn starts_with_letter(text: Str) -> Bool { text.first_chars(1).chars.any(unicode.is_letter) }
+
+// The tokens as they were typed, with one space for each gap.
+pub fn text_of(tokens: [Token]) -> Text {
+  var text = ""
+  for at, token in tokens {
+    if at > 0 and token.gap != :joined { text.add(" ") }
+    text.add(token.text)
+  }
+
+  text
+}
+
+pub fn Token.is_apart(self) -> Bool { @gap is :wide | :leader }
+
+pub fn Token.is_price(self) -> Bool { @kind is :amount(_) | :market }
+
+// A whole number with no sign may be a count, or part of a name, as in "Chicken 65".
+pub fn Token.is_bare_number(self) -> Bool { @text.trim_suffix(".").parse_digits(10) is not none }
+
+pub fn Token.is_separator(self) -> Bool { @kind is :dash | :slash | :comma | :colon | :equals }
+
+pub fn Token.is_lowercase(self) -> Bool { @text.first_chars(1).chars.any(unicode.is_lower) }
+
+// Whether this is one of `words`, which are in lower case and have spaces between them.
+pub fn Token.is_one_of(self, words: Str) -> Bool {
+  word = @text.trim_suffix(".")
+  @kind is :word and words.words().any(other => other.equals_no_case_ascii(word))
+}
+
+// The tokens without the punctuation at their ends.
+pub fn trimmed(tokens: [Token]) -> [Token] {
+  from = tokens.find_where(token => not token.is_separator()) else return tokens[..0]
+  last = tokens.find_last_where(token => not token.is_separator()) else from
+  tokens[from..last + 1]
+}
