@@ -1,0 +1,179 @@
+// Finds the prices on a line, such as "9/13" or "sm 3.50 lg 5".
+import ../rules/menu { Asking, Price }
+import ./sizes { size_length, size_name }
+import ./tokens { Token, tokens_of }
+
+// Prices that stand together, in the tokens `from..to`. `sizes` is empty unless each is labeled.
+pub data Run { from: Size, to: Size, prices: List<Price> = [], sizes: List<Text> = [] }
+
+// The number after one of these words is a count or a time, as in "serves 2" and "until 3".
+const counting_words = """
+  serves feeds for of no number choose pick any under over until till to at after before from since
+  est and or top last
+  """
+
+// Reads a field that's meant for prices.
+pub fn read_asking(text: Str) -> Asking {
+  if text.is_blank() { return :blank }
+  if text.trim().equals_no_case_ascii("free") { return :prices([:amount(0)]) }
+  tokens = tokens_of(text)
+  run = plain_runs(tokens, 0).last() else return :unreadable
+  if run.to == tokens.size { :prices(run.prices) } else { :unreadable }
+}
+
+// The prices as they'd be typed in a field, which `read_asking` reads back.
+pub fn typed_prices(prices: [Price]) -> Text { prices.map(typed_price).join("/") }
+
+fn typed_price(price: Price) -> Text {
+  match price {
+    :amount(cents) if cents % 100 == 0 => "{cents / 100}"
+    :amount(cents) => "{cents / 100}.{(cents % 100).zero_pad(2)}"
+    :market => "MP"
+    :not_offered => "-"
+  }
+}
+
+// The run that's most likely to be the line's own prices.
+pub fn find_run(tokens: [Token]) -> Run? {
+  var runs = List<Run>()
+  for from in 0..tokens.size {
+    if run_at(tokens, from) is some(run) { runs.push(run) }
+  }
+
+  if runs.first_where(run => tokens[run.from].is_apart()) is some(run) {
+    // A price that's plainly one isn't passed over for a later one, which may be another dish's.
+    return runs.first_where(other => other.from <= run.from and is_plain_price(tokens, other))
+  }
+
+  if runs.first() is some(run) { return run }
+
+  // The description runs straight on from the price, as in "Larb $12 minced pork".
+  from = try tokens.find_where(
+    token => token.is_price() and (token.gap == :leader or not token.is_bare_number())
+  )
+  plain_runs(tokens, from).last()
+}
+
+fn is_plain_price(tokens: [Token], run: Run) -> Bool {
+  tokens[run.from].is_apart()
+    or (tokens[run.from].is_price()
+      and not tokens[run.from].is_bare_number()
+      and not is_before_leader(tokens, run))
+}
+
+fn is_before_leader(tokens: [Token], run: Run) -> Bool {
+  tokens[run.to..].any(token => token.gap == :leader)
+}
+
+// The longest run that starts at `from`, and is set off from what follows it.
+pub fn run_at(tokens: [Token], from: Size) -> Run? {
+  if is_count(tokens, from) { return none }
+  if labeled_run(tokens, from) is some(run) and is_set_off(tokens, run.to) { return run }
+  plain_runs(tokens, from).last_where(run => is_set_off(tokens, run.to))
+}
+
+fn is_count(tokens: [Token], at: Size) -> Bool {
+  token = tokens[at]
+  if not token.is_bare_number() or token.is_apart() { return false }
+  if at == 0 {
+    return token.text.ends_with(".") or not is_all_prices(tokens)
+  }
+
+  // The number ends a name, as in "Chicken 65 .... 12".
+  is_named = tokens.get(at + 1) is some(next) and next.is_apart() and next.is_price()
+  is_bracketed = tokens[at - 1].kind is :open and tokens.get(at + 1)?.kind is some(:close)
+  is_named or is_bracketed or tokens[at - 1].is_one_of(counting_words)
+}
+
+fn is_all_prices(tokens: [Token]) -> Bool {
+  tokens.all(
+    token => token.kind is not :word or token.is_one_of("each ea") or size_length([token]) > 0
+  )
+}
+
+fn is_set_off(tokens: [Token], to: Size) -> Bool {
+  next = tokens.get(to) else return true
+  next.is_apart() or next.is_one_of("each ea per") or not (next.kind is :word or next.is_price())
+}
+
+// Each way to read unlabeled prices from `from` on, shortest first.
+fn plain_runs(tokens: [Token], from: Size) -> List<Run> {
+  var runs = List<Run>(), prices = List<Price>(), at = from
+  while price_at(tokens, at) is some(price) {
+    prices.push(price)
+    if prices.any(other => other != :not_offered) { runs.push(Run { from, to: at + 1, prices }) }
+    at = after_separator(tokens, at + 1)
+  }
+
+  runs
+}
+
+fn price_at(tokens: [Token], at: Size) -> Price? {
+  is_beside_slash = tokens.get(at + 1)?.kind is some(:slash)
+    or (at > 0 and tokens.get(at - 1)?.kind is some(:slash))
+  match (try tokens.get(at)).kind {
+    :amount(cents) => :amount(cents)
+    :market => :market
+    :dash if is_beside_slash => :not_offered
+    else => none
+  }
+}
+
+fn after_separator(tokens: [Token], at: Size) -> Size {
+  if tokens.get(at) is some(token) and token.is_separator() { at + 1 } else { at }
+}
+
+fn labeled_run(tokens: [Token], from: Size) -> Run? {
+  stands_alone = from == 0 or tokens[from].is_apart()
+  known = labels_first(tokens, from, size_length)
+  if known.prices.size >= 2 and is_set_off(tokens, known.to) { return known }
+
+  after = labels_last(tokens, from)
+  if after.prices.size >= 2 { return after }
+
+  // Any short labels will do after a gap, as in "Fried rice ... tofu 11 / shrimp 13".
+  free = labels_first(tokens, from, short_label_length)
+  if from > 0 and stands_alone and free.prices.size >= 2 and free.to == tokens.size { return free }
+  if stands_alone and known.prices.size == 1 { known } else { none }
+}
+
+fn short_label_length(tokens: [Token]) -> Size {
+  length = tokens.find_where(token => token.kind is not :word) else 0
+  if length <= 2 and not tokens[..length + 1].any(token => token.text.starts_with("+")) {
+    length
+  } else {
+    0
+  }
+}
+
+fn labels_first(tokens: [Token], from: Size, label_length: fn([Token]) -> Size) -> Run {
+  var run = Run { from, to: from }, at = from
+  while at < tokens.size {
+    label = tokens[at..at + label_length(tokens[at..])]
+    price_place = after_separator(tokens, at + label.size)
+    price = price_at(tokens, price_place) else break
+    if label.is_empty() { break }
+    run.add(size_name(label), price, price_place + 1)
+    at = after_separator(tokens, run.to)
+  }
+
+  run
+}
+
+fn labels_last(tokens: [Token], from: Size) -> Run {
+  var run = Run { from, to: from }, at = from
+  while price_at(tokens, at) is some(price) {
+    label = tokens[at + 1..at + 1 + size_length(tokens[at + 1..])]
+    if label.is_empty() { break }
+    run.add(size_name(label), price, at + 1 + label.size)
+    at = after_separator(tokens, run.to)
+  }
+
+  run
+}
+
+fn Run.add(edit self, size: Str, price: Price, to: Size) {
+  @sizes.push(size)
+  @prices.push(price)
+  @to = to
+}
