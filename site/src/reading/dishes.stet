@@ -1,0 +1,182 @@
+// Takes a dish's line apart into its name, symbols, description, prices and sizes.
+import unicode
+import ./amounts { currency_signs }
+import ./fields { Fields, append }
+import ./prices { find_run, run_at, typed_prices }
+import ./sizes { is_size }
+import ./tokens { Token, is_usual_code, starts_with_amount, text_of, tokens_of, trimmed }
+
+// A symbol before one of these words is part of a remark, as in "(V) on request", and marks
+// nothing.
+const hedges = "on upon by if when available option optional possible without"
+
+const joining_words = "and with in of de la al con"
+
+pub fn read_dish(tokens: [Token]) -> Fields {
+  (from, to, prices) = split_at_price(tokens)
+  var dish = prices
+  (before, after) = (tokens[..from], tokens[to..])
+
+  name_size = name_length(before)
+  read_name(edit dish, before[..name_size])
+  dish.description = prose(take_symbols(edit dish, before[name_size..]))
+  append(edit dish.description, ", ", after_price(take_symbols(edit dish, after)))
+  dish
+}
+
+// Reads a line under a dish that has no price yet, and so may end in it. Its symbols stay in it.
+pub fn read_description(tokens: [Token]) -> Fields {
+  (from, to, prices) = split_at_price(tokens)
+  var dish = prices
+  dish.description = prose(tokens[..from])
+  append(edit dish.description, " ", after_price(tokens[to..]))
+  dish
+}
+
+// The tokens that the prices take up, and the prices and sizes in them.
+fn split_at_price(tokens: [Token]) -> (Size, Size, Fields) {
+  run = find_run(tokens) else {
+    from = unreadable_price(tokens) else tokens.size
+    return (from, tokens.size, Fields { price: text_of(tokens[from..]) })
+  }
+
+  if has_more_prices(tokens, run.to) {
+    return (run.from, tokens.size, Fields { price: text_of(tokens[run.from..]) })
+  }
+
+  (run.from, run.to, Fields { price: typed_prices(run.prices), sizes: run.sizes.join(" / ") })
+}
+
+// A line with another price further on may be two dishes, or have a slip as in "9/1O". Either way,
+// the owner has to decide.
+fn has_more_prices(tokens: [Token], from: Size) -> Bool {
+  if tokens[from..] is [Token { kind: :slash, .. }, next, ..] and starts_with_amount(next.text) {
+    return true
+  }
+
+  any at in from..tokens.size { tokens[at].is_price() and run_at(tokens, at) is not none }
+}
+
+// Finds a slip such as "12.5O", or "ask" at the end of a dotted line. It has to count as the dish's
+// own price, or else the dish would quietly take its section's.
+fn unreadable_price(tokens: [Token]) -> Size? {
+  if tokens.find_last_where(token => token.gap == :leader) is some(at) and at > 0 {
+    if tokens.size - at <= 2 or starts_with_amount(tokens[at].text) { return at }
+  }
+
+  at = try tokens.find_last_where(token => token.kind is :word)
+  last = tokens[at]
+  is_money = last.text.has('.')
+    or last.text.has('-')
+    or last.is_apart()
+    or currency_signs.any(sign => last.text.contains(sign))
+  is_time = last.text.lower_ascii().trim_suffix(".").ends_with("m")
+  if at > 0 and starts_with_amount(last.text) and is_money and not is_size(last) and not is_time {
+    at
+  } else {
+    none
+  }
+}
+
+pub fn name_length(tokens: [Token]) -> Size {
+  first = tokens.find_where(token => token.kind is :word) else return tokens.size
+  for at in first + 1..tokens.size {
+    if ends_name(tokens[first..at], tokens[at..]) { return at }
+  }
+
+  tokens.size
+}
+
+fn ends_name(name: [Token], rest: [Token]) -> Bool {
+  next = rest[0]
+  is_before_prose = rest.get(1) is some(word) and word.is_lowercase()
+  match next.kind {
+    _ if next.is_apart() => true
+    :colon => true
+    :dash => next.gap != :joined or next.text != "-"
+    :open => is_before_prose or rest.size == 1 or rest.size > 4
+    :comma => is_before_prose and name.size >= 2 and not name[0].is_lowercase()
+    :symbols(_) => is_before_prose and not rest[1].is_one_of(joining_words)
+    else => next.is_lowercase() and name.size >= 2 and is_shouted(text_of(name))
+  }
+}
+
+pub fn is_shouted(text: Str) -> Bool {
+  text.char_list().count(unicode.is_upper) >= 3 and not text.chars.any(unicode.is_lower)
+}
+
+// A bare "GF" after a name is a symbol. A lone "V" isn't, since it may be as in "Henry V".
+pub fn read_name(edit dish: Fields, tokens: [Token]) {
+  last_word =
+    tokens.find_last_where(token => not is_mark(token) and not token.is_separator()) else 0
+  tail = tokens[min(last_word + 1, tokens.size)..]
+  has_codes = tail.any(token => token.kind is :word and token.text.size > 1)
+
+  var name = List<Token>()
+  for at, token in tokens {
+    if token.kind is :symbols(_) or (has_codes and at > last_word) {
+      add_symbols(edit dish, token)
+    } else {
+      name.push(token)
+    }
+  }
+
+  dish.name = text_of(trimmed(name))
+}
+
+fn is_mark(token: Token) -> Bool { token.kind is :symbols(_) or is_usual_code(token.text) }
+
+fn add_symbols(edit dish: Fields, token: Token) {
+  match token.kind {
+    :symbols(symbols) => append(edit dish.symbols, " ", symbols.join(" "))
+    :word => append(edit dish.symbols, " ", token.text)
+    else => {}
+  }
+}
+
+// Gives the dish the symbols that `tokens` start with, and returns what follows them.
+fn take_symbols(edit dish: Fields, tokens: [Token]) -> [Token] {
+  count =
+    tokens.find_where(token => not is_mark(token) and not token.is_separator()) else tokens.size
+  if tokens.get(count)?.is_one_of(hedges) is some(true) { return tokens }
+  for token in tokens[..count] { add_symbols(edit dish, token) }
+  if count > 0 and tokens[count - 1].kind is :slash { tokens[count - 1..] } else { tokens[count..] }
+}
+
+fn after_price(tokens: [Token]) -> Text {
+  if tokens is [Token { kind: :slash, text: "/", .. }, _] { return "per {tokens[1].text}" }
+  prose(tokens)
+}
+
+// The tokens as text, without the punctuation or the brackets around them.
+pub fn prose(tokens: [Token]) -> Text {
+  var inside = trimmed(tokens)
+  opens = inside.count(token => token.kind is :open)
+  if inside.last()?.kind is some(:open) {
+    inside = inside[..inside.size - 1]
+  } else if opens == 0 and inside.first()?.kind is some(:close) {
+    inside = inside[1..]
+  } else if opens == 1 and inside[0].kind is :open and inside[inside.size - 1].kind is :close {
+    inside = inside[1..inside.size - 1]
+  }
+
+  text_of(trimmed(inside))
+}
+
+// Reads a field that's meant for symbols. Each is kept once.
+pub fn read_symbols(text: Str) -> List<Text> {
+  var found = List<Text>()
+  for token in tokens_of(text) {
+    symbols: List<Text> = match token.kind {
+      :symbols(symbols) => symbols
+      :comma | :slash | :open | :close => []
+      else => [token.text]
+    }
+
+    for symbol in symbols {
+      if not found.has(symbol) { found.push(symbol) }
+    }
+  }
+
+  found
+}

@@ -1,0 +1,55 @@
+// A dish's name, symbols, description, prices and sizes, with a bar after each but the last.
+fn parts(line: Str) -> Text {
+  dish = read_dish(tokens_of(line))
+  "{dish.name}|{dish.symbols}|{dish.description}|{dish.price}|{dish.sizes}"
+}
+
+test "a name is parted from its description" {
+  for line in [
+    "Pad Thai - noodles, egg ..... 9/13",
+    "Pad Thai: noodles, egg 9/13",
+    "Pad Thai (noodles, egg) 9/13",
+    "Pad Thai, noodles, egg ... 9/13",
+    "Pad Thai ..... 9/13 noodles, egg",
+    "Pad Thai\t9\t13\tnoodles, egg",
+    "Pad Thai (9/13) — noodles, egg",
+  ] {
+    expect parts(line) == "Pad Thai||noodles, egg|9/13|"
+  }
+
+  expect parts("PAD THAI noodles, egg 9") == "PAD THAI||noodles, egg|9|"
+  expect parts("Ham, egg and chips 9") == "Ham, egg and chips|||9|"
+  expect parts("Stir-Fry Wings (6) ... 9") == "Stir-Fry Wings (6)|||9|"
+  expect parts("Lobster 24/lb") == "Lobster||per lb|24|"
+  expect parts("Tea sm 3 lg 5") == "Tea|||3/5|Sm / Lg"
+}
+
+test "symbols by the name or the price are the dish's" {
+  expect parts("*Larb† (V, GF) ..... 9 ^") == "Larb|* † V GF ^||9|"
+  expect parts("Steak* and Eggs 9") == "Steak and Eggs|*||9|"
+  expect parts("Larb** minced pork 9") == "Larb|**|minced pork|9|"
+  expect parts("Falafel V, GF ... 9") == "Falafel|V GF||9|"
+  expect parts("Falafel ... 9 V") == "Falafel|V||9|"
+}
+
+test "words, and symbols among them, mark nothing" {
+  expect parts("Vegan Roll - gluten free, spicy 9") == "Vegan Roll||gluten free, spicy|9|"
+  expect parts("Curry - chicken, or tofu (V) ... 9") == "Curry||chicken, or tofu (V)|9|"
+  expect parts("Pad Thai (GF) on request ... 9") == "Pad Thai||(GF) on request|9|"
+  expect parts("Pad Thai ... 9 GF available") == "Pad Thai||GF available|9|"
+  expect parts("Steak Henry V ... 9") == "Steak Henry V|||9|"
+}
+
+test "a price that can't be read is kept, so that it isn't taken for a blank" {
+  expect parts("Duck ..... 18.5O") == "Duck|||18.5O|"
+  expect parts("Duck $18.555") == "Duck|||$18.555|"
+  expect parts("Duck ..... ask") == "Duck|||ask|"
+  expect parts("Wine 8-12") == "Wine|||8-12|"
+  expect parts("Soup ... 9/1O") == "Soup|||9/1O|"
+  expect parts("Coffee ... 3    Tea ... 2.50") == "Coffee|||3 Tea 2.50|"
+  expect parts("Coke 1.5l") == "Coke 1.5l||||"
+}
+
+test "a field of symbols has each once" {
+  expect read_symbols("*† (V), GF * **") == ["*", "†", "V", "GF", "**"]
+}
