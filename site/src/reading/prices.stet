@@ -98,7 +98,7 @@ fn is_set_off(tokens: [Token], to: Size) -> Bool {
 }
 
 // Each way to read unlabeled prices from `from` on, shortest first.
-fn plain_runs(tokens: [Token], from: Size) -> List<Run> {
+pub fn plain_runs(tokens: [Token], from: Size) -> List<Run> {
   var runs = List<Run>(), prices = List<Price>(), at = from
   while price_at(tokens, at) is some(price) {
     prices.push(price)

@@ -160,7 +160,12 @@ fn ends_word(word: Str, next: Str, after: Str) -> Bool {
     return not (sign_follows or (is_sign and starts_with_amount(after)))
   }
 
-  if next is "," | ":" | "-" | "–" and ends_in_digit and starts_with_digit(after) { return false }
+  // A number such as "9,50", "11:30" or "11am-3pm" is one word.
+  if starts_with_digit(after) {
+    if next is "," | ":" and ends_in_digit { return false }
+    if next is "-" | "–" and starts_with_amount(word) { return false }
+  }
+
   if next == "-" and starts_with_letter(after) { return false }
   rest = "{next}{after.first_chars(3)}"
   punctuation(next) is not none

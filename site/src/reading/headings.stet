@@ -1,0 +1,153 @@
+// Reads headings and notes, which may give a price or sizes for a whole section, as in
+// "CURRIES - all 14.50, served with rice" and "Soups (cup/bowl)".
+import unicode
+import ./dishes { prose, read_name }
+import ./fields { Fields }
+import ./prices { Run, plain_runs, run_at, typed_prices }
+import ./sizes { capitalized, known_sizes, read_sizes }
+import ./tokens { Token, is_space, text_of, trimmed }
+
+pub const sharing_words = "all each every everything"
+pub const serving_words = "served comes come includes"
+
+// A price before one of these words isn't what the dishes cost.
+const surcharge_words = "extra more off minimum min fee charge corkage deposit"
+
+const ornaments = "=-_~*#★•·—"
+
+// The words in "=== SOUPS ===" or "## Soups", if the line is decorated in some such way.
+pub fn undecorated(line: Str) -> Str? {
+  text = unicode.trim_where(line, is_space)
+  inside = unicode.trim_where(text, c => is_space(c) or ornaments.chars.any(other => other == c))
+  ornament = text.first_chars(1)
+  is_framed = ornaments.contains(ornament) and text.ends_with(ornament)
+  if is_framed or text.starts_with("# ") or text.starts_with("##") { inside } else { none }
+}
+
+pub fn read_heading(tokens: [Token]) -> Fields {
+  var size = min(1, tokens.size)
+  while size < tokens.size and not starts_remarks(tokens, size) { size += 1 }
+
+  var heading = read_remarks(tokens[size..])
+  read_name(edit heading, tokens[..size])
+  heading
+}
+
+fn starts_remarks(tokens: [Token], at: Size) -> Bool {
+  token = tokens[at]
+  is_remark = token.is_one_of(serving_words)
+    or (token.is_one_of(sharing_words) and tokens.get(at + 1)?.is_one_of("day") != true)
+  match token.kind {
+    :symbols(_) => false
+    :dash | :colon | :open => true
+    else =>
+      token.is_apart() or is_remark or run_at(tokens, at) is not none or lists_sizes(tokens[at..])
+  }
+}
+
+// Whether `tokens` start with sizes that have slashes between them. "Lunch Bowl" is just a name.
+fn lists_sizes(tokens: [Token]) -> Bool {
+  clause = clauses(tokens).first() else return false
+  size = clause.find_where(token => token.is_price()) else clause.size
+  clause.get(1)?.kind is some(:slash) and known_sizes(clause[..size]) is not none
+}
+
+// Reads a line under a heading. Only one that's about all the dishes can set their price, so
+// "Corkage: $15" doesn't.
+pub fn read_note(tokens: [Token]) -> Fields {
+  clause = clauses(tokens).first() else return Fields {}
+  first = clause[0]
+  is_about_all = first.is_one_of(sharing_words) or first.is_one_of(serving_words)
+  if is_about_all or first.is_price() or run_at(tokens, 0) is not none or is_size_list(clause) {
+    return read_remarks(tokens)
+  }
+
+  Fields { description: capitalized(prose(tokens)) }
+}
+
+// The price is taken out of the note, where a raise would leave it out of date.
+fn read_remarks(tokens: [Token]) -> Fields {
+  var remarks = Fields {}, parts = clauses(tokens)
+  if shared_price(tokens) is some(run) {
+    remarks.price = typed_prices(run.prices)
+    remarks.sizes = run.sizes.join(" / ")
+    parts = clauses(tokens[..run.from]) + clauses(tokens[run.to..])
+    parts.retain(part => not only_leads_to_price(part))
+  }
+
+  if remarks.sizes == "" and parts.find_where(part => is_size_list(part)) is some(at) {
+    list = parts.remove(at)
+    remarks.sizes = (known_sizes(list) else read_sizes(text_of(list))).join(" / ")
+  }
+
+  is_untouched = remarks.price == "" and remarks.sizes == ""
+  note = if is_untouched { prose(tokens) } else { parts.map(part => text_of(part)).join(", ") }
+  Fields { ..remarks, description: capitalized(note) }
+}
+
+fn shared_price(tokens: [Token]) -> Run? {
+  for from, token in tokens {
+    lead = tokens[clause_start(tokens, from)..from]
+    is_shared =
+      lead.is_empty() or lead[0].is_one_of("{sharing_words} {serving_words}") or is_size_list(lead)
+    if not is_shared or token.text.starts_with("+") or lead.any(word => word.is_one_of("add sub")) {
+      continue
+    }
+
+    // In "all 14 with rice", nothing but a space follows the price.
+    is_plain = not lead.is_empty()
+      and only_leads_to_price(lead)
+      and (lead.size == 1 or not token.is_bare_number())
+    run = (run_at(tokens, from)
+        else plain_runs(tokens, from).last_where(run => is_plain and not is_count(tokens, run)))
+      else continue
+    if tokens.get(run.to)?.is_one_of(surcharge_words) != true { return run }
+  }
+
+  none
+}
+
+// As in "all 3 sauces are mild".
+fn is_count(tokens: [Token], run: Run) -> Bool {
+  tokens[run.to - 1].is_bare_number()
+    and tokens.get(run.to)?.is_one_of("with and {serving_words}") == false
+}
+
+// Whether a clause such as "all curries are" says nothing once its price has gone.
+fn only_leads_to_price(clause: [Token]) -> Bool {
+  clause.size <= 3
+    and clause[0].is_one_of("{sharing_words} ea")
+    and not clause.any(
+      token => token.is_one_of("with day {serving_words}") or token.kind is :symbols(_)
+    )
+}
+
+// Whether a clause is of known sizes, or of a few short names with slashes between them.
+pub fn is_size_list(clause: [Token]) -> Bool {
+  if known_sizes(clause) is not none { return true }
+  slashes = clause.count(token => token.kind is :slash)
+  slashes > 0
+    and clause.size == 2 * slashes + 1
+    and not clause.any(token => token.is_price() or token.is_one_of("w"))
+}
+
+fn ends_clause(token: Token) -> Bool { token.kind is :dash | :comma | :colon | :open | :close }
+
+fn clause_start(tokens: [Token], at: Size) -> Size {
+  var start = at
+  while start > 0 and not ends_clause(tokens[start - 1]) and not tokens[start].is_apart() {
+    start -= 1
+  }
+
+  start
+}
+
+fn clauses(tokens: [Token]) -> List<List<Token>> {
+  var parts: List<List<Token>> = [[]]
+  for token in tokens {
+    if ends_clause(token) or token.gap == :leader { parts.push([]) }
+    if not ends_clause(token) { parts[parts.size - 1].push(token) }
+  }
+
+  parts.filter(part => not trimmed(part).is_empty())
+}
