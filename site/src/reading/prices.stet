@@ -55,14 +55,9 @@ pub fn find_run(tokens: [Token]) -> Run? {
 }
 
 fn is_plain_price(tokens: [Token], run: Run) -> Bool {
-  tokens[run.from].is_apart()
-    or (tokens[run.from].is_price()
-      and not tokens[run.from].is_bare_number()
-      and not is_before_leader(tokens, run))
-}
-
-fn is_before_leader(tokens: [Token], run: Run) -> Bool {
-  tokens[run.to..].any(token => token.gap == :leader)
+  first = tokens[run.from]
+  is_before_leader = tokens[run.to..].any(token => token.gap == :leader)
+  first.is_apart() or run.sizes.size >= 2 or (not first.is_bare_number() and not is_before_leader)
 }
 
 // The longest run that starts at `from`, and is set off from what follows it.
@@ -125,7 +120,7 @@ fn after_separator(tokens: [Token], at: Size) -> Size {
 }
 
 fn labeled_run(tokens: [Token], from: Size) -> Run? {
-  stands_alone = from == 0 or tokens[from].is_apart()
+  stands_alone = from > 0 and tokens[from].is_apart()
   known = labels_first(tokens, from, size_length)
   if known.prices.size >= 2 and is_set_off(tokens, known.to) { return known }
 
@@ -134,7 +129,7 @@ fn labeled_run(tokens: [Token], from: Size) -> Run? {
 
   // Any short labels will do after a gap, as in "Fried rice ... tofu 11 / shrimp 13".
   free = labels_first(tokens, from, short_label_length)
-  if from > 0 and stands_alone and free.prices.size >= 2 and free.to == tokens.size { return free }
+  if stands_alone and free.prices.size >= 2 and free.to == tokens.size { return free }
   if stands_alone and known.prices.size == 1 { known } else { none }
 }
 

@@ -18,6 +18,7 @@ test "prices may be labeled with their sizes" {
   expect found("Wings   6 pc 8, 12 pc 14") == "8/14 6 pc/12 pc"
   expect found("Fried rice ... tofu 11 / king prawn 13") == "11/13 Tofu/King prawn"
   expect found("Soup ... bowl 9") == "9 Bowl"
+  expect found("Tea   sm ... 3  lg ... 5") == "3/5 Sm/Lg"
   expect found("Rice Bowl 9") == "9"
 }
 

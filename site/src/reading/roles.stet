@@ -1,0 +1,248 @@
+// Decides what each line is for. These are only guesses, and the owner can overrule any of them.
+import ./dishes { is_shouted }
+import ./extras { is_extras_line }
+import ./headings { is_size_list, read_heading, read_note, serving_words, sharing_words }
+import ./legend { read_legend }
+import ./scans { Scan }
+import ./sizes { known_sizes }
+
+pub table Role  | label: Str {
+  title         | "Restaurant name"
+  heading       | "Section"
+  note          | "Note"
+  sizes         | "Sizes or prices"
+  dish          | "Dish"
+  description   | "Description"
+  dish_extra    | "Extra for dish"
+  section_extra | "Extra for section"
+  legend        | "Symbol key"
+  footer        | "Footer"
+  skip          | "Leave out"
+}
+
+const section_words = """
+  appetizers apps starters soups salads mains entrees entrées sides desserts sweets drinks beverages
+  specials noodles curries sandwiches burgers pizzas pastas tacos breakfast brunch lunch dinner
+  plates cocktails wines beers extras toppings
+  """
+
+// What the lines above have settled, and the menu's habits.
+type Context {
+  are_dishes_shouted: Bool,
+  previous: Role? = none,
+  is_in_section: Bool = false,
+  has_shared_price: Bool = false,
+  // The position of the section's latest dish.
+  dish: Size? = none,
+  is_dish_priced: Bool = false,
+}
+
+// The role of each scan. `chosen` has the owner's choices, by the lines' ids.
+pub fn roles_of(scans: [Scan], chosen: Map<Int, Role>) -> List<Role> {
+  priced = scans.filter(scan => scan.has_price() and not scan.is_only_prices())
+  var context = Context {
+    are_dishes_shouted: 2 * priced.count(scan => scan.is_shouted()) > max(priced.size, 4),
+  }
+
+  var roles = List<Role>()
+  for at, scan in scans {
+    role = chosen.get(scan.line.id) else context.guess(scans, at)
+    context.follow(scan, at, role)
+    roles.push(role)
+  }
+
+  roles
+}
+
+fn Context.follow(edit self, scan: Scan, at: Size, role: Role) {
+  match role {
+    :skip => return
+    :heading => {
+      (@is_in_section, @dish) = (true, none)
+      @has_shared_price = read_heading(scan.tokens).price != ""
+    }
+    :dish => (@is_in_section, @dish, @is_dish_priced) = (true, at, scan.has_price())
+    :note if read_note(scan.tokens).price != "" => @has_shared_price = true
+    :sizes if @dish is none =>
+      (@is_in_section, @has_shared_price) = (true, @has_shared_price or scan.has_price())
+    :sizes | :description if scan.has_price() => @is_dish_priced = true
+    else => {}
+  }
+
+  @previous = role
+}
+
+fn Context.guess(self, scans: [Scan], at: Size) -> Role {
+  (scan, below) = (scans[at], scans[at + 1..])
+  if @is_legend(scan, below) { return :legend }
+  if at == 0 and is_title(scan, below) { return :title }
+  if known_sizes(scan.tokens) is not none { return :sizes }
+  if @is_heading(scan, below) { return :heading }
+  if not @is_in_section {
+    return if scan.has_sure_price() or @starts_dishes(scan, below) { :dish } else { :note }
+  }
+
+  if is_extras_line(scan.tokens) { return @extra_role(scans, at) }
+  if scan.is_only_prices() and scan.dish.description is "" | "each" { return :sizes }
+  if @is_priced_size(scans, at) { return :sizes }
+  if @is_footer(scan, below) { return :footer }
+  if is_about_all(scan) { return :note }
+
+  dish = scans[@dish else return @first_role(scan)]
+  if @describes(scan, dish) { return :description }
+  if scan.has_price() or scan.is_like_name() { :dish } else { :note }
+}
+
+fn Context.is_legend(self, scan: Scan, below: [Scan]) -> Bool {
+  marks = read_legend(scan.tokens)
+  if marks.is_empty() or scan.has_sure_price() { return false }
+
+  // "*Green Curry" may be a dish that shares its section's price.
+  could_be_dish = marks.size == 1
+    and scan.is_like_name()
+    and not scan.tokens.any(token => token.kind is :equals)
+    and not scan.tokens[1].is_lowercase()
+  is_at_end = scan.is_set_apart() and not below.any(other => other.has_price())
+  not could_be_dish or is_at_end or not @has_shared_price or @previous is some(:legend | :footer)
+}
+
+fn is_title(scan: Scan, below: [Scan]) -> Bool {
+  is_over_dishes = below.first() is some(next)
+    and not next.is_set_apart()
+    and (next.has_sure_price() or is_about_all(next))
+  not (scan.has_sure_price() or is_over_dishes or has_section_remarks(scan) or names_section(scan))
+}
+
+fn Context.starts_dishes(self, scan: Scan, below: [Scan]) -> Bool {
+  is_over_dish = below.first() is some(next) and next.has_price() and not next.is_set_apart()
+  scan.has_price() and scan.is_like_name() and (is_over_dish or @previous is none)
+}
+
+fn Context.is_heading(self, scan: Scan, below: [Scan]) -> Bool {
+  next = below.first() else return false
+  name = read_heading(scan.tokens).name
+  if name == ""
+      or name.words().list().size > 5
+      or is_about_all(scan)
+      or is_extras_line(scan.tokens) {
+    return false
+  }
+
+  if has_section_remarks(scan) { return true }
+
+  stands_out = is_shouted(name) and not @are_dishes_shouted
+  is_placed = scan.is_set_apart() or @previous is none
+  is_over_name = next.is_like_name() and next.is_in_title_case() and not next.has_price()
+  if scan.has_price() {
+    return scan.is_decorated
+      or (is_over_name and (names_section(scan) or (stands_out and is_placed)))
+  }
+
+  is_over_dishes = is_about_all(next)
+    or known_sizes(next.tokens) is not none
+    or (next.has_price() and next.is_like_name() and not next.starts_in_lowercase())
+  if not is_over_dishes and not below.any(other => other.has_price()) and @is_in_section {
+    return false
+  }
+
+  if scan.is_decorated or names_section(scan) { return true }
+
+  // A motto under the restaurant's name may be in capitals too.
+  if stands_out {
+    return is_placed or (if @is_in_section { name.size > 3 } else { is_over_dishes })
+  }
+
+  ends_in_colon = scan.tokens[scan.tokens.size - 1].kind is :colon
+  is_placed and (ends_in_colon or (is_over_dishes and scan.is_like_name()))
+}
+
+fn names_section(scan: Scan) -> Bool {
+  name = read_heading(scan.tokens).name
+  last = name.words().list().last() else return false
+  is_known = section_words.words().any(word => word.equals_no_case_ascii(last))
+  is_known
+    and (last == name or (scan.is_set_apart() and scan.is_in_title_case() and not scan.has_price()))
+}
+
+// Whether a name is followed by something like "all served with rice", "all 12" or "cup/bowl".
+fn has_section_remarks(scan: Scan) -> Bool {
+  for at in 2..scan.tokens.size {
+    is_shared = scan.tokens[at].is_price() or scan.tokens[at].is_one_of(serving_words)
+    if is_shared and scan.tokens[at - 1].is_one_of("all") { return true }
+  }
+
+  heading = read_heading(scan.tokens)
+  heading.sizes != "" and heading.price == "" and (scan.is_set_apart() or is_shouted(heading.name))
+}
+
+// "All served with rice" is about its section, but "All American Burger" is a dish.
+fn is_about_all(scan: Scan) -> Bool {
+  [first, second, ..] = scan.tokens.filter(token => token.kind is not :open)[..] else return false
+  if not first.is_one_of(sharing_words) { return false }
+  is_plural = second.text.lower_ascii().ends_with("s")
+  is_plural
+    or second.is_price()
+    or second.is_one_of(serving_words)
+    or not (scan.is_in_title_case() or scan.has_price())
+}
+
+// Whether this is one of several lines such as "Small ... 3", which price the dish above them or
+// the dishes below.
+fn Context.is_priced_size(self, scans: [Scan], at: Size) -> Bool {
+  count = scans[at..].find_where(scan => not scan.is_priced_size()) else scans.size - at
+  if count == 0 or (count == 1 and @previous != :sizes) { return false }
+  if @dish is some(dish) { return not scans[dish].has_price() }
+  scans.get(at + count) is some(next) and not next.has_price() and not next.is_set_apart()
+}
+
+fn Context.extra_role(self, scans: [Scan], at: Size) -> Role {
+  dish = scans[@dish else return :section_extra]
+  if @previous == :section_extra or scans[at].is_set_apart() { return :section_extra }
+  if scans[at].indent > dish.indent { return :dish_extra }
+
+  // An extra that comes after all of a section's dishes is taken to be for each of them.
+  next =
+    scans[at + 1..].first_where(scan => not is_extras_line(scan.tokens)) else return :section_extra
+  if next.is_set_apart() or (next.is_shouted() and not @are_dishes_shouted) {
+    :section_extra
+  } else {
+    :dish_extra
+  }
+}
+
+fn Context.is_footer(self, scan: Scan, below: [Scan]) -> Bool {
+  if scan.has_leader() or below.any(other => other.has_sure_price() and other.is_like_name()) {
+    return false
+  }
+
+  if scan.has_price() and scan.is_like_name() { return false }
+  @previous is some(:legend | :footer)
+    or (scan.is_set_apart()
+      and @dish is not none
+      and not (@has_shared_price and scan.is_like_name()))
+}
+
+// The role of a line that's between a heading and its first dish.
+fn Context.first_role(self, scan: Scan) -> Role {
+  if not scan.has_price() and is_size_list(scan.tokens) { return :sizes }
+  if scan.tokens[0].is_one_of("{serving_words} choose choice with available") { return :note }
+  if scan.has_price() or scan.is_like_name() { :dish } else { :note }
+}
+
+fn Context.describes(self, scan: Scan, dish: Scan) -> Bool {
+  if scan.is_set_apart() { return false }
+  is_under =
+    scan.indent > dish.indent or (scan.starts_in_lowercase() and not dish.starts_in_lowercase())
+  if scan.has_price() {
+    if @is_dish_priced {
+      return is_under and not scan.has_leader() and not scan.is_like_name()
+    }
+
+    return is_under or not (@has_shared_price or scan.is_like_name())
+  }
+
+  is_cased_like_dish = scan.is_in_title_case() and (scan.is_shouted() or not @are_dishes_shouted)
+  is_under
+    or not scan.is_like_name()
+    or not (is_cased_like_dish or (@has_shared_price and not @are_dishes_shouted))
+}

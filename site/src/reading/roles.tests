@@ -1,0 +1,108 @@
+import ./scans { Line, scan }
+
+// Each line of `marked` is a role's name, a bar and what was typed. This puts the guesses there.
+fn guessed(marked: Str, chosen: Map<Int, Role> = Map()) -> Text {
+  typed = marked.lines().map(line => line.cut('|').1 else "")
+  scans = scan(List.filled_by(typed.size, at => Line { id: at + 1, text: typed[at] }))
+  var lines = typed.map(text => if text == "" { "" } else { "{" ".repeat(13)}|{text}" })
+  for at, role in roles_of(scans, chosen) {
+    lines[scans[at].line.id - 1] = "{role.name.pad_end(13)}|{scans[at].line.text}"
+  }
+
+  lines.join("\n")
+}
+
+test "a menu with headings in capitals and indented descriptions" {
+  menu = """
+    title        |LOTUS KITCHEN
+    note         |FAMILY RUN SINCE 1987
+    note         |418 Alder St, open 11 - 9
+
+    heading      |STARTERS
+    dish         |Rolls (V) ........ 7
+    description  |  Herbs And Mint
+    dish_extra   |  add shrimp 2
+    dish         |BLT ........ 9
+    dish         |Soup of the Day
+    heading      |CURRIES 14.50
+    dish         |*Green Curry
+    description  |basil and bamboo
+    dish         |Red curry
+    dish         |Duck Curry 18
+    section_extra|Add rice 2
+
+    legend       |* Spicy
+    legend       |V = vegan
+    footer       |Thank you
+    """
+  expect guessed(menu) == menu
+}
+
+test "a menu with no capitals or dots, and prices on lines of their own" {
+  menu = """
+    title        |Rosa's
+
+    heading      |From the Oven
+    sizes        |10"   14"
+    dish         |Margherita 12 16
+    description  |Tomato, mozzarella and basil.
+    dish         |Diavola
+    description  |Hot salami, chili and honey 14/18
+
+    heading      |To drink:
+    dish         |Lemonade
+    sizes        |Small ... 3
+    sizes        |Large ... 5
+    dish         |Espresso
+    sizes        |2.50
+
+    footer       |We add 18% for parties of 6 or more.
+    """
+  expect guessed(menu) == menu
+}
+
+test "a menu with dishes in capitals, and ornaments" {
+  menu = """
+    heading      |=== GRILL ===
+    note         |All served with fries
+    dish         |ALL AMERICAN BURGER 12
+    description  |Cheddar And Pickles
+    dish         |PATTY MELT 13
+    dish         |HOT DOG 7
+
+    heading      |Shakes
+                 |------
+    note         |All $6
+    dish         |VANILLA
+    dish         |MALT 7
+    """
+  expect guessed(menu) == menu
+}
+
+test "a menu with a blank line after every line" {
+  menu = """
+    title        |Joe's
+
+    heading      |Sides
+
+    dish         |Fries 4
+
+    description  |hand cut, with sea salt
+
+    heading      |Tacos - all 3.50
+
+    dish         |Carnitas
+
+    dish         |Al Pastor
+    """
+  expect guessed(menu) == menu
+}
+
+test "the owner's choice stands, and the next guesses follow from it" {
+  menu = """
+    heading      |Noodle Bowls 12
+    dish         |Beef pho
+    """
+  expect guessed(menu, Map.of([1], id => (id, Role.heading))) == menu
+  expect guessed(menu) != menu
+}

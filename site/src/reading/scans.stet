@@ -1,0 +1,106 @@
+// What can be seen of each typed line, before anything is decided about what it's for.
+import unicode
+import ./dishes { is_shouted, read_dish }
+import ./extras { split_off_extras }
+import ./fields { Fields }
+import ./headings { undecorated }
+import ./sizes { size_length }
+import ./tokens { Token, is_space, tokens_of }
+
+// A line keeps its id while the lines around it are edited. Ids start at 1.
+pub data Line { key id: Int, text: Text }
+
+pub data Scan {
+  line: Line,
+  tokens: List<Token>,
+  indent: Size,
+  // How many blank lines are above it, beyond those that are above every line.
+  space_above: Size,
+  // Whether it has ornaments at its ends, or a rule under it.
+  is_decorated: Bool,
+  // The line as it would be read if it were a dish.
+  dish: Fields,
+}
+
+// Scans each line that has something on it.
+pub fn scan(lines: [Line]) -> List<Scan> {
+  var scans = List<Scan>(), blanks: Size = 0
+  for at, line in lines {
+    inside = undecorated(line.text)
+    tokens = tokens_of(inside else line.text)
+    if tokens.is_empty() {
+      blanks += 1
+      continue
+    }
+
+    scans.push(Scan {
+      line,
+      tokens,
+      indent: unicode.split_prefix_where(line.text, is_space).0.size,
+      space_above: blanks,
+      is_decorated: inside is not none
+        or (lines.get(at + 1) is some(next) and is_rule(next.text) and (blanks > 0 or at == 0)),
+      dish: read_dish(split_off_extras(tokens).0),
+    })
+
+    blanks = 0
+  }
+
+  ignore_double_spacing(edit scans)
+  scans
+}
+
+fn is_rule(text: Str) -> Bool { undecorated(text) == "" and not text.is_blank() }
+
+// Text that's copied from a word processor often has a blank line after every line.
+fn ignore_double_spacing(edit scans: [Scan]) {
+  if scans.size < 6 { return }
+  least = scans[1..].map(scan => scan.space_above).min() else 0
+  for edit scan in scans[1..] { scan.space_above -= least }
+}
+
+pub fn Scan.is_set_apart(self) -> Bool { @space_above > 0 }
+
+pub fn Scan.has_price(self) -> Bool { @dish.price != "" }
+
+pub fn Scan.has_leader(self) -> Bool { @tokens.any(token => token.gap == :leader) }
+
+// Whether it has a price that couldn't be a year, an hour or a house number.
+pub fn Scan.has_sure_price(self) -> Bool {
+  @has_price()
+    and (@has_leader()
+      or @tokens.any(
+        token => token.is_price() and (token.is_apart() or not token.is_bare_number())
+      ))
+}
+
+pub fn Scan.is_only_prices(self) -> Bool { @has_price() and @dish.name == "" }
+
+pub fn Scan.is_priced_size(self) -> Bool {
+  name = tokens_of(@dish.name)
+  @has_price() and not name.is_empty() and size_length(name) == name.size
+}
+
+pub fn Scan.starts_in_lowercase(self) -> Bool {
+  @tokens[0].is_lowercase() or @tokens[0].kind is :open
+}
+
+pub fn Scan.is_shouted(self) -> Bool { is_shouted(@dish.name) }
+
+// Whether the line starts with a few words that could be a name, and not a sentence or a list.
+pub fn Scan.is_like_name(self) -> Bool {
+  name = @dish.name
+  is_list = name.has(',') or @tokens.get(name.words().list().size)?.kind is some(:comma)
+  ends_sentence = not @has_price() and name.ends_with(".") or name.ends_with("!")
+  name != ""
+    and name.words().list().size <= (if @is_in_title_case() { 6 } else { 4 })
+    and not is_list
+    and not ends_sentence
+}
+
+// Whether all of the name's longer words have capitals.
+pub fn Scan.is_in_title_case(self) -> Bool {
+  not @starts_in_lowercase() and @dish.name.words().all(word => {
+    word.size <= 3 or word == "with" or not word.first_chars(1).chars.any(unicode.is_lower)
+  })
+}
