@@ -1,0 +1,146 @@
+// Gathers the lines, by their roles, into headings, dishes and extras.
+import ../rules/marks { Mark }
+import ../rules/menu { Spot }
+import ./dishes { prose, read_description, read_dish }
+import ./extras { read_extras, split_off_extras }
+import ./fields { Fields, append }
+import ./headings { read_heading, read_note }
+import ./legend { read_legend }
+import ./roles { Role }
+import ./scans { Scan }
+import ./sizes { capitalized, known_sizes, read_sizes }
+import ./tokens { Token, text_of }
+
+pub type Kind = heading | dish | dish_extra | section_extra
+
+pub data Entry { spot: Spot, kind: Kind, fields: Fields }
+
+// The first entry is a heading, and a dish's extras come after it and before the next heading.
+pub data Outline {
+  title: Text = "",
+  intro: List<Text> = [],
+  entries: List<Entry> = [],
+  legend: List<Mark> = [],
+  footer: List<Text> = [],
+}
+
+// Stands for the heading of any dishes that come before the first one.
+const no_heading = Spot { line: 0 }
+
+pub fn outline_of(scans: [Scan], roles: [Role]) -> Outline {
+  var outline = Outline {}
+  for at, scan in scans { outline.add_line(scan, roles[at]) }
+  outline
+}
+
+fn Outline.add_line(edit self, scan: Scan, role: Role) {
+  (id, tokens) = (scan.line.id, scan.tokens)
+  match role {
+    :title if @title == "" => @title = text_of(tokens)
+    :title => @intro.push(text_of(tokens))
+    :note | :description if @entries.is_empty() => @intro.push(text_of(tokens))
+    :heading | :note | :dish | :description => @add_words(id, tokens, role)
+    :sizes => @add_sizes(scan)
+    :dish_extra => @add_extras(id, read_extras(tokens), :dish_extra)
+    :section_extra => @add_extras(id, read_extras(tokens), :section_extra)
+    :legend if not read_legend(tokens).is_empty() => @legend.append(read_legend(tokens))
+    :legend | :footer => @footer.push(text_of(tokens))
+    :skip => {}
+  }
+}
+
+// Any of these lines may end in extras.
+fn Outline.add_words(edit self, id: Int, line: [Token], role: Role) {
+  (tokens, extras) = split_off_extras(line)
+  match role {
+    :heading => @add(Spot { line: id }, :heading, read_heading(tokens))
+    :dish => @add(Spot { line: id }, :dish, read_dish(tokens))
+    :description if @last_dish() is some(at) => add_description(edit @entries[at].fields, tokens)
+    else => add_note(edit @entries[@last_heading()].fields, read_note(tokens))
+  }
+
+  @add_extras(id, extras, if role is :dish | :description { :dish_extra } else { :section_extra })
+}
+
+fn Outline.add(edit self, spot: Spot, kind: Kind, take fields: Fields) {
+  if kind != :heading { @open_section() }
+  @entries.push(Entry { spot, kind, fields })
+}
+
+fn Outline.open_section(edit self) {
+  if @entries.is_empty() {
+    @entries.push(Entry { spot: no_heading, kind: :heading, fields: Fields {} })
+  }
+}
+
+fn Outline.last_heading(self) -> Size {
+  @entries.find_last_where(entry => entry.kind == :heading) else panic("a section is open")
+}
+
+// The position of the latest dish, if it's in the latest section.
+fn Outline.last_dish(self) -> Size? {
+  at = try @entries.find_last_where(entry => entry.kind is :heading | :dish)
+  if @entries[at].kind == :dish { at } else { none }
+}
+
+fn Outline.add_extras(edit self, id: Int, extras: [Fields], wanted: Kind) {
+  kind = if @last_dish() is none { Kind.section_extra } else { wanted }
+  for index, extra in extras { @add(Spot { line: id, part: index + 1 }, kind, extra) }
+}
+
+fn add_description(edit dish: Fields, tokens: [Token]) {
+  line = if dish.price == "" {
+    read_description(tokens)
+  } else {
+    Fields { description: prose(tokens) }
+  }
+
+  append(edit dish.description, " ", line.description)
+  add_prices(edit dish, line.price, line.sizes)
+
+  // The description goes on in the next line.
+  if tokens.last()?.text == "," { dish.description.add(",") }
+}
+
+fn add_note(edit heading: Fields, note: Fields) {
+  append(edit heading.description, " · ", note.description)
+  append(edit heading.sizes, " / ", note.sizes)
+
+  // Two prices that disagree are left unreadable, for the owner to settle.
+  if note.price != heading.price { append(edit heading.price, " or ", note.price) }
+}
+
+fn add_prices(edit fields: Fields, price: Str, sizes: Str) {
+  append(edit fields.price, "/", price)
+  append(edit fields.sizes, " / ", sizes)
+}
+
+fn Outline.add_sizes(edit self, scan: Scan) {
+  @open_section()
+  at = @last_dish() else @last_heading()
+  if scan.has_price() and known_sizes(scan.tokens) is none {
+    // In "Small ... 3", what would be a dish's name is the size.
+    line = scan.dish
+    edit owner = @entries[at].fields
+    add_prices(
+      edit owner,
+      line.price,
+      if line.sizes == "" { capitalized(line.name) } else { line.sizes },
+    )
+    append(edit owner.symbols, " ", line.symbols)
+    append(edit owner.description, ", ", line.description)
+    return
+  }
+
+  sizes = (known_sizes(scan.tokens) else read_sizes(prose(scan.tokens))).join(" / ")
+  if @entries[at].kind == :heading or @lacks_sizes(@entries[at].fields) {
+    add_prices(edit @entries[at].fields, "", sizes)
+  } else {
+    // New columns partway through a section start a new one, which has no name.
+    @add(Spot { line: scan.line.id }, :heading, Fields { sizes })
+  }
+}
+
+fn Outline.lacks_sizes(self, dish: Fields) -> Bool {
+  dish.price.has('/') and dish.sizes == "" and @entries[@last_heading()].fields.sizes == ""
+}

@@ -1,0 +1,72 @@
+import ./roles { roles_of }
+import ./scans { Line, scan }
+
+fn outline(text: Str) -> Outline {
+  typed = text.lines()
+  scans = scan(List.filled_by(typed.size, at => Line { id: at + 1, text: typed[at] }))
+  outline_of(scans, roles_of(scans, Map()))
+}
+
+fn entries(text: Str) -> List<Text> {
+  outline(text).entries.map(entry => {
+    Fields { name, description, price, sizes, .. } = entry.fields
+    "{entry.kind.name} {name}|{description}|{price}|{sizes}"
+  })
+}
+
+test "the lines under a heading give it sizes, a price and a note" {
+  expect entries("SOUPS\nCup   Bowl\nAll 5/8\nAll served with rice, add noodles 2\nTom Yum") == [
+    "heading SOUPS|All served with rice|5/8|Cup / Bowl",
+    "section_extra Add noodles||2|",
+    "dish Tom Yum|||",
+  ]
+}
+
+test "the lines under a dish give it a description, prices and extras" {
+  expect entries("DRINKS\nLemonade\n  fresh lemons,\n  mint\nSmall 3\nLarge 5\n  add ginger .50")
+    == [
+      "heading DRINKS|||",
+      "dish Lemonade|fresh lemons, mint|3/5|Small / Large",
+      "dish_extra Add ginger||0.50|",
+    ]
+}
+
+test "a description's number doesn't replace its dish's price" {
+  expect entries("Larb ... 12\n  pork, lime and chili, worth every cent of $20")
+    == ["heading |||", "dish Larb|pork, lime and chili, worth every cent of $20|12|"]
+}
+
+test "sizes after a dish are its own if it needs them, and otherwise start new columns" {
+  expect entries("DRINKS\nTea ... 3/5\nsmall / large\nSoda ... 2\nGlass  Bottle\nRed ... 8/30") == [
+    "heading DRINKS|||",
+    "dish Tea||3/5|Small / Large",
+    "dish Soda||2|",
+    "heading |||Glass / Bottle",
+    "dish Red||8/30|",
+  ]
+}
+
+test "shared prices that disagree aren't settled by a guess" {
+  expect entries("TACOS all 3\nAll 4\nCarnitas")[0] == "heading TACOS||3 or 4|"
+}
+
+test "the name, the introduction, the key and the footer are kept apart" {
+  read = outline("Lotus\nOpen daily\n\nSOUPS\nTom Yum* ... 5\n\n* spicy\nCash only")
+  expect (read.title, read.intro, read.footer) == ("Lotus", ["Open daily"], ["Cash only"])
+  expect read.legend == [Mark { symbol: "*", meaning: "Spicy", showing: :label }]
+}
+
+const pieces: List<Text> = [
+  "Larb", "SOUPS", "add", "all", "served", "for", "each", "sm", "lg", "oz", "GF", "é", "9", "13.5",
+  "$", "+", "MP", "/", "-", ",", ":", "=", "(", ")", "(V)", "*", "🌶️", "....", ".", " ", " ", " ",
+  "\t", "\n", "\n",
+]
+
+test "any jumble can be read, whatever roles are chosen" (picks: [u8; 40], chosen: List<Role>) {
+  typed = picks.map(pick => pieces[pick % pieces.size]).join("").lines().map(line => "{line}")
+  scans = scan(List.filled_by(typed.size, at => Line { id: at + 1, text: typed[at] }))
+  roles = roles_of(scans, Map.of(List.filled_by(chosen.size, at => at), at => (at + 1, chosen[at])))
+  read = outline_of(scans, roles).entries
+  expect read.is_empty() or read[0].kind == :heading
+  expect Set.of(read.map(entry => entry.spot)).size == read.size
+}
