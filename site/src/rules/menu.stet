@@ -33,3 +33,10 @@ pub data Menu {
   sections: List<Section> = [],
   footer: List<Text> = [],
 }
+
+// The heading, then each dish with its extras, and then the section's own extras.
+pub fn Section.items(self) -> List<Item> {
+  [@heading] + @dishes.flat_map(dish => [dish.item] + dish.extras) + @extras
+}
+
+pub fn Menu.items(self) -> List<Item> { @sections.flat_map(section => section.items()) }

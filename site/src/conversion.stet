@@ -1,0 +1,58 @@
+// Reads a draft's text, and applies the owner's corrections to make her menu and her key.
+import ./draft { Draft }
+import ./reading/dishes { read_symbols }
+import ./reading/outline { Entry, Outline }
+import ./reading/prices { read_asking }
+import ./reading/sizes { read_sizes }
+import ./reading/tokens { tokens_of }
+import ./rules/marks { Mark }
+import ./rules/menu { Dish, Item, Menu, Section }
+
+pub fn menu_of(outline: Outline, draft: Draft) -> Menu {
+  var sections = List<Section>()
+  for entry in outline.entries {
+    item = item_of(entry, draft)
+    if entry.kind == :heading {
+      sections.push(Section { heading: item })
+      continue
+    }
+
+    edit section = sections[sections.size - 1]
+    match entry.kind {
+      :dish => section.dishes.push(Dish { item })
+      :dish_extra => section.dishes[section.dishes.size - 1].extras.push(item)
+      else => section.extras.push(item)
+    }
+  }
+
+  Menu { title: outline.title, intro: outline.intro, sections, footer: outline.footer }
+}
+
+fn item_of(entry: Entry, draft: Draft) -> Item {
+  Entry { spot, fields, .. } = entry
+  Item {
+    spot,
+    name: draft.corrected(spot, :name, fields.name).trim(),
+    description: draft.corrected(spot, :description, fields.description).trim(),
+    symbols: read_symbols(draft.corrected(spot, :symbols, fields.symbols)),
+    asking: read_asking(draft.corrected(spot, :price, fields.price)),
+    sizes: read_sizes(draft.corrected(spot, :sizes, fields.sizes)),
+  }
+}
+
+// Each symbol in the menu, with the meaning that its typed key gives it, if any.
+pub fn typed_legend(outline: Outline, menu: Menu) -> List<Mark> {
+  used = menu.items().flat_map(item => item.symbols + symbols_among_words(item))
+  var legend = List<Mark>()
+  for mark in outline.legend + used.map(symbol => Mark { symbol }) {
+    if not legend.any(other => other.symbol == mark.symbol) { legend.push(mark) }
+  }
+
+  legend
+}
+
+// These stay in the description as they were typed. They need explaining, but mark nothing.
+pub fn symbols_among_words(item: Item) -> List<Text> {
+  tokens_of(item.description)
+    .flat_map(token => if token.kind is :symbols(symbols) { symbols } else { [] })
+}

@@ -1,0 +1,90 @@
+// All that the owner has typed and chosen. Everything else is worked out from this.
+import ./reading/fields { Field }
+import ./reading/roles { Role }
+import ./reading/scans { Line }
+import ./rules/marks { Mark }
+import ./rules/menu { Spot }
+import ./rules/raise { Raise }
+
+// A correction applies only while the field is still read as `was`. So if she retypes a price in
+// her menu, an older correction can't hide the new one.
+pub data Correction { spot: Spot, field: Field, was: Text, now: Text }
+
+// The same, for what a symbol means.
+pub data Explanation { was: Mark, now: Mark }
+
+pub data Draft {
+  lines: List<Line> = [],
+  // Deleted lines that she had worked on, which get their work back if they're pasted in again.
+  deleted: List<Line> = [],
+  next_id: Int = 1,
+  roles: Map<Int, Role> = Map(),
+  corrections: List<Correction> = [],
+  explanations: List<Explanation> = [],
+  raise: Raise = Raise {},
+}
+
+pub fn Draft.text(self) -> Text { @lines.map(line => line.text).join("\n") }
+
+// Replaces the text. A line that's unchanged keeps its id, and so the work that was done on it.
+pub fn Draft.retype(edit self, text: Str) {
+  typed = text.split('\n').list()
+  (start, end) = unchanged_ends(@lines, typed)
+  var spare = @lines[start..@lines.size - end] + @deleted
+  var middle = List<Line>()
+  for line in typed[start..typed.size - end] {
+    if spare.find_where(other => other.text == line) is some(at) {
+      middle.push(spare.remove(at))
+    } else {
+      middle.push(Line { id: @next_id, text: line })
+      @next_id += 1
+    }
+  }
+
+  @lines = @lines[..start] + middle + @lines[@lines.size - end..]
+  @deleted = spare.filter(line => @has_work(line.id))
+}
+
+// How many lines are the same at the start, and then how many at the end.
+fn unchanged_ends(lines: [Line], typed: [Str]) -> (Size, Size) {
+  most = min(lines.size, typed.size)
+  var start: Size = 0, end: Size = 0
+  while start < most and lines[start].text == typed[start] { start += 1 }
+  while start + end < most and lines[lines.size - 1 - end].text == typed[typed.size - 1 - end] {
+    end += 1
+  }
+
+  (start, end)
+}
+
+fn Draft.has_work(self, id: Int) -> Bool {
+  @roles.has(id)
+    or @corrections.any(it => it.spot.line == id)
+    or @raise.chosen.any(spot => spot.line == id)
+}
+
+pub fn Draft.correct(edit self, correction: Correction) {
+  @corrections.retain(other => other.spot != correction.spot or other.field != correction.field)
+  if correction.now != correction.was { @corrections.push(correction) }
+}
+
+// What a field that was read as `was` says now.
+pub fn Draft.corrected(self, spot: Spot, field: Field, was: Str) -> Text {
+  @corrections.first_where(it => it.spot == spot and it.field == field and it.was == was)?.now
+    else was
+}
+
+pub fn Draft.explain(edit self, explanation: Explanation) {
+  @explanations.retain(other => other.was.symbol != explanation.was.symbol)
+  if explanation.now != explanation.was { @explanations.push(explanation) }
+}
+
+pub fn Draft.explained(self, was: Mark) -> Mark {
+  @explanations.first_where(it => it.was == was)?.now else was
+}
+
+// Chooses prices for the raise, or takes them out of it.
+pub fn Draft.choose(edit self, spots: [Spot], is_chosen: Bool) {
+  @raise.chosen.retain(spot => not spots.has(spot))
+  if is_chosen { @raise.chosen.extend(spots) }
+}
