@@ -173,3 +173,14 @@ pub proof fn words_make_no_marks(
 
   claim if item.symbols.is_empty() { listing_of(item, quote, legend, raise).marks.is_empty() }
 }
+
+// Each dish with its extras, and then the course's own extras.
+pub fn Course.listings(self) -> List<Listing> {
+  @plates.flat_map(plate => [plate.listing] + plate.extras) + @extras
+}
+
+pub fn Card.heading(self) -> Str {
+  if @title == "" { "Menu" } else { @title }
+}
+
+pub fn Card.named_courses(self) -> List<Course> { @courses.filter(course => course.name != "") }

@@ -1,0 +1,54 @@
+// How a card is laid out. The preview and the downloaded page both go by this.
+import ../rules/card { Course, Listing }
+import ./money { Money }
+
+pub table Theme | label: Str  | paper: Literal {
+  trattoria     | "Trattoria" | "#fbf5e9"
+  garden        | "Garden"    | "#ffffff"
+  diner         | "Diner"     | "#fffbea"
+  evening       | "Evening"   | "#171a21"
+}
+
+// More columns than this would leave a phone no room for the names.
+const most_columns = 3
+
+// The sizes that head a course's columns of prices. There are none if no dish is in them.
+pub fn columns_of(course: Course) -> List<Text> {
+  is_used =
+    course.plates.any(plate => plate.listing.offers.map(offer => offer.size) == course.sizes)
+  if is_used and course.sizes.size <= most_columns { course.sizes } else { [] }
+}
+
+pub data SizedPrice { size: Text, price: Text }
+
+pub type Prices =
+  | single(Text)
+  | columns(List<SizedPrice>)
+  // Each price has its size beside it, on a line under the dish.
+  | labeled(List<SizedPrice>)
+
+// A price goes under a column only if it's for that column's size.
+pub fn prices_of(dish: Listing, columns: [Text], money: Money) -> Prices {
+  claim if result is :columns(cells) {
+    cells.size == columns.size and every i, cell in cells {
+      cell.size == columns[i] and dish.offers[i].size == columns[i]
+    }
+  }
+
+  cells = dish.offers.map(offer => SizedPrice { size: offer.size, price: money.price(offer.now) })
+  if cells[..] is [only] and only.size == "" { return :single(only.price) }
+  if dish.offers.map(offer => offer.size) == columns { return :columns(cells) }
+  offered = dish.offers.filter(offer => offer.now != :not_offered)
+  :labeled(offered.map(offer => SizedPrice { size: offer.size, price: money.price(offer.now) }))
+}
+
+// Such as "+$2.00", or "Cup +$2.00 / Bowl +$3.00".
+pub fn surcharge_of(extra: Listing, money: Money) -> Text {
+  extra.offers
+    .map(offer => {
+      plus = if offer.now is :amount(cents) and cents > 0 { "+" } else { "" }
+      size = if offer.size == "" { "" } else { "{offer.size} " }
+      "{size}{plus}{money.price(offer.now)}"
+    })
+    .join(" / ")
+}
