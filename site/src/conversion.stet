@@ -1,12 +1,16 @@
 // Reads a draft's text, and applies the owner's corrections to make her menu and her key.
 import ./draft { Draft }
 import ./reading/dishes { read_symbols }
-import ./reading/outline { Entry, Outline }
+import ./reading/outline { Entry, Outline, outline_of }
 import ./reading/prices { read_asking }
+import ./reading/roles { roles_of }
+import ./reading/scans { scan }
 import ./reading/sizes { read_sizes }
 import ./reading/tokens { tokens_of }
+import ./rules/card { Card, publish }
 import ./rules/marks { Mark }
 import ./rules/menu { Dish, Item, Menu, Section }
+import ./rules/raise { Raise }
 
 pub fn menu_of(outline: Outline, draft: Draft) -> Menu {
   var sections = List<Section>()
@@ -55,4 +59,14 @@ pub fn typed_legend(outline: Outline, menu: Menu) -> List<Mark> {
 pub fn symbols_among_words(item: Item) -> List<Text> {
   tokens_of(item.description)
     .flat_map(token => if token.kind is :symbols(symbols) { symbols } else { [] })
+}
+
+// The card for a menu that nobody has corrected. Its lines' ids are their numbers.
+pub fn card_for(text: Str, raise: Raise = Raise {}) -> Card {
+  var draft = Draft {}
+  draft.retype(text)
+  scans = scan(draft.lines)
+  outline = outline_of(scans, roles_of(scans, draft.roles))
+  menu = menu_of(outline, draft)
+  publish(menu, typed_legend(outline, menu), raise)
 }

@@ -1,8 +1,5 @@
 import ./draft { Correction }
-import ./reading/outline { outline_of }
 import ./reading/prices { typed_prices }
-import ./reading/roles { roles_of }
-import ./reading/scans { scan }
 import ./rules/menu { Spot }
 import ./rules/quote { judge }
 

@@ -1,4 +1,5 @@
 // All that the owner has typed and chosen. Everything else is worked out from this.
+import json { Json }
 import ./reading/fields { Field }
 import ./reading/roles { Role }
 import ./reading/scans { Line }
@@ -23,6 +24,8 @@ pub data Draft {
   explanations: List<Explanation> = [],
   raise: Raise = Raise {},
 }
+
+pub Draft is Json
 
 pub fn Draft.text(self) -> Text { @lines.map(line => line.text).join("\n") }
 

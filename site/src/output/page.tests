@@ -1,4 +1,5 @@
-import ../helpers { card_for, words_in }
+import ../conversion { card_for }
+import ../helpers { words_in }
 
 fn page(text: Str) -> Text {
   page_of(card_for(text), :garden, Money { currency: :dollar }).into_text()

@@ -1,0 +1,58 @@
+.app {
+  --bar-height: 64px;
+  display: grid;
+  grid-template-columns: minmax(0, 820px) 390px;
+  justify-content: center;
+  gap: 0 44px;
+  padding: var(--bar-height) 28px 0;
+}
+
+.bar {
+  position: fixed;
+  inset: 0 0 auto;
+  z-index: 5;
+  display: flex;
+  justify-content: space-between;
+  align-items: center;
+  gap: 24px;
+  box-sizing: border-box;
+  height: var(--bar-height);
+  padding: 0 max(28px, (100% - 1254px) / 2);
+  border-bottom: 1px solid var(--border);
+  background: var(--sheet);
+}
+
+h1 { display: flex; align-items: center; gap: 10px; margin: 0; font: 700 1.15rem var(--font-heading); white-space: nowrap; }
+h1 :global(svg) { color: var(--primary-text); }
+
+.steps { gap: 2px; min-width: 0; margin: 0; padding: 3px; overflow-x: auto; border: 0; box-shadow: none; scrollbar-width: none; }
+.steps :global([role="tab"]) { display: flex; flex: none; align-items: center; gap: 7px; margin: 0; padding: 6px 12px 6px 7px; border: 0; border-radius: 99px; box-shadow: none; }
+.steps :global([aria-selected="true"]) { background: var(--primary); color: var(--primary-foreground); }
+
+.step-number {
+  display: grid;
+  place-items: center;
+  width: 22px;
+  height: 22px;
+  border-radius: 50%;
+  background: color-mix(in srgb, currentColor 16%, transparent);
+  font-size: 12px;
+}
+
+.step { display: grid; grid-template-columns: minmax(0, 1fr); gap: 16px; margin: 0; padding: 28px 0 0; outline: none; }
+h2 { margin: 0 0 6px; font: 700 1.8rem/1.15 var(--font-heading); outline: none; }
+hgroup p { max-width: 44rem; margin: 0; color: var(--muted-foreground); }
+
+aside {
+  position: sticky;
+  top: var(--bar-height);
+  display: grid;
+  grid-template: minmax(0, 800px) auto / minmax(0, 1fr);
+  align-content: start;
+  gap: 12px;
+  box-sizing: border-box;
+  height: calc(100dvh - var(--bar-height));
+  padding: 24px 0 14px;
+}
+
+.caption { margin: 0; color: var(--muted-foreground); font-size: 0.85rem; text-align: center; }

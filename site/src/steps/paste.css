@@ -1,0 +1,10 @@
+textarea {
+  height: max(20rem, 100dvh - 25rem);
+  max-height: none;
+  padding: 18px 22px;
+  field-sizing: fixed;
+  border-radius: 14px;
+  background: var(--sheet);
+  font: 14px/1.55 var(--font-typed);
+  white-space: pre;
+}

@@ -1,0 +1,18 @@
+.phone {
+  box-sizing: border-box;
+  min-height: 0;
+  height: 100%;
+  padding: 10px;
+  border-radius: 40px;
+  background: #1f1b18;
+  box-shadow: 0 0 0 1px light-dark(#000, #4a423c), 0 24px 48px -20px rgb(60 30 10 / 0.5);
+}
+
+.screen {
+  position: relative;
+  height: 100%;
+  overflow-y: auto;
+  overscroll-behavior: contain;
+  border-radius: 30px;
+  scrollbar-width: none;
+}

@@ -1,0 +1,40 @@
+// The owner's draft, which is saved in her browser, and all that follows from it. Other files can
+// change it only by calling the functions here.
+import storage
+import widgets/toasts
+import ./conversion { menu_of, typed_legend }
+import ./draft { Draft }
+import ./output/money { currency_in, money_for }
+import ./reading/outline { outline_of }
+import ./reading/roles { roles_of }
+import ./reading/scans { scan }
+import ./rules/card { publish }
+
+pub const sample: Str = embed "sample.txt"
+
+live store = storage.slot("draft", Draft {})
+
+pub live draft = @store.value
+live lines = @draft.lines
+live chosen_roles = @draft.roles
+
+pub live text = @draft.text()
+pub live scans = scan(@lines)
+pub live roles = roles_of(@scans, @chosen_roles)
+pub live outline = outline_of(@scans, @roles)
+pub live menu = menu_of(@outline, @draft)
+pub live typed_marks = typed_legend(@outline, @menu)
+pub live legend = @typed_marks.map(mark => @draft.explained(mark))
+pub live card = publish(@menu, @legend, @draft.raise)
+pub live money = money_for(@card, currency_in(@text))
+pub live is_empty = @scans.is_empty()
+
+pub fn retype(text: Str) { @store.change(it => it.retype(text)) }
+
+pub action start_over() {
+  overlap if running
+
+  before = copy @draft
+  @store.set(Draft {})
+  if await toasts.show_with_button("Your menu was cleared.", "Undo") { @store.set(before) }
+}
