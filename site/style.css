@@ -5,6 +5,7 @@
 
 :root {
   --radius: 10px;
+  --font-size: 15px;
   --font-heading: "Iowan Old Style", "Palatino Linotype", Palatino, Georgia, serif;
   --font-typed: ui-monospace, "SF Mono", Menlo, Consolas, "Liberation Mono", monospace;
   --desk: light-dark(#f6f1e9, #171412);
@@ -13,6 +14,8 @@
   --attention-wash: light-dark(#fff3d6, #3a2c12);
 }
 
+/* A field that takes the focus stays clear of the bars at the top and the bottom. */
+html { scroll-padding-block: 80px; }
 body { background: var(--desk); }
 
 /* A white sheet on the desk, which holds one section or one group of settings. */

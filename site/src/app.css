@@ -56,3 +56,6 @@ aside {
 }
 
 .caption { margin: 0; color: var(--muted-foreground); font-size: 0.85rem; text-align: center; }
+
+.step-buttons { position: sticky; bottom: 0; z-index: 4; display: flex; gap: 8px; margin: 0 -6px; padding: 22px 6px 16px; background: linear-gradient(transparent, var(--desk) 16px); }
+.next { margin-left: auto; }

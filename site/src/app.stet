@@ -2,17 +2,19 @@
 import icons { Icon }
 import widgets/tabs
 import widgets/toasts
+import widgets/tooltips
 import ./conversion { card_for }
 import ./output/money { Money }
 import ./steps { Step }
 import ./steps/paste { PasteStep }
+import ./steps/sections { SectionsStep }
 import ./views/preview { Phone }
 import ./work
 
 const example = card_for(work.sample)
 
 view Page() {
-  <div class="app">
+  <div class="app" id="top">
     <header class="bar">
       <h1><Icon name={icons.utensils_crossed}/>"Typed Menu to Page"</h1>
       <StepTabs/>
@@ -20,6 +22,7 @@ view Page() {
     <main><tabs.Panel id="steps" class="step"><CurrentStep/></tabs.Panel></main>
     <aside aria-label="Preview"><Preview/></aside>
     <toasts.ToastList/>
+    <tooltips.Tooltips/>
   </div>
 }
 
@@ -41,12 +44,37 @@ view StepTabs() {
 
 view CurrentStep() {
   <hgroup>
-    <h2>{steps.current.title}</h2>
-    <p>{steps.current.help}</p>
+    <h2 id="step-title" tabindex="-1">{steps.current.title}</h2>
+    <p>{steps.help_for(steps.current)}</p>
   </hgroup>
   match steps.current {
     :paste => <PasteStep/>
+    _ if work.is_empty => <NothingYet/>
+    :sections => <SectionsStep/>
   }
+  <StepButtons/>
+}
+
+view NothingYet() {
+  <div class="empty sheet">
+    <p>"There's no menu here yet."</p>
+    <button on.click={steps.turn_to(:paste)}>"Paste your menu"</button>
+  </div>
+}
+
+view StepButtons() {
+  <footer class="step-buttons">
+    if steps.previous is some(step) {
+      <button class="ghost" on.click={steps.turn_to(step)}>
+        <Icon name={icons.arrow_left}/>"Back"
+      </button>
+    }
+    if steps.next is some(step) {
+      <button class="primary next" disabled={work.is_empty} on.click={steps.turn_to(step)}>
+        "Next: {step.label}"<Icon name={icons.arrow_right}/>
+      </button>
+    }
+  </footer>
 }
 
 view Preview() {

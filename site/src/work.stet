@@ -3,12 +3,14 @@
 import storage
 import widgets/toasts
 import ./conversion { menu_of, typed_legend }
-import ./draft { Draft }
+import ./draft { Correction, Draft }
 import ./output/money { currency_in, money_for }
+import ./reading/fields { Field, Fields }
 import ./reading/outline { outline_of }
-import ./reading/roles { roles_of }
+import ./reading/roles { Role, roles_of }
 import ./reading/scans { scan }
 import ./rules/card { publish }
+import ./rules/menu { Section, Spot }
 
 pub const sample: Str = embed "sample.txt"
 
@@ -28,6 +30,22 @@ pub live legend = @typed_marks.map(mark => @draft.explained(mark))
 pub live card = publish(@menu, @legend, @draft.raise)
 pub live money = money_for(@card, currency_in(@text))
 pub live is_empty = @scans.is_empty()
+
+live readings = Map.of(@outline.entries, entry => (entry.spot, entry.fields))
+
+// What was read at a spot, before any corrections. A row that's about to go has nothing.
+pub fn fields_at(spot: Spot) -> Fields { @readings.get(spot) else Fields {} }
+
+pub fn section_at(line: Int) -> Section? {
+  @menu.sections.first_where(section => section.heading.spot.line == line)
+}
+
+pub fn choose_role(line: Int, role: Role) { @store.change(it => it.roles[line] = role) }
+
+pub fn correct(spot: Spot, field: Field, now: Str) {
+  correction = Correction { spot, field, was: fields_at(spot).get(field), now }
+  @store.change(it => it.correct(correction))
+}
 
 pub fn retype(text: Str) { @store.change(it => it.retype(text)) }
 

@@ -1,5 +1,5 @@
 textarea {
-  height: max(20rem, 100dvh - 25rem);
+  height: max(20rem, 100dvh - 20rem);
   max-height: none;
   padding: 18px 22px;
   field-sizing: fixed;
@@ -8,3 +8,5 @@ textarea {
   font: 14px/1.55 var(--font-typed);
   white-space: pre;
 }
+
+textarea::placeholder { color: color-mix(in srgb, var(--muted-foreground) 65%, transparent); }

@@ -16,3 +16,11 @@
   border-radius: 30px;
   scrollbar-width: none;
 }
+
+.menu-dish { scroll-margin-block: 140px; transition: background 0.3s, box-shadow 0.3s; }
+
+.followed {
+  --glow: color-mix(in srgb, var(--menu-accent) 8%, transparent);
+  background: var(--glow);
+  box-shadow: -18px 0 var(--glow), 18px 0 var(--glow);
+}

@@ -3,6 +3,16 @@ import ../output/layout { SizedPrice, Theme, columns_of, prices_of, surcharge_of
 import ../output/money { Money }
 import ../rules/card { Card, Course, Listing, Plate }
 import ../rules/marks { Mark }
+import ../rules/menu { Spot }
+
+// The line that the owner is working on.
+var followed: Int? = none
+
+// Brings a dish or a section into view, so that she sees what her change does.
+pub fn follow(spot: Spot) {
+  @followed = spot.line
+  Window.scroll_into_view("preview-{spot.line}")
+}
 
 pub view Phone(card: Card, theme: Theme, money: Money) {
   <div class="phone">
@@ -58,7 +68,11 @@ view DishItem(plate: Plate, columns: [Text], money: Money) {
   live dish = plate.listing
   live prices = prices_of(@dish, columns, money)
 
-  <li class="menu-dish" id="preview-{@dish.spot.line}">
+  <li
+    class="menu-dish"
+    class.followed={@followed == @dish.spot.line}
+    id="preview-{@dish.spot.line}"
+  >
     <div class="menu-line">
       <h3>{@dish.name}<Symbols marks={@dish.marks}/></h3>
       match @prices {
