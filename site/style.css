@@ -15,7 +15,7 @@
 }
 
 /* A field that takes the focus stays clear of the bars at the top and the bottom. */
-html { scroll-padding-block: 80px; }
+main :is(input, select, button, summary) { scroll-margin-block: 90px; }
 body { background: var(--desk); }
 
 /* A white sheet on the desk, which holds one section or one group of settings. */
@@ -33,4 +33,17 @@ body { background: var(--desk); }
 
 @media (width < 600px) {
   .sheet { padding: 14px 12px; }
+}
+
+/* Rows of fields. Where they fit on one line, only the first row shows its labels. */
+.field-rows { display: grid; gap: 8px; margin: 0; padding: 0; list-style: none; }
+.field-rows > li { display: grid; align-items: end; gap: 6px 8px; margin: 0; outline: none; }
+
+@media (width >= 600px) {
+  .field-rows > li + li .field-label { display: none; }
+}
+
+@media (width < 600px) {
+  .field-rows { gap: 14px; }
+  .field-rows > li + li { padding-top: 14px; border-top: 1px solid var(--border); }
 }

@@ -6,6 +6,7 @@ import widgets/tooltips
 import ./conversion { card_for }
 import ./output/money { Money }
 import ./steps { Step }
+import ./steps/dishes { DishesStep }
 import ./steps/paste { PasteStep }
 import ./steps/sections { SectionsStep }
 import ./views/preview { Phone }
@@ -51,6 +52,7 @@ view CurrentStep() {
     :paste => <PasteStep/>
     _ if work.is_empty => <NothingYet/>
     :sections => <SectionsStep/>
+    :dishes => <DishesStep/>
   }
   <StepButtons/>
 }

@@ -3,11 +3,13 @@
 pub table Step | label: Str | title: Str {
   paste        | "Paste"    | "Paste your menu, just as it's typed"
   sections     | "Sections" | "Check what each line is"
+  dishes       | "Dishes"   | "Check each dish and its description"
 }
 
 pub table help_for(step: Step) -> Str {
   :paste    => "Dotted lines, prices like 9/13 and stars are all fine. It stays in this browser."
   :sections => "These are guesses. Change any that's wrong, and the lines under it will follow."
+  :dishes   => "Leave a price empty to use its section's. Type MP for market price."
 }
 
 pub var current = Step.paste

@@ -40,3 +40,8 @@ pub fn Section.items(self) -> List<Item> {
 }
 
 pub fn Menu.items(self) -> List<Item> { @sections.flat_map(section => section.items()) }
+
+// What the steps call a section, since it may have no name.
+pub fn Section.title(self) -> Str {
+  if @heading.name == "" { "No heading" } else { @heading.name }
+}

@@ -1,7 +1,8 @@
 // A field that shows what was read, and lets the owner correct it or put it back.
 import icons { Icon }
 import ../reading/fields { Field }
-import ../rules/menu { Spot }
+import ../reading/prices { typed_prices }
+import ../rules/menu { Item, Spot }
 import ../work
 import ./preview
 
@@ -43,4 +44,9 @@ pub view FieldInput(
       </button>
     }
   </label>
+}
+
+// What an empty price field stands for.
+pub fn price_hint(heading: Item) -> Text {
+  if heading.asking is :prices(shared) { "{typed_prices(shared)} shared" } else { "" }
 }

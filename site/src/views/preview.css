@@ -13,11 +13,13 @@
   height: 100%;
   overflow-y: auto;
   overscroll-behavior: contain;
+  scroll-padding-block: 20px 180px;
+  scroll-behavior: smooth;
   border-radius: 30px;
   scrollbar-width: none;
 }
 
-.menu-dish { scroll-margin-block: 140px; transition: background 0.3s, box-shadow 0.3s; }
+.menu-dish { scroll-margin-top: 50px; transition: background 0.3s, box-shadow 0.3s; }
 
 .followed {
   --glow: color-mix(in srgb, var(--menu-accent) 8%, transparent);
