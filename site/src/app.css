@@ -39,6 +39,8 @@ h1 :global(svg) { color: var(--primary-text); }
   font-size: 12px;
 }
 
+.step-count { position: relative; min-width: 18px; border-radius: 9px; background: #f5c24d; color: #3d2800; font-size: 12px; font-weight: 700; line-height: 18px; text-align: center; }
+
 .step { display: grid; grid-template-columns: minmax(0, 1fr); gap: 16px; margin: 0; padding: 28px 0 0; outline: none; }
 h2 { margin: 0 0 6px; font: 700 1.8rem/1.15 var(--font-heading); outline: none; }
 hgroup p { max-width: 44rem; margin: 0; color: var(--muted-foreground); }

@@ -9,6 +9,7 @@ import ./steps { Step }
 import ./steps/dishes { DishesStep }
 import ./steps/paste { PasteStep }
 import ./steps/sections { SectionsStep }
+import ./steps/sizes { SizesStep }
 import ./views/preview { Phone }
 import ./work
 
@@ -39,6 +40,10 @@ view StepTabs() {
     view label(step) {
       <span class="step-number" aria-hidden="true">"{Int(step) + 1}"</span>
       {step.label}
+      count = steps.to_review(step)
+      if count > 0 {
+        <span class="step-count">"{count}"<span class="sr-only">" to review"</span></span>
+      }
     }
   </tabs.Tabs>
 }
@@ -53,6 +58,7 @@ view CurrentStep() {
     _ if work.is_empty => <NothingYet/>
     :sections => <SectionsStep/>
     :dishes => <DishesStep/>
+    :sizes => <SizesStep/>
   }
   <StepButtons/>
 }

@@ -6,6 +6,10 @@ import ./rules/quote { Hold, judge, sizes_of }
 
 pub data Held { item: Item, hold: Hold }
 
+pub fn Held.name(self) -> Str {
+  if @item.name == "" { "one with no name" } else { @item.name }
+}
+
 pub fn held_dishes(section: Section) -> List<Held> {
   section.dishes.filter_map(dish => {
     :held(hold) = judge(dish.item, section.heading) else return none

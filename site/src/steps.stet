@@ -1,21 +1,32 @@
 // The steps from a typed menu to a page, and the one that the owner is at.
+import ./work
 
 pub table Step | label: Str | title: Str {
   paste        | "Paste"    | "Paste your menu, just as it's typed"
   sections     | "Sections" | "Check what each line is"
   dishes       | "Dishes"   | "Check each dish and its description"
+  sizes        | "Sizes"    | "Match the prices to their sizes"
 }
 
 pub table help_for(step: Step) -> Str {
   :paste    => "Dotted lines, prices like 9/13 and stars are all fine. It stays in this browser."
   :sections => "These are guesses. Change any that's wrong, and the lines under it will follow."
   :dishes   => "Leave a price empty to use its section's. Type MP for market price."
+  :sizes    => "A dish needs one price for each size. Type a dash, as in -/13, for a size that it doesn't come in."
 }
 
 pub var current = Step.paste
 
 pub live previous = Step.all.get(Int(@current) - 1)
 pub live next = Step.all.get(Int(@current) + 1)
+
+// How many things at a step need the owner's attention.
+pub fn to_review(step: Step) -> Int {
+  match step {
+    :sizes => work.held.size
+    else => 0
+  }
+}
 
 pub fn go_to(step: Step) {
   @current = step

@@ -9,6 +9,7 @@ import ./reading/fields { Field, Fields }
 import ./reading/outline { outline_of }
 import ./reading/roles { Role, roles_of }
 import ./reading/scans { scan }
+import ./review { held_dishes }
 import ./rules/card { publish }
 import ./rules/menu { Section, Spot }
 
@@ -29,6 +30,7 @@ pub live typed_marks = typed_legend(@outline, @menu)
 pub live legend = @typed_marks.map(mark => @draft.explained(mark))
 pub live card = publish(@menu, @legend, @draft.raise)
 pub live money = money_for(@card, currency_in(@text))
+pub live held = @menu.sections.flat_map(held_dishes)
 pub live is_empty = @scans.is_empty()
 
 live readings = Map.of(@outline.entries, entry => (entry.spot, entry.fields))
