@@ -35,6 +35,9 @@ body { background: var(--desk); }
   .sheet { padding: 14px 12px; }
 }
 
+.field-label { color: var(--muted-foreground); font-size: 0.78rem; font-weight: 600; }
+label:has(> .field-label) { gap: 3px; margin: 0; }
+
 /* Rows of fields. Where they fit on one line, only the first row shows its labels. */
 .field-rows { display: grid; gap: 8px; margin: 0; padding: 0; list-style: none; }
 .field-rows > li { display: grid; align-items: end; gap: 6px 8px; margin: 0; outline: none; }

@@ -7,6 +7,7 @@ import ./conversion { card_for }
 import ./output/money { Money }
 import ./steps { Step }
 import ./steps/dishes { DishesStep }
+import ./steps/extras { ExtrasStep }
 import ./steps/paste { PasteStep }
 import ./steps/sections { SectionsStep }
 import ./steps/sizes { SizesStep }
@@ -59,6 +60,7 @@ view CurrentStep() {
     :sections => <SectionsStep/>
     :dishes => <DishesStep/>
     :sizes => <SizesStep/>
+    :extras => <ExtrasStep/>
   }
   <StepButtons/>
 }

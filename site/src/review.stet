@@ -2,7 +2,7 @@
 import ./reading/fields { Field }
 import ./reading/prices { typed_prices }
 import ./rules/menu { Item, Price, Section }
-import ./rules/quote { Hold, judge, sizes_of }
+import ./rules/quote { Hold, judge, judge_extra, sizes_of }
 
 pub data Held { item: Item, hold: Hold }
 
@@ -56,4 +56,20 @@ fn remedies_for_one(price: Price, sizes: [Text]) -> List<Remedy> {
 
 fn name_sizes(sizes: Str) -> Remedy {
   Remedy { label: "Call them {sizes}", field: :sizes, text: sizes }
+}
+
+// An extra, and why it's held if it is. `dish` is none for one that goes with its whole section.
+pub data Extra { item: Item, dish: Text?, hold: Hold? }
+
+pub fn extras_in(section: Section) -> List<Extra> {
+  heading = section.heading
+  of_dishes = section.dishes.flat_map(dish => {
+    dish.extras.map(extra => reviewed(extra, dish.item.name, sizes_of(dish.item, heading)))
+  })
+
+  of_dishes + section.extras.map(extra => reviewed(extra, none, sizes_of(heading, heading)))
+}
+
+fn reviewed(item: Item, dish: Text?, sizes: [Text]) -> Extra {
+  Extra { item, dish, hold: if judge_extra(item, sizes) is :held(hold) { hold } else { none } }
 }

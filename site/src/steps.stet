@@ -6,6 +6,7 @@ pub table Step | label: Str | title: Str {
   sections     | "Sections" | "Check what each line is"
   dishes       | "Dishes"   | "Check each dish and its description"
   sizes        | "Sizes"    | "Match the prices to their sizes"
+  extras       | "Extras"   | "Check the extras"
 }
 
 pub table help_for(step: Step) -> Str {
@@ -13,6 +14,7 @@ pub table help_for(step: Step) -> Str {
   :sections => "These are guesses. Change any that's wrong, and the lines under it will follow."
   :dishes   => "Leave a price empty to use its section's. Type MP for market price."
   :sizes    => "A dish needs one price for each size. Type a dash, as in -/13, for a size that it doesn't come in."
+  :extras   => "Add-ons and swaps are shown as surcharges, under their dish or at the end of their section."
 }
 
 pub var current = Step.paste
@@ -24,6 +26,7 @@ pub live next = Step.all.get(Int(@current) + 1)
 pub fn to_review(step: Step) -> Int {
   match step {
     :sizes => work.held.size
+    :extras => work.held_extras.size
     else => 0
   }
 }

@@ -9,7 +9,7 @@ import ./reading/fields { Field, Fields }
 import ./reading/outline { outline_of }
 import ./reading/roles { Role, roles_of }
 import ./reading/scans { scan }
-import ./review { held_dishes }
+import ./review { extras_in, held_dishes }
 import ./rules/card { publish }
 import ./rules/menu { Section, Spot }
 
@@ -31,6 +31,8 @@ pub live legend = @typed_marks.map(mark => @draft.explained(mark))
 pub live card = publish(@menu, @legend, @draft.raise)
 pub live money = money_for(@card, currency_in(@text))
 pub live held = @menu.sections.flat_map(held_dishes)
+pub live extras = @menu.sections.flat_map(extras_in)
+pub live held_extras = @extras.filter(extra => extra.hold is not none)
 pub live is_empty = @scans.is_empty()
 
 live readings = Map.of(@outline.entries, entry => (entry.spot, entry.fields))
@@ -40,6 +42,15 @@ pub fn fields_at(spot: Spot) -> Fields { @readings.get(spot) else Fields {} }
 
 pub fn section_at(line: Int) -> Section? {
   @menu.sections.first_where(section => section.heading.spot.line == line)
+}
+
+pub fn role_of(line: Int) -> Role? { @roles[try @scans.find_where(scan => scan.line.id == line)] }
+
+// The name of the last dish before a spot, if that's in the same section.
+pub fn dish_above(spot: Spot) -> Text? {
+  above = @outline.entries[..try @outline.entries.find_where(entry => entry.spot == spot)]
+  entry = try above.last_where(entry => entry.kind is :heading | :dish)
+  if entry.kind == :dish { @draft.corrected(entry.spot, :name, entry.fields.name) } else { none }
 }
 
 pub fn choose_role(line: Int, role: Role) { @store.change(it => it.roles[line] = role) }

@@ -19,7 +19,8 @@
   scrollbar-width: none;
 }
 
-.menu-dish { scroll-margin-top: 50px; transition: background 0.3s, box-shadow 0.3s; }
+li { scroll-margin-top: 50px; }
+.menu-dish { transition: background 0.3s, box-shadow 0.3s; }
 
 .followed {
   --glow: color-mix(in srgb, var(--menu-accent) 8%, transparent);

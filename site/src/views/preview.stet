@@ -5,14 +5,16 @@ import ../rules/card { Card, Course, Listing, Plate }
 import ../rules/marks { Mark }
 import ../rules/menu { Spot }
 
-// The line that the owner is working on.
-var followed: Int? = none
+// What the owner is working on.
+var followed: Spot? = none
 
 // Brings a dish or a section into view, so that she sees what her change does.
 pub fn follow(spot: Spot) {
-  @followed = spot.line
-  Window.scroll_into_view("preview-{spot.line}")
+  @followed = spot
+  Window.scroll_into_view(id_of(spot))
 }
+
+fn id_of(spot: Spot) -> HtmlName { "preview-{spot.line}-{spot.part}" }
 
 pub view Phone(card: Card, theme: Theme, money: Money) {
   <div class="phone">
@@ -40,7 +42,7 @@ pub view Phone(card: Card, theme: Theme, money: Money) {
 view JumpLinks(courses: [Course]) {
   if courses.size >= 2 {
     <nav class="menu-jump" aria-label="Sections of the menu">
-      for course in courses { <a href="#preview-{course.spot.line}">{course.name}</a> }
+      for course in courses { <a href="#{id_of(course.spot)}">{course.name}</a> }
     </nav>
   }
 }
@@ -48,7 +50,7 @@ view JumpLinks(courses: [Course]) {
 view CourseSection(course: Course, money: Money) {
   live columns = columns_of(course)
 
-  <section class="menu-course" id="preview-{course.spot.line}">
+  <section class="menu-course" id={id_of(course.spot)}>
     if course.name != "" { <h2>{course.name}<Symbols marks={course.marks}/></h2> }
     if course.note != "" { <p class="menu-note">{course.note}</p> }
     <Labels marks={course.marks}/>
@@ -68,11 +70,7 @@ view DishItem(plate: Plate, columns: [Text], money: Money) {
   live dish = plate.listing
   live prices = prices_of(@dish, columns, money)
 
-  <li
-    class="menu-dish"
-    class.followed={@followed == @dish.spot.line}
-    id="preview-{@dish.spot.line}"
-  >
+  <li class="menu-dish" class.followed={@followed == @dish.spot} id={id_of(@dish.spot)}>
     <div class="menu-line">
       <h3>{@dish.name}<Symbols marks={@dish.marks}/></h3>
       match @prices {
@@ -102,7 +100,7 @@ view ExtrasList(extras: [Listing], money: Money) {
   if not extras.is_empty() {
     <ul class="menu-extras">
       for extra in extras {
-        <li>
+        <li id={id_of(extra.spot)}>
           <div>{extra.name}<Symbols marks={extra.marks}/><Labels marks={extra.marks}/></div>
           <span class="menu-price">{surcharge_of(extra, money)}</span>
         </li>

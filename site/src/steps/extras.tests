@@ -1,0 +1,32 @@
+import test_tabs { css }
+import ../helpers { open_at }
+
+with test_tabs
+
+const burgers = "BURGERS\nClassic ... 12 (add bacon 2)\nMushroom ... 13\nAdd egg 1, cheese 3"
+
+test "extras are listed under their dish, or under their section" {
+  tab = open_at("Extras", burgers)
+  expect tab.texts(css(".menu-dish .menu-extras li")) == ["Add bacon +2"]
+  expect tab.texts(css(".menu-course > .menu-extras li")) == ["Add egg +1", "Add cheese +3"]
+  expect tab.is_disabled("What “Add bacon” goes with")
+}
+
+test "a line of extras can be moved to the dish above it" {
+  tab = open_at("Extras", burgers)
+  tab.type("What “Add egg” goes with", "Mushroom")
+  expect tab.texts(css(".menu-dish:last-child .menu-extras li")) == ["Add egg +1", "Add cheese +3"]
+}
+
+test "one extra on a line can be corrected, and is held if its prices don't fit" {
+  tab = open_at("Extras", burgers)
+  tab.type("Price of Add cheese", "4")
+  tab.type("Price of Add egg", "1/2")
+  expect tab.texts(css(".menu-course > .menu-extras li")) == ["Add cheese +4"]
+  expect tab.texts(css(".hold")) == ["Held for review. It has 2 prices for 1 size."]
+  expect tab.texts(css(".step-count")) == ["1 to review"]
+}
+
+test "a menu with no extras says how to add one" {
+  expect open_at("Extras", "Soup ... 5").has_text(css(".empty"), "No extras were found.")
+}
