@@ -11,6 +11,7 @@ import ./steps/extras { ExtrasStep }
 import ./steps/paste { PasteStep }
 import ./steps/sections { SectionsStep }
 import ./steps/sizes { SizesStep }
+import ./steps/symbols { SymbolsStep }
 import ./views/preview { Phone }
 import ./work
 
@@ -61,6 +62,7 @@ view CurrentStep() {
     :dishes => <DishesStep/>
     :sizes => <SizesStep/>
     :extras => <ExtrasStep/>
+    :symbols => <SymbolsStep/>
   }
   <StepButtons/>
 }

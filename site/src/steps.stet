@@ -7,6 +7,7 @@ pub table Step | label: Str | title: Str {
   dishes       | "Dishes"   | "Check each dish and its description"
   sizes        | "Sizes"    | "Match the prices to their sizes"
   extras       | "Extras"   | "Check the extras"
+  symbols      | "Symbols"  | "Explain your stars and other symbols"
 }
 
 pub table help_for(step: Step) -> Str {
@@ -15,6 +16,7 @@ pub table help_for(step: Step) -> Str {
   :dishes   => "Leave a price empty to use its section's. Type MP for market price."
   :sizes    => "A dish needs one price for each size. Type a dash, as in -/13, for a size that it doesn't come in."
   :extras   => "Add-ons and swaps are shown as surcharges, under their dish or at the end of their section."
+  :symbols  => "Dietary marks come only from these. Nothing is ever guessed from a dish's description."
 }
 
 pub var current = Step.paste
@@ -27,6 +29,7 @@ pub fn to_review(step: Step) -> Int {
   match step {
     :sizes => work.held.size
     :extras => work.held_extras.size
+    :symbols => work.unexplained.size
     else => 0
   }
 }

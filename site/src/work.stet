@@ -3,7 +3,7 @@
 import storage
 import widgets/toasts
 import ./conversion { menu_of, typed_legend }
-import ./draft { Correction, Draft }
+import ./draft { Correction, Draft, Explanation }
 import ./output/money { currency_in, money_for }
 import ./reading/fields { Field, Fields }
 import ./reading/outline { outline_of }
@@ -11,6 +11,7 @@ import ./reading/roles { Role, roles_of }
 import ./reading/scans { scan }
 import ./review { extras_in, held_dishes }
 import ./rules/card { publish }
+import ./rules/marks { Mark }
 import ./rules/menu { Section, Spot }
 
 pub const sample: Str = embed "sample.txt"
@@ -26,13 +27,15 @@ pub live scans = scan(@lines)
 pub live roles = roles_of(@scans, @chosen_roles)
 pub live outline = outline_of(@scans, @roles)
 pub live menu = menu_of(@outline, @draft)
-pub live typed_marks = typed_legend(@outline, @menu)
+pub live items = @menu.items()
+live typed_marks = typed_legend(@outline, @menu)
 pub live legend = @typed_marks.map(mark => @draft.explained(mark))
 pub live card = publish(@menu, @legend, @draft.raise)
 pub live money = money_for(@card, currency_in(@text))
 pub live held = @menu.sections.flat_map(held_dishes)
 pub live extras = @menu.sections.flat_map(extras_in)
 pub live held_extras = @extras.filter(extra => extra.hold is not none)
+pub live unexplained = @legend.filter(mark => mark.needs_explaining())
 pub live is_empty = @scans.is_empty()
 
 live readings = Map.of(@outline.entries, entry => (entry.spot, entry.fields))
@@ -58,6 +61,11 @@ pub fn choose_role(line: Int, role: Role) { @store.change(it => it.roles[line] =
 pub fn correct(spot: Spot, field: Field, now: Str) {
   correction = Correction { spot, field, was: fields_at(spot).get(field), now }
   @store.change(it => it.correct(correction))
+}
+
+pub fn explain(now: Mark) {
+  was = copy (@typed_marks.first_where(mark => mark.symbol == now.symbol) else return)
+  @store.change(it => it.explain(Explanation { was, now }))
 }
 
 pub fn retype(text: Str) { @store.change(it => it.retype(text)) }

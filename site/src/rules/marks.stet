@@ -11,6 +11,8 @@ pub data Mark { symbol: Text, meaning: Text = "", showing: Showing = :footnote }
 
 pub fn Mark.is_explained(self) -> Bool { not @meaning.is_blank() }
 
+pub fn Mark.needs_explaining(self) -> Bool { not @is_explained() and @showing != :hidden }
+
 // A label needs words, so a symbol that isn't explained is shown as it was typed.
 pub fn Mark.is_label(self) -> Bool { @showing == :label and @is_explained() }
 

@@ -1,0 +1,47 @@
+import test_tabs { css, role }
+import ../helpers { open_at }
+
+with test_tabs
+
+const salads = "SALADS\nLarb* ^ ... 9\nPapaya* ... 8\nTofu ... 7\n  vegan, or with egg ^\n\n* spicy"
+
+test "a symbol means what the typed key says, and nothing if it doesn't say" {
+  tab = open_at("Symbols", salads)
+  expect (tab.value("Meaning of *"), tab.value("Meaning of ^")) == ("Spicy", "")
+  expect tab.texts(css(".uses")) == [
+    "On Larb, Papaya.",
+    "On Larb. It's also in the description of Tofu, where it stays as typed.",
+  ]
+  expect tab.texts(css(".step-count")) == ["1 to review"]
+  expect tab.texts(css(".menu-symbol")) == ["^"]
+  expect tab.texts(css(".menu-foot dd")) == ["Spicy"]
+}
+
+test "an explained symbol joins the key, and can be a label or be left off" {
+  tab = open_at("Symbols", salads)
+  tab.type("Meaning of ^", "raw")
+  tab.click(role(:option, "May be served raw or undercooked"))
+  expect tab.texts(css(".menu-foot dd")) == ["Spicy", "May be served raw or undercooked"]
+  expect tab.count(css(".step-count")) == 0
+
+  tab.type("Meaning of ^", "Raw")
+  tab.press("escape")
+  tab.type("How ^ is shown", "Label beside the dish")
+  tab.type("How * is shown", "Leave off")
+  expect tab.texts(css(".menu-label")) == ["Raw"]
+  expect tab.texts(css(".menu-foot dd")) == ["Raw"]
+  expect tab.count(css(".menu-symbol")) == 0
+}
+
+test "retyping the key beats an earlier explanation" {
+  tab = open_at("Symbols", salads)
+  tab.type("Meaning of *", "Hot")
+  tab.click(css("[role=tab]", showing: "Paste"))
+  tab.type("Your menu", salads.replace("* spicy", "* has nuts"))
+  expect tab.texts(css(".menu-label")) == ["Has nuts", "Has nuts"]
+}
+
+test "words such as vegan make no symbols" {
+  tab = open_at("Symbols", "Vegan Burger - gluten free, spicy ... 9")
+  expect tab.has_text(css(".empty"), "No symbols were found") and tab.count(css(".menu-label")) == 0
+}
