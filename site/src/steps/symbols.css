@@ -7,7 +7,7 @@ li:last-child { border-end-start-radius: 14px; border-end-end-radius: 14px; }
 label { grid-template-columns: minmax(0, 1fr); }
 select, label :global(input) { width: 100%; }
 
-.glyph {
+.sign {
   grid-row: span 2;
   align-self: center;
   display: grid;
@@ -24,5 +24,5 @@ select, label :global(input) { width: 100%; }
 
 @media (width < 600px) {
   li { grid-template-columns: 3.5rem minmax(0, 1fr); padding-inline: 12px; }
-  .glyph { grid-row: span 3; align-self: start; }
+  .sign { grid-row: span 3; align-self: start; }
 }

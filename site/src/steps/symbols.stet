@@ -34,7 +34,7 @@ view SymbolRow(mark: Mark) {
     class.unexplained={mark.needs_explaining()}
     on.focusin={if @marked.first() is some(item) { preview.follow(item.spot) }}
   >
-    <span class="glyph">{mark.symbol}</span>
+    <span class="sign">{mark.symbol}</span>
     <label>
       <span class="field-label">"Means"</span>
       <combobox.Combobox
