@@ -9,6 +9,7 @@ import ./steps { Step }
 import ./steps/dishes { DishesStep }
 import ./steps/extras { ExtrasStep }
 import ./steps/paste { PasteStep }
+import ./steps/raise { RaiseStep }
 import ./steps/sections { SectionsStep }
 import ./steps/sizes { SizesStep }
 import ./steps/symbols { SymbolsStep }
@@ -63,6 +64,7 @@ view CurrentStep() {
     :sizes => <SizesStep/>
     :extras => <ExtrasStep/>
     :symbols => <SymbolsStep/>
+    :raise => <RaiseStep/>
   }
   <StepButtons/>
 }

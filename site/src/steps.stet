@@ -8,6 +8,7 @@ pub table Step | label: Str | title: Str {
   sizes        | "Sizes"    | "Match the prices to their sizes"
   extras       | "Extras"   | "Check the extras"
   symbols      | "Symbols"  | "Explain your stars and other symbols"
+  raise        | "Raise"    | "Raise some prices, if you like"
 }
 
 pub table help_for(step: Step) -> Str {
@@ -17,6 +18,7 @@ pub table help_for(step: Step) -> Str {
   :sizes    => "A dish needs one price for each size. Type a dash, as in -/13, for a size that it doesn't come in."
   :extras   => "Add-ons and swaps are shown as surcharges, under their dish or at the end of their section."
   :symbols  => "Dietary marks come only from these. Nothing is ever guessed from a dish's description."
+  :raise    => "This step is optional. Only the prices that you choose will change, and your typed menu stays as it is."
 }
 
 pub var current = Step.paste

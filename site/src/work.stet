@@ -11,8 +11,10 @@ import ./reading/roles { Role, roles_of }
 import ./reading/scans { scan }
 import ./review { extras_in, held_dishes }
 import ./rules/card { publish }
+import ./rules/changes { changes_on }
 import ./rules/marks { Mark }
 import ./rules/menu { Section, Spot }
+import ./rules/raise { Ending, Increase, Rounding }
 
 pub const sample: Str = embed "sample.txt"
 
@@ -36,6 +38,7 @@ pub live held = @menu.sections.flat_map(held_dishes)
 pub live extras = @menu.sections.flat_map(extras_in)
 pub live held_extras = @extras.filter(extra => extra.hold is not none)
 pub live unexplained = @legend.filter(mark => mark.needs_explaining())
+pub live changes = changes_on(@card)
 pub live is_empty = @scans.is_empty()
 
 live readings = Map.of(@outline.entries, entry => (entry.spot, entry.fields))
@@ -66,6 +69,19 @@ pub fn correct(spot: Spot, field: Field, now: Str) {
 pub fn explain(now: Mark) {
   was = copy (@typed_marks.first_where(mark => mark.symbol == now.symbol) else return)
   @store.change(it => it.explain(Explanation { was, now }))
+}
+
+pub fn choose(spots: [Spot], is_chosen: Bool) { @store.change(it => it.choose(spots, is_chosen)) }
+
+pub fn set_increase(increase: Increase) { @store.change(it => it.raise.increase = increase) }
+
+pub fn set_rounding(rounding: Rounding) { @store.change(it => it.raise.rounding = rounding) }
+
+pub fn set_ending(ending: Ending, is_favorite: Bool) {
+  @store.change(it => {
+    it.raise.endings.retain(other => other != ending)
+    if is_favorite { it.raise.endings.push(ending) }
+  })
 }
 
 pub fn retype(text: Str) { @store.change(it => it.retype(text)) }

@@ -234,9 +234,8 @@ fn Context.describes(self, scan: Scan, dish: Scan) -> Bool {
   is_under =
     scan.indent > dish.indent or (scan.starts_in_lowercase() and not dish.starts_in_lowercase())
   if scan.has_price() {
-    if @is_dish_priced {
-      return is_under and not scan.has_leader() and not scan.is_like_name()
-    }
+    is_sentence = not scan.is_like_name() or scan.dish.description != ""
+    if @is_dish_priced { return is_under and is_sentence and not scan.has_leader() }
 
     return is_under or not (@has_shared_price or scan.is_like_name())
   }

@@ -1,0 +1,125 @@
+import fields
+import extra/data_table
+import ../reading/tokens { tokens_of }
+import ../rules/menu { Item, Price, Section, Spot }
+import ../views/preview
+import ../work
+import ./raise_settings { RaiseSettings }
+
+// The prices that were typed at one spot. A section's shared price has one row for all its dishes.
+data Row { spot: Spot, name: Text, before: Text, after: Text, is_chosen: Bool }
+Row is fields.Fields
+
+const columns: List<data_table.Column> = [
+  data_table.column("name", "Price to raise", sortable: false, cell_class: "wrap"),
+  data_table.column("before", "Now", sortable: false, numeric: true),
+  data_table.column("after", "New", sortable: false, numeric: true),
+]
+
+pub view RaiseStep() {
+  live spots = work.menu.sections.flat_map(section => rows_for(section)).map(row => row.spot)
+
+  <RaiseSettings/>
+  <div class="row">
+    <button on.click={work.choose(@spots, true)}>"Choose all"</button>
+    <button class="ghost" on.click={work.choose(@spots, false)}>"Choose none"</button>
+    <p class="end" role="status">
+      "{work.changes.size.with_noun("price", "prices")} on the page will change."
+    </p>
+  </div>
+  if @spots.is_empty() { <p class="empty sheet">"There are no prices to raise."</p> }
+  for section in work.menu.sections key section.heading.spot {
+    rows = rows_for(section)
+    if not rows.is_empty() { <SectionPrices name={section.title()} rows={rows}/> }
+  }
+  if not work.changes.is_empty() { <PricesInWords/> }
+}
+
+view SectionPrices(name: Str, rows: List<Row>) {
+  live table =
+    data_table.table(rows, row => "{row.spot.line}-{row.spot.part}", columns, is_paged: false)
+
+  <section class="sheet">
+    <header><h3>{name}</h3><SectionChoice name={name} rows={rows}/></header>
+    <data_table.Table class="prices" table={@table} label="Prices in {name}" cards={false}>
+      view cell(row, field) { <Cell row={row} field={field}/> }
+    </data_table.Table>
+  </section>
+}
+
+view Cell(row: Row, field: Str) {
+  match field {
+    "name" => <label>
+      <input
+        type="checkbox"
+        checked={row.is_chosen}
+        on.change={
+          work.choose([row.spot], checked)
+          preview.follow(row.spot)
+        }
+      />
+      {row.name}
+    </label>
+    "before" => <span class="before" class.muted={row.is_chosen}>{row.before}</span>
+    else => if row.is_chosen { <strong class="after">{row.after}</strong> }
+  }
+}
+
+view SectionChoice(name: Str, rows: [Row]) {
+  live has_all = rows.all(row => row.is_chosen)
+  live words = if @has_all { "Choose none" } else { "Choose all" }
+
+  <button
+    class="link small"
+    aria-label="{@words} in {name}"
+    on.click={work.choose(rows.map(row => row.spot), not @has_all)}
+  >
+    {@words}
+  </button>
+}
+
+// A price in the middle of a sentence can't be raised, so the owner is told where those are.
+view PricesInWords() {
+  live sentences = work.menu.intro + work.items.map(item => item.description) + work.menu.footer
+  live priced = @sentences.filter(
+    text => tokens_of(text).any(token => token.kind is :amount(_) and not token.is_bare_number())
+  )
+
+  if not @priced.is_empty() {
+    <p class="alert warning">
+      "Prices inside sentences aren't raised, so check these yourself: “{@priced.join("”, “")}”."
+    </p>
+  }
+}
+
+fn rows_for(section: Section) -> List<Row> {
+  sharing = section.dishes.filter(dish => dish.item.asking is :blank).map(dish => dish.item.name)
+  var named = List<(Item, Text)>()
+  if not sharing.is_empty() {
+    named.push((section.heading, "Shared by {sharing.join(", ")}"))
+  }
+
+  for dish in section.dishes {
+    is_held = work.held.any(held => held.item.spot == dish.item.spot)
+    named.push((dish.item, if is_held { "{dish.item.name} (held)" } else { dish.item.name }))
+    for extra in dish.extras { named.push((extra, "{dish.item.name}: {extra.name}")) }
+  }
+
+  for extra in section.extras { named.push((extra, extra.name)) }
+  named.filter_map(((item, name)) => row_for(item, name))
+}
+
+fn row_for(item: Item, name: Str) -> Row? {
+  :prices(prices) = item.asking else return none
+  if not prices.any(price => price is :amount(cents) and cents > 0) { return none }
+  raise = work.draft.raise
+  Row {
+    spot: item.spot,
+    name,
+    before: written(prices),
+    after: written(prices.map(price => raise.price_for(item.spot, price))),
+    is_chosen: raise.chosen.has(item.spot),
+  }
+}
+
+fn written(prices: [Price]) -> Text { prices.map(price => work.money.price(price)).join(" / ") }

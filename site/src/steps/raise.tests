@@ -1,0 +1,63 @@
+import test_tabs { css }
+import ../helpers { open_at, previewed }
+
+with test_tabs
+
+const curries = """
+  CURRIES all 14
+  Green Curry
+  Red Curry
+  Duck Curry ... 18
+  Add roti 3
+
+  DRINKS
+  Tea ... 4
+    a refill is 1.50 more
+  Wine ... MP
+  """
+
+test "nothing changes until a price is chosen, and a shared price leaves a dish's own alone" {
+  tab = open_at("Raise", curries)
+  expect tab.is_visible("0 prices on the page will change.")
+  expect tab.texts(css(".before")) == ["14", "18", "3", "4"]
+  tab.click("Shared by Green Curry, Red Curry")
+  expect tab.texts(css(".after")) == ["14.95"]
+  expect tab.is_visible("2 prices on the page will change.")
+  expect previewed(tab)
+    == ["Green Curry 14.95", "Red Curry 14.95", "Duck Curry 18.00", "Tea 4.00", "Wine Market price"]
+  expect tab.has_text(css(".alert"), "check these yourself: “a refill is 1.50 more”.")
+}
+
+test "the new prices follow the size of the raise, the endings and the rounding" {
+  tab = open_at("Raise", curries)
+  tab.click("Choose all")
+  tab.type("Raise by", "10")
+  expect tab.texts(css(".after")) == ["15.50", "19.95", "3.50", "4.50"]
+  tab.click(".50")
+  expect tab.texts(css(".after")) == ["15.95", "19.95", "3.95", "4.95"]
+  tab.type("Then round", "To the nearest ending")
+  expect tab.texts(css(".after")) == ["14.95", "19.95", "3.95", "4.95"]
+  tab.click("Amount")
+  tab.type("Raise by", "1.25")
+  tab.type("Another ending", ".30")
+  tab.click("Add")
+  expect tab.texts(css(".after")) == ["15.30", "19.30", "4.30", "5.30"]
+}
+
+test "choosing twice doesn't raise twice, and a section can be taken back out" {
+  tab = open_at("Raise", curries)
+  tab.click("Choose all")
+  tab.click("Choose all")
+  tab.click("Choose none in CURRIES")
+  tab.reload()
+  expect previewed(tab)[2..4] == ["Duck Curry 18.00", "Tea 4.50"]
+}
+
+test "a raise that makes no sense changes nothing" {
+  tab = open_at("Raise", curries)
+  tab.click("Tea")
+  for typed in ["-5", "500", "lots", ""] {
+    tab.type("Raise by", typed)
+    expect tab.texts(css(".after")) == ["4.50"]
+  }
+}
