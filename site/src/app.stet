@@ -7,6 +7,7 @@ import ./conversion { card_for }
 import ./output/money { Money }
 import ./steps { Step }
 import ./steps/dishes { DishesStep }
+import ./steps/download { DownloadStep }
 import ./steps/extras { ExtrasStep }
 import ./steps/paste { PasteStep }
 import ./steps/raise { RaiseStep }
@@ -65,6 +66,7 @@ view CurrentStep() {
     :extras => <ExtrasStep/>
     :symbols => <SymbolsStep/>
     :raise => <RaiseStep/>
+    :download => <DownloadStep/>
   }
   <StepButtons/>
 }
@@ -96,7 +98,7 @@ view Preview() {
     <Phone card={example} theme={:trattoria} money={Money { currency: :plain }}/>
     <p class="caption">"This is the example. Your own menu will appear here."</p>
   } else {
-    <Phone card={work.card} theme={:trattoria} money={work.money}/>
+    <Phone card={work.card} theme={work.draft.theme} money={work.money}/>
     <p class="caption">"What your diners will see"</p>
   }
 }

@@ -1,7 +1,7 @@
 // Reads a draft's text, and applies the owner's corrections to make her menu and her key.
 import ./draft { Draft }
 import ./reading/dishes { read_symbols }
-import ./reading/outline { Entry, Outline, outline_of }
+import ./reading/outline { Entry, Outline, outline_of, title_spot }
 import ./reading/prices { read_asking }
 import ./reading/roles { roles_of }
 import ./reading/scans { scan }
@@ -29,7 +29,8 @@ pub fn menu_of(outline: Outline, draft: Draft) -> Menu {
     }
   }
 
-  Menu { title: outline.title, intro: outline.intro, sections, footer: outline.footer }
+  title = draft.corrected(title_spot, :name, outline.title)
+  Menu { title: title.trim(), intro: outline.intro, sections, footer: outline.footer }
 }
 
 fn item_of(entry: Entry, draft: Draft) -> Item {

@@ -1,5 +1,7 @@
 // All that the owner has typed and chosen. Everything else is worked out from this.
 import json { Json }
+import ./output/layout { Theme }
+import ./output/money { Currency }
 import ./reading/fields { Field }
 import ./reading/roles { Role }
 import ./reading/scans { Line }
@@ -23,6 +25,9 @@ pub data Draft {
   corrections: List<Correction> = [],
   explanations: List<Explanation> = [],
   raise: Raise = Raise {},
+  theme: Theme = :trattoria,
+  // With none, prices are written as they are in her text.
+  currency: Currency? = none,
 }
 
 pub Draft is Json

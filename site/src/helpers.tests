@@ -10,7 +10,7 @@ pub fn words_in(html: Str) -> Text {
 // Opens the page, pastes a menu and goes to one of the steps.
 pub fn open_at(step: Str, menu: Str) -> BrowserTab {
   tab = open_tab("/")
-  tab.type("Your menu", menu)
+  tab.paste("Your menu", menu)
   tab.click(css("[role=tab]", showing: step))
   tab
 }

@@ -9,6 +9,7 @@ pub table Step | label: Str | title: Str {
   extras       | "Extras"   | "Check the extras"
   symbols      | "Symbols"  | "Explain your stars and other symbols"
   raise        | "Raise"    | "Raise some prices, if you like"
+  download     | "Download" | "Download your page"
 }
 
 pub table help_for(step: Step) -> Str {
@@ -19,6 +20,7 @@ pub table help_for(step: Step) -> Str {
   :extras   => "Add-ons and swaps are shown as surcharges, under their dish or at the end of their section."
   :symbols  => "Dietary marks come only from these. Nothing is ever guessed from a dish's description."
   :raise    => "This step is optional. Only the prices that you choose will change, and your typed menu stays as it is."
+  :download => "Put the file on your website, or send it to whoever looks after that."
 }
 
 pub var current = Step.paste

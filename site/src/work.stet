@@ -4,9 +4,10 @@ import storage
 import widgets/toasts
 import ./conversion { menu_of, typed_legend }
 import ./draft { Correction, Draft, Explanation }
-import ./output/money { currency_in, money_for }
+import ./output/layout { Theme }
+import ./output/money { Currency, currency_in, money_for }
 import ./reading/fields { Field, Fields }
-import ./reading/outline { outline_of }
+import ./reading/outline { outline_of, title_spot }
 import ./reading/roles { Role, roles_of }
 import ./reading/scans { scan }
 import ./review { extras_in, held_dishes }
@@ -33,7 +34,7 @@ pub live items = @menu.items()
 live typed_marks = typed_legend(@outline, @menu)
 pub live legend = @typed_marks.map(mark => @draft.explained(mark))
 pub live card = publish(@menu, @legend, @draft.raise)
-pub live money = money_for(@card, currency_in(@text))
+pub live money = money_for(@card, @draft.currency else currency_in(@text))
 pub live held = @menu.sections.flat_map(held_dishes)
 pub live extras = @menu.sections.flat_map(extras_in)
 pub live held_extras = @extras.filter(extra => extra.hold is not none)
@@ -44,7 +45,10 @@ pub live is_empty = @scans.is_empty()
 live readings = Map.of(@outline.entries, entry => (entry.spot, entry.fields))
 
 // What was read at a spot, before any corrections. A row that's about to go has nothing.
-pub fn fields_at(spot: Spot) -> Fields { @readings.get(spot) else Fields {} }
+pub fn fields_at(spot: Spot) -> Fields {
+  if spot == title_spot { return Fields { name: @outline.title } }
+  @readings.get(spot) else Fields {}
+}
 
 pub fn section_at(line: Int) -> Section? {
   @menu.sections.first_where(section => section.heading.spot.line == line)
@@ -83,6 +87,10 @@ pub fn set_ending(ending: Ending, is_favorite: Bool) {
     if is_favorite { it.raise.endings.push(ending) }
   })
 }
+
+pub fn set_theme(theme: Theme) { @store.change(it => it.theme = theme) }
+
+pub fn set_currency(currency: Currency) { @store.change(it => it.currency = currency) }
 
 pub fn retype(text: Str) { @store.change(it => it.retype(text)) }
 

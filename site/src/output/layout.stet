@@ -2,11 +2,11 @@
 import ../rules/card { Course, Listing }
 import ./money { Money }
 
-pub table Theme | label: Str  | paper: Literal {
-  trattoria     | "Trattoria" | "#fbf5e9"
-  garden        | "Garden"    | "#ffffff"
-  diner         | "Diner"     | "#fffbea"
-  evening       | "Evening"   | "#171a21"
+pub table Theme | label: Str {
+  trattoria     | "Trattoria"
+  garden        | "Garden"
+  diner         | "Diner"
+  evening       | "Evening"
 }
 
 // More columns than this would leave a phone no room for the names.

@@ -27,6 +27,9 @@ pub data Outline {
 // Stands for the heading of any dishes that come before the first one.
 const no_heading = Spot { line: 0 }
 
+// Where corrections to the restaurant's name are kept, since it may have no line.
+pub const title_spot = Spot { line: -1 }
+
 pub fn outline_of(scans: [Scan], roles: [Role]) -> Outline {
   var outline = Outline {}
   for at, scan in scans { outline.add_line(scan, roles[at]) }

@@ -55,7 +55,11 @@ view IncreaseChoice(increase: Increase) {
 view PercentInput(first: Percent) {
   var percent = first
 
-  <input inputmode="decimal" value={edit @percent} on.input={work.set_increase(:percent(@percent))}/>
+  <input
+    inputmode="decimal"
+    value={edit @percent}
+    on.input={work.set_increase(:percent(@percent))}
+  />
 }
 
 view AmountInput(first: Amount) {

@@ -1,0 +1,136 @@
+import fields
+import icons { Icon }
+import extra/data_table
+import ../output/changes_file { changes_file }
+import ../output/layout { Theme }
+import ../output/money { Currency, Money }
+import ../output/page { page_of }
+import ../reading/outline { title_spot }
+import ../steps { Step }
+import ../views/field { FieldInput }
+import ../work
+
+pub view DownloadStep() {
+  <Unfinished/>
+  <section class="sheet">
+    <h3>"The menu page"</h3>
+    <Look/>
+    <div class="row">
+      <button class="primary" on.click={download_page()}>
+        <Icon name={icons.download}/>"Download the menu page"
+      </button>
+      <p class="muted" role="status">
+        "It has {dish_count().with_noun("dish", "dishes")}, in one file that needs nothing else."
+      </p>
+    </div>
+  </section>
+  <section class="sheet">
+    <h3>"The price changes"</h3>
+    if work.changes.is_empty() {
+      <p class="muted">"No prices were raised, so there's nothing to list."</p>
+    } else {
+      <div class="row">
+        <button on.click={download_changes()}>
+          <Icon name={icons.download}/>"Download the price changes"
+        </button>
+        <p class="muted">"A spreadsheet, for updating the till."</p>
+      </div>
+      <ChangesTable/>
+    }
+  </section>
+}
+
+fn dish_count() -> Int { work.card.courses.sum(course => course.plates.size) }
+
+fn download_page() {
+  page = page_of(work.card, work.draft.theme, work.money)
+  Files.download(Files.from_bytes("menu.html", "text/html", page.text()))
+}
+
+fn download_changes() {
+  sheet = changes_file(work.changes, work.money.currency)
+  Files.download(Files.from_bytes("price-changes.csv", "text/csv", sheet))
+}
+
+// What the owner should know before she publishes the page.
+view Unfinished() {
+  if not work.held.is_empty() {
+    <Reminder step={:sizes}>
+      "Held dishes are left off the page: {work.held.map(held => held.name()).join(", ")}."
+    </Reminder>
+  }
+  if not work.held_extras.is_empty() {
+    <Reminder step={:extras}>
+      "The page leaves off {work.held_extras.size.with_noun("held extra", "held extras")}."
+    </Reminder>
+  }
+  if not work.unexplained.is_empty() {
+    <Reminder step={:symbols}>
+      "Diners won't be told what these symbols mean: {work.unexplained.map(mark => mark.symbol).join(" ")}"
+    </Reminder>
+  }
+}
+
+view Reminder(step: Step, children: view()) {
+  <div class="reminder">
+    <p>children()</p>
+    <button class="small" on.click={steps.turn_to(step)}>
+      "Review {step.label.lower_ascii()}"
+    </button>
+  </div>
+}
+
+view Look() {
+  <div class="look">
+    <FieldInput spot={title_spot} field={:name} label="Name at the top" hint="Menu"/>
+    <label>
+      <span class="field-label">"Write prices as"</span>
+      <select value={work.money.currency} on.change={work.set_currency(value)}>
+        for currency in Currency.all { <option value={currency.name}>{currency.label}</option> }
+      </select>
+    </label>
+  </div>
+  <div class="themes" role="group" aria-label="Look of the page">
+    for theme in Theme.all {
+      <button
+        class="plain swatch menu theme-{theme.name}"
+        aria-label={theme.label}
+        aria-pressed={work.draft.theme == theme}
+        on.click={work.set_theme(theme)}
+      >
+        <strong>{theme.label}</strong>
+        <span class="menu-line">"Soup"<span class="menu-price">"9"</span></span>
+      </button>
+    }
+  </div>
+}
+
+data Row { id: Text, item: Text, section: Text, before: Text, after: Text, increase: Text }
+Row is fields.Fields
+
+const columns: List<data_table.Column> = [
+  data_table.column("item", "Item", sortable: false, cell_class: "wrap"),
+  data_table.column("section", "Section", sortable: false),
+  data_table.column("before", "Old", sortable: false, numeric: true),
+  data_table.column("after", "New", sortable: false, numeric: true),
+  data_table.column("increase", "Increase", sortable: false, numeric: true),
+]
+
+view ChangesTable() {
+  live money = Money { currency: work.money.currency }
+  live rows = List.filled_by(work.changes.size, at => {
+    change = work.changes[at]
+    Row {
+      id: "{at}",
+      item: if change.size == "" { change.item } else { "{change.item} ({change.size})" },
+      section: change.section,
+      before: @money.amount(change.was),
+      after: @money.amount(change.now),
+      increase: "+{@money.amount(change.now - change.was)}",
+    }
+  })
+
+  live table = data_table.table(@rows, row => row.id, columns, is_paged: false)
+
+  <data_table.Table class="changes" table={@table} label="Price changes"/>
+}

@@ -1,0 +1,63 @@
+import test_tabs { css }
+import ../helpers { open_at, words_in }
+
+with test_tabs
+
+const sample: Str = embed "../sample.txt"
+
+fn without_spaces(text: Str) -> Text { text.replace(" ", "").replace("\n", "") }
+
+test "the downloaded page says just what the preview does" {
+  tab = open_at("Sizes", sample)
+  tab.click("Wonton Soup: Call them Small / Medium / Large")
+  tab.click(css("[role=tab]", showing: "Download"))
+  tab.click("Download the menu page")
+  [page] = tab.downloads()[..] else panic("one file was downloaded")
+  expect page.name == "menu.html"
+  expect without_spaces(words_in(page.text())) == without_spaces(tab.texts(css(".screen"))[0])
+  expect page.text().contains("Wonton Soup") and not page.text().contains("Crab Fried Noodles")
+  expect tab.is_visible("It has 15 dishes, in one file that needs nothing else.")
+}
+
+test "the owner is told what's unfinished, and can go to it" {
+  tab = open_at("Download", "SOUPS\nTom Yum* ... 5\n  add egg 1/2\nWonton ... 5/8")
+  expect tab.texts(css(".reminder p")) == [
+    "Held dishes are left off the page: Wonton.",
+    "The page leaves off 1 held extra.",
+    "Diners won't be told what these symbols mean: *",
+  ]
+  expect tab.is_visible("No prices were raised, so there's nothing to list.")
+  tab.click("Review symbols")
+  expect tab.is_focused(css("h2", text: "Explain your stars and other symbols"))
+}
+
+test "the name, the look and the currency go into the page" {
+  tab = open_at("Download", "Soup ... 5.50")
+  tab.type(css(".look input"), "Chez Nous")
+  tab.click("Evening")
+  tab.type("Write prices as", "£9.50")
+  tab.click("Download the menu page")
+  page = tab.downloads()[0].text()
+  expect words_in(page) == "Chez Nous Soup £5.50"
+  expect page.contains(`<body class="menu theme-evening">`)
+  expect tab.count(css(".screen.theme-evening")) == 1
+}
+
+test "the page and the list of changes have the same new prices" {
+  tab = open_at("Raise", "SOUPS (cup/bowl) all 5/8\nTom Yum\nCrab Soup ... 7/12")
+  tab.click("Shared by Tom Yum")
+  tab.click("Next: Download")
+  expect tab.texts(css(".changes td")).filter(text => text != "") == [
+    "Tom Yum (Cup)", "SOUPS", "5.00", "5.50", "+0.50", "Tom Yum (Bowl)", "SOUPS", "8.00", "8.50",
+    "+0.50",
+  ]
+
+  tab.click("Download the menu page")
+  tab.click("Download the price changes")
+  [page, changes] = tab.downloads()[..] else panic("two files were downloaded")
+  expect words_in(page.text())
+    == "Menu SOUPS Cup Bowl Tom Yum Cup 5.50 Bowl 8.50 Crab Soup Cup 7.00 Bowl 12.00"
+  expect changes.name == "price-changes.csv"
+  expect changes.text().lines()[1..]
+    == ["SOUPS,Tom Yum,Cup,5.00,5.50,0.50", "SOUPS,Tom Yum,Bowl,8.00,8.50,0.50"]
+}
