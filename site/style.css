@@ -15,7 +15,7 @@
 }
 
 /* A field that takes the focus stays clear of the bars at the top and the bottom. */
-main :is(input, select, button, summary) { scroll-margin-block: 90px; }
+main :is(input, textarea, select, button, summary) { scroll-margin-block: 90px; }
 body { background: var(--desk); }
 
 /* A white sheet on the desk, which holds one section or one group of settings. */
@@ -28,6 +28,8 @@ body { background: var(--desk); }
   border-radius: 14px;
   background: var(--sheet);
 }
+
+.alert { margin: 0; }
 
 .sheet h3 { margin: 0; font: 700 1.1rem/1.3 var(--font-heading); }
 

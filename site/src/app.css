@@ -61,3 +61,39 @@ aside {
 
 .step-buttons { position: sticky; bottom: 0; z-index: 4; display: flex; gap: 8px; margin: 0 -6px; padding: 22px 6px 16px; background: linear-gradient(transparent, var(--desk) 16px); }
 .next { margin-left: auto; }
+.open-preview { display: none; }
+
+.preview-dialog {
+  display: grid;
+  grid-template: minmax(0, 1fr) auto auto / minmax(0, 1fr);
+  gap: 8px;
+  width: min(414px, 100vw);
+  max-width: none;
+  height: min(900px, 100dvh);
+  max-height: none;
+  padding: 12px;
+}
+
+/* Only the current step keeps its name. */
+@media (width < 1240px) {
+  .steps :global([aria-selected="false"]) { position: relative; padding-right: 7px; }
+  .steps :global([aria-selected="false"]) .step-label { position: absolute; width: 1px; height: 1px; overflow: hidden; clip-path: inset(50%); }
+  .steps :global([aria-selected="false"]) .step-count { position: absolute; top: -3px; right: -3px; scale: 0.85; }
+}
+
+@media (width < 1100px) {
+  .app { grid-template-columns: minmax(0, 820px); }
+  aside { display: none; }
+  .open-preview { display: inline-flex; }
+}
+
+@media (width < 760px) {
+  .app { --bar-height: 96px; padding-inline: 12px; }
+  .bar { position: absolute; flex-direction: column; justify-content: center; align-items: stretch; gap: 4px; padding: 4px 9px 0; }
+  h1 { padding-left: 6px; }
+  h2 { font-size: 1.45rem; }
+  .step { padding-top: 18px; }
+  .steps { justify-content: space-between; gap: 0; }
+  .steps :global([role="tab"][aria-selected="false"]) { padding-inline: 5px; }
+  .step-buttons { gap: 4px; }
+}

@@ -1,5 +1,6 @@
 // Turns a restaurant's loosely typed menu into a page for phones.
 import icons { Icon }
+import widgets/dialog
 import widgets/tabs
 import widgets/toasts
 import widgets/tooltips
@@ -19,6 +20,9 @@ import ./work
 
 const example = card_for(work.sample)
 
+// A narrow window has no room for the preview beside the steps, so there it opens over them.
+var is_previewing = false
+
 view Page() {
   <div class="app" id="top">
     <header class="bar">
@@ -26,7 +30,14 @@ view Page() {
       <StepTabs/>
     </header>
     <main><tabs.Panel id="steps" class="step"><CurrentStep/></tabs.Panel></main>
-    <aside aria-label="Preview"><Preview/></aside>
+    if @is_previewing {
+      <dialog.Dialog class="preview-dialog" aria-label="Preview" on.close={@is_previewing = false}>
+        <Preview/>
+        <button on.click={@is_previewing = false}>"Close"</button>
+      </dialog.Dialog>
+    } else {
+      <aside aria-label="Preview"><Preview/></aside>
+    }
     <toasts.ToastList/>
     <tooltips.Tooltips/>
   </div>
@@ -43,7 +54,7 @@ view StepTabs() {
   >
     view label(step) {
       <span class="step-number" aria-hidden="true">"{Int(step) + 1}"</span>
-      {step.label}
+      <span class="step-label">{step.label}</span>
       count = steps.to_review(step)
       if count > 0 {
         <span class="step-count">"{count}"<span class="sr-only">" to review"</span></span>
@@ -85,6 +96,9 @@ view StepButtons() {
         <Icon name={icons.arrow_left}/>"Back"
       </button>
     }
+    <button class="open-preview" on.click={@is_previewing = true}>
+      <Icon name={icons.smartphone}/>"Preview"
+    </button>
     if steps.next is some(step) {
       <button class="primary next" disabled={work.is_empty} on.click={steps.turn_to(step)}>
         "Next: {step.label}"<Icon name={icons.arrow_right}/>

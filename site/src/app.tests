@@ -1,4 +1,5 @@
 import test_tabs { css, open_tab }
+import ./helpers { open_at }
 
 with test_tabs
 
@@ -30,4 +31,20 @@ test "a text file can be opened, and any other is explained" {
   expect tab.has_text(css("[role=alert]"), "That isn't a plain text file.")
   tab.type("Open a text file", "menu.txt")
   expect tab.value("Your menu") == "Soup ... 5\nRice ... 2"
+}
+
+test "on a phone every step fits, and the preview opens over it" {
+  set_time_limit(120s)
+  tab = open_at("Raise", work.sample)
+  tab.click("Choose all")
+  tab.resize(360, 740)
+  for step in Step.all {
+    tab.click(css("[role=tab]", showing: step.label))
+    expect not tab.overflows_horizontally(css("html"))
+  }
+
+  tab.click("Preview")
+  expect tab.texts(css("dialog .menu h1")) == ["Golden Lotus Thai Kitchen"]
+  tab.click("Close")
+  expect tab.count(css("dialog")) == 0
 }

@@ -1,7 +1,7 @@
-li { grid-template-columns: minmax(0, 3fr) minmax(0, 5fr) 5rem 7.5rem; }
+.field-rows > li { align-items: start; grid-template-columns: minmax(0, 3fr) minmax(0, 5fr) 5rem 7.5rem; }
 .name :global(input) { font-weight: 600; }
 
 @media (width < 600px) {
-  li { grid-template-columns: 1fr 1fr; }
+  .field-rows > li { grid-template-columns: 1fr 1fr; }
   .name, .description { grid-column: 1 / -1; }
 }

@@ -9,4 +9,8 @@ textarea {
   white-space: pre;
 }
 
+@media (width < 600px) {
+  textarea { padding: 12px; font-size: 12px; }
+}
+
 textarea::placeholder { color: color-mix(in srgb, var(--muted-foreground) 65%, transparent); }

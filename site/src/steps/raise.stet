@@ -12,8 +12,8 @@ Row is fields.Fields
 
 const columns: List<data_table.Column> = [
   data_table.column("name", "Price to raise", sortable: false, cell_class: "wrap"),
-  data_table.column("before", "Now", sortable: false, numeric: true),
-  data_table.column("after", "New", sortable: false, numeric: true),
+  data_table.column("before", "Now", sortable: false, numeric: true, cell_class: "wrap"),
+  data_table.column("after", "New", sortable: false, numeric: true, cell_class: "wrap"),
 ]
 
 pub view RaiseStep() {
@@ -122,4 +122,6 @@ fn row_for(item: Item, name: Str) -> Row? {
   }
 }
 
-fn written(prices: [Price]) -> Text { prices.map(price => work.money.price(price)).join(" / ") }
+fn written(prices: [Price]) -> Text {
+  prices.map(price => work.money.price(price)).join("\u{a0}/ ")
+}

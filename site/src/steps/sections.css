@@ -36,7 +36,7 @@ select {
 
 code { padding: 0; border: 0; background: none; font: 13.5px/1.4 var(--font-typed); white-space: pre-wrap; overflow-wrap: anywhere; }
 
-.heading-fields { grid-column: 1 / -1; display: grid; grid-template-columns: 10.5rem minmax(0, 1fr) 8rem 5.5rem; gap: 6px 16px; }
+.heading-fields { grid-column: 1 / -1; display: grid; align-items: start; grid-template-columns: 10.5rem minmax(0, 1fr) 8rem 5.5rem; gap: 6px 16px; }
 .sharing { grid-column: 1 / -1; margin: 0; font-size: 0.85rem; }
 
 @media (width < 600px) {

@@ -21,17 +21,25 @@ pub view FieldInput(
   // The name as it was typed, so that a field's label holds still while the name is corrected.
   live full_label = "{label} of {if @fields.name == "" { "the unnamed one" } else { @fields.name }}"
 
-  <label class="field" class.corrected={@now != @was} ...>
+  <label class="field" class.corrected={@now != @was} on.focusin={preview.follow(spot)} ...>
     <span class="field-label">{label}</span>
-    <input
-      aria-label={@full_label}
-      aria-invalid={is_wrong}
-      autocomplete="off"
-      placeholder={hint}
-      value={@now}
-      on.input={work.correct(spot, field, value)}
-      on.focus={preview.follow(spot)}
-    />
+    if field == :description {
+      <textarea
+        rows="1"
+        aria-label={@full_label}
+        value={@now}
+        on.input={work.correct(spot, field, value)}
+      ></textarea>
+    } else {
+      <input
+        aria-label={@full_label}
+        aria-invalid={is_wrong}
+        autocomplete="off"
+        placeholder={hint}
+        value={@now}
+        on.input={work.correct(spot, field, value)}
+      />
+    }
     if @now != @was {
       <button
         type="button"
