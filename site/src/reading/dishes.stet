@@ -4,7 +4,7 @@ import ./amounts { currency_signs }
 import ./fields { Fields, append }
 import ./prices { find_run, run_at, typed_prices }
 import ./sizes { is_size }
-import ./tokens { Token, is_usual_code, starts_with_amount, text_of, tokens_of, trimmed }
+import ./tokens { Gap, Token, is_usual_code, starts_with_amount, text_of, tokens_of, trimmed }
 
 // A symbol before one of these words is part of a remark, as in "(V) on request", and marks
 // nothing.
@@ -117,7 +117,9 @@ pub fn read_name(edit dish: Fields, tokens: [Token]) {
     if token.kind is :symbols(_) or (has_codes and at > last_word) {
       add_symbols(edit dish, token)
     } else {
-      name.push(token)
+      // The space in "3. *Wonton" stays when the star goes.
+      gap = if at > 0 and tokens[at - 1].kind is :symbols(_) { Gap.space } else { token.gap }
+      name.push(Token { ..token, gap })
     }
   }
 

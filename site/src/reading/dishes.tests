@@ -28,6 +28,7 @@ test "symbols by the name or the price are the dish's" {
   expect parts("*Larb† (V, GF) ..... 9 ^") == "Larb|* † V GF ^||9|"
   expect parts("Steak* and Eggs 9") == "Steak and Eggs|*||9|"
   expect parts("Larb** minced pork 9") == "Larb|**|minced pork|9|"
+  expect parts("3. *Wonton ... 9") == "3. Wonton|*||9|"
   expect parts("Falafel V, GF ... 9") == "Falafel|V GF||9|"
   expect parts("Falafel ... 9 V") == "Falafel|V||9|"
 }

@@ -12,13 +12,13 @@ const fillers = "for extra more each only just an additional"
 pub fn is_extras_line(tokens: [Token]) -> Bool {
   words = tokens.filter(token => token.kind is not :open and not token.is_separator())
   [first, second, ..] = words[..] else return false
-  price = words.first_where(token => token.is_price()) else return false
-  price.text.starts_with("+")
-    or first.text.starts_with("+")
-    or first.is_one_of(verbs)
-    or first.is_one_of("add-on add-ons extras")
+  at = words.find_where(token => token.is_price()) else return false
+  if words[at].text.starts_with("+") or first.text.starts_with("+") { return true }
+  if at == 0 { return second.is_one_of("extra more") }
+  first.is_one_of("{verbs} add-on add-ons extras additional")
+    or words[at - 1].is_one_of("add")
     or (first.is_one_of("extra") and second.is_lowercase())
-    or (first.is_price() and second.is_one_of("extra more"))
+    or second.is_one_of("additional")
 }
 
 pub fn read_extras(tokens: [Token]) -> List<Fields> {
@@ -45,7 +45,7 @@ fn first_extra(tokens: [Token]) -> (Fields, Size) {
   to = end_of_prices(tokens, from)
   var name = tokens[..from].filter(token => token.text != "+" and token.kind is not :open | :close)
   (more, size) = rest_of_name(name, tokens[to..])
-  if name.last()?.is_one_of("for") is some(true) { name.pop() }
+  if name.size > 1 and name[name.size - 1].is_one_of("for add") { name.pop() }
 
   var extra = Fields { price: price_text(tokens[from..to]) }
   read_name(edit extra, name + more)

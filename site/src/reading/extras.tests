@@ -16,6 +16,7 @@ test "a line may have several extras" {
     == "Add tofuV=2; Add chicken=3; Add shrimp=4.50"
   expect extras("(Sub brown rice for $1.50 extra)") == "Sub brown rice=1.50"
   expect extras("add 2 eggs ..... 3/4") == "Add 2 eggs=3/4"
+  expect extras("Brown rice add $1") == "Brown rice=1"
   expect extras("+ cheese 1") == "Cheese=1"
   expect extras("extra napkins") == "Extra napkins="
 }

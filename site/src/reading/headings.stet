@@ -30,6 +30,7 @@ pub fn read_heading(tokens: [Token]) -> Fields {
 
   var heading = read_remarks(tokens[size..])
   read_name(edit heading, tokens[..size])
+  heading.name = heading.name.trim_suffix(" by the")
   heading
 }
 

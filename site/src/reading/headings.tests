@@ -18,6 +18,7 @@ test "a heading may give its section sizes" {
   expect heading("Soups (cup/bowl)") == "Soups|||Cup / Bowl"
   expect heading("Soups cup/bowl 5/8") == "Soups||5/8|Cup / Bowl"
   expect heading("NOODLES      Lunch   Dinner") == "NOODLES|||Lunch / Dinner"
+  expect heading("Wine by the glass/bottle") == "Wine|||Glass / Bottle"
   expect heading("Stir-fries: tofu/shrimp") == "Stir-fries|||Tofu / Shrimp"
   expect heading("Salads - half 7, full 11") == "Salads||7/11|Half / Full"
 }

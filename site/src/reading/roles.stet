@@ -1,7 +1,7 @@
 // Decides what each line is for. These are only guesses, and the owner can overrule any of them.
 import ./dishes { is_shouted }
 import ./extras { is_extras_line }
-import ./headings { is_size_list, read_heading, read_note, serving_words, sharing_words }
+import ./headings { is_size_list, read_note, serving_words, sharing_words }
 import ./legend { read_legend }
 import ./scans { Scan }
 import ./sizes { known_sizes }
@@ -59,7 +59,7 @@ fn Context.follow(edit self, scan: Scan, at: Size, role: Role) {
     :skip => return
     :heading => {
       (@is_in_section, @dish) = (true, none)
-      @has_shared_price = read_heading(scan.tokens).price != ""
+      @has_shared_price = scan.heading.price != ""
     }
     :dish => (@is_in_section, @dish, @is_dish_priced) = (true, at, scan.has_price())
     :note if read_note(scan.tokens).price != "" => @has_shared_price = true
@@ -82,11 +82,11 @@ fn Context.guess(self, scans: [Scan], at: Size) -> Role {
     return if scan.has_sure_price() or @starts_dishes(scan, below) { :dish } else { :note }
   }
 
+  if is_about_all(scan) and not @is_footer(scan, below) { return :note }
   if is_extras_line(scan.tokens) { return @extra_role(scans, at) }
   if scan.is_only_prices() and scan.dish.description is "" | "each" { return :sizes }
   if @is_priced_size(scans, at) { return :sizes }
   if @is_footer(scan, below) { return :footer }
-  if is_about_all(scan) { return :note }
 
   dish = scans[@dish else return @first_role(scan)]
   if @describes(scan, dish) { return :description }
@@ -119,45 +119,60 @@ fn Context.starts_dishes(self, scan: Scan, below: [Scan]) -> Bool {
 }
 
 fn Context.is_heading(self, scan: Scan, below: [Scan]) -> Bool {
-  next = below.first() else return false
-  name = read_heading(scan.tokens).name
-  if name == ""
-      or name.words().list().size > 5
-      or is_about_all(scan)
-      or is_extras_line(scan.tokens) {
-    return false
-  }
-
+  name = scan.heading.name
+  if below.is_empty() or name == "" or name.words().list().size > 5 { return false }
+  if is_about_all(scan) or is_extras_line(scan.tokens) { return false }
   if has_section_remarks(scan) { return true }
+  if scan.has_price() { @is_priced_heading(scan, below) } else { @is_plain_heading(scan, below) }
+}
 
-  stands_out = is_shouted(name) and not @are_dishes_shouted
-  is_placed = scan.is_set_apart() or @previous is none
-  is_over_name = next.is_like_name() and next.is_in_title_case() and not next.has_price()
-  if scan.has_price() {
-    return scan.is_decorated
-      or (is_over_name and (names_section(scan) or (stands_out and is_placed)))
-  }
+// A line with a price is a heading only if there are dishes under it to share that.
+fn Context.is_priced_heading(self, scan: Scan, below: [Scan]) -> Bool {
+  dishes = if is_about_all(below[0]) or is_serving_note(below[0]) { below[1..] } else { below }
+  sharing = dishes.find_where(dish => not could_share_price(dish, scan)) else dishes.size
+  is_marked = names_section(scan) or (@is_placed(scan) and @stands_out(scan))
+  scan.is_decorated or (is_marked and sharing >= 1) or (@is_placed(scan) and sharing >= 2)
+}
 
+fn could_share_price(dish: Scan, heading: Scan) -> Bool {
+  is_cased_alike = dish.starts_in_lowercase() == heading.starts_in_lowercase()
+  dish.is_like_name() and not dish.has_price() and not dish.is_set_apart() and is_cased_alike
+}
+
+fn Context.is_plain_heading(self, scan: Scan, below: [Scan]) -> Bool {
+  next = below[0]
   is_over_dishes = is_about_all(next)
     or known_sizes(next.tokens) is not none
-    or (next.has_price() and next.is_like_name() and not next.starts_in_lowercase())
-  if not is_over_dishes and not below.any(other => other.has_price()) and @is_in_section {
-    return false
-  }
-
+    or (next.has_price()
+      and next.is_like_name()
+      and (scan.starts_in_lowercase() or not next.starts_in_lowercase()))
+  is_after_dishes = @is_in_section and not below.any(other => other.has_price())
+  if is_after_dishes and not is_over_dishes { return false }
   if scan.is_decorated or names_section(scan) { return true }
 
-  // A motto under the restaurant's name may be in capitals too.
-  if stands_out {
-    return is_placed or (if @is_in_section { name.size > 3 } else { is_over_dishes })
+  if @stands_out(scan) {
+    // Capitals alone aren't enough for a "BLT", or for a motto under the restaurant's name.
+    return @is_placed(scan)
+      or if @is_in_section { scan.heading.name.size > 3 } else { is_over_dishes }
   }
 
   ends_in_colon = scan.tokens[scan.tokens.size - 1].kind is :colon
-  is_placed and (ends_in_colon or (is_over_dishes and scan.is_like_name()))
+  @is_placed(scan) and (ends_in_colon or (is_over_dishes and scan.is_like_name()))
+}
+
+// Whether a line is where a heading would be, which is after a blank line or at the very top.
+fn Context.is_placed(self, scan: Scan) -> Bool { scan.is_set_apart() or @previous is none }
+
+fn Context.stands_out(self, scan: Scan) -> Bool {
+  is_shouted(scan.heading.name) and not @are_dishes_shouted
+}
+
+fn is_serving_note(scan: Scan) -> Bool {
+  scan.tokens[0].is_one_of("{serving_words} choose choice with available")
 }
 
 fn names_section(scan: Scan) -> Bool {
-  name = read_heading(scan.tokens).name
+  name = scan.heading.name
   last = name.words().list().last() else return false
   is_known = section_words.words().any(word => word.equals_no_case_ascii(last))
   is_known
@@ -171,7 +186,7 @@ fn has_section_remarks(scan: Scan) -> Bool {
     if is_shared and scan.tokens[at - 1].is_one_of("all") { return true }
   }
 
-  heading = read_heading(scan.tokens)
+  heading = scan.heading
   heading.sizes != "" and heading.price == "" and (scan.is_set_apart() or is_shouted(heading.name))
 }
 
@@ -225,7 +240,7 @@ fn Context.is_footer(self, scan: Scan, below: [Scan]) -> Bool {
 // The role of a line that's between a heading and its first dish.
 fn Context.first_role(self, scan: Scan) -> Role {
   if not scan.has_price() and is_size_list(scan.tokens) { return :sizes }
-  if scan.tokens[0].is_one_of("{serving_words} choose choice with available") { return :note }
+  if is_serving_note(scan) { return :note }
   if scan.has_price() or scan.is_like_name() { :dish } else { :note }
 }
 

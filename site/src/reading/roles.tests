@@ -107,3 +107,27 @@ test "the owner's choice stands, and the next guesses follow from it" {
   expect guessed(menu, Map.of([1], id => (id, Role.heading))) == menu
   expect guessed(menu) != menu
 }
+
+test "a line with a price is a heading if there are dishes under it to share that" {
+  menu = """
+    heading      |tacos 3.50 each
+    dish         |carnitas
+    dish         |al pastor
+
+    heading      |LUNCH SPECIALS $7.95
+    note         |Served 11am-3pm with fried rice
+    dish         |L1. Chow Mein
+    section_extra|Brown rice add $1
+
+    heading      |Kids Menu (12 and under) - $6
+    note         |All come with milk. Juice +1
+    dish         |Mac n cheese
+    dish         |Chicken fingers
+    section_extra|Each additional dip .50
+
+    heading      |Pastas
+    dish         |Lasagna 18
+    description  |Our family recipe
+    """
+  expect guessed(menu) == menu
+}

@@ -3,7 +3,7 @@ import unicode
 import ./dishes { is_shouted, read_dish }
 import ./extras { split_off_extras }
 import ./fields { Fields }
-import ./headings { undecorated }
+import ./headings { read_heading, undecorated }
 import ./sizes { size_length }
 import ./tokens { Token, is_space, tokens_of }
 
@@ -18,36 +18,47 @@ pub data Scan {
   space_above: Size,
   // Whether it has ornaments at its ends, or a rule under it.
   is_decorated: Bool,
-  // The line as it would be read if it were a dish.
+  // The line as it would be read if it were a dish, and if it were a heading.
   dish: Fields,
+  heading: Fields,
 }
 
 // Scans each line that has something on it.
 pub fn scan(lines: [Line]) -> List<Scan> {
   var scans = List<Scan>(), blanks: Size = 0
   for at, line in lines {
-    inside = undecorated(line.text)
-    tokens = tokens_of(inside else line.text)
-    if tokens.is_empty() {
+    var scan = scan_line(line) else {
       blanks += 1
       continue
     }
 
-    scans.push(Scan {
-      line,
-      tokens,
-      indent: unicode.split_prefix_where(line.text, is_space).0.size,
-      space_above: blanks,
-      is_decorated: inside is not none
-        or (lines.get(at + 1) is some(next) and is_rule(next.text) and (blanks > 0 or at == 0)),
-      dish: read_dish(split_off_extras(tokens).0),
-    })
-
+    // A rule under a dish only parts it from what follows.
+    is_underlined =
+      (blanks > 0 or at == 0) and lines.get(at + 1) is some(next) and is_rule(next.text)
+    if is_underlined { scan.is_decorated = true }
+    scan.space_above = blanks
+    scans.push(scan)
     blanks = 0
   }
 
   ignore_double_spacing(edit scans)
   scans
+}
+
+fn scan_line(line: Line) -> Scan? {
+  inside = undecorated(line.text)
+  tokens = tokens_of(inside else line.text)
+  if tokens.is_empty() { return none }
+  words = split_off_extras(tokens).0
+  Scan {
+    line,
+    tokens,
+    indent: unicode.split_prefix_where(line.text, is_space).0.size,
+    space_above: 0,
+    is_decorated: inside is not none,
+    dish: read_dish(words),
+    heading: read_heading(words),
+  }
 }
 
 fn is_rule(text: Str) -> Bool { undecorated(text) == "" and not text.is_blank() }

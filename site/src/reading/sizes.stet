@@ -8,7 +8,7 @@ const size_words = """
   slice pie personal individual family tray kids
   """
 
-const units = `oz pc pcs piece pieces in inch cm ml cl l lb " ” ''`
+const units = `oz pc pcs piece pieces scoop scoops in inch cm ml cl l lb " ” ''`
 
 // How many tokens at the start of `tokens` name a size, or 0 if they don't.
 pub fn size_length(tokens: [Token]) -> Size {
@@ -18,6 +18,8 @@ pub fn size_length(tokens: [Token]) -> Size {
     [count, unit, ..]
       if count.is_bare_number() and unit.is_one_of(units) and not is_letter_size(unit) => 2
     [first, second, ..] if is_size(first) and second.is_one_of("order tray pan rack dozen") => 2
+    [first, second, ..]
+      if first.is_one_of(size_words) and is_measure(second) and not second.is_apart() => 2
     [first, ..] if is_size(first) => 1
     else => 0
   }
@@ -26,8 +28,9 @@ pub fn size_length(tokens: [Token]) -> Size {
 // In "S 9 L 13", the L isn't nine liters.
 fn is_letter_size(token: Token) -> Bool { token.is_one_of("l") }
 
-pub fn is_size(token: Token) -> Bool {
-  if token.is_one_of(size_words) { return true }
+pub fn is_size(token: Token) -> Bool { token.is_one_of(size_words) or is_measure(token) }
+
+fn is_measure(token: Token) -> Bool {
   unit = token.text.trim_start_chars(ascii_set("0123456789.")).lower_ascii()
   starts_with_digit(token.text) and units.words().any(other => other == unit)
 }
@@ -79,6 +82,7 @@ test "sizes are recognized only if all of them are known" {
   expect known_sizes(tokens_of("(cup or bowl)")) == some(["Cup", "Bowl"])
   expect known_sizes(tokens_of(`10"   14 inch  half tray`)) == some([`10"`, "14 inch", "Half tray"])
   expect known_sizes(tokens_of("Small Plates")) is none
+  expect known_sizes(tokens_of(`Small 12" / Large 16"`)) == some([`Small 12"`, `Large 16"`])
   expect known_sizes(tokens_of("Lunch")) is none
 }
 
