@@ -65,17 +65,21 @@ pub fn known_sizes(tokens: [Token]) -> List<Text>? {
 // The sizes in a field that's meant for them, where any names will do.
 pub fn read_sizes(text: Str) -> List<Text> {
   if not text.has('/') and known_sizes(tokens_of(text)) is some(sizes) { return sizes }
-
-  // The slash in "1/2 rack / Full rack" is a fraction's.
-  parts = if text.contains(" / ") {
-    text.split_text(" / ")
-  } else {
-    text.split_in(ascii_set("/,|"))
+  var names = List<Text>(), start: Size = 0
+  for at in 0..=text.size {
+    if at < text.size and not parts_sizes(text, at) { continue }
+    name = unicode.trim(text[start..at])
+    if name != "" { names.push(capitalized(name)) }
+    start = at + 1
   }
 
-  parts
-    .map(part => capitalized(unicode.trim(part).trim_chars(ascii_set("/ "))))
-    .filter(name => name != "")
+  names
+}
+
+// The slash in "1/2 rack / Full rack" is a fraction's.
+fn parts_sizes(text: Str, at: Size) -> Bool {
+  is_between_digits = at > 0 and text[at - 1].is_digit() and text.get(at + 1)?.is_digit() == true
+  text[at] is '/' | ',' | '|' and not (is_between_digits and text.contains(" / "))
 }
 
 test "sizes are recognized only if all of them are known" {
@@ -89,6 +93,7 @@ test "sizes are recognized only if all of them are known" {
 test "a field of sizes takes any names" {
   expect read_sizes("tofu/ shrimp, crab /") == ["Tofu", "Shrimp", "Crab"]
   expect read_sizes("1/2 rack / full rack") == ["1/2 rack", "Full rack"]
+  expect read_sizes("Small / Large/XL") == ["Small", "Large", "XL"]
   expect read_sizes("sm lg") == ["Sm", "Lg"]
   expect read_sizes(" ").is_empty()
 }
