@@ -1,5 +1,5 @@
 import test_tabs { css, open_tab }
-import ./helpers { open_at }
+import ./helpers { open_at, previewed }
 
 with test_tabs
 
@@ -47,4 +47,21 @@ test "on a phone every step fits, and the preview opens over it" {
   expect tab.texts(css("dialog .menu h1")) == ["Golden Lotus Thai Kitchen"]
   tab.click("Close")
   expect tab.count(css("dialog")) == 0
+}
+
+test "work in two tabs at once is kept together" {
+  first = open_at("Dishes", "TACOS all 3\nCarnitas\nFish ... 5")
+  second = open_tab("/")
+  second.type("Your menu", "TACOS all 3\nPollo\nCarnitas\nFish ... 5")
+  first.type("Price of Fish", "6")
+  second.click(css("[role=tab]", showing: "Dishes"))
+  second.type("Price of Pollo", "4")
+  for tab in [first, second] { expect previewed(tab) == ["Pollo 4", "Carnitas 3", "Fish 6"] }
+}
+
+test "nothing breaks under random clicks and typing at any step" {
+  set_time_limit(120s)
+  step = each(Step.all)
+  open_at(step.label, "SOUPS cup/bowl all 5/8\nTom Yum*\n  add egg 1\nWonton ... 7")
+    .run_random_steps(25)
 }

@@ -1,6 +1,6 @@
 import ./draft { Correction }
 import ./reading/prices { typed_prices }
-import ./rules/menu { Spot }
+import ./rules/menu { Price, Spot }
 import ./rules/quote { judge }
 
 const sample: Str = embed "sample.txt"
@@ -70,4 +70,78 @@ test "nothing in a description becomes a dish's symbol" (picks: List<u8>) {
   words = picks.map(pick => prose[pick % prose.size]).join(" ")
   text = "SOUPS\nLarb - herbs {words} ... 9\nTom Yum ... 5\n  herbs {words}\n\n(V) = vegan"
   expect read(typed(text)).1.sections[0].dishes.map(dish => dish.item.symbols.size) == [0, 0]
+}
+
+// The next test types out made-up menus in several styles, and compares their cards with a plain
+// model of the rules.
+type Count = Int where 0 <= it <= 3
+type Cost = Int where 100 <= it <= 9999
+type Style = dots | spaced_dots | tab | dash | dollars
+
+data MadeDish { prices: Count, cost: Cost, has_star: Bool, is_described: Bool }
+data MadeSection { sizes: Count, prices: Count, cost: Cost, dishes: List<MadeDish> }
+
+const size_names: List<Text> = ["Small", "Medium", "Large"]
+
+fn costs(first: Int, count: Int) -> List<Int> { List.filled_by(count, at => first + 300 * at) }
+
+fn written(amounts: [Int], style: Style) -> Text {
+  sign = if style == :dollars { "$" } else { "" }
+  amounts
+    .map(cents => "{sign}{cents / 100}.{(cents % 100).zero_pad(2)}")
+    .join(if style == :tab { "\t" } else { "/" })
+}
+
+table gap(style: Style) -> Str {
+  :dots        => "......"
+  :spaced_dots => " . . . . "
+  :tab         => "\t"
+  :dash        => " - "
+  :dollars     => " "
+}
+
+// One size is the same as none, which is how a menu would be typed.
+fn MadeSection.size_names(self) -> List<Text> {
+  if @sizes < 2 { [""] } else { size_names[..@sizes] }
+}
+
+fn MadeSection.typed(self, style: Style) -> Text {
+  var text = "HOUSE PLATES"
+  if @sizes >= 2 { text.add(" ({@size_names().join("/")})") }
+  if @prices > 0 { text.add(" all {written(costs(@cost, @prices), style)},") }
+  text.add(" all served with rice\n")
+  for dish in @dishes {
+    text.add(if dish.has_star { "Green Curry*" } else { "Green Curry" })
+    if dish.prices > 0 {
+      text.add("{gap(style)}{written(costs(dish.cost, dish.prices), style)}")
+    }
+
+    text.add(if dish.is_described { "\n  spicy, vegan and good for 2\n" } else { "\n" })
+  }
+
+  text
+}
+
+fn MadeSection.expected(self) -> List<(Int, List<(Text, Price)>)> {
+  @dishes.filter_map(dish => {
+    amounts = if dish.prices > 0 { costs(dish.cost, dish.prices) } else { costs(@cost, @prices) }
+    if amounts.size != @size_names().size { return none }
+    offers = List.filled_by(amounts.size, at => (@size_names()[at], Price.amount(amounts[at])))
+    (if dish.has_star { 1 } else { 0 }, offers)
+  })
+}
+
+test "a typed menu's card has the prices and marks that the rules call for" (
+  sections: List<MadeSection>,
+  style: Style,
+) {
+  text = sections.map(section => section.typed(style)).join("\n")
+  plates = card_for("Lotus\n\n{text}\n* = spicy").courses.flat_map(course => course.plates)
+  shown = plates.map(
+    plate => (
+      Int(plate.listing.marks.size),
+      plate.listing.offers.map(offer => (offer.size, offer.now)),
+    )
+  )
+  expect shown == sections.flat_map(section => section.expected())
 }
