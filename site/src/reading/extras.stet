@@ -102,30 +102,30 @@ fn price_text(tokens: [Token]) -> Text {
 pub fn split_off_extras(tokens: [Token]) -> (List<Token>, List<Fields>) {
   for from in 1..tokens.size {
     if not starts_extras(tokens, from) { continue }
-    is_bracketed = tokens[from - 1].kind is :open
-    length = tokens[from..].find_where(token => if is_bracketed {
-      token.kind is :close
-    } else {
-      token.gap == :leader
-    })
-
-    has_own_price = find_run(tokens[..from]) is not none
-    to = if is_bracketed or not has_own_price {
-      from + (length else tokens.size - from)
-    } else {
-      tokens.size
-    }
-
+    to = end_of_extras(tokens, from)
     extras = read_extras(tokens[from..to])
     if extras.is_empty() or extras.any(extra => extra.price == "") { continue }
-    if is_bracketed {
-      return (tokens[..from - 1] + tokens[min(to + 1, tokens.size)..], extras)
-    }
 
-    return (tokens[..from] + tokens[to..], extras)
+    brackets = if tokens[from - 1].kind is :open { 1 } else { 0 }
+    rest = tokens[..from - brackets] + tokens[min(to + brackets, tokens.size)..]
+
+    // The only price in "Hero - sub roll, ham and cheese 12" is the dish's.
+    is_wordy = extras.any(extra => extra.name.has(',') or extra.name.words().list().size > 4)
+    if not is_wordy or find_run(rest) is not none { return (rest, extras) }
   }
 
   (tokens, [])
+}
+
+// Extras end at their closing bracket, or at the dotted line that leads to the dish's own price.
+fn end_of_extras(tokens: [Token], from: Size) -> Size {
+  rest = tokens[from..]
+  if tokens[from - 1].kind is :open {
+    return from + (rest.find_where(token => token.kind is :close) else rest.size)
+  }
+
+  if find_run(tokens[..from]) is not none { return tokens.size }
+  from + (rest.find_where(token => token.gap == :leader) else rest.size)
 }
 
 fn starts_extras(tokens: [Token], at: Size) -> Bool {

@@ -37,6 +37,7 @@ test "an extra's price isn't mistaken for its dish's" {
   expect split("Burger (add bacon 2) ..... 12") == ("Burger 12", "Add bacon=2")
   expect split("Burger - add bacon $2") == ("Burger -", "Add bacon=2")
   expect split("Burger, add bacon $2 ..... 12") == ("Burger, 12", "Add bacon=2")
+  expect split("Hero - sub roll, ham 12") == ("Hero - sub roll, ham 12", "")
   expect split("Burger 12, with cheese +1") == ("Burger 12,", "With cheese=1")
   expect split("Burger - add what you like ... 12") == ("Burger - add what you like 12", "")
 }

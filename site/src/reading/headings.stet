@@ -28,7 +28,7 @@ pub fn read_heading(tokens: [Token]) -> Fields {
   var size = min(1, tokens.size)
   while size < tokens.size and not starts_remarks(tokens, size) { size += 1 }
 
-  var heading = read_remarks(tokens[size..])
+  var heading = read_remarks(tokens, size)
   read_name(edit heading, tokens[..size])
   heading.name = heading.name.trim_suffix(" by the")
   heading
@@ -60,19 +60,21 @@ pub fn read_note(tokens: [Token]) -> Fields {
   first = clause[0]
   is_about_all = first.is_one_of(sharing_words) or first.is_one_of(serving_words)
   if is_about_all or first.is_price() or run_at(tokens, 0) is not none or is_size_list(clause) {
-    return read_remarks(tokens)
+    return read_remarks(tokens, 0)
   }
 
   Fields { description: capitalized(prose(tokens)) }
 }
 
-// The price is taken out of the note, where a raise would leave it out of date.
-fn read_remarks(tokens: [Token]) -> Fields {
+// Reads a line from `start` on. The price is taken out of the note, where a raise would leave it
+// out of date.
+fn read_remarks(line: [Token], start: Size) -> Fields {
+  tokens = line[start..]
   var remarks = Fields {}, parts = clauses(tokens)
-  if shared_price(tokens) is some(run) {
+  if shared_price(line, start) is some(run) {
     remarks.price = typed_prices(run.prices)
     remarks.sizes = run.sizes.join(" / ")
-    parts = clauses(tokens[..run.from]) + clauses(tokens[run.to..])
+    parts = clauses(line[start..run.from]) + clauses(line[run.to..])
     parts.retain(part => not only_leads_to_price(part))
   }
 
@@ -86,26 +88,27 @@ fn read_remarks(tokens: [Token]) -> Fields {
   Fields { ..remarks, description: capitalized(note) }
 }
 
-fn shared_price(tokens: [Token]) -> Run? {
-  for from, token in tokens {
-    lead = tokens[clause_start(tokens, from)..from]
-    is_shared =
-      lead.is_empty() or lead[0].is_one_of("{sharing_words} {serving_words}") or is_size_list(lead)
-    if not is_shared or token.text.starts_with("+") or lead.any(word => word.is_one_of("add sub")) {
-      continue
-    }
-
-    // In "all 14 with rice", nothing but a space follows the price.
-    is_plain = not lead.is_empty()
-      and only_leads_to_price(lead)
-      and (lead.size == 1 or not token.is_bare_number())
-    run = (run_at(tokens, from)
-        else plain_runs(tokens, from).last_where(run => is_plain and not is_count(tokens, run)))
-      else continue
+fn shared_price(tokens: [Token], start: Size) -> Run? {
+  for from in start..tokens.size {
+    lead = tokens[max(start, clause_start(tokens, from))..from]
+    run = shared_price_at(tokens, from, lead) else continue
     if tokens.get(run.to)?.is_one_of(surcharge_words) != true { return run }
   }
 
   none
+}
+
+// `lead` is what comes before `from` in its clause.
+fn shared_price_at(tokens: [Token], from: Size, lead: [Token]) -> Run? {
+  is_shared =
+    lead.is_empty() or lead[0].is_one_of("{sharing_words} {serving_words}") or is_size_list(lead)
+  is_added = tokens[from].text.starts_with("+") or lead.any(word => word.is_one_of("add sub"))
+  if not is_shared or is_added { return none }
+  if run_at(tokens, from) is some(run) { return run }
+
+  // In "all 14 with rice", nothing but a space follows the price.
+  if lead.is_empty() or not only_leads_to_price(lead) { return none }
+  plain_runs(tokens, from).last_where(run => not is_count(tokens, run))
 }
 
 // As in "all 3 sauces are mild".
@@ -116,11 +119,9 @@ fn is_count(tokens: [Token], run: Run) -> Bool {
 
 // Whether a clause such as "all curries are" says nothing once its price has gone.
 fn only_leads_to_price(clause: [Token]) -> Bool {
-  clause.size <= 3
-    and clause[0].is_one_of("{sharing_words} ea")
-    and not clause.any(
-      token => token.is_one_of("with day {serving_words}") or token.kind is :symbols(_)
-    )
+  clause[0].is_one_of("{sharing_words} ea") and clause[1..].all(token => {
+    token.is_one_of("are is only just for at") or token.text.lower_ascii().ends_with("s")
+  })
 }
 
 // Whether a clause is of known sizes, or of a few short names with slashes between them.

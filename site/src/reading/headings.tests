@@ -10,6 +10,8 @@ test "a heading may give its section a price" {
   expect heading("CURRIES — all 14.50, served with rice") == "CURRIES|Served with rice|14.50|"
   expect heading("Curries all 14 with rice") == "Curries|With rice|14|"
   expect heading("Curries (all served with rice) 9/13") == "Curries|All served with rice|9/13|"
+  expect heading("Curries 14 (all vegan)") == "Curries|All vegan|14|"
+  expect heading("Curries 9/13 - served with rice") == "Curries|Served with rice|9/13|"
   expect heading("TACOS $3.50 each") == "TACOS||3.50|"
   expect heading("LUNCH (11am-3pm) ..... 9.95") == "LUNCH|11am-3pm|9.95|"
 }

@@ -9,7 +9,7 @@ pub data Run { from: Size, to: Size, prices: List<Price> = [], sizes: List<Text>
 // The number after one of these words is a count or a time, as in "serves 2" and "until 3".
 const counting_words = """
   serves feeds for of no number choose pick any under over until till to at after before from since
-  est and or top last
+  est and or top last level
   """
 
 // Reads a field that's meant for prices.

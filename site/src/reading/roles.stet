@@ -1,7 +1,10 @@
 // Decides what each line is for. These are only guesses, and the owner can overrule any of them.
+import ./clues {
+  could_share_price, has_section_remarks, is_about_all, is_serving_note, is_title, names_section,
+}
 import ./dishes { is_shouted }
 import ./extras { is_extras_line }
-import ./headings { is_size_list, read_note, serving_words, sharing_words }
+import ./headings { is_size_list, read_note }
 import ./legend { read_legend }
 import ./scans { Scan }
 import ./sizes { known_sizes }
@@ -19,12 +22,6 @@ pub table Role  | label: Str {
   footer        | "Footer"
   skip          | "Leave out"
 }
-
-const section_words = """
-  appetizers apps starters soups salads mains entrees entrées sides desserts sweets drinks beverages
-  specials noodles curries sandwiches burgers pizzas pastas tacos breakfast brunch lunch dinner
-  plates cocktails wines beers extras toppings
-  """
 
 // What the lines above have settled, and the menu's habits.
 type Context {
@@ -96,21 +93,14 @@ fn Context.guess(self, scans: [Scan], at: Size) -> Role {
 fn Context.is_legend(self, scan: Scan, below: [Scan]) -> Bool {
   marks = read_legend(scan.tokens)
   if marks.is_empty() or scan.has_sure_price() { return false }
+  if scan.tokens.any(token => token.kind is :equals) or not scan.is_like_name() { return true }
 
-  // "*Green Curry" may be a dish that shares its section's price.
-  could_be_dish = marks.size == 1
-    and scan.is_like_name()
-    and not scan.tokens.any(token => token.kind is :equals)
-    and not scan.tokens[1].is_lowercase()
-  is_at_end = scan.is_set_apart() and not below.any(other => other.has_price())
-  not could_be_dish or is_at_end or not @has_shared_price or @previous is some(:legend | :footer)
-}
-
-fn is_title(scan: Scan, below: [Scan]) -> Bool {
-  is_over_dishes = below.first() is some(next)
-    and not next.is_set_apart()
-    and (next.has_sure_price() or is_about_all(next))
-  not (scan.has_sure_price() or is_over_dishes or has_section_remarks(scan) or names_section(scan))
+  // What's left may be a dish, such as "*Green Curry 14" or "BLT - bacon and lettuce".
+  if scan.has_price() { return false }
+  if marks.size > 1 or scan.tokens[1].is_lowercase() or not @is_in_section { return true }
+  is_after_dishes =
+    not below.any(other => other.has_price()) and (scan.is_set_apart() or not @has_shared_price)
+  is_after_dishes or @previous is some(:legend | :footer)
 }
 
 fn Context.starts_dishes(self, scan: Scan, below: [Scan]) -> Bool {
@@ -132,11 +122,6 @@ fn Context.is_priced_heading(self, scan: Scan, below: [Scan]) -> Bool {
   sharing = dishes.find_where(dish => not could_share_price(dish, scan)) else dishes.size
   is_marked = names_section(scan) or (@is_placed(scan) and @stands_out(scan))
   scan.is_decorated or (is_marked and sharing >= 1) or (@is_placed(scan) and sharing >= 2)
-}
-
-fn could_share_price(dish: Scan, heading: Scan) -> Bool {
-  is_cased_alike = dish.starts_in_lowercase() == heading.starts_in_lowercase()
-  dish.is_like_name() and not dish.has_price() and not dish.is_set_apart() and is_cased_alike
 }
 
 fn Context.is_plain_heading(self, scan: Scan, below: [Scan]) -> Bool {
@@ -165,40 +150,6 @@ fn Context.is_placed(self, scan: Scan) -> Bool { scan.is_set_apart() or @previou
 
 fn Context.stands_out(self, scan: Scan) -> Bool {
   is_shouted(scan.heading.name) and not @are_dishes_shouted
-}
-
-fn is_serving_note(scan: Scan) -> Bool {
-  scan.tokens[0].is_one_of("{serving_words} choose choice with available")
-}
-
-fn names_section(scan: Scan) -> Bool {
-  name = scan.heading.name
-  last = name.words().list().last() else return false
-  is_known = section_words.words().any(word => word.equals_no_case_ascii(last))
-  is_known
-    and (last == name or (scan.is_set_apart() and scan.is_in_title_case() and not scan.has_price()))
-}
-
-// Whether a name is followed by something like "all served with rice", "all 12" or "cup/bowl".
-fn has_section_remarks(scan: Scan) -> Bool {
-  for at in 2..scan.tokens.size {
-    is_shared = scan.tokens[at].is_price() or scan.tokens[at].is_one_of(serving_words)
-    if is_shared and scan.tokens[at - 1].is_one_of("all") { return true }
-  }
-
-  heading = scan.heading
-  heading.sizes != "" and heading.price == "" and (scan.is_set_apart() or is_shouted(heading.name))
-}
-
-// "All served with rice" is about its section, but "All American Burger" is a dish.
-fn is_about_all(scan: Scan) -> Bool {
-  [first, second, ..] = scan.tokens.filter(token => token.kind is not :open)[..] else return false
-  if not first.is_one_of(sharing_words) { return false }
-  is_plural = second.text.lower_ascii().ends_with("s")
-  is_plural
-    or second.is_price()
-    or second.is_one_of(serving_words)
-    or not (scan.is_in_title_case() or scan.has_price())
 }
 
 // Whether this is one of several lines such as "Small ... 3", which price the dish above them or

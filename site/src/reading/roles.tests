@@ -131,3 +131,16 @@ test "a line with a price is a heading if there are dishes under it to share tha
     """
   expect guessed(menu) == menu
 }
+
+test "a dish that starts with a symbol or with initials isn't taken for the key" {
+  menu = """
+    heading      |MAINS
+    dish         |*Green Curry 14
+    dish         |BLT - bacon and lettuce 9
+    dish         |GF Pancakes 8
+    dish         |*Larb
+    sizes        |12.50
+    legend       |* Spicy
+    """
+  expect guessed(menu) == menu
+}
