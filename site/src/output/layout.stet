@@ -12,11 +12,16 @@ pub table Theme | label: Str {
 // More columns than this would leave a phone no room for the names.
 const most_columns = 3
 
-// The sizes that head a course's columns of prices. There are none if no dish is in them.
+// A longer word would have to be broken to head a column.
+const longest_word = 8
+
+// The sizes that head a course's columns of prices. There are none if they're unused or won't fit.
 pub fn columns_of(course: Course) -> List<Text> {
   is_used =
     course.plates.any(plate => plate.listing.offers.map(offer => offer.size) == course.sizes)
-  if is_used and course.sizes.size <= most_columns { course.sizes } else { [] }
+  has_short_names =
+    course.sizes.all(size => size.words().all(word => word.char_count() <= longest_word))
+  if is_used and has_short_names and course.sizes.size <= most_columns { course.sizes } else { [] }
 }
 
 pub data SizedPrice { size: Text, price: Text }

@@ -22,7 +22,7 @@
 .menu ul { list-style: none; }
 
 .menu-top { padding: 36px 20px 22px; text-align: center; }
-.menu-top h1 { margin-bottom: 10px; color: var(--menu-accent); font: 700 30px/1.12 var(--menu-display); }
+.menu-top h1 { margin-bottom: 10px; text-wrap: balance; color: var(--menu-accent); font: 700 30px/1.12 var(--menu-display); }
 .menu-top p { color: var(--menu-soft); font-size: 14px; }
 .theme-diner .menu-top { background: var(--menu-accent); }
 .theme-diner .menu-top :is(h1, p) { color: var(--menu-paper); }
@@ -56,7 +56,7 @@
 .menu-course .menu-note { margin-top: 2px; color: var(--menu-soft); font-size: 14px; font-style: italic; }
 .menu-sizes { display: flex; justify-content: end; align-items: end; }
 .menu-sizes span { color: var(--menu-soft); font: 600 11px/1.2 var(--menu-small); letter-spacing: 0.05em; text-transform: uppercase; }
-.menu-sizes span, .menu-cell { flex: none; width: 62px; padding-left: 4px; box-sizing: content-box; text-align: right; }
+.menu-sizes span, .menu-cell { flex: none; width: 68px; padding-left: 4px; box-sizing: content-box; text-align: right; }
 
 .menu-dish { padding: 9px 0; break-inside: avoid; }
 .menu-line { display: flex; align-items: baseline; }
@@ -67,15 +67,15 @@
 .menu-price { font-variant-numeric: lining-nums tabular-nums; font-weight: 700; overflow-wrap: normal; }
 .menu-dish .menu-about { color: var(--menu-soft); font-size: 14px; }
 .menu-dish .menu-labeled { display: flex; flex-wrap: wrap; gap: 0 16px; margin-top: 2px; }
-.menu-labeled .menu-size { color: var(--menu-soft); font-size: 14px; }
+.menu-labeled .menu-size { color: var(--menu-soft); font-size: 14px; font-weight: 400; }
 
 .menu-labels { display: flex; flex-wrap: wrap; gap: 4px; margin-top: 4px; }
 .menu-label { padding: 2px 8px; border-radius: 99px; background: color-mix(in srgb, var(--menu-accent) 13%, transparent); color: var(--menu-accent); font: 600 11px/1.4 var(--menu-small); }
 .menu-symbol { margin-left: 3px; color: var(--menu-accent); font: 700 12px/1 var(--menu-small); text-decoration: none; text-transform: none; vertical-align: 0.35em; }
 
 .menu .menu-extras { margin-top: 4px; color: var(--menu-soft); font-size: 14px; }
-.menu-extras li { display: flex; justify-content: space-between; gap: 12px; }
-.menu-extras .menu-price { font-weight: 400; text-align: right; }
+.menu-extras li { display: flex; flex-wrap: wrap; justify-content: space-between; gap: 0 12px; }
+.menu-extras .menu-price { font-weight: 400; }
 .menu-dish .menu-extras { padding-left: 10px; border-left: 2px solid var(--menu-line); }
 .menu-course > .menu-extras { padding: 8px 12px; border: 1px solid var(--menu-line); border-radius: 8px; }
 
@@ -84,7 +84,7 @@
 .menu-foot dt { flex: none; min-width: 26px; color: var(--menu-accent); font: 700 13px/20px var(--menu-small); }
 
 /* A screen reader says each price's size, which others see at the top of its column. */
-.menu-cell { position: relative; }
+.menu-cell { position: relative; font-size: 15px; }
 .menu-cell .menu-size { position: absolute; width: 1px; height: 1px; overflow: hidden; clip-path: inset(50%); white-space: nowrap; }
 
 @media print {

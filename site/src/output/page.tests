@@ -26,7 +26,7 @@ test "the page has each price under its size, the owner's marks and her key" {
       Tom Yum Cup $5.00 Bowl $8.00 with lime Spicy
       Tom Kha † Cup – Bowl $9.50 Add shrimp Cup +$2.00 / Bowl +$3.00
       Hot Pot Pot $20.00
-      * Spicy † May be served raw or undercooked
+      † May be served raw or undercooked
       """.replace("\n", " ")
 }
 
@@ -43,4 +43,11 @@ test "what the owner typed is never markup" {
     page("<b>Joe</b>\n\nSOUPS\n<script>x</script> & Eggs* ... 5\n\n* = it's <i>hot</i> and '><img>")
   expect ["<b>", "<script>", "<i>", "<img>"].all(tag => not html.contains(tag))
   expect html.contains("&amp; Eggs")
+}
+
+test "sizes that won't fit in columns are written beside their prices" {
+  for sizes in ["individual/celebration) all 5/9", "sm/md/lg/xl) all 5/6/7/8"] {
+    html = page("CAKES ({sizes}\nTiramisu")
+    expect html.contains("menu-price menu-sized") and not html.contains("menu-price menu-cell")
+  }
 }

@@ -93,7 +93,7 @@ pub fn publish(menu: Menu, legend: [Mark], raise: Raise) -> Card {
     title: menu.title,
     intro: menu.intro,
     courses,
-    legend: printed_key(legend),
+    legend: printed_key(legend, menu.sentences().join(" ")),
     footer: menu.footer,
   }
 }

@@ -1,4 +1,4 @@
-// Turns the owner's symbols into the marks that diners see. Nothing here is given a description.
+// Turns the owner's symbols into the marks that diners see.
 
 pub table Showing | title: Str {
   label           | "Label beside the dish"
@@ -43,14 +43,21 @@ fn look_up(symbol: Str, key: [Mark]) -> Mark {
   key.first_where(mark => mark.symbol == symbol) else Mark { symbol }
 }
 
-// The key that's printed at the foot of the page.
-pub fn printed_key(key: [Mark]) -> List<Mark> {
-  key.filter(mark => mark.is_explained() and mark.showing != :hidden)
+// The key that's printed at the foot of the page. A label explains itself, so it's listed only if
+// its symbol is also somewhere in `words`.
+pub fn printed_key(key: [Mark], words: Str) -> List<Mark> {
+  key.filter(mark => match mark.showing {
+    _ if not mark.is_explained() => false
+    :label => words.contains(mark.symbol)
+    :footnote => true
+    :hidden => false
+  })
 }
 
 test "a symbol has the owner's meaning, or none, unless she leaves it off" {
   spicy = Mark { symbol: "*", meaning: "Spicy", showing: :label }
   key = [spicy, Mark { symbol: "†", meaning: "Sold out", showing: :hidden }]
   expect marks_for(["**", "†", "*"], key) == [Mark { symbol: "**" }, spicy]
-  expect printed_key(key + [Mark { symbol: "V" }]) == [spicy]
+  expect printed_key(key + [Mark { symbol: "V" }], "with chili* and V†") == [spicy]
+  expect printed_key(key, "with chili").is_empty()
 }

@@ -41,6 +41,11 @@ pub fn Section.items(self) -> List<Item> {
 
 pub fn Menu.items(self) -> List<Item> { @sections.flat_map(section => section.items()) }
 
+// The text that's shown just as it was typed.
+pub fn Menu.sentences(self) -> List<Text> {
+  @intro + @items().map(item => item.description) + @footer
+}
+
 // What the steps call a section, since it may have no name.
 pub fn Section.title(self) -> Str {
   if @heading.name == "" { "No heading" } else { @heading.name }

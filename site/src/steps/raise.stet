@@ -80,8 +80,7 @@ view SectionChoice(name: Str, rows: [Row]) {
 
 // A price in the middle of a sentence can't be raised, so the owner is told where those are.
 view PricesInWords() {
-  live sentences = work.menu.intro + work.items.map(item => item.description) + work.menu.footer
-  live priced = @sentences.filter(
+  live priced = work.menu.sentences().filter(
     text => tokens_of(text).any(token => token.kind is :amount(_) and not token.is_bare_number())
   )
 

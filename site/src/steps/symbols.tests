@@ -14,14 +14,15 @@ test "a symbol means what the typed key says, and nothing if it doesn't say" {
   ]
   expect tab.texts(css(".step-count")) == ["1 to review"]
   expect tab.texts(css(".menu-symbol")) == ["^"]
-  expect tab.texts(css(".menu-foot dd")) == ["Spicy"]
+  expect tab.texts(css(".menu-label")) == ["Spicy", "Spicy"]
+  expect tab.count(css(".menu-foot")) == 0
 }
 
 test "an explained symbol joins the key, and can be a label or be left off" {
   tab = open_at("Symbols", salads)
   tab.type("Meaning of ^", "raw")
   tab.click(role(:option, "May be served raw or undercooked"))
-  expect tab.texts(css(".menu-foot dd")) == ["Spicy", "May be served raw or undercooked"]
+  expect tab.texts(css(".menu-foot dd")) == ["May be served raw or undercooked"]
   expect tab.count(css(".step-count")) == 0
 
   tab.type("Meaning of ^", "Raw")
