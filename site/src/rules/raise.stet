@@ -67,6 +67,11 @@ pub fn Raise.raised(self, cents: Cents) -> Cents {
   }
 }
 
+// Raising a small and a large together never leaves the small costing more.
+pub proof fn keeps_order(raise: Raise, small: Cents, large: Cents) {
+  claim if small <= large { raise.raised(small) <= raise.raised(large) }
+}
+
 // The price before it's rounded to an ending. Part of a cent counts as a whole one.
 fn increased(cents: Cents, increase: Increase) -> Cents {
   claim match increase {
