@@ -10,7 +10,7 @@ import ./reading/fields { Field, Fields }
 import ./reading/outline { outline_of, title_spot }
 import ./reading/roles { Role, roles_of }
 import ./reading/scans { scan }
-import ./review { extras_in, held_dishes }
+import ./review { extras_in, has_unused_price, held_dishes }
 import ./rules/card { publish }
 import ./rules/changes { changes_on }
 import ./rules/marks { Mark }
@@ -35,6 +35,7 @@ live typed_marks = typed_legend(@outline, @menu)
 pub live legend = @typed_marks.map(mark => @draft.explained(mark))
 pub live card = publish(@menu, @legend, @draft.raise)
 pub live money = money_for(@card, @draft.currency else currency_in(@text))
+pub live with_unused_price = @menu.sections.filter(has_unused_price)
 pub live held = @menu.sections.flat_map(held_dishes)
 pub live extras = @menu.sections.flat_map(extras_in)
 pub live held_extras = @extras.filter(extra => extra.hold is not none)

@@ -54,6 +54,11 @@ fn download_changes() {
 
 // What the owner should know before she publishes the page.
 view Unfinished() {
+  if not work.with_unused_price.is_empty() {
+    <Reminder step={:sections}>
+      "No dish uses the price of {work.with_unused_price.map(section => section.title()).join(", ")}, so it isn't shown."
+    </Reminder>
+  }
   if not work.held.is_empty() {
     <Reminder step={:sizes}>
       "Held dishes are left off the page: {work.held.map(held => held.name()).join(", ")}."

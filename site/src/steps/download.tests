@@ -1,5 +1,5 @@
 import test_tabs { css }
-import ../helpers { open_at, words_in }
+import ../helpers { open_at, previewed, words_in }
 
 with test_tabs
 
@@ -29,6 +29,15 @@ test "the owner is told what's unfinished, and can go to it" {
   expect tab.is_visible("No prices were raised, so there's nothing to list.")
   tab.click("Review symbols")
   expect tab.is_focused(css("h2", text: "Explain your stars and other symbols"))
+}
+
+test "a price that would vanish with its heading is pointed out" {
+  tab = open_at("Download", "Soup ... 5\n\n== Sunday Buffet 18 ==\nAll served with tea")
+  expect tab.texts(css(".reminder p"))
+    == ["No dish uses the price of Sunday Buffet, so it isn't shown."]
+  tab.click("Review sections")
+  tab.type("What is “== Sunday Buffet 18 ==”?", "Dish")
+  expect previewed(tab) == ["Soup 5", "Sunday Buffet 18"] and tab.count(css(".step-count")) == 0
 }
 
 test "the name, the look and the currency go into the page" {

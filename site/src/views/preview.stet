@@ -39,10 +39,11 @@ pub view Phone(card: Card, theme: Theme, money: Money) {
   </div>
 }
 
+// Following one of these links in the usual way would scroll the steps too.
 view JumpLinks(courses: [Course]) {
   if courses.size >= 2 {
     <nav class="menu-jump" aria-label="Sections of the menu">
-      for course in courses { <a href="#{id_of(course.spot)}">{course.name}</a> }
+      for course in courses { <a href="#{id_of(course.spot)}" on.click.prevent={follow(course.spot)}>{course.name}</a> }
     </nav>
   }
 }
