@@ -1,4 +1,8 @@
-.field-rows > li { align-items: start; grid-template-columns: minmax(0, 3fr) minmax(0, 5fr) 5rem 7.5rem; }
+.field-rows > li {
+  align-items: start;
+  grid-template-columns: minmax(0, 3fr) minmax(0, 5fr) 5rem 7.5rem;
+}
+
 .name :global(input) { font-weight: 600; }
 
 @media (width < 600px) {

@@ -1,5 +1,13 @@
 .symbols { gap: 0; margin: 0; padding: 0; list-style: none; }
-li { display: grid; grid-template-columns: 3.5rem minmax(0, 1fr) 13.5rem; gap: 4px 12px; margin: 0; padding: 14px 20px; }
+
+li {
+  display: grid;
+  grid-template-columns: 3.5rem minmax(0, 1fr) 13.5rem;
+  gap: 4px 12px;
+  margin: 0;
+  padding: 14px 20px;
+}
+
 li + li { border-top: 1px solid var(--border); }
 li:first-child { border-radius: 14px 14px 0 0; }
 li:last-child { border-end-start-radius: 14px; border-end-end-radius: 14px; }
