@@ -19,7 +19,8 @@ pub fn held_dishes(section: Section) -> List<Held> {
 
 // A price that no dish shares would vanish from the page, and its heading may really be a dish.
 pub fn has_unused_price(section: Section) -> Bool {
-  section.heading.asking is not :blank and not section.dishes.any(dish => dish.item.asking is :blank)
+  section.heading.asking is not :blank
+    and not section.dishes.any(dish => dish.item.asking is :blank)
 }
 
 pub fn reason_for(hold: Hold) -> Text {

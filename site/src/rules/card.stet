@@ -176,6 +176,12 @@ pub proof fn words_make_no_marks(
 
 // Each dish with its extras, and then the course's own extras.
 pub fn Course.listings(self) -> List<Listing> {
+  claim every plate in @plates {
+    result.has(plate.listing) and every extra in plate.extras { result.has(extra) }
+  }
+
+  claim every extra in @extras { result.has(extra) }
+
   @plates.flat_map(plate => [plate.listing] + plate.extras) + @extras
 }
 

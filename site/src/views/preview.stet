@@ -43,7 +43,9 @@ pub view Phone(card: Card, theme: Theme, money: Money) {
 view JumpLinks(courses: [Course]) {
   if courses.size >= 2 {
     <nav class="menu-jump" aria-label="Sections of the menu">
-      for course in courses { <a href="#{id_of(course.spot)}" on.click.prevent={follow(course.spot)}>{course.name}</a> }
+      for course in courses {
+        <a href="#{id_of(course.spot)}" on.click.prevent={follow(course.spot)}>{course.name}</a>
+      }
     </nav>
   }
 }
