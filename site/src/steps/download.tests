@@ -19,6 +19,14 @@ test "the downloaded page says just what the preview does" {
   expect tab.is_visible("It has 15 dishes, in one file that needs nothing else.")
 }
 
+test "a heading's marks and an extra's are their own, in the preview and in the page" {
+  tab = open_at("Download", "SALADS (V)†\nHouse ... 7\nAdd satay*† 3\n\nV = vegan\n* = nuts")
+  tab.click("Download the menu page")
+  words = words_in(tab.downloads()[0].text())
+  expect words == "Menu SALADS † Vegan House 7 Add satay † Nuts +3"
+  expect without_spaces(words) == without_spaces(tab.texts(css(".screen"))[0])
+}
+
 test "the owner is told what's unfinished, and can go to it" {
   tab = open_at("Download", "SOUPS\nTom Yum* ... 5\n  add egg 1/2\nWonton ... 5/8")
   expect tab.texts(css(".reminder p")) == [

@@ -42,6 +42,7 @@ test "the new prices follow the size of the raise, the endings and the rounding"
   tab.type("Another ending", ".30")
   tab.click("Add")
   expect tab.texts(css(".after")) == ["15.30", "19.30", "4.30", "5.30"]
+  expect tab.texts(css(".menu-extras li")) == ["Add roti +4.30"]
 }
 
 test "choosing twice doesn't raise twice, and a section can be taken back out" {
