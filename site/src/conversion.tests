@@ -1,4 +1,5 @@
 import ./draft { Correction }
+import ./helpers { listed }
 import ./reading/prices { typed_prices }
 import ./rules/menu { Price, Spot }
 import ./rules/quote { judge }
@@ -60,6 +61,48 @@ test "a corrected price is the dish's own, and an erased one gives way to the se
   draft.correct(Correction { spot: Spot { line: 2 }, field: :price, was: "", now: "4" })
   draft.correct(Correction { spot: Spot { line: 3 }, field: :price, was: "5", now: "" })
   expect verdicts(draft) == ["Carnitas 4", "Fish 3"]
+}
+
+test "three sections that share prices keep all their dishes" {
+  menu = """
+    Rosa's
+
+    TACOS $3
+    Carnitas
+    Pollo
+    Lengua 4
+
+    BURRITOS $9
+    Bean and Cheese
+    Carne Asada
+
+    SIDES $4
+    Rice
+    Beans
+    """
+  expect listed(menu) == [
+    "Carnitas, 3", "Pollo, 3", "Lengua, 4", "Bean and Cheese, 9", "Carne Asada, 9", "Rice, 4",
+    "Beans, 4",
+  ]
+}
+
+test "dishes in capitals keep the lines under them as descriptions" {
+  menu = """
+    Mel's
+
+    Sandwiches
+    GRILLED CHEESE ..... 7
+    Cheddar On Rye
+    TUNA MELT ..... 9
+    Tuna And Swiss
+    CLUB ..... 11
+    Turkey And Bacon
+    """
+  expect listed(menu) == [
+    "GRILLED CHEESE, 7 - Cheddar On Rye",
+    "TUNA MELT, 9 - Tuna And Swiss",
+    "CLUB, 11 - Turkey And Bacon",
+  ]
 }
 
 const prose: List<Text> = [

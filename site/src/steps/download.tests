@@ -78,3 +78,44 @@ test "the page and the list of changes have the same new prices" {
   expect changes.text().lines()[1..]
     == ["SOUPS,Tom Yum,Cup,5.00,5.50,0.50", "SOUPS,Tom Yum,Bowl,8.00,8.50,0.50"]
 }
+
+test "every dish under a shared price is on the page with its own marks, and is raised" {
+  tab = open_at(
+    "Raise",
+    """
+      Lotus Kitchen
+
+      SOUPS - all 6
+      Tom Yum
+      Wonton Soup
+
+      CURRIES - all 14, served with rice
+      Green Curry
+      Massaman †
+      Duck Curry ..... 18
+
+      NOODLES - all 12
+      Pad Thai †
+      Drunken Noodles
+
+      † = contains peanuts
+      """,
+  )
+  expect tab.texts(css(".menu-dish")) == [
+    "Tom Yum 6", "Wonton Soup 6", "Green Curry 14", "Massaman 14 Contains peanuts", "Duck Curry 18",
+    "Pad Thai 12 Contains peanuts", "Drunken Noodles 12",
+  ]
+
+  tab.click("Choose all")
+  tab.click("Next: Download")
+  tab.click("Download the price changes")
+  expect tab.downloads()[0].text().lines()[1..] == [
+    "SOUPS,Tom Yum,,6.00,6.50,0.50",
+    "SOUPS,Wonton Soup,,6.00,6.50,0.50",
+    "CURRIES,Green Curry,,14.00,14.95,0.95",
+    "CURRIES,Massaman,,14.00,14.95,0.95",
+    "CURRIES,Duck Curry,,18.00,18.95,0.95",
+    "NOODLES,Pad Thai,,12.00,12.95,0.95",
+    "NOODLES,Drunken Noodles,,12.00,12.95,0.95",
+  ]
+}
