@@ -188,3 +188,73 @@ test "a typed menu's card has the prices and marks that the rules call for" (
   )
   expect shown == sections.flat_map(section => section.expected())
 }
+
+// The next two tests type out menus of several sections, and expect each line to be read as it was
+// meant. A heading's capitals mustn't be taken for a dish's, or a dish's for a heading's.
+type Sharing = all | dollars | bare | note
+type SectionKind = shared(Sharing) | own_prices | own_prices_in_capitals
+
+data Meant { typed: List<Text> = [], listed: List<Text> = [] }
+
+const heading_names: List<Text> = ["SOUPS", "BURRITOS", "RICE BOWLS", "SIDES", "TORTAS"]
+const dish_names: List<Text> = ["Tom Yum", "Pollo", "Bean and Cheese", "Red curry", "BBQ Pork"]
+const shouted_names: List<Text> = ["GRILLED CHEESE", "CLUB", "BLT", "ONION RINGS", "PB&J"]
+
+fn pick(names: [Text], number: Int) -> Text { names[number.floor_mod(names.size)] }
+
+table shared_heading(sharing: Sharing, name: Str) -> Text {
+  :all     | _ => "{name} - all 6"
+  :dollars | _ => "{name} $6"
+  :bare    | _ => "{name} 6"
+  :note    | _ => "{name}\nALL 6"
+}
+
+fn Meant.add_dish(edit self, name: Str, price: Int, is_shared: Bool) {
+  @typed.push(if is_shared { name } else { "{name} ..... {price}" })
+  @listed.push("{name}, {price}")
+}
+
+fn Meant.add_section(edit self, kind: SectionKind, first: u8, others: [u8]) {
+  name = pick(heading_names, first / 5)
+  @typed.extend(["", if kind is :shared(sharing) { shared_heading(sharing, name) } else { name }])
+  names = if kind == :own_prices_in_capitals { shouted_names } else { dish_names }
+  @add_dish(pick(names, first), 6, kind is :shared(_))
+  for other in others {
+    is_shared = kind is :shared(_) and other % 4 != 3
+
+    // A few dishes are in capitals on any menu.
+    is_initials = is_shared and other % 7 == 6
+    dish = if is_initials { pick(["BLT", "PB&J"], other) } else { pick(names, other) }
+    @add_dish(dish, if is_shared { 6 } else { 9 }, is_shared)
+  }
+}
+
+type Others = List<u8> where it.size <= 4
+
+test "dishes share their section's price, whatever sections are added below" (
+  sections: [(SectionKind, u8, Others); 6],
+) {
+  var menu = Meant { typed: ["Rosa's"] }
+  for (kind, first, others) in sections {
+    menu.add_section(kind, first, others)
+    expect listed(menu.typed.join("\n")) == menu.listed
+  }
+}
+
+test "a menu with its dishes in capitals has descriptions under them, however it's priced" (
+  sections: [(Bool, u8, Count); 3],
+  is_spaced: Bool,
+) {
+  var menu = Meant { typed: ["Mel's"] }
+  for (is_shared, first, more) in sections {
+    menu.typed.extend(["", if is_shared { "SANDWICHES - all 6" } else { "SANDWICHES" }])
+    for at in 0..=more {
+      if is_spaced and not is_shared { menu.typed.push("") }
+      menu.add_dish(pick(shouted_names, Int(first) + at), 6, is_shared)
+      menu.typed.push("Cheddar On Rye")
+      menu.listed[menu.listed.size - 1].add(" - Cheddar On Rye")
+    }
+  }
+
+  expect listed(menu.typed.join("\n")) == menu.listed
+}
