@@ -24,6 +24,11 @@ pub fn names_section(scan: Scan) -> Bool {
     and (last == name or (scan.is_set_apart() and scan.is_in_title_case() and not scan.has_price()))
 }
 
+// "BURRITOS $9" names a kind of dish. With a dotted line, it's more likely one dish.
+pub fn names_kind(scan: Scan) -> Bool {
+  is_shouted(scan.heading.name) and scan.heading.name.ends_with("S") and not scan.has_leader()
+}
+
 // Whether a name is followed by something like "all served with rice", "all 12" or "cup/bowl".
 pub fn has_section_remarks(scan: Scan) -> Bool {
   for at in 2..scan.tokens.size {

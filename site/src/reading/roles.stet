@@ -1,6 +1,7 @@
 // Decides what each line is for. These are only guesses, and the owner can overrule any of them.
 import ./clues {
-  could_share_price, has_section_remarks, is_about_all, is_serving_note, is_title, names_section,
+  could_share_price, has_section_remarks, is_about_all, is_serving_note, is_title, names_kind,
+  names_section,
 }
 import ./dishes { is_shouted }
 import ./extras { is_extras_line }
@@ -25,23 +26,46 @@ pub table Role  | label: Str {
 
 // What the lines above have settled, and the menu's habits.
 type Context {
-  are_dishes_shouted: Bool,
+  is_menu_shouted: Bool,
   previous: Role? = none,
   is_in_section: Bool = false,
   has_shared_price: Bool = false,
   // The position of the section's latest dish.
   dish: Size? = none,
   is_dish_priced: Bool = false,
+  is_dish_dotted: Bool = false,
+  // Whether the section's first dish is in ordinary case. If it's a "BLT", the last answer stands.
+  are_dishes_ordinary: Bool = false,
 }
 
 // The role of each scan. `chosen` has the owner's choices, by the lines' ids.
 pub fn roles_of(scans: [Scan], chosen: Map<Int, Role>) -> List<Role> {
-  priced = scans.filter(scan => scan.has_price() and not scan.is_only_prices())
-  var context = Context {
-    are_dishes_shouted: 2 * priced.count(scan => scan.is_shouted()) > max(priced.size, 4),
+  is_menu_shouted = are_most_priced(scans, at => scans[at].is_shouted())
+  roles = read_roles(scans, chosen, is_menu_shouted)
+  if not is_menu_shouted or are_most_priced(scans, at => prices_shouted_dish(scans, roles, at)) {
+    return roles
   }
 
-  var roles = List<Role>()
+  // It was the headings that were in capitals, and not the dishes.
+  read_roles(scans, chosen, false)
+}
+
+// Whether most of the lines that have a name and a price, and at least three, pass a test.
+fn are_most_priced(scans: [Scan], passes: fn(Size) -> Bool) -> Bool {
+  priced = List
+    .filled_by(scans.size, at => at)
+    .filter(at => scans[at].has_price() and not scans[at].is_only_prices())
+  2 * priced.count(at => passes(at)) > max(priced.size, 4)
+}
+
+// A heading in capitals counts only if the first dish under it is in capitals too.
+fn prices_shouted_dish(scans: [Scan], roles: [Role], at: Size) -> Bool {
+  distance = if roles[at] is :heading | :note { roles[at..].find(:dish) else 0 } else { 0 }
+  scans[at].is_shouted() and scans[at + distance].is_shouted()
+}
+
+fn read_roles(scans: [Scan], chosen: Map<Int, Role>, is_menu_shouted: Bool) -> List<Role> {
+  var context = Context { is_menu_shouted }, roles = List<Role>()
   for at, scan in scans {
     role = chosen.get(scan.line.id) else context.guess(scans, at)
     context.follow(scan, at, role)
@@ -58,7 +82,14 @@ fn Context.follow(edit self, scan: Scan, at: Size, role: Role) {
       (@is_in_section, @dish) = (true, none)
       @has_shared_price = scan.heading.price != ""
     }
-    :dish => (@is_in_section, @dish, @is_dish_priced) = (true, at, scan.has_price())
+    :dish => {
+      if @dish is none and not scan.could_be_initials() {
+        @are_dishes_ordinary = scan.is_in_ordinary_case()
+      }
+
+      (@is_in_section, @dish, @is_dish_priced) = (true, at, scan.has_price())
+      @is_dish_dotted = scan.has_leader()
+    }
     :note if read_note(scan.tokens).price != "" => @has_shared_price = true
     :sizes if @dish is none =>
       (@is_in_section, @has_shared_price) = (true, @has_shared_price or scan.has_price())
@@ -67,6 +98,11 @@ fn Context.follow(edit self, scan: Scan, at: Size, role: Role) {
   }
 
   @previous = role
+}
+
+// Dishes that share a price go by their own case, so that no section further down can change them.
+fn Context.are_dishes_shouted(self) -> Bool {
+  @is_menu_shouted and not (@has_shared_price and @dish is not none and @are_dishes_ordinary)
 }
 
 fn Context.guess(self, scans: [Scan], at: Size) -> Role {
@@ -120,8 +156,22 @@ fn Context.is_heading(self, scan: Scan, below: [Scan]) -> Bool {
 fn Context.is_priced_heading(self, scan: Scan, below: [Scan]) -> Bool {
   dishes = if is_about_all(below[0]) or is_serving_note(below[0]) { below[1..] } else { below }
   sharing = dishes.find_where(dish => not could_share_price(dish, scan)) else dishes.size
-  is_marked = names_section(scan) or (@is_placed(scan) and @stands_out(scan))
+  is_marked = names_section(scan)
+    or (@is_placed(scan) and @stands_out(scan))
+    or @heads_ordinary_dishes(scan, dishes)
   scan.is_decorated or (is_marked and sharing >= 1) or (@is_placed(scan) and sharing >= 2)
+}
+
+// Whether a line such as "BURRITOS $9" is a heading, and not a dish with a description under it.
+fn Context.heads_ordinary_dishes(self, scan: Scan, dishes: [Scan]) -> Bool {
+  if not names_kind(scan) or dishes.first()?.is_in_ordinary_case() != true { return false }
+  if @dish is not none {
+    if @is_placed(scan) { return @are_dishes_ordinary or @is_dish_dotted }
+    return @are_dishes_ordinary and @has_shared_price
+  }
+
+  is_among_shouted = dishes.get(1) is some(next) and next.is_shouted() and not next.is_set_apart()
+  @is_placed(scan) and not @is_in_section and not is_among_shouted
 }
 
 fn Context.is_plain_heading(self, scan: Scan, below: [Scan]) -> Bool {
@@ -137,8 +187,13 @@ fn Context.is_plain_heading(self, scan: Scan, below: [Scan]) -> Bool {
 
   if @stands_out(scan) {
     // Capitals alone aren't enough for a "BLT", or for a motto under the restaurant's name.
-    return @is_placed(scan)
-      or if @is_in_section { scan.heading.name.size > 3 } else { is_over_dishes }
+    if @is_placed(scan) { return true }
+    if not @is_in_section { return is_over_dishes }
+
+    // Nor are they for "BBQ RIBS" among dishes that share a price, with no other price in sight.
+    end = below.find_where(other => other.is_set_apart()) else below.size
+    is_sharing = @has_shared_price and not below[..end].any(other => other.has_price())
+    return not scan.could_be_initials() and (is_over_dishes or not is_sharing)
   }
 
   ends_in_colon = scan.tokens[scan.tokens.size - 1].kind is :colon
@@ -149,7 +204,7 @@ fn Context.is_plain_heading(self, scan: Scan, below: [Scan]) -> Bool {
 fn Context.is_placed(self, scan: Scan) -> Bool { scan.is_set_apart() or @previous is none }
 
 fn Context.stands_out(self, scan: Scan) -> Bool {
-  is_shouted(scan.heading.name) and not @are_dishes_shouted
+  is_shouted(scan.heading.name) and not @are_dishes_shouted()
 }
 
 // Whether this is one of several lines such as "Small ... 3", which price the dish above them or
@@ -169,7 +224,7 @@ fn Context.extra_role(self, scans: [Scan], at: Size) -> Role {
   // An extra that comes after all of a section's dishes is taken to be for each of them.
   next =
     scans[at + 1..].first_where(scan => not is_extras_line(scan.tokens)) else return :section_extra
-  if next.is_set_apart() or (next.is_shouted() and not @are_dishes_shouted) {
+  if next.is_set_apart() or (next.is_shouted() and not @are_dishes_shouted()) {
     :section_extra
   } else {
     :dish_extra
@@ -206,8 +261,8 @@ fn Context.describes(self, scan: Scan, dish: Scan) -> Bool {
     return is_under or not (@has_shared_price or scan.is_like_name())
   }
 
-  is_cased_like_dish = scan.is_in_title_case() and (scan.is_shouted() or not @are_dishes_shouted)
+  is_cased_like_dish = scan.is_in_title_case() and (scan.is_shouted() or not @are_dishes_shouted())
   is_under
     or not scan.is_like_name()
-    or not (is_cased_like_dish or (@has_shared_price and not @are_dishes_shouted))
+    or not (is_cased_like_dish or (@has_shared_price and not @are_dishes_shouted()))
 }

@@ -144,3 +144,85 @@ test "a dish that starts with a symbol or with initials isn't taken for the key"
     """
   expect guessed(menu) == menu
 }
+
+test "one dish is enough to share a price, and headings need no blank line above them" {
+  spaced = """
+    title        |Rosa's
+
+    heading      |TORTAS $8
+    dish         |Milanesa
+
+    heading      |CHICKEN ..... 9
+    dish         |Pollo Asado
+
+    heading      |PORK $4
+    dish         |Carnitas
+    """
+  crowded = """
+    heading      |TACOS $3
+    dish         |Carnitas
+    dish         |Pollo
+    heading      |BURRITOS $9
+    dish         |Bean and Cheese
+    dish         |Carne Asada
+    heading      |SIDES $4
+    dish         |Rice
+    dish         |Beans
+    """
+  for menu in [spaced, crowded] { expect guessed(menu) == menu }
+}
+
+test "a dish in capitals among others that share a price is neither a heading nor described" {
+  menu = """
+    heading      |SANDWICHES - all 8
+    dish         |Club
+    dish         |BBQ RIBS
+    dish         |Reuben
+    dish         |Tuna melt
+
+    heading      |KIDS - all 5
+    dish         |BLT
+    dish         |Grilled Cheese
+    dish         |PB&J
+    dish         |Hot Dog ... 6
+
+    heading      |BEERS
+    dish         |IPA ... 6
+    dish         |ESB ... 6
+    dish         |PBR ... 4
+
+    heading      |FLOATS $5
+    dish         |Root Beer
+    """
+  expect guessed(menu) == menu
+}
+
+test "headings in capitals don't make descriptions of the dishes in other sections" {
+  menu = """
+    heading      |SOUPS - all 6
+    dish         |Tom Yum
+    heading      |CURRIES - all 14
+    dish         |Massaman
+    heading      |NOODLES - all 12
+    dish         |Pad Thai
+    heading      |FROM THE GRILL
+    dish         |Steak ... 22
+    dish         |Catch of the Day
+    """
+  expect guessed(menu) == menu
+}
+
+test "dishes in capitals need no heading, even if their names are plural" {
+  menu = """
+    title        |Mel's
+
+    dish         |PANCAKES $7
+    description  |Butter And Syrup
+    dish         |OMELET $9
+    description  |Ham And Swiss
+
+    dish         |WAFFLES $8
+    description  |Fresh Berries
+    """
+  expect guessed(menu) == menu
+}

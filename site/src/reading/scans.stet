@@ -98,6 +98,17 @@ pub fn Scan.starts_in_lowercase(self) -> Bool {
 
 pub fn Scan.is_shouted(self) -> Bool { is_shouted(@dish.name) }
 
+// "BBQ Pork" is in ordinary case, and "12oz RIBEYE" isn't.
+pub fn Scan.is_in_ordinary_case(self) -> Bool {
+  letters = @dish.name.char_list()
+  2 * letters.count(unicode.is_lower) >= max(letters.count(unicode.is_upper), 1)
+}
+
+// A name as short as "BLT" or "PB&J" may be in capitals on any menu.
+pub fn Scan.could_be_initials(self) -> Bool {
+  is_shouted(@heading.name) and @heading.name.char_list().count(unicode.is_upper) <= 3
+}
+
 // Whether the line starts with a few words that could be a name, and not a sentence or a list.
 pub fn Scan.is_like_name(self) -> Bool {
   name = @dish.name
