@@ -1,6 +1,6 @@
 import ./draft { Correction }
-import ./helpers { listed }
 import ./reading/prices { typed_prices }
+import ./rules/card { Listing }
 import ./rules/menu { Price, Spot }
 import ./rules/quote { judge }
 
@@ -27,6 +27,20 @@ fn verdicts(draft: Draft) -> List<Text> {
 
     "{dish.item.name} {cost}"
   }))
+}
+
+// The dishes and extras on the card of a menu that nobody has corrected.
+fn listed(menu: Str) -> List<Text> {
+  card_for(menu).courses.flat_map(course => course.listings()).map(summary)
+}
+
+// Such as "Tom Yum, Cup 5, Bowl 8 [Spicy] - with lime".
+fn summary(listing: Listing) -> Text {
+  offers =
+    listing.offers.map(offer => ", {"{offer.size} ".trim_start()}{typed_prices([offer.now])}")
+  marks = listing.marks.map(mark => " [{mark.meaning}]")
+  description = if listing.description == "" { "" } else { " - {listing.description}" }
+  "{listing.name}{offers.join("")}{marks.join("")}{description}"
 }
 
 test "every dish in the sample has the price that was meant, or is held" {

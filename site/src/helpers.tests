@@ -1,7 +1,4 @@
 import test_tabs { BrowserTab, css, open_tab }
-import ./conversion { card_for }
-import ./reading/prices { typed_prices }
-import ./rules/card { Listing }
 
 // The words in a page's body, with one space for each run of tags and spaces.
 pub fn words_in(html: Str) -> Text {
@@ -20,16 +17,3 @@ pub fn open_at(step: Str, menu: Str) -> BrowserTab {
 
 // Each dish in the preview, as its name and then its prices.
 pub fn previewed(tab: BrowserTab) -> List<Text> { tab.texts(css(".menu-line")) }
-
-// The dishes and extras on the card of a menu that nobody has corrected.
-pub fn listed(menu: Str) -> List<Text> {
-  card_for(menu).courses.flat_map(course => course.listings()).map(summary)
-}
-
-// Such as "Tom Yum, Cup 5, Bowl 8 [Spicy] - with lime".
-fn summary(listing: Listing) -> Text {
-  offers = listing.offers.map(offer => ", {"{offer.size} ".trim_start()}{typed_prices([offer.now])}")
-  marks = listing.marks.map(mark => " [{mark.meaning}]")
-  description = if listing.description == "" { "" } else { " - {listing.description}" }
-  "{listing.name}{offers.join("")}{marks.join("")}{description}"
-}
