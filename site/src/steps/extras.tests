@@ -1,5 +1,5 @@
 import test_tabs { css }
-import ../helpers { open_at }
+import ../helpers { open_at, words_in }
 
 with test_tabs
 
@@ -29,4 +29,28 @@ test "one extra on a line can be corrected, and is held if its prices don't fit"
 
 test "a menu with no extras says how to add one" {
   expect open_at("Extras", "Soup ... 5").has_text(css(".empty"), "No extras were found.")
+}
+
+const pizza = "Tony's\n\nPIZZA   Small   Medium   Large\nMargherita ..... 11.95  15.95  19.95\n"
+
+test "an extra in columns has a price for each size, and a remark stays with its extra" {
+  menu = "{pizza}Extra toppings ..... 1.00  1.50  2.00\nGluten free crust +3 (10\" only)"
+  tab = open_at("Raise", each(menu, menu.replace("   ", "\t").replace("  ", "\t")))
+  expect tab.texts(css(".menu-extras li")) == [
+    "Extra toppings Small +1.00 / Medium +1.50 / Large +2.00",
+    `Gluten free crust 10" only +3.00`,
+  ]
+
+  tab.click("Choose all")
+  tab.click("Next: Download")
+  tab.click("Download the menu page")
+  expect words_in(tab.downloads()[0].text()).ends_with(
+    `Extra toppings Small +1.50 / Medium +1.95 / Large +2.50 Gluten free crust 10" only +3.50`
+  )
+}
+
+test "an extra with too few columns is held" {
+  tab = open_at("Extras", "{pizza}Extra cheese ..... 1.00  2.00")
+  expect tab.texts(css(".hold")) == ["Held for review. It has 2 prices for 3 sizes."]
+  expect tab.count(css(".field-rows > li")) == 1 and tab.count(css(".menu-extras li")) == 0
 }
