@@ -178,6 +178,7 @@
 
 .menu .menu-extras { margin-top: 4px; color: var(--menu-soft); font-size: 14px; }
 .menu-extras li { display: flex; flex-wrap: wrap; justify-content: space-between; gap: 0 12px; }
+.menu-extras .menu-remark { font-size: 13px; font-style: italic; }
 .menu-extras .menu-price { font-weight: 400; }
 .menu-dish .menu-extras { padding-left: 10px; border-left: 2px solid var(--menu-line); }
 

@@ -100,7 +100,7 @@ fn sized_price(class: Literal, cell: SizedPrice) -> Html {
 
 fn extras_list(extras: [Listing], money: Money) -> Html {
   items: List<Html> = extras.map(extra => """
-    <li><div>{extra.name}{symbols(extra.marks)}{labels(extra.marks)}</div>
+    <li><div>{extra.name}{symbols(extra.marks)}{paragraph("menu-remark", extra.description)}{labels(extra.marks)}</div>
     <span class="menu-price">{surcharge_of(extra, money)}</span></li>
     """)
   if items.is_empty() { nothing } else { "<ul class='menu-extras'>{items}</ul>" }

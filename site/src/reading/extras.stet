@@ -1,12 +1,10 @@
 // Reads extras, such as "Add tofu 2, shrimp +4" or "$2 extra for brown rice".
-import ./dishes { read_name }
-import ./fields { Fields }
-import ./prices { find_run, read_asking, typed_prices }
-import ./sizes { capitalized, size_length }
-import ./tokens { Token, text_of, trimmed }
-
-const verbs = "add sub substitute swap"
-const fillers = "for extra more each only just an additional"
+import ./dishes { prose, read_name }
+import ./extra_prices { extra_prices, fillers, remark_length, verbs }
+import ./fields { Fields, append }
+import ./prices { find_run }
+import ./sizes { capitalized }
+import ./tokens { Token, bracket_length, trimmed }
 
 // Whether a line is plainly of extras. "Extra Crispy Wings" is a dish, and "extra cheese" isn't.
 pub fn is_extras_line(tokens: [Token]) -> Bool {
@@ -41,61 +39,41 @@ fn is_verb(word: Str) -> Bool { verbs.words().any(verb => verb.equals_no_case_as
 
 // The first extra, and how many tokens it takes up.
 fn first_extra(tokens: [Token]) -> (Fields, Size) {
-  from = price_position(tokens) else tokens.size
-  to = end_of_prices(tokens, from)
+  (from, to, prices) = extra_prices(tokens)
   var name = tokens[..from].filter(token => token.text != "+" and token.kind is not :open | :close)
-  (more, size) = rest_of_name(name, tokens[to..])
+
+  // The price comes first in "add $2 for shrimp".
+  is_name_after = trimmed(name).all(token => token.is_one_of(verbs))
   if name.size > 1 and name[name.size - 1].is_one_of("for add") { name.pop() }
 
-  var extra = Fields { price: price_text(tokens[from..to]) }
-  read_name(edit extra, name + more)
-  extra.name = extra.name.trim_prefix("or ").trim_prefix("+")
-  (extra, to + size)
-}
+  var extra = prices, rest = tokens[to..], more = List<Token>()
+  while rest.first() is some(token) {
+    if remark_length(rest) is some(length) {
+      start = rest.find_where(other => other.kind is :open) else panic("a remark has a bracket")
+      append(edit extra.description, ", ", prose(rest[start..length]))
+      rest = rest[length..]
+    } else if is_name_after {
+      rest = rest[1..]
+      if token.kind is :comma | :close { break }
+      more.push(token)
+    } else {
+      if token.kind is :symbols(_) {
+        more.push(token)
+      } else if not token.is_one_of(fillers) {
+        break
+      }
 
-// The tokens after an extra's price that belong to its name, and how many it uses up in all.
-fn rest_of_name(name: [Token], after: [Token]) -> (List<Token>, Size) {
-  // The price comes first in "add $2 for shrimp".
-  if trimmed(name).all(token => token.is_one_of(verbs)) {
-    end = after.find_where(token => token.kind is :comma | :close) else after.size
-    return (without_fillers(after[..end]), min(end + 1, after.size))
+      rest = rest[1..]
+    }
   }
 
-  end = after.find_where(token => token.kind is not :symbols(_) and not token.is_one_of(fillers))
-    else after.size
-  (after[..end].filter(token => token.kind is :symbols(_)), end)
+  read_name(edit extra, name + without_fillers(more))
+  extra.name = extra.name.trim_prefix("or ").trim_prefix("+")
+  (extra, tokens.size - rest.size)
 }
 
 fn without_fillers(tokens: [Token]) -> [Token] {
   tokens[(tokens.find_where(token => not token.is_one_of(fillers)) else tokens.size)..]
-}
-
-// The first number that isn't a count, as it is in "add 2 eggs" and "add 6 oz steak".
-fn price_position(tokens: [Token]) -> Size? {
-  for at, token in tokens {
-    is_before_word =
-      tokens.get(at + 1) is some(next) and next.kind is :word and not next.is_one_of(fillers)
-    is_first = at == 0 or tokens[at - 1].is_one_of(verbs) or tokens[at - 1].is_separator()
-    is_count =
-      token.is_bare_number() and ((is_before_word and is_first) or size_length(tokens[at..]) == 2)
-    if token.is_price() and not is_count { return at }
-  }
-
-  none
-}
-
-fn end_of_prices(tokens: [Token], from: Size) -> Size {
-  var to = min(from + 1, tokens.size)
-  while tokens[to..] is [Token { kind: :slash, .. }, next, ..] and next.is_price() { to += 2 }
-  to
-}
-
-fn price_text(tokens: [Token]) -> Text {
-  if read_asking(text_of(tokens)) is :prices(prices) {
-    typed_prices(prices)
-  } else {
-    text_of(tokens)
-  }
 }
 
 // Takes the extras out of a line that's about something else, as in "Burger 12 (add bacon 2)".
@@ -121,7 +99,7 @@ pub fn split_off_extras(tokens: [Token]) -> (List<Token>, List<Fields>) {
 fn end_of_extras(tokens: [Token], from: Size) -> Size {
   rest = tokens[from..]
   if tokens[from - 1].kind is :open {
-    return from + (rest.find_where(token => token.kind is :close) else rest.size)
+    return from + (bracket_length(tokens[from - 1..]).map(length => length - 2) else rest.size)
   }
 
   if find_run(tokens[..from]) is not none { return tokens.size }

@@ -1,7 +1,14 @@
-import ./tokens { tokens_of }
+import ./tokens { text_of, tokens_of }
 
 fn listed(extras: [Fields]) -> Text {
-  extras.map(extra => "{extra.name}{extra.symbols}={extra.price}").join("; ")
+  extras
+    .map(extra => {
+      var text = "{extra.name}{extra.symbols}={extra.price}"
+      append(edit text, " for ", extra.sizes)
+      append(edit text, " - ", extra.description)
+      text
+    })
+    .join("; ")
 }
 
 fn extras(line: Str) -> Text { listed(read_extras(tokens_of(line))) }
@@ -40,4 +47,41 @@ test "an extra's price isn't mistaken for its dish's" {
   expect split("Hero - sub roll, ham 12") == ("Hero - sub roll, ham 12", "")
   expect split("Burger 12, with cheese +1") == ("Burger 12,", "With cheese=1")
   expect split("Burger - add what you like ... 12") == ("Burger - add what you like 12", "")
+}
+
+test "an extra's prices are read as a dish's are" {
+  for prices in ["1  2  3", "1 2 3", "+1\t+2\t+3", "1, 2, 3 each", "1 - 2 - 3", "1 ... 2 ... 3"] {
+    expect extras("Extra cheese ... {prices}") == "Extra cheese=1/2/3"
+  }
+
+  expect extras("Extra cheese -/2/-") == "Extra cheese=-/2/-"
+  expect extras("Extra cheese sm 1  lg 2") == "Extra cheese=1/2 for Sm / Lg"
+  expect extras("Extra cheese 1 (cup) 2 (bowl)") == "Extra cheese=1/2 for Cup / Bowl"
+  expect extras("add Chicken 65 ..... 4") == "Add Chicken 65=4"
+}
+
+test "prices that can't all be read stay together, so that the extra is held" {
+  expect extras("Extra cheese - 1 1.5O") == "Extra cheese=1 1.5O"
+  for prices in ["1/1O", "1.OO 2", "1 n/a 2", "1 or 2", "1 (thin) 2"] {
+    expect extras("Extra cheese {prices}") == "Extra cheese={prices}"
+  }
+}
+
+test "the next extra's count or price isn't taken for another column" {
+  expect extras("add chicken 4, add shrimp 6") == "Add chicken=4; Add shrimp=6"
+  expect extras("add ham 1  2  add egg 3  4") == "Add ham=1/2; Add egg=3/4"
+  expect extras("add ham 1 2 or egg 3 4") == "Add ham=1/2; Add egg=3/4"
+  expect extras("add ham 1  2 any kind, egg 3").starts_with("Add ham=1/2; ")
+  expect extras("add ham 2, $3 for shrimp") == "Add ham=2; Add shrimp=3"
+  for between in [", ", "   ", " - "] {
+    expect extras("add ham 2{between}2 eggs 3") == "Add ham=2; Add 2 eggs=3"
+  }
+}
+
+test "brackets after a price are a remark, unless they have a price" {
+  expect extras("add satay 3 (2 pcs)†, egg 1 (max 2)") == "Add satay†=3 - 2 pcs; Add egg=1 - max 2"
+  expect extras("Thin crust (+3) - (GF on request)") == "Thin crust=3 - GF on request"
+  expect extras("$2 extra for brown rice (dinner only)") == "Brown rice=2 - dinner only"
+  expect extras("add chicken 4 (shrimp 6)") == "Add chicken=4; Add shrimp=6"
+  expect split("Burger (add bacon 2 (thick)) ... 12") == ("Burger 12", "Add bacon=2 - thick")
 }

@@ -119,18 +119,24 @@ fn after_separator(tokens: [Token], at: Size) -> Size {
   if tokens.get(at) is some(token) and token.is_separator() { at + 1 } else { at }
 }
 
-fn labeled_run(tokens: [Token], from: Size) -> Run? {
-  stands_alone = from > 0 and tokens[from].is_apart()
+// Several prices that each have a known size before them, or after them.
+pub fn sized_run(tokens: [Token], from: Size) -> Run? {
   known = labels_first(tokens, from, size_length)
   if known.prices.size >= 2 and is_set_off(tokens, known.to) { return known }
 
   after = labels_last(tokens, from)
-  if after.prices.size >= 2 { return after }
+  if after.prices.size >= 2 { after } else { none }
+}
+
+fn labeled_run(tokens: [Token], from: Size) -> Run? {
+  if sized_run(tokens, from) is some(run) { return run }
+  if from == 0 or not tokens[from].is_apart() { return none }
 
   // Any short labels will do after a gap, as in "Fried rice ... tofu 11 / shrimp 13".
   free = labels_first(tokens, from, short_label_length)
-  if stands_alone and free.prices.size >= 2 and free.to == tokens.size { return free }
-  if stands_alone and known.prices.size == 1 { known } else { none }
+  if free.prices.size >= 2 and free.to == tokens.size { return free }
+  known = labels_first(tokens, from, size_length)
+  if known.prices.size == 1 { known } else { none }
 }
 
 fn short_label_length(tokens: [Token]) -> Size {

@@ -226,3 +226,16 @@ pub fn trimmed(tokens: [Token]) -> [Token] {
   last = tokens.find_last_where(token => not token.is_separator()) else from
   tokens[from..last + 1]
 }
+
+// How many tokens there are from an opening bracket, which `tokens` start with, to its closing one.
+pub fn bracket_length(tokens: [Token]) -> Size? {
+  var depth = 0
+  for at, token in tokens {
+    if token.kind is :open { depth += 1 }
+    if depth == 0 { return none }
+    if token.kind is :close { depth -= 1 }
+    if depth == 0 { return at + 1 }
+  }
+
+  none
+}

@@ -70,13 +70,15 @@ pub fn judge(dish: Item, heading: Item) -> Verdict {
   }
 }
 
-// An extra never takes its section's price. It may have none, or one, or one for each of `sizes`.
+// An extra never takes its section's price. It may have none, or one, or one for each of its sizes,
+// which are `sizes` unless it has its own.
 pub fn judge_extra(extra: Item, sizes: [Text]) -> Verdict {
   claim if result is :quoted(quote) {
     quote.source == extra.spot
       and (extra.asking == :prices(quote.prices)
         or (extra.asking is :blank and quote.prices.is_empty()))
-      and (quote.prices.size <= 1 or quote.sizes == sizes)
+      and (quote.prices.size <= 1
+        or quote.sizes == if extra.sizes.is_empty() { sizes } else { extra.sizes })
   }
 
   if extra.name.is_blank() { return :held(:no_name) }
@@ -84,6 +86,7 @@ pub fn judge_extra(extra: Item, sizes: [Text]) -> Verdict {
     :blank => pair_up(extra.spot, [], [])
     :unreadable => :held(:unreadable_price)
     :prices(own) if own.size == 1 => pair_up(extra.spot, own, [""])
+    :prices(own) if not extra.sizes.is_empty() => pair_up(extra.spot, own, extra.sizes)
     :prices(own) => pair_up(extra.spot, own, sizes)
   }
 }

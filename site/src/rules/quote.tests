@@ -41,5 +41,7 @@ test "an extra has one price for every size, or else one for each" {
   expect judge_extra(soup([]), sizes) is :quoted(Quote { prices: [], .. })
   expect judge_extra(soup([200]), sizes) is :quoted(Quote { sizes: [""], .. })
   expect judge_extra(soup([200, 300]), sizes) is :quoted(Quote { sizes: ["Cup", "Bowl"], .. })
+  expect judge_extra(soup([200, 300], ["Bowl", "Pot"]), sizes)
+    is :quoted(Quote { sizes: ["Bowl", "Pot"], .. })
   expect judge_extra(soup([200, 300, 400]), sizes) == :held(:miscount(3, 2))
 }

@@ -1,4 +1,6 @@
 li { grid-template-columns: minmax(0, 1fr) minmax(0, 1fr) 5rem 7.5rem; }
+.field-rows > li > .more { grid-column: span 2; }
+.field-rows > li > .more :global(.field-label) { display: block; }
 select { width: 100%; }
 
 @media (width < 600px) {

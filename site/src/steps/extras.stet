@@ -24,6 +24,7 @@ pub view ExtrasStep() {
 
 view ExtraRow(extra: Extra) {
   live spot = extra.item.spot
+  live as_read = work.fields_at(@spot)
 
   <li>
     <FieldInput spot={@spot} field={:name} label="Name"/>
@@ -35,6 +36,12 @@ view ExtraRow(extra: Extra) {
       label="Price"
       is_wrong={extra.item.asking is :unreadable}
     />
+    if @as_read.description != "" {
+      <FieldInput class="more" spot={@spot} field={:description} label="Remark"/>
+    }
+    if @as_read.sizes != "" {
+      <FieldInput class="more" spot={@spot} field={:sizes} label="Sizes"/>
+    }
     if extra.hold is some(hold) { <HoldNotice hold={hold}/> }
   </li>
 }

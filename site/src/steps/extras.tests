@@ -44,7 +44,7 @@ test "an extra in columns has a price for each size, and a remark stays with its
   tab.click("Choose all")
   tab.click("Next: Download")
   tab.click("Download the menu page")
-  expect words_in(tab.downloads()[0].text()).ends_with(
+  expect words_in(tab.downloads()[0].text().replace("&quot;", `"`)).ends_with(
     `Extra toppings Small +1.50 / Medium +1.95 / Large +2.50 Gluten free crust 10" only +3.50`
   )
 }
@@ -53,4 +53,11 @@ test "an extra with too few columns is held" {
   tab = open_at("Extras", "{pizza}Extra cheese ..... 1.00  2.00")
   expect tab.texts(css(".hold")) == ["Held for review. It has 2 prices for 3 sizes."]
   expect tab.count(css(".field-rows > li")) == 1 and tab.count(css(".menu-extras li")) == 0
+}
+
+test "an extra's remark and its own sizes can be corrected" {
+  tab = open_at("Extras", "{pizza}Add ham ... cup 1  bowl 2 (smoked)")
+  tab.type("Remark of Add ham", "baked")
+  tab.type("Sizes of Add ham", "half / whole")
+  expect tab.texts(css(".menu-extras li")) == ["Add ham baked Half +1.00 / Whole +2.00"]
 }

@@ -104,7 +104,11 @@ view ExtrasList(extras: [Listing], money: Money) {
     <ul class="menu-extras">
       for extra in extras {
         <li id={id_of(extra.spot)}>
-          <div>{extra.name}<Symbols marks={extra.marks}/><Labels marks={extra.marks}/></div>
+          <div>
+            {extra.name}<Symbols marks={extra.marks}/>
+            if extra.description != "" { <p class="menu-remark">{extra.description}</p> }
+            <Labels marks={extra.marks}/>
+          </div>
           <span class="menu-price">{surcharge_of(extra, money)}</span>
         </li>
       }

@@ -1,0 +1,117 @@
+// Finds where an extra's prices start and end, on a line that may go on to another extra.
+import ./amounts { currency_signs }
+import ./fields { Fields }
+import ./prices { find_run, read_asking, sized_run, typed_prices }
+import ./sizes { is_size, size_length }
+import ./tokens { Token, bracket_length, starts_with_amount, text_of, trimmed }
+
+pub const verbs = "add sub substitute swap"
+pub const fillers = "for extra more each only just an additional"
+
+// These may stand between two prices, as in "1 or 2" and "1  n/a  2", and name no extra.
+const linking_words = "or and to ea per n a na x free"
+
+// The tokens that the first extra's prices take up, and the prices and sizes in them. Prices that
+// can't all be read are kept as typed, so that the extra is held.
+pub fn extra_prices(tokens: [Token]) -> (Size, Size, Fields) {
+  first = price_position(tokens) else return (tokens.size, tokens.size, Fields {})
+  for from in 1..=first {
+    run = sized_run(tokens, from) else continue
+    if trimmed(tokens[..from]).all(token => token.is_one_of(verbs)) { break }
+    return (from, run.to, Fields { price: typed_prices(run.prices), sizes: run.sizes.join(" / ") })
+  }
+
+  (from, to) = (start_of_prices(tokens, first), end_of_prices(tokens, first))
+  text = text_of(tokens[from..to])
+  price = if read_asking(text) is :prices(prices) { typed_prices(prices) } else { text }
+  (from, to, Fields { price })
+}
+
+// The first number that isn't a count, as it is in "add 2 eggs" and "add 6 oz steak", or the end of
+// a name, as in "add Chicken 65 .... 4".
+fn price_position(tokens: [Token]) -> Size? {
+  for at, token in tokens {
+    if token.is_price() and not (token.is_bare_number() and is_in_name(tokens, at)) { return at }
+  }
+
+  none
+}
+
+fn is_in_name(tokens: [Token], at: Size) -> Bool {
+  next = tokens.get(at + 1) else return false
+  if next.is_price() { return next.gap == :leader and not tokens[at].is_apart() }
+  is_before_word =
+    next.kind is :word and not next.is_one_of(fillers) and not stands_for_price(tokens, at + 1)
+  is_first = at == 0 or tokens[at - 1].is_one_of(verbs) or tokens[at - 1].is_separator()
+  (is_before_word and is_first) or size_length(tokens[at..]) == 2
+}
+
+fn start_of_prices(tokens: [Token], first: Size) -> Size {
+  var from = first
+  for at in reverse 0..first {
+    if stands_for_price(tokens, at) { from = at } else if tokens[at].kind is not :slash { break }
+  }
+
+  from
+}
+
+fn end_of_prices(tokens: [Token], first: Size) -> Size {
+  var to = first + 1, at = to
+  while tokens.get(at) is some(token) {
+    if token.is_price() or stands_for_price(tokens, at) {
+      if starts_next_extra(tokens[to..at], tokens[at..]) { break }
+      (to, at) = (at + 1, at + 1)
+    } else if remark_length(tokens[at..]) is some(length) {
+      at += length
+    } else if token.kind is :open | :close or could_name(token) {
+      break
+    } else {
+      at += 1
+    }
+  }
+
+  to
+}
+
+// Whether this is a slip such as "1.5O", or the dash in "-/2".
+fn stands_for_price(tokens: [Token], at: Size) -> Bool {
+  token = tokens[at]
+  if token.kind is :dash {
+    return tokens[max(at - 1, 0)..min(at + 2, tokens.size)].any(other => other.kind is :slash)
+  }
+
+  text = token.text.trim_prefix("+").trim_suffix(".")
+  is_money = text.has('.') or text.ends_with("O") or currency_signs.any(sign => text.contains(sign))
+  token.kind is :word and starts_with_amount(text) and is_money and not is_size(token)
+}
+
+fn could_name(token: Token) -> Bool {
+  token.kind is :word and not token.is_one_of("{fillers} {linking_words}")
+}
+
+// Whether the number that `rest` starts with is the next extra's count or price, as in "add ham 2,
+// 2 eggs 3" and "add ham 2, $3 for shrimp". `between` parts it from the price before.
+fn starts_next_extra(between: [Token], rest: [Token]) -> Bool {
+  after = rest[1..].first_where(
+    token => not (token.is_price() or token.kind is :slash or token.is_one_of(fillers))
+  )
+  if not (after is some(word) and could_name(word) and not word.is_one_of(verbs)) { return false }
+  if between.any(token => token.kind is :comma or token.is_one_of("or and")) { return true }
+  if not rest[0].is_bare_number() or rest[1].is_apart() { return false }
+
+  is_parted = rest[0].is_apart() or between.any(token => token.kind is :dash)
+  is_counting = size_length(rest) == 2 or (is_parted and could_name(rest[1]))
+  next_price = rest[1..].first_where(token => token.is_price() or token.kind is :comma)
+  is_counting and next_price?.is_price() == true
+}
+
+// How many tokens at the start of `tokens` are a remark in brackets that has no price of its own.
+pub fn remark_length(tokens: [Token]) -> Size? {
+  start = try tokens.find_where(token => not token.is_separator() and token.kind is not :close)
+  if tokens[start].kind is not :open { return none }
+  end = start + (bracket_length(tokens[start..]) else tokens.size - start)
+  is_limit = tokens.get(start + 1)?.is_one_of("max min limit") == true
+  has_price = tokens[start..end].any(token => token.is_price() and not token.is_bare_number())
+    or (find_run(tokens[start..end]) is not none and not is_limit)
+  if has_price { none } else { end }
+}
