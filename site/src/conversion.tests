@@ -120,6 +120,25 @@ test "dishes in capitals keep the lines under them as descriptions" {
   ]
 }
 
+test "a dish keeps its marks when a count comes first" {
+  menu = """
+    Spice Route
+
+    STARTERS
+    Satay (4 pcs)† ..... 8
+    Samosa (2 pcs) (V) ..... 4.50
+    Larb - chicken, or tofu (V) ..... 9
+
+    † = contains peanuts
+    (V) = vegan
+    """
+  expect listed(menu) == [
+    "Satay, 8 [Contains peanuts] - 4 pcs",
+    "Samosa, 4.50 [Vegan] - 2 pcs",
+    "Larb, 9 - chicken, or tofu (V)",
+  ]
+}
+
 const prose: List<Text> = [
   "vegan", "gluten free", "spicy", "(V)", "*", "GF", "🌶️", "and", ",", "vegetarian",
 ]
