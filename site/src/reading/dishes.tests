@@ -41,6 +41,28 @@ test "words, and symbols among them, mark nothing" {
   expect parts("Steak Henry V ... 9") == "Steak Henry V|||9|"
 }
 
+fn pick(choices: [Text], number: u8) -> Text { choices[number % choices.size] }
+
+test "symbols after a name's brackets are the dish's, and none in a description is" (
+  picks: [u8; 5],
+) {
+  name = pick(["Satay", "Chicken Satay", "PAD THAI"], picks[0])
+  remark = pick(
+    ["(2)", "(4 pcs)", "[serves 2]", "(hot)", "(Half Order)", "(or tofu*)", "(6) (with rice)"],
+    picks[1],
+  )
+  marks = pick(["†", " †", " (V)", "†**", " (V, GF) ^", " V, GF", " V", " 🌶️"], picks[2])
+  about = pick(["", " - on skewers", " - chicken, or tofu (V)", ": rice (white)*"], picks[3])
+  price = pick(["", " ..... 8", " $8", "\t8/12"], picks[4])
+
+  dish = read_dish(tokens_of("{name} {remark}{marks}{about}{price}"))
+  expect read_symbols(dish.symbols) == read_symbols(marks)
+  expect dish.name.starts_with(name)
+  expect "{dish.name} {dish.description}".contains(remark[1..remark.size - 1])
+  expect dish.description.ends_with(about.trim_prefix(" -").trim_prefix(":").trim())
+  expect read_dish(tokens_of("{name} - {remark}{marks}{about}{price}")).symbols == ""
+}
+
 test "a price that can't be read is kept, so that it isn't taken for a blank" {
   expect parts("Duck ..... 18.5O") == "Duck|||18.5O|"
   expect parts("Duck $18.555") == "Duck|||$18.555|"
