@@ -4,7 +4,9 @@ import ./amounts { currency_signs }
 import ./fields { Fields, append }
 import ./prices { find_run, run_at, typed_prices }
 import ./sizes { is_size }
-import ./tokens { Gap, Token, is_usual_code, starts_with_amount, text_of, tokens_of, trimmed }
+import ./tokens {
+  Gap, Token, bracket_length, is_usual_code, starts_with_amount, text_of, tokens_of, trimmed,
+}
 
 // A symbol before one of these words is part of a remark, as in "(V) on request", and marks
 // nothing.
@@ -19,7 +21,8 @@ pub fn read_dish(tokens: [Token]) -> Fields {
 
   name_size = name_length(before)
   read_name(edit dish, before[..name_size])
-  dish.description = prose(take_symbols(edit dish, before[name_size..]))
+  about = take_symbols_after_remarks(edit dish, before[name_size..])
+  dish.description = prose(take_symbols(edit dish, about))
   append(edit dish.description, ", ", after_price(take_symbols(edit dish, after)))
   dish
 }
@@ -111,6 +114,7 @@ pub fn read_name(edit dish: Fields, tokens: [Token]) {
     tokens.find_last_where(token => not is_mark(token) and not token.is_separator()) else 0
   tail = tokens[min(last_word + 1, tokens.size)..]
   has_codes = tail.any(token => token.kind is :word and token.text.size > 1)
+    or tokens.get(last_word)?.kind is some(:close)
 
   var name = List<Token>()
   for at, token in tokens {
@@ -143,6 +147,40 @@ fn take_symbols(edit dish: Fields, tokens: [Token]) -> [Token] {
   if tokens.get(count)?.is_one_of(hedges) is some(true) { return tokens }
   for token in tokens[..count] { add_symbols(edit dish, token) }
   if count > 0 and tokens[count - 1].kind is :slash { tokens[count - 1..] } else { tokens[count..] }
+}
+
+// Gives the dish the symbols after any remarks in brackets that `tokens` start with, as in
+// "(4 pcs)†", and returns the other tokens.
+fn take_symbols_after_remarks(edit dish: Fields, tokens: [Token]) -> List<Token> {
+  var remarks = List<Token>(), rest = tokens
+  while bracket_length(rest) is some(length) {
+    remarks.extend(rest[..length])
+    marks = leading_marks(rest[length..])
+    for token in marks { add_symbols(edit dish, token) }
+    rest = rest[length + marks.size..]
+  }
+
+  remarks + rest
+}
+
+// The symbols that `tokens` start with, but for one that starts a description, as in "GF bread",
+// "(GF) on request" and "†, (V) with tofu".
+fn leading_marks(tokens: [Token]) -> [Token] {
+  var count: Size = 0
+  for at, token in tokens {
+    if count > 0 and token.kind is :comma | :slash { continue }
+    if not is_mark(token) { break }
+    if tokens.get(at + 1) is some(next)
+        and next.kind is :word
+        and not (is_mark(next) or next.is_apart()) {
+      is_hedged = token.gap != :joined and next.is_one_of(hedges)
+      if token.kind is :word or is_hedged or at > count { break }
+    }
+
+    count = at + 1
+  }
+
+  tokens[..count]
 }
 
 fn after_price(tokens: [Token]) -> Text {

@@ -28,6 +28,7 @@ test "symbols by the name or the price are the dish's" {
   expect parts("*Larb† (V, GF) ..... 9 ^") == "Larb|* † V GF ^||9|"
   expect parts("Steak* and Eggs 9") == "Steak and Eggs|*||9|"
   expect parts("Larb** minced pork 9") == "Larb|**|minced pork|9|"
+  expect parts("Satay (4 pcs)† on skewers 9") == "Satay|†|(4 pcs) on skewers|9|"
   expect parts("3. *Wonton ... 9") == "3. Wonton|*||9|"
   expect parts("Falafel V, GF ... 9") == "Falafel|V GF||9|"
   expect parts("Falafel ... 9 V") == "Falafel|V||9|"
@@ -38,6 +39,10 @@ test "words, and symbols among them, mark nothing" {
   expect parts("Curry - chicken, or tofu (V) ... 9") == "Curry||chicken, or tofu (V)|9|"
   expect parts("Pad Thai (GF) on request ... 9") == "Pad Thai||(GF) on request|9|"
   expect parts("Pad Thai ... 9 GF available") == "Pad Thai||GF available|9|"
+  expect parts("Satay (4 pcs)† (GF) on request ... 9") == "Satay|†|(4 pcs) (GF) on request|9|"
+  expect parts("Satay (4 pcs) - (V) with tofu ... 9") == "Satay||(4 pcs) - (V) with tofu|9|"
+  expect parts("Satay (4 pcs)†, (V) with tofu ... 9") == "Satay|†|(4 pcs), (V) with tofu|9|"
+  expect parts("Toast (2 pcs) GF bread ... 9") == "Toast||(2 pcs) GF bread|9|"
   expect parts("Steak Henry V ... 9") == "Steak Henry V|||9|"
 }
 
