@@ -37,3 +37,10 @@ test "naming a section's sizes releases the dishes that fit them, and holds thos
   expect tab.texts(css(".quote")) == ["Lunch 9 · Dinner 13", "Lunch 10 · Dinner 14"]
   expect tab.is_visible("Held for review, and off the page for now: Pho.")
 }
+
+test "three prices fit in their field" {
+  tab = open_at("Sizes", "PIZZA   Small   Medium   Large\nMargherita ..... 11.95  15.95  19.95")
+  tab.resize(1360, 800)
+  expect tab.value("Price of Margherita") == "11.95/15.95/19.95"
+  expect not tab.overflows_horizontally("Price of Margherita")
+}
