@@ -49,6 +49,17 @@ test "on a phone every step fits, and the preview opens over it" {
   expect tab.count(css("dialog")) == 0
 }
 
+test "every field of prices shows three of them whole, even once it's corrected" {
+  step = each("Dishes", "Sizes", "Extras")
+  prices = "28.88  38.88  48.88"
+  tab = open_at(step, "PIZZA (S/M/L) all {prices}\nVeggie ... {prices}\nAdd ham ... {prices}")
+  tab.resize(1360, 800)
+  fields = css("input[aria-label*='rice of']")
+  expect tab.count(fields) > 0 and not tab.overflows_horizontally(fields)
+  tab.type(css("input[aria-label^='Price of']"), "20.00/30.00/40.00")
+  expect not tab.overflows_horizontally(fields)
+}
+
 test "work in two tabs at once is kept together" {
   first = open_at("Dishes", "TACOS all 3\nCarnitas\nFish ... 5")
   second = open_tab("/")
