@@ -92,17 +92,17 @@ fn could_name(token: Token) -> Bool {
 // Whether the number that `rest` starts with is the next extra's count or price, as in "add ham 2,
 // 2 eggs 3" and "add ham 2, $3 for shrimp". `between` parts it from the price before.
 fn starts_next_extra(between: [Token], rest: [Token]) -> Bool {
-  after = rest[1..].first_where(
+  word = rest[1..].first_where(
     token => not (token.is_price() or token.kind is :slash or token.is_one_of(fillers))
-  )
-  if not (after is some(word) and could_name(word) and not word.is_one_of(verbs)) { return false }
+  ) else return false
+  if not could_name(word) or word.is_one_of(verbs) { return false }
   if between.any(token => token.kind is :comma or token.is_one_of("or and")) { return true }
   if not rest[0].is_bare_number() or rest[1].is_apart() { return false }
 
   is_parted = rest[0].is_apart() or between.any(token => token.kind is :dash)
   is_counting = size_length(rest) == 2 or (is_parted and could_name(rest[1]))
-  next_price = rest[1..].first_where(token => token.is_price() or token.kind is :comma)
-  is_counting and next_price?.is_price() == true
+  clause = rest[1..(rest.find_where(token => token.kind is :comma) else rest.size)]
+  is_counting and clause.any(token => token.is_price())
 }
 
 // How many tokens at the start of `tokens` are a remark in brackets that has no price of its own.
