@@ -8,6 +8,8 @@
   --font-size: 15px;
   --font-heading: "Iowan Old Style", "Palatino Linotype", Palatino, Georgia, serif;
   --font-typed: ui-monospace, "SF Mono", Menlo, Consolas, "Liberation Mono", monospace;
+  /* Room for three prices such as 11.95/15.95/19.95, and the button that undoes a correction. */
+  --price-field: 12rem;
   --desk: light-dark(#f6f1e9, #171412);
   --sheet: light-dark(#fffefb, #221e1b);
   --attention: light-dark(#8a5200, #f2bd68);

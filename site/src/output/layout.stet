@@ -47,13 +47,11 @@ pub fn prices_of(dish: Listing, columns: [Text], money: Money) -> Prices {
   :labeled(offered.map(offer => SizedPrice { size: offer.size, price: money.price(offer.now) }))
 }
 
-// Such as "+$2.00", or "Cup +$2.00 / Bowl +$3.00".
-pub fn surcharge_of(extra: Listing, money: Money) -> Text {
-  extra.offers
-    .map(offer => {
-      plus = if offer.now is :amount(cents) and cents > 0 { "+" } else { "" }
-      size = if offer.size == "" { "" } else { "{offer.size} " }
-      "{size}{plus}{money.price(offer.now)}"
-    })
-    .join(" / ")
+// Such as "+$2.00", or "Cup +$2.00" and "Bowl +$3.00".
+pub fn surcharges_of(extra: Listing, money: Money) -> List<Text> {
+  extra.offers.map(offer => {
+    plus = if offer.now is :amount(cents) and cents > 0 { "+" } else { "" }
+    size = if offer.size == "" { "" } else { "{offer.size} " }
+    "{size}{plus}{money.price(offer.now)}"
+  })
 }

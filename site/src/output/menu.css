@@ -133,7 +133,17 @@
 
 .menu-dish { padding: 9px 0; break-inside: avoid; }
 .menu-line { display: flex; align-items: baseline; }
-.menu-line h3 { font-weight: 700; }
+.menu-dish .menu-line { flex-wrap: wrap; }
+
+/* A name keeps room for its longest word, up to the whole line. If that leaves too little for the
+   prices, they move to the next line together, and stay under their sizes. */
+.menu-line h3 {
+  flex: 999 1 5.5em;
+  width: 100%;
+  max-width: max-content;
+  font-weight: 700;
+  overflow-wrap: break-word;
+}
 
 .menu-line::after {
   content: "";
@@ -145,7 +155,9 @@
 }
 
 .menu-line:not(:has(.menu-price))::after { display: none; }
-.menu-line .menu-price { order: 2; flex: none; padding-left: 4px; }
+.menu-line > :is(.menu-price, .menu-cells) { order: 2; flex: none; margin-left: auto; }
+.menu-line > .menu-price { padding-left: 4px; }
+.menu-cells { display: flex; align-items: baseline; }
 
 .menu-price {
   font-variant-numeric: lining-nums tabular-nums;
@@ -180,6 +192,7 @@
 .menu-extras li { display: flex; flex-wrap: wrap; justify-content: space-between; gap: 0 12px; }
 .menu-extras .menu-remark { font-size: 13px; font-style: italic; }
 .menu-extras .menu-price { font-weight: 400; }
+.menu-extras .menu-price span { display: inline-block; }
 .menu-dish .menu-extras { padding-left: 10px; border-left: 2px solid var(--menu-line); }
 
 .menu-course > .menu-extras {

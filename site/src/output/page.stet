@@ -3,7 +3,7 @@
 import markup
 import ../rules/card { Card, Course, Listing, Plate }
 import ../rules/marks { Mark }
-import ./layout { SizedPrice, Theme, columns_of, prices_of, surcharge_of }
+import ./layout { SizedPrice, Theme, columns_of, prices_of, surcharges_of }
 import ./money { Money }
 
 const style_sheet: Str = embed "menu.css"
@@ -80,7 +80,8 @@ fn dish_item(plate: Plate, columns: [Text], money: Money) -> Html {
   var beside = nothing, below = nothing
   match prices_of(dish, columns, money) {
     :single(price) => beside = "<span class='menu-price'>{price}</span>"
-    :columns(cells) => beside = "{cells.map(cell => sized_price("menu-cell", cell))}"
+    :columns(cells) =>
+      beside = "<span class='menu-cells'>{cells.map(cell => sized_price("menu-cell", cell))}</span>"
     :labeled(cells) =>
       below = "<p class='menu-labeled'>{cells.map(cell => sized_price("menu-sized", cell))}</p>"
   }
@@ -101,9 +102,14 @@ fn sized_price(class: Literal, cell: SizedPrice) -> Html {
 fn extras_list(extras: [Listing], money: Money) -> Html {
   items: List<Html> = extras.map(extra => """
     <li><div>{extra.name}{symbols(extra.marks)}{paragraph("menu-remark", extra.description)}{labels(extra.marks)}</div>
-    <span class="menu-price">{surcharge_of(extra, money)}</span></li>
+    <span class="menu-price">{surcharges(extra, money)}</span></li>
     """)
   if items.is_empty() { nothing } else { "<ul class='menu-extras'>{items}</ul>" }
+}
+
+fn surcharges(extra: Listing, money: Money) -> List<Html> {
+  prices = surcharges_of(extra, money)
+  List.filled_by(prices.size, at => "{if at > 0 { " / " } else { "" }}<span>{prices[at]}</span>")
 }
 
 fn symbols(marks: [Mark]) -> List<Html> {

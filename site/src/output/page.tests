@@ -51,3 +51,9 @@ test "sizes that won't fit in columns are written beside their prices" {
     expect html.contains("menu-price menu-sized") and not html.contains("menu-price menu-cell")
   }
 }
+
+test "prices are grouped as in the preview, whose tests of layout rely on that" {
+  html = page("SOUPS (cup/bowl) all 5/8\nTom Yum\nAdd egg 1/2")
+  expect html.contains("</h3><span class='menu-cells'><span class='menu-price menu-cell'>")
+  expect html.contains("<span>Cup +$1.00</span> / <span>Bowl +$2.00</span>")
+}

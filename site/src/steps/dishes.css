@@ -1,6 +1,6 @@
 .field-rows > li {
   align-items: start;
-  grid-template-columns: minmax(0, 3fr) minmax(0, 5fr) 5rem 7.5rem;
+  grid-template-columns: minmax(0, 3fr) minmax(0, 4fr) 5rem var(--price-field);
 }
 
 .name :global(input) { font-weight: 600; }

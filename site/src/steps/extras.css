@@ -1,4 +1,4 @@
-li { grid-template-columns: minmax(0, 1fr) minmax(0, 1fr) 5rem 7.5rem; }
+li { grid-template-columns: minmax(0, 1fr) minmax(0, 1fr) 5rem var(--price-field); }
 .field-rows > li > .more { grid-column: span 2; }
 .field-rows > li > .more :global(.field-label) { display: block; }
 select { width: 100%; }

@@ -11,7 +11,7 @@ summary {
 
 summary .muted { font-size: 0.9rem; }
 
-.shared, li { grid-template-columns: minmax(0, 1fr) 14rem 8.5rem; }
+.shared, li { grid-template-columns: minmax(9rem, 1fr) minmax(0, 14rem) var(--price-field); }
 
 .shared {
   display: grid;

@@ -1,5 +1,5 @@
 // Draws a card as the downloaded page will show it. Keep this in step with output/page.stet.
-import ../output/layout { SizedPrice, Theme, columns_of, prices_of, surcharge_of }
+import ../output/layout { SizedPrice, Theme, columns_of, prices_of, surcharges_of }
 import ../output/money { Money }
 import ../rules/card { Card, Course, Listing, Plate }
 import ../rules/marks { Mark }
@@ -78,7 +78,9 @@ view DishItem(plate: Plate, columns: [Text], money: Money) {
       <h3>{@dish.name}<Symbols marks={@dish.marks}/></h3>
       match @prices {
         :single(price) => <span class="menu-price">{price}</span>
-        :columns(cells) => <SizedPrices class="menu-cell" cells={cells}/>
+        :columns(cells) => <span class="menu-cells">
+          <SizedPrices class="menu-cell" cells={cells}/>
+        </span>
         :labeled(_) => {}
       }
     </div>
@@ -109,7 +111,12 @@ view ExtrasList(extras: [Listing], money: Money) {
             if extra.description != "" { <p class="menu-remark">{extra.description}</p> }
             <Labels marks={extra.marks}/>
           </div>
-          <span class="menu-price">{surcharge_of(extra, money)}</span>
+          <span class="menu-price">
+            for i, price in surcharges_of(extra, money) key i {
+              if i > 0 { " / " }
+              <span>{price}</span>
+            }
+          </span>
         </li>
       }
     </ul>
