@@ -232,6 +232,7 @@ data Meant { typed: List<Text> = [], listed: List<Text> = [] }
 
 const heading_names: List<Text> = ["SOUPS", "BURRITOS", "RICE BOWLS", "SIDES", "TORTAS"]
 const dish_names: List<Text> = ["Tom Yum", "Pollo", "Bean and Cheese", "Red curry", "BBQ Pork"]
+const initials: List<Text> = ["BLT", "PB&J"]
 const shouted_names: List<Text> = ["GRILLED CHEESE", "CLUB", "BLT", "ONION RINGS", "PB&J"]
 
 fn pick(names: [Text], number: Int) -> Text { names[number.floor_mod(names.size)] }
@@ -248,17 +249,25 @@ fn Meant.add_dish(edit self, name: Str, price: Int, is_shared: Bool) {
   @listed.push("{name}, {price}")
 }
 
+fn Meant.describe(edit self, line: Str) {
+  @typed.push(line)
+  @listed[@listed.size - 1].add(" - {line.trim()}")
+}
+
+// A few dishes are in capitals on any menu.
+fn is_initials(dish: u8) -> Bool { dish % 7 == 6 }
+
 fn Meant.add_section(edit self, kind: SectionKind, first: u8, others: [u8]) {
-  name = pick(heading_names, first / 5)
+  // Over one line, "CHICKEN $6" could as well be a dish.
+  is_singular = first % 2 == 1 and others.any(other => not is_initials(other))
+  name = if is_singular { "CHICKEN" } else { pick(heading_names, first / 5) }
   @typed.extend(["", if kind is :shared(sharing) { shared_heading(sharing, name) } else { name }])
   names = if kind == :own_prices_in_capitals { shouted_names } else { dish_names }
   @add_dish(pick(names, first), 6, kind is :shared(_))
+  if first % 3 == 1 { @describe("  herbs and lime") }
   for other in others {
     is_shared = kind is :shared(_) and other % 4 != 3
-
-    // A few dishes are in capitals on any menu.
-    is_initials = is_shared and other % 7 == 6
-    dish = if is_initials { pick(["BLT", "PB&J"], other) } else { pick(names, other) }
+    dish = pick(if is_shared and is_initials(other) { initials } else { names }, other)
     @add_dish(dish, if is_shared { 6 } else { 9 }, is_shared)
   }
 }
@@ -285,8 +294,7 @@ test "a menu with its dishes in capitals has descriptions under them, however it
     for at in 0..=more {
       if is_spaced and not is_shared { menu.typed.push("") }
       menu.add_dish(pick(shouted_names, Int(first) + at), 6, is_shared)
-      menu.typed.push("Cheddar On Rye")
-      menu.listed[menu.listed.size - 1].add(" - Cheddar On Rye")
+      menu.describe("Cheddar On Rye")
     }
   }
 

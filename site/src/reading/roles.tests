@@ -226,3 +226,19 @@ test "dishes in capitals need no heading, even if their names are plural" {
     """
   expect guessed(menu) == menu
 }
+
+test "a heading such as CHICKEN $12 is known by its second dish, even past a description" {
+  menu = """
+    heading      |CHICKEN $12
+    dish         |Kung Pao
+    description  |  peanuts and chili
+    dish         |Orange
+
+    heading      |BEEF $13
+    dish         |Mongolian
+
+    heading      |PORK $11
+    dish         |Twice Cooked
+    """
+  expect guessed(menu) == menu
+}
