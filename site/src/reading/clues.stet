@@ -1,5 +1,6 @@
 // Clues to a line's role that don't depend on what was decided about the lines above it.
 import ./dishes { is_shouted }
+import ./extras { is_extras_line }
 import ./headings { serving_words, sharing_words }
 import ./scans { Scan }
 
@@ -22,11 +23,6 @@ pub fn names_section(scan: Scan) -> Bool {
   is_known = section_words.words().any(word => word.equals_no_case_ascii(last))
   is_known
     and (last == name or (scan.is_set_apart() and scan.is_in_title_case() and not scan.has_price()))
-}
-
-// "BURRITOS $9" names a kind of dish. With a dotted line, it's more likely one dish.
-pub fn names_kind(scan: Scan) -> Bool {
-  is_shouted(scan.heading.name) and scan.heading.name.ends_with("S") and not scan.has_leader()
 }
 
 // Whether a name is followed by something like "all served with rice", "all 12" or "cup/bowl".
@@ -58,4 +54,20 @@ pub fn is_serving_note(scan: Scan) -> Bool {
 pub fn could_share_price(dish: Scan, heading: Scan) -> Bool {
   is_cased_alike = dish.starts_in_lowercase() == heading.starts_in_lowercase()
   dish.is_like_name() and not dish.has_price() and not dish.is_set_apart() and is_cased_alike
+}
+
+// Whether two or more of the lines under a price look like dishes in ordinary case. A dish in
+// capitals would have just one, which is its description.
+pub fn has_ordinary_dishes(heading: Scan, below: [Scan]) -> Bool {
+  end = below.find_where(scan => scan.is_set_apart() or (scan.is_shouted() and scan.has_price()))
+    else below.size
+  dishes = below[..end].count(scan => {
+    is_name = scan.is_like_name() and scan.is_in_ordinary_case() and not scan.starts_in_lowercase()
+    is_name
+      and scan.indent == below[0].indent
+      and not (is_extras_line(scan.tokens) or scan.is_priced_size())
+      and not (scan.has_price() and heading.has_leader())
+  })
+
+  dishes >= 2
 }

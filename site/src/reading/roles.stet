@@ -1,7 +1,7 @@
 // Decides what each line is for. These are only guesses, and the owner can overrule any of them.
 import ./clues {
-  could_share_price, has_section_remarks, is_about_all, is_serving_note, is_title, names_kind,
-  names_section,
+  could_share_price, has_ordinary_dishes, has_section_remarks, is_about_all, is_serving_note,
+  is_title, names_section,
 }
 import ./dishes { is_shouted }
 import ./extras { is_extras_line }
@@ -162,9 +162,16 @@ fn Context.is_priced_heading(self, scan: Scan, below: [Scan]) -> Bool {
   scan.is_decorated or (is_marked and sharing >= 1) or (@is_placed(scan) and sharing >= 2)
 }
 
-// Whether a line such as "BURRITOS $9" is a heading, and not a dish with a description under it.
+// Whether a priced line in capitals is a heading, and not a dish with a description under it.
 fn Context.heads_ordinary_dishes(self, scan: Scan, dishes: [Scan]) -> Bool {
-  if not names_kind(scan) or dishes.first()?.is_in_ordinary_case() != true { return false }
+  if not is_shouted(scan.heading.name) or dishes.first()?.is_in_ordinary_case() != true {
+    return false
+  }
+
+  if @is_placed(scan) and has_ordinary_dishes(scan, dishes) { return true }
+
+  // "BURRITOS $9" names a kind of dish. With a dotted line, it's more likely one dish.
+  if not scan.heading.name.ends_with("S") or scan.has_leader() { return false }
   if @dish is not none {
     if @is_placed(scan) { return @are_dishes_ordinary or @is_dish_dotted }
     return @are_dishes_ordinary and @has_shared_price

@@ -223,6 +223,7 @@ test "dishes in capitals need no heading, even if their names are plural" {
 
     dish         |WAFFLES $8
     description  |Fresh Berries
+    dish         |Half Order $5
     """
   expect guessed(menu) == menu
 }
