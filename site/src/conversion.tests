@@ -35,6 +35,21 @@ fn listed(menu: Str) -> List<Text> {
   card_for(menu).courses.flat_map(course => course.listings()).map(summary)
 }
 
+// All that's on such a card under its title, line by line. Nothing may be held.
+fn shown(menu: Str) -> List<Text> {
+  expect not verdicts(typed(menu)).any(verdict => verdict.ends_with(" held"))
+  card = card_for(menu)
+  courses = card.courses.flat_map(course => {
+    heading = "# {course.name}{if course.note == "" { "" } else { " - {course.note}" }}"
+    plates = course.plates.flat_map(
+      plate => [summary(plate.listing)] + plate.extras.map(extra => "  + {summary(extra)}")
+    )
+    [heading] + plates + course.extras.map(extra => "+ {summary(extra)}")
+  })
+
+  card.intro + courses + card.footer.map(line => "Footer: {line}")
+}
+
 // Such as "Tom Yum, Cup 5, Bowl 8 [Spicy] - with lime".
 fn summary(listing: Listing) -> Text {
   offers =
@@ -116,6 +131,45 @@ test "dishes in capitals keep the lines under them as descriptions" {
   expect listed(menu) == [
     "GRILLED CHEESE, 7 - Cheddar On Rye",
     "TUNA MELT, 9 - Tuna And Swiss",
+    "CLUB, 11 - Turkey And Bacon",
+  ]
+}
+
+test "a sentence under a priced heading is its note" {
+  menu = """
+    Rosa's
+
+    TACOS $3
+    Corn tortillas, onion, cilantro
+    Carnitas
+    Pollo
+
+    BURRITOS $9
+    Flour tortilla, rice, beans
+    Bean and Cheese
+    Carne Asada
+    """
+  expect shown(menu) == [
+    "# TACOS - Corn tortillas, onion, cilantro",
+    "Carnitas, 3",
+    "Pollo, 3",
+    "# BURRITOS - Flour tortilla, rice, beans",
+    "Bean and Cheese, 9",
+    "Carne Asada, 9",
+  ]
+}
+
+test "a priced line in capitals over one other line is a dish, wherever the blank lines are" {
+  dishes = [
+    "GRILLED CHEESE 7\nCheddar On Rye",
+    "TUNA MELT 9\nTuna, swiss and onion",
+    "CLUB 11\nTurkey And Bacon",
+  ]
+  section = each("Sandwiches\n{dishes.join("\n\n")}", "Sandwiches\n\n{dishes.join("\n")}")
+  expect shown("Mel's\n\n{section}") == [
+    "# Sandwiches",
+    "GRILLED CHEESE, 7 - Cheddar On Rye",
+    "TUNA MELT, 9 - Tuna, swiss and onion",
     "CLUB, 11 - Turkey And Bacon",
   ]
 }

@@ -119,3 +119,35 @@ test "every dish under a shared price is on the page with its own marks, and is 
     "NOODLES,Drunken Noodles,,12.00,12.95,0.95",
   ]
 }
+
+test "a priced heading whose first dish has its own price is still a section, and is raised" {
+  tab = open_at(
+    "Raise",
+    """
+      Rosa's
+
+      TACOS $3
+      Carnitas
+      Pollo
+
+      BURRITOS $9
+      Carne Asada ..... 11
+      Bean and Cheese
+      Pollo Asado
+      """,
+  )
+  expect tab.texts(css(".menu-course h2")) == ["TACOS", "BURRITOS"]
+  expect tab.texts(css(".menu-dish"))
+    == ["Carnitas $3", "Pollo $3", "Carne Asada $11", "Bean and Cheese $9", "Pollo Asado $9"]
+
+  tab.click("Choose all")
+  tab.click("Next: Download")
+  tab.click("Download the price changes")
+  expect tab.downloads()[0].text().lines()[1..] == [
+    "TACOS,Carnitas,,3.00,3.50,0.50",
+    "TACOS,Pollo,,3.00,3.50,0.50",
+    "BURRITOS,Carne Asada,,11.00,11.95,0.95",
+    "BURRITOS,Bean and Cheese,,9.00,9.50,0.50",
+    "BURRITOS,Pollo Asado,,9.00,9.50,0.50",
+  ]
+}
