@@ -405,3 +405,51 @@ test "an extra has every one of its prices beside its size, or else it's held" (
   expect listed(menu)[1..] == expected
   expect extras_in(read(typed(menu)).1.sections[0]).map(extra => extra.item.name) == extra_names
 }
+
+// The next test types out a priced heading in capitals, with its dishes in any order. Some have
+// names that could be taken for a heading, a note or sizes.
+data Placed { name: u8, place: u8, price: u8, is_described: Bool }
+
+const sections_above: List<Text> = [
+  "",
+  "\n\nTACOS $3\nCarnitas\nPollo",
+  "\n\nSoups\nTom Yum 5",
+  "\n\nGRILL\nCLUB 7\nOn Rye\nMELT 8\nOn White\nBLT 9\nOn Wheat\nRIBS 9\nHOT DOG 5\nGYRO 6",
+]
+
+const priced_headings: List<Text> = ["BURRITOS", "CHICKEN", "KIDS", "SUB SANDWICHES", "ALL BOWLS"]
+
+const sentences: List<Text> = [
+  "", "Flour tortilla, rice, beans", "Served with rice", "  Rice and beans", "made to order",
+  "Made fresh daily.", "SERVED WITH RICE", "Pick one:",
+]
+
+const tricky_names: List<Text> = ["Noodles", "Tacos", "Coke/Sprite", "Choice Sirloin"]
+
+test "under a priced heading, the dishes' order changes no dish's section or price" (
+  first: Placed,
+  others: [Placed; 3],
+  count: Count,
+  styles: [u8; 4],
+) {
+  above = "Rosa's{pick(sections_above, styles[0])}"
+  (heading, sentence) = (pick(priced_headings, styles[1]), pick(sentences, styles[2]))
+  var menu = Meant { typed: [above, "", "{heading} {pick(["$6", "6", "6.00 each"], styles[3])}"] }
+  if sentence != "" { menu.typed.push(sentence) }
+
+  var dishes: List<Placed> = [Placed { ..first, price: 0 }]
+  dishes.extend(others[..max(count, 1)])
+  for dish in dishes.sorted_by(dish => dish.place) {
+    name = pick(dish_names + tricky_names, dish.name)
+    price = pick(["", " ..... 11", " $11", " 11"], dish.price)
+    menu.typed.push("{name}{price}")
+    menu.listed.push("{name}, {if price == "" { 6 } else { 11 }}")
+    if dish.is_described { menu.describe("  Herbs and lime") }
+  }
+
+  (before, after) = (shown(above), shown(menu.typed.join("\n")))
+  note = if sentence == "" { "" } else { " - {sentence.trim().trim_suffix(":")}" }
+  expect after[..before.size] == before
+  expect after[before.size].equals_no_case_ascii("# {heading}{note}")
+  expect after[before.size + 1..] == menu.listed
+}
