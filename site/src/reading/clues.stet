@@ -1,13 +1,16 @@
 // Clues to a line's role that don't depend on what was decided about the lines above it.
 import ./dishes { is_shouted }
 import ./extras { is_extras_line }
-import ./headings { serving_words, sharing_words }
+import ./headings { is_size_list, serving_words, sharing_words }
 import ./scans { Scan }
+import ./sizes { known_sizes }
+
+// These name a section, and may also name a dish.
+const food_words = "noodles curries sandwiches burgers pizzas pastas tacos"
 
 const section_words = """
   appetizers apps starters soups salads mains entrees entrées sides desserts sweets drinks beverages
-  specials noodles curries sandwiches burgers pizzas pastas tacos breakfast brunch lunch dinner
-  plates cocktails wines beers extras toppings
+  specials breakfast brunch lunch dinner plates cocktails wines beers extras toppings {food_words}
   """
 
 pub fn is_title(scan: Scan, below: [Scan]) -> Bool {
@@ -59,9 +62,7 @@ pub fn could_share_price(dish: Scan, heading: Scan) -> Bool {
 // Whether two or more of the lines under a price look like dishes in ordinary case. A dish in
 // capitals would have just one, which is its description.
 pub fn has_ordinary_dishes(heading: Scan, below: [Scan]) -> Bool {
-  end = below.find_where(scan => scan.is_set_apart() or (scan.is_shouted() and scan.has_price()))
-    else below.size
-  dishes = below[..end].count(scan => {
+  dishes = lines_under(below).count(scan => {
     is_name = scan.is_like_name() and scan.is_in_ordinary_case() and not scan.starts_in_lowercase()
     is_name
       and scan.indent == below[0].indent
@@ -70,4 +71,66 @@ pub fn has_ordinary_dishes(heading: Scan, below: [Scan]) -> Bool {
   })
 
   dishes >= 2
+}
+
+// The lines before the next blank line, or the next priced line in capitals.
+fn lines_under(below: [Scan]) -> [Scan] {
+  end = below.find_where(scan => scan.is_set_apart() or (scan.is_shouted() and scan.has_price()))
+  below[..(end else below.size)]
+}
+
+// A priced line in capitals is surely a heading if it's over several dishes in ordinary case, and
+// one of them needs its price. This gives the ids of those dishes' lines, or else no ids. Their
+// order plays no part.
+pub fn sure_dishes(heading: Scan, below: [Scan]) -> Set<Int> {
+  if not could_surely_head(heading) { return Set() }
+  names = lines_under(below).filter(scan => could_name_dish(scan, heading))
+
+  // A name that's indented further is a description.
+  indent = names.map(scan => scan.indent).min()
+  dishes = names.filter(scan => scan.indent == indent and scan.is_in_ordinary_case())
+  if dishes.size < 2 or dishes.all(dish => dish.has_price()) { return Set() }
+  Set.of(dishes.map(dish => dish.line.id))
+}
+
+fn could_surely_head(scan: Scan) -> Bool {
+  if not scan.has_price() or scan.has_leader() or not scan.is_set_apart() { return false }
+
+  // "TACOS $3 each" is in capitals, and "BLT - bacon, lettuce 9" isn't.
+  is_in_capitals =
+    is_shouted(scan.line.text) or (is_shouted(scan.heading.name) and scan.heading.price != "")
+
+  // "SUB SANDWICHES $8" and "EXTRAS $1" may have prices to share, but "ADD CHEESE $1" doesn't.
+  is_in_capitals
+    and (not is_extras_line(scan.tokens) or scan.tokens[0].is_one_of("sub extras add-ons"))
+}
+
+fn could_name_dish(scan: Scan, heading: Scan) -> Bool {
+  if scan.dish.name == "" or scan.starts_in_lowercase() { return false }
+  if is_extras_line(scan.tokens) or is_about_all(scan) or has_section_remarks(scan) { return false }
+  if scan.is_decorated or scan.is_priced_size() or lists_sizes_for(scan, heading) { return false }
+  if scan.has_price() and scan.has_leader() { return true }
+  if is_serving_note(scan) and not is_choice_cut(scan) { return false }
+  if scan.has_price() { return scan.is_like_name() or not scan.has_full_stop() }
+
+  // What's left may be a label such as "Pick one:" or "Drinks", or a line of the key.
+  is_label = scan.tokens.last()?.kind is some(:colon)
+    or (names_section(scan) and not scan.tokens[0].is_one_of(food_words))
+  is_key = scan.tokens.any(token => token.kind is :equals)
+    or (scan.tokens[0].kind is :symbols(_) and scan.tokens[1].is_lowercase())
+  scan.is_like_name() and not (is_label or is_key)
+}
+
+// "Coke/Sprite" is a dish, unless the heading has several prices that are waiting for names.
+fn lists_sizes_for(scan: Scan, heading: Scan) -> Bool {
+  needs_sizes = heading.heading.price.has('/') and heading.heading.sizes == ""
+  known_sizes(scan.tokens) is not none or (needs_sizes and is_size_list(scan.tokens))
+}
+
+// "Choice Sirloin" is a dish, and "Choice of meat" isn't.
+fn is_choice_cut(scan: Scan) -> Bool {
+  scan.tokens is [first, second, ..]
+    and first.is_one_of("choice")
+    and second.kind is :word
+    and not second.is_one_of("of")
 }

@@ -1,7 +1,7 @@
 // Decides what each line is for. These are only guesses, and the owner can overrule any of them.
 import ./clues {
   could_share_price, has_ordinary_dishes, has_section_remarks, is_about_all, is_serving_note,
-  is_title, names_section,
+  is_title, names_section, sure_dishes,
 }
 import ./dishes { is_shouted }
 import ./extras { is_extras_line }
@@ -36,6 +36,8 @@ type Context {
   is_dish_dotted: Bool = false,
   // Whether the section's first dish is in ordinary case. If it's a "BLT", the last answer stands.
   are_dishes_ordinary: Bool = false,
+  // The ids of the lines that made the section's priced heading a sure one.
+  sure_dishes: Set<Int> = Set(),
 }
 
 // The role of each scan. `chosen` has the owner's choices, by the lines' ids.
@@ -68,19 +70,21 @@ fn read_roles(scans: [Scan], chosen: Map<Int, Role>, is_menu_shouted: Bool) -> L
   var context = Context { is_menu_shouted }, roles = List<Role>()
   for at, scan in scans {
     role = chosen.get(scan.line.id) else context.guess(scans, at)
-    context.follow(scan, at, role)
+    context.follow(scans, at, role)
     roles.push(role)
   }
 
   roles
 }
 
-fn Context.follow(edit self, scan: Scan, at: Size, role: Role) {
+fn Context.follow(edit self, scans: [Scan], at: Size, role: Role) {
+  scan = scans[at]
   match role {
     :skip => return
     :heading => {
       (@is_in_section, @dish) = (true, none)
       @has_shared_price = scan.heading.price != ""
+      @sure_dishes = sure_dishes(scan, scans[at + 1..])
     }
     :dish => {
       if @dish is none and not scan.could_be_initials() {
@@ -110,6 +114,8 @@ fn Context.guess(self, scans: [Scan], at: Size) -> Role {
   if @is_legend(scan, below) { return :legend }
   if at == 0 and is_title(scan, below) { return :title }
   if known_sizes(scan.tokens) is not none { return :sizes }
+  if @is_sure_dish(scan) { return :dish }
+  if @introduces_sure_dishes(scan) { return :note }
   if @is_heading(scan, below) { return :heading }
   if not @is_in_section {
     return if scan.has_sure_price() or @starts_dishes(scan, below) { :dish } else { :note }
@@ -144,7 +150,30 @@ fn Context.starts_dishes(self, scan: Scan, below: [Scan]) -> Bool {
   scan.has_price() and scan.is_like_name() and (is_over_dish or @previous is none)
 }
 
+// Where the section's dishes turn out to be in capitals, these lines are their descriptions.
+fn Context.is_sure_dish(self, scan: Scan) -> Bool {
+  @sure_dishes.has(scan.line.id) and (@dish is none or not @are_dishes_shouted())
+}
+
+fn Context.awaits_sure_dishes(self) -> Bool { @dish is none and not @sure_dishes.is_empty() }
+
+// Whether this is a sentence between a sure heading and its first dish.
+fn Context.introduces_sure_dishes(self, scan: Scan) -> Bool {
+  if not @awaits_sure_dishes() or scan.is_set_apart() or is_size_list(scan.tokens) { return false }
+  if scan.has_price() {
+    return scan.has_full_stop() and not is_extras_line(scan.tokens)
+  }
+
+  scan.is_in_ordinary_case() or is_serving_note(scan) or not scan.is_like_name()
+}
+
 fn Context.is_heading(self, scan: Scan, below: [Scan]) -> Bool {
+  if @awaits_sure_dishes() and not scan.is_set_apart() { return false }
+
+  // "ALL TACOS $3" belongs to a heading above it that's still waiting for its dishes.
+  if is_about_all(scan) and @is_in_section and @dish is none { return false }
+  if not sure_dishes(scan, below).is_empty() { return true }
+
   name = scan.heading.name
   if below.is_empty() or name == "" or name.words().list().size > 5 { return false }
   if is_about_all(scan) or is_extras_line(scan.tokens) { return false }

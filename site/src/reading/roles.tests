@@ -243,3 +243,40 @@ test "a heading such as CHICKEN $12 is known by its second dish, even past a des
     """
   expect guessed(menu) == menu
 }
+
+test "what else is under a sure heading is read as it would be elsewhere" {
+  menu = """
+    title        |Rosa's
+
+    heading      |FROM THE GRILL AND THE OVEN 9/12
+    note         |Rice, beans and cheese. Guacamole is $1.
+    sizes        |Tofu/Shrimp
+    dish         |BBQ RIBS
+    dish         |Grilled steak with onions and rice 11/14
+    description  |cooked to order
+    dish         |Pollo
+    heading      |Drinks
+    dish         |Coke 2
+
+    heading      |SIDES
+
+    note         |ALL $3
+    dish         |Rice
+    dish         |Beans
+    """
+  expect guessed(menu) == menu
+}
+
+test "a priced line that falls short of the rule for headings is a dish" {
+  lines = each(
+    "\nBURRITO ..... 9\nCarne Asada ... 11\nPollo",
+    "BURRITO 9\nCarne Asada ... 11\nPollo",
+    "\nBURRITO 9\nCarne Asada ... 11\nPollo ... 10",
+    "\nBURRITO 9\nCarne Asada ... 11\n  Grilled Steak",
+    "\nBURRITO 9\nCarne Asada ... 11\nTORTA 8\nPollo",
+    "\nBLT - bacon, lettuce 9\nCarne Asada ... 11\nPollo",
+  )
+  typed = "MAINS\nSteak 20\n{lines}".lines()
+  scans = scan(List.filled_by(typed.size, at => Line { id: at + 1, text: typed[at] }))
+  expect roles_of(scans, Map())[2] == :dish
+}

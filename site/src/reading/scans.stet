@@ -76,6 +76,8 @@ pub fn Scan.has_price(self) -> Bool { @dish.price != "" }
 
 pub fn Scan.has_leader(self) -> Bool { @tokens.any(token => token.gap == :leader) }
 
+pub fn Scan.has_full_stop(self) -> Bool { @tokens[@tokens.size - 1].text.ends_with(".") }
+
 // Whether it has a price that couldn't be a year, an hour or a house number.
 pub fn Scan.has_sure_price(self) -> Bool {
   @has_price()
