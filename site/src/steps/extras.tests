@@ -61,3 +61,30 @@ test "an extra's remark and its own sizes can be corrected" {
   tab.type("Sizes of Add ham", "half / whole")
   expect tab.texts(css(".menu-extras li")) == ["Add ham baked Half +1.00 / Whole +2.00"]
 }
+
+const lunches = """
+  Golden Wok
+
+  LUNCH SPECIALS $8.95
+  Chicken Chow Mein
+  Sweet & Sour Pork
+  Shrimp Lo Mein $2 extra
+  Duck ($3 extra)
+
+  SIDES
+  Fries $4 extra crispy
+  """
+
+test "a price that's followed by just the word extra is a surcharge" {
+  tab = open_at("Extras", lunches)
+  expect tab.texts(css(".menu-dish"))
+    == ["Chicken Chow Mein $8.95", "Sweet & Sour Pork $8.95", "Fries $4.00 extra crispy"]
+  expect tab.texts(css(".menu-course > .menu-extras li"))
+    == ["Shrimp Lo Mein +$2.00", "Duck +$3.00"]
+}
+
+test "a surcharge is a dish's price if the owner makes it one" {
+  tab = open_at("Sections", lunches)
+  tab.type("What is “Shrimp Lo Mein $2 extra”?", "Dish")
+  expect tab.texts(css(".menu-line")).has("Shrimp Lo Mein $2.00")
+}
