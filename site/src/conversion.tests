@@ -453,3 +453,47 @@ test "under a priced heading, the dishes' order changes no dish's section or pri
   expect after[before.size].equals_no_case_ascii("# {heading}{note}")
   expect after[before.size + 1..] == menu.listed
 }
+
+// The next two tests put a line with a surcharge of 2 in many places. No other price is 2.
+const surcharged: List<Text> = [
+  "Shrimp Lo Mein", "12. Shrimp", "2 Eggs", "Shrimp (6 pcs)", "DUCK", "*Duck", "  with shrimp",
+  "Large", "All with shrimp", "",
+]
+
+const with_other_numbers: List<Text> = ["Combo for 3 with shrimp and fried rice", "Chicken 65"]
+
+const surcharges: List<Text> = [
+  "+2", "+$2", "+2/2", "$2 extra", "2.00 more", "2 EXTRA", "$2/$2 extra", "$2 extra per order",
+  "$2 more (at dinner)", "$2 extra, if we have it",
+]
+
+const places: List<Text> = [
+  "_\nChow Mein 9\nPork 8",
+  "LUNCH $8\n_\nChow Mein\nPork",
+  "LUNCH $8\nChow Mein\n_\nPork",
+  "LUNCH $8\nChow Mein\nPork\n\n_\nBeef\nTofu",
+  "LUNCH\n_\nChow Mein\nPork 8",
+  "LUNCH\nChow Mein\n_\nPork 8",
+  "LUNCH\nChow Mein 9\n\n_",
+]
+
+fn with_surcharge(name: Str, price: Str, style: u8, place: u8) -> Text {
+  after_name = pick([" _", " ..... _", " - _.", " (_)", "\t_ †"], style).replace("_", price)
+  "Wok\n\n{pick(places, place).replace("_", "{name}{after_name}")}"
+}
+
+test "a surcharge is never a dish's whole price" (picks: [u8; 4]) {
+  (name, price) = (pick(surcharged + with_other_numbers, picks[0]), pick(surcharges, picks[1]))
+  card = card_for(with_surcharge(name, price, picks[2], picks[3]))
+  offers = card.courses.flat_map(course => course.plates).flat_map(plate => plate.listing.offers)
+  expect offers.all(offer => offer.now != :amount(200))
+}
+
+test "an only price before extra or more is read as it would be with a plus sign" (picks: [u8; 4]) {
+  (name, price) = (pick(surcharged, picks[0]), pick(["$2 extra", "2 more"], picks[1]))
+  (worded, _) = read(typed(with_surcharge(name, price, picks[2], picks[3])))
+  (signed, _) = read(typed(with_surcharge(name, "+{price}", picks[2], picks[3])))
+
+  // A sentence is shown as it was typed, so only one of them has the sign.
+  expect "{worded}" == "{signed}".replace("+", "")
+}
