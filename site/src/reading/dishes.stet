@@ -4,6 +4,7 @@ import ./amounts { currency_signs }
 import ./fields { Fields, append }
 import ./prices { find_run, run_at, typed_prices }
 import ./sizes { is_size }
+import ./surcharges { hints_at_surcharge }
 import ./tokens {
   Gap, Token, bracket_length, is_usual_code, starts_with_amount, text_of, tokens_of, trimmed,
 }
@@ -17,7 +18,7 @@ const joining_words = "and with in of de la al con"
 pub fn read_dish(tokens: [Token]) -> Fields {
   (from, to, prices) = split_at_price(tokens)
   var dish = prices
-  (before, after) = (tokens[..from], tokens[to..])
+  (before, after) = (tokens[..from], tokens[to..words_end(tokens, from, to)])
 
   name_size = name_length(before)
   read_name(edit dish, before[..name_size])
@@ -25,6 +26,12 @@ pub fn read_dish(tokens: [Token]) -> Fields {
   dish.description = prose(take_symbols(edit dish, about))
   append(edit dish.description, ", ", after_price(take_symbols(edit dish, after)))
   dish
+}
+
+// The closing bracket in "Duck ($3 extra)" goes with the price, as the opening one does.
+fn words_end(tokens: [Token], from: Size, to: Size) -> Size {
+  is_bracketed = from > 0 and bracket_length(tokens[from - 1..]) == tokens.size - from + 1
+  if is_bracketed and to < tokens.size { tokens.size - 1 } else { tokens.size }
 }
 
 // Reads a line under a dish that has no price yet, and so may end in it. Its symbols stay in it.
@@ -45,6 +52,11 @@ fn split_at_price(tokens: [Token]) -> (Size, Size, Fields) {
 
   if has_more_prices(tokens, run.to) {
     return (run.from, tokens.size, Fields { price: text_of(tokens[run.from..]) })
+  }
+
+  // What may be a surcharge is kept as typed, so that the dish is held and not sold for that.
+  if hints_at_surcharge(tokens[run.to..]) and not tokens[run.from].is_surcharge() {
+    return (run.from, run.to, Fields { price: text_of(tokens[run.from..run.to + 1]) })
   }
 
   (run.from, run.to, Fields { price: typed_prices(run.prices), sizes: run.sizes.join(" / ") })

@@ -78,6 +78,13 @@ test "a price that can't be read is kept, so that it isn't taken for a blank" {
   expect parts("Coke 1.5l") == "Coke 1.5l||||"
 }
 
+test "a price that may be a surcharge is kept as typed, so that the dish is held" {
+  expect parts("Duck $3 extra per order") == "Duck||extra per order|$3 extra|"
+  expect parts("Chicken 65 $2 more") == "Chicken 65||more|$2 more|"
+  expect parts("Fries $4 extra crispy") == "Fries||extra crispy|4|"
+  expect parts("Burger 12, bacon $2 extra") == "Burger||bacon $2 extra|12|"
+}
+
 test "a field of symbols has each once" {
   expect read_symbols("*† (V), GF * **") == ["*", "†", "V", "GF", "**"]
 }

@@ -29,7 +29,7 @@ pub fn extra_prices(tokens: [Token]) -> (Size, Size, Fields) {
 
 // The first number that isn't a count, as it is in "add 2 eggs" and "add 6 oz steak", or the end of
 // a name, as in "add Chicken 65 .... 4".
-fn price_position(tokens: [Token]) -> Size? {
+pub fn price_position(tokens: [Token]) -> Size? {
   for at, token in tokens {
     if token.is_price() and not (token.is_bare_number() and is_in_name(tokens, at)) { return at }
   }

@@ -1,6 +1,6 @@
 // Reads extras, such as "Add tofu 2, shrimp +4" or "$2 extra for brown rice".
 import ./dishes { prose, read_name }
-import ./extra_prices { extra_prices, fillers, remark_length, verbs }
+import ./extra_prices { extra_prices, fillers, price_position, remark_length, verbs }
 import ./fields { Fields, append }
 import ./prices { find_run }
 import ./sizes { capitalized }
@@ -8,15 +8,28 @@ import ./tokens { Token, bracket_length, trimmed }
 
 // Whether a line is plainly of extras. "Extra Crispy Wings" is a dish, and "extra cheese" isn't.
 pub fn is_extras_line(tokens: [Token]) -> Bool {
+  if is_priced_by_surcharge(tokens) { return true }
   words = tokens.filter(token => token.kind is not :open and not token.is_separator())
   [first, second, ..] = words[..] else return false
   at = words.find_where(token => token.is_price()) else return false
-  if words[at].text.starts_with("+") or first.text.starts_with("+") { return true }
+  if words[at].has_plus_sign() or first.has_plus_sign() { return true }
   if at == 0 { return second.is_one_of("extra more") }
   first.is_one_of("{verbs} add-on add-ons extras additional")
     or words[at - 1].is_one_of("add")
     or (first.is_one_of("extra") and second.is_lowercase())
     or second.is_one_of("additional")
+}
+
+// Whether a line has no price of its own but a surcharge, whatever numbers are in its name.
+fn is_priced_by_surcharge(tokens: [Token]) -> Bool {
+  if not tokens.any(token => token.is_surcharge()) { return false }
+  if price_position(tokens) is some(at) and tokens[at].is_surcharge() {
+    // In "12. Pad Thai, shrimp +2", there's a dish before the extra.
+    if not trimmed(tokens[..at]).any(token => token.is_separator()) { return true }
+  }
+
+  words = split_off_extras(tokens).0
+  find_run(words) is some(run) and words[run.from..run.to].any(token => token.is_surcharge())
 }
 
 pub fn read_extras(tokens: [Token]) -> List<Fields> {
@@ -89,7 +102,10 @@ pub fn split_off_extras(tokens: [Token]) -> (List<Token>, List<Fields>) {
 
     // The only price in "Hero - sub roll, ham and cheese 12" is the dish's.
     is_wordy = extras.any(extra => extra.name.has(',') or extra.name.words().list().size > 4)
-    if not is_wordy or find_run(rest) is not none { return (rest, extras) }
+
+    // So is the one in "Duck (+3)", if the owner makes that a dish.
+    is_nameless = extras[0].name == ""
+    if not (is_wordy or is_nameless) or find_run(rest) is not none { return (rest, extras) }
   }
 
   (tokens, [])
@@ -114,5 +130,5 @@ fn starts_extras(tokens: [Token], at: Size) -> Bool {
   rest = tokens[at..]
   clause =
     rest[..(rest.find_where(token => token.is_separator() or token.gap == :leader) else rest.size)]
-  rest[0].is_one_of(verbs) or clause.any(token => token.is_price() and token.text.starts_with("+"))
+  rest[0].is_one_of(verbs) or clause.any(token => token.is_surcharge())
 }

@@ -102,7 +102,8 @@ fn shared_price(tokens: [Token], start: Size) -> Run? {
 fn shared_price_at(tokens: [Token], from: Size, lead: [Token]) -> Run? {
   is_shared =
     lead.is_empty() or lead[0].is_one_of("{sharing_words} {serving_words}") or is_size_list(lead)
-  is_added = tokens[from].text.starts_with("+") or lead.any(word => word.is_one_of("add sub"))
+  is_added = tokens[from].has_plus_sign()
+    or lead.any(word => word.is_surcharge() or word.is_one_of("add sub"))
   if not is_shared or is_added { return none }
   if run_at(tokens, from) is some(run) { return run }
 

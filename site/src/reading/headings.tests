@@ -40,6 +40,7 @@ test "a note sets a price only if it's what the dishes cost" {
     "All 3 sauces are mild",
     "All served with rice, brown rice $2",
     "All with shrimp $3 extra",
+    "All with shrimp +3/4",
     "Served until 3",
   ] {
     expect note(line) == "|{line}||"

@@ -141,7 +141,7 @@ fn labeled_run(tokens: [Token], from: Size) -> Run? {
 
 fn short_label_length(tokens: [Token]) -> Size {
   length = tokens.find_where(token => token.kind is not :word) else 0
-  if length <= 2 and not tokens[..length + 1].any(token => token.text.starts_with("+")) {
+  if length <= 2 and not tokens[..length + 1].any(token => token.has_plus_sign()) {
     length
   } else {
     0

@@ -117,9 +117,7 @@ fn Context.guess(self, scans: [Scan], at: Size) -> Role {
   if @is_sure_dish(scan) { return :dish }
   if @introduces_sure_dishes(scan) { return :note }
   if @is_heading(scan, below) { return :heading }
-  if not @is_in_section {
-    return if scan.has_sure_price() or @starts_dishes(scan, below) { :dish } else { :note }
-  }
+  if not @is_in_section { return @opening_role(scan, below) }
 
   if is_about_all(scan) and not @is_footer(scan, below) { return :note }
   if is_extras_line(scan.tokens) { return @extra_role(scans, at) }
@@ -143,6 +141,14 @@ fn Context.is_legend(self, scan: Scan, below: [Scan]) -> Bool {
   is_after_dishes =
     not below.any(other => other.has_price()) and (scan.is_set_apart() or not @has_shared_price)
   is_after_dishes or @previous is some(:legend | :footer)
+}
+
+// The role of a line that comes before any heading or dish.
+fn Context.opening_role(self, scan: Scan, below: [Scan]) -> Role {
+  if not (scan.has_sure_price() or @starts_dishes(scan, below)) { return :note }
+  is_surcharge = scan.tokens.any(token => token.is_surcharge()) and is_extras_line(scan.tokens)
+  if not is_surcharge { return :dish }
+  if is_about_all(scan) { :note } else { :section_extra }
 }
 
 fn Context.starts_dishes(self, scan: Scan, below: [Scan]) -> Bool {

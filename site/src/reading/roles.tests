@@ -23,7 +23,8 @@ test "a menu with headings in capitals and indented descriptions" {
     description  |  Herbs And Mint
     dish_extra   |  add shrimp 2
     dish         |BLT ........ 9
-    description  |  a refill is $1 more
+    description  |  a refill is $1 more at dinner
+    dish_extra   |  a third is $1 more
     dish         |Soup of the Day
     heading      |CURRIES 14.50
     dish         |*Green Curry

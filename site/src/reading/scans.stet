@@ -5,6 +5,7 @@ import ./extras { split_off_extras }
 import ./fields { Fields }
 import ./headings { read_heading, undecorated }
 import ./sizes { size_length }
+import ./surcharges { mark_surcharge }
 import ./tokens { Token, is_space, tokens_of }
 
 // A line keeps its id while the lines around it are edited. Ids start at 1.
@@ -47,8 +48,9 @@ pub fn scan(lines: [Line]) -> List<Scan> {
 
 fn scan_line(line: Line) -> Scan? {
   inside = undecorated(line.text)
-  tokens = tokens_of(inside else line.text)
+  var tokens = tokens_of(inside else line.text)
   if tokens.is_empty() { return none }
+  mark_surcharge(edit tokens)
   words = split_off_extras(tokens).0
   Scan {
     line,

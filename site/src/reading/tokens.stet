@@ -19,7 +19,8 @@ pub type Kind =
   | open
   | close
 
-pub data Token { text: Text, kind: Kind, gap: Gap }
+// `is_marked_extra` stands for a plus sign that wasn't typed.
+pub data Token { text: Text, kind: Kind, gap: Gap, is_marked_extra: Bool = false }
 
 pub fn tokens_of(line: Str) -> List<Token> {
   var tokens = List<Token>(), rest = without_bullet(line)
@@ -208,7 +209,13 @@ pub fn Token.is_apart(self) -> Bool { @gap is :wide | :leader }
 pub fn Token.is_price(self) -> Bool { @kind is :amount(_) | :market }
 
 // A whole number with no sign may be a count, or part of a name, as in "Chicken 65".
-pub fn Token.is_bare_number(self) -> Bool { @text.trim_suffix(".").parse_digits(10) is not none }
+pub fn Token.is_bare_number(self) -> Bool {
+  not @is_marked_extra and @text.trim_suffix(".").parse_digits(10) is not none
+}
+
+pub fn Token.has_plus_sign(self) -> Bool { @is_marked_extra or @text.starts_with("+") }
+
+pub fn Token.is_surcharge(self) -> Bool { @is_price() and @has_plus_sign() }
 
 pub fn Token.is_separator(self) -> Bool { @kind is :dash | :slash | :comma | :colon | :equals }
 

@@ -86,5 +86,6 @@ test "a price that's followed by just the word extra is a surcharge" {
 test "a surcharge is a dish's price if the owner makes it one" {
   tab = open_at("Sections", lunches)
   tab.type("What is “Shrimp Lo Mein $2 extra”?", "Dish")
-  expect tab.texts(css(".menu-line")).has("Shrimp Lo Mein $2.00")
+  tab.type("What is “Duck ($3 extra)”?", "Dish")
+  expect tab.texts(css(".menu-dish"))[2..4] == ["Shrimp Lo Mein $2.00 extra", "Duck $3.00 extra"]
 }

@@ -12,7 +12,7 @@ const curries = """
 
   DRINKS
   Tea ... 4
-    a refill is 1.50 more
+    a refill is 1.50 more at dinner
   Wine ... MP
   """
 
@@ -25,7 +25,7 @@ test "nothing changes until a price is chosen, and a shared price leaves a dish'
   expect tab.is_visible("2 prices on the page will change.")
   expect previewed(tab)
     == ["Green Curry 14.95", "Red Curry 14.95", "Duck Curry 18.00", "Tea 4.00", "Wine Market price"]
-  expect tab.has_text(css(".alert"), "check these yourself: “a refill is 1.50 more”.")
+  expect tab.has_text(css(".alert"), "check these yourself: “a refill is 1.50 more at dinner”.")
 }
 
 test "the new prices follow the size of the raise, the endings and the rounding" {
