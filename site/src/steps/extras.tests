@@ -89,3 +89,50 @@ test "a surcharge is a dish's price if the owner makes it one" {
   tab.type("What is “Duck ($3 extra)”?", "Dish")
   expect tab.texts(css(".menu-dish"))[2..4] == ["Shrimp Lo Mein $2.00 extra", "Duck $3.00 extra"]
 }
+
+test "brackets between an extra's name and its price are a remark" {
+  menu = """
+    Tony's
+
+    SALADS
+    Caesar ..... 9
+    Greek ..... 10
+    Add shrimp (5) $8
+    Add chicken (6 oz) 4
+    Add satay (2 pcs)† 5
+    Add bacon ($2)
+
+    † = contains peanuts
+    """
+  tab = open_at("Extras", menu)
+  expect tab.texts(css(".menu-extras li")) == [
+    "Add shrimp 5 +$8",
+    "Add chicken 6 oz +$4",
+    "Add satay 2 pcs Contains peanuts +$5",
+    "Add bacon +$2",
+  ]
+  expect tab.texts(css(".menu-remark")) == ["5", "6 oz", "2 pcs"]
+  tab.type("Remark of Add shrimp", "five large")
+  expect tab.texts(css(".menu-remark"))[0] == "five large"
+}
+
+test "words after a line's last price are a remark on its last extra" {
+  menu = """
+    Tony's
+
+    PIZZA   Small   Large
+    Cheese ..... 10  14
+    Extra toppings 1.50/2.50 per topping
+
+    SALADS
+    Caesar ..... 9
+    Add chicken 4 or shrimp 6 to any salad
+    """
+  tab = open_at("Extras", menu)
+  expect tab.texts(css(".menu-extras li")) == [
+    "Extra toppings per topping Small +1.50 / Large +2.50",
+    "Add chicken +4.00",
+    "Add shrimp to any salad +6.00",
+  ]
+  expect tab.texts(css(".menu-remark")) == ["per topping", "to any salad"]
+}
