@@ -456,8 +456,8 @@ test "under a priced heading, the dishes' order changes no dish's section or pri
 
 // The next two tests put a line with a surcharge of 2 in many places. No other price is 2.
 const surcharged: List<Text> = [
-  "Shrimp Lo Mein", "12. Shrimp", "2 Eggs", "Shrimp (6 pcs)", "DUCK", "*Duck", "  with shrimp",
-  "Large", "All with shrimp", "",
+  "Shrimp Lo Mein", "12. Shrimp", "2 Eggs", "Shrimp (6 pcs)", "Shrimp (5)", "DUCK", "*Duck",
+  "  with shrimp", "Large", "All with shrimp", "",
 ]
 
 const with_other_numbers: List<Text> = ["Combo for 3 with shrimp and fried rice", "Chicken 65"]

@@ -177,7 +177,7 @@ fn take_symbols_after_remarks(edit dish: Fields, tokens: [Token]) -> List<Token>
 
 // The symbols that `tokens` start with, but for one that starts a description, as in "GF bread",
 // "(GF) on request" and "†, (V) with tofu".
-fn leading_marks(tokens: [Token]) -> [Token] {
+pub fn leading_marks(tokens: [Token]) -> [Token] {
   var count: Size = 0
   for at, token in tokens {
     if count > 0 and token.kind is :comma | :slash { continue }
@@ -195,7 +195,7 @@ fn leading_marks(tokens: [Token]) -> [Token] {
   tokens[..count]
 }
 
-fn after_price(tokens: [Token]) -> Text {
+pub fn after_price(tokens: [Token]) -> Text {
   if tokens is [Token { kind: :slash, text: "/", .. }, _] { return "per {tokens[1].text}" }
   prose(tokens)
 }

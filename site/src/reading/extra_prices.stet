@@ -1,5 +1,5 @@
 // Finds where an extra's prices start and end, on a line that may go on to another extra.
-import ./amounts { currency_signs }
+import ./amounts { currency_signs, read_amount }
 import ./fields { Fields }
 import ./prices { find_run, read_asking, sized_run, typed_prices }
 import ./sizes { is_size, size_length }
@@ -15,8 +15,10 @@ const linking_words = "or and to ea per n a na x free"
 // can't all be read are kept as typed, so that the extra is held.
 pub fn extra_prices(tokens: [Token]) -> (Size, Size, Fields) {
   first = price_position(tokens) else return (tokens.size, tokens.size, Fields {})
+  last = tokens.find_last_where(token => token.is_price()) else first
   for from in 1..=first {
-    run = sized_run(tokens, from) else continue
+    // A remark may run straight on from the last price, as in "sm 1  lg 2 any kind".
+    run = sized_run(tokens, from) else sized_run(tokens[..last + 1], from) else continue
     if trimmed(tokens[..from]).all(token => token.is_one_of(verbs)) { break }
     return (from, run.to, Fields { price: typed_prices(run.prices), sizes: run.sizes.join(" / ") })
   }
@@ -28,7 +30,7 @@ pub fn extra_prices(tokens: [Token]) -> (Size, Size, Fields) {
 }
 
 // The first number that isn't a count, as it is in "add 2 eggs" and "add 6 oz steak", or the end of
-// a name, as in "add Chicken 65 .... 4".
+// a name, as in "add Chicken 65 .... 4". The last number is neither.
 pub fn price_position(tokens: [Token]) -> Size? {
   for at, token in tokens {
     if token.is_price() and not (token.is_bare_number() and is_in_name(tokens, at)) { return at }
@@ -38,7 +40,8 @@ pub fn price_position(tokens: [Token]) -> Size? {
 }
 
 fn is_in_name(tokens: [Token], at: Size) -> Bool {
-  next = tokens.get(at + 1) else return false
+  if not tokens[at + 1..].any(token => token.is_price()) { return false }
+  next = tokens[at + 1..].first_where(token => token.kind is not :symbols(_)) else return false
   if next.is_price() { return next.gap == :leader and not tokens[at].is_apart() }
   is_before_word =
     next.kind is :word and not next.is_one_of(fillers) and not stands_for_price(tokens, at + 1)
@@ -74,7 +77,7 @@ fn end_of_prices(tokens: [Token], first: Size) -> Size {
 }
 
 // Whether this is a slip such as "1.5O", or the dash in "-/2".
-fn stands_for_price(tokens: [Token], at: Size) -> Bool {
+pub fn stands_for_price(tokens: [Token], at: Size) -> Bool {
   token = tokens[at]
   if token.kind is :dash {
     return tokens[max(at - 1, 0)..min(at + 2, tokens.size)].any(other => other.kind is :slash)
@@ -82,10 +85,11 @@ fn stands_for_price(tokens: [Token], at: Size) -> Bool {
 
   text = token.text.trim_prefix("+").trim_suffix(".")
   is_money = text.has('.') or text.ends_with("O") or currency_signs.any(sign => text.contains(sign))
-  token.kind is :word and starts_with_amount(text) and is_money and not is_size(token)
+  is_slip = token.kind is :word and starts_with_amount(text) and read_amount(text) is none
+  is_slip and is_money and not is_size(token)
 }
 
-fn could_name(token: Token) -> Bool {
+pub fn could_name(token: Token) -> Bool {
   token.kind is :word and not token.is_one_of("{fillers} {linking_words}")
 }
 
@@ -96,6 +100,9 @@ fn starts_next_extra(between: [Token], rest: [Token]) -> Bool {
     token => not (token.is_price() or token.kind is :slash or token.is_one_of(fillers))
   ) else return false
   if not could_name(word) or word.is_one_of(verbs) { return false }
+
+  is_last = not rest[1..].any(token => token.is_price())
+  if is_last and not names_after_price(rest[1..]) { return false }
   if between.any(token => token.kind is :comma or token.is_one_of("or and")) { return true }
   if not rest[0].is_bare_number() or rest[1].is_apart() { return false }
 
@@ -103,6 +110,14 @@ fn starts_next_extra(between: [Token], rest: [Token]) -> Bool {
   is_counting = size_length(rest) == 2 or (is_parted and could_name(rest[1]))
   clause = rest[1..(rest.find_where(token => token.kind is :comma) else rest.size)]
   is_counting and clause.any(token => token.is_price())
+}
+
+// The words after the last price are a name in "$3 for shrimp", and a remark in "$3 for any pizza".
+fn names_after_price(words: [Token]) -> Bool {
+  from = words.find_where(token => not token.is_one_of("extra more")) else return false
+  words[from..] is [first, second, ..]
+    and first.is_one_of("for")
+    and not (second.is_one_of("any all each every") or size_length(words[from + 1..]) == 2)
 }
 
 // How many tokens at the start of `tokens` are a remark in brackets that has no price of its own.

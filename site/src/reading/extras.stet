@@ -1,8 +1,11 @@
 // Reads extras, such as "Add tofu 2, shrimp +4" or "$2 extra for brown rice".
-import ./dishes { prose, read_name }
-import ./extra_prices { extra_prices, fillers, price_position, remark_length, verbs }
+import ./dishes { after_price, leading_marks, prose, read_name }
+import ./extra_prices {
+  extra_prices, fillers, price_position, remark_length, stands_for_price, verbs,
+}
 import ./fields { Fields, append }
 import ./prices { find_run }
+import ./remarks { as_symbols, mark_closing_counts, take_name_remarks }
 import ./sizes { capitalized }
 import ./tokens { Token, bracket_length, trimmed }
 
@@ -21,23 +24,34 @@ pub fn is_extras_line(tokens: [Token]) -> Bool {
 }
 
 // Whether a line has no price of its own but a surcharge, whatever numbers are in its name.
-fn is_priced_by_surcharge(tokens: [Token]) -> Bool {
-  if not tokens.any(token => token.is_surcharge()) { return false }
-  if price_position(tokens) is some(at) and tokens[at].is_surcharge() {
-    // In "12. Pad Thai, shrimp +2", there's a dish before the extra.
-    if not trimmed(tokens[..at]).any(token => token.is_separator()) { return true }
-  }
+fn is_priced_by_surcharge(line: [Token]) -> Bool {
+  if not line.any(token => token.is_surcharge() or token.is_one_of("add")) { return false }
+  tokens = take_name_remarks(line).0
+  at = price_position(tokens) else return false
+  is_added = tokens[at].is_surcharge() or (at > 0 and tokens[at - 1].is_one_of("add"))
 
-  words = split_off_extras(tokens).0
+  // In "12. Pad Thai, shrimp +2", there's a dish before the extra.
+  if is_added and not trimmed(tokens[..at]).any(token => token.is_separator()) { return true }
+
+  words = split_off_extras(line).0
   find_run(words) is some(run) and words[run.from..run.to].any(token => token.is_surcharge())
 }
 
-pub fn read_extras(tokens: [Token]) -> List<Fields> {
-  var extras = List<Fields>(), rest = tokens
-  while not trimmed(rest).all(token => token.kind is :open | :close) {
-    (first, size) = first_extra(rest)
-    var extra = first
-    rest = rest[size..]
+pub fn read_extras(line: [Token]) -> List<Fields> {
+  (kept, remarks) = take_name_remarks(line)
+  var tokens = kept
+  mark_closing_counts(edit tokens)
+
+  var extras = List<Fields>(), from: Size = 0
+  while not trimmed(tokens[from..]).all(token => token.kind is :open | :close) {
+    (first, size) = first_extra(tokens[from..])
+    var extra = Fields { ..first, description: "" }
+    for remark in remarks {
+      if from <= remark.after < from + size { append(edit extra.description, ", ", remark.text) }
+    }
+
+    append(edit extra.description, ", ", first.description)
+    from += size
 
     // In "Add tofu 2, shrimp 4", the shrimp is added too.
     verb = extras.last()?.name.cut(' ').0 else ""
@@ -53,12 +67,13 @@ fn is_verb(word: Str) -> Bool { verbs.words().any(verb => verb.equals_no_case_as
 // The first extra, and how many tokens it takes up.
 fn first_extra(tokens: [Token]) -> (Fields, Size) {
   (from, to, prices) = extra_prices(tokens)
-  var name = tokens[..from].filter(token => token.text != "+" and token.kind is not :open | :close)
+  var name = name_words(tokens[..from])
 
   // The price comes first in "add $2 for shrimp".
-  is_name_after = trimmed(name).all(token => token.is_one_of(verbs))
+  var is_name_after = trimmed(name).all(token => token.is_one_of(verbs))
   if name.size > 1 and name[name.size - 1].is_one_of("for add") { name.pop() }
 
+  is_last = not any at in to..tokens.size { tokens[at].is_price() or stands_for_price(tokens, at) }
   var extra = prices, rest = tokens[to..], more = List<Token>()
   while rest.first() is some(token) {
     if remark_length(rest) is some(length) {
@@ -67,8 +82,17 @@ fn first_extra(tokens: [Token]) -> (Fields, Size) {
       rest = rest[length..]
     } else if is_name_after {
       rest = rest[1..]
-      if token.kind is :comma | :close { break }
-      more.push(token)
+      is_name_after = token.kind is not :comma | :close
+      if is_name_after { more.push(token) } else if not is_last { break }
+    } else if is_last {
+      marks = leading_marks(rest)
+      if marks.is_empty() and starts_remark(rest) {
+        append(edit extra.description, ", ", after_price(without_stray_brackets(rest)))
+        rest = rest[rest.size..]
+      } else {
+        more.extend(as_symbols(marks))
+        rest = rest[max(marks.size, 1)..]
+      }
     } else {
       if token.kind is :symbols(_) {
         more.push(token)
@@ -85,6 +109,43 @@ fn first_extra(tokens: [Token]) -> (Fields, Size) {
   (extra, tokens.size - rest.size)
 }
 
+// The tokens without their brackets and plus signs. The words on each side of one stay apart.
+fn name_words(tokens: [Token]) -> List<Token> {
+  var words = List<Token>()
+  for at, token in tokens {
+    if token.text == "+" or token.kind is :open | :close { continue }
+    is_run_on = at > 0 and token.kind is :word and tokens[at - 1].kind is :open | :close
+    words.push(if is_run_on { Token { ..token, gap: :space } } else { token })
+  }
+
+  words
+}
+
+// Whether the tokens after the last price say something from their very start. "Each" and a lone
+// "only" don't, but "only on weekends" does.
+fn starts_remark(tokens: [Token]) -> Bool {
+  first = tokens[0]
+  if first.kind is :slash { return true }
+  if first.is_separator() or first.kind is :close or first.is_one_of("each extra more") {
+    return false
+  }
+
+  not first.is_one_of(fillers) or without_fillers(tokens).first()?.kind is some(:word)
+}
+
+// Drops a bracket that was opened before these tokens, as in "($2 per slice)".
+fn without_stray_brackets(tokens: [Token]) -> List<Token> {
+  var kept = List<Token>(), depth = 0
+  for token in tokens {
+    if token.kind is :close and depth == 0 { continue }
+    if token.kind is :open { depth += 1 }
+    if token.kind is :close { depth -= 1 }
+    kept.push(token)
+  }
+
+  kept
+}
+
 fn without_fillers(tokens: [Token]) -> [Token] {
   tokens[(tokens.find_where(token => not token.is_one_of(fillers)) else tokens.size)..]
 }
@@ -99,6 +160,11 @@ pub fn split_off_extras(tokens: [Token]) -> (List<Token>, List<Fields>) {
 
     brackets = if tokens[from - 1].kind is :open { 1 } else { 0 }
     rest = tokens[..from - brackets] + tokens[min(to + brackets, tokens.size)..]
+
+    // A dish's own words may go on after its extra, as in "Burger - add ham 2, with fries ... 12".
+    last = tokens[..to].find_last_where(token => token.is_price()) else from
+    is_interrupted = tokens.get(to)?.gap == :leader and tokens[last + 1].is_separator()
+    if is_interrupted and extras[extras.size - 1].description != "" { continue }
 
     // The only price in "Hero - sub roll, ham and cheese 12" is the dish's.
     is_wordy = extras.any(extra => extra.name.has(',') or extra.name.words().list().size > 4)
@@ -127,8 +193,14 @@ fn starts_extras(tokens: [Token], at: Size) -> Bool {
   starts_clause =
     before.is_separator() or before.kind is :open or before.is_price() or before.text.ends_with(".")
   if not (starts_clause or tokens[at].is_apart()) { return false }
-  rest = tokens[at..]
-  clause =
-    rest[..(rest.find_where(token => token.is_separator() or token.gap == :leader) else rest.size)]
-  rest[0].is_one_of(verbs) or clause.any(token => token.is_surcharge())
+  if tokens[at].is_one_of(verbs) { return true }
+
+  // The number that starts "12. Shrimp +2" isn't a dish of its own.
+  is_numbered = at == 1 and before.is_bare_number()
+  if is_numbered or not tokens[at..].any(token => token.is_surcharge()) { return false }
+  rest = take_name_remarks(tokens[at..]).0
+  end = rest.find_where(
+    token => token.is_separator() or token.kind is :close or token.gap == :leader
+  )
+  rest[..(end else rest.size)].any(token => token.is_surcharge())
 }

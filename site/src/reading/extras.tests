@@ -85,3 +85,42 @@ test "brackets after a price are a remark, unless they have a price" {
   expect extras("add chicken 4 (shrimp 6)") == "Add chicken=4; Add shrimp=6"
   expect split("Burger (add bacon 2 (thick)) ... 12") == ("Burger 12", "Add bacon=2 - thick")
 }
+
+test "brackets after a name are a remark, unless they have a sign or the only price" {
+  expect extras("add satay (2 pcs) V (hot)† 5") == "Add satayV †=5 - 2 pcs, hot"
+  expect extras("add chicken (6 oz), or tofu 4") == "Add chicken, or tofu=4 - 6 oz"
+  expect extras("add bacon (3 strips) (2)") == "Add bacon=2 - 3 strips"
+  expect extras("add bacon ($2) egg 1") == "Add bacon=2; Add egg=1"
+  expect extras("add bacon (2), egg (1)") == "Add bacon=2; Add egg=1"
+  expect extras("add bacon (1.50) or egg (1.00)") == "Add bacon=1.50; Add egg=1"
+  expect extras("add shrimp (5) $8 (10) $14") == "Add shrimp=8/14 for 5 / 10"
+  expect extras("add protein (chicken 4, shrimp 6)") == "Add protein chicken=4; Add shrimp=6"
+}
+
+test "the words after the last price are a remark, but for each, extra and more" {
+  for price in ["$1 each", "$1, each", "1 extra", "($1) more", "$1 only"] {
+    expect extras("add egg {price}") == "Add egg=1"
+  }
+
+  for price in ["$1 extra per order", "$1/order", "($1 per order)", "(1) per order"] {
+    expect extras("add egg {price}") == "Add egg=1 - per order"
+  }
+
+  for remark in ["3 strips", "for 5", "per 1.5 oz", "from 7 to 11", "(GF) on request"] {
+    expect extras("add bacon $2 {remark}") == "Add bacon=2 - {remark}"
+  }
+
+  expect extras("add ham 1, 2 for any pizza") == "Add ham=1/2 - for any pizza"
+  expect extras("add ham 2, any cheese for 1") == "Add ham=2; Add any cheese=1"
+  expect extras("add ham (2) up to 3") == "Add ham=2 - up to 3"
+  expect extras("add bun 2† on request") == "Add bun†=2 - on request"
+  expect extras("add $4 for shrimp, any salad") == "Add shrimp=4 - any salad"
+  expect extras("add your choice of 2 toppings") == "Add your choice of 2 toppings="
+}
+
+test "a remark doesn't take a dish's words, and a dish's number doesn't start an extra" {
+  expect split("Burger (add bacon 2 per slice) ... 12") == ("Burger 12", "Add bacon=2 - per slice")
+  for line in ["Burger - add ham $2, with fries ... 12", "12. Shrimp +2", "Shrimp (6 pcs) +2"] {
+    expect split(line).1 == ""
+  }
+}

@@ -15,8 +15,7 @@ pub fn size_length(tokens: [Token]) -> Size {
   match tokens {
     [Token { kind: :open, .. }, inside, Token { kind: :close, .. }, ..]
       if inside.is_bare_number() or is_size(inside) => 3
-    [count, unit, ..]
-      if count.is_bare_number() and unit.is_one_of(units) and not is_letter_size(unit) => 2
+    [count, unit, ..] if count.is_bare_number() and is_unit(unit) => 2
     [first, second, ..] if is_size(first) and second.is_one_of("order tray pan rack dozen") => 2
     [first, second, ..]
       if first.is_one_of(size_words) and is_measure(second) and not second.is_apart() => 2
@@ -26,7 +25,7 @@ pub fn size_length(tokens: [Token]) -> Size {
 }
 
 // In "S 9 L 13", the L isn't nine liters.
-fn is_letter_size(token: Token) -> Bool { token.is_one_of("l") }
+pub fn is_unit(token: Token) -> Bool { token.is_one_of(units) and not token.is_one_of("l") }
 
 pub fn is_size(token: Token) -> Bool { token.is_one_of(size_words) or is_measure(token) }
 

@@ -1,19 +1,21 @@
 // Finds amounts that are added to a dish's price though they have no plus sign, as in "$2 extra".
 import ./extra_prices { price_position }
+import ./remarks { take_name_remarks }
 import ./tokens { Token, is_usual_code }
 
 // Marks a line's only price as a surcharge, if "extra" or "more" follows it and no other word does.
 // A price may be one for each size, as in "2/3 extra".
-pub fn mark_surcharge(edit tokens: [Token]) {
-  last = tokens.find_last_where(is_word_or_price) else return
-  if not says_extra(tokens[last]) { return }
-  from = price_position(tokens[..last + 1]) else return
-  for at in from + 1..last {
+pub fn mark_surcharge(edit line: [Token]) {
+  last = line.find_last_where(is_word_or_price) else return
+  if not says_extra(line[last]) { return }
+  tokens = take_name_remarks(line[..last]).0
+  from = price_position(tokens) else return
+  for at in from + 1..tokens.size {
     is_next_size = tokens[at].is_price() and tokens[at - 1].kind is :slash
     if not is_next_size and tokens[at].kind is not :slash | :close { return }
   }
 
-  tokens[from].is_marked_extra = true
+  line[last - (tokens.size - from)].is_marked_extra = true
 }
 
 fn is_word_or_price(token: Token) -> Bool {
