@@ -174,6 +174,27 @@ test "a priced line in capitals over one other line is a dish, wherever the blan
   ]
 }
 
+test "opening hours are a section's note or in the footer, and not dishes" {
+  hours = each("Mon-Fri 11:00am - 3:00pm", "(Mon-Fri 11am-3pm)")
+  (shared, first, second) = each((" $8.95", "", ""), ("", " 8", " 9"))
+  menu = """
+    Golden Wok
+
+    LUNCH SPECIALS{shared}
+    {hours}
+    Chicken Chow Mein{first}
+    Sweet & Sour Pork{second}
+
+    Open Daily 11am - 9pm
+    """
+  expect shown(menu) == [
+    "# LUNCH SPECIALS - {hours.trim_prefix("(").trim_suffix(")")}",
+    "Chicken Chow Mein,{if shared == "" { " 8" } else { " 8.95" }}",
+    "Sweet & Sour Pork,{if shared == "" { " 9" } else { " 8.95" }}",
+    "Footer: Open Daily 11am - 9pm",
+  ]
+}
+
 test "a dish keeps its marks when a count comes first" {
   menu = """
     Spice Route

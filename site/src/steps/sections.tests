@@ -36,3 +36,12 @@ test "a step says so when there's no menu" {
   tab.click("Paste your menu")
   expect tab.is_disabled("Next: Sections") and tab.count(css("textarea")) == 1
 }
+
+test "a line with a clock time is a note, until the owner makes it a dish" {
+  tab = open_at("Sections", "BRUNCH all 9\nPancakes until 11am\nOmelet\n\nOpen Daily 7am - 2pm")
+  expect previewed(tab) == ["Omelet 9"]
+  expect tab.texts(css(".menu-note, .menu-foot p"))
+    == ["Pancakes until 11am", "Open Daily 7am - 2pm"]
+  tab.type("What is “Pancakes until 11am”?", "Dish")
+  expect previewed(tab) == ["Pancakes until 11am 9", "Omelet 9"]
+}
