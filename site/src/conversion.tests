@@ -578,7 +578,8 @@ const days: List<Text> = [
 
 const clock_times: List<Text> = [
   "11am-3pm", "11:00am - 3:00pm", "11 AM - 3 PM", "11:30-2:30", "11 - 3pm", "11:30 - 2",
-  "11 a.m. to 3 p.m.", "11.30 am - 2.30 pm", "11-3 PM", "11:30-2:30, 5-9", "3 PM", "11:30",
+  "11 a.m. to 3 p.m.", "11.30 am - 2.30 pm", "11-3 PM", "11:30-2:30, 5-9", "11:30 - 2, 5 - 9",
+  "3 PM", "11:30",
 ]
 
 const lunch_sections: List<(Text, Text, Text)> = [
@@ -604,6 +605,10 @@ test "a line with a clock time is shown whole, and changes no dish" (picks: [u8;
   for gap in ["\n", "\n\n"] {
     among = "{plain}{gap}{hours}\nTofu ..... 7"
     expect verdicts(typed(among)) == verdicts(typed(plain)) + ["Tofu 7"]
-    expect shown(among).any(line => line.contains(whole))
+
+    // After a blank line it may be a heading, which is parted into a name and a note.
+    expect shown(among).any(line => without_breaks(line).contains(without_breaks(whole)))
   }
 }
+
+fn without_breaks(text: Str) -> Text { text.replace(" - ", " ").replace(": ", " ") }

@@ -2,8 +2,11 @@
 import ./dishes { is_shouted }
 import ./extras { is_extras_line }
 import ./headings { is_size_list, serving_words, sharing_words }
+import ./legend { read_legend }
+import ./prices { read_asking }
 import ./scans { Scan }
 import ./sizes { known_sizes }
+import ./tokens { trimmed }
 
 // These name a section, and may also name a dish.
 const food_words = "noodles curries sandwiches burgers pizzas pastas tacos"
@@ -12,6 +15,8 @@ const section_words = """
   appetizers apps starters soups salads mains entrees entrées sides desserts sweets drinks beverages
   specials breakfast brunch lunch dinner plates cocktails wines beers extras toppings {food_words}
   """
+
+const footer_words = "open hours closed cash cards thank thanks call phone st street ave rd road"
 
 pub fn is_title(scan: Scan, below: [Scan]) -> Bool {
   is_over_dishes = below.first() is some(next)
@@ -66,7 +71,7 @@ pub fn has_ordinary_dishes(heading: Scan, below: [Scan]) -> Bool {
     is_name = scan.is_like_name() and scan.is_in_ordinary_case() and not scan.starts_in_lowercase()
     is_name
       and scan.indent == below[0].indent
-      and not (is_extras_line(scan.tokens) or scan.is_priced_size())
+      and not (is_extras_line(scan.tokens) or scan.is_priced_size() or scan.is_hours)
       and not (scan.has_price() and heading.has_leader())
   })
 
@@ -106,7 +111,7 @@ fn could_surely_head(scan: Scan) -> Bool {
 }
 
 fn could_name_dish(scan: Scan, heading: Scan) -> Bool {
-  if scan.dish.name == "" or scan.starts_in_lowercase() { return false }
+  if scan.dish.name == "" or scan.starts_in_lowercase() or scan.is_hours { return false }
   if is_extras_line(scan.tokens) or is_about_all(scan) or has_section_remarks(scan) { return false }
   if scan.is_decorated or scan.is_priced_size() or lists_sizes_for(scan, heading) { return false }
   if scan.has_price() and scan.has_leader() { return true }
@@ -133,4 +138,47 @@ fn is_choice_cut(scan: Scan) -> Bool {
     and first.is_one_of("choice")
     and second.kind is :word
     and not second.is_one_of("of")
+}
+
+// Whether this is a line of hours, or a label such as "Hours:" over one.
+pub fn gives_hours(scan: Scan, below: [Scan]) -> Bool {
+  if scan.is_hours { return true }
+  below.first()?.is_hours == true
+    and not scan.has_price()
+    and trimmed(scan.tokens).last()?.is_one_of("hours open") == true
+}
+
+// The lines under a possible heading, past its hours. Hours that are indented or in lower case more
+// likely describe a dish, and after a price and a blank line they more likely start the footer.
+pub fn past_hours(heading: Scan, below: [Scan]) -> [Scan] {
+  end = below.find_where(scan => {
+    is_description = scan.indent > heading.indent or scan.tokens[0].is_lowercase()
+    not scan.is_hours or is_description or (scan.is_set_apart() and heading.has_price())
+  })
+
+  below[(end else 0)..]
+}
+
+// Whether the group of lines that `lines` start with has a dish that needs the heading's price.
+pub fn has_dish_to_share(heading: Scan, lines: [Scan]) -> Bool {
+  lines[..1 + lines_under(lines[1..]).size].any(scan => {
+    could_name_dish(scan, heading) and scan.is_in_ordinary_case() and not scan.has_price()
+  })
+}
+
+// A bare number may be a price, but not one as large as in "Suite 200".
+fn has_likely_price(scan: Scan) -> Bool {
+  scan.has_sure_price() or read_asking(scan.dish.price) is :prices([:amount(0..=9999), ..])
+}
+
+// Whether any dish is still to come after a line of hours. A name with no price may be one where
+// the section has a price to share, but not after "Open Daily", or if it's like "Closed Sundays".
+pub fn has_dishes_below(hours: Scan, below: [Scan], has_shared_price: Bool) -> Bool {
+  if below.any(scan => scan.is_like_name() and has_likely_price(scan)) { return true }
+  next = below.first_where(scan => not scan.is_hours) else return false
+  is_closing = (hours.tokens + next.tokens).any(token => token.is_one_of(footer_words))
+  has_shared_price
+    and next.is_like_name()
+    and read_legend(next.tokens).is_empty()
+    and not is_closing
 }

@@ -5,6 +5,7 @@ import ./fields { Fields, append }
 import ./prices { find_run, run_at, typed_prices }
 import ./sizes { is_size }
 import ./surcharges { hints_at_surcharge }
+import ./times { is_part_of_hours }
 import ./tokens {
   Gap, Token, bracket_length, is_usual_code, starts_with_amount, text_of, tokens_of, trimmed,
 }
@@ -76,7 +77,9 @@ fn has_more_prices(tokens: [Token], from: Size) -> Bool {
 // own price, or else the dish would quietly take its section's.
 fn unreadable_price(tokens: [Token]) -> Size? {
   if tokens.find_last_where(token => token.gap == :leader) is some(at) and at > 0 {
-    if tokens.size - at <= 2 or starts_with_amount(tokens[at].text) { return at }
+    is_short = tokens.size - at <= 2 and not is_part_of_hours(tokens[tokens.size - 1], tokens)
+    is_slip = starts_with_amount(tokens[at].text) and not is_part_of_hours(tokens[at], tokens)
+    if is_short or is_slip { return at }
   }
 
   at = try tokens.find_last_where(token => token.kind is :word)
@@ -86,11 +89,8 @@ fn unreadable_price(tokens: [Token]) -> Size? {
     or last.is_apart()
     or currency_signs.any(sign => last.text.contains(sign))
   is_time = last.text.lower_ascii().trim_suffix(".").ends_with("m")
-  if at > 0 and starts_with_amount(last.text) and is_money and not is_size(last) and not is_time {
-    at
-  } else {
-    none
-  }
+  is_slip = at > 0 and starts_with_amount(last.text) and is_money and not is_size(last)
+  if is_slip and not (is_time or is_part_of_hours(last, tokens)) { at } else { none }
 }
 
 pub fn name_length(tokens: [Token]) -> Size {

@@ -5,6 +5,7 @@ import ./dishes { prose, read_name }
 import ./fields { Fields }
 import ./prices { Run, plain_runs, run_at, typed_prices }
 import ./sizes { capitalized, known_sizes, read_sizes }
+import ./times { has_clock_time, is_weekday }
 import ./tokens { Token, is_space, text_of, trimmed }
 
 pub const sharing_words = "all each every everything"
@@ -40,6 +41,8 @@ fn starts_remarks(tokens: [Token], at: Size) -> Bool {
     or (token.is_one_of(sharing_words) and tokens.get(at + 1)?.is_one_of("day") != true)
   match token.kind {
     :symbols(_) => false
+    // "MON - FRI 11AM-3PM" is all one name.
+    :dash if is_weekday(tokens[at - 1]) and has_clock_time(tokens) => false
     :dash | :colon | :open => true
     else =>
       token.is_apart() or is_remark or run_at(tokens, at) is not none or lists_sizes(tokens[at..])
@@ -63,8 +66,10 @@ pub fn read_note(tokens: [Token]) -> Fields {
     return read_remarks(tokens, 0)
   }
 
-  Fields { description: capitalized(prose(tokens)) }
+  plain_note(tokens)
 }
+
+pub fn plain_note(tokens: [Token]) -> Fields { Fields { description: capitalized(prose(tokens)) } }
 
 // Reads a line from `start` on. The price is taken out of the note, where a raise would leave it
 // out of date.

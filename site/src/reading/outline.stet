@@ -4,7 +4,7 @@ import ../rules/menu { Spot }
 import ./dishes { prose, read_description, read_dish }
 import ./extras { read_extras, split_off_extras }
 import ./fields { Fields, append }
-import ./headings { read_heading, read_note }
+import ./headings { plain_note, read_heading, read_note }
 import ./legend { read_legend }
 import ./roles { Role }
 import ./scans { Scan }
@@ -42,7 +42,7 @@ fn Outline.add_line(edit self, scan: Scan, role: Role) {
     :title if @title == "" => @title = text_of(tokens)
     :title => @intro.push(text_of(tokens))
     :note | :description if @entries.is_empty() => @intro.push(text_of(tokens))
-    :heading | :note | :dish | :description => @add_words(id, tokens, role)
+    :heading | :note | :dish | :description => @add_words(scan, role)
     :sizes => @add_sizes(scan)
     :dish_extra => @add_extras(id, read_extras(tokens), :dish_extra)
     :section_extra => @add_extras(id, read_extras(tokens), :section_extra)
@@ -53,13 +53,18 @@ fn Outline.add_line(edit self, scan: Scan, role: Role) {
 }
 
 // Any of these lines may end in extras.
-fn Outline.add_words(edit self, id: Int, line: [Token], role: Role) {
-  (tokens, extras) = split_off_extras(line)
+fn Outline.add_words(edit self, scan: Scan, role: Role) {
+  id = scan.line.id
+  (tokens, extras) = split_off_extras(scan.tokens)
   match role {
     :heading => @add(Spot { line: id }, :heading, read_heading(tokens))
     :dish => @add(Spot { line: id }, :dish, read_dish(tokens))
     :description if @last_dish() is some(at) => add_description(edit @entries[at].fields, tokens)
-    else => add_note(edit @entries[@last_heading()].fields, read_note(tokens))
+    else => {
+      // The "Sat/Sun" in a line of hours isn't a pair of sizes.
+      note = if scan.is_hours { plain_note(tokens) } else { read_note(tokens) }
+      add_note(edit @entries[@last_heading()].fields, note)
+    }
   }
 
   @add_extras(id, extras, if role is :dish | :description { :dish_extra } else { :section_extra })

@@ -59,7 +59,7 @@ test "the name, the introduction, the key and the footer are kept apart" {
 const pieces: List<Text> = [
   "Larb", "SOUPS", "add", "all", "served", "for", "each", "sm", "lg", "oz", "GF", "é", "9", "13.5",
   "$", "+", "MP", "/", "-", ",", ":", "=", "(", ")", "(V)", "*", "🌶️", "....", ".", " ", " ", " ",
-  "\t", "\n", "\n",
+  "\t", "\n", "\n", " extra", "per", "to", "11am", "PM", "11:30", "Hours", "\n\nTACOS $3\n",
 ]
 
 test "any jumble can be read, whatever roles are chosen" (picks: [u8; 40], chosen: List<Role>) {
@@ -69,4 +69,9 @@ test "any jumble can be read, whatever roles are chosen" (picks: [u8; 40], chose
   read = outline_of(scans, roles).entries
   expect read.is_empty() or read[0].kind == :heading
   expect Set.of(read.map(entry => entry.spot)).size == read.size
+}
+
+test "hours aren't cut up, and give no price" {
+  expect entries("Mel's\n\nMON - FRI 4 - 6PM\nBeer 4\nWings\n  served 11:30-2:30")
+    == ["heading MON - FRI 4 - 6PM|||", "dish Beer||4|", "dish Wings|served 11:30-2:30||"]
 }

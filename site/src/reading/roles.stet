@@ -1,7 +1,8 @@
 // Decides what each line is for. These are only guesses, and the owner can overrule any of them.
 import ./clues {
-  could_share_price, has_ordinary_dishes, has_section_remarks, is_about_all, is_serving_note,
-  is_title, names_section, sure_dishes,
+  could_share_price, gives_hours, has_dish_to_share, has_dishes_below, has_ordinary_dishes,
+  has_section_remarks, is_about_all, is_serving_note, is_title, names_section, past_hours,
+  sure_dishes,
 }
 import ./dishes { is_shouted }
 import ./extras { is_extras_line }
@@ -9,6 +10,7 @@ import ./headings { is_size_list, read_note }
 import ./legend { read_legend }
 import ./scans { Scan }
 import ./sizes { known_sizes }
+import ./times { is_weekday }
 
 pub table Role  | label: Str {
   title         | "Restaurant name"
@@ -113,6 +115,7 @@ fn Context.guess(self, scans: [Scan], at: Size) -> Role {
   (scan, below) = (scans[at], scans[at + 1..])
   if @is_legend(scan, below) { return :legend }
   if at == 0 and is_title(scan, below) { return :title }
+  if gives_hours(scan, below) { return @hours_role(scans, at) }
   if known_sizes(scan.tokens) is not none { return :sizes }
   if @is_sure_dish(scan) { return :dish }
   if @introduces_sure_dishes(scan) { return :note }
@@ -133,6 +136,7 @@ fn Context.guess(self, scans: [Scan], at: Size) -> Role {
 fn Context.is_legend(self, scan: Scan, below: [Scan]) -> Bool {
   marks = read_legend(scan.tokens)
   if marks.is_empty() or scan.has_sure_price() { return false }
+  if scan.is_hours and is_weekday(scan.tokens[0]) { return false }
   if scan.tokens.any(token => token.kind is :equals) or not scan.is_like_name() { return true }
 
   // What's left may be a dish, such as "*Green Curry 14" or "BLT - bacon and lettuce".
@@ -141,6 +145,26 @@ fn Context.is_legend(self, scan: Scan, below: [Scan]) -> Bool {
   is_after_dishes =
     not below.any(other => other.has_price()) and (scan.is_set_apart() or not @has_shared_price)
   is_after_dishes or @previous is some(:legend | :footer)
+}
+
+// Hours are never a dish. They may be part of a heading, as in "HAPPY HOUR 4-6PM", or describe a
+// dish.
+fn Context.hours_role(self, scans: [Scan], at: Size) -> Role {
+  (scan, below) = (scans[at], scans[at + 1..])
+  dish = @dish else {
+    is_subheading = scan.is_set_apart() and (scan.is_decorated or names_section(scan))
+    return if (is_subheading or not @is_in_section) and @is_heading(scan, below) {
+      :heading
+    } else {
+      :note
+    }
+  }
+
+  is_parted = @previous == :legend or scans[dish + 1..at + 1].any(other => other.is_set_apart())
+  if is_parted and not has_dishes_below(scan, below, @has_shared_price) { return :footer }
+  if @is_heading(scan, below) { return :heading }
+  if @previous == :footer { return :footer }
+  if @describes(scan, scans[dish]) and not is_about_all(scan) { :description } else { :note }
 }
 
 // The role of a line that comes before any heading or dish.
@@ -181,20 +205,29 @@ fn Context.is_heading(self, scan: Scan, below: [Scan]) -> Bool {
   if not sure_dishes(scan, below).is_empty() { return true }
 
   name = scan.heading.name
-  if below.is_empty() or name == "" or name.words().list().size > 5 { return false }
+  if below.is_empty() or name == "" or scan.count_words(name) > 5 { return false }
   if is_about_all(scan) or is_extras_line(scan.tokens) { return false }
   if has_section_remarks(scan) { return true }
-  if scan.has_price() { @is_priced_heading(scan, below) } else { @is_plain_heading(scan, below) }
+  if scan.has_price() { return @is_priced_heading(scan, below) }
+  @is_plain_heading(scan, past_hours(scan, below))
 }
 
 // A line with a price is a heading only if there are dishes under it to share that.
 fn Context.is_priced_heading(self, scan: Scan, below: [Scan]) -> Bool {
-  dishes = if is_about_all(below[0]) or is_serving_note(below[0]) { below[1..] } else { below }
-  sharing = dishes.find_where(dish => not could_share_price(dish, scan)) else dishes.size
+  lines = past_hours(scan, below)
+  dishes = if is_about_all(lines[0]) or is_serving_note(lines[0]) { lines[1..] } else { lines }
+  end = dishes.find_where(dish => not could_share_price(dish, scan)) else dishes.size
+  sharing = dishes[..end].count(dish => not dish.is_hours)
+
+  // Hours are a sign of a heading, if there's a dish to share its price anywhere in the next group.
+  is_shared_later =
+    lines.size < below.size and could_share_price(below[0], scan) and has_dish_to_share(scan, lines)
   is_marked = names_section(scan)
     or (@is_placed(scan) and @stands_out(scan))
     or @heads_ordinary_dishes(scan, dishes)
-  scan.is_decorated or (is_marked and sharing >= 1) or (@is_placed(scan) and sharing >= 2)
+  scan.is_decorated
+    or (is_marked and (sharing >= 1 or is_shared_later))
+    or (@is_placed(scan) and sharing >= if is_shared_later { 1 } else { 2 })
 }
 
 // Whether a priced line in capitals is a heading, and not a dish with a description under it.

@@ -281,3 +281,60 @@ test "a priced line that falls short of the rule for headings is a dish" {
   scans = scan(List.filled_by(typed.size, at => Line { id: at + 1, text: typed[at] }))
   expect roles_of(scans, Map())[2] == :dish
 }
+
+test "hours may describe a dish or head a section, and a line with a price isn't hours" {
+  menu = """
+    title        |Mel's
+    note         |Open 7 - 3pm
+
+    heading      |LUNCH SPECIALS ..... $8.95
+    note         |Mon-Fri 11 - 3 PM
+    dish         |Shrimp ... 10
+    dish         |Chow Mein
+
+    note         |After 2pm
+    dish         |Pork
+
+    heading      |BRUNCH $9
+    note         |Sat 10am-2pm
+
+    dish         |Pancakes
+    description  |  served 7 - 11am
+    dish         |Early Bird until 6pm - 12
+    dish         |Wings 8 - 4pm to 6pm
+    dish         |Duck after 5pm ..... 18.5O
+
+    heading      |HAPPY HOUR 4 PM - 6 PM
+    dish         |Beer 4
+
+    heading      |DESSERTS
+    note         |All 5 with cream until 3pm
+    dish         |Open Faced Pie
+    description  |until 9pm
+
+    footer       |Hours:
+    footer       |SAT: 11am-9pm
+    footer       |Closed Sundays
+    legend       |* only after 5pm
+    """
+  expect guessed(menu) == menu
+}
+
+test "hours don't turn a dish into a heading, or the lines of a footer into dishes" {
+  menu = """
+    heading      |Lunch Bowls $8
+    note         |Mon-Fri 11am-3pm
+    dish         |Teriyaki
+
+    heading      |SIDES
+    dish         |Rice 2
+
+    dish         |FRIES $4
+    description  |  Until 3pm
+
+    footer       |Mon-Fri 11am-9pm
+    footer       |Since 1987
+    footer       |Seattle, WA 98101
+    """
+  expect guessed(menu) == menu
+}

@@ -1,11 +1,12 @@
 // What can be seen of each typed line, before anything is decided about what it's for.
 import unicode
 import ./dishes { is_shouted, read_dish }
-import ./extras { split_off_extras }
+import ./extras { is_extras_line, split_off_extras }
 import ./fields { Fields }
-import ./headings { read_heading, undecorated }
+import ./headings { read_heading, read_note, undecorated }
 import ./sizes { size_length }
 import ./surcharges { mark_surcharge }
+import ./times { has_clock_time, join_times }
 import ./tokens { Token, is_space, tokens_of }
 
 // A line keeps its id while the lines around it are edited. Ids start at 1.
@@ -19,6 +20,8 @@ pub data Scan {
   space_above: Size,
   // Whether it has ornaments at its ends, or a rule under it.
   is_decorated: Bool,
+  // Whether it has a clock time and no price. Then each time or span of times is one token.
+  is_hours: Bool,
   // The line as it would be read if it were a dish, and if it were a heading.
   dish: Fields,
   heading: Fields,
@@ -51,6 +54,9 @@ fn scan_line(line: Line) -> Scan? {
   var tokens = tokens_of(inside else line.text)
   if tokens.is_empty() { return none }
   mark_surcharge(edit tokens)
+  hours = as_hours(tokens)
+  is_hours = hours is not none
+  if hours is some(joined) { tokens = joined }
   words = split_off_extras(tokens).0
   Scan {
     line,
@@ -58,9 +64,19 @@ fn scan_line(line: Line) -> Scan? {
     indent: unicode.split_prefix_where(line.text, is_space).0.size,
     space_above: 0,
     is_decorated: inside is not none,
+    is_hours,
     dish: read_dish(words),
     heading: read_heading(words),
   }
+}
+
+// The tokens with their times joined, if there's a clock time among them and then no price.
+fn as_hours(tokens: [Token]) -> List<Token>? {
+  if not has_clock_time(tokens) { return none }
+  joined = join_times(tokens)
+  words = split_off_extras(joined).0
+  has_price = [read_dish(words), read_heading(words), read_note(words)].any(it => it.price != "")
+  if has_price or is_extras_line(joined) { none } else { joined }
 }
 
 fn is_rule(text: Str) -> Bool { undecorated(text) == "" and not text.is_blank() }
@@ -116,12 +132,19 @@ pub fn Scan.could_be_initials(self) -> Bool {
 // Whether the line starts with a few words that could be a name, and not a sentence or a list.
 pub fn Scan.is_like_name(self) -> Bool {
   name = @dish.name
-  is_list = name.has(',') or @tokens.get(name.words().list().size)?.kind is some(:comma)
+  size = @count_words(name)
+  is_list = name.has(',') or @tokens.get(size)?.kind is some(:comma)
   ends_sentence = not @has_price() and name.ends_with(".") or name.ends_with("!")
   name != ""
-    and name.words().list().size <= (if @is_in_title_case() { 6 } else { 4 })
+    and size <= (if @is_in_title_case() { 6 } else { 4 })
     and not is_list
     and not ends_sentence
+}
+
+// How many words a name on this line has. A span of times such as "4 PM - 6 PM" is one.
+pub fn Scan.count_words(self, name: Str) -> Int {
+  times = if @is_hours { @tokens.filter(token => name.contains(token.text)) } else { [] }
+  name.words().list().size - times.sum(token => token.text.bytes.count(c => c == ' '))
 }
 
 // Whether all of the name's longer words have capitals.
