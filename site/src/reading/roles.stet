@@ -198,7 +198,9 @@ fn Context.introduces_sure_dishes(self, scan: Scan) -> Bool {
 }
 
 fn Context.is_heading(self, scan: Scan, below: [Scan]) -> Bool {
-  if @awaits_sure_dishes() and not scan.is_set_apart() { return false }
+  // "BBQ RIBS" mustn't leave a sure heading with no dishes, though "SOUPS" may.
+  is_first_under = @awaits_sure_dishes() and not scan.is_set_apart()
+  if is_first_under and not (names_section(scan) or has_section_remarks(scan)) { return false }
 
   // "ALL TACOS $3" belongs to a heading above it that's still waiting for its dishes.
   if is_about_all(scan) and @is_in_section and @dish is none { return false }

@@ -338,3 +338,16 @@ test "hours don't turn a dish into a heading, or the lines of a footer into dish
     """
   expect guessed(menu) == menu
 }
+
+test "a section's name straight under a sure heading isn't sold as a dish" {
+  name = each("SOUPS", "NOODLES   Lunch   Dinner", "Soups - all 5")
+  menu = """
+    title        |Rosa's
+
+    heading      |COMBOS $9
+    heading      |{name}
+    dish         |Pho 11
+    dish         |Ramen
+    """
+  expect guessed(menu) == menu
+}
