@@ -50,6 +50,16 @@ pub fn judge(dish: Item, heading: Item) -> Verdict {
     }
   }
 
+  // One with sizes of its own takes them too, unless they were typed for other sizes.
+  claim if dish.asking is :blank and not dish.sizes.is_empty() and not dish.name.is_blank() {
+    (result is :quoted(_))
+      == (heading.asking is :prices(shared)
+        and shared.size == dish.sizes.size
+        and (heading.sizes.is_empty() or heading.sizes == dish.sizes))
+  }
+
+  claim if dish.name.is_blank() { result == :held(:no_name) }
+
   // No diner is shown a price that wasn't typed for that dish, or one under the wrong size.
   claim if result is :quoted(quote) {
     quote.sizes == sizes
@@ -73,6 +83,17 @@ pub fn judge(dish: Item, heading: Item) -> Verdict {
 // An extra never takes its section's price. It may have none, or one, or one for each of its sizes,
 // which are `sizes` unless it has its own.
 pub fn judge_extra(extra: Item, sizes: [Text]) -> Verdict {
+  spec size_count = if extra.sizes.is_empty() { sizes.size } else { extra.sizes.size }
+
+  // It's held for these three faults and no others, and the owner is given the true one.
+  claim match extra.asking {
+    _ if extra.name.is_blank() => result == :held(:no_name)
+    :unreadable => result == :held(:unreadable_price)
+    :prices(own) if own.size != 1 and own.size != size_count =>
+      result == :held(:miscount(own.size, size_count))
+    else => result is :quoted(_)
+  }
+
   claim if result is :quoted(quote) {
     quote.source == extra.spot
       and (extra.asking == :prices(quote.prices)
@@ -80,6 +101,9 @@ pub fn judge_extra(extra: Item, sizes: [Text]) -> Verdict {
       and (quote.prices.size <= 1
         or quote.sizes == if extra.sizes.is_empty() { sizes } else { extra.sizes })
   }
+
+  // One price is for every size, so it's never shown as if it were for just one of them.
+  claim if result is :quoted(quote) and quote.prices.size == 1 { quote.sizes[0] == "" }
 
   if extra.name.is_blank() { return :held(:no_name) }
   match extra.asking {

@@ -45,3 +45,16 @@ test "an extra has one price for every size, or else one for each" {
     is :quoted(Quote { sizes: ["Bowl", "Pot"], .. })
   expect judge_extra(soup([200, 300, 400]), sizes) == :held(:miscount(3, 2))
 }
+
+test "an extra is held if it has no name, or a price that can't be read" {
+  expect judge_extra(Item { ..soup([200]), name: " " }, [""]) == :held(:no_name)
+  expect judge_extra(Item { ..soup([]), asking: :unreadable }, [""]) == :held(:unreadable_price)
+}
+
+test "a dish that names its section's sizes, or the only sizes, shares its section's prices" {
+  sizes: List<Text> = ["Cup", "Bowl"]
+  for heading in [soups([900, 1300], sizes), soups([900, 1300])] {
+    expect judge(soup([], sizes), heading)
+      is :quoted(Quote { sizes: ["Cup", "Bowl"], prices: [:amount(900), :amount(1300)], .. })
+  }
+}
