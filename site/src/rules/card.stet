@@ -39,8 +39,11 @@ pub data Card {
 
 // Whether `listing` shows `item` at the prices in `quote`, and with no marks but its own symbols'.
 spec fn shows(listing: Listing, item: Item, quote: Quote, legend: [Mark], raise: Raise) -> Bool {
+  opaque
+
   listing.spot == item.spot
     and listing.name == item.name
+    and listing.description == item.description
     and listing.marks == marks_for(item.symbols, legend)
     and listing.offers.size == quote.prices.size
     and every i, offer in listing.offers {
@@ -50,49 +53,59 @@ spec fn shows(listing: Listing, item: Item, quote: Quote, legend: [Mark], raise:
     }
 }
 
-spec fn serves(plate: Plate, dish: Dish, heading: Item, legend: [Mark], raise: Raise) -> Bool {
-  judge(dish.item, heading) is :quoted(quote)
-    and shows(plate.listing, dish.item, quote, legend, raise)
+// Whether `listings` are the extras that aren't held, each of them once and in their order.
+spec fn lists(
+  listings: [Listing],
+  extras: [Item],
+  sizes: [Text],
+  legend: [Mark],
+  raise: Raise,
+) -> Bool {
+  opaque
+
+  ready = extras.filter(extra => judge_extra(extra, sizes) is :quoted(_))
+  listings.size == ready.size and every i, extra in ready {
+    judge_extra(extra, sizes) is :quoted(quote) and shows(listings[i], extra, quote, legend, raise)
+  }
 }
 
-// Whether `course` has every dish of `section` that isn't held, and nothing else.
+spec fn serves(plate: Plate, dish: Dish, heading: Item, legend: [Mark], raise: Raise) -> Bool {
+  opaque
+
+  judge(dish.item, heading) is :quoted(quote)
+    and shows(plate.listing, dish.item, quote, legend, raise)
+    and lists(plate.extras, dish.extras, quote.sizes, legend, raise)
+}
+
+// Whether `course` has the section's heading, and then the dishes and extras that aren't held, each
+// of them once and in their order.
 spec fn presents(course: Course, section: Section, legend: [Mark], raise: Raise) -> Bool {
-  (every plate in course.plates {
-    any dish in section.dishes { serves(plate, dish, section.heading, legend, raise) }
-  })
-    and every dish in section.dishes {
-      judge(dish.item, section.heading) is :held(_)
-        or any plate in course.plates { serves(plate, dish, section.heading, legend, raise) }
-    }
+  opaque
+
+  heading = section.heading
+  ready = section.dishes.filter(dish => judge(dish.item, heading) is :quoted(_))
+  course.spot == heading.spot
+    and course.name == heading.name
+    and course.note == heading.description
+    and course.marks == marks_for(heading.symbols, legend)
+    and course.sizes == heading.sizes
+    and course.plates.size == ready.size
+    and (every i, dish in ready { serves(course.plates[i], dish, heading, legend, raise) })
+    and lists(course.extras, section.extras, sizes_of(heading, heading), legend, raise)
 }
 
 pub fn publish(menu: Menu, legend: [Mark], raise: Raise) -> Card {
-  claim every course in result.courses {
-    any section in menu.sections { presents(course, section, legend, raise) }
-  }
+  spec ready = menu.sections.filter(section => not is_all_held(section))
 
-  claim every section in menu.sections {
-    is_all_held(section)
-      or any course in result.courses { presents(course, section, legend, raise) }
-  }
+  claim result.courses.size == ready.size
+  claim every i, section in ready { presents(result.courses[i], section, legend, raise) }
+  claim result.title == menu.title and result.intro == menu.intro and result.footer == menu.footer
 
-  var courses = List<Course>()
-  for at, section in menu.sections {
-    invariant every course in courses {
-      any source in menu.sections { presents(course, source, legend, raise) }
-    }
-
-    invariant every done in menu.sections[..at] {
-      is_all_held(done) or any course in courses { presents(course, done, legend, raise) }
-    }
-
-    if not is_all_held(section) { courses.push(course_of(section, legend, raise)) }
-  }
-
+  served = menu.sections.filter(section => not is_all_held(section))
   Card {
     title: menu.title,
     intro: menu.intro,
-    courses,
+    courses: served.map(section => course_of(section, legend, raise)),
     legend: printed_key(legend, menu.sentences().join(" ")),
     footer: menu.footer,
   }
@@ -100,9 +113,9 @@ pub fn publish(menu: Menu, legend: [Mark], raise: Raise) -> Card {
 
 // A heading that never had dishes is kept, since it may stand over other headings.
 fn is_all_held(section: Section) -> Bool {
-  claim if result {
-    every dish in section.dishes { judge(dish.item, section.heading) is :held(_) }
-  }
+  claim result
+    == (section.dishes.size > 0
+      and every dish in section.dishes { judge(dish.item, section.heading) is :held(_) })
 
   not section.dishes.is_empty()
     and section.dishes.all(dish => judge(dish.item, section.heading) is :held(_))
@@ -137,6 +150,8 @@ fn plate_of(dish: Dish, heading: Item, legend: [Mark], raise: Raise) -> Plate? {
 }
 
 fn extras_of(extras: [Item], sizes: [Text], legend: [Mark], raise: Raise) -> List<Listing> {
+  claim lists(result, extras, sizes, legend, raise)
+
   extras.filter_map(extra => {
     :quoted(quote) = judge_extra(extra, sizes) else return none
     listing_of(extra, quote, legend, raise)

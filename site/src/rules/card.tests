@@ -38,3 +38,18 @@ test "a section whose dishes are all held is left off, but a bare heading stays"
   card = publish(Menu { sections: [held, Section { heading: item(3, "Drinks") }] }, [], Raise {})
   expect card.courses.map(course => course.name) == ["Drinks"]
 }
+
+test "an extra that isn't held is shown where it was typed, and is raised only if it's chosen" {
+  egg = Item { ..item(5, "Add egg", :prices([:amount(100)])), description: "fried", symbols: ["*"] }
+  roti = item(7, "Add roti", :prices([:amount(300)]))
+  var section = curries()
+  section.dishes[0].extras = [egg, item(6, "Add ham", :unreadable)]
+  section.extras = [roti, item(8, "Less spicy")]
+  raise = Raise { increase: :amount(1), endings: [], chosen: [Spot { line: 1 }, roti.spot] }
+  listings = publish(Menu { sections: [section] }, legend, raise).courses[0].listings()
+  expect listings.map(listing => listing.name)
+    == ["Green", "Add egg", "Duck", "Add roti", "Less spicy"]
+  expect listings.flat_map(listing => listing.offers.map(offer => offer.now))
+    == [:amount(1500), :amount(100), :amount(1800), :amount(400)]
+  expect listings[1].description == "fried" and listings[1].marks == [legend[0]]
+}

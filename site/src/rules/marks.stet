@@ -29,6 +29,15 @@ pub fn marks_for(symbols: [Text], key: [Mark]) -> List<Mark> {
       or (any mark in key { mark.symbol == symbol and mark.showing == :hidden })
   }
 
+  // A symbol that she has explained is never shown without its meaning.
+  claim every mark in result {
+    key.has(mark) or every other in key { other.symbol != mark.symbol }
+  }
+
+  // They're in the order of their symbols, and none is repeated.
+  claim result.map(mark => mark.symbol)
+    == symbols.filter(symbol => look_up(symbol, key).showing != :hidden)
+
   symbols.map(symbol => look_up(symbol, key)).filter(mark => mark.showing != :hidden)
 }
 
