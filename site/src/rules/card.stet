@@ -189,6 +189,17 @@ pub proof fn words_make_no_marks(
   claim if item.symbols.is_empty() { listing_of(item, quote, legend, raise).marks.is_empty() }
 }
 
+// Whatever was typed and chosen, a price on the card either stays as it was or goes up, and it goes
+// up only if the owner chose the line where it was typed.
+pub proof fn prices_only_rise(item: Item, quote: Quote, legend: [Mark], raise: Raise) {
+  claim every offer in listing_of(item, quote, legend, raise).offers {
+    offer.now == offer.was
+      or (raise.chosen.has(quote.source)
+        and (offer.was, offer.now) is (:amount(was), :amount(now))
+        and 0 < was < now)
+  }
+}
+
 // Each dish with its extras, and then the course's own extras.
 pub fn Course.listings(self) -> List<Listing> {
   claim every plate in @plates {

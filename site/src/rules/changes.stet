@@ -1,65 +1,66 @@
 // The prices that a raise changes. They're read from the card, so they agree with the page.
-import ./card { Card, Course, Listing, Offer }
+import ./card { Card, Course, Listing, Offer, Plate }
 import ./menu { Cents, Spot }
 
 pub data Change { spot: Spot, section: Text, item: Text, size: Text, was: Cents, now: Cents }
-
-spec fn reports(change: Change, listing: Listing, offer: Offer) -> Bool {
-  change.spot == listing.spot
-    and change.size == offer.size
-    and change.was != change.now
-    and offer.was == :amount(change.was)
-    and offer.now == :amount(change.now)
-}
 
 spec fn is_changed(offer: Offer) -> Bool {
   offer.was is :amount(was) and offer.now is :amount(now) and was != now
 }
 
-pub fn changes_on(card: Card) -> List<Change> {
-  // Every change is on the card.
-  claim every change in result {
-    any course in card.courses {
-      any listing in course.listings() {
-        any offer in listing.offers { reports(change, listing, offer) }
-      }
-    }
-  }
+// One price on the card, with the names that the list gives it.
+spec data Row { section: Str, item: Str, spot: Spot, offer: Offer }
 
-  // No price on the card changes without being listed.
-  claim every course in card.courses {
-    every listing in course.listings() {
-      every offer in listing.offers {
-        not is_changed(offer) or any change in result { reports(change, listing, offer) }
-      }
-    }
-  }
-
-  card.courses.flat_map(
-    course => course.listings().flat_map(listing => changes_to(listing, course))
-  )
+spec fn row_for(change: Change) -> Row {
+  Change { spot, section, item, size, was, now } = change
+  Row { section, item, spot, offer: Offer { size, was: :amount(was), now: :amount(now) } }
 }
 
-fn changes_to(listing: Listing, course: Course) -> List<Change> {
-  claim every change in result {
-    any offer in listing.offers { reports(change, listing, offer) }
-  }
-
-  claim every offer in listing.offers {
-    not is_changed(offer) or any change in result { reports(change, listing, offer) }
-  }
-
-  item = full_name(listing, course)
-  listing.offers.filter_map(offer => {
-    (:amount(was), :amount(now)) = (offer.was, offer.now) else return none
-    if was == now { return none }
-    Change { spot: listing.spot, section: course.name, item, size: offer.size, was, now }
-  })
+spec fn changed_rows(listing: Listing, section: Str, item: Str) -> List<Row> {
+  listing.offers.filter(is_changed).map(offer => Row { section, item, spot: listing.spot, offer })
 }
 
 // An extra is named with its dish, since several dishes may have one of the same name.
-fn full_name(listing: Listing, course: Course) -> Text {
-  plate = course.plates.first_where(plate => plate.extras.any(extra => extra.spot == listing.spot))
-    else return listing.name
-  "{plate.listing.name}: {listing.name}"
+spec fn plate_rows(plate: Plate, section: Str) -> List<Row> {
+  dish = plate.listing
+  changed_rows(dish, section, dish.name)
+    + plate.extras.flat_map(extra => changed_rows(extra, section, "{dish.name}: {extra.name}"))
+}
+
+spec fn course_rows(course: Course) -> List<Row> {
+  course.plates.flat_map(plate => plate_rows(plate, course.name))
+    + course.extras.flat_map(extra => changed_rows(extra, course.name, extra.name))
+}
+
+pub fn changes_on(card: Card) -> List<Change> {
+  // Each price that changed is listed once, under its own names and in the card's order, and
+  // nothing else is.
+  claim result.map(row_for) == card.courses.flat_map(course_rows)
+
+  card.courses.flat_map(changes_in)
+}
+
+fn changes_in(course: Course) -> List<Change> {
+  claim result.map(row_for) == course_rows(course)
+
+  course.plates.flat_map(plate => changes_to_plate(plate, course.name))
+    + course.extras.flat_map(extra => changes_to(extra, course.name, extra.name))
+}
+
+fn changes_to_plate(plate: Plate, section: Str) -> List<Change> {
+  claim result.map(row_for) == plate_rows(plate, section)
+
+  dish = plate.listing
+  changes_to(dish, section, dish.name)
+    + plate.extras.flat_map(extra => changes_to(extra, section, "{dish.name}: {extra.name}"))
+}
+
+fn changes_to(listing: Listing, section: Str, item: Str) -> List<Change> {
+  claim result.map(row_for) == changed_rows(listing, section, item)
+
+  listing.offers.filter_map(offer => {
+    (:amount(was), :amount(now)) = (offer.was, offer.now) else return none
+    if was == now { return none }
+    Change { spot: listing.spot, section, item, size: offer.size, was, now }
+  })
 }
