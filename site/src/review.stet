@@ -1,16 +1,27 @@
-// Tells the owner why a dish is held, and offers the likely ways to release it.
+// Tells the owner what's left off the page and why, and offers the likely ways to release a dish.
 import ./reading/fields { Field }
 import ./reading/prices { typed_prices }
-import ./rules/menu { Item, Price, Section }
+import ./rules/card { is_all_held }
+import ./rules/menu { Dish, Item, Menu, Price, Section, Spot }
 import ./rules/quote { Hold, judge, judge_extra, sizes_of }
 
 pub data Held { item: Item, hold: Hold }
 
-pub fn Held.name(self) -> Str {
-  if @item.name == "" { "one with no name" } else { @item.name }
+pub fn Held.name(self) -> Str { name_of(@item) }
+
+fn name_of(item: Item) -> Str {
+  if item.name == "" { "one with no name" } else { item.name }
 }
 
 pub fn held_dishes(section: Section) -> List<Held> {
+  claim every dish in section.dishes {
+    if judge(dish.item, section.heading) is :held(hold) {
+      result.has(Held { item: dish.item, hold })
+    }
+  }
+
+  claim every held in result { judge(held.item, section.heading) == :held(held.hold) }
+
   section.dishes.filter_map(dish => {
     :held(hold) = judge(dish.item, section.heading) else return none
     Held { item: dish.item, hold }
@@ -65,17 +76,51 @@ fn name_sizes(sizes: Str) -> Remedy {
 }
 
 // An extra, and why it's held if it is. `dish` is none for one that goes with its whole section.
-pub data Extra { item: Item, dish: Text?, hold: Hold? }
+// One that's waiting has no fault of its own, but is off the page with its dish or its section.
+pub data Extra { item: Item, dish: Text?, hold: Hold?, is_waiting: Bool }
+
+pub fn Extra.name(self) -> Text {
+  if @dish is some(dish) and dish != "" { "{name_of(@item)} ({dish})" } else { name_of(@item) }
+}
 
 pub fn extras_in(section: Section) -> List<Extra> {
   heading = section.heading
-  of_dishes = section.dishes.flat_map(dish => {
-    dish.extras.map(extra => reviewed(extra, dish.item.name, sizes_of(dish.item, heading)))
-  })
-
-  of_dishes + section.extras.map(extra => reviewed(extra, none, sizes_of(heading, heading)))
+  is_off = is_all_held(section)
+  section.dishes.flat_map(dish => extras_on(dish, heading))
+    + section.extras.map(extra => reviewed(extra, none, sizes_of(heading, heading), is_off))
 }
 
-fn reviewed(item: Item, dish: Text?, sizes: [Text]) -> Extra {
-  Extra { item, dish, hold: if judge_extra(item, sizes) is :held(hold) { hold } else { none } }
+fn extras_on(dish: Dish, heading: Item) -> List<Extra> {
+  is_off = judge(dish.item, heading) is :held(_)
+  dish.extras.map(extra => reviewed(extra, dish.item.name, sizes_of(dish.item, heading), is_off))
+}
+
+fn reviewed(item: Item, dish: Text?, sizes: [Text], is_owner_off: Bool) -> Extra {
+  hold: Hold? = if judge_extra(item, sizes) is :held(why) { why } else { none }
+  Extra { item, dish, hold, is_waiting: is_owner_off and hold is none }
+}
+
+// What isn't on the card. The last step names all of it.
+pub data LeftOff {
+  sections: List<Section>,
+  dishes: List<Held>,
+  held_extras: List<Extra>,
+  waiting_extras: List<Extra>,
+}
+
+pub fn left_off(menu: Menu) -> LeftOff {
+  extras = menu.sections.flat_map(extras_in)
+  LeftOff {
+    sections: menu.sections.filter(is_all_held),
+    dishes: menu.sections.flat_map(held_dishes),
+    held_extras: extras.filter(extra => extra.hold is not none),
+    waiting_extras: extras.filter(extra => extra.is_waiting),
+  }
+}
+
+pub fn LeftOff.has(self, spot: Spot) -> Bool {
+  @sections.any(section => section.heading.spot == spot)
+    or @dishes.any(held => held.item.spot == spot)
+    or @held_extras.any(extra => extra.item.spot == spot)
+    or @waiting_extras.any(extra => extra.item.spot == spot)
 }

@@ -112,7 +112,7 @@ pub fn publish(menu: Menu, legend: [Mark], raise: Raise) -> Card {
 }
 
 // A heading that never had dishes is kept, since it may stand over other headings.
-fn is_all_held(section: Section) -> Bool {
+pub fn is_all_held(section: Section) -> Bool {
   claim result
     == (section.dishes.size > 0
       and every dish in section.dishes { judge(dish.item, section.heading) is :held(_) })

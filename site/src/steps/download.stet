@@ -54,6 +54,10 @@ fn download_changes() {
 
 // What the owner should know before she publishes the page.
 view Unfinished() {
+  live sections = work.off_page.sections.map(section => "{section.title()}")
+  live waiting = work.off_page.waiting_extras.map(extra => extra.name())
+  live extras = work.held_extras.map(extra => extra.name())
+
   if not work.with_unused_price.is_empty() {
     <Reminder step={:sections}>
       "No dish uses the price of {work.with_unused_price.map(section => section.title()).join(", ")}, so it isn't shown."
@@ -62,11 +66,17 @@ view Unfinished() {
   if not work.held.is_empty() {
     <Reminder step={:sizes}>
       "Held dishes are left off the page: {work.held.map(held => held.name()).join(", ")}."
+      if not @waiting.is_empty() {
+        " So are the extras that go with them: {@waiting.join(", ")}."
+      }
+      if not @sections.is_empty() {
+        " So are these sections, and any notes under them: {@sections.join(", ")}."
+      }
     </Reminder>
   }
   if not work.held_extras.is_empty() {
     <Reminder step={:extras}>
-      "The page leaves off {work.held_extras.size.with_noun("held extra", "held extras")}."
+      "The page leaves off {work.held_extras.size.with_noun("held extra", "held extras")}: {@extras.join(", ")}."
     </Reminder>
   }
   if not work.unexplained.is_empty() {

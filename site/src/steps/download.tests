@@ -31,12 +31,39 @@ test "the owner is told what's unfinished, and can go to it" {
   tab = open_at("Download", "SOUPS\nTom Yum* ... 5\n  add egg 1/2\nWonton ... 5/8")
   expect tab.texts(css(".reminder p")) == [
     "Held dishes are left off the page: Wonton.",
-    "The page leaves off 1 held extra.",
+    "The page leaves off 1 held extra: Add egg (Tom Yum).",
     "Diners won't be told what these symbols mean: *",
   ]
   expect tab.is_visible("No prices were raised, so there's nothing to list.")
   tab.click("Review symbols")
   expect tab.is_focused(css("h2", text: "Explain your stars and other symbols"))
+}
+
+test "extras and sections that are off the page with their held dishes are named too" {
+  menu = "PIZZA\nCheese ..... 9/13\n  add ham 3\nPepperoni ..... 10/14\nExtra cheese 2"
+  tab = open_at("Download", menu)
+  expect tab.count(css(".menu-course")) == 0
+  expect tab.texts(css(".reminder p")) == [
+    """
+      Held dishes are left off the page: Cheese, Pepperoni.
+      So are the extras that go with them: Add ham (Cheese), Extra cheese.
+      So are these sections, and any notes under them: PIZZA.
+      """.replace("\n", " "),
+  ]
+
+  tab.click("Review sizes")
+  tab.click("Pepperoni: Call them Small / Large")
+  expect tab.texts(css(".menu-extras li")) == ["Extra cheese +2"]
+  tab.click(css("[role=tab]", showing: "Extras"))
+  expect tab.texts(css(".field-rows > li:first-child .waiting")).size == 1
+  expect tab.count(css(".waiting")) == 1
+  tab.click(css("[role=tab]", showing: "Raise"))
+  expect tab.texts(css(".prices label"))
+    == ["Cheese (held)", "Cheese: Add ham (held)", "Pepperoni", "Extra cheese"]
+  tab.click("Next: Download")
+  expect tab.texts(css(".reminder p")) == [
+    "Held dishes are left off the page: Cheese. So are the extras that go with them: Add ham (Cheese).",
+  ]
 }
 
 test "a price that would vanish with its heading is pointed out" {

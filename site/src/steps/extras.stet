@@ -43,6 +43,9 @@ view ExtraRow(extra: Extra) {
       <FieldInput class="more" spot={@spot} field={:sizes} label="Sizes"/>
     }
     if extra.hold is some(hold) { <HoldNotice hold={hold}/> }
+    if extra.is_waiting {
+      <p class="waiting muted">"It's off the page for as long as what it goes with is held."</p>
+    }
   </li>
 }
 

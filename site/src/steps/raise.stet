@@ -99,8 +99,7 @@ fn rows_for(section: Section) -> List<Row> {
   }
 
   for dish in section.dishes {
-    is_held = work.held.any(held => held.item.spot == dish.item.spot)
-    named.push((dish.item, if is_held { "{dish.item.name} (held)" } else { dish.item.name }))
+    named.push((dish.item, dish.item.name))
     for extra in dish.extras { named.push((extra, "{dish.item.name}: {extra.name}")) }
   }
 
@@ -114,7 +113,7 @@ fn row_for(item: Item, name: Str) -> Row? {
   raise = work.draft.raise
   Row {
     spot: item.spot,
-    name,
+    name: if work.off_page.has(item.spot) { "{name} (held)" } else { name },
     before: written(prices),
     after: written(prices.map(price => raise.price_for(item.spot, price))),
     is_chosen: raise.chosen.has(item.spot),
