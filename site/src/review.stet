@@ -1,9 +1,11 @@
 // Tells the owner what's left off the page and why, and offers the likely ways to release a dish.
 import ./reading/fields { Field }
 import ./reading/prices { typed_prices }
-import ./rules/card { is_all_held }
+import ./rules/card { is_all_held, is_dish_extra_ready, is_extra_ready, is_on, publish }
+import ./rules/marks { Mark }
 import ./rules/menu { Dish, Item, Menu, Price, Section, Spot }
 import ./rules/quote { Hold, judge, judge_extra, sizes_of }
+import ./rules/raise { Raise }
 
 pub data Held { item: Item, hold: Hold }
 
@@ -20,7 +22,10 @@ pub fn held_dishes(section: Section) -> List<Held> {
     }
   }
 
-  claim every held in result { judge(held.item, section.heading) == :held(held.hold) }
+  claim every held in result {
+    judge(held.item, section.heading) == :held(held.hold)
+      and any dish in section.dishes { dish.item == held.item }
+  }
 
   section.dishes.filter_map(dish => {
     :held(hold) = judge(dish.item, section.heading) else return none
@@ -30,6 +35,17 @@ pub fn held_dishes(section: Section) -> List<Held> {
 
 // A price that no dish shares would vanish from the page, and its heading may really be a dish.
 pub fn has_unused_price(section: Section) -> Bool {
+  spec heading = section.heading
+
+  // A section's price is pointed out unless a dish is sold at it, or is held while it waits for it.
+  claim result
+    == (heading.asking is not :blank and not any dish in section.dishes {
+      match judge(dish.item, heading) {
+        :quoted(quote) => dish.item.asking is :blank and heading.asking == :prices(quote.prices)
+        :held(_) => dish.item.asking is :blank
+      }
+    })
+
   section.heading.asking is not :blank
     and not section.dishes.any(dish => dish.item.asking is :blank)
 }
@@ -83,7 +99,20 @@ pub fn Extra.name(self) -> Text {
   if @dish is some(dish) and dish != "" { "{name_of(@item)} ({dish})" } else { name_of(@item) }
 }
 
+// Whether an item is one of the section's extras, and can't go on the card as things stand.
+spec fn is_stuck(item: Item, section: Section) -> Bool {
+  (section.extras.has(item) and not is_extra_ready(item, section)) or any dish in section.dishes {
+    dish.extras.has(item) and not is_dish_extra_ready(item, dish, section)
+  }
+}
+
+spec fn is_flagged(extra: Extra) -> Bool { extra.hold is not none or extra.is_waiting }
+
 pub fn extras_in(section: Section) -> List<Extra> {
+  claim every item: Item {
+    is_stuck(item, section) == any extra in result { extra.item == item and is_flagged(extra) }
+  }
+
   heading = section.heading
   is_off = is_all_held(section)
   section.dishes.flat_map(dish => extras_on(dish, heading))
@@ -109,6 +138,26 @@ pub data LeftOff {
 }
 
 pub fn left_off(menu: Menu) -> LeftOff {
+  claim every section in menu.sections {
+    every dish in section.dishes {
+      judge(dish.item, section.heading) is :quoted(_) or result.has(dish.item.spot)
+    }
+  }
+
+  claim every section in menu.sections {
+    every item: Item { not is_stuck(item, section) or result.has(item.spot) }
+  }
+
+  // There are no false alarms.
+  claim every section in result.sections { menu.sections.has(section) and is_all_held(section) }
+  claim every held in result.dishes {
+    any section in menu.sections { held_dishes(section).has(held) }
+  }
+
+  claim every extra in result.held_extras + result.waiting_extras {
+    any section in menu.sections { is_stuck(extra.item, section) }
+  }
+
   extras = menu.sections.flat_map(extras_in)
   LeftOff {
     sections: menu.sections.filter(is_all_held),
@@ -123,4 +172,28 @@ pub fn LeftOff.has(self, spot: Spot) -> Bool {
     or @dishes.any(held => held.item.spot == spot)
     or @held_extras.any(extra => extra.item.spot == spot)
     or @waiting_extras.any(extra => extra.item.spot == spot)
+}
+
+// Nothing on the menu vanishes without a word: it's on the card, or among what's left off.
+pub proof fn nothing_is_lost(menu: Menu, legend: [Mark], raise: Raise) {
+  spec card = publish(menu, legend, raise)
+  spec off = left_off(menu)
+
+  claim every section in menu.sections {
+    is_on(card, section.heading.spot) or off.has(section.heading.spot)
+  }
+
+  claim every section in menu.sections {
+    every dish in section.dishes { is_on(card, dish.item.spot) or off.has(dish.item.spot) }
+  }
+
+  claim every section in menu.sections {
+    every extra in section.extras { is_on(card, extra.spot) or off.has(extra.spot) }
+  }
+
+  claim every section in menu.sections {
+    every dish in section.dishes {
+      every extra in dish.extras { is_on(card, extra.spot) or off.has(extra.spot) }
+    }
+  }
 }

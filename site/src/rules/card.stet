@@ -94,12 +94,53 @@ spec fn presents(course: Course, section: Section, legend: [Mark], raise: Raise)
     and lists(course.extras, section.extras, sizes_of(heading, heading), legend, raise)
 }
 
+// Whether a heading, a dish or an extra from this spot is on the card.
+pub spec fn is_on(card: Card, spot: Spot) -> Bool {
+  any course in card.courses {
+    course.spot == spot
+      or (any extra in course.extras { extra.spot == spot })
+      or any plate in course.plates {
+        plate.listing.spot == spot or any extra in plate.extras { extra.spot == spot }
+      }
+  }
+}
+
+// An extra is ready for the card if neither it nor what it goes with is held.
+pub spec fn is_extra_ready(extra: Item, section: Section) -> Bool {
+  not is_all_held(section)
+    and judge_extra(extra, sizes_of(section.heading, section.heading)) is :quoted(_)
+}
+
+pub spec fn is_dish_extra_ready(extra: Item, dish: Dish, section: Section) -> Bool {
+  judge(dish.item, section.heading) is :quoted(quote)
+    and judge_extra(extra, quote.sizes) is :quoted(_)
+}
+
+// Whether all of a section's dishes and extras that are ready can be found in `course`.
+spec fn covers(course: Course, section: Section) -> Bool {
+  (every extra in section.extras {
+    not is_extra_ready(extra, section)
+      or any listing in course.extras { listing.spot == extra.spot }
+  })
+    and every dish in section.dishes {
+      judge(dish.item, section.heading) is :held(_) or any plate in course.plates {
+        plate.listing.spot == dish.item.spot and every extra in dish.extras {
+          not is_dish_extra_ready(extra, dish, section)
+            or any listing in plate.extras { listing.spot == extra.spot }
+        }
+      }
+    }
+}
+
 pub fn publish(menu: Menu, legend: [Mark], raise: Raise) -> Card {
   spec ready = menu.sections.filter(section => not is_all_held(section))
 
   claim result.courses.size == ready.size
   claim every i, section in ready { presents(result.courses[i], section, legend, raise) }
   claim result.title == menu.title and result.intro == menu.intro and result.footer == menu.footer
+  claim every section in menu.sections {
+    is_all_held(section) or any course in result.courses { covers(course, section) }
+  }
 
   served = menu.sections.filter(section => not is_all_held(section))
   Card {
@@ -123,6 +164,7 @@ pub fn is_all_held(section: Section) -> Bool {
 
 fn course_of(section: Section, legend: [Mark], raise: Raise) -> Course {
   claim presents(result, section, legend, raise)
+  claim covers(result, section)
 
   heading = section.heading
   Course {
