@@ -136,7 +136,11 @@ fn Outline.add_sizes(edit self, scan: Scan) {
       if line.sizes == "" { capitalized(line.name) } else { line.sizes },
     )
     append(edit owner.symbols, " ", line.symbols)
+
+    // In "Iced ... sm 3 / lg 5" it can't be, so it's kept with the description.
+    if line.sizes != "" { append(edit owner.description, ", ", line.name) }
     append(edit owner.description, ", ", line.description)
+    @add_extras(scan.line.id, split_off_extras(scan.tokens).1, :dish_extra)
     return
   }
 

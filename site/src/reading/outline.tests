@@ -31,6 +31,20 @@ test "the lines under a dish give it a description, prices and extras" {
     ]
 }
 
+test "a line of prices keeps the extras that it ends in" {
+  expect entries("BURGERS\nClassic\n12 (add bacon 2)\nVeggie ... 11")
+    == ["heading BURGERS|||", "dish Classic||12|", "dish_extra Add bacon||2|", "dish Veggie||11|"]
+
+  expect entries("DRINKS\nLatte\nSmall 3\nLarge 5, add a shot 1")[1..]
+    == ["dish Latte||3/5|Small / Large", "dish_extra Add a shot||1|"]
+}
+
+test "a line that the owner says is of prices keeps its other words" {
+  scans = scan([Line { id: 1, text: "Tea" }, Line { id: 2, text: "Iced ... sm 3 / lg 5" }])
+  expect outline_of(scans, [:dish, :sizes]).entries[1].fields
+    == Fields { name: "Tea", description: "Iced", price: "3/5", sizes: "Sm / Lg" }
+}
+
 test "a description's number doesn't replace its dish's price" {
   expect entries("Larb ... 12\n  pork, lime and chili, worth every cent of $20")
     == ["heading |||", "dish Larb|pork, lime and chili, worth every cent of $20|12|"]
