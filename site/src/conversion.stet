@@ -47,13 +47,33 @@ fn item_of(entry: Entry, draft: Draft) -> Item {
 
 // Each symbol in the menu, with the meaning that its typed key gives it, if any.
 pub fn typed_legend(outline: Outline, menu: Menu) -> List<Mark> {
+  // What a symbol means is settled by the key alone, whatever the dishes' names and descriptions
+  // say.
+  claim every mark in result { mark == typed_mark(mark.symbol, outline.legend) }
+
   used = menu.items().flat_map(item => item.symbols + symbols_among_words(item))
-  var legend = List<Mark>()
-  for mark in outline.legend + used.map(symbol => Mark { symbol }) {
-    if not legend.any(other => other.symbol == mark.symbol) { legend.push(mark) }
+  var symbols = List<Text>()
+  for symbol in outline.legend.map(mark => mark.symbol) + used {
+    if not symbols.has(symbol) { symbols.push(symbol) }
   }
 
-  legend
+  symbols.map(symbol => typed_mark(symbol, outline.legend))
+}
+
+// A symbol that the key explains in two ways keeps both, since either may be a warning. That's too
+// unsure for a label, so it starts out as a footnote.
+fn typed_mark(symbol: Str, key: [Mark]) -> Mark {
+  claim result.symbol == symbol
+  claim if (every mark in key { mark.symbol != symbol }) { result == Mark { symbol } }
+
+  first = key.first_where(mark => mark.symbol == symbol) else return Mark { symbol }
+  var meanings = List<Text>()
+  for mark in key {
+    is_new = not meanings.any(meaning => meaning.equals_no_case_ascii(mark.meaning))
+    if mark.symbol == symbol and is_new { meanings.push(mark.meaning) }
+  }
+
+  if meanings.size == 1 { first } else { Mark { symbol, meaning: meanings.join(" or ") } }
 }
 
 // These stay in the description as they were typed. They need explaining, but mark nothing.

@@ -86,6 +86,17 @@ test "the key has the symbols that were explained, and then those that weren't" 
     == ["* Spicy", "** Very spicy", "† Contains peanuts", "V Vegan", "GF Gluten free", "^ "]
 }
 
+test "a symbol that's explained in two ways keeps both meanings" {
+  card = card_for("SOUPS\nTom Yum* ... 5\n\n* spicy\n* = contains nuts\n* = SPICY")
+  both = Mark { symbol: "*", meaning: "Spicy or Contains nuts", showing: :footnote }
+  expect card.courses[0].plates[0].listing.marks == [both] and card.legend == [both]
+}
+
+test "a line of the key that marks no dish on the page is printed at its foot" {
+  card = card_for("SOUPS\nTom Yum† ... 5\nWonton (V) ... 5/8\n\n† nuts\nV = vegan\n* Cash only")
+  expect card.legend.map(mark => "{mark.symbol} {mark.meaning}") == ["V Vegan", "* Cash only"]
+}
+
 test "a corrected price is the dish's own, and an erased one gives way to the section's" {
   var draft = typed("TACOS all 3\nCarnitas\nFish ... 5")
   draft.correct(Correction { spot: Spot { line: 2 }, field: :price, was: "", now: "4" })

@@ -142,14 +142,27 @@ pub fn publish(menu: Menu, legend: [Mark], raise: Raise) -> Card {
     is_all_held(section) or any course in result.courses { covers(course, section) }
   }
 
+  // The key has only the owner's meanings. Each is in it, or on a label, unless she leaves it off.
+  claim every mark in result.legend { legend.has(mark) and mark.showing != :hidden }
+  claim every mark in legend {
+    if mark.is_explained() and mark.showing != :hidden {
+      result.legend.has(mark) or (mark.is_label() and marks_in(result.courses).has(mark))
+    }
+  }
+
   served = menu.sections.filter(section => not is_all_held(section))
+  courses = served.map(section => course_of(section, legend, raise))
   Card {
     title: menu.title,
     intro: menu.intro,
-    courses: served.map(section => course_of(section, legend, raise)),
-    legend: printed_key(legend, menu.sentences().join(" ")),
+    courses,
+    legend: printed_key(legend, marks_in(courses), menu.sentences().join(" ")),
     footer: menu.footer,
   }
+}
+
+fn marks_in(courses: [Course]) -> List<Mark> {
+  courses.flat_map(course => course.marks + course.listings().flat_map(listing => listing.marks))
 }
 
 // A heading that never had dishes is kept, since it may stand over other headings.

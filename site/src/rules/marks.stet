@@ -52,12 +52,23 @@ fn look_up(symbol: Str, key: [Mark]) -> Mark {
   key.first_where(mark => mark.symbol == symbol) else Mark { symbol }
 }
 
-// The key that's printed at the foot of the page. A label explains itself, so it's listed only if
-// its symbol is also somewhere in `words`.
-pub fn printed_key(key: [Mark], words: Str) -> List<Mark> {
+// The key that's printed at the foot of the page. A label that's `shown` explains itself, so it's
+// listed only if its symbol is also somewhere in `words`. One that marks nothing is listed, since
+// it may really be a notice such as "* Cash only".
+pub fn printed_key(key: [Mark], shown: [Mark], words: Str) -> List<Mark> {
+  claim every mark in result {
+    key.has(mark) and mark.is_explained() and mark.showing != :hidden
+  }
+
+  claim every mark in key {
+    if mark.is_explained() and mark.showing != :hidden {
+      result.has(mark) or (mark.is_label() and shown.has(mark) and not words.contains(mark.symbol))
+    }
+  }
+
   key.filter(mark => match mark.showing {
     _ if not mark.is_explained() => false
-    :label => words.contains(mark.symbol)
+    :label => not shown.has(mark) or words.contains(mark.symbol)
     :footnote => true
     :hidden => false
   })
@@ -67,6 +78,7 @@ test "a symbol has the owner's meaning, or none, unless she leaves it off" {
   spicy = Mark { symbol: "*", meaning: "Spicy", showing: :label }
   key = [spicy, Mark { symbol: "†", meaning: "Sold out", showing: :hidden }]
   expect marks_for(["**", "†", "*"], key) == [Mark { symbol: "**" }, spicy]
-  expect printed_key(key + [Mark { symbol: "V" }], "with chili* and V†") == [spicy]
-  expect printed_key(key, "with chili").is_empty()
+  expect printed_key(key + [Mark { symbol: "V" }], [spicy], "with chili* and V†") == [spicy]
+  expect printed_key(key, [spicy], "with chili").is_empty()
+  expect printed_key(key, [], "with chili") == [spicy]
 }
