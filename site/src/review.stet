@@ -50,6 +50,16 @@ pub fn has_unused_price(section: Section) -> Bool {
     and not section.dishes.any(dish => dish.item.asking is :blank)
 }
 
+// So would sizes that nothing comes in, and a line such as "Coke/Sprite" may really be a dish.
+pub fn has_unused_sizes(section: Section) -> Bool {
+  heading = section.heading
+  not heading.sizes.is_empty()
+    and not section.dishes.any(dish => sizes_of(dish.item, heading) == heading.sizes)
+    and not section.extras.any(
+      extra => judge_extra(extra, heading.sizes) is :quoted(quote) and quote.sizes == heading.sizes
+    )
+}
+
 pub fn reason_for(hold: Hold) -> Text {
   match hold {
     :no_name => "It has no name."

@@ -31,7 +31,7 @@ pub live next = Step.all.get(Int(@current) + 1)
 // How many things at a step need the owner's attention.
 pub fn to_review(step: Step) -> Int {
   match step {
-    :sections => work.with_unused_price.size
+    :sections => work.with_unused_price.size + work.with_unused_sizes.size
     :sizes => work.held.size
     :extras => work.held_extras.size
     :symbols => work.unexplained.size

@@ -10,7 +10,7 @@ import ./reading/fields { Field, Fields }
 import ./reading/outline { outline_of, title_spot }
 import ./reading/roles { Role, roles_of }
 import ./reading/scans { scan }
-import ./review { extras_in, has_unused_price, left_off }
+import ./review { extras_in, has_unused_price, has_unused_sizes, left_off }
 import ./rules/card { publish }
 import ./rules/changes { changes_on }
 import ./rules/marks { Mark }
@@ -36,6 +36,7 @@ pub live legend = @typed_marks.map(mark => @draft.explained(mark))
 pub live card = publish(@menu, @legend, @draft.raise)
 pub live money = money_for(@card, @draft.currency else currency_in(@text))
 pub live with_unused_price = @menu.sections.filter(has_unused_price)
+pub live with_unused_sizes = @menu.sections.filter(has_unused_sizes)
 pub live off_page = left_off(@menu)
 pub live held = @off_page.dishes
 pub live extras = @menu.sections.flat_map(extras_in)

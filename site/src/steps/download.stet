@@ -6,6 +6,7 @@ import ../output/layout { Theme }
 import ../output/money { Currency, Money }
 import ../output/page { page_of }
 import ../reading/outline { title_spot }
+import ../rules/menu { Section }
 import ../steps { Step }
 import ../views/field { FieldInput }
 import ../work
@@ -54,13 +55,17 @@ fn download_changes() {
 
 // What the owner should know before she publishes the page.
 view Unfinished() {
-  live sections = work.off_page.sections.map(section => "{section.title()}")
   live waiting = work.off_page.waiting_extras.map(extra => extra.name())
   live extras = work.held_extras.map(extra => extra.name())
 
-  if not work.with_unused_price.is_empty() {
+  if steps.to_review(:sections) > 0 {
     <Reminder step={:sections}>
-      "No dish uses the price of {work.with_unused_price.map(section => section.title()).join(", ")}, so it isn't shown."
+      if not work.with_unused_price.is_empty() {
+        "No dish uses the price of {titles(work.with_unused_price)}, so it isn't shown. "
+      }
+      if not work.with_unused_sizes.is_empty() {
+        "No dish comes in the sizes of {titles(work.with_unused_sizes)}, so they aren't shown."
+      }
     </Reminder>
   }
   if not work.held.is_empty() {
@@ -69,8 +74,8 @@ view Unfinished() {
       if not @waiting.is_empty() {
         " So are the extras that go with them: {@waiting.join(", ")}."
       }
-      if not @sections.is_empty() {
-        " So are these sections, and any notes under them: {@sections.join(", ")}."
+      if not work.off_page.sections.is_empty() {
+        " So are these sections, and any notes under them: {titles(work.off_page.sections)}."
       }
     </Reminder>
   }
@@ -85,6 +90,8 @@ view Unfinished() {
     </Reminder>
   }
 }
+
+fn titles(sections: [Section]) -> Text { sections.map(section => section.title()).join(", ") }
 
 view Reminder(step: Step, children: view()) {
   <div class="reminder">

@@ -75,6 +75,20 @@ test "a price that would vanish with its heading is pointed out" {
   expect previewed(tab) == ["Soup 5", "Sunday Buffet 18"] and tab.count(css(".step-count")) == 0
 }
 
+test "a line that's taken for sizes, and that no dish uses, is pointed out" {
+  toppings = "TOPPINGS (small/large)\nAdd ham 1/2"
+  tab = open_at("Download", "SOUPS (cup/bowl)\nPho ... 5/8\n\nDRINKS\nCoke/Sprite\n\n{toppings}")
+  expect tab.texts(css(".reminder p"))
+    == ["No dish comes in the sizes of DRINKS, so they aren't shown."]
+  tab.click("Review sections")
+  expect tab.texts(css(".sharing"))
+    == ["No dish comes in the sizes Coke / Sprite, so they won't be shown."]
+  expect tab.texts(css(".step-count")) == ["1 to review"]
+  tab.type("What is “Coke/Sprite”?", "Dish")
+  tab.type("Shared price of DRINKS", "2")
+  expect previewed(tab)[1] == "Coke/Sprite 2" and tab.count(css(".step-count")) == 0
+}
+
 test "the name, the look and the currency go into the page" {
   tab = open_at("Download", "Soup ... 5.50")
   tab.type(css(".look input"), "Chez Nous")

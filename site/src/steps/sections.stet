@@ -1,5 +1,6 @@
 import ../reading/roles { Role }
 import ../reading/scans { Line }
+import ../review { has_unused_sizes }
 import ../rules/menu { Section, Spot }
 import ../views/field { FieldInput }
 import ../views/preview
@@ -58,6 +59,11 @@ view HeadingFields(section: Section) {
       </p>
       :prices(_) => <p class="sharing muted">
         "Shared by {@sharing} of {section.dishes.size.with_noun("dish", "dishes")}. A dish's own price always wins."
+      </p>
+    }
+    if has_unused_sizes(section) {
+      <p class="sharing warning">
+        "No dish comes in the sizes {@heading.sizes.join(" / ")}, so they won't be shown."
       </p>
     }
   </div>
