@@ -1,0 +1,98 @@
+// Follows each word and price of a jumble to the page, or to something that the last step names.
+import ./conversion { menu_of, typed_legend }
+import ./draft { Draft }
+import ./helpers { words_in }
+import ./output/money { Money }
+import ./output/page { page_of }
+import ./reading/outline { Outline, outline_of }
+import ./reading/roles { Role, roles_of }
+import ./reading/scans { scan }
+import ./rules/card { Card }
+
+// The page's words, and the fields that the last step says are left off it.
+fn told(draft: Draft) -> (Text, Text) {
+  scans = scan(draft.lines)
+  outline = outline_of(scans, roles_of(scans, draft.roles))
+  menu = menu_of(outline, draft)
+  card = publish(menu, typed_legend(outline, menu), Raise {})
+  page = page_of(card, :garden, Money { currency: :plain }).into_text()
+  (
+    words_in(page).lower_ascii(),
+    (named(outline, menu) + dashed_sizes(card)).join(" ").lower_ascii(),
+  )
+}
+
+// A dash for a price is her way to say that a dish doesn't come in that size.
+fn dashed_sizes(card: Card) -> List<Text> {
+  offers = card.courses.flat_map(course => course.listings()).flat_map(listing => listing.offers)
+  offers.filter(offer => offer.now == :not_offered).map(offer => offer.size)
+}
+
+fn named(outline: Outline, menu: Menu) -> List<Text> {
+  off = left_off(menu)
+  var texts = List<Text>()
+  for entry in outline.entries {
+    if off.has(entry.spot) { texts.push("{entry.fields}") }
+    section = menu.sections.first_where(it => it.heading.spot == entry.spot) else continue
+
+    // A held dish takes with it the price and the sizes that it would have had from its section.
+    held = held_dishes(section)
+    if has_unused_price(section) or held.any(dish => dish.item.asking is :blank) {
+      texts.push(entry.fields.price)
+    }
+
+    if has_unused_sizes(section) or held.any(dish => dish.item.sizes.is_empty()) {
+      texts.push(entry.fields.sizes)
+    }
+  }
+
+  texts
+}
+
+// Each # becomes a price, and each @ a word, that's nowhere else in the menu.
+const pieces: List<Text> = [
+  " Z@", " #", " z@", " ....", " $#", "/#", " Z@", " +#", " add", " all", " (", ")", ",", " #",
+  " ZZZ@", " served", " for", " each", " sm", " lg", " oz", " GF", " MP", "/", " -", ":", " =",
+  " (V)", "*", ".", "  ", "\t", " extra", " per", " to", " or", " 11am", " z@",
+]
+
+type Picks = List<u8> where it.size <= 9
+
+data Jumbled { picks: Picks, is_set_apart: Bool, role: Role? }
+
+type Jumble = List<Jumbled> where it.size <= 8
+
+// The line, and the prices and words in it that mustn't be lost.
+fn Jumbled.typed(self, number: Int) -> (Text, List<Text>) {
+  var text = "", tracers = List<Text>()
+  for at, pick in @picks {
+    piece = pieces[pick % pieces.size]
+    (price, word) = ("{100 + 10 * number + at}.25", "q{Char(u8(97 + number))}{Char(u8(97 + at))}")
+    if piece.has('#') { tracers.push(price) }
+    if piece.has('@') { tracers.push(word) }
+    cased = if piece.contains("ZZZ") { word.upper_ascii() } else { word }
+    text.add(piece.replace("#", price).replace("@", cased))
+  }
+
+  (text.trim_prefix(" "), tracers)
+}
+
+test "every word and price is on the page, named as left off, or left out by choice" (
+  jumble: Jumble,
+) {
+  start = each("", "Joe's\n\nSOUPS\n", "SOUPS\nPho\n", "SOUPS (cup/bowl) all 5/8\nPho\n")
+  var text: Text = start, roles = Map<Int, Role>(), kept = List<Text>(), left_out = List<Text>()
+  for number, line in jumble {
+    if line.is_set_apart { text.add("\n") }
+    (typed, tracers) = line.typed(number)
+    text.add("{typed}\n")
+    if line.role is some(role) { roles[text.bytes.count(c => c == '\n')] = role }
+    if line.role == :skip { left_out.extend(tracers) } else { kept.extend(tracers) }
+  }
+
+  var draft = Draft { roles }
+  draft.retype(text)
+  (page, off) = told(draft)
+  expect kept.filter(tracer => not page.contains(tracer) and not off.contains(tracer)) == []
+  expect left_out.filter(tracer => page.contains(tracer)) == []
+}
