@@ -7,13 +7,41 @@ pub type Kind = heading | dish | dish_extra | section_extra
 
 pub data Thing {
   kind: Kind,
+  // The lines that it was typed on, which count from 1, and its place among the extras there.
+  line: Int,
+  last_line: Int = 0,
+  part: Int = 0,
   name: Text,
   about: Text = "",
   symbols: List<Text> = [],
   costs: List<Cost> = [],
   is_mistyped: Bool = false,
   sizes: List<Text> = [],
+  is_chosen: Bool = false,
 }
+
+pub data Rise {
+  is_percent: Bool = false,
+  // In tenths of a percent, or else in cents.
+  by: Int = 0,
+  endings: List<Int> = [],
+  is_nearest: Bool = false,
+}
+
+// Tries each cent in turn.
+fn Rise.applied(self, cents: Int) -> Int {
+  var target = cents + if @is_percent { 0 } else { @by }
+  while @is_percent and 1000 * target < cents * (1000 + @by) { target += 1 }
+  for distance in 0..100 {
+    if @likes(target + distance) { return target + distance }
+    lower = target - distance
+    if @is_nearest and lower > cents and @likes(lower) { return lower }
+  }
+
+  panic("each ending comes round within a dollar")
+}
+
+fn Rise.likes(self, cents: Int) -> Bool { @endings.is_empty() or @endings.has(cents % 100) }
 
 pub data Sign { symbol: Text, meaning: Text, is_label: Bool = false }
 
@@ -23,13 +51,16 @@ pub data Meant {
   signs: List<Sign> = [],
   footer: Text = "",
   before_price: Text = "",
+  after_price: Text = "",
+  point: Text = ".",
+  rise: Rise = Rise {},
 }
 
 // A size and what it costs.
 data Sold { size: Text, cost: Cost }
 
 // The position of the nearest thing of a kind, at or above `at`.
-fn Meant.above(self, at: Int, kind: Kind) -> Int {
+pub fn Meant.above(self, at: Int, kind: Kind) -> Int {
   @things[..at + 1].find_last_where(thing => thing.kind == kind) else panic("it's typed under one")
 }
 
@@ -57,6 +88,11 @@ fn Meant.source(self, at: Int) -> Int {
   thing = @things[at]
   is_shared = thing.kind == :dish and thing.costs.is_empty() and not thing.is_mistyped
   if is_shared { @above(at, :heading) } else { at }
+}
+
+// The names of the dishes that have no price but this heading's.
+pub fn Meant.sharing(self, heading: Int) -> List<Text> {
+  @all(:dish).filter(at => @source(at) == heading).map(at => @things[at].name)
 }
 
 // What a dish or an extra costs, or none if it's held.
@@ -93,15 +129,44 @@ pub fn Meant.left_off(self, kinds: [Kind]) -> List<Text> {
   kinds.flat_map(kind => @all(kind)).filter(at => not @is_shown(at)).map(at => @things[at].name)
 }
 
-fn Meant.offers(self, at: Int) -> List<Sold> {
+fn Meant.old_offers(self, at: Int) -> List<Sold> {
   if @things[at].kind == :heading { [] } else { @sold(at) else panic("it isn't held") }
 }
 
-fn Meant.written(self, cost: Cost) -> Text {
+fn Meant.offers(self, at: Int) -> List<Sold> {
+  @old_offers(at).map(it => match it.cost {
+    :cents(cents) if cents > 0 and @things[@source(at)].is_chosen => Sold {
+      ..it,
+      cost: :cents(@rise.applied(cents)),
+    }
+    else => it
+  })
+}
+
+fn Meant.figure(self, cents: Int) -> Text { "{cents / 100}{@point}{(cents % 100).zero_pad(2)}" }
+
+// The rows of the list of changes.
+pub fn Meant.changes(self) -> List<List<Text>> {
+  var rows = List<List<Text>>()
+  for at in @shown() {
+    thing = @things[at]
+    section = @things[@above(at, :heading)].name
+    dish = if thing.kind == :dish_extra { "{@things[@above(at, :dish)].name}: " } else { "" }
+    for i, offer in @offers(at) {
+      (:cents(was), :cents(now)) = (@old_offers(at)[i].cost, offer.cost) else continue
+      if now == was { continue }
+      names: List<Text> = [section, "{dish}{thing.name}", offer.size]
+      rows.push(names + [was, now, now - was].map(cents => @figure(cents)))
+    }
+  }
+
+  rows
+}
+
+fn Meant.written(self, cost: Cost, has_cents: Bool) -> Text {
   :cents(cents) = cost else return if cost == :market { "Market price" } else { "–" }
   if cents == 0 { return "Free" }
-  has_cents = @shown().flat_map(at => @offers(at)).any(it => it.cost is :cents(n) and n % 100 != 0)
-  "{@before_price}{cents / 100}{if has_cents { ".{(cents % 100).zero_pad(2)}" } else { "" }}"
+  "{@before_price}{if has_cents { @figure(cents) } else { "{cents / 100}" }}{@after_price}"
 }
 
 fn Meant.signs_on(self, at: Int) -> List<Sign> {
@@ -113,7 +178,8 @@ pub fn Meant.page(self) -> Text {
   headings = @all(:heading).filter(at => @is_shown(at))
   var words = @intro
   if headings.size >= 2 { words.extend(headings.map(at => @things[at].name)) }
-  for at in @shown() { words.append(@words_for(at)) }
+  has_cents = @shown().flat_map(at => @offers(at)).any(it => it.cost is :cents(n) and n % 100 != 0)
+  for at in @shown() { words.append(@words_for(at, has_cents)) }
   for sign in @signs {
     is_beside_dish = sign.is_label and @shown().any(at => @signs_on(at).has(sign))
     is_mentioned = @things.any(thing => thing.about.contains(sign.symbol))
@@ -126,7 +192,7 @@ pub fn Meant.page(self) -> Text {
   words.join(" ").words().list().join(" ")
 }
 
-fn Meant.words_for(self, at: Int) -> List<Text> {
+fn Meant.words_for(self, at: Int, has_cents: Bool) -> List<Text> {
   thing = @things[at]
   symbols = @signs_on(at).filter(sign => not sign.is_label).map(sign => sign.symbol).join(" ")
   labels = @signs_on(at).filter(sign => sign.is_label).map(sign => sign.meaning).join(" ")
@@ -139,7 +205,7 @@ fn Meant.words_for(self, at: Int) -> List<Text> {
   if thing.kind != :dish {
     prices = @offers(at).map(it => {
       plus = if it.cost is :cents(1..=999_999) { "+" } else { "" }
-      "{it.size} {plus}{@written(it.cost)}"
+      "{it.size} {plus}{@written(it.cost, has_cents)}"
     })
 
     return [thing.name, symbols, thing.about, labels, prices.join(" / ")]
@@ -148,7 +214,7 @@ fn Meant.words_for(self, at: Int) -> List<Text> {
   // Prices that aren't in the section's columns go under the description, and leave out a dash.
   is_beside = @sizes(at) == @sizes(@above(at, :heading))
   offers = @offers(at).filter(it => is_beside or it.cost != :dash)
-  prices = offers.map(it => "{it.size} {@written(it.cost)}").join(" ")
+  prices = offers.map(it => "{it.size} {@written(it.cost, has_cents)}").join(" ")
   if is_beside {
     [thing.name, symbols, prices, thing.about, labels]
   } else {

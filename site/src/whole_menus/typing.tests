@@ -53,8 +53,10 @@ const toppings = """
   """
 
 const descriptions: List<Text> = [
-  "lemongrass, lime leaf, mushrooms", "a vegan favorite, spicy and gluten free",
-  "with chicken, or tofu (V)", "good for 2",
+  "lemongrass, lime leaf, mushrooms",
+  "a vegan favorite, spicy and gluten free",
+  "with chicken, or tofu (V)",
+  "good for 2",
 ]
 
 pub data Typing { meant: Meant, lines: List<Text> }
@@ -73,6 +75,9 @@ pub fn made_up(edit dice: Dice) -> Typing {
   var typing = Typing { meant, lines: intro }
   for name in headings[..1 + dice.below(3)] { typing.add_section(edit dice, name) }
   typing.lines.extend(["", "* spicy   † may be served raw or undercooked", "(V) = vegan", footer])
+
+  // A menu with no amounts has nowhere to show its currency.
+  if not typing.lines.any(line => line.has('$')) { typing.meant.before_price = "" }
   typing
 }
 
@@ -90,7 +95,13 @@ fn price_count(edit dice: Dice, sizes: Int) -> Int {
 }
 
 fn Typing.add_section(edit self, edit dice: Dice, name: Str) {
-  var heading = Thing { kind: :heading, name, sizes: size_lists[dice.below(4)] }
+  var heading = Thing {
+    kind: :heading,
+    line: @lines.size + 2,
+    name,
+    sizes: size_lists[dice.below(4)],
+  }
+
   if dice.one_in(4) { heading.symbols = dice.symbols() }
   @lines.extend(["", "{name}{typed_symbols(heading.symbols)}"])
 
@@ -115,13 +126,22 @@ fn Typing.add_section(edit self, edit dice: Dice, name: Str) {
   @lines.append(below)
   @add(heading)
   for _ in 0..=dice.below(3) { @add_dish(edit dice, heading) }
-  if dice.one_in(2) { @lines.push(@extras(edit dice, :section_extra, heading.sizes.size)) }
+  if dice.one_in(2) {
+    @lines.push("")
+    @end_line_with(@extras(edit dice, :section_extra, heading.sizes.size))
+  }
 }
 
 fn Typing.count(self, kind: Kind) -> Int { @meant.things.count(thing => thing.kind == kind) }
 
 fn Typing.add_dish(edit self, edit dice: Dice, heading: Thing) {
-  var dish = Thing { kind: :dish, name: dishes[@count(:dish)], symbols: dice.symbols() }
+  var dish = Thing {
+    kind: :dish,
+    line: @lines.size + 1,
+    name: dishes[@count(:dish)],
+    symbols: dice.symbols(),
+  }
+
   if dice.one_in(2) { dish.about = dice.pick(descriptions) }
   @lines.push("{dish.name}{typed_symbols(dish.symbols)}")
 
@@ -130,15 +150,17 @@ fn Typing.add_dish(edit self, edit dice: Dice, heading: Thing) {
   if dish.about != "" { @lines.push("  {dish.about}") }
   size_count = (if dish.sizes.is_empty() { heading.sizes } else { dish.sizes }).size
   can_end_in_extras = not dish.is_mistyped and dish.about == ""
+  at = @meant.things.size
   @add(dish)
 
-  if not dice.one_in(3) { return }
-  extras = @extras(edit dice, :dish_extra, size_count)
-  if can_end_in_extras and dice.one_in(2) {
-    @end_line_with(" ({extras})")
-  } else {
-    @lines.push("  {extras}")
+  if dice.one_in(3) {
+    is_inline = can_end_in_extras and dice.one_in(2)
+    if not is_inline { @lines.push("") }
+    extras = @extras(edit dice, :dish_extra, size_count)
+    @end_line_with(if is_inline { " ({extras})" } else { "  {extras}" })
   }
+
+  @meant.things[at].last_line = @lines.size
 }
 
 fn Typing.add_own_price(edit self, edit dice: Dice, edit dish: Thing, sizes: Int) {
@@ -169,7 +191,7 @@ fn Typing.add_own_price(edit self, edit dice: Dice, edit dish: Thing, sizes: Int
   }
 }
 
-// Adds one or two extras, and gives the words for them.
+// Adds one or two extras, and gives the words that the last line is to end in.
 fn Typing.extras(edit self, edit dice: Dice, kind: Kind, sizes: Int) -> Text {
   var typed = List<Text>()
   for at in 0..=dice.below(2) {
@@ -177,6 +199,9 @@ fn Typing.extras(edit self, edit dice: Dice, kind: Kind, sizes: Int) -> Text {
     count = if dice.one_in(2) { price_count(edit dice, sizes) } else { 1 }
     extra = Thing {
       kind,
+      line: @lines.size,
+      last_line: @lines.size,
+      part: at + 1,
       name: "Add {topping}",
       about: dice.pick(["", "", "2 pcs"]),
       symbols: dice.symbols(),
