@@ -19,6 +19,7 @@ pub data Explanation { was: Mark, now: Mark }
 pub data Draft {
   lines: List<Line> = [],
   // Deleted lines that she had worked on, which get their work back if they're pasted in again.
+  // Others with the same text are kept too, or one of them would take that work.
   deleted: List<Line> = [],
   next_id: Int = 1,
   roles: Map<Int, Role> = Map(),
@@ -50,7 +51,8 @@ pub fn Draft.retype(edit self, text: Str) {
   }
 
   @lines = @lines[..start] + middle + @lines[@lines.size - end..]
-  @deleted = spare.filter(line => @has_work(line.id))
+  worked = Set.of(spare.filter(line => @has_work(line.id)).map(line => line.text))
+  @deleted = spare.filter(line => worked.has(line.text))
 }
 
 // How many lines are the same at the start, and then how many at the end.

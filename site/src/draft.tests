@@ -21,6 +21,31 @@ test "a line that's cut and pasted keeps its corrections" {
   expect draft.corrected(Spot { line: 1 }, :price, "9") == "10"
 }
 
+test "a correction doesn't jump to a line that's just like its own, when both are cut and pasted" {
+  text = "SOUPS\nChicken 5\nCURRIES\nChicken 5"
+  var draft = typed(text)
+  draft.correct(Correction { spot: Spot { line: 4 }, field: :price, was: "5", now: "12" })
+  draft.retype("")
+  draft.retype(text)
+  expect draft.lines.map(line => draft.corrected(Spot { line: line.id }, :price, "5"))
+    == ["5", "5", "5", "12"]
+}
+
+test "after any lines are cut and pasted back, the same ones are chosen" (
+  lines: List<(Bool, Bool)>,
+  cut: (u8, u8),
+) {
+  texts: List<Text> = ["TOP"] + lines.map(line => if line.0 { "Larb 9" } else { "Soup 5" })
+  var draft = typed(texts.join("\n"))
+  for at, line in lines { draft.choose([Spot { line: at + 2 }], line.1) }
+  from = 1 + cut.0 % texts.size
+  to = min(from + cut.1, texts.size)
+  draft.retype((texts[..from] + texts[to..]).join("\n"))
+  draft.retype(texts.join("\n"))
+  expect draft.lines[1..].map(line => draft.raise.chosen.has(Spot { line: line.id }))
+    == lines.map(line => line.1)
+}
+
 test "a correction lapses when what it corrected has changed" {
   var draft = typed("Larb\n9")
   draft.correct(Correction { spot: Spot { line: 1 }, field: :price, was: "9", now: "10" })

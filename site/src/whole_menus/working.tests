@@ -30,8 +30,10 @@ pub fn work_on(edit typing: Typing, edit dice: Dice) -> List<Work> {
   work.append(raise(edit typing.meant, edit dice))
 
   // A line that's added at the top moves all the others, and mustn't disturb any of that work.
+  // Nor must clearing the text before it's pasted again.
   typing.lines.insert(1, "family run for three generations")
   typing.meant.intro.insert(1, typing.lines[1])
+  if dice.one_in(2) { work.push(:retype("")) }
   work.push(:retype(typing.lines.join("\n")))
   if dice.one_in(4) {
     edit meant = typing.meant
