@@ -1,11 +1,14 @@
 // Follows made-up menus from their typed text to the downloads, and compares those with a model.
 import csv
+import random
+import test_tabs { BrowserTab, css }
 import ../conversion { menu_of, typed_legend }
 import ../draft { Correction, Draft, Explanation }
-import ../helpers { words_in }
+import ../helpers { open_at, words_in }
 import ../output/changes_file { changes_file }
 import ../output/money { currency_in, money_for }
 import ../output/page { page_of }
+import ../reading/fields { Field }
 import ../reading/outline { Outline, outline_of }
 import ../reading/roles { roles_of }
 import ../reading/scans { scan }
@@ -15,7 +18,7 @@ import ../rules/changes { changes_on }
 import ../rules/marks { Mark }
 import ../rules/menu { Menu, Spot }
 import ../rules/raise { Amount, Ending, Increase, Percent }
-import ./meant { Meant, Rise, Thing }
+import ./meant { Kind, Meant, Rise, Thing }
 import ./working { Work, work_on }
 import ./typing { Dice, made_up }
 
@@ -90,4 +93,112 @@ test "a menu that mixes everything is right as it's typed, and after corrections
 
   for work in work_on(edit typing, edit dice) { do_in_draft(edit draft, work) }
   expect_as_meant(draft, typing.meant)
+}
+
+// The rest does the same work through the steps themselves.
+fn go_to(tab: BrowserTab, step: Str) { tab.click(css("[role=tab]", showing: step)) }
+
+// The step that has a field, and the field's label there.
+table place_of(kind: Kind, field: Field) -> (Str, Str) {
+  :heading | :name        => ("Sections", "Name")
+  :heading | :description => ("Sections", "Note")
+  :heading | :symbols     => ("Sections", "Symbols")
+  :heading | :price       => ("Sections", "Shared price")
+  :heading | :sizes       => ("Sizes", "Size columns")
+  :dish    | :name        => ("Dishes", "Name")
+  :dish    | :description => ("Dishes", "Description")
+  :dish    | :symbols     => ("Dishes", "Symbols")
+  :dish    | :price       => ("Dishes", "Price")
+  :dish    | :sizes       => ("Sizes", "Own sizes")
+  _        | :name        => ("Extras", "Name")
+  _        | :symbols     => ("Extras", "Symbols")
+  _        | _            => ("Extras", "Price")
+}
+
+fn open_sections(tab: BrowserTab) {
+  for name in tab.texts(css("details:not([open]) h3")) { tab.click(css("summary h3", text: name)) }
+}
+
+fn set_rise(tab: BrowserTab, rise: Rise) {
+  go_to(tab, "Raise")
+  tab.click(if rise.is_percent { "Percent" } else { "Amount" })
+  tab.type(
+    "Raise by",
+    if rise.is_percent { "{Percent.units(rise.by)}" } else { "{Amount.units(rise.by)}" },
+  )
+  if rise.is_nearest { tab.type("Then round", "To the nearest ending") }
+  for ending in [0, 49, 50, 95] {
+    button = ".{ending.zero_pad(2)}"
+    if (tab.attribute(button, "aria-pressed") == "true") != rise.endings.has(ending) {
+      tab.click(button)
+    }
+  }
+}
+
+// `lines` are as they were first pasted.
+fn do_in_tab(tab: BrowserTab, work: Work, lines: [Text]) {
+  match work {
+    :correct(thing, field, now) => {
+      (step, label) = place_of(thing.kind, field)
+      go_to(tab, step)
+      open_sections(tab)
+      tab.type("{label} of {thing.name}", now)
+    }
+    :leave_out(line) => {
+      go_to(tab, "Sections")
+      row = lines[..line].count(text => text != "")
+      tab.type(css(".lines > li:nth-child({row}) select"), "Leave out")
+    }
+    :explain(symbol, meaning) => {
+      go_to(tab, "Symbols")
+      tab.type("Meaning of {symbol}", meaning)
+    }
+    :hide(symbol) => {
+      go_to(tab, "Symbols")
+      tab.type("How {symbol} is shown", "Leave off")
+    }
+    :set_rise(rise) => set_rise(tab, rise)
+    // What has no price to raise has no row.
+    :choose(_, row) => for label in tab.texts(css(".prices label")) {
+      if label.trim_suffix(" (held)") == row { tab.click(css(".prices label", text: label)) }
+    }
+    :set_currency(currency) => {
+      go_to(tab, "Download")
+      tab.type("Write prices as", currency.label)
+    }
+    :retype(text) => {
+      go_to(tab, "Paste")
+      tab.press_in("Your menu", "control+a")
+      if text == "" { tab.press("backspace") } else { tab.paste("Your menu", text) }
+    }
+  }
+}
+
+fn without_spaces(text: Str) -> Text { text.replace("\u{a0}", "").words().list().join("") }
+
+test "the steps take such a menu to the same preview, reminders and downloads" with test_tabs {
+  set_time_limit(120s)
+  var rng = random.new(each(1..=8))
+  var dice = Dice { rolls: List.filled_by(256, _ => u8(rng.below(256))) }
+  var typing = made_up(edit dice)
+  lines = copy typing.lines
+  tab = open_at("Sections", lines.join("\n"))
+  for work in work_on(edit typing, edit dice) { do_in_tab(tab, work, lines) }
+
+  meant = typing.meant
+  tab.reload()
+  go_to(tab, "Download")
+  expect without_spaces(tab.texts(css(".screen"))[0]) == without_spaces(meant.page())
+  reminders = tab.texts(css(".reminder p")).join(" ")
+  expect meant.left_off([:heading, :dish, :dish_extra, :section_extra])
+    .all(name => reminders.contains(name))
+
+  tab.click("Download the menu page")
+  expect words_in(tab.downloads()[0].text()) == meant.page()
+  if meant.changes().is_empty() {
+    expect tab.is_visible("No prices were raised, so there's nothing to list.")
+  } else {
+    tab.click("Download the price changes")
+    expect rows_in(tab.downloads()[1].text(), meant) == meant.changes()
+  }
 }
