@@ -74,6 +74,17 @@ fn Draft.has_work(self, id: Int) -> Bool {
 }
 
 pub fn Draft.correct(edit self, correction: Correction) {
+  spec spot = correction.spot
+  spec field = correction.field
+
+  // The field says what she typed, and every other field says what it did before.
+  claim @corrected(spot, field, correction.was) == correction.now
+  claim every other: Correction {
+    (other.spot == spot and other.field == field)
+      or @corrected(other.spot, other.field, other.was)
+        == (old self).corrected(other.spot, other.field, other.was)
+  }
+
   @corrections.retain(other => other.spot != correction.spot or other.field != correction.field)
   if correction.now != correction.was { @corrections.push(correction) }
 }
@@ -95,6 +106,10 @@ pub fn Draft.explained(self, was: Mark) -> Mark {
 
 // Chooses prices for the raise, or takes them out of it.
 pub fn Draft.choose(edit self, spots: [Spot], is_chosen: Bool) {
+  claim every spot: Spot {
+    @raise.chosen.has(spot) == if spots.has(spot) { is_chosen } else { old @raise.chosen.has(spot) }
+  }
+
   @raise.chosen.retain(spot => not spots.has(spot))
   if is_chosen { @raise.chosen.extend(spots) }
 }

@@ -1,5 +1,5 @@
 // How a card is laid out. The preview and the downloaded page both go by this.
-import ../rules/card { Course, Listing }
+import ../rules/card { Course, Listing, Offer }
 import ./money { Money }
 
 pub table Theme | label: Str {
@@ -32,12 +32,26 @@ pub type Prices =
   // Each price has its size beside it, on a line under the dish.
   | labeled(List<SizedPrice>)
 
+spec fn spells(cells: [SizedPrice], offers: [Offer], money: Money) -> Bool {
+  cells.size == offers.size and every i, offer in offers {
+    cells[i].size == offer.size and cells[i].price == money.price(offer.now)
+  }
+}
+
 // A price goes under a column only if it's for that column's size.
 pub fn prices_of(dish: Listing, columns: [Text], money: Money) -> Prices {
   claim if result is :columns(cells) {
     cells.size == columns.size and every i, cell in cells {
       cell.size == columns[i] and dish.offers[i].size == columns[i]
     }
+  }
+
+  // Each price is the raised one, and is with its own size. Only a dash is ever left out.
+  claim match result {
+    :single(price) =>
+      dish.offers[..] is [only] and only.size == "" and price == money.price(only.now)
+    :columns(cells) => spells(cells, dish.offers, money)
+    :labeled(cells) => spells(cells, dish.offers.filter(offer => offer.now != :not_offered), money)
   }
 
   cells = dish.offers.map(offer => SizedPrice { size: offer.size, price: money.price(offer.now) })
