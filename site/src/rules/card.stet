@@ -162,6 +162,12 @@ pub fn publish(menu: Menu, legend: [Mark], raise: Raise) -> Card {
 }
 
 fn marks_in(courses: [Course]) -> List<Mark> {
+  claim every mark in result {
+    any course in courses {
+      course.marks.has(mark) or any listing in course.listings() { listing.marks.has(mark) }
+    }
+  }
+
   courses.flat_map(course => course.marks + course.listings().flat_map(listing => listing.marks))
 }
 
@@ -262,6 +268,10 @@ pub fn Course.listings(self) -> List<Listing> {
   }
 
   claim every extra in @extras { result.has(extra) }
+  claim every listing in result {
+    @extras.has(listing)
+      or any plate in @plates { listing == plate.listing or plate.extras.has(listing) }
+  }
 
   @plates.flat_map(plate => [plate.listing] + plate.extras) + @extras
 }
