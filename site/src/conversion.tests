@@ -225,6 +225,33 @@ test "a dish keeps its marks when a count comes first" {
   ]
 }
 
+test "a dish isn't marked by a symbol that's about a part of it, or about what can be asked for" {
+  menu = """
+    Joe's
+
+    PASTA (GF) on request
+    Gumbo - GF noodles, wheat roux ... 9
+    Lentil ... 9 (V) with tofu
+    Penne GF (on request) ... 9
+    Soba can be made (GF) ... 9
+    Oysters* on the half shell ... 9
+    Pizza
+    Small (GF) 12
+    Large 16
+
+    GF = gluten free   V = vegan   * = raw
+    """
+  expect shown(menu) == [
+    "# PASTA - (GF) on request",
+    "Gumbo, 9 - GF noodles, wheat roux",
+    "Lentil, 9 - (V) with tofu",
+    "Penne, 9 - GF (on request)",
+    "Soba, 9 - can be made (GF)",
+    "Oysters, 9 [Raw] - on the half shell",
+    "Pizza, Small 12, Large 16 - Small (GF)",
+  ]
+}
+
 const prose: List<Text> = [
   "vegan", "gluten free", "spicy", "(V)", "*", "GF", "🌶️", "and", ",", "vegetarian",
 ]
