@@ -262,6 +262,38 @@ test "nothing in a description becomes a dish's symbol" (picks: List<u8>) {
   expect read(typed(text)).1.sections[0].dishes.map(dish => dish.item.symbols.size) == [0, 0]
 }
 
+// In each of these, the @ says something of less than the whole dish as it comes.
+const symbol_remarks: List<Text> = [
+  "@ noodles, shrimp", "@ Bread", "@ with tofu", "@ on request", "@ (optional)", "@ - by request",
+  "not @", "can be made @", "ask for @",
+]
+
+const conditions: List<Text> = ["@ on request", "@ (optional)", "@, upon request", "can be made @"]
+
+const remark_places: List<Text> = [
+  "Gumbo! - _ ... 9", "Gumbo!: _ $9", "Gumbo! (_) ... 9", "Gumbo! ... 9 _", "Gumbo! $9 - _",
+  "Gumbo!\t_\t9", "Gumbo (2 pcs)!, _ ... 9", "Gumbo! ... 9\n  herbs, _",
+]
+
+const places_after_name: List<Text> = [
+  "Gumbo! _ ... 9",
+  "SEAFOOD GUMBO! _ $9",
+  "Gumbo (2)! _ ... 9",
+]
+
+test "a dish has the symbols on its name, and those in a remark stay there as typed" (
+  picks: [u8; 3],
+  has_own: Bool,
+) {
+  (patterns, wordings) = each((remark_places, symbol_remarks), (places_after_name, conditions))
+  symbols = pick(["GF", "(V)", "(V) (GF)", "(GF)*", "V, GF", "🌱"], picks[0])
+  remark = pick(wordings, picks[1]).replace("@", symbols)
+  line = pick(patterns, picks[2]).replace("!", if has_own { "†" } else { "" }).replace("_", remark)
+  [dish] = read(typed("SOUPS\n{line}")).1.sections[0].dishes[..] else panic("it's one dish")
+  expect dish.item.symbols.join(" ") == if has_own { "†" } else { "" }
+  expect dish.item.description.contains(symbols)
+}
+
 // The next test types out made-up menus in several styles, and compares their cards with a plain
 // model of the rules.
 type Count = Int where 0 <= it <= 3
