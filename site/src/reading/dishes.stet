@@ -5,14 +5,9 @@ import ./fields { Fields, append }
 import ./prices { find_run, run_at, typed_prices }
 import ./sizes { is_size }
 import ./surcharges { hints_at_surcharge }
+import ./symbols { is_hedged, is_mark, is_of_words, leading_marks, qualifies_marks }
 import ./times { is_part_of_hours }
-import ./tokens {
-  Gap, Token, bracket_length, is_usual_code, starts_with_amount, text_of, tokens_of, trimmed,
-}
-
-// A symbol before one of these words is part of a remark, as in "(V) on request", and marks
-// nothing.
-const hedges = "on upon by if when available option optional possible without"
+import ./tokens { Gap, Token, bracket_length, starts_with_amount, text_of, tokens_of, trimmed }
 
 const joining_words = "and with in of de la al con"
 
@@ -24,8 +19,9 @@ pub fn read_dish(tokens: [Token]) -> Fields {
   name_size = name_length(before)
   read_name(edit dish, before[..name_size])
   about = take_symbols_after_remarks(edit dish, before[name_size..])
-  dish.description = prose(take_symbols(edit dish, about))
-  append(edit dish.description, ", ", after_price(take_symbols(edit dish, after)))
+  is_by_name = name_size > 0 and not before[name_size - 1].is_separator()
+  dish.description = prose(take_symbols(edit dish, about, is_by_name))
+  append(edit dish.description, ", ", after_price(take_symbols(edit dish, after, false)))
   dish
 }
 
@@ -106,12 +102,14 @@ fn ends_name(name: [Token], rest: [Token]) -> Bool {
   next = rest[0]
   is_before_prose = rest.get(1) is some(word) and word.is_lowercase()
   match next.kind {
-    _ if next.is_apart() => true
+    _ if next.is_apart() or is_hedged(rest) or qualifies_marks(rest) => true
     :colon => true
     :dash => next.gap != :joined or next.text != "-"
-    :open => is_before_prose or rest.size == 1 or rest.size > 4
+    :open if is_before_prose or rest.size == 1 or rest.size > 4 => true
+    :open => is_mark(rest[1]) and is_of_words(rest[1..], false)
     :comma => is_before_prose and name.size >= 2 and not name[0].is_lowercase()
     :symbols(_) => is_before_prose and not rest[1].is_one_of(joining_words)
+    _ if is_mark(next) => is_before_prose and is_shouted(text_of(name))
     else => next.is_lowercase() and name.size >= 2 and is_shouted(text_of(name))
   }
 }
@@ -142,8 +140,6 @@ pub fn read_name(edit dish: Fields, tokens: [Token]) {
   dish.name = text_of(trimmed(name))
 }
 
-fn is_mark(token: Token) -> Bool { token.kind is :symbols(_) or is_usual_code(token.text) }
-
 fn add_symbols(edit dish: Fields, token: Token) {
   match token.kind {
     :symbols(symbols) => append(edit dish.symbols, " ", symbols.join(" "))
@@ -153,12 +149,17 @@ fn add_symbols(edit dish: Fields, token: Token) {
 }
 
 // Gives the dish the symbols that `tokens` start with, and returns what follows them.
-fn take_symbols(edit dish: Fields, tokens: [Token]) -> [Token] {
-  count =
-    tokens.find_where(token => not is_mark(token) and not token.is_separator()) else tokens.size
-  if tokens.get(count)?.is_one_of(hedges) is some(true) { return tokens }
-  for token in tokens[..count] { add_symbols(edit dish, token) }
-  if count > 0 and tokens[count - 1].kind is :slash { tokens[count - 1..] } else { tokens[count..] }
+fn take_symbols(edit dish: Fields, tokens: [Token], is_by_name: Bool) -> [Token] {
+  var count: Size = 0
+  for at, token in tokens {
+    if token.is_separator() { continue }
+    is_attached = at == count and (token.gap == :joined or (is_by_name and token.gap == :space))
+    if not is_mark(token) or is_of_words(tokens[at..], is_attached) { break }
+    add_symbols(edit dish, token)
+    count = at + 1
+  }
+
+  tokens[count..]
 }
 
 // Gives the dish the symbols after any remarks in brackets that `tokens` start with, as in
@@ -173,26 +174,6 @@ fn take_symbols_after_remarks(edit dish: Fields, tokens: [Token]) -> List<Token>
   }
 
   remarks + rest
-}
-
-// The symbols that `tokens` start with, but for one that starts a description, as in "GF bread",
-// "(GF) on request" and "†, (V) with tofu".
-pub fn leading_marks(tokens: [Token]) -> [Token] {
-  var count: Size = 0
-  for at, token in tokens {
-    if count > 0 and token.kind is :comma | :slash { continue }
-    if not is_mark(token) { break }
-    if tokens.get(at + 1) is some(next)
-        and next.kind is :word
-        and not (is_mark(next) or next.is_apart()) {
-      is_hedged = token.gap != :joined and next.is_one_of(hedges)
-      if token.kind is :word or is_hedged or at > count { break }
-    }
-
-    count = at + 1
-  }
-
-  tokens[..count]
 }
 
 pub fn after_price(tokens: [Token]) -> Text {

@@ -1,5 +1,5 @@
 // Reads extras, such as "Add tofu 2, shrimp +4" or "$2 extra for brown rice".
-import ./dishes { after_price, leading_marks, prose, read_name }
+import ./dishes { after_price, prose, read_name }
 import ./extra_prices {
   extra_prices, fillers, price_position, remark_length, stands_for_price, verbs,
 }
@@ -7,6 +7,7 @@ import ./fields { Fields, append }
 import ./prices { find_run }
 import ./remarks { as_symbols, mark_closing_counts, take_name_remarks }
 import ./sizes { capitalized }
+import ./symbols { leading_marks }
 import ./tokens { Token, bracket_length, trimmed }
 
 // Whether a line is plainly of extras. "Extra Crispy Wings" is a dish, and "extra cheese" isn't.

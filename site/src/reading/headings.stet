@@ -5,6 +5,7 @@ import ./dishes { prose, read_name }
 import ./fields { Fields }
 import ./prices { Run, plain_runs, run_at, typed_prices }
 import ./sizes { capitalized, known_sizes, read_sizes }
+import ./symbols { is_hedged }
 import ./times { has_clock_time, is_weekday }
 import ./tokens { Token, is_space, text_of, trimmed }
 
@@ -40,6 +41,7 @@ fn starts_remarks(tokens: [Token], at: Size) -> Bool {
   is_remark = token.is_one_of(serving_words)
     or (token.is_one_of(sharing_words) and tokens.get(at + 1)?.is_one_of("day") != true)
   match token.kind {
+    _ if is_hedged(tokens[at..]) => true
     :symbols(_) => false
     // "MON - FRI 11AM-3PM" is all one name.
     :dash if is_weekday(tokens[at - 1]) and has_clock_time(tokens) => false

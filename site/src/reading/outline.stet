@@ -135,10 +135,17 @@ fn Outline.add_sizes(edit self, scan: Scan) {
       line.price,
       if line.sizes == "" { capitalized(line.name) } else { line.sizes },
     )
-    append(edit owner.symbols, " ", line.symbols)
 
-    // In "Iced ... sm 3 / lg 5" it can't be, so it's kept with the description.
-    if line.sizes != "" { append(edit owner.description, ", ", line.name) }
+    // In "Iced ... sm 3 / lg 5" it can't be, so it's kept with the description. So is the
+    // "Small (GF)" of "Small (GF) 3", which doesn't mark the other sizes.
+    if line.name == "" {
+      append(edit owner.symbols, " ", line.symbols)
+    } else if line.symbols != "" {
+      append(edit owner.description, ", ", "{line.name} ({line.symbols})")
+    } else if line.sizes != "" {
+      append(edit owner.description, ", ", line.name)
+    }
+
     append(edit owner.description, ", ", line.description)
     @add_extras(scan.line.id, split_off_extras(scan.tokens).1, :dish_extra)
     return

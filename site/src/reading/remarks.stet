@@ -1,10 +1,11 @@
 // Finds the remarks on a line of extras before its prices are read, so that no number in a remark
 // is taken for one.
 import ./amounts { currency_signs }
-import ./dishes { leading_marks, prose }
+import ./dishes { prose }
 import ./extra_prices { could_name, fillers, remark_length, stands_for_price, verbs }
 import ./prices { sized_run }
 import ./sizes { is_unit }
+import ./symbols { leading_marks }
 import ./tokens { Token, bracket_length, trimmed }
 
 // A number after one of these words is a count or a time, as in "up to 3" and "until 11".
