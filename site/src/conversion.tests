@@ -97,6 +97,31 @@ test "a line of the key that marks no dish on the page is printed at its foot" {
   expect card.legend.map(mark => "{mark.symbol} {mark.meaning}") == ["V Vegan", "* Cash only"]
 }
 
+test "a description or a note that starts with a symbol isn't what that symbol means" {
+  menu = """
+    Joe's
+
+    NOODLES
+    GF pasta available
+    Pad Thai ... 12
+      (V) with tofu
+    Udon ... 11
+      * ask for extra chili
+    Fish ... 20
+    (GF) (V)
+    Salad (GF) (V)* ... 8
+
+    GF = gluten free   * = raw
+    """
+  expect shown(menu) == [
+    "# NOODLES - GF pasta available",
+    "Pad Thai, 12 - (V) with tofu",
+    "Udon, 11 - * ask for extra chili",
+    "Fish, 20 - (GF) (V)",
+    "Salad, 8 [Gluten free] [] [Raw]",
+  ]
+}
+
 test "a corrected price is the dish's own, and an erased one gives way to the section's" {
   var draft = typed("TACOS all 3\nCarnitas\nFish ... 5")
   draft.correct(Correction { spot: Spot { line: 2 }, field: :price, was: "", now: "4" })
