@@ -319,6 +319,32 @@ test "a dish has the symbols on its name, and those in a remark stay there as ty
   expect dish.item.description.contains(symbols)
 }
 
+// A line that starts with a symbol goes at the _, under a heading or a dish, or at the foot.
+const remark_lines: List<Text> = [
+  "_\nPho ... 5\nUdon ... 6", "Pho ... 5\n_\nUdon ... 6", "Pho ... 5\n  _\nUdon ... 6",
+  "Pho ... 5\nUdon ... 6\n_", "Pho ... 5\n  herbs\n  _\nUdon ... 6", "Pho\n_\nUdon",
+  "Pho\nUdon\n\n_",
+]
+
+const after_symbols: List<Text> = [
+  "noodles", "bread available", "with tofu", "on request", "soy sauce, scallions", "(GF)",
+  "or (GF) if you ask", "options are available, so ask us",
+]
+
+test "a remark that starts with a symbol is shown, and changes no meaning and no dish" (
+  picks: [u8; 4],
+) {
+  remark = "{pick(["GF", "(GF)", "V", "(V)"], picks[0])} {pick(after_symbols, picks[1])}"
+  key = pick(["", "\n\nV vegan\nGF gluten free", "\n(V) = plant based"], picks[2])
+  top = "Joe's\n\nSALADS\nGreek (GF) (V) ... 8\n\nSOUPS all 4\n"
+  lines = pick(remark_lines, picks[3])
+  plain = "{top}{lines.replace("\n  _", "").replace("\n_", "").replace("_\n", "")}{key}"
+  menu = "{top}{lines.replace("_", remark)}{key}"
+  expect verdicts(typed(menu)) == verdicts(typed(plain))
+  expect shown(menu)[1] == shown(plain)[1]
+  expect shown(menu).any(line => line.contains(remark))
+}
+
 // The next test types out made-up menus in several styles, and compares their cards with a plain
 // model of the rules.
 type Count = Int where 0 <= it <= 3
