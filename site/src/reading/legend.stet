@@ -2,10 +2,12 @@
 import ../rules/marks { Mark }
 import ./dishes { prose }
 import ./sizes { capitalized }
-import ./tokens { Token, is_code, is_usual_code }
+import ./tokens { Token, is_code, is_usual_code, tokens_of }
 
 // A longer meaning would crowd a dish's name, so it starts out as a footnote.
 const longest_label = 18
+
+const verbs = "means indicates denotes"
 
 // The symbols that a line explains. There are none unless it starts with one.
 pub fn read_legend(line: [Token]) -> List<Mark> {
@@ -29,6 +31,21 @@ pub fn read_legend(line: [Token]) -> List<Mark> {
   marks
 }
 
+// Whether a line that could be the key only starts with letters, as "GF bread available" does. A
+// key has a sign such as "=" after its letters, or else spells them out, as in "GF gluten free".
+pub fn is_remark_on_codes(line: [Token]) -> Bool {
+  is_defined = line.any(token => token.kind is :equals or token.is_one_of("key legend {verbs}"))
+    or line.get(1)?.kind is some(:dash | :colon)
+  not is_defined and read_legend(line).all(mark => is_code(mark.symbol) and not spells_out(mark))
+}
+
+fn spells_out(mark: Mark) -> Bool {
+  code = mark.symbol.lower_ascii()
+  words = tokens_of(mark.meaning.lower_ascii()).filter(token => token.kind is :word)
+  words.any(word => word.text[0] == code[0])
+    and code.bytes.all(letter => words.any(word => word.text.has(letter)))
+}
+
 fn symbol_at(tokens: [Token], at: Size) -> Text? {
   token = tokens[at]
   next = try tokens.get(at + 1)
@@ -43,6 +60,6 @@ fn symbol_at(tokens: [Token], at: Size) -> Text? {
 }
 
 fn meaning_of(tokens: [Token]) -> Text {
-  has_verb = tokens.size > 1 and tokens[0].is_one_of("means indicates denotes")
+  has_verb = tokens.size > 1 and tokens[0].is_one_of(verbs)
   capitalized(prose(if has_verb { tokens[1..] } else { tokens }))
 }

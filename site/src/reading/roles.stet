@@ -7,10 +7,12 @@ import ./clues {
 import ./dishes { is_shouted }
 import ./extras { is_extras_line }
 import ./headings { is_size_list, read_note }
-import ./legend { read_legend }
+import ./legend { is_remark_on_codes, read_legend }
 import ./scans { Scan }
 import ./sizes { known_sizes }
+import ./symbols { is_mark }
 import ./times { is_weekday }
+import ./tokens { is_code }
 
 pub table Role  | label: Str {
   title         | "Restaurant name"
@@ -113,7 +115,7 @@ fn Context.are_dishes_shouted(self) -> Bool {
 
 fn Context.guess(self, scans: [Scan], at: Size) -> Role {
   (scan, below) = (scans[at], scans[at + 1..])
-  if @is_legend(scan, below) { return :legend }
+  if @is_like_legend(scan, below) { return @legend_role(scans, at) }
   if at == 0 and is_title(scan, below) { return :title }
   if gives_hours(scan, below) { return @hours_role(scans, at) }
   if known_sizes(scan.tokens) is not none { return :sizes }
@@ -133,7 +135,8 @@ fn Context.guess(self, scans: [Scan], at: Size) -> Role {
   if scan.has_price() or scan.is_like_name() { :dish } else { :note }
 }
 
-fn Context.is_legend(self, scan: Scan, below: [Scan]) -> Bool {
+fn Context.is_like_legend(self, scan: Scan, below: [Scan]) -> Bool {
+  if scan.tokens.size > 1 and scan.tokens.all(is_mark) { return true }
   marks = read_legend(scan.tokens)
   if marks.is_empty() or scan.has_sure_price() { return false }
   if scan.is_hours and is_weekday(scan.tokens[0]) { return false }
@@ -145,6 +148,26 @@ fn Context.is_legend(self, scan: Scan, below: [Scan]) -> Bool {
   is_after_dishes =
     not below.any(other => other.has_price()) and (scan.is_set_apart() or not @has_shared_price)
   is_after_dishes or @previous is some(:legend | :footer)
+}
+
+// A line that starts with a symbol may only be a remark, which mustn't become what that means.
+fn Context.legend_role(self, scans: [Scan], at: Size) -> Role {
+  scan = scans[at]
+  is_remark = scan.tokens.all(is_mark) or is_remark_on_codes(scan.tokens)
+  dish = scans[@dish else return if is_remark { :note } else { :legend }]
+  is_at_end = not scans[at + 1..].any(other => other.has_price())
+  if not scan.is_set_apart() and @previous is some(:dish | :description | :sizes | :dish_extra) {
+    if is_remark or (not is_at_end and is_indented_remark(scan, dish)) { return :description }
+  }
+
+  if not is_remark { :legend } else if is_at_end { :footer } else { :note }
+}
+
+// "* cooked to order" is a footnote if the dish above it has a star.
+fn is_indented_remark(scan: Scan, dish: Scan) -> Bool {
+  [mark] = read_legend(scan.tokens)[..] else return false
+  is_footnote = not is_code(mark.symbol) and dish.dish.symbols.contains(mark.symbol)
+  scan.indent > dish.indent and not (is_footnote or scan.tokens[1].kind is :equals)
 }
 
 // Hours are never a dish. They may be part of a heading, as in "HAPPY HOUR 4-6PM", or describe a

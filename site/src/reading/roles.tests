@@ -351,3 +351,18 @@ test "a section's name straight under a sure heading isn't sold as a dish" {
     """
   expect guessed(menu) == menu
 }
+
+test "a key may follow a dish directly, or be a footnote under it" {
+  menu = """
+    heading      |GRILL
+    dish         |Steak* ... 20
+    legend       |  * cooked to order
+    dish         |Tofu (V) (N) ... 9
+    legend       |(V) vegan
+    legend       |(N) contains nuts
+    dish         |Larb† (GF) ... 9
+    legend       |    † spicy
+    legend       |GF - no wheat
+    """
+  expect guessed(menu) == menu
+}
