@@ -129,6 +129,22 @@ test "a corrected price is the dish's own, and an erased one gives way to the se
   expect verdicts(draft) == ["Carnitas 4", "Fish 3"]
 }
 
+test "a dish with a price of its own isn't sold at its section's" {
+  menu = """
+    CURRIES - all 14
+    Green Curry
+    Beef Curry 16 GF
+    Lamb Curry\t19 with potato
+    Goat Curry 21 spicy
+    Tofu Curry 1O
+    Crab Curry - Market
+    """
+  expect verdicts(typed(menu)) == [
+    "Green Curry 14", "Beef Curry 16", "Lamb Curry held", "Goat Curry 21 spicy held",
+    "Tofu Curry 1O held", "Crab Curry held",
+  ]
+}
+
 test "three sections that share prices keep all their dishes" {
   menu = """
     Rosa's
