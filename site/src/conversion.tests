@@ -612,6 +612,38 @@ test "under a priced heading, the dishes' order changes no dish's section or pri
   expect after[before.size + 1..] == menu.listed
 }
 
+// The next two tests put a dish under a shared price of 14.
+const dishes_with_counts: List<Text> = [
+  "Wings 6 pcs", "Wings (6)", "Route 66 Burger", "2 Eggs", "Platter for 2", "Ribeye 12 oz",
+  "Ribeye 12oz", "Tacos - 2 soft tortillas", "Duck with 2 sides", "Tacos 3 tortillas",
+  "Market Salad", "Soup - ask your server", "Bread - gluten free",
+]
+
+const after_prices: List<Text> = [
+  "", " GF", " V", " V, GF", "*", " (V)", " each", " with rice", " spicy", " - with rice",
+  ", with rice", " (with rice)",
+]
+
+fn verdict_under_shared_price(line: Str) -> Text {
+  var draft = typed("CURRIES - all 14\n{line}")
+  draft.roles[2] = :dish
+  verdicts(draft)[0].cut_last(' ').1 else panic("a verdict follows the name")
+}
+
+test "a dish is sold at the price on its line, or else it's held" (picks: [u8; 4]) {
+  name = pick(["Duck", "Roast Duck", "Duck*", "Duck (V)", "Duck (2 pcs)", "DUCK"], picks[0])
+  lead = pick([" ", "  ", "\t", " ..... ", " from "], picks[1])
+  (price, meant) = [
+    ("18", "18"), ("18.50", "18.50"), ("$18", "18"), ("MP", "MP"), ("1O", "held"), ("AQ", "held"),
+  ][picks[2] % 6]
+  line = "{name}{lead}{price}{pick(after_prices, picks[3])}"
+  expect [meant, "held"].has(verdict_under_shared_price(line))
+}
+
+test "a dish with a count and no price has its section's" {
+  expect verdict_under_shared_price(each(dishes_with_counts)) == "14"
+}
+
 // The next two tests put a line with a surcharge of 2 in many places. No other price is 2.
 const surcharged: List<Text> = [
   "Shrimp Lo Mein", "12. Shrimp", "2 Eggs", "Shrimp (6 pcs)", "Shrimp (5)", "DUCK", "*Duck",
