@@ -6,6 +6,7 @@ import ./extras { read_extras, split_off_extras }
 import ./fields { Fields, append }
 import ./headings { plain_note, read_heading, read_note }
 import ./legend { read_legend }
+import ./prices { doubtful_price }
 import ./roles { Role }
 import ./scans { Scan }
 import ./sizes { capitalized, known_sizes, read_sizes }
@@ -33,7 +34,21 @@ pub const title_spot = Spot { line: -1 }
 pub fn outline_of(scans: [Scan], roles: [Role]) -> Outline {
   var outline = Outline {}
   for at, scan in scans { outline.add_line(scan, roles[at]) }
+  outline.query_prices(scans)
   outline
+}
+
+// A dish with no price takes its section's. So what may be its own is put there with a question
+// mark, which holds the dish until the owner has settled it.
+fn Outline.query_prices(edit self, scans: [Scan]) {
+  places = Map.of(List.filled_by(scans.size, at => at), at => (scans[at].line.id, at))
+  for edit entry in @entries {
+    if entry.kind != :dish or entry.fields.price != "" { continue }
+    scan = scans[places.get(entry.spot.line) else panic("a dish has a line")]
+    if doubtful_price(split_off_extras(scan.tokens).0) is some(price) {
+      entry.fields.price = "{price}?"
+    }
+  }
 }
 
 fn Outline.add_line(edit self, scan: Scan, role: Role) {

@@ -1,6 +1,7 @@
 // Finds the prices on a line, such as "9/13" or "sm 3.50 lg 5".
 import ../rules/menu { Asking, Price }
-import ./sizes { size_length, size_name }
+import ./sizes { is_unit, size_length, size_name }
+import ./symbols { is_mark }
 import ./tokens { Token, tokens_of }
 
 // Prices that stand together, in the tokens `from..to`. `sizes` is empty unless each is labeled.
@@ -89,7 +90,42 @@ fn is_all_prices(tokens: [Token]) -> Bool {
 fn is_set_off(tokens: [Token], to: Size) -> Bool {
   next = tokens.get(to) else return true
   if next.kind is :slash and tokens.get(to + 1)?.is_price() is some(true) { return false }
+  if tokens[to..].all(token => is_mark(token) or token.is_separator()) { return true }
   next.is_apart() or next.is_one_of("each ea per") or not (next.kind is :word or next.is_price())
+}
+
+// What may be the price on a dish's line where none could be read, as in "Duck 18 with rice",
+// "Duck 1O" and "Duck - Market".
+pub fn doubtful_price(tokens: [Token]) -> Text? {
+  for at in 1..tokens.size {
+    token = tokens[at]
+    is_slip = token.text.ends_with("O") and token.text.trim_suffix("O").to_int() is not none
+    is_word = token.text == "AQ"
+      or (token.is_one_of("market free") and at == last_word(tokens) and starts_clause(tokens, at))
+    if is_slip or is_word or (token.is_bare_number() and could_be_price(tokens, at)) {
+      return token.text
+    }
+  }
+
+  none
+}
+
+fn last_word(tokens: [Token]) -> Size? { tokens.find_last_where(token => token.kind is :word) }
+
+fn starts_clause(tokens: [Token], at: Size) -> Bool {
+  tokens[at].is_apart() or tokens[at - 1].is_separator() or tokens[at - 1].kind is :open
+}
+
+// A number that ends a name may be a price, unless the next word is what it counts.
+fn could_be_price(tokens: [Token], at: Size) -> Bool {
+  (before, number) = (tokens[at - 1], tokens[at])
+  ends_name = before.kind is :word | :symbols(_) | :close
+    and not (before.is_lowercase() or before.is_one_of("with {counting_words}"))
+  is_counting = tokens.get(at + 1) is some(next)
+    and next.kind is :word
+    and not is_mark(next)
+    and (is_unit(next) or next.text.ends_with("s") or not next.is_lowercase())
+  (number.is_apart() or ends_name or before.is_one_of("from")) and not is_counting
 }
 
 // Each way to read unlabeled prices from `from` on, shortest first.
