@@ -145,6 +145,11 @@ test "a dish with a price of its own isn't sold at its section's" {
   ]
 }
 
+test "a count at the end of a dotted line isn't the dish's price" {
+  menu = "WINGS - all 9\nBuffalo ... 6 pieces\nTacos ... 3 for 10\nPlatter ... 30 for 2"
+  expect verdicts(typed(menu)) == ["Buffalo held", "Tacos held", "Platter 30"]
+}
+
 test "three sections that share prices keep all their dishes" {
   menu = """
     Rosa's
