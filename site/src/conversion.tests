@@ -617,7 +617,7 @@ test "under a priced heading, the dishes' order changes no dish's section or pri
   expect after[before.size + 1..] == menu.listed
 }
 
-// The next two tests put a dish under a shared price of 14.
+// The next three tests put a dish under a shared price of 14.
 const dishes_with_counts: List<Text> = [
   "Wings 6 pcs", "Wings (6)", "Route 66 Burger", "2 Eggs", "Platter for 2", "Ribeye 12 oz",
   "Ribeye 12oz", "Tacos - 2 soft tortillas", "Duck with 2 sides", "Tacos 3 tortillas",
@@ -647,6 +647,14 @@ test "a dish is sold at the price on its line, or else it's held" (picks: [u8; 4
 
 test "a dish with a count and no price has its section's" {
   expect verdict_under_shared_price(each(dishes_with_counts)) == "14"
+}
+
+test "wherever a count is on a dish's line, it's never the price" {
+  lead = each(" ", "\t", " ..... ", " - ", ", ")
+  count = each("6 pieces", "6 pc", "6 oz", "6 inch, toasted", "6 scoops")
+  (offer, meant) = each(("", "14"), (" 20", "20"), (" ..... 20", "20"), (" for $20", "20"))
+  expect [meant, "held"].has(verdict_under_shared_price("Wings{lead}{count}{offer}"))
+  expect ["20", "held"].has(verdict_under_shared_price("Wings{lead}6 for {each("20", "$20")}"))
 }
 
 // The next two tests put a line with a surcharge of 2 in many places. No other price is 2.
