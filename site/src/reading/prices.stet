@@ -1,5 +1,6 @@
 // Finds the prices on a line, such as "9/13" or "sm 3.50 lg 5".
 import ../rules/menu { Asking, Price }
+import ./remarks { starts_with_unit }
 import ./sizes { is_unit, size_length, size_name }
 import ./symbols { is_mark }
 import ./tokens { Token, tokens_of }
@@ -49,10 +50,23 @@ pub fn find_run(tokens: [Token]) -> Run? {
   if runs.first() is some(run) { return run }
 
   // The description runs straight on from the price, as in "Larb $12 minced pork".
-  from = try tokens.find_where(
-    token => token.is_price() and (token.gap == :leader or not token.is_bare_number())
-  )
-  plain_runs(tokens, from).last()
+  for from, token in tokens {
+    is_led_to = token.gap == :leader and not starts_with_count(tokens[from..])
+    if token.is_price() and (is_led_to or not token.is_bare_number()) {
+      return plain_runs(tokens, from).last()
+    }
+  }
+
+  none
+}
+
+// As in "6 pieces" and "3 for 10", but not "30 for 2".
+fn starts_with_count(tokens: [Token]) -> Bool {
+  match tokens {
+    [Token { kind: :amount(count), .. }, link, Token { kind: :amount(price), .. }, ..]
+      if link.is_one_of("for") => count < price
+    else => starts_with_unit(tokens[1..])
+  }
 }
 
 fn is_plain_price(tokens: [Token], run: Run) -> Bool {
@@ -116,9 +130,11 @@ fn starts_clause(tokens: [Token], at: Size) -> Bool {
   tokens[at].is_apart() or tokens[at - 1].is_separator() or tokens[at - 1].kind is :open
 }
 
-// A number that ends a name may be a price, unless the next word is what it counts.
+// A number that ends a name may be a price, unless the next word is what it counts. So may the 10
+// in "3 for 10".
 fn could_be_price(tokens: [Token], at: Size) -> Bool {
   (before, number) = (tokens[at - 1], tokens[at])
+  if at >= 2 and before.is_one_of("for") and starts_with_count(tokens[at - 2..]) { return true }
   ends_name = before.kind is :word | :symbols(_) | :close
     and not (before.is_lowercase() or before.is_one_of("with {counting_words}"))
   is_counting = tokens.get(at + 1) is some(next)

@@ -37,6 +37,7 @@ test "a number in a name or a description isn't a price" {
 test "a description may follow the price" {
   expect found("Larb $12 minced pork") == "12"
   expect found("Larb ... 12 minced pork") == "12"
+  expect found("Larb ... 12 in a bowl") == "12"
   expect found("Larb $12 - minced pork, or duck $15") == "12"
 }
 

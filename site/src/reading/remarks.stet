@@ -162,7 +162,7 @@ fn is_count(tokens: [Token], end: Size, at: Size) -> Bool {
 }
 
 // The "in" of "4 in any salad" isn't inches.
-fn starts_with_unit(tokens: [Token]) -> Bool {
+pub fn starts_with_unit(tokens: [Token]) -> Bool {
   first = tokens.first() else return false
   if first.is_one_of("in") { return tokens.get(1)?.kind is not some(:word) }
   is_unit(first) or first.is_one_of("am pm a.m p.m")
