@@ -150,6 +150,23 @@ test "a count at the end of a dotted line isn't the dish's price" {
   expect verdicts(typed(menu)) == ["Buffalo held", "Tacos held", "Platter 30"]
 }
 
+test "a dish or a heading with a surcharge on its line isn't itself an extra" {
+  menu = """
+    Joe's
+
+    SOUPS - all 6
+    Tom Yum (shrimp +2)
+    Pho (add beef +4) ..... 9
+
+    CURRIES (shrimp $2 extra)
+    Green Curry
+    Red Curry ..... 14
+    """
+  expect verdicts(typed(menu)) == ["Tom Yum 6", "Pho 9", "Green Curry held", "Red Curry 14"]
+  expect listed(menu)
+    == ["Tom Yum, 6", "Shrimp, 2", "Pho, 9", "Add beef, 4", "Red Curry, 14", "Shrimp, 2"]
+}
+
 test "three sections that share prices keep all their dishes" {
   menu = """
     Rosa's
