@@ -718,6 +718,31 @@ test "an only price before extra or more is read as it would be with a plus sign
   expect "{worded}" == "{signed}".replace("+", "")
 }
 
+// A surcharge goes at the _, on a line that's about something else.
+const dishes_with_extras: List<Text> = [
+  "Pho (_)", "Pho (_) ..... 9", "Beef Pho* (_) 9", "Pho - _ ..... 9", "Pho, _ ..... 9", "Pho 9 (_)",
+  "Pho ..... 9, _",
+]
+
+const headings_with_extras: List<Text> = [
+  "CURRIES (_)", "CURRIES - _", "FROM THE WOK: _", "Curries (_)", "CURRIES $12 (_)",
+]
+
+test "a surcharge on a dish's or a heading's line changes no dish's section or price" (
+  picks: [u8; 3],
+) {
+  extra = pick(["shrimp +2", "add shrimp +2", "shrimp +$2", "add shrimp 2"], picks[0])
+  dish = pick(dishes_with_extras, picks[1])
+  heading = pick(headings_with_extras, picks[2])
+  soups = each("{dish}\nUdon\nSoba", "Udon\n{dish}\nSoba", "Udon\nSoba\n{dish}")
+  menu = "Joe's\n\nSOUPS - all 6\n{soups}\n\n{heading}\nGreen Curry\nRed Curry ..... 14"
+  plain = menu.replace(" (_)", "").replace(" - _", "").replace(", _", "").replace(": _", "")
+  draft = typed(menu.replace("_", extra))
+  expect verdicts(draft) == verdicts(typed(plain))
+  expect read(draft).1.sections.map(section => (section.dishes.size, extras_in(section).size))
+    == [(3, 1), (2, 1)]
+}
+
 // The next test types out a line of extras twice, with remarks and without.
 const remarked: List<Text> = [
   "Add shrimp@ 8", "Add shrimp@ $8", "Add shrimp@ ..... 8", "Add shrimp@ - 8", "Add shrimp@ ($8)",
