@@ -1,6 +1,6 @@
 // Clues to a line's role that don't depend on what was decided about the lines above it.
 import ./dishes { is_shouted }
-import ./extras { is_extras_line }
+import ./extras { is_extras_line, split_off_extras }
 import ./headings { is_size_list, serving_words, sharing_words }
 import ./legend { read_legend }
 import ./prices { read_asking }
@@ -42,6 +42,16 @@ pub fn has_section_remarks(scan: Scan) -> Bool {
 
   heading = scan.heading
   heading.sizes != "" and heading.price == "" and (scan.is_set_apart() or is_shouted(heading.name))
+}
+
+// Whether a line such as "CURRIES - shrimp +2" is over a group of dishes, and so isn't just extras.
+pub fn heads_with_extras(scan: Scan, below: [Scan]) -> Bool {
+  extras = split_off_extras(scan.tokens).1
+  scan.is_set_apart()
+    and extras.first() is some(extra)
+    and extra.name != ""
+    and not is_extras_line(below[0].tokens)
+    and not below[0].is_set_apart()
 }
 
 // "All served with rice" is about its section, but "All American Burger" is a dish.

@@ -10,15 +10,36 @@ import ./sizes { capitalized }
 import ./symbols { leading_marks }
 import ./tokens { Token, bracket_length, trimmed }
 
+const openers = "{verbs} add-on add-ons extras additional"
+
+// These only introduce extras, as in "Toppings (ham +1)".
+const labels = "extra topping toppings protein proteins options upgrades"
+
 // Whether a line is plainly of extras. "Extra Crispy Wings" is a dish, and "extra cheese" isn't.
 pub fn is_extras_line(tokens: [Token]) -> Bool {
+  reads_as_extras(tokens) and not only_carries_extras(tokens)
+}
+
+// Whether a line is of something else as well, as "Pho (beef +4)" and "Pho, beef +4 ..... 9" are.
+fn only_carries_extras(tokens: [Token]) -> Bool {
+  (rest, extras) = split_off_extras(tokens)
+  if extras.is_empty() or extras.any(extra => extra.name == "") { return false }
+  first = rest.first_where(token => token.kind is :word) else return false
+  if first.is_lowercase() or first.is_one_of("{openers} {labels}") { return false }
+  if rest.any(token => token.is_surcharge()) { return false }
+  is_bracketed =
+    rest.count(token => token.kind is :open) < tokens.count(token => token.kind is :open)
+  is_bracketed or is_verb(extras[0].name.cut(' ').0) or find_run(rest) is not none
+}
+
+fn reads_as_extras(tokens: [Token]) -> Bool {
   if is_priced_by_surcharge(tokens) { return true }
   words = tokens.filter(token => token.kind is not :open and not token.is_separator())
   [first, second, ..] = words[..] else return false
   at = words.find_where(token => token.is_price()) else return false
   if words[at].has_plus_sign() or first.has_plus_sign() { return true }
   if at == 0 { return second.is_one_of("extra more") }
-  first.is_one_of("{verbs} add-on add-ons extras additional")
+  first.is_one_of(openers)
     or words[at - 1].is_one_of("add")
     or (first.is_one_of("extra") and second.is_lowercase())
     or second.is_one_of("additional")

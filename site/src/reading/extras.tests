@@ -35,6 +35,7 @@ test "an extra's price may come first" {
 
 test "extras are told from dishes" {
   expect ["Add egg 1", "egg +1", "extra cheese ... 1"].all(line => is_extras_line(tokens_of(line)))
+  expect ["Toppings (ham +1)", "Shrimp, jumbo +2"].all(line => is_extras_line(tokens_of(line)))
   expect not ["Extra Crispy Wings 9", "Soup 5", "add love"].any(
     line => is_extras_line(tokens_of(line))
   )

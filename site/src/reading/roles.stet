@@ -1,8 +1,8 @@
 // Decides what each line is for. These are only guesses, and the owner can overrule any of them.
 import ./clues {
   could_share_price, gives_hours, has_dish_to_share, has_dishes_below, has_ordinary_dishes,
-  has_section_remarks, is_about_all, is_serving_note, is_title, names_section, past_hours,
-  sure_dishes,
+  has_section_remarks, heads_with_extras, is_about_all, is_serving_note, is_title, names_section,
+  past_hours, sure_dishes,
 }
 import ./dishes { is_shouted }
 import ./extras { is_extras_line }
@@ -231,7 +231,8 @@ fn Context.is_heading(self, scan: Scan, below: [Scan]) -> Bool {
 
   name = scan.heading.name
   if below.is_empty() or name == "" or scan.count_words(name) > 5 { return false }
-  if is_about_all(scan) or is_extras_line(scan.tokens) { return false }
+  if is_about_all(scan) { return false }
+  if is_extras_line(scan.tokens) { return @stands_out(scan) and heads_with_extras(scan, below) }
   if has_section_remarks(scan) { return true }
   if scan.has_price() { return @is_priced_heading(scan, below) }
   @is_plain_heading(scan, past_hours(scan, below))
