@@ -167,6 +167,19 @@ test "a dish or a heading with a surcharge on its line isn't itself an extra" {
     == ["Tom Yum, 6", "Shrimp, 2", "Pho, 9", "Add beef, 4", "Red Curry, 14", "Shrimp, 2"]
 }
 
+test "a heading's sizes may be in capitals, or be counts" {
+  menu = """
+    PIZZA (S/M/L)
+    Cheese ... 8/10/12
+    Calzone ... 9
+
+    WINGS 6 pc / 12 pc
+    Buffalo ... 8/14
+    Naked ... 7
+    """
+  expect verdicts(typed(menu)) == ["Cheese 8/10/12", "Calzone held", "Buffalo 8/14", "Naked held"]
+}
+
 test "three sections that share prices keep all their dishes" {
   menu = """
     Rosa's
