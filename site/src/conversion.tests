@@ -470,6 +470,29 @@ test "a typed menu's card has the prices and marks that the rules call for" (
   expect shown == sections.flat_map(section => section.expected())
 }
 
+test "however a heading gives its sizes, just the dishes with a price for each are shown" {
+  sizes = each(
+    "S/M/L",
+    "SM/LG",
+    "sm/lg",
+    "CUP/BOWL",
+    "Pt/Qt",
+    "GL/BTL",
+    "6 pc/12 pc",
+    "12 oz/16 oz/20 oz",
+    "10\"/14\"",
+    "Small/Large",
+  )
+  names = sizes.split('/').list()
+  heading = each("HOUSE (_)", "HOUSE _", "HOUSE - _", "HOUSE\t_", "HOUSE\n(_)", "HOUSE\n_")
+    .replace("_", names.join(each("/", " / ")))
+  menu = "Joe's\n\nSOUPS all 4\nPho\n\n{heading}\nOne ... 5\nTwo ... 5/6\nThree ... 5/6/7"
+  [_, course] = card_for(menu).courses[..] else panic("there are two sections")
+  [plate] = course.plates[..] else panic("one dish has a price for each size")
+  expect course.name == "HOUSE" and course.marks.is_empty()
+  expect plate.listing.offers.map(offer => offer.size).join("/").equals_no_case_ascii(sizes)
+}
+
 // The next two tests type out menus of several sections, and expect each line to be read as it was
 // meant. A heading's capitals mustn't be taken for a dish's, or a dish's for a heading's.
 type Sharing = all | dollars | bare | note
