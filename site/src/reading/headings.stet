@@ -4,7 +4,7 @@ import unicode
 import ./dishes { prose, read_name }
 import ./fields { Fields }
 import ./prices { Run, plain_runs, run_at, typed_prices }
-import ./sizes { capitalized, known_sizes, read_sizes }
+import ./sizes { capitalized, known_sizes, read_sizes, size_length }
 import ./symbols { is_hedged }
 import ./times { has_clock_time, is_weekday }
 import ./tokens { Token, is_space, text_of, trimmed }
@@ -54,8 +54,13 @@ fn starts_remarks(tokens: [Token], at: Size) -> Bool {
 // Whether `tokens` start with sizes that have slashes between them. "Lunch Bowl" is just a name.
 fn lists_sizes(tokens: [Token]) -> Bool {
   clause = clauses(tokens).first() else return false
-  size = clause.find_where(token => token.is_price()) else clause.size
-  clause.get(1)?.kind is some(:slash) and known_sizes(clause[..size]) is not none
+  var size: Size = 0
+  while size < clause.size and (not clause[size].is_price() or size_length(clause[size..]) == 2) {
+    size += 1
+  }
+
+  first = if clause[0].is_price() { 2 } else { 1 }
+  clause.get(first)?.kind is some(:slash) and known_sizes(clause[..size]) is not none
 }
 
 // Reads a line under a heading. Only one that's about all the dishes can set their price, so

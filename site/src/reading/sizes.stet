@@ -27,6 +27,10 @@ pub fn size_length(tokens: [Token]) -> Size {
 // In "S 9 L 13", the L isn't nine liters.
 pub fn is_unit(token: Token) -> Bool { token.is_one_of(units) and not token.is_one_of("l") }
 
+pub fn is_size_word(word: Str) -> Bool {
+  size_words.words().any(other => other.equals_no_case_ascii(word))
+}
+
 pub fn is_size(token: Token) -> Bool { token.is_one_of(size_words) or is_measure(token) }
 
 fn is_measure(token: Token) -> Bool {

@@ -2,6 +2,7 @@
 import unicode
 import ../rules/menu { Cents }
 import ./amounts { currency_signs, read_amount }
+import ./sizes { is_size_word }
 
 // What comes before a token. A leader is a row of dots, or of dashes or underscores.
 pub type Gap = joined | space | wide | leader
@@ -127,6 +128,9 @@ fn bracketed_codes(text: Str) -> (Size, List<Text>)? {
   codes: List<Text> =
     inside.split_in(ascii_set(" ,/")).filter(code => code != "").map(code => "{code}")
   if codes.is_empty() or not codes.all(is_code) { return none }
+
+  // "(S/M/L)" lists sizes.
+  if inside.has('/') and codes.all(is_size_word) { return none }
   (inside.size + 2, codes)
 }
 
