@@ -92,6 +92,21 @@ test "a symbol that's explained in two ways keeps both meanings" {
   expect card.courses[0].plates[0].listing.marks == [both] and card.legend == [both]
 }
 
+test "letters with a star are a symbol of their own" {
+  menu = """
+    NOODLES
+    Pho GF ... 9
+    Udon GF* ... 9
+    Soba (V, GF*) ... 9
+    Larb (*) ... 9
+
+    GF = gluten free, GF* = ask us
+    V = vegan, * = spicy
+    """
+  expect listed(menu)
+    == ["Pho, 9 [Gluten free]", "Udon, 9 [Ask us]", "Soba, 9 [Vegan] [Ask us]", "Larb, 9 [Spicy]"]
+}
+
 test "a line of the key that marks no dish on the page is printed at its foot" {
   card = card_for("SOUPS\nTom Yum† ... 5\nWonton (V) ... 5/8\n\n† nuts\nV = vegan\n* Cash only")
   expect card.legend.map(mark => "{mark.symbol} {mark.meaning}") == ["V Vegan", "* Cash only"]
