@@ -353,6 +353,24 @@ test "nothing in a description becomes a dish's symbol" (picks: List<u8>) {
   expect read(typed(text)).1.sections[0].dishes.map(dish => dish.item.symbols.size) == [0, 0]
 }
 
+test "a dish has the meanings that the key gives its symbols, however they're written" (
+  picks: [u8; 4],
+) {
+  symbols: List<Text> = ["GF", "GF*", "V", "V*", "V**", "*", "**", "†"]
+  (first, second) = (symbols[picks[0] % 8], symbols[picks[1] % 8])
+  written = pick(["(@) (_)", "(@, _)", "[@/_]", "@ (_)"], picks[2])
+  line = "Pho {written.replace("@", first).replace("_", second)} ... 9"
+  entries = List.filled_by(8, at => "{symbols[at]} = meaning {Char(u8(97 + at))}x")
+  menu = "SOUPS\n{line}\n\n{entries.join(pick(["\n", ", ", "   "], picks[3]))}"
+
+  // A lone V may be part of a name.
+  if line.starts_with("Pho V (") { return }
+  meant = Set.of([picks[0] % 8, picks[1] % 8])
+  var expected = "Pho, 9"
+  for at in meant { expected.add(" [Meaning {Char(97 + at)}x]") }
+  expect listed(menu) == [expected]
+}
+
 // In each of these, the @ says something of less than the whole dish as it comes.
 const symbol_remarks: List<Text> = [
   "@ noodles, shrimp", "@ Bread", "@ with tofu", "@ on request", "@ (optional)", "@ - by request",
