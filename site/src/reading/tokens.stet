@@ -94,6 +94,13 @@ fn first_token(text: Str, gap: Gap) -> (Size, Kind) {
   }
 
   word = text[..word_size(text)]
+
+  // "GF*" seldom means what GF does.
+  stars = unicode.split_prefix_where(text[word.size..], c => c == '*').0
+  if is_usual_code(word) and stars != "" {
+    return (word.size + stars.size, :symbols(["{word}{stars}"]))
+  }
+
   (word.size, kind_of_word(word, gap))
 }
 
@@ -120,18 +127,22 @@ fn starts_symbol(text: Str, gap: Gap) -> Bool {
   }
 }
 
-// Letter codes in brackets, such as "(V)" or "[gf, vg]". Their case is kept, since some menus have
-// "v" for vegetarian and "V" for vegan.
+// Symbols in brackets, such as "(V)", "[gf, vg]" or "(GF*, †)". Their case is kept, since some
+// menus have "v" for vegetarian and "V" for vegan.
 fn bracketed_codes(text: Str) -> (Size, List<Text>)? {
   if not (text.starts_with("(") or text.starts_with("[")) { return none }
   (inside, some(_)) = text[1..].cut_in(ascii_set(")]")) else return none
   codes: List<Text> =
     inside.split_in(ascii_set(" ,/")).filter(code => code != "").map(code => "{code}")
-  if codes.is_empty() or not codes.all(is_code) { return none }
+  if codes.is_empty() or not codes.all(is_one_symbol) { return none }
 
   // "(S/M/L)" lists sizes.
   if inside.has('/') and codes.all(is_size_word) { return none }
   (inside.size + 2, codes)
+}
+
+fn is_one_symbol(text: Str) -> Bool {
+  is_code(text) or (first_token(text, :space) is (size, :symbols(_)) and size == text.size)
 }
 
 const usual_codes: List<Text> = ["v", "vg", "ve", "vgn", "gf", "df", "nf", "gfo", "vo"]
