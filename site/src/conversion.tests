@@ -107,6 +107,11 @@ test "letters with a star are a symbol of their own" {
     == ["Pho, 9 [Gluten free]", "Udon, 9 [Ask us]", "Soba, 9 [Vegan] [Ask us]", "Larb, 9 [Spicy]"]
 }
 
+test "a symbol at each end of a dish's line, or a # in the key, isn't taken for an ornament" {
+  menu = "GRILL\nPork# ... 9\n*Tartare ... 14*\n★ Dal ... 9 ★\n\n* = raw\n# = has nuts\n★ = vegan"
+  expect listed(menu) == ["Pork, 9 [Has nuts]", "Tartare, 14 [Raw]", "Dal, 9 [Vegan]"]
+}
+
 test "a line of the key that marks no dish on the page is printed at its foot" {
   card = card_for("SOUPS\nTom Yum† ... 5\nWonton (V) ... 5/8\n\n† nuts\nV = vegan\n* Cash only")
   expect card.legend.map(mark => "{mark.symbol} {mark.meaning}") == ["V Vegan", "* Cash only"]
