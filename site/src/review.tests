@@ -1,4 +1,5 @@
-// Follows each word and price of a jumble to the page, or to something that the last step names.
+// Follows each word, price and symbol of a jumble to the page, or to something that the last step
+// names.
 import ./conversion { menu_of, typed_legend }
 import ./draft { Draft }
 import ./helpers { words_in }
@@ -49,11 +50,11 @@ fn named(outline: Outline, menu: Menu) -> List<Text> {
   texts
 }
 
-// Each # becomes a price, and each @ a word, that's nowhere else in the menu.
+// Each # becomes a price, each @ a word and each ! a symbol, that's nowhere else in the menu.
 const pieces: List<Text> = [
   " Z@", " #", " z@", " ....", " $#", "/#", " Z@", " +#", " add", " all", " (", ")", ",", " #",
   " ZZZ@", " served", " for", " each", " sm", " lg", " oz", " GF", " MP", "/", " -", ":", " =",
-  " (V)", "*", ".", "  ", "\t", " extra", " per", " to", " or", " 11am", " z@",
+  " (V)", "*", ".", "  ", "\t", " extra", " per", " to", " or", " 11am", " z@", "!", " !", " (!)",
 ]
 
 type Picks = List<u8> where it.size <= 9
@@ -62,7 +63,7 @@ data Jumbled { picks: Picks, is_set_apart: Bool, role: Role? }
 
 type Jumble = List<Jumbled> where it.size <= 8
 
-// The line, and the prices and words in it that mustn't be lost.
+// The line, and the prices, words and symbols in it that mustn't be lost.
 fn Jumbled.typed(self, number: Int) -> (Text, List<Text>) {
   var text = "", tracers = List<Text>()
   for at, pick in @picks {
@@ -70,14 +71,16 @@ fn Jumbled.typed(self, number: Int) -> (Text, List<Text>) {
     (price, word) = ("{100 + 10 * number + at}.25", "q{Char(u8(97 + number))}{Char(u8(97 + at))}")
     if piece.has('#') { tracers.push(price) }
     if piece.has('@') { tracers.push(word) }
+    symbol = "{Char(0x2660 + 9 * number + at)}"
+    if piece.has('!') { tracers.push(symbol) }
     cased = if piece.contains("ZZZ") { word.upper_ascii() } else { word }
-    text.add(piece.replace("#", price).replace("@", cased))
+    text.add(piece.replace("#", price).replace("@", cased).replace("!", symbol))
   }
 
   (text.trim_prefix(" "), tracers)
 }
 
-test "every word and price is on the page, named as left off, or left out by choice" (
+test "every word, price and symbol is on the page, named as left off, or left out by choice" (
   jumble: Jumble,
 ) {
   start = each("", "Joe's\n\nSOUPS\n", "SOUPS\nPho\n", "SOUPS (cup/bowl) all 5/8\nPho\n")
@@ -95,4 +98,13 @@ test "every word and price is on the page, named as left off, or left out by cho
   (page, off) = told(draft)
   expect kept.filter(tracer => not page.contains(tracer) and not off.contains(tracer)) == []
   expect left_out.filter(tracer => page.contains(tracer)) == []
+}
+
+test "a dish keeps the symbols at the ends of its line, even those that could be ornaments" {
+  (first, last) = (each("", "*", "* ", "**", "★ ", "# "), each("", "*", " **", " ★", " #"))
+  line = "{first}Tartare{each(" ..... 14", " $14", "")}{last}"
+  var draft = Draft { roles: Map.of([2], id => (id, Role.dish)) }
+  draft.retype("GRILL all 9\n{line}")
+  page = told(draft).0.words().list()
+  expect [first.trim(), last.trim()].all(symbol => symbol == "" or page.has(symbol))
 }
