@@ -24,6 +24,11 @@ pub fn columns_of(course: Course) -> List<Text> {
   if is_used and has_short_names and course.sizes.size <= most_columns { course.sizes } else { [] }
 }
 
+// A section with no name still needs a place for its symbols.
+pub fn has_heading(course: Course) -> Bool {
+  course.name != "" or course.marks.any(mark => not mark.is_label())
+}
+
 pub data SizedPrice { size: Text, price: Text }
 
 pub type Prices =

@@ -3,7 +3,7 @@
 import markup
 import ../rules/card { Card, Course, Listing, Plate }
 import ../rules/marks { Mark }
-import ./layout { SizedPrice, Theme, columns_of, prices_of, surcharges_of }
+import ./layout { SizedPrice, Theme, columns_of, has_heading, prices_of, surcharges_of }
 import ./money { Money }
 
 const style_sheet: Str = embed "menu.css"
@@ -55,7 +55,7 @@ fn jump_links(card: Card) -> Html {
 
 fn course_section(course: Course, money: Money) -> Html {
   columns = columns_of(course)
-  heading: Html = if course.name == "" {
+  heading: Html = if not has_heading(course) {
     nothing
   } else {
     "<h2>{course.name}{symbols(course.marks)}</h2>"

@@ -23,7 +23,8 @@ pub fn undecorated(line: Str) -> Str? {
   inside = unicode.trim_where(text, c => is_space(c) or ornaments.chars.any(other => other == c))
   ornament = text.first_chars(1)
   is_framed = ornaments.contains(ornament) and text.ends_with(ornament)
-  if is_framed or text.starts_with("# ") or text.starts_with("##") { inside } else { none }
+  is_markdown = text.starts_with("##") or (text.starts_with("# ") and not text.starts_with("# ="))
+  if is_framed or is_markdown { inside } else { none }
 }
 
 pub fn read_heading(tokens: [Token]) -> Fields {

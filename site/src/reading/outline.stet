@@ -73,7 +73,11 @@ fn Outline.add_words(edit self, scan: Scan, role: Role) {
   (tokens, extras) = split_off_extras(scan.tokens)
   match role {
     :heading => @add(Spot { line: id }, :heading, read_heading(tokens))
-    :dish => @add(Spot { line: id }, :dish, read_dish(tokens))
+    :dish => {
+      var dish = read_dish(tokens)
+      append(edit dish.symbols, " ", scan.end_symbols)
+      @add(Spot { line: id }, :dish, dish)
+    }
     :description if @last_dish() is some(at) => add_description(edit @entries[at].fields, tokens)
     else => {
       // The "Sat/Sun" in a line of hours isn't a pair of sizes.

@@ -7,7 +7,7 @@ import ./headings { read_heading, read_note, undecorated }
 import ./sizes { size_length }
 import ./surcharges { mark_surcharge }
 import ./times { has_clock_time, join_times }
-import ./tokens { Token, is_space, tokens_of }
+import ./tokens { Token, is_space, text_of, tokens_of }
 
 // A line keeps its id while the lines around it are edited. Ids start at 1.
 pub data Line { key id: Int, text: Text }
@@ -20,6 +20,8 @@ pub data Scan {
   space_above: Size,
   // Whether it has ornaments at its ends, or a rule under it.
   is_decorated: Bool,
+  // The ornaments that would be symbols on a dish, as in "*Tartare*".
+  end_symbols: Text,
   // Whether it has a clock time and no price. Then each time or span of times is one token.
   is_hours: Bool,
   // The line as it would be read if it were a dish, and if it were a heading.
@@ -58,16 +60,26 @@ fn scan_line(line: Line) -> Scan? {
   is_hours = hours is not none
   if hours is some(joined) { tokens = joined }
   words = split_off_extras(tokens).0
+  end_symbols = if inside is some(middle) { symbols_around(middle, line.text) } else { "" }
+  is_marked_dish =
+    end_symbols != "" and tokens.any(token => token.gap == :leader and token.is_price())
   Scan {
     line,
     tokens,
     indent: unicode.split_prefix_where(line.text, is_space).0.size,
     space_above: 0,
-    is_decorated: inside is not none,
+    is_decorated: inside is not none and not is_marked_dish,
+    end_symbols,
     is_hours,
     dish: read_dish(words),
     heading: read_heading(words),
   }
+}
+
+fn symbols_around(middle: Str, line: Str) -> Text {
+  (start, end) = line.cut_text(middle)
+  ends = tokens_of("{start} {end else ""}")
+  text_of(ends.filter(token => token.kind is :symbols(_)))
 }
 
 // The tokens with their times joined, if there's a clock time among them and then no price.

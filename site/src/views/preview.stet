@@ -1,5 +1,5 @@
 // Draws a card as the downloaded page will show it. Keep this in step with output/page.stet.
-import ../output/layout { SizedPrice, Theme, columns_of, prices_of, surcharges_of }
+import ../output/layout { SizedPrice, Theme, columns_of, has_heading, prices_of, surcharges_of }
 import ../output/money { Money }
 import ../rules/card { Card, Course, Listing, Plate }
 import ../rules/marks { Mark }
@@ -54,7 +54,7 @@ view CourseSection(course: Course, money: Money) {
   live columns = columns_of(course)
 
   <section class="menu-course" id={id_of(course.spot)}>
-    if course.name != "" { <h2>{course.name}<Symbols marks={course.marks}/></h2> }
+    if has_heading(course) { <h2>{course.name}<Symbols marks={course.marks}/></h2> }
     if course.note != "" { <p class="menu-note">{course.note}</p> }
     <Labels marks={course.marks}/>
     <p class="menu-sizes" aria-hidden="true">
