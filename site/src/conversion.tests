@@ -112,6 +112,11 @@ test "a symbol at each end of a dish's line, or a # in the key, isn't taken for 
   expect listed(menu) == ["Pork, 9 [Has nuts]", "Tartare, 14 [Raw]", "Dal, 9 [Vegan]"]
 }
 
+test "a symbol that stays in a name is explained at the foot" {
+  card = card_for("SALADS\nLarb (N) ... 9\nGado Gado N ... 8\n\nN = has nuts")
+  expect card.legend.map(mark => mark.meaning) == ["Has nuts"]
+}
+
 test "a line of the key that marks no dish on the page is printed at its foot" {
   card = card_for("SOUPS\nTom Yum† ... 5\nWonton (V) ... 5/8\n\n† nuts\nV = vegan\n* Cash only")
   expect card.legend.map(mark => "{mark.symbol} {mark.meaning}") == ["V Vegan", "* Cash only"]

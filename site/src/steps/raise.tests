@@ -62,3 +62,9 @@ test "a raise that makes no sense changes nothing" {
     expect tab.texts(css(".after")) == ["4.50"]
   }
 }
+
+test "a price that stays in a name is pointed out" {
+  tab = open_at("Raise", "Pho $12, with beef ..... 14")
+  tab.click("Choose all")
+  expect tab.has_text(css(".alert"), "check these yourself: “Pho $12”.")
+}
