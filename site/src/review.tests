@@ -1,7 +1,7 @@
 // Follows each word, price and symbol of a jumble to the page, or to something that the last step
 // names.
 import ./conversion { menu_of, typed_legend }
-import ./draft { Draft }
+import ./draft { Correction, Draft }
 import ./helpers { words_in }
 import ./output/money { Money }
 import ./output/page { page_of }
@@ -107,4 +107,18 @@ test "a dish keeps the symbols at the ends of its line, even those that could be
   draft.retype("GRILL all 9\n{line}")
   page = told(draft).0.words().list()
   expect [first.trim(), last.trim()].all(symbol => symbol == "" or page.has(symbol))
+}
+
+test "wherever a label's symbol is shown as typed, the page has its meaning at the foot" {
+  field = each(Field.name, Field.description, Field.sizes)
+  spot = each(Spot { line: 1 }, Spot { line: 2 }, Spot { line: 2, part: 1 })
+  var draft = Draft {}
+  draft.retype("SOUPS\nPho ... 5/8 (add egg 1/2)\n\nSALADS\nLarb† ... 9\n\n† = has nuts")
+  draft.correct(Correction { spot: Spot { line: 1 }, field: :sizes, was: "", now: "Cup / Bowl" })
+  scans = scan(draft.lines)
+  entry = outline_of(scans, roles_of(scans, draft.roles)).entries.first_where(it => it.spot == spot)
+    else panic("the spot is on the menu")
+  expect not told(draft).0.contains("†")
+  draft.correct(Correction { spot, field, was: entry.fields.get(field), now: "Plain / Satay†" })
+  expect told(draft).0.ends_with("† has nuts")
 }
