@@ -156,7 +156,7 @@ pub fn publish(menu: Menu, legend: [Mark], raise: Raise) -> Card {
     title: menu.title,
     intro: menu.intro,
     courses,
-    legend: printed_key(legend, marks_in(courses), menu.sentences().join(" ")),
+    legend: printed_key(legend, marks_in(courses), menu.wording().join(" ")),
     footer: menu.footer,
   }
 }

@@ -42,8 +42,8 @@ pub fn Section.items(self) -> List<Item> {
 pub fn Menu.items(self) -> List<Item> { @sections.flat_map(section => section.items()) }
 
 // The text that's shown just as it was typed.
-pub fn Menu.sentences(self) -> List<Text> {
-  @intro + @items().map(item => item.description) + @footer
+pub fn Menu.wording(self) -> List<Text> {
+  @intro + @items().flat_map(item => [item.name, item.description] + item.sizes) + @footer
 }
 
 // What the steps call a section, since it may have no name.

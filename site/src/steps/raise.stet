@@ -78,15 +78,16 @@ view SectionChoice(name: Str, rows: [Row]) {
   </button>
 }
 
-// A price in the middle of a sentence can't be raised, so the owner is told where those are.
+// A price in the middle of a name or a sentence can't be raised, so the owner is told where those
+// are.
 view PricesInWords() {
-  live priced = work.menu.sentences().filter(
+  live priced = work.menu.wording().filter(
     text => tokens_of(text).any(token => token.kind is :amount(_) and not token.is_bare_number())
   )
 
   if not @priced.is_empty() {
     <p class="alert warning">
-      "Prices inside sentences aren't raised, so check these yourself: “{@priced.join("”, “")}”."
+      "Prices inside names and sentences aren't raised, so check these yourself: “{@priced.join("”, “")}”."
     </p>
   }
 }
