@@ -23,6 +23,17 @@ test "the menu outlasts a reload, and starting over can be undone" {
   expect tab.value("Your menu") == "Soup ... 5"
 }
 
+test "undoing a start over doesn't destroy the menu that was pasted since" {
+  tab = open_tab("/")
+  tab.type("Your menu", "Soup ... 5")
+  tab.click("Start over")
+  tab.type("Your menu", "Larb ... 9")
+  tab.click("Undo")
+  expect tab.value("Your menu") == "Soup ... 5"
+  tab.click("Undo")
+  expect tab.value("Your menu") == "Larb ... 9"
+}
+
 test "a text file can be opened, and any other is explained" {
   tab = open_tab("/")
   tab.add_file("menu.docx", "application/zip", [80, 75, 3, 4, 0, 255])
