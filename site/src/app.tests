@@ -34,6 +34,21 @@ test "undoing a start over doesn't destroy the menu that was pasted since" {
   expect tab.value("Your menu") == "Larb ... 9"
 }
 
+test "whatever Undo replaces, in either tab, can be had back" {
+  (first, second) = (open_tab("/"), open_tab("/"))
+  first.type("Your menu", "Soup ... 5")
+  first.click("Start over")
+  var hidden = "Soup ... 5"
+  for round in 0..3 {
+    typist = each(0, 1)
+    shown = "Larb ... {round + 1}"
+    if typist == 0 { first.type("Your menu", shown) } else { second.type("Your menu", shown) }
+    first.click("Undo")
+    expect first.value("Your menu") == hidden and second.value("Your menu") == hidden
+    hidden = shown
+  }
+}
+
 test "a text file can be opened, and any other is explained" {
   tab = open_tab("/")
   tab.add_file("menu.docx", "application/zip", [80, 75, 3, 4, 0, 255])
