@@ -97,10 +97,15 @@ pub fn set_currency(currency: Currency) { @store.change(it => it.currency = curr
 
 pub fn retype(text: Str) { @store.change(it => it.retype(text)) }
 
+// Undo may itself replace some work, so it can be undone in turn.
 pub action start_over() {
   overlap if running
 
-  before = copy @draft
-  @store.set(Draft {})
-  if await toasts.show_with_button("Your menu was cleared.", "Undo") { @store.set(before) }
+  var aside = exchange(Draft {}), notice = "Your menu was cleared."
+  while aside != Draft {} and await toasts.show_with_button(notice, "Undo") {
+    aside = exchange(aside)
+    notice = "Your other menu is back, in place of this one."
+  }
 }
+
+fn exchange(other: Draft) -> Draft { @store.change(it => replace(edit it, other)) }
