@@ -1,4 +1,4 @@
-import test_tabs { css }
+import test_tabs { css, open_tab }
 import ../helpers { open_at, previewed }
 
 with test_tabs
@@ -67,4 +67,11 @@ test "a price that stays in a name is pointed out" {
   tab = open_at("Raise", "Pho $12, with beef ..... 14")
   tab.click("Choose all")
   expect tab.has_text(css(".alert"), "check these yourself: “Pho $12”.")
+}
+
+test "a raise that's changed in another tab is the one that's shown" {
+  (first, second) = (open_at("Raise", curries), open_tab("/"))
+  second.click(css("[role=tab]", showing: "Raise"))
+  second.type("Raise by", "50")
+  expect first.value("Raise by").to_float() == 50.0
 }
