@@ -29,8 +29,8 @@ view IncreaseChoice(increase: Increase) {
     <label>
       <span class="field-label">"Raise by"</span>
       match increase {
-        :percent(percent) => <PercentInput first={percent}/>
-        :amount(amount) => <AmountInput first={amount}/>
+        :percent(percent) => <PercentInput saved={percent}/>
+        :amount(amount) => <AmountInput saved={amount}/>
       }
     </label>
     <div class="segmented" role="group" aria-label="Kind of raise">
@@ -52,8 +52,14 @@ view IncreaseChoice(increase: Increase) {
 
 // These two fields are tied to vars of their own, which go back to their earlier values while the
 // text is invalid. Otherwise, typing 500 would leave a raise of 50 percent behind.
-view PercentInput(first: Percent) {
-  var percent = first
+view PercentInput(saved: Percent) {
+  var percent = saved
+
+  task follow_other_tabs {
+    restart on saved
+
+    @percent = saved
+  }
 
   <input
     inputmode="decimal"
@@ -62,8 +68,14 @@ view PercentInput(first: Percent) {
   />
 }
 
-view AmountInput(first: Amount) {
-  var amount = first
+view AmountInput(saved: Amount) {
+  var amount = saved
+
+  task follow_other_tabs {
+    restart on saved
+
+    @amount = saved
+  }
 
   <input inputmode="decimal" value={edit @amount} on.input={work.set_increase(:amount(@amount))}/>
 }
