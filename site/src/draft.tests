@@ -31,6 +31,14 @@ test "a correction doesn't jump to a line that's just like its own, when both ar
     == ["5", "5", "5", "12"]
 }
 
+test "a line that's pasted without its twin doesn't get that one's corrections" {
+  var draft = typed("SOUPS\nChicken 5\nCURRIES\nChicken 5")
+  draft.correct(Correction { spot: Spot { line: 2 }, field: :symbols, was: "", now: "GF" })
+  draft.retype("")
+  draft.retype("CURRIES\nChicken 5")
+  expect draft.corrected(Spot { line: draft.lines[1].id }, :symbols, "") == ""
+}
+
 test "after any lines are cut and pasted back, the same ones are chosen" (
   lines: List<(Bool, Bool)>,
   cut: (u8, u8),
