@@ -54,6 +54,29 @@ test "after any lines are cut and pasted back, the same ones are chosen" (
     == lines.map(line => line.1)
 }
 
+// Each section has the same two lines. One that has no place is left out of the new version.
+data Part { is_chosen: Bool, place: u8?, is_edited: Bool }
+
+fn section_text(number: Int, dish: Str) -> Text { "\nSECTION {number}\n{dish} {number}\nChicken 5" }
+
+test "in a new version of the menu, a line has the work that was done in its own section" (
+  parts: [Part; 4],
+  is_cleared_first: Bool,
+) {
+  numbers = [0, 1, 2, 3]
+  var draft = typed("Joe's\n{numbers.map(at => section_text(at, "Pho")).join("\n")}")
+  twins = draft.lines.filter(line => line.text == "Chicken 5")
+  for at, part in parts { draft.choose([Spot { line: twins[at].id }], part.is_chosen) }
+
+  kept = numbers.filter(at => parts[at].place is not none).sorted_by(at => parts[at].place else 0)
+  sections = kept.map(at => section_text(at, if parts[at].is_edited { "Larb" } else { "Pho" }))
+  if is_cleared_first { draft.retype("") }
+  draft.retype("{each("Joe's", "Joe's Place")}\n{sections.join("\n")}")
+  pasted = draft.lines.filter(line => line.text == "Chicken 5")
+  expect pasted.map(line => draft.raise.chosen.has(Spot { line: line.id }))
+    == kept.map(at => parts[at].is_chosen)
+}
+
 test "a correction lapses when what it corrected has changed" {
   var draft = typed("Larb\n9")
   draft.correct(Correction { spot: Spot { line: 1 }, field: :price, was: "9", now: "10" })
