@@ -1,5 +1,6 @@
 // All that the owner has typed and chosen. Everything else is worked out from this.
 import json { Json }
+import ./matching { sources_of }
 import ./output/layout { Theme }
 import ./output/money { Currency }
 import ./reading/fields { Field }
@@ -19,7 +20,7 @@ pub data Explanation { was: Mark, now: Mark }
 pub data Draft {
   lines: List<Line> = [],
   // Deleted lines that she had worked on, which get their work back if they're pasted in again.
-  // Others with the same text are kept too, or one of them would take that work.
+  // The lines that were deleted with them are kept too.
   deleted: List<Line> = [],
   next_id: Int = 1,
   roles: Map<Int, Role> = Map(),
@@ -37,40 +38,33 @@ pub fn Draft.text(self) -> Text { @lines.map(line => line.text).join("\n") }
 
 // Replaces the text. A line that's unchanged keeps its id, and so the work that was done on it.
 pub fn Draft.retype(edit self, text: Str) {
-  typed = text.split('\n').list()
-  (start, end) = unchanged_ends(@lines, typed)
-  var spare = @lines[start..@lines.size - end] + @deleted
-  var middle = List<Line>()
-  for line in typed[start..typed.size - end] {
-    if spare.find_where(other => other.text == line) is some(at) {
-      middle.push(spare.remove(at))
-    } else {
-      middle.push(Line { id: @next_id, text: line })
-      @next_id += 1
-    }
+  typed: List<Text> = text.split('\n').list().map(line => "{line}")
+  earlier = @lines + @deleted
+  sources = sources_of(typed, @lines.map(line => line.text), @deleted.map(line => line.text))
+
+  var lines = List<Line>()
+  for at, source in sources {
+    lines.push(Line { id: source.map(from => earlier[from].id) else @next_id, text: typed[at] })
+    if source is none { @next_id += 1 }
   }
 
-  @lines = @lines[..start] + middle + @lines[@lines.size - end..]
-  worked = Set.of(spare.filter(line => @has_work(line.id)).map(line => line.text))
-  @deleted = spare.filter(line => worked.has(line.text))
+  in_use = Set.of(lines.map(line => line.id))
+  worked_on = @lines_with_work()
+  worked = Set.of(earlier.filter(line => worked_on.has(line.id)).map(line => line.text))
+  @deleted = worth_keeping(@lines, in_use, worked) + worth_keeping(@deleted, in_use, worked)
+  @lines = lines
 }
 
-// How many lines are the same at the start, and then how many at the end.
-fn unchanged_ends(lines: [Line], typed: [Str]) -> (Size, Size) {
-  most = min(lines.size, typed.size)
-  var start: Size = 0, end: Size = 0
-  while start < most and lines[start].text == typed[start] { start += 1 }
-  while start + end < most and lines[lines.size - 1 - end].text == typed[typed.size - 1 - end] {
-    end += 1
-  }
-
-  (start, end)
+// Lines that are deleted together are all kept if one has work, or has a twin that does. The others
+// show which twin it is.
+fn worth_keeping(lines: [Line], in_use: Set<Int>, worked: Set<Text>) -> List<Line> {
+  gone = lines.filter(line => not in_use.has(line.id))
+  if gone.any(line => worked.has(line.text)) { gone } else { [] }
 }
 
-fn Draft.has_work(self, id: Int) -> Bool {
-  @roles.has(id)
-    or @corrections.any(it => it.spot.line == id)
-    or @raise.chosen.any(spot => spot.line == id)
+fn Draft.lines_with_work(self) -> Set<Int> {
+  spots = @corrections.map(it => it.spot) + @raise.chosen
+  Set.of(@roles.keys() + spots.map(spot => spot.line))
 }
 
 pub fn Draft.correct(edit self, correction: Correction) {

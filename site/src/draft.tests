@@ -39,6 +39,14 @@ test "a line that's pasted without its twin doesn't get that one's corrections" 
   expect draft.corrected(Spot { line: draft.lines[1].id }, :symbols, "") == ""
 }
 
+test "nor does one that was cut at another time" {
+  (soups, curries) = ("SOUPS\nChicken 5\n", "CURRIES\nChicken 5\n")
+  var draft = typed("{soups}{curries}")
+  draft.choose([Spot { line: 2 }], true)
+  for text in [each(soups, curries), "", curries] { draft.retype(text) }
+  expect draft.ids()[..2] == [3, 4]
+}
+
 test "after any lines are cut and pasted back, the same ones are chosen" (
   lines: List<(Bool, Bool)>,
   cut: (u8, u8),
