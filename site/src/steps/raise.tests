@@ -76,13 +76,12 @@ test "a raise that's changed in another tab is the one that's shown" {
   expect first.value("Raise by").to_float() == 50.0
 }
 
-test "whichever tab sets the raise, both show the one that their prices have" (picks: [u8; 4]) {
+test "whichever tab sets the raise, both show the one that their prices have" {
   (first, second) = (open_at("Raise", "Soup ... 100"), open_tab("/"))
   second.click(css("[role=tab]", showing: "Raise"))
   for target in ["Choose all", ".50", ".95", each("Percent", "Amount")] { first.click(target) }
-  for pick in picks {
-    by = 1 + pick / 4
-    if pick % 2 == 0 { second.type("Raise by", "{by}") } else { first.type("Raise by", "{by}") }
+  for by in [7, 50, 7] {
+    if each(true, false) { second.type("Raise by", "{by}") } else { first.type("Raise by", "{by}") }
     for tab in [first, second] { expect tab.value("Raise by").to_float() == F64(by) }
     expect first.texts(css(".after")) == ["{100 + by}"] == second.texts(css(".after"))
   }
