@@ -109,7 +109,7 @@ fn ends_name(name: [Token], rest: [Token]) -> Bool {
     :open => is_mark(rest[1]) and is_of_words(rest[1..], false)
     :comma => is_before_prose and name.size >= 2 and not name[0].is_lowercase()
     :symbols(_) => is_before_prose and not rest[1].is_one_of(joining_words)
-    _ if is_mark(next) => is_before_prose and is_shouted(text_of(name))
+    _ if is_mark(next) => next.text.size > 1 and is_before_prose and is_shouted(text_of(name))
     else => next.is_lowercase() and name.size >= 2 and is_shouted(text_of(name))
   }
 }

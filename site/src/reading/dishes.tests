@@ -43,6 +43,8 @@ test "words, and symbols among them, mark nothing" {
   expect parts("Satay (4 pcs) - (V) with tofu ... 9") == "Satay||(4 pcs) - (V) with tofu|9|"
   expect parts("Satay (4 pcs)†, (V) with tofu ... 9") == "Satay|†|(4 pcs), (V) with tofu|9|"
   expect parts("Toast (2 pcs) GF bread ... 9") == "Toast||(2 pcs) GF bread|9|"
+  expect parts("PAD THAI GF noodles, egg 9") == "PAD THAI||GF noodles, egg|9|"
+  expect parts("THE BIG V beef, onion 9") == "THE BIG V||beef, onion|9|"
   expect parts("Steak Henry V ... 9") == "Steak Henry V|||9|"
 }
 
