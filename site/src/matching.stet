@@ -4,7 +4,8 @@
 // That tells the "Chicken 5" among the soups from the one among the curries.
 type Place { text: Text, under: Text? }
 
-// Where each of the `typed` lines is in `lines + deleted`, if it's there. No two are given the same.
+// Where each of the `typed` lines is in `lines + deleted`, if it's there. No two are given the
+// same.
 pub fn sources_of(typed: [Text], lines: [Text], deleted: [Text]) -> List<Size?> {
   landmarks = landmarks_in(typed, lines + deleted)
   places = places_of(typed, landmarks)

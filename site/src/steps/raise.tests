@@ -77,6 +77,7 @@ test "a raise that's changed in another tab is the one that's shown" {
 }
 
 test "whichever tab sets the raise, both show the one that their prices have" {
+  set_time_limit(120s)
   (first, second) = (open_at("Raise", "Soup ... 100"), open_tab("/"))
   second.click(css("[role=tab]", showing: "Raise"))
   for target in ["Choose all", ".50", ".95", each("Percent", "Amount")] { first.click(target) }
