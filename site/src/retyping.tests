@@ -1,0 +1,32 @@
+// What the owner sees of her work when she changes her text.
+import test_tabs { BrowserTab, css }
+import ./helpers { open_at }
+
+with test_tabs
+
+fn go_to(tab: BrowserTab, step: Str) { tab.click(css("[role=tab]", showing: step)) }
+
+fn dishes(tab: BrowserTab) -> List<Text> { tab.texts(css(".menu-dish")) }
+
+fn raise_all_by_1(tab: BrowserTab) {
+  go_to(tab, "Raise")
+  for target in ["Choose all", ".50", ".95", "Amount"] { tab.click(target) }
+  tab.type("Raise by", "1")
+}
+
+// Pastes a new version over the old one in a single change, and goes to the last step.
+fn paste_over(tab: BrowserTab, menu: Str) {
+  go_to(tab, "Paste")
+  tab.press_in("Your menu", "control+a")
+  if menu == "" { tab.press("backspace") } else { tab.paste("Your menu", menu) }
+  go_to(tab, "Download")
+}
+
+test "a price that's retyped on the line under its dish isn't raised" {
+  menu = "Lotus\n\nPIZZA\nHawaiian\nham, pineapple 18\nCheese ..... 12"
+  tab = open_at("Raise", menu)
+  raise_all_by_1(tab)
+  expect dishes(tab) == ["Hawaiian 19 ham, pineapple", "Cheese 13"]
+  paste_over(tab, menu.replace("18", "19"))
+  expect dishes(tab) == ["Hawaiian 19 ham, pineapple", "Cheese 13"]
+}
