@@ -1,0 +1,77 @@
+import ./conversion { menu_of }
+import ./draft { Draft }
+import ./reading/outline { outline_of }
+import ./reading/roles { roles_of }
+import ./reading/scans { scan }
+import ./rules/menu { Item }
+
+fn priced_items(draft: Draft) -> List<Item> {
+  scans = scan(draft.lines)
+  items = menu_of(outline_of(scans, roles_of(scans, draft.roles)), draft).items()
+  items.filter(item => item.asking is :prices(_))
+}
+
+fn all_chosen(text: Str) -> Draft {
+  var draft = Draft {}
+  draft.retype(text)
+  draft.choose(priced_items(draft).map(item => item.spot), true)
+  draft
+}
+
+fn unchosen(draft: Draft) -> List<Text> {
+  priced_items(draft).filter(item => not draft.raise.chosen.has(item.spot)).map(item => item.name)
+}
+
+const lotus = """
+  Lotus
+
+  SOUPS
+  All 11
+  Pho
+
+  CURRIES - all 12
+  Massaman
+
+  MAINS
+  Satay ..... 13
+    add ham 14, egg 15
+  Hawaiian
+  ham, pineapple 16
+  Larb
+  17
+  Lemonade
+  Small 18
+  Large 19
+  Wings ..... 21/22
+  """
+
+// Each price in that menu, and what it's the price of.
+const owners: List<(Text, Text)> = [
+  ("11", "SOUPS"), ("12", "CURRIES"), ("13", "Satay"), ("14", "Add ham"), ("15", "Add egg"),
+  ("16", "Hawaiian"), ("17", "Larb"), ("18", "Lemonade"), ("19", "Lemonade"), ("22", "Wings"),
+]
+
+test "wherever a price is typed, it's no longer chosen once it's retyped" {
+  (price, owner) = each(owners)
+  var draft = all_chosen(lotus)
+  first_edit = each(lotus, "", lotus.replace(price, ""), lotus.replace(price, "3"))
+  for text in [first_edit, lotus.replace(price, "30")] { draft.retype(text) }
+  expect unchosen(draft).has(owner)
+
+  draft.choose(priced_items(draft).map(item => item.spot), true)
+  draft.retype("{draft.text()}\nRice ..... 2")
+  expect unchosen(draft) == ["Rice"]
+}
+
+test "a price is still chosen after any line is cut and pasted back, or typed under it" {
+  lines = lotus.lines()
+  at = each(2..lines.size)
+  (above, below) = (lines[..at].join("\n"), lines[at + 1..].map(line => "\n{line}").join(""))
+  var draft = all_chosen(lotus)
+  for middle in each([""], ["\n"], ["\n{lines[at]}\n1", "\n{lines[at]}\n12"]) {
+    draft.retype("{above}{middle}{below}")
+  }
+
+  draft.retype(lotus)
+  expect unchosen(draft) == []
+}
