@@ -1,14 +1,10 @@
 import ./conversion { menu_of }
 import ./draft { Draft }
-import ./reading/outline { outline_of }
-import ./reading/roles { roles_of }
-import ./reading/scans { scan }
+import ./reading/scans { Line }
 import ./rules/menu { Item }
 
 fn priced_items(draft: Draft) -> List<Item> {
-  scans = scan(draft.lines)
-  items = menu_of(outline_of(scans, roles_of(scans, draft.roles)), draft).items()
-  items.filter(item => item.asking is :prices(_))
+  menu_of(draft.outline(), draft).items().filter(item => item.asking is :prices(_))
 }
 
 fn all_chosen(text: Str) -> Draft {
@@ -74,4 +70,23 @@ test "a price is still chosen after any line is cut and pasted back, or typed un
 
   draft.retype(lotus)
   expect unchosen(draft) == []
+}
+
+test "a dish that's left out for a while is still chosen, unless its price was retyped" {
+  (price, is_retyped) = each(("13", false), ("30", true))
+  var draft = all_chosen(lotus)
+  satay =
+    draft.lines.first_where(line => line.text.starts_with("Satay"))?.id else panic("it's there")
+  draft.choose_role(satay, :skip)
+  draft.retype(lotus.replace("13", price).replace("Lotus", "Lotus Cafe"))
+  draft.choose_role(satay, :dish)
+  expect unchosen(draft) == if is_retyped { ["Satay"] } else { [] }
+}
+
+test "a line that was cut in a draft from before choices were paused comes back chosen" {
+  cut = Line { id: 2, text: "Soup 5" }
+  var draft = Draft { lines: [Line { id: 1, text: "Larb ... 9" }], deleted: [cut], next_id: 3 }
+  draft.choose([Spot { line: 2 }], true)
+  draft.retype("Larb ... 9\nSoup 5")
+  expect unchosen(draft) == ["Larb"]
 }

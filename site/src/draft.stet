@@ -1,11 +1,13 @@
 // All that the owner has typed and chosen. Everything else is worked out from this.
 import json { Json }
+import ./choices { Choice, Choices, prices_in }
 import ./matching { sources_of }
 import ./output/layout { Theme }
 import ./output/money { Currency }
 import ./reading/fields { Field }
-import ./reading/roles { Role }
-import ./reading/scans { Line }
+import ./reading/outline { Outline, outline_of }
+import ./reading/roles { Role, roles_of }
+import ./reading/scans { Line, scan }
 import ./rules/marks { Mark }
 import ./rules/menu { Spot }
 import ./rules/raise { Raise }
@@ -27,6 +29,8 @@ pub data Draft {
   corrections: List<Correction> = [],
   explanations: List<Explanation> = [],
   raise: Raise = Raise {},
+  // Choices for the raise whose prices aren't on the menu for now.
+  paused: List<Choice> = [],
   theme: Theme = :trattoria,
   // With none, prices are written as they are in her text.
   currency: Currency? = none,
@@ -36,8 +40,54 @@ pub Draft is Json
 
 pub fn Draft.text(self) -> Text { @lines.map(line => line.text).join("\n") }
 
-// Replaces the text. A line that's unchanged keeps its id, and so the work that was done on it.
+pub fn Draft.outline(self) -> Outline {
+  scans = scan(@lines)
+  outline_of(scans, roles_of(scans, @roles))
+}
+
+// Reading the menu is slow, so it's only done for a change that could disturb some work.
+fn Draft.has_work_to_follow(self) -> Bool { not (@raise.chosen.is_empty() and @paused.is_empty()) }
+
 pub fn Draft.retype(edit self, text: Str) {
+  if not @has_work_to_follow() { return @replace_lines(text) }
+  prices = @chosen_prices(@outline())
+  @replace_lines(text)
+  @follow_prices(prices, prices_in(@outline()))
+}
+
+pub fn Draft.choose_role(edit self, line: Int, role: Role) {
+  if not @has_work_to_follow() {
+    @roles[line] = role
+    return
+  }
+
+  var prices = @chosen_prices(@outline())
+  @roles[line] = role
+
+  // Nothing was retyped, so a price that's now read in another way stays chosen.
+  after = prices_in(@outline())
+  for spot, price in after { prices[spot] = price }
+  @follow_prices(prices, after)
+}
+
+// A draft that was saved before choices could be paused may have some on its deleted lines.
+fn Draft.chosen_prices(self, outline: Outline) -> Map<Spot, Text> {
+  var prices = prices_in(outline)
+  if @raise.chosen.all(spot => prices.has(spot)) { return prices }
+  for spot, price in prices_in(Draft { ..self, lines: @lines + @deleted }.outline()) {
+    if not prices.has(spot) { prices[spot] = price }
+  }
+
+  prices
+}
+
+fn Draft.follow_prices(edit self, before: Map<Spot, Text>, after: Map<Spot, Text>) {
+  choices = Choices { chosen: @raise.chosen, paused: @paused }.followed(before, after)
+  (@raise.chosen, @paused) = (choices.chosen, choices.paused)
+}
+
+// A line that's unchanged keeps its id, and so the work that was done on it.
+fn Draft.replace_lines(edit self, text: Str) {
   typed: List<Text> = text.split('\n').list().map(line => "{line}")
   earlier = @lines + @deleted
   sources = sources_of(typed, @lines.map(line => line.text), @deleted.map(line => line.text))
@@ -63,7 +113,7 @@ fn worth_keeping(lines: [Line], in_use: Set<Int>, worked: Set<Text>) -> List<Lin
 }
 
 fn Draft.lines_with_work(self) -> Set<Int> {
-  spots = @corrections.map(it => it.spot) + @raise.chosen
+  spots = @corrections.map(it => it.spot) + @raise.chosen + @paused.map(it => it.spot)
   Set.of(@roles.keys() + spots.map(spot => spot.line))
 }
 
@@ -104,6 +154,7 @@ pub fn Draft.choose(edit self, spots: [Spot], is_chosen: Bool) {
     @raise.chosen.has(spot) == if spots.has(spot) { is_chosen } else { old @raise.chosen.has(spot) }
   }
 
+  @paused.retain(choice => not spots.has(choice.spot))
   @raise.chosen.retain(spot => not spots.has(spot))
   if is_chosen { @raise.chosen.extend(spots) }
 }

@@ -66,7 +66,7 @@ pub fn dish_above(spot: Spot) -> Text? {
   if entry.kind == :dish { @draft.corrected(entry.spot, :name, entry.fields.name) } else { none }
 }
 
-pub fn choose_role(line: Int, role: Role) { @store.change(it => it.roles[line] = role) }
+pub fn choose_role(line: Int, role: Role) { @store.change(it => it.choose_role(line, role)) }
 
 pub fn correct(spot: Spot, field: Field, now: Str) {
   correction = Correction { spot, field, was: fields_at(spot).get(field), now }

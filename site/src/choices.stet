@@ -1,0 +1,33 @@
+// Keeps each choice for the raise with the price that it was made for, while the text changes.
+import ./reading/outline { Outline }
+import ./rules/menu { Spot }
+
+// A spot that was chosen while its price was read as `price`, or while nothing was read there.
+pub data Choice { spot: Spot, price: Text? }
+
+// A choice is paused while its price isn't on the menu, as between a cut and a paste.
+pub data Choices { chosen: List<Spot>, paused: List<Choice> }
+
+pub fn prices_in(outline: Outline) -> Map<Spot, Text> {
+  Map.of(outline.entries, entry => (entry.spot, entry.fields.price))
+}
+
+// The choices once the prices that were read as `before` are read as `after`.
+pub fn Choices.followed(self, before: Map<Spot, Text>, after: Map<Spot, Text>) -> Choices {
+  // No price is raised but the very one that was chosen.
+  claim every spot in result.chosen {
+    (@chosen.has(spot) and before.get(spot) == after.get(spot))
+      or any choice in @paused { choice.spot == spot and choice.price == after.get(spot) }
+  }
+
+  // A price that's still read as before stays chosen.
+  claim every spot in @chosen {
+    if before.get(spot) == after.get(spot) { result.chosen.has(spot) }
+  }
+
+  made = @chosen.map(spot => Choice { spot, price: before.get(spot) }) + @paused
+  Choices {
+    chosen: made.filter(it => after.get(it.spot) == it.price).map(it => it.spot),
+    paused: made.filter(it => after.get(it.spot) != it.price),
+  }
+}
