@@ -30,3 +30,38 @@ test "a price that's retyped on the line under its dish isn't raised" {
   paste_over(tab, menu.replace("18", "19"))
   expect dishes(tab) == ["Hawaiian 19 ham, pineapple", "Cheese 13"]
 }
+
+const starters = """
+  Lotus
+
+  STARTERS
+  Spring Rolls ..... 6
+  Chiken Satay ..... 8
+  Wings ..... 9
+
+  † = contains nuts
+  """
+
+// The satay has a nut warning, and every price is raised by 1.
+fn worked_on_starters() -> BrowserTab {
+  tab = open_at("Dishes", starters)
+  tab.type("Symbols of Chiken Satay", "†")
+  raise_all_by_1(tab)
+  tab
+}
+
+fn notices(tab: BrowserTab) -> List<Text> { tab.texts(css(".reminder p")) }
+
+test "a symbol that goes with its line is named at the last step, until it's back" {
+  tab = worked_on_starters()
+  paste_over(
+    tab,
+    starters.replace("Spring Rolls ..... 6\nChiken Satay ..... 8", "Fish Cakes ..... 7"),
+  )
+  expect dishes(tab) == ["Fish Cakes 7", "Wings 10"]
+  expect notices(tab) == ["Chiken Satay's † is no longer on the menu."]
+
+  paste_over(tab, starters)
+  expect dishes(tab) == ["Spring Rolls 7", "Chiken Satay 9 Contains nuts", "Wings 10"]
+  expect notices(tab) == []
+}
