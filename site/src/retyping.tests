@@ -65,3 +65,22 @@ test "a symbol that goes with its line is named at the last step, until it's bac
   expect dishes(tab) == ["Spring Rolls 7", "Chiken Satay 9 Contains nuts", "Wings 10"]
   expect notices(tab) == []
 }
+
+test "whatever takes a symbol from a heading, a dish or an extra, the last step names both" {
+  set_time_limit(120s)
+  menu = "Lotus\n\nGRILL\nSatay ..... 8\n  add sauce 1\n\n† = contains nuts\n* = spicy"
+  (step, name, typed) = each(
+    ("Sections", "GRILL", "GRILL"),
+    ("Dishes", "Satay", "Satay"),
+    ("Extras", "Add sauce", "sauce"),
+  )
+  tab = open_at(step, menu)
+  tab.type("Symbols of {name}", "†")
+  without_line = menu.lines().filter(line => not line.contains(typed)).join("\n")
+  for text in ["", without_line, menu.replace(typed, "{typed}*"), menu.replace(typed, "{typed}S")] {
+    paste_over(tab, text)
+    expect notices(tab).count(notice => notice.contains(name) and notice.contains("†")) == 1
+    paste_over(tab, menu)
+    expect notices(tab) == []
+  }
+}
