@@ -8,7 +8,7 @@ import ./conversion { card_for }
 import ./output/money { Money }
 import ./steps { Step }
 import ./steps/dishes { DishesStep }
-import ./steps/download { DownloadStep }
+import ./steps/download { DownloadStep, StraySymbols }
 import ./steps/extras { ExtrasStep }
 import ./steps/paste { PasteStep }
 import ./steps/raise { RaiseStep }
@@ -70,6 +70,10 @@ view CurrentStep() {
   </hgroup>
   match steps.current {
     :paste => <PasteStep/>
+    :download if work.is_empty => {
+      <StraySymbols/>
+      <NothingYet/>
+    }
     _ if work.is_empty => <NothingYet/>
     :sections => <SectionsStep/>
     :dishes => <DishesStep/>

@@ -1,15 +1,18 @@
 // All that the owner has typed and chosen. Everything else is worked out from this.
 import json { Json }
 import ./choices { Choice, Choices, prices_in }
+import ./conversion { menu_of }
+import ./gifts { Gift, Holder, Notice, gift_to, holders_in, notices_for, strays_among }
 import ./matching { sources_of }
 import ./output/layout { Theme }
 import ./output/money { Currency }
+import ./reading/dishes { read_symbols }
 import ./reading/fields { Field }
 import ./reading/outline { Outline, outline_of }
 import ./reading/roles { Role, roles_of }
 import ./reading/scans { Line, scan }
 import ./rules/marks { Mark }
-import ./rules/menu { Spot }
+import ./rules/menu { Menu, Spot }
 import ./rules/raise { Raise }
 
 // A correction applies only while the field is still read as `was`. So if she retypes a price in
@@ -27,6 +30,8 @@ pub data Draft {
   next_id: Int = 1,
   roles: Map<Int, Role> = Map(),
   corrections: List<Correction> = [],
+  // Symbols that she added, and that are no longer where she put them.
+  strays: List<Gift> = [],
   explanations: List<Explanation> = [],
   raise: Raise = Raise {},
   // Choices for the raise whose prices aren't on the menu for now.
@@ -46,13 +51,20 @@ pub fn Draft.outline(self) -> Outline {
 }
 
 // Reading the menu is slow, so it's only done for a change that could disturb some work.
-fn Draft.has_work_to_follow(self) -> Bool { not (@raise.chosen.is_empty() and @paused.is_empty()) }
+fn Draft.has_work_to_follow(self) -> Bool {
+  not (@raise.chosen.is_empty() and @paused.is_empty() and @strays.is_empty())
+    or @corrections.any(it => it.field == :symbols)
+}
 
 pub fn Draft.retype(edit self, text: Str) {
   if not @has_work_to_follow() { return @replace_lines(text) }
-  prices = @chosen_prices(@outline())
+  before = @outline()
+  (prices, gifts) = (@chosen_prices(before), @gifts(@holders(before)))
   @replace_lines(text)
-  @follow_prices(prices, prices_in(@outline()))
+
+  after = @outline()
+  @follow_prices(prices, prices_in(after))
+  @strays = strays_among(gifts, @holders(after))
 }
 
 pub fn Draft.choose_role(edit self, line: Int, role: Role) {
@@ -61,13 +73,16 @@ pub fn Draft.choose_role(edit self, line: Int, role: Role) {
     return
   }
 
-  var prices = @chosen_prices(@outline())
+  before = @outline()
+  var prices = @chosen_prices(before)
+  gifts = @gifts(@holders(before))
   @roles[line] = role
 
   // Nothing was retyped, so a price that's now read in another way stays chosen.
-  after = prices_in(@outline())
-  for spot, price in after { prices[spot] = price }
-  @follow_prices(prices, after)
+  after = @outline()
+  for spot, price in prices_in(after) { prices[spot] = price }
+  @follow_prices(prices, prices_in(after))
+  @strays = strays_among(gifts, @holders(after))
 }
 
 // A draft that was saved before choices could be paused may have some on its deleted lines.
@@ -84,6 +99,38 @@ fn Draft.chosen_prices(self, outline: Outline) -> Map<Spot, Text> {
 fn Draft.follow_prices(edit self, before: Map<Spot, Text>, after: Map<Spot, Text>) {
   choices = Choices { chosen: @raise.chosen, paused: @paused }.followed(before, after)
   (@raise.chosen, @paused) = (choices.chosen, choices.paused)
+}
+
+fn Draft.holders(self, outline: Outline) -> List<Holder> { holders_in(menu_of(outline, self)) }
+
+// Each symbol that she has added. One that hasn't strayed belongs to what's at its spot.
+fn Draft.gifts(self, holders: [Holder]) -> List<Gift> {
+  var gifts = copy @strays
+  for Correction { spot, field, was, now } in @corrections {
+    if field != :symbols { continue }
+    holder = holders.first_where(it => it.spot == spot) else continue
+    for symbol in read_symbols(now) {
+      has_strayed = @strays.any(it => it.spot == spot and it.symbol == symbol)
+      if not (has_strayed or read_symbols(was).has(symbol)) {
+        gifts.push(gift_to(holder, symbol, holders))
+      }
+    }
+  }
+
+  gifts
+}
+
+// She needs no telling about a line while she's leaving it out.
+pub fn Draft.notices(self, menu: Menu) -> List<Notice> {
+  holders = holders_in(menu)
+  left_out = @lines.map(line => line.id).filter(id => @roles.get(id) == :skip)
+  notices_for(@gifts(holders).filter(gift => not left_out.has(gift.spot.line)), holders)
+}
+
+// A symbol that's on something else now belongs there. One that's gone may yet turn up.
+pub fn Draft.dismiss(edit self, notice: Notice) {
+  @strays.retain(gift => gift != notice.gift)
+  if notice.now_on is none { @strays.push(Gift { ..notice.gift, is_dismissed: true }) }
 }
 
 // A line that's unchanged keeps its id, and so the work that was done on it.
@@ -131,6 +178,11 @@ pub fn Draft.correct(edit self, correction: Correction) {
 
   @corrections.retain(other => other.spot != correction.spot or other.field != correction.field)
   if correction.now != correction.was { @corrections.push(correction) }
+
+  // The correction that could have brought these back is gone.
+  if correction.field == :symbols {
+    @strays.retain(gift => gift.spot != correction.spot or not gift.is_dismissed)
+  }
 }
 
 // What a field that was read as `was` says now.

@@ -4,6 +4,7 @@ import storage
 import widgets/toasts
 import ./conversion { menu_of, typed_legend }
 import ./draft { Correction, Draft, Explanation }
+import ./gifts { Notice }
 import ./output/layout { Theme }
 import ./output/money { Currency, currency_in, money_for }
 import ./reading/fields { Field, Fields }
@@ -42,6 +43,7 @@ pub live held = @off_page.dishes
 pub live extras = @menu.sections.flat_map(extras_in)
 pub live held_extras = @off_page.held_extras
 pub live unexplained = @legend.filter(mark => mark.needs_explaining())
+pub live notices = @draft.notices(@menu)
 pub live changes = changes_on(@card)
 pub live is_empty = @scans.is_empty()
 
@@ -72,6 +74,8 @@ pub fn correct(spot: Spot, field: Field, now: Str) {
   correction = Correction { spot, field, was: fields_at(spot).get(field), now }
   @store.change(it => it.correct(correction))
 }
+
+pub fn dismiss(notice: Notice) { @store.change(it => it.dismiss(notice)) }
 
 pub fn explain(now: Mark) {
   was = copy (@typed_marks.first_where(mark => mark.symbol == now.symbol) else return)

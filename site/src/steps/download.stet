@@ -12,6 +12,7 @@ import ../views/field { FieldInput }
 import ../work
 
 pub view DownloadStep() {
+  <StraySymbols/>
   <Unfinished/>
   <section class="sheet">
     <h3>"The menu page"</h3>
@@ -51,6 +52,24 @@ fn download_page() {
 fn download_changes() {
   sheet = changes_file(work.changes, work.money.currency)
   Files.download(Files.from_bytes("price-changes.csv", "text/csv", sheet))
+}
+
+pub view StraySymbols() {
+  for notice in work.notices key (notice.gift.spot, notice.gift.symbol) {
+    <div class="reminder">
+      <p>{notice.text()}</p>
+      <button
+        class="small"
+        aria-label="Dismiss: {notice.text()}"
+        on.click={
+          work.dismiss(notice)
+          Window.focus("step-title")
+        }
+      >
+        "Dismiss"
+      </button>
+    </div>
+  }
 }
 
 // What the owner should know before she publishes the page.
