@@ -1,6 +1,6 @@
 // What the owner sees of her work when she changes her text.
 import test_tabs { BrowserTab, css }
-import ./helpers { open_at }
+import ./helpers { open_at, words_in }
 
 with test_tabs
 
@@ -83,4 +83,35 @@ test "whatever takes a symbol from a heading, a dish or an extra, the last step 
     paste_over(tab, menu)
     expect notices(tab) == []
   }
+}
+
+test "fixing a typo keeps the warning and the raise, and says so until that's dismissed" {
+  tab = worked_on_starters()
+  paste_over(tab, starters.replace("Chiken", "Chicken"))
+  expect dishes(tab) == ["Spring Rolls 7", "Chicken Satay 9 Contains nuts", "Wings 10"]
+  tab.click("Download the menu page")
+  tab.click("Download the price changes")
+  expect words_in(tab.downloads()[0].text()).contains("Chicken Satay 9 Contains nuts")
+  expect tab.downloads()[1].text().lines().has("STARTERS,Chicken Satay,,8.00,9.00,1.00")
+
+  notice = "The † given to Chiken Satay is now on Chicken Satay."
+  expect notices(tab) == [notice]
+  tab.reload()
+  go_to(tab, "Download")
+  expect notices(tab) == [notice]
+  tab.click("Dismiss: {notice}")
+  expect notices(tab) == []
+  tab.reload()
+  go_to(tab, "Download")
+  expect notices(tab) == [] and dishes(tab)[1] == "Chicken Satay 9 Contains nuts"
+}
+
+test "a dish whose price is retyped keeps its warning, and isn't raised" {
+  tab = worked_on_starters()
+  paste_over(tab, starters.replace("8", "10"))
+  expect dishes(tab) == ["Spring Rolls 7", "Chiken Satay 10 Contains nuts", "Wings 10"]
+  expect notices(tab) == []
+  tab.click("Download the price changes")
+  expect tab.downloads()[0].text().lines()[1..]
+    == ["STARTERS,Spring Rolls,,6.00,7.00,1.00", "STARTERS,Wings,,9.00,10.00,1.00"]
 }
