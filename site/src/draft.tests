@@ -110,3 +110,50 @@ test "after any edits, the text is what was typed and no two lines share an id" 
     expect Set.of(ids).size == ids.size
   }
 }
+
+const starters =
+  "Lotus\n\nSTARTERS\nRolls ... 6\nSatay - pork ... 8\nWings ... 9\n\nLarb ... 7\n\nPho ... 5"
+
+// The texts on the way from one to another, by backspacing to where they differ and typing the
+// rest.
+fn by_keys(from: Str, to: Str) -> List<Text> {
+  var same = 0
+  while from.get(same) == to.get(same) and same < from.size { same += 1 }
+  erased: List<Text> = List.filled_by(from.size - same, at => from[..from.size - at - 1])
+  erased + List.filled_by(to.size - same, at => "{to[..same + at + 1]}")
+}
+
+test "a line that changes between two that don't is the same line, however it's changed" {
+  lines = starters.lines().map(line => "{line}")
+  at = each(0, 2, 3, 4, 5, 7, 9)
+  new = each("{lines[at]}0", "{lines[at][..2]}x{lines[at][2..]}", "Fish ... 4")
+  var draft = typed(starters), edited = copy lines
+  ids = draft.ids()
+  if each(true, false) { draft.choose_role(ids[at], :dish) }
+  for text in each([new], by_keys(lines[at], new)) {
+    edited[at] = text
+    draft.retype(edited.join("\n"))
+  }
+
+  expect draft.ids() == ids
+}
+
+test "in a new version, just the lines that changed between two that didn't keep their ids" (
+  is_changed: [Bool; 10],
+) {
+  lines = starters.lines()
+  changes = List.filled_by(lines.size, at => is_changed[at] and lines[at] != "")
+  var draft = typed(starters)
+  ids = draft.ids()
+  draft.retype(
+    List.filled_by(lines.size, at => "{lines[at]}{if changes[at] { "0" } else { "" }}").join("\n")
+  )
+  for at in 0..lines.size {
+    is_beside_change = (at > 0 and changes[at - 1]) or changes.get(at + 1) == true
+    if changes[at] and is_beside_change {
+      expect not ids.has(draft.lines[at].id)
+    } else if lines[at] != "" {
+      expect draft.lines[at].id == ids[at]
+    }
+  }
+}
