@@ -90,3 +90,28 @@ test "a line that was cut in a draft from before choices were paused comes back 
   draft.retype("Larb ... 9\nSoup 5")
   expect unchosen(draft) == ["Larb"]
 }
+
+test "a price that's retyped isn't chosen even if it's changed back" {
+  (price, owner) = each(owners)
+  var draft = all_chosen(lotus)
+  for text in [lotus.replace(price, each("30", "1")), lotus] { draft.retype(text) }
+  expect unchosen(draft) == [owner]
+}
+
+test "nor is one that's retyped as it was in an older version, where it was chosen" {
+  var draft = all_chosen("GRILL\nRibs ... 6\nSatay ... 8\nWings ... 9")
+  for price in ["10", "1", "", "8"] {
+    draft.retype("GRILL\nRibs ... 7\nSatay ... {price}\nWings ... 9")
+  }
+
+  expect unchosen(draft) == ["Ribs", "Satay"]
+}
+
+test "a price stays chosen while the words on its line are retyped" {
+  word = each("SOUPS", "CURRIES", "Satay", "egg", "pineapple", "Larb", "Small", "Wings")
+  var draft = all_chosen(lotus)
+  for kept in reverse 0..word.size { draft.retype(lotus.replace(word, word[..kept])) }
+  for kept in 1..=word.size { draft.retype(lotus.replace(word, word[..kept])) }
+  draft.retype(lotus.replace("Satay", "Satay 65").replace("Larb", "Larb Gai"))
+  expect unchosen(draft) == []
+}

@@ -3,7 +3,7 @@ import json { Json }
 import ./choices { Choice, Choices, prices_in }
 import ./conversion { menu_of }
 import ./gifts { Gift, Holder, Notice, gift_to, holders_in, notices_for, strays_among }
-import ./matching { sources_of }
+import ./matching { changed_in_place, only_change, sources_of }
 import ./output/layout { Theme }
 import ./output/money { Currency }
 import ./reading/dishes { read_symbols }
@@ -22,11 +22,16 @@ pub data Correction { spot: Spot, field: Field, was: Text, now: Text }
 // The same, for what a symbol means.
 pub data Explanation { was: Mark, now: Mark }
 
+// A line that has been erased, and the position of the blank that it left.
+pub data Emptied { at: Int, line: Line }
+
 pub data Draft {
   lines: List<Line> = [],
   // Deleted lines that she had worked on, which get their work back if they're pasted in again.
   // The lines that were deleted with them are kept too.
   deleted: List<Line> = [],
+  // If she erases a line and next types in its place, it's still the same line.
+  emptied: Emptied? = none,
   next_id: Int = 1,
   roles: Map<Int, Role> = Map(),
   corrections: List<Correction> = [],
@@ -57,13 +62,17 @@ fn Draft.has_work_to_follow(self) -> Bool {
 }
 
 pub fn Draft.retype(edit self, text: Str) {
-  if not @has_work_to_follow() { return @replace_lines(text) }
+  if not @has_work_to_follow() {
+    _ = @replace_lines(text)
+    return
+  }
+
   before = @outline()
   (prices, gifts) = (@chosen_prices(before), @gifts(@holders(before)))
-  @replace_lines(text)
+  retyped = @replace_lines(text)
 
   after = @outline()
-  @follow_prices(prices, prices_in(after))
+  @follow_prices(prices, prices_in(after), retyped)
   @strays = strays_among(gifts, @holders(after))
 }
 
@@ -81,7 +90,7 @@ pub fn Draft.choose_role(edit self, line: Int, role: Role) {
   // Nothing was retyped, so a price that's now read in another way stays chosen.
   after = @outline()
   for spot, price in prices_in(after) { prices[spot] = price }
-  @follow_prices(prices, prices_in(after))
+  @follow_prices(prices, prices_in(after), Set())
   @strays = strays_among(gifts, @holders(after))
 }
 
@@ -96,8 +105,13 @@ fn Draft.chosen_prices(self, outline: Outline) -> Map<Spot, Text> {
   prices
 }
 
-fn Draft.follow_prices(edit self, before: Map<Spot, Text>, after: Map<Spot, Text>) {
-  choices = Choices { chosen: @raise.chosen, paused: @paused }.followed(before, after)
+fn Draft.follow_prices(
+  edit self,
+  before: Map<Spot, Text>,
+  after: Map<Spot, Text>,
+  retyped: Set<Int>,
+) {
+  choices = Choices { chosen: @raise.chosen, paused: @paused }.followed(before, after, retyped)
   (@raise.chosen, @paused) = (choices.chosen, choices.paused)
 }
 
@@ -133,11 +147,23 @@ pub fn Draft.dismiss(edit self, notice: Notice) {
   if notice.now_on is none { @strays.push(Gift { ..notice.gift, is_dismissed: true }) }
 }
 
-// A line that's unchanged keeps its id, and so the work that was done on it.
-fn Draft.replace_lines(edit self, text: Str) {
+// A line keeps its id, and so the work that was done on it, if it's unchanged or its neighbors are.
+// A price may be typed on any line under its dish. So if some line's figures were retyped, this
+// returns the ids of all the lines that stayed, and otherwise none.
+fn Draft.replace_lines(edit self, text: Str) -> Set<Int> {
   typed: List<Text> = text.split('\n').list().map(line => "{line}")
-  earlier = @lines + @deleted
-  sources = sources_of(typed, @lines.map(line => line.text), @deleted.map(line => line.text))
+  @follow_emptied(only_change(typed, texts_of(@lines)), typed)
+  (earlier, texts, worked_on) = (@lines + @deleted, texts_of(@lines), @lines_with_work())
+  var sources = sources_of(typed, texts, texts_of(@deleted)), are_figures_retyped = false
+  for (at, from) in changed_in_place(typed, texts, sources) {
+    (was, now) = (figures_apart(texts[from]), figures_apart(typed[at]))
+
+    // A deleted line may come back in place of one that has no work, or be typed again at the end.
+    is_replaced = not worked_on.has(earlier[from].id) and was.words != now.words
+    if sources[at] is not none and (is_replaced or at == typed.size - 1) { continue }
+    sources[at] = from
+    if was.figures != now.figures { are_figures_retyped = true }
+  }
 
   var lines = List<Line>()
   for at, source in sources {
@@ -146,10 +172,42 @@ fn Draft.replace_lines(edit self, text: Str) {
   }
 
   in_use = Set.of(lines.map(line => line.id))
-  worked_on = @lines_with_work()
+  stayed = Set.of(@lines.map(line => line.id).filter(id => in_use.has(id)))
   worked = Set.of(earlier.filter(line => worked_on.has(line.id)).map(line => line.text))
   @deleted = worth_keeping(@lines, in_use, worked) + worth_keeping(@deleted, in_use, worked)
   @lines = lines
+  if are_figures_retyped { stayed } else { Set() }
+}
+
+fn texts_of(lines: [Line]) -> List<Text> { lines.map(line => line.text) }
+
+data Parted { words: Text = "", figures: Text = "" }
+
+fn figures_apart(line: Str) -> Parted {
+  var parted = Parted {}
+  for c in line.chars {
+    if c.is_digit() {
+      parted.figures.push_char(c)
+    } else if c is not '.' | ',' | ' ' {
+      parted.words.push_char(c)
+    }
+  }
+
+  parted
+}
+
+// If the change is to a line that she has just erased, this puts that back to be changed instead.
+fn Draft.follow_emptied(edit self, changed: Size?, typed: [Text]) {
+  emptied = @emptied.take()
+  at = changed else return
+  if emptied is some(it) and it.at == at {
+    @deleted.retain(line => line.id != it.line.id)
+    @lines[at] = it.line
+  }
+
+  if typed[at].is_blank() and not @lines[at].text.is_blank() {
+    @emptied = Emptied { at, line: @lines[at] }
+  }
 }
 
 // Lines that are deleted together are all kept if one has work, or has a twin that does. The others

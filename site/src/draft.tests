@@ -6,10 +6,10 @@ fn typed(text: Str) -> Draft {
 
 fn Draft.ids(self) -> List<Int> { @lines.map(line => line.id) }
 
-test "a line keeps its id unless it's retyped, even if another is just like it" {
+test "a line that's retyped keeps its own id, even if another was just like it" {
   var draft = typed("SOUPS\nChicken 5\nCURRIES\nChicken 5")
   draft.retype("SOUPS\nBeef 6\nCURRIES\nChicken 5")
-  expect draft.ids() == [1, 5, 3, 4]
+  expect draft.ids() == [1, 2, 3, 4]
 }
 
 test "a line that's cut and pasted keeps its corrections" {
@@ -156,4 +156,26 @@ test "in a new version, just the lines that changed between two that didn't keep
       expect draft.lines[at].id == ids[at]
     }
   }
+}
+
+test "a line that's cut, and leaves a blank, keeps its id where it's pasted" {
+  var draft = typed("Larb 9\nSoup 5\nPho 6")
+  draft.choose([Spot { line: 2 }], true)
+  for text in ["Larb 9\n\nPho 6", "Larb 9\n\nPho 6\nSoup 5"] { draft.retype(text) }
+  expect draft.ids()[3] == 2 and draft.raise.chosen == [Spot { line: 2 }]
+}
+
+test "a menu that's typed out again from the top gets its work back" {
+  text = "TACOS all 3\nPollo\nPollo Asado\nFish ... 12"
+  var draft = typed(text)
+  for id in 2..=4 { draft.choose_role(id, :dish) }
+  draft.choose([Spot { line: 4 }], true)
+  for keys in by_keys("", text) { draft.retype(keys) }
+  expect draft.ids() == [1, 2, 3, 4] and draft.raise.chosen == [Spot { line: 4 }]
+}
+
+test "where every line is between blanks, work doesn't slip onto the next dish" {
+  var draft = typed("GRILL\n\nRibs 6\n\nSatay 8\n\nWings 9\n\nDRINKS")
+  draft.retype("GRILL\n\nCorn 3\n\nRibs 7\n\nSatay 9\n\nWings 10\n\nDRINKS")
+  expect not draft.ids().any(id => id is 3 | 5 | 7)
 }

@@ -70,3 +70,49 @@ fn pair_up<T: Key + Copy + Owned>(edit sources: [Size?], typed: [T], earlier: [T
     if sources[at] is none and edit free.get(line) is some(places) { sources[at] = places.pop() }
   }
 }
+
+// The lines that changed while those above and below them didn't, each as its position in `typed`
+// and in `lines`. `sources` has where the unchanged lines were.
+pub fn changed_in_place(typed: [Text], lines: [Text], sources: [Size?]) -> List<(Size, Size)> {
+  // Blank lines are all alike, so only the others show where a line was.
+  var anchors: List<(Int, Int)> = [(-1, -1)]
+  for at, source in sources {
+    if source is some(from) and from < lines.size and not typed[at].is_blank() {
+      anchors.push((at, from))
+    }
+  }
+
+  anchors.push((typed.size, lines.size))
+  var pairs = List<(Size, Size)>(), taken = Set.of(sources.filter_map(source => source))
+  for next in 1..anchors.size {
+    (above, below) = (anchors[next - 1], anchors[next])
+    for at in above.0 + 1..below.0 {
+      from = places_between(above, below, at).first_where(from => {
+        lines.get(from)?.is_blank() == false
+          and not (typed[at].is_blank() or taken.has(from))
+          and lines.get(from - 1) == typed.get(at - 1)
+          and lines.get(from + 1) == typed.get(at + 1)
+      }) else continue
+      taken.add(from)
+      pairs.push((at, from))
+    }
+  }
+
+  pairs
+}
+
+// Where a line may have been. If lines came or went between its anchors, it has to be next to one.
+fn places_between(above: (Int, Int), below: (Int, Int), at: Int) -> List<Int> {
+  (from_above, from_below) = (above.1 + (at - above.0), below.1 - (below.0 - at))
+  var places = List<Int>()
+  if at == above.0 + 1 or from_above == from_below { places.push(from_above) }
+  if at == below.0 - 1 { places.push(from_below) }
+  places
+}
+
+// The position of the one line that differs, if there's no other change.
+pub fn only_change(typed: [Text], lines: [Text]) -> Size? {
+  if typed.size != lines.size { return none }
+  changed = List.filled_by(typed.size, at => at).filter(at => typed[at] != lines[at])
+  if changed.size == 1 { changed[0] } else { none }
+}
