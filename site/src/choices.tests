@@ -115,3 +115,18 @@ test "a price stays chosen while the words on its line are retyped" {
   draft.retype(lotus.replace("Satay", "Satay 65").replace("Larb", "Larb Gai"))
   expect unchosen(draft) == []
 }
+
+test "a choice stays with its extra when others on its line come, go or move" {
+  (extras, others) = each(
+    ("egg 2, ham 2", ["Add egg"]),
+    ("ham 2", []),
+    ("kale 2, ham 2, egg 2", ["Add kale", "Add egg"]),
+    ("egg 2", ["Add egg"]),
+    ("hams 2, egg 2", ["Add egg"]),
+    ("ham 3, egg 2", ["Add ham", "Add egg"]),
+  )
+  var draft = all_chosen("GRILL\nSatay ... 8\nAdd ham 2, egg 2")
+  draft.choose([Spot { line: 3, part: 2 }], false)
+  draft.retype("GRILL\nSatay ... 8\nAdd {extras}")
+  expect unchosen(draft) == others.map(name => "{name}")
+}

@@ -3,7 +3,7 @@ import json { Json }
 import ./choices { Choice, Choices, prices_in }
 import ./conversion { menu_of }
 import ./gifts { Gift, Holder, Notice, gift_to, holders_in, notices_for, strays_among }
-import ./matching { changed_in_place, only_change, sources_of }
+import ./matching { Moves, changed_in_place, moves_between, only_change, sources_of }
 import ./output/layout { Theme }
 import ./output/money { Currency }
 import ./reading/dishes { read_symbols }
@@ -58,7 +58,7 @@ pub fn Draft.outline(self) -> Outline {
 // Reading the menu is slow, so it's only done for a change that could disturb some work.
 fn Draft.has_work_to_follow(self) -> Bool {
   not (@raise.chosen.is_empty() and @paused.is_empty() and @strays.is_empty())
-    or @corrections.any(it => it.field == :symbols)
+    or @corrections.any(it => it.field == :symbols or it.spot.part > 0)
 }
 
 pub fn Draft.retype(edit self, text: Str) {
@@ -68,12 +68,27 @@ pub fn Draft.retype(edit self, text: Str) {
   }
 
   before = @outline()
-  (prices, gifts) = (@chosen_prices(before), @gifts(@holders(before)))
+  var prices = @chosen_prices(before)
+  @strays = @gifts(@holders(before))
   retyped = @replace_lines(text)
 
   after = @outline()
+  @follow_extras(moves_between(before, after), edit prices)
   @follow_prices(prices, prices_in(after), retyped)
-  @strays = strays_among(gifts, @holders(after))
+  @strays = strays_among(@strays, @holders(after))
+}
+
+// Where a symbol is kept once its extra has gone, and another has taken its spot.
+const nowhere = Spot { line: 0, part: -1 }
+
+fn Draft.follow_extras(edit self, moves: Moves, edit prices: Map<Spot, Text>) {
+  @corrections = @corrections.filter_map(it => Correction { ..it, spot: try moves.of(it.spot) })
+  @raise.chosen = @raise.chosen.filter_map(spot => moves.of(spot))
+  @paused = @paused.filter_map(it => Choice { ..it, spot: try moves.of(it.spot) })
+  for edit gift in @strays { gift.spot = moves.of(gift.spot) else nowhere }
+  for spot, price in replace(edit prices, Map()) {
+    if moves.of(spot) is some(to) { prices[to] = price }
+  }
 }
 
 pub fn Draft.choose_role(edit self, line: Int, role: Role) {

@@ -6,6 +6,10 @@ fn Draft.menu(self) -> Menu { menu_of(@outline(), self) }
 
 fn Draft.told(self) -> List<Text> { @notices(@menu()).map(notice => notice.text()) }
 
+fn Draft.marked(self) -> List<Text> {
+  @menu().items().filter(item => item.symbols.has("†")).map(item => item.name)
+}
+
 // Types in the Symbols field of the first thing that has this name.
 fn Draft.give(edit self, name: Str, symbols: Str) {
   entry =
@@ -78,4 +82,78 @@ test "a saved symbol is named if its line is no longer read as it was then" {
   draft.retype(grill)
   draft.correct(Correction { spot: Spot { line: 3 }, field: :symbols, was: "V", now: "V †" })
   expect draft.told() == ["Satay's † is no longer on the menu."]
+}
+
+test "a symbol stays with its extra when others on its line move, and is named if that goes" {
+  var draft = with_warning("GRILL\nSatay ... 8\nAdd sauce 1, rice 2", "Add sauce")
+  draft.retype("GRILL\nSatay ... 8\nAdd rice 2, sauce 1")
+  expect draft.marked() == ["Add sauce"] and draft.told() == []
+  draft.retype("GRILL\nSatay ... 8\nAdd rice 2, egg 1, ham 1")
+  expect draft.marked() == [] and draft.told() == ["Add sauce's † is no longer on the menu."]
+}
+
+// The next test edits a menu at random. Its text never has a †, so each one was added.
+const edits: List<Text> = [
+  "",
+  "GRILL",
+  "SOUPS all 5",
+  "Satay ... 8",
+  "Satay ... 9",
+  "Satay* ... 8",
+  "Satai ... 8",
+  "Satay",
+  "Wings ... 9",
+  " ... 8",
+  "  with lime",
+  "Add sauce 1",
+  "Add sauce 1, rice 2",
+  "Add rice 2, sauce 1",
+]
+
+type Edit = change(u8, u8) | insert(u8, u8) | delete(u8) | move(u8, u8) | give(u8) | dismiss
+
+fn Draft.edited(self, edit_made: Edit) -> Text {
+  var lines = @lines.map(line => line.text)
+  match edit_made {
+    :change(at, to) => lines[at % @lines.size] = edits[to % edits.size]
+    :insert(at, to) => lines.insert(at % @lines.size, edits[to % edits.size])
+    :delete(at) => _ = lines.remove(at % @lines.size)
+    :move(at, to) => {
+      line = lines.remove(at % @lines.size)
+      lines.insert(to % @lines.size, line)
+    }
+    else => {}
+  }
+
+  lines.join("\n")
+}
+
+test "no edit takes a symbol from a name, or gives it to another, with no notice" (
+  steps: [Edit; 12],
+) {
+  var draft = with_warning("{grill}\nAdd sauce 1, rice 2", "Satay")
+  draft.give("Add sauce", "†")
+  for step in steps {
+    items = draft.menu().items()
+    if step is :give(at) and not items.is_empty() and items[at % items.size].name != "" {
+      draft.give(items[at % items.size].name, "†")
+    } else if step is :dismiss {
+      for notice in draft.notices(draft.menu()) { draft.dismiss(notice) }
+      expect draft.told() == []
+    }
+
+    (before, known) = (draft.marked(), draft.notices(draft.menu()))
+    gave = known.map(notice => notice.gift.name) + draft.strays.map(gift => gift.name)
+    draft.retype(draft.edited(step))
+    (after, notices) = (draft.marked(), draft.notices(draft.menu()))
+    for name in before {
+      // One that she has already been told of goes by the name that she gave it to.
+      was_told = known.any(notice => notice.now_on?.name == name)
+      expect after.has(name) or was_told or notices.any(notice => notice.gift.name == name)
+    }
+
+    for name in after {
+      expect before.has(name) or gave.has(name) or notices.any(it => it.now_on?.name == name)
+    }
+  }
 }

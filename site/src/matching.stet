@@ -1,4 +1,6 @@
-// Finds which of the lines in a new text were there before.
+// Finds which of the lines in a new text were there before, and which of the extras on them.
+import ./reading/outline { Outline }
+import ./rules/menu { Spot }
 
 // A line's text, and the nearest line above it that's in both the old text and the new just once.
 // That tells the "Chicken 5" among the soups from the one among the curries.
@@ -115,4 +117,38 @@ pub fn only_change(typed: [Text], lines: [Text]) -> Size? {
   if typed.size != lines.size { return none }
   changed = List.filled_by(typed.size, at => at).filter(at => typed[at] != lines[at])
   if changed.size == 1 { changed[0] } else { none }
+}
+
+// The extras that are at other spots in `after` than in `before`, or that have lost theirs.
+pub data Moves { spots: Map<Spot, Spot?> = Map() }
+
+pub fn Moves.of(self, spot: Spot) -> Spot? { @spots.get(spot) else spot }
+
+// An extra's spot is its place on its line. It goes by its name if others come, go or move there.
+pub fn moves_between(before: Outline, after: Outline) -> Moves {
+  var moves = Moves {}
+  earlier = extras_by_line(before)
+  for line, names in extras_by_line(after) {
+    were = earlier.get(line) else continue
+    if were == names { continue }
+    var sources = List<Size?>.filled(names.size, none)
+    pair_up(edit sources, names, were)
+    for at in 0..max(were.size, names.size) {
+      is_taken = sources.get(at) is some(source)
+        and (source is not none or (at < were.size and were.size != names.size))
+      to = sources.find(at).map(found => Spot { line, part: found + 1 })
+      if to is not none or is_taken { moves.spots[Spot { line, part: at + 1 }] = to }
+    }
+  }
+
+  moves
+}
+
+fn extras_by_line(outline: Outline) -> Map<Int, List<Text>> {
+  var names = Map<Int, List<Text>>()
+  for entry in outline.entries {
+    if entry.spot.part > 0 { names.get_or_insert(entry.spot.line, []).push(entry.fields.name) }
+  }
+
+  names
 }

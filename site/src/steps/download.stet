@@ -55,7 +55,7 @@ fn download_changes() {
 }
 
 pub view StraySymbols() {
-  for notice in work.notices key (notice.gift.spot, notice.gift.symbol) {
+  for i, notice in work.notices key i {
     <div class="reminder">
       <p>{notice.text()}</p>
       <button
