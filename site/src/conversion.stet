@@ -1,10 +1,8 @@
 // Reads a draft's text, and applies the owner's corrections to make her menu and her key.
 import ./draft { Draft }
 import ./reading/dishes { read_symbols }
-import ./reading/outline { Entry, Outline, outline_of, title_spot }
+import ./reading/outline { Entry, Outline, title_spot }
 import ./reading/prices { read_asking }
-import ./reading/roles { roles_of }
-import ./reading/scans { scan }
 import ./reading/sizes { read_sizes }
 import ./reading/tokens { tokens_of }
 import ./rules/card { Card, publish }
@@ -86,8 +84,7 @@ pub fn symbols_among_words(item: Item) -> List<Text> {
 pub fn card_for(text: Str, raise: Raise = Raise {}) -> Card {
   var draft = Draft {}
   draft.retype(text)
-  scans = scan(draft.lines)
-  outline = outline_of(scans, roles_of(scans, draft.roles))
+  outline = draft.outline()
   menu = menu_of(outline, draft)
   publish(menu, typed_legend(outline, menu), raise)
 }

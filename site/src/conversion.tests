@@ -1,63 +1,9 @@
 import ./draft { Correction }
-import ./reading/prices { typed_prices }
+import ./helpers { listed, read, shown, typed, verdicts }
 import ./review { extras_in }
-import ./rules/card { Listing }
 import ./rules/menu { Price, Spot }
-import ./rules/quote { judge }
 
 const sample: Str = embed "sample.txt"
-
-fn read(draft: Draft) -> (Outline, Menu) {
-  scans = scan(draft.lines)
-  outline = outline_of(scans, roles_of(scans, draft.roles))
-  (outline, menu_of(outline, draft))
-}
-
-fn typed(text: Str) -> Draft {
-  var draft = Draft {}
-  draft.retype(text)
-  draft
-}
-
-fn verdicts(draft: Draft) -> List<Text> {
-  read(draft).1.sections.flat_map(section => section.dishes.map(dish => {
-    cost = match judge(dish.item, section.heading) {
-      :quoted(quote) => typed_prices(quote.prices)
-      :held(_) => "held"
-    }
-
-    "{dish.item.name} {cost}"
-  }))
-}
-
-// The dishes and extras on the card of a menu that nobody has corrected.
-fn listed(menu: Str) -> List<Text> {
-  card_for(menu).courses.flat_map(course => course.listings()).map(summary)
-}
-
-// All that's on such a card under its title, line by line. Nothing may be held.
-fn shown(menu: Str) -> List<Text> {
-  expect not verdicts(typed(menu)).any(verdict => verdict.ends_with(" held"))
-  card = card_for(menu)
-  courses = card.courses.flat_map(course => {
-    heading = "# {course.name}{if course.note == "" { "" } else { " - {course.note}" }}"
-    plates = course.plates.flat_map(
-      plate => [summary(plate.listing)] + plate.extras.map(extra => "  + {summary(extra)}")
-    )
-    [heading] + plates + course.extras.map(extra => "+ {summary(extra)}")
-  })
-
-  card.intro + courses + card.footer.map(line => "Footer: {line}")
-}
-
-// Such as "Tom Yum, Cup 5, Bowl 8 [Spicy] - with lime".
-fn summary(listing: Listing) -> Text {
-  offers =
-    listing.offers.map(offer => ", {"{offer.size} ".trim_start()}{typed_prices([offer.now])}")
-  marks = listing.marks.map(mark => " [{mark.meaning}]")
-  description = if listing.description == "" { "" } else { " - {listing.description}" }
-  "{listing.name}{offers.join("")}{marks.join("")}{description}"
-}
 
 test "every dish in the sample has the price that was meant, or is held" {
   expect verdicts(typed(sample)) == [

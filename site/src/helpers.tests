@@ -1,4 +1,11 @@
 import test_tabs { BrowserTab, css, open_tab }
+import ./conversion { card_for, menu_of }
+import ./draft { Draft }
+import ./reading/outline { Outline }
+import ./reading/prices { typed_prices }
+import ./rules/card { Listing }
+import ./rules/menu { Menu }
+import ./rules/quote { judge }
 
 // The words in a page's body, with one space for each run of tags and spaces.
 pub fn words_in(html: Str) -> Text {
@@ -17,3 +24,54 @@ pub fn open_at(step: Str, menu: Str) -> BrowserTab {
 
 // Each dish in the preview, as its name and then its prices.
 pub fn previewed(tab: BrowserTab) -> List<Text> { tab.texts(css(".menu-line")) }
+
+pub fn read(draft: Draft) -> (Outline, Menu) {
+  outline = draft.outline()
+  (outline, menu_of(outline, draft))
+}
+
+pub fn typed(text: Str) -> Draft {
+  var draft = Draft {}
+  draft.retype(text)
+  draft
+}
+
+pub fn verdicts(draft: Draft) -> List<Text> {
+  read(draft).1.sections.flat_map(section => section.dishes.map(dish => {
+    cost = match judge(dish.item, section.heading) {
+      :quoted(quote) => typed_prices(quote.prices)
+      :held(_) => "held"
+    }
+
+    "{dish.item.name} {cost}"
+  }))
+}
+
+// The dishes and extras on the card of a menu that nobody has corrected.
+pub fn listed(menu: Str) -> List<Text> {
+  card_for(menu).courses.flat_map(course => course.listings()).map(summary)
+}
+
+// All that's on such a card under its title, line by line. Nothing may be held.
+pub fn shown(menu: Str) -> List<Text> {
+  expect not verdicts(typed(menu)).any(verdict => verdict.ends_with(" held"))
+  card = card_for(menu)
+  courses = card.courses.flat_map(course => {
+    heading = "# {course.name}{if course.note == "" { "" } else { " - {course.note}" }}"
+    plates = course.plates.flat_map(
+      plate => [summary(plate.listing)] + plate.extras.map(extra => "  + {summary(extra)}")
+    )
+    [heading] + plates + course.extras.map(extra => "+ {summary(extra)}")
+  })
+
+  card.intro + courses + card.footer.map(line => "Footer: {line}")
+}
+
+// Such as "Tom Yum, Cup 5, Bowl 8 [Spicy] - with lime".
+fn summary(listing: Listing) -> Text {
+  offers =
+    listing.offers.map(offer => ", {"{offer.size} ".trim_start()}{typed_prices([offer.now])}")
+  marks = listing.marks.map(mark => " [{mark.meaning}]")
+  description = if listing.description == "" { "" } else { " - {listing.description}" }
+  "{listing.name}{offers.join("")}{marks.join("")}{description}"
+}

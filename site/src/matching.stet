@@ -95,6 +95,7 @@ pub fn changed_in_place(typed: [Text], lines: [Text], sources: [Size?]) -> List<
           and lines.get(from - 1) == typed.get(at - 1)
           and lines.get(from + 1) == typed.get(at + 1)
       }) else continue
+
       taken.add(from)
       pairs.push((at, from))
     }
@@ -147,7 +148,9 @@ pub fn moves_between(before: Outline, after: Outline) -> Moves {
 fn extras_by_line(outline: Outline) -> Map<Int, List<Text>> {
   var names = Map<Int, List<Text>>()
   for entry in outline.entries {
-    if entry.spot.part > 0 { names.get_or_insert(entry.spot.line, []).push(entry.fields.name) }
+    if entry.spot.part > 0 {
+      names.get_or_insert(entry.spot.line, []).push(entry.fields.name)
+    }
   }
 
   names

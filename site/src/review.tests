@@ -5,15 +5,13 @@ import ./draft { Correction, Draft }
 import ./helpers { words_in }
 import ./output/money { Money }
 import ./output/page { page_of }
-import ./reading/outline { Outline, outline_of }
-import ./reading/roles { Role, roles_of }
-import ./reading/scans { scan }
+import ./reading/outline { Outline }
+import ./reading/roles { Role }
 import ./rules/card { Card }
 
 // The page's words, and the fields that the last step says are left off it.
 fn told(draft: Draft) -> (Text, Text) {
-  scans = scan(draft.lines)
-  outline = outline_of(scans, roles_of(scans, draft.roles))
+  outline = draft.outline()
   menu = menu_of(outline, draft)
   card = publish(menu, typed_legend(outline, menu), Raise {})
   page = page_of(card, :garden, Money { currency: :plain }).into_text()
@@ -115,9 +113,8 @@ test "wherever a label's symbol is shown as typed, the page has its meaning at t
   var draft = Draft {}
   draft.retype("SOUPS\nPho ... 5/8 (add egg 1/2)\n\nSALADS\nLarb† ... 9\n\n† = has nuts")
   draft.correct(Correction { spot: Spot { line: 1 }, field: :sizes, was: "", now: "Cup / Bowl" })
-  scans = scan(draft.lines)
-  entry = outline_of(scans, roles_of(scans, draft.roles)).entries.first_where(it => it.spot == spot)
-    else panic("the spot is on the menu")
+  entry =
+    draft.outline().entries.first_where(it => it.spot == spot) else panic("the spot is on the menu")
   expect not told(draft).0.contains("†")
   draft.correct(Correction { spot, field, was: entry.fields.get(field), now: "Plain / Satay†" })
   expect told(draft).0.ends_with("† has nuts")

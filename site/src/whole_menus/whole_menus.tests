@@ -2,31 +2,22 @@
 import csv
 import random
 import test_tabs { BrowserTab, css }
-import ../conversion { menu_of, typed_legend }
+import ../conversion { typed_legend }
 import ../draft { Correction, Draft, Explanation }
-import ../helpers { open_at, words_in }
+import ../helpers { open_at, read, words_in }
 import ../output/changes_file { changes_file }
 import ../output/money { currency_in, money_for }
 import ../output/page { page_of }
 import ../reading/fields { Field }
-import ../reading/outline { Outline, outline_of }
-import ../reading/roles { roles_of }
-import ../reading/scans { scan }
 import ../review { left_off }
 import ../rules/card { publish }
 import ../rules/changes { changes_on }
 import ../rules/marks { Mark }
-import ../rules/menu { Menu, Spot }
+import ../rules/menu { Spot }
 import ../rules/raise { Amount, Ending, Increase, Percent }
 import ./meant { Kind, Meant, Rise, Thing }
 import ./working { Work, work_on }
 import ./typing { Dice, made_up }
-
-fn read(draft: Draft) -> (Outline, Menu) {
-  scans = scan(draft.lines)
-  outline = outline_of(scans, roles_of(scans, draft.roles))
-  (outline, menu_of(outline, draft))
-}
 
 fn spot_of(thing: Thing) -> Spot { Spot { line: thing.line, part: thing.part } }
 
