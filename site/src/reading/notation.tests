@@ -1,3 +1,4 @@
+import ../conversion { card_for }
 import ../helpers { listed }
 
 test "a sign, or a capital at the end of a name, marks its dish if the key explains it" {
@@ -22,4 +23,48 @@ test "a sign, or a capital at the end of a name, marks its dish if the key expla
   ]
   expect listed("Lotus\n\nMAINS\nWings ~ 9\nSteak Henry V ..... 20")
     == ["Wings, 9", "Steak Henry V, 20"]
+}
+
+// The @ is a symbol in each of these.
+const places: List<Text> = [
+  "Satay@ ... 9", "Satay @ ... 9", "@Satay ... 9", "@ Satay ... 9", "Satay ... 9@", "Satay @ 9",
+  "Satay (@) ... 9", "Satay (V, @) ... 9", "Satay†@ ... 9", "Satay@@ ... 9", "Satay (4 pcs)@ ... 9",
+  "@Satay ... 9@", "Satay@ on skewers ... 9", "Satay - with sauce@ ... 9", "Satay@",
+  "Satay ... 9\n  with sauce@", "Satay ... 9\n  add sauce@ 1", "Pho\n\nGRILL@\nSatay ... 9",
+]
+
+const keys: List<Text> = [
+  "@ = has nuts",
+  "@= has nuts",
+  "(@) = has nuts",
+  "Key: V = vegan, @ = has nuts",
+  "† spicy   @ = has nuts",
+]
+
+test "a sign that the key explains is read just as a star would be" {
+  sign = each("~", "°", "∆", "⁴", "¹⁰", "•", "!", "&", "♯", "®")
+  for at, place in places {
+    menu = "Lotus\n\nMAINS all 7\nRice\n{place}\n\n{keys[(at + sign.size) % keys.size]}"
+    starred = "{card_for(menu.replace("@", "*"))}"
+    expect "{card_for(menu.replace("@", sign))}" == starred.replace("*", sign)
+  }
+}
+
+test "a capital that the key explains marks a dish from the end of its name, and nowhere else" {
+  (line, meant) = each(
+    ("Satay @ ... 9", "Satay, 9 [Has nuts]"),
+    ("Satay @", "Satay, 7 [Has nuts]"),
+    ("Satay @, GF 9", "Satay, 9 [Has nuts] []"),
+    ("Satay @† - on skewers ... 9", "Satay, 9 [Has nuts] [] - on skewers"),
+    ("Satay (4 pcs) @ ... 9", "Satay, 9 [Has nuts] - 4 pcs"),
+    ("Fish @ Chips ... 9", "Fish @ Chips, 9"),
+    ("@ Satay ... 9", "@ Satay, 9"),
+    ("Satay - with sauce @ ... 9", "Satay, 9 - with sauce @"),
+    ("Satay ... 9 @", "Satay, 9 - @"),
+    ("Satay @ (on request) ... 9", "Satay, 9 - @ (on request)"),
+    ("Satay can be made @ ... 9", "Satay, 9 - can be made @"),
+  )
+  capital = each("N", "A", "Δ")
+  menu = "Lotus\n\nMAINS all 7\nRice\n{line}\n\n@ = has nuts".replace("@", capital)
+  expect listed(menu)[1] == meant.replace("@", capital)
 }
