@@ -1,6 +1,7 @@
 // Reads a draft's text, and applies the owner's corrections to make her menu and her key.
 import ./draft { Draft }
 import ./reading/dishes { read_symbols }
+import ./reading/notation { Notation }
 import ./reading/outline { Entry, Outline, title_spot }
 import ./reading/prices { read_asking }
 import ./reading/sizes { read_sizes }
@@ -13,7 +14,7 @@ import ./rules/raise { Raise }
 pub fn menu_of(outline: Outline, draft: Draft) -> Menu {
   var sections = List<Section>()
   for entry in outline.entries {
-    item = item_of(entry, draft)
+    item = item_of(entry, draft, outline.notation)
     if entry.kind == :heading {
       sections.push(Section { heading: item })
       continue
@@ -31,13 +32,13 @@ pub fn menu_of(outline: Outline, draft: Draft) -> Menu {
   Menu { title: title.trim(), intro: outline.intro, sections, footer: outline.footer }
 }
 
-fn item_of(entry: Entry, draft: Draft) -> Item {
+fn item_of(entry: Entry, draft: Draft, notation: Notation) -> Item {
   Entry { spot, fields, .. } = entry
   Item {
     spot,
     name: draft.corrected(spot, :name, fields.name).trim(),
     description: draft.corrected(spot, :description, fields.description).trim(),
-    symbols: read_symbols(draft.corrected(spot, :symbols, fields.symbols)),
+    symbols: read_symbols(draft.corrected(spot, :symbols, fields.symbols), notation),
     asking: read_asking(draft.corrected(spot, :price, fields.price)),
     sizes: read_sizes(draft.corrected(spot, :sizes, fields.sizes)),
   }
@@ -49,7 +50,7 @@ pub fn typed_legend(outline: Outline, menu: Menu) -> List<Mark> {
   // say.
   claim every mark in result { mark == typed_mark(mark.symbol, outline.legend) }
 
-  used = menu.items().flat_map(item => item.symbols + symbols_among_words(item))
+  used = menu.items().flat_map(item => item.symbols + symbols_among_words(item, outline.notation))
   var symbols = List<Text>()
   for symbol in outline.legend.map(mark => mark.symbol) + used {
     if not symbols.has(symbol) { symbols.push(symbol) }
@@ -75,8 +76,8 @@ fn typed_mark(symbol: Str, key: [Mark]) -> Mark {
 }
 
 // These stay in the description as they were typed. They need explaining, but mark nothing.
-pub fn symbols_among_words(item: Item) -> List<Text> {
-  tokens_of(item.description)
+pub fn symbols_among_words(item: Item, notation: Notation) -> List<Text> {
+  tokens_of(item.description, notation)
     .flat_map(token => if token.kind is :symbols(symbols) { symbols } else { [] })
 }
 

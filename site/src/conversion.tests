@@ -59,7 +59,7 @@ test "a symbol at each end of a dish's line, or a # in the key, isn't taken for 
 }
 
 test "a symbol that stays in a name is explained at the foot" {
-  card = card_for("SALADS\nLarb (N) ... 9\nGado Gado N ... 8\n\nN = has nuts")
+  card = card_for("SALADS\nLarb (N) ... 9\nGado Gado N ... 8\n\nN - has nuts")
   expect card.legend.map(mark => mark.meaning) == ["Has nuts"]
 }
 

@@ -12,7 +12,7 @@ import ./reading/outline { Outline, outline_of }
 import ./reading/roles { Role, roles_of }
 import ./reading/scans { Line, scan }
 import ./rules/marks { Mark }
-import ./rules/menu { Menu, Spot }
+import ./rules/menu { Spot }
 import ./rules/raise { Raise }
 
 // A correction applies only while the field is still read as `was`. So if she retypes a price in
@@ -51,7 +51,7 @@ pub Draft is Json
 pub fn Draft.text(self) -> Text { @lines.map(line => line.text).join("\n") }
 
 pub fn Draft.outline(self) -> Outline {
-  scans = scan(@lines)
+  scans = scan(@lines, @roles)
   outline_of(scans, roles_of(scans, @roles))
 }
 
@@ -69,7 +69,7 @@ pub fn Draft.retype(edit self, text: Str) {
 
   before = @outline()
   var prices = @chosen_prices(before)
-  @strays = @gifts(@holders(before))
+  @strays = @gifts(before)
   retyped = @replace_lines(text)
 
   after = @outline()
@@ -99,7 +99,7 @@ pub fn Draft.choose_role(edit self, line: Int, role: Role) {
 
   before = @outline()
   var prices = @chosen_prices(before)
-  gifts = @gifts(@holders(before))
+  gifts = @gifts(before)
   @roles[line] = role
 
   // Nothing was retyped, so a price that's now read in another way stays chosen.
@@ -133,14 +133,16 @@ fn Draft.follow_prices(
 fn Draft.holders(self, outline: Outline) -> List<Holder> { holders_in(menu_of(outline, self)) }
 
 // Each symbol that she has added. One that hasn't strayed belongs to what's at its spot.
-fn Draft.gifts(self, holders: [Holder]) -> List<Gift> {
+fn Draft.gifts(self, outline: Outline) -> List<Gift> {
+  if not @corrections.any(it => it.field == :symbols) { return @strays }
+  holders = @holders(outline)
   var gifts = copy @strays
   for Correction { spot, field, was, now } in @corrections {
     if field != :symbols { continue }
     holder = holders.first_where(it => it.spot == spot) else continue
-    for symbol in read_symbols(now) {
+    for symbol in read_symbols(now, outline.notation) {
       has_strayed = @strays.any(it => it.spot == spot and it.symbol == symbol)
-      if not (has_strayed or read_symbols(was).has(symbol)) {
+      if not (has_strayed or read_symbols(was, outline.notation).has(symbol)) {
         gifts.push(gift_to(holder, symbol, holders))
       }
     }
@@ -150,10 +152,10 @@ fn Draft.gifts(self, holders: [Holder]) -> List<Gift> {
 }
 
 // She needs no telling about a line while she's leaving it out.
-pub fn Draft.notices(self, menu: Menu) -> List<Notice> {
-  holders = holders_in(menu)
+pub fn Draft.notices(self, outline: Outline) -> List<Notice> {
   left_out = @lines.map(line => line.id).filter(id => @roles.get(id) == :skip)
-  notices_for(@gifts(holders).filter(gift => not left_out.has(gift.spot.line)), holders)
+  gifts = @gifts(outline).filter(gift => not left_out.has(gift.spot.line))
+  if gifts.is_empty() { [] } else { notices_for(gifts, @holders(outline)) }
 }
 
 // A symbol that's on something else now belongs there. One that's gone may yet turn up.

@@ -4,7 +4,7 @@ import ./reading/roles { Role }
 
 fn Draft.menu(self) -> Menu { menu_of(@outline(), self) }
 
-fn Draft.told(self) -> List<Text> { @notices(@menu()).map(notice => notice.text()) }
+fn Draft.told(self) -> List<Text> { @notices(@outline()).map(notice => notice.text()) }
 
 fn Draft.marked(self) -> List<Text> {
   @menu().items().filter(item => item.symbols.has("†")).map(item => item.name)
@@ -36,7 +36,7 @@ test "a symbol that's lost again after it was dismissed and came back is named a
   for _ in 0..2 {
     draft.retype("")
     expect draft.told() == ["Satay's † is no longer on the menu."]
-    draft.dismiss(draft.notices(draft.menu())[0])
+    draft.dismiss(draft.notices(draft.outline())[0])
     draft.retype("Joe's")
     expect draft.told() == []
     draft.retype(grill)
@@ -138,14 +138,14 @@ test "no edit takes a symbol from a name, or gives it to another, with no notice
     if step is :give(at) and not items.is_empty() and items[at % items.size].name != "" {
       draft.give(items[at % items.size].name, "†")
     } else if step is :dismiss {
-      for notice in draft.notices(draft.menu()) { draft.dismiss(notice) }
+      for notice in draft.notices(draft.outline()) { draft.dismiss(notice) }
       expect draft.told() == []
     }
 
-    (before, known) = (draft.marked(), draft.notices(draft.menu()))
+    (before, known) = (draft.marked(), draft.notices(draft.outline()))
     gave = known.map(notice => notice.gift.name) + draft.strays.map(gift => gift.name)
     draft.retype(draft.edited(step))
-    (after, notices) = (draft.marked(), draft.notices(draft.menu()))
+    (after, notices) = (draft.marked(), draft.notices(draft.outline()))
     for name in before {
       // One that she has already been told of goes by the name that she gave it to.
       was_told = known.any(notice => notice.now_on?.name == name)

@@ -27,7 +27,7 @@ live lines = @draft.lines
 live chosen_roles = @draft.roles
 
 pub live text = @draft.text()
-pub live scans = scan(@lines)
+pub live scans = scan(@lines, @chosen_roles)
 pub live roles = roles_of(@scans, @chosen_roles)
 pub live outline = outline_of(@scans, @roles)
 pub live menu = menu_of(@outline, @draft)
@@ -43,7 +43,7 @@ pub live held = @off_page.dishes
 pub live extras = @menu.sections.flat_map(extras_in)
 pub live held_extras = @off_page.held_extras
 pub live unexplained = @legend.filter(mark => mark.needs_explaining())
-pub live notices = @draft.notices(@menu)
+pub live notices = @draft.notices(@outline)
 pub live changes = changes_on(@card)
 pub live is_empty = @scans.is_empty()
 

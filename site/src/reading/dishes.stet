@@ -2,10 +2,11 @@
 import unicode
 import ./amounts { currency_signs }
 import ./fields { Fields, append }
+import ./notation { Notation }
 import ./prices { find_run, run_at, typed_prices }
 import ./sizes { is_size }
 import ./surcharges { hints_at_surcharge }
-import ./symbols { is_hedged, is_mark, is_of_words, leading_marks, qualifies_marks }
+import ./symbols { is_hedged, is_mark, is_mark_after_name, is_of_words, leading_marks, qualifies_marks }
 import ./times { is_part_of_hours }
 import ./tokens { Gap, Token, bracket_length, starts_with_amount, text_of, tokens_of, trimmed }
 
@@ -118,12 +119,13 @@ pub fn is_shouted(text: Str) -> Bool {
   text.char_list().count(unicode.is_upper) >= 3 and not text.chars.any(unicode.is_lower)
 }
 
-// A bare "GF" after a name is a symbol. A lone "V" isn't, since it may be as in "Henry V".
+// A bare "GF" after a name is a symbol. A lone "V" may be as in "Henry V", so it's one only if the
+// key explains it.
 pub fn read_name(edit dish: Fields, tokens: [Token]) {
   last_word =
-    tokens.find_last_where(token => not is_mark(token) and not token.is_separator()) else 0
+    tokens.find_last_where(token => not is_mark_after_name(token) and not token.is_separator()) else 0
   tail = tokens[min(last_word + 1, tokens.size)..]
-  has_codes = tail.any(token => token.kind is :word and token.text.size > 1)
+  has_codes = tail.any(token => token.is_key_capital or (token.kind is :word and token.text.size > 1))
     or tokens.get(last_word)?.kind is some(:close)
 
   var name = List<Token>()
@@ -168,7 +170,7 @@ fn take_symbols_after_remarks(edit dish: Fields, tokens: [Token]) -> List<Token>
   var remarks = List<Token>(), rest = tokens
   while bracket_length(rest) is some(length) {
     remarks.extend(rest[..length])
-    marks = leading_marks(rest[length..])
+    marks = leading_marks(rest[length..], true)
     for token in marks { add_symbols(edit dish, token) }
     rest = rest[length + marks.size..]
   }
@@ -197,9 +199,9 @@ pub fn prose(tokens: [Token]) -> Text {
 }
 
 // Reads a field that's meant for symbols. Each is kept once.
-pub fn read_symbols(text: Str) -> List<Text> {
+pub fn read_symbols(text: Str, notation: Notation = Notation {}) -> List<Text> {
   var found = List<Text>()
-  for token in tokens_of(text) {
+  for token in tokens_of(text, notation) {
     symbols: List<Text> = match token.kind {
       :symbols(symbols) => symbols
       :comma | :slash | :open | :close => []

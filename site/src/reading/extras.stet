@@ -107,7 +107,7 @@ fn first_extra(tokens: [Token]) -> (Fields, Size) {
       is_name_after = token.kind is not :comma | :close
       if is_name_after { more.push(token) } else if not is_last { break }
     } else if is_last {
-      marks = leading_marks(rest)
+      marks = leading_marks(rest, false)
       if marks.is_empty() and starts_remark(rest) {
         append(edit extra.description, ", ", after_price(without_stray_brackets(rest)))
         rest = rest[rest.size..]

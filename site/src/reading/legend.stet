@@ -52,7 +52,7 @@ fn symbol_at(tokens: [Token], at: Size) -> Text? {
   starts_clause = at == 0 or token.is_apart() or tokens[at - 1].kind is :comma | :slash | :dash
   match token.kind {
     :symbols([symbol]) if starts_clause or token.gap == :space => symbol
-    :word if is_code(token.text) and next.kind is :equals => token.text
+    :word if (is_code(token.text) or token.is_key_capital) and next.kind is :equals => token.text
     :word if starts_clause and is_usual_code(token.text) => token.text
     :word if starts_clause and is_code(token.text) and next.kind is :dash | :colon => token.text
     else => none

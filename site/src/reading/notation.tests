@@ -1,5 +1,5 @@
 import ../conversion { card_for }
-import ../helpers { listed }
+import ../helpers { listed, typed, verdicts }
 
 test "a sign, or a capital at the end of a name, marks its dish if the key explains it" {
   menu = """
@@ -67,4 +67,28 @@ test "a capital that the key explains marks a dish from the end of its name, and
   capital = each("N", "A", "Δ")
   menu = "Lotus\n\nMAINS all 7\nRice\n{line}\n\n@ = has nuts".replace("@", capital)
   expect listed(menu)[1] == meant.replace("@", capital)
+}
+
+test "nothing but a line of the key with an = makes a symbol" {
+  menu = "Lotus\n\nMAINS\nLarb° N ... 9\nEgg Roll (1) ... 3\nWings ~ 9\n\n"
+  plain = ["Larb° N, 9", "Egg Roll (1), 3", "Wings, 9"].map(dish => "{dish}")
+  for key in [
+    "",
+    "° spicy\nN - has nuts",
+    "(1) = has nuts",
+    "Oven at 350° = crisp",
+    "Ask if ~ = hot",
+  ] {
+    expect listed("{menu}{key}") == plain
+  }
+
+  var draft = typed("{menu}° = spicy")
+  expect verdicts(draft)[0] == "Larb N 9"
+  draft.choose_role(8, :skip)
+  expect verdicts(draft)[0] == "Larb° N 9"
+}
+
+test "a sign in the key is still part of a price" {
+  menu = "Lotus\n\nMAINS\nPho$ ... $9\nLarb + ... 8$\n  egg +2\n\n$ = local\n+ = spicy"
+  expect listed(menu) == ["Pho, 9 [Local]", "Larb, 8 [Spicy]", "Egg, 2"]
 }

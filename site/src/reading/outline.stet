@@ -6,6 +6,7 @@ import ./extras { read_extras, split_off_extras }
 import ./fields { Fields, append }
 import ./headings { plain_note, read_heading, read_note }
 import ./legend { read_legend }
+import ./notation { Notation }
 import ./prices { doubtful_price }
 import ./roles { Role }
 import ./scans { Scan }
@@ -23,6 +24,7 @@ pub data Outline {
   entries: List<Entry> = [],
   legend: List<Mark> = [],
   footer: List<Text> = [],
+  notation: Notation = Notation {},
 }
 
 // Stands for the heading of any dishes that come before the first one.
@@ -32,7 +34,7 @@ const no_heading = Spot { line: 0 }
 pub const title_spot = Spot { line: -1 }
 
 pub fn outline_of(scans: [Scan], roles: [Role]) -> Outline {
-  var outline = Outline {}
+  var outline = Outline { notation: scans.first()?.notation else Notation {} }
   for at, scan in scans { outline.add_line(scan, roles[at]) }
   outline.query_prices(scans)
   outline

@@ -34,7 +34,7 @@ pub fn take_name_remarks(line: [Token]) -> (List<Token>, List<Remark>) {
     }
 
     remarks.push(Remark { after: kept.size - 1, text: prose(rest[..length]) })
-    marks = leading_marks(rest[length..])
+    marks = leading_marks(rest[length..], true)
     kept.extend(as_symbols(marks))
     rest = rest[length + marks.size..]
   }

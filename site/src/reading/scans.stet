@@ -4,6 +4,8 @@ import ./dishes { is_shouted, read_dish }
 import ./extras { is_extras_line, split_off_extras }
 import ./fields { Fields }
 import ./headings { read_heading, read_note, undecorated }
+import ./notation { Notation, notation_of }
+import ./roles { Role }
 import ./sizes { size_length }
 import ./surcharges { mark_surcharge }
 import ./times { has_clock_time, join_times }
@@ -14,6 +16,7 @@ pub data Line { key id: Int, text: Text }
 
 pub data Scan {
   line: Line,
+  notation: Notation,
   tokens: List<Token>,
   indent: Size,
   // How many blank lines are above it, beyond those that are above every line.
@@ -29,11 +32,13 @@ pub data Scan {
   heading: Fields,
 }
 
-// Scans each line that has something on it.
-pub fn scan(lines: [Line]) -> List<Scan> {
+// Scans each line that has something on it. The roles that the owner has `chosen` may say which
+// lines are the key.
+pub fn scan(lines: [Line], chosen: Map<Int, Role> = Map()) -> List<Scan> {
+  notation = notation_of(lines, chosen)
   var scans = List<Scan>(), blanks: Size = 0
   for at, line in lines {
-    var scan = scan_line(line) else {
+    var scan = scan_line(line, notation) else {
       blanks += 1
       continue
     }
@@ -51,20 +56,21 @@ pub fn scan(lines: [Line]) -> List<Scan> {
   scans
 }
 
-fn scan_line(line: Line) -> Scan? {
+pub fn scan_line(line: Line, notation: Notation) -> Scan? {
   inside = undecorated(line.text)
-  var tokens = tokens_of(inside else line.text)
+  var tokens = tokens_of(inside else line.text, notation)
   if tokens.is_empty() { return none }
   mark_surcharge(edit tokens)
   hours = as_hours(tokens)
   is_hours = hours is not none
   if hours is some(joined) { tokens = joined }
   words = split_off_extras(tokens).0
-  end_symbols = if inside is some(middle) { symbols_around(middle, line.text) } else { "" }
+  end_symbols = if inside is some(middle) { symbols_around(middle, line.text, notation) } else { "" }
   is_marked_dish =
     end_symbols != "" and tokens.any(token => token.gap == :leader and token.is_price())
   Scan {
     line,
+    notation,
     tokens,
     indent: unicode.split_prefix_where(line.text, is_space).0.size,
     space_above: 0,
@@ -76,9 +82,9 @@ fn scan_line(line: Line) -> Scan? {
   }
 }
 
-fn symbols_around(middle: Str, line: Str) -> Text {
+fn symbols_around(middle: Str, line: Str, notation: Notation) -> Text {
   (start, end) = line.cut_text(middle)
-  ends = tokens_of("{start} {end else ""}")
+  ends = tokens_of("{start} {end else ""}", notation)
   text_of(ends.filter(token => token.kind is :symbols(_)))
 }
 

@@ -12,14 +12,17 @@ const qualifiers = "not non can may ask"
 
 pub fn is_mark(token: Token) -> Bool { token.kind is :symbols(_) or is_usual_code(token.text) }
 
+pub fn is_mark_after_name(token: Token) -> Bool { is_mark(token) or token.is_key_capital }
+
 // The symbols after a price or a bracket, up to any that's part of a remark. One that's joined on,
 // as in "2† on request", never is.
-pub fn leading_marks(tokens: [Token]) -> [Token] {
+pub fn leading_marks(tokens: [Token], is_after_name: Bool) -> [Token] {
   var count: Size = 0
   for at, token in tokens {
     if count > 0 and token.kind is :comma | :slash { continue }
     is_joined = at == count and token.gap == :joined and token.kind is :symbols(_)
-    if not is_mark(token) or (not is_joined and is_of_words(tokens[at..], at == count)) { break }
+    could_mark = if is_after_name { is_mark_after_name(token) } else { is_mark(token) }
+    if not could_mark or (not is_joined and is_of_words(tokens[at..], at == count)) { break }
     count = at + 1
   }
 
@@ -35,7 +38,7 @@ pub fn is_of_words(tokens: [Token], is_attached: Bool) -> Bool {
 
 // Whether `tokens` start with a symbol that holds only on some condition, as in "(GF) on request".
 pub fn is_hedged(tokens: [Token]) -> Bool {
-  if not is_mark(tokens[0]) { return false }
+  if not is_mark_after_name(tokens[0]) { return false }
   after = after_marks(tokens)
 
   // In "Satay† (GF) on request" and "Oysters* on the half shell", the first symbol is the dish's.
@@ -51,7 +54,7 @@ pub fn is_hedged(tokens: [Token]) -> Bool {
 // Whether `tokens` start with words such as "can be made", which go on to a symbol.
 pub fn qualifies_marks(tokens: [Token]) -> Bool {
   end = tokens.find_where(token => is_mark(token) or not token.is_lowercase()) else return false
-  tokens[0].is_one_of(qualifiers) and end > 0 and is_mark(tokens[end])
+  tokens[0].is_one_of(qualifiers) and end > 0 and is_mark_after_name(tokens[end])
 }
 
 // What follows the symbols that `tokens` start with, as far as the next wide gap.
@@ -59,7 +62,7 @@ fn after_marks(tokens: [Token]) -> [Token] {
   near = tokens[..1 + (tokens[1..].find_where(token => token.is_apart()) else tokens.size - 1)]
   var count: Size = 0
   for at, token in near {
-    if is_mark(token) { count = at + 1 } else if token.kind is not :comma | :slash { break }
+    if is_mark_after_name(token) { count = at + 1 } else if token.kind is not :comma | :slash { break }
   }
 
   near[count..]

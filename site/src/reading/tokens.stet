@@ -2,6 +2,7 @@
 import unicode
 import ../rules/menu { Cents }
 import ./amounts { currency_signs, read_amount }
+import ./notation { Notation }
 import ./sizes { is_size_word }
 
 // What comes before a token. A leader is a row of dots, or of dashes or underscores.
@@ -20,22 +21,31 @@ pub type Kind =
   | open
   | close
 
-// `is_marked_extra` stands for a plus sign that wasn't typed.
-pub data Token { text: Text, kind: Kind, gap: Gap, is_marked_extra: Bool = false }
+pub data Token {
+  text: Text,
+  kind: Kind,
+  gap: Gap,
+  // This stands for a plus sign that wasn't typed.
+  is_marked_extra: Bool = false,
+  // A lone capital that the key explains is a symbol at the end of a name, and a word elsewhere.
+  is_key_capital: Bool = false,
+}
 
-pub fn tokens_of(line: Str) -> List<Token> {
-  var tokens = List<Token>(), rest = without_bullet(line)
+pub fn tokens_of(line: Str, notation: Notation = Notation {}) -> List<Token> {
+  var tokens = List<Token>(), rest = without_bullet(line, notation)
   loop {
     gap = take_gap(edit rest)
     if rest.is_empty() { return tokens }
-    (size, kind) = first_token(rest, gap)
-    tokens.push(Token { text: rest[..size], kind, gap })
+    (size, kind) = first_token(rest, gap, notation)
+    text = rest[..size]
+    tokens.push(Token { text, kind, gap, is_key_capital: notation.capitals.has(text) })
     rest = rest[size..]
   }
 }
 
-fn without_bullet(line: Str) -> Str {
+fn without_bullet(line: Str, notation: Notation) -> Str {
   text = unicode.trim_where(line, is_space)
+  if notation.sign_at(text) is not none { return text }
   for bullet in ["•", "◦", "▪", "· ", "- ", "– "] {
     if text.strip_prefix(bullet) is some(rest) and not rest.starts_with("/") { return rest }
   }
@@ -78,22 +88,17 @@ fn leader_size(text: Str) -> Size {
   unicode.split_prefix_where(text, c => fill.chars.any(other => other == c)).0.size
 }
 
-fn first_token(text: Str, gap: Gap) -> (Size, Kind) {
-  if bracketed_codes(text) is some((size, codes)) { return (size, :symbols(codes)) }
+fn first_token(text: Str, gap: Gap, notation: Notation) -> (Size, Kind) {
+  if bracketed_codes(text, notation) is some((size, codes)) { return (size, :symbols(codes)) }
+  if notation.sign_at(text) is some(sign) { return repeated_symbol(text, sign) }
   if text.starts_with("--") { return (2, :dash) }
   if text.first_bytes(12).equals_no_case_ascii("market price") { return (12, :market) }
 
   first = unicode.first_graphemes(text, 1)
   if punctuation(first) is some(kind) { return (first.size, kind) }
-  if starts_symbol(text, gap) {
-    // Two stars are one symbol, and seldom mean what one star does.
-    var rest = text
-    while rest.strip_prefix(first) is some(after) { rest = after }
-    size = text.size - rest.size
-    return (size, :symbols([text[..size]]))
-  }
+  if starts_symbol(text, gap) { return repeated_symbol(text, first) }
 
-  word = text[..word_size(text)]
+  word = text[..word_size(text, notation)]
 
   // "GF*" seldom means what GF does.
   stars = unicode.split_prefix_where(text[word.size..], c => c == '*').0
@@ -102,6 +107,14 @@ fn first_token(text: Str, gap: Gap) -> (Size, Kind) {
   }
 
   (word.size, kind_of_word(word, gap))
+}
+
+// Two stars are one symbol, and seldom mean what one star does.
+fn repeated_symbol(text: Str, sign: Str) -> (Size, Kind) {
+  var rest = text
+  while rest.strip_prefix(sign) is some(after) { rest = after }
+  size = text.size - rest.size
+  (size, :symbols([text[..size]]))
 }
 
 table punctuation(text: Str) -> Kind? {
@@ -129,20 +142,20 @@ fn starts_symbol(text: Str, gap: Gap) -> Bool {
 
 // Symbols in brackets, such as "(V)", "[gf, vg]" or "(GF*, †)". Their case is kept, since some
 // menus have "v" for vegetarian and "V" for vegan.
-fn bracketed_codes(text: Str) -> (Size, List<Text>)? {
+fn bracketed_codes(text: Str, notation: Notation) -> (Size, List<Text>)? {
   if not (text.starts_with("(") or text.starts_with("[")) { return none }
   (inside, some(_)) = text[1..].cut_in(ascii_set(")]")) else return none
   codes: List<Text> =
     inside.split_in(ascii_set(" ,/")).filter(code => code != "").map(code => "{code}")
-  if codes.is_empty() or not codes.all(is_one_symbol) { return none }
+  if codes.is_empty() or not codes.all(code => is_one_symbol(code, notation)) { return none }
 
   // "(S/M/L)" lists sizes.
   if inside.has('/') and codes.all(is_size_word) { return none }
   (inside.size + 2, codes)
 }
 
-fn is_one_symbol(text: Str) -> Bool {
-  is_code(text) or (first_token(text, :space) is (size, :symbols(_)) and size == text.size)
+pub fn is_one_symbol(text: Str, notation: Notation) -> Bool {
+  is_code(text) or notation.capitals.has(text) or (first_token(text, :space, notation) is (size, :symbols(_)) and size == text.size)
 }
 
 const usual_codes: List<Text> = ["v", "vg", "ve", "vgn", "gf", "df", "nf", "gfo", "vo"]
@@ -156,10 +169,11 @@ pub fn is_code(word: Str) -> Bool {
     or (word.size == 1 and word[0] is 'a'..='z')
 }
 
-fn word_size(text: Str) -> Size {
+fn word_size(text: Str, notation: Notation) -> Size {
   var size = 0
   for grapheme in unicode.graphemes(text) {
     if size > 0 and ends_word(text[..size], grapheme, text[size + grapheme.size..]) { break }
+    if size > 0 and notation.sign_at(text[size..]) is not none and read_amount(text[..size + grapheme.size]) is none { break }
     size += grapheme.size
   }
 

@@ -25,7 +25,8 @@ pub view SymbolsStep() {
 
 view SymbolRow(mark: Mark) {
   live marked = work.items.filter(item => item.symbols.has(mark.symbol))
-  live mentioned = work.items.filter(item => symbols_among_words(item).has(mark.symbol))
+  live mentioned =
+    work.items.filter(item => symbols_among_words(item, work.outline.notation).has(mark.symbol))
   live suggestions = usual_meanings.filter(
     meaning => meaning != mark.meaning and text_search.contains(meaning, mark.meaning)
   )

@@ -46,3 +46,11 @@ test "words such as vegan make no symbols" {
   tab = open_at("Symbols", "Vegan Burger - gluten free, spicy ... 9")
   expect tab.has_text(css(".empty"), "No symbols were found") and tab.count(css(".menu-label")) == 0
 }
+
+test "signs and capitals that the key explains are listed with their dishes" {
+  dishes = "MAINS\nSatay~ ..... 12\nPad Thai V ..... 11\nLarb° ..... 10\nEgg Roll (1) ..... 3"
+  tab = open_at("Symbols", "Lotus\n\n{dishes}\n\n~ = contains peanuts\nV = vegan\n° = spicy")
+  expect tab.texts(css(".sign")) == ["~", "V", "°"]
+  expect tab.texts(css(".uses")) == ["On Satay.", "On Pad Thai.", "On Larb."]
+  expect tab.texts(css(".menu-label")) == ["Contains peanuts", "Vegan", "Spicy"]
+}
