@@ -861,3 +861,11 @@ test "a line with a clock time is shown whole, and changes no dish" (picks: [u8;
 }
 
 fn without_breaks(text: Str) -> Text { text.replace(" - ", " ").replace(": ", " ") }
+
+test "the price of a side that ends a description isn't the dish's, where the section has one" {
+  curries = "Lotus\n\nCURRIES - all $14\nGreen Curry\ncoconut milk, with brown rice $2"
+  expect verdicts(typed("{curries}\nRed Curry\ncoconut milk, basil ..... 16"))
+    == ["Green Curry held", "Red Curry 16"]
+  expect shown("Lotus\n\nPIZZA\nHawaiian\nham, pineapple, tomato 18")[1]
+    == "Hawaiian, 18 - ham, pineapple, tomato"
+}
