@@ -869,3 +869,36 @@ test "the price of a side that ends a description isn't the dish's, where the se
   expect shown("Lotus\n\nPIZZA\nHawaiian\nham, pineapple, tomato 18")[1]
     == "Hawaiian, 18 - ham, pineapple, tomato"
 }
+
+// Each has a price of 14 for the dish that goes at the _.
+const shared_prices: List<Text> = [
+  "CURRIES - all $14\n_",
+  "CURRIES\nAll 14\nRed Curry\n_",
+  "CURRIES\nRed Curry\n_\nAll curries 14",
+]
+
+test "a dish whose only price ends its description is held, until that's typed or erased" (
+  picks: [u8; 5],
+) {
+  words = pick(["coconut milk, with brown rice", "  With rice", "basil, rice is"], picks[0])
+  price = pick(["$2", "2", "2.50", "$2.", "2/3", "($2)", "$2 each", "2 (V)", "sm 2 lg 3"], picks[1])
+  description = "{words}{pick([" ", " - ", "\t"], picks[2])}{price}"
+  above = pick(["", "  mild,\n"], picks[3])
+  section = pick(shared_prices, picks[4]).replace("_", "Green Curry\n{above}{description}")
+  var draft = typed("Lotus\n\n{section}")
+  expect verdicts(draft).last() == "Green Curry held"
+
+  entry = draft.outline().entries.last() else panic("it's the last dish")
+  expect entry.fields.description == "{above} {description}".words().list().join(" ")
+  draft.correct(Correction { spot: entry.spot, field: :price, was: entry.fields.price, now: "" })
+  expect verdicts(draft).last() == "Green Curry 14"
+  now = if entry.fields.sizes == "" and price != "2/3" { "2" } else { "2/3" }
+  draft.correct(Correction { spot: entry.spot, field: :price, was: entry.fields.price, now })
+  expect verdicts(draft).last() == "Green Curry {if price == "2/3" { "held" } else { now }}"
+}
+
+test "a dish is still sold at a price that has a dotted line or a line of its own" {
+  lines = each("basil ..... 16", "basil . . . $16 (V)", "basil\n16", "basil...($16)", "  $16 each")
+  section = each(shared_prices).replace("_", "Green Curry\n{lines}")
+  expect verdicts(typed("Lotus\n\n{section}")).last() == "Green Curry 16"
+}
