@@ -52,7 +52,7 @@ pub fn Draft.text(self) -> Text { @lines.map(line => line.text).join("\n") }
 
 pub fn Draft.outline(self) -> Outline {
   scans = scan(@lines, @roles)
-  outline_of(scans, roles_of(scans, @roles))
+  outline_of(scans, roles_of(scans, @roles), @corrections)
 }
 
 // Reading the menu is slow, so it's only done for a change that could disturb some work.
@@ -262,7 +262,11 @@ pub fn Draft.correct(edit self, correction: Correction) {
 
 // What a field that was read as `was` says now.
 pub fn Draft.corrected(self, spot: Spot, field: Field, was: Str) -> Text {
-  @corrections.first_where(it => it.spot == spot and it.field == field and it.was == was)?.now
+  corrected_by(@corrections, spot, field, was)
+}
+
+pub fn corrected_by(corrections: [Correction], spot: Spot, field: Field, was: Str) -> Text {
+  corrections.first_where(it => it.spot == spot and it.field == field and it.was == was)?.now
     else was
 }
 

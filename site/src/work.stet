@@ -25,11 +25,12 @@ live store = storage.slot("draft", Draft {})
 pub live draft = @store.value
 live lines = @draft.lines
 live chosen_roles = @draft.roles
+live price_corrections = @draft.corrections.filter(it => it.field == :price)
 
 pub live text = @draft.text()
 pub live scans = scan(@lines, @chosen_roles)
 pub live roles = roles_of(@scans, @chosen_roles)
-pub live outline = outline_of(@scans, @roles)
+pub live outline = outline_of(@scans, @roles, @price_corrections)
 pub live menu = menu_of(@outline, @draft)
 pub live items = @menu.items()
 live typed_marks = typed_legend(@outline, @menu)

@@ -41,6 +41,15 @@ pub fn read_description(tokens: [Token]) -> Fields {
   dish
 }
 
+// Whether a description's words run on to a price with no dotted line, as in "with brown rice $2".
+pub fn ends_in_loose_price(tokens: [Token]) -> Bool {
+  (from, to, prices) = split_at_price(tokens)
+  last_word = tokens[..from].find_last_where(token => token.kind is :word) else return false
+  prices.price != ""
+    and not tokens[last_word + 1..=from].any(token => token.gap == :leader)
+    and tokens[to..].all(token => token.kind is not :word or is_mark(token) or token.is_one_of("each ea"))
+}
+
 // The tokens that the prices take up, and the prices and sizes in them.
 fn split_at_price(tokens: [Token]) -> (Size, Size, Fields) {
   run = find_run(tokens) else {

@@ -1,7 +1,8 @@
 // Gathers the lines, by their roles, into headings, dishes and extras.
+import ../draft { Correction, corrected_by }
 import ../rules/marks { Mark }
 import ../rules/menu { Spot }
-import ./dishes { prose, read_description, read_dish }
+import ./dishes { ends_in_loose_price, prose, read_description, read_dish }
 import ./extras { read_extras, split_off_extras }
 import ./fields { Fields, append }
 import ./headings { plain_note, read_heading, read_note }
@@ -15,7 +16,11 @@ import ./tokens { Token, text_of }
 
 pub type Kind = heading | dish | dish_extra | section_extra
 
-pub data Entry { spot: Spot, kind: Kind, fields: Fields }
+// A price that ends a line of a dish's description, and so may be a side's. `whole` is what the
+// description's first `size` bytes would be if the price were left in it.
+pub data LoosePrice { size: Size, whole: Text }
+
+pub data Entry { spot: Spot, kind: Kind, fields: Fields, loose_price: LoosePrice? = none }
 
 // The first entry is a heading, and a dish's extras come after it and before the next heading.
 pub data Outline {
@@ -33,18 +38,30 @@ const no_heading = Spot { line: 0 }
 // Where corrections to the restaurant's name are kept, since it may have no line.
 pub const title_spot = Spot { line: -1 }
 
-pub fn outline_of(scans: [Scan], roles: [Role]) -> Outline {
+// Of the owner's corrections, only those to a section's price change how anything else is read.
+pub fn outline_of(scans: [Scan], roles: [Role], corrections: [Correction] = []) -> Outline {
   var outline = Outline { notation: scans.first()?.notation else Notation {} }
   for at, scan in scans { outline.add_line(scan, roles[at]) }
-  outline.query_prices(scans)
+  outline.query_prices(scans, corrections)
   outline
 }
 
 // A dish with no price takes its section's. So what may be its own is put there with a question
 // mark, which holds the dish until the owner has settled it.
-fn Outline.query_prices(edit self, scans: [Scan]) {
+fn Outline.query_prices(edit self, scans: [Scan], corrections: [Correction]) {
   places = Map.of(List.filled_by(scans.size, at => at), at => (scans[at].line.id, at))
+  var has_shared_price = false
   for edit entry in @entries {
+    if entry.kind == :heading {
+      has_shared_price = not corrected_by(corrections, entry.spot, :price, entry.fields.price).is_blank()
+    }
+
+    if not has_shared_price { entry.loose_price = none }
+    if entry.loose_price is some(LoosePrice { size, whole }) {
+      entry.fields.description = "{whole}{entry.fields.description[size..]}"
+      entry.fields.price.add("?")
+    }
+
     if entry.kind != :dish or entry.fields.price != "" { continue }
     scan = scans[places.get(entry.spot.line) else panic("a dish has a line")]
     if doubtful_price(split_off_extras(scan.tokens).0) is some(price) {
@@ -80,7 +97,7 @@ fn Outline.add_words(edit self, scan: Scan, role: Role) {
       append(edit dish.symbols, " ", scan.end_symbols)
       @add(Spot { line: id }, :dish, dish)
     }
-    :description if @last_dish() is some(at) => add_description(edit @entries[at].fields, tokens)
+    :description if @last_dish() is some(at) => add_description(edit @entries[at], tokens)
     else => {
       // The "Sat/Sun" in a line of hours isn't a pair of sizes.
       note = if scan.is_hours { plain_note(tokens) } else { read_note(tokens) }
@@ -117,7 +134,11 @@ fn Outline.add_extras(edit self, id: Int, extras: [Fields], wanted: Kind) {
   for index, extra in extras { @add(Spot { line: id, part: index + 1 }, kind, extra) }
 }
 
-fn add_description(edit dish: Fields, tokens: [Token]) {
+fn add_description(edit entry: Entry, tokens: [Token]) {
+  edit dish = entry.fields
+  is_loose = dish.price == "" and ends_in_loose_price(tokens)
+  var whole = dish.description
+  append(edit whole, " ", prose(tokens))
   line = if dish.price == "" {
     read_description(tokens)
   } else {
@@ -126,6 +147,7 @@ fn add_description(edit dish: Fields, tokens: [Token]) {
 
   append(edit dish.description, " ", line.description)
   add_prices(edit dish, line.price, line.sizes)
+  if is_loose { entry.loose_price = LoosePrice { size: dish.description.size, whole } }
 
   // The description goes on in the next line.
   if tokens.last()?.text == "," { dish.description.add(",") }

@@ -20,6 +20,8 @@ pub data Item {
   description: Text = "",
   symbols: List<Text> = [],
   asking: Asking = :blank,
+  // Whether its price is unreadable only in that it ends its description, and may be a side's.
+  is_price_loose: Bool = false,
   sizes: List<Text> = [],
 }
 

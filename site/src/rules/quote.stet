@@ -10,6 +10,7 @@ pub type Hold =
   | no_name
   | no_price
   | unreadable_price
+  | loose_price
   | unreadable_shared_price
   | miscount(prices: Size, sizes: Size)
   // The section's prices were typed for its own sizes, and the dish names others.
@@ -75,7 +76,7 @@ pub fn judge(dish: Item, heading: Item) -> Verdict {
   if dish.name.is_blank() { return :held(:no_name) }
   match dish.asking {
     :prices(own) => pair_up(dish.spot, own, sizes_of(dish, heading))
-    :unreadable => :held(:unreadable_price)
+    :unreadable => :held(if dish.is_price_loose { :loose_price } else { :unreadable_price })
     :blank => share(heading, sizes_of(dish, heading))
   }
 }

@@ -43,3 +43,23 @@ test "a menu with no dishes says so" {
   tab = open_at("Dishes", "Rosa's")
   expect tab.is_visible("No dishes were found. Go back, and mark some lines as dishes.")
 }
+
+const green_curry = "Green Curry\ncoconut milk, with brown rice $2"
+
+test "a dish whose price may be a side's says why it's held, until that's erased or typed" {
+  tab = open_at("Dishes", "Lotus\n\nCURRIES - all $14\n{green_curry}")
+  expect tab.has_text(css(".hold"), "Its price ends its description, so it may be for a side.")
+  expect tab.value("Price of Green Curry") == "2?" and previewed(tab) == []
+  for (typed, price) in [("", "$14"), ("2", "$2")] {
+    tab.type("Price of Green Curry", typed)
+    expect tab.texts(css(".menu-dish")) == ["Green Curry {price} coconut milk, with brown rice $2"]
+  }
+}
+
+test "that goes by the section's price as she has corrected it" {
+  (heading, typed, dishes) = each(("CURRIES", "14", 0), ("CURRIES - all $14", "", 1))
+  tab = open_at("Sections", "Lotus\n\n{heading}\n{green_curry}")
+  expect previewed(tab).size == 1 - dishes
+  tab.type("Shared price of CURRIES", typed)
+  expect previewed(tab).size == dishes
+}
