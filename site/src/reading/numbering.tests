@@ -55,3 +55,10 @@ test "a numbered name keeps its number when the other is left out" {
   draft.choose_role(5, :skip)
   expect verdicts(draft) == ["Combo 1 12"]
 }
+
+test "a number is part of the name, whatever is between them" {
+  gap = each(" ", "\t", " - ", ": ")
+  name = "Combo{gap.replace("\t", " ")}"
+  expect verdicts(typed("Lotus\n\nCOMBOS $12\nCombo{gap}1\nCombo{gap}2"))
+    == ["{name}1 12", "{name}2 12"]
+}

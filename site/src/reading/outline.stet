@@ -8,6 +8,7 @@ import ./fields { Fields, append }
 import ./headings { plain_note, read_heading, read_note }
 import ./legend { read_legend }
 import ./notation { Notation }
+import ./numbering { numbered_dishes, with_numbers_in_names }
 import ./prices { doubtful_price }
 import ./roles { Role }
 import ./scans { Scan }
@@ -39,7 +40,8 @@ const no_heading = Spot { line: 0 }
 pub const title_spot = Spot { line: -1 }
 
 // Of the owner's corrections, only those to a section's price change how anything else is read.
-pub fn outline_of(scans: [Scan], roles: [Role], corrections: [Correction] = []) -> Outline {
+pub fn outline_of(lines: [Scan], roles: [Role], corrections: [Correction] = []) -> Outline {
+  scans = with_numbers_in_names(lines, numbered_dishes(lines, roles))
   var outline = Outline { notation: scans.first()?.notation else Notation {} }
   for at, scan in scans { outline.add_line(scan, roles[at]) }
   outline.query_prices(scans, corrections)

@@ -8,6 +8,7 @@ import ./dishes { is_shouted }
 import ./extras { is_extras_line }
 import ./headings { is_size_list, read_note }
 import ./legend { is_remark_on_codes, read_legend }
+import ./numbering { could_be_numbered_dish, numbered_dishes, with_numbers_in_names }
 import ./scans { Scan }
 import ./sizes { known_sizes }
 import ./symbols { is_mark }
@@ -46,6 +47,29 @@ type Context {
 
 // The role of each scan. `chosen` has the owner's choices, by the lines' ids.
 pub fn roles_of(scans: [Scan], chosen: Map<Int, Role>) -> List<Role> {
+  roles = guess_roles(scans, chosen)
+  as_dishes = List.filled_by(scans.size, at => {
+    is_guess = not chosen.has(scans[at].line.id)
+    if is_guess and could_be_numbered_dish(scans, at, roles[at]) { Role.dish } else { roles[at] }
+  })
+
+  numbered = numbered_dishes(scans, as_dishes)
+  if numbered.is_empty() { return roles }
+
+  // Names with no price may show that a line is a heading, but they mustn't hide one.
+  var settled = copy chosen
+  for at, scan in scans {
+    if numbered.has(at) {
+      settled[scan.line.id] = as_dishes[at]
+    } else if roles[at] == :heading {
+      settled[scan.line.id] = :heading
+    }
+  }
+
+  guess_roles(with_numbers_in_names(scans, numbered), settled)
+}
+
+fn guess_roles(scans: [Scan], chosen: Map<Int, Role>) -> List<Role> {
   is_menu_shouted = are_most_priced(scans, at => scans[at].is_shouted())
   roles = read_roles(scans, chosen, is_menu_shouted)
   if not is_menu_shouted or are_most_priced(scans, at => prices_shouted_dish(scans, roles, at)) {

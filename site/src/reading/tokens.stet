@@ -29,6 +29,8 @@ pub data Token {
   is_marked_extra: Bool = false,
   // A lone capital that the key explains is a symbol at the end of a name, and a word elsewhere.
   is_key_capital: Bool = false,
+  // This is a number that's known to be part of a name, as in "Combo 2".
+  is_in_name: Bool = false,
 }
 
 pub fn tokens_of(line: Str, notation: Notation = Notation {}) -> List<Token> {
@@ -239,7 +241,7 @@ pub fn Token.is_price(self) -> Bool { @kind is :amount(_) | :market }
 
 // A whole number with no sign may be a count, or part of a name, as in "Chicken 65".
 pub fn Token.is_bare_number(self) -> Bool {
-  not @is_marked_extra and @text.trim_suffix(".").parse_digits(10) is not none
+  not (@is_marked_extra or @is_in_name) and @text.trim_suffix(".").parse_digits(10) is not none
 }
 
 pub fn Token.has_plus_sign(self) -> Bool { @is_marked_extra or @text.starts_with("+") }
