@@ -902,3 +902,22 @@ test "a dish is still sold at a price that has a dotted line or a line of its ow
   section = each(shared_prices).replace("_", "Green Curry\n{lines}")
   expect verdicts(typed("Lotus\n\n{section}")).last() == "Green Curry 16"
 }
+
+test "a long line with a price after its name is held, and isn't the description of the dish above" {
+  menu = """
+    Lotus
+
+    CURRIES - all $14
+    Green Curry
+    coconut milk, with brown rice $2
+    Red Curry
+    coconut milk, basil ..... 16
+    Duck Curry 18 with pineapple
+    Yellow Curry
+    Comes with 2 sides and a drink
+    """
+  expect verdicts(typed(menu))
+    == ["Green Curry held", "Red Curry 16", "Duck Curry 18 with pineapple held", "Yellow Curry 14"]
+  expect listed(menu)
+    == ["Red Curry, 16 - coconut milk, basil", "Yellow Curry, 14 - Comes with 2 sides and a drink"]
+}
