@@ -921,3 +921,57 @@ test "a long line with a price after its name is held, and isn't the description
   expect listed(menu)
     == ["Red Curry, 16 - coconut milk, basil", "Yellow Curry, 14 - Comes with 2 sides and a drink"]
 }
+
+// The _ is at each kind of place under a shared price.
+const among_curries: List<Text> = [
+  "CURRIES - all 14\n_\nGreen Curry",
+  "CURRIES - all 14\nGreen Curry\n_",
+  "CURRIES $14\n_\nGreen Curry",
+  "CURRIES $14\nGreen Curry\n_",
+  "CURRIES - all 14\nGreen Curry\n  _",
+  "CURRIES\nAll 14\nGreen Curry\n\n_",
+  "CURRIES - all 14\nGreen Curry\n_\nRed Curry ..... 16",
+]
+
+test "a name and then a number is held, wherever it is under a shared price and whatever follows" (
+  picks: [u8; 3],
+) {
+  name = pick(["Duck Curry", "Roast Duck Curry*", "DUCK CURRY", "Salt & Pepper Duck (V)"], picks[0])
+  rest = pick(
+    [
+      " 18 with pineapple",
+      " 18 with pineapple, basil and 2 kinds of rice.",
+      " 18 With Pineapple",
+      " 18 comes with rice and a small salad",
+      " 18 boneless, in a red sauce",
+      " 18 in red sauce",
+      " 18/22 with pineapple and basil",
+      " - 18 with pineapple",
+    ],
+    picks[1],
+  )
+  section = pick(among_curries, picks[2])
+  menu = "Lotus\n\n{section.replace("_", "{name}{rest}")}"
+  expect verdicts(typed(menu)).count(verdict => verdict.ends_with(" held")) == 1
+  expect listed(menu)
+    == listed("Lotus\n\n{section.replace("_", "Pho")}").filter(it => it != "Pho, 14")
+}
+
+test "a line with a count, or one that's no dish, holds nothing under a shared price" {
+  line = each(
+    "Comes With 1 side and a small drink",
+    "Two Skewers 6 oz each, with rice and salad",
+    "Fish Tacos 3 tortillas with slaw and lime",
+    "Fish Tacos - 2 soft tortillas",
+    "Serves 2 hungry people, or more",
+    "Add Chicken 3 to any of these",
+    "\nGolden Lotus 418 Alder Street, by the park",
+  )
+  menu = "Lotus\n\nCURRIES - all 14\nGreen Curry\n{line}"
+  expect verdicts(typed(menu)).all(verdict => verdict.ends_with(" 14"))
+}
+
+test "with no shared price, such a line is still a description" {
+  expect shown("Lotus\n\nGRILL\nBurger ... 12\nAged Cheddar 12 month, on a toasted bun")[1..]
+    == ["Burger, 12 - Aged Cheddar 12 month, on a toasted bun"]
+}
