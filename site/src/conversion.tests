@@ -953,8 +953,8 @@ test "a name and then a number is held, wherever it is under a shared price and 
   section = pick(among_curries, picks[2])
   menu = "Lotus\n\n{section.replace("_", "{name}{rest}")}"
   expect verdicts(typed(menu)).count(verdict => verdict.ends_with(" held")) == 1
-  expect listed(menu)
-    == listed("Lotus\n\n{section.replace("_", "Pho")}").filter(it => it != "Pho, 14")
+  expect listed(menu).join("; ")
+    == "Green Curry, 14{if section.contains("Red") { "; Red Curry, 16" } else { "" }}"
 }
 
 test "a line with a count, or one that's no dish, holds nothing under a shared price" {

@@ -3,7 +3,7 @@ import ./dishes { is_shouted }
 import ./extras { is_extras_line, split_off_extras }
 import ./headings { is_size_list, serving_words, sharing_words }
 import ./legend { read_legend }
-import ./prices { read_asking }
+import ./prices { number_after_name, read_asking }
 import ./scans { Scan }
 import ./sizes { known_sizes }
 import ./tokens { trimmed }
@@ -124,7 +124,7 @@ fn could_name_dish(scan: Scan, heading: Scan) -> Bool {
   if scan.dish.name == "" or scan.starts_in_lowercase() or scan.is_hours { return false }
   if is_extras_line(scan.tokens) or is_about_all(scan) or has_section_remarks(scan) { return false }
   if scan.is_decorated or scan.is_priced_size() or lists_sizes_for(scan, heading) { return false }
-  if scan.has_price() and scan.has_leader() { return true }
+  if (scan.has_price() and scan.has_leader()) or may_hide_price(scan) { return true }
   if is_serving_note(scan) and not is_choice_cut(scan) { return false }
   if scan.has_price() { return scan.is_like_name() or not scan.has_full_stop() }
 
@@ -135,6 +135,15 @@ fn could_name_dish(scan: Scan, heading: Scan) -> Bool {
     or (scan.tokens[0].kind is :symbols(_) and scan.tokens[1].is_lowercase())
   scan.is_like_name() and not (is_label or is_key)
 }
+
+// Whether a line such as "Duck Curry 18 with pineapple" may be a dish whose price wasn't read.
+pub fn may_hide_price(scan: Scan) -> Bool {
+  not scan.has_price()
+    and number_after_name(scan.tokens) is not none
+    and not (is_extras_line(scan.tokens) or is_about_all(scan) or has_section_remarks(scan))
+}
+
+pub fn has_footer_word(scan: Scan) -> Bool { scan.tokens.any(token => token.is_one_of(footer_words)) }
 
 // "Coke/Sprite" is a dish, unless the heading has several prices that are waiting for names.
 fn lists_sizes_for(scan: Scan, heading: Scan) -> Bool {
@@ -186,7 +195,7 @@ fn has_likely_price(scan: Scan) -> Bool {
 pub fn has_dishes_below(hours: Scan, below: [Scan], has_shared_price: Bool) -> Bool {
   if below.any(scan => scan.is_like_name() and has_likely_price(scan)) { return true }
   next = below.first_where(scan => not scan.is_hours) else return false
-  is_closing = (hours.tokens + next.tokens).any(token => token.is_one_of(footer_words))
+  is_closing = has_footer_word(hours) or has_footer_word(next)
   has_shared_price
     and next.is_like_name()
     and read_legend(next.tokens).is_empty()

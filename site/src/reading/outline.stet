@@ -9,7 +9,7 @@ import ./headings { plain_note, read_heading, read_note }
 import ./legend { read_legend }
 import ./notation { Notation }
 import ./numbering { numbered_dishes, with_numbers_in_names }
-import ./prices { doubtful_price }
+import ./prices { doubtful_price, number_after_name }
 import ./roles { Role }
 import ./scans { Scan }
 import ./sizes { capitalized, known_sizes, read_sizes }
@@ -66,7 +66,10 @@ fn Outline.query_prices(edit self, scans: [Scan], corrections: [Correction]) {
 
     if entry.kind != :dish or entry.fields.price != "" { continue }
     scan = scans[places.get(entry.spot.line) else panic("a dish has a line")]
-    if doubtful_price(split_off_extras(scan.tokens).0) is some(price) {
+    words = split_off_extras(scan.tokens).0
+    if doubtful_price(words) is some(price) {
+      entry.fields.price = "{price}?"
+    } else if has_shared_price and number_after_name(words) is some(price) {
       entry.fields.price = "{price}?"
     }
   }

@@ -1,9 +1,10 @@
 // Finds the prices on a line, such as "9/13" or "sm 3.50 lg 5".
 import ../rules/menu { Asking, Price }
+import ./headings { serving_words }
 import ./remarks { starts_with_unit }
 import ./sizes { is_unit, size_length, size_name }
 import ./symbols { is_mark }
-import ./tokens { Token, tokens_of }
+import ./tokens { Token, tokens_of, trimmed }
 
 // Prices that stand together, in the tokens `from..to`. `sizes` is empty unless each is labeled.
 pub data Run { from: Size, to: Size, prices: List<Price> = [], sizes: List<Text> = [] }
@@ -122,6 +123,32 @@ pub fn doubtful_price(tokens: [Token]) -> Text? {
   }
 
   none
+}
+
+// A number can't count one of these words.
+const linking_words = "with in on over and plus is has serves {serving_words}"
+
+// The number after two or more capitalized words that start a line, as in "Duck Curry 18 with
+// pineapple", unless it's known for a count.
+pub fn number_after_name(tokens: [Token]) -> Text? {
+  at = try tokens.find_where(token => token.is_price())
+  name = trimmed(tokens[..at]).filter(token => token.kind is not :symbols(_))
+  words = name.filter(token => not token.is_one_of("& and"))
+  if words.size < 2 or not words.all(word => word.is_capitalized()) { return none }
+  if not tokens[at].is_bare_number() or name[name.size - 1].is_one_of("with {counting_words}") {
+    return none
+  }
+
+  // A description may start with a count, as in "Fish Tacos - 2 soft tortillas".
+  is_counting = tokens.get(at + 1) is some(next)
+    and not next.is_one_of(linking_words)
+    and (tokens[at - 1].is_separator() or is_unit(next) or is_plural(next))
+  if is_counting { none } else { tokens[at].text }
+}
+
+fn is_plural(token: Token) -> Bool {
+  word = token.text.lower_ascii().trim_suffix(".")
+  word.ends_with("s") and not (word.ends_with("ss") or word.ends_with("us"))
 }
 
 fn last_word(tokens: [Token]) -> Size? { tokens.find_last_where(token => token.kind is :word) }

@@ -1,8 +1,8 @@
 // Decides what each line is for. These are only guesses, and the owner can overrule any of them.
 import ./clues {
-  could_share_price, gives_hours, has_dish_to_share, has_dishes_below, has_ordinary_dishes,
-  has_section_remarks, heads_with_extras, is_about_all, is_serving_note, is_title, names_section,
-  past_hours, sure_dishes,
+  could_share_price, gives_hours, has_dish_to_share, has_dishes_below, has_footer_word,
+  has_ordinary_dishes, has_section_remarks, heads_with_extras, is_about_all, is_serving_note,
+  is_title, may_hide_price, names_section, past_hours, sure_dishes,
 }
 import ./dishes { is_shouted }
 import ./extras { is_extras_line }
@@ -143,7 +143,7 @@ fn Context.guess(self, scans: [Scan], at: Size) -> Role {
   if at == 0 and is_title(scan, below) { return :title }
   if gives_hours(scan, below) { return @hours_role(scans, at) }
   if known_sizes(scan.tokens) is not none { return :sizes }
-  if @is_sure_dish(scan) { return :dish }
+  if @is_sure_dish(scan) or @is_dish_in_doubt(scan, below) { return :dish }
   if @introduces_sure_dishes(scan) { return :note }
   if @is_heading(scan, below) { return :heading }
   if not @is_in_section { return @opening_role(scan, below) }
@@ -230,6 +230,15 @@ fn Context.starts_dishes(self, scan: Scan, below: [Scan]) -> Bool {
 // Where the section's dishes turn out to be in capitals, these lines are their descriptions.
 fn Context.is_sure_dish(self, scan: Scan) -> Bool {
   @sure_dishes.has(scan.line.id) and (@dish is none or not @are_dishes_shouted())
+}
+
+// Under a shared price, a line that may have a price of its own is a dish, so that it's held. After
+// the dishes, it may be a heading or an address.
+fn Context.is_dish_in_doubt(self, scan: Scan, below: [Scan]) -> Bool {
+  if not (@has_shared_price and may_hide_price(scan)) { return false }
+  is_closing = has_footer_word(scan) or @previous is some(:legend | :footer)
+  not (is_closing and @is_footer(scan, below))
+    and not (scan.is_set_apart() and @is_heading(scan, below))
 }
 
 fn Context.awaits_sure_dishes(self) -> Bool { @dish is none and not @sure_dishes.is_empty() }

@@ -252,6 +252,8 @@ pub fn Token.is_separator(self) -> Bool { @kind is :dash | :slash | :comma | :co
 
 pub fn Token.is_lowercase(self) -> Bool { @text.first_chars(1).chars.any(unicode.is_lower) }
 
+pub fn Token.is_capitalized(self) -> Bool { @text.first_chars(1).chars.any(unicode.is_upper) }
+
 // Whether this is one of `words`, which are in lower case and have spaces between them.
 pub fn Token.is_one_of(self, words: Str) -> Bool {
   word = @text.trim_suffix(".")
