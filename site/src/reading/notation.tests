@@ -1,5 +1,5 @@
 import ../conversion { card_for }
-import ../helpers { listed, typed, verdicts }
+import ../helpers { listed, shown, typed, verdicts }
 
 test "a sign, or a capital at the end of a name, marks its dish if the key explains it" {
   menu = """
@@ -91,4 +91,9 @@ test "nothing but a line of the key with an = makes a symbol" {
 test "a sign in the key is still part of a price" {
   menu = "Lotus\n\nMAINS\nPho$ ... $9\nLarb + ... 8$\n  egg +2\n\n$ = local\n+ = spicy"
   expect listed(menu) == ["Pho, 9 [Local]", "Larb, 8 [Spicy]", "Egg, 2"]
+}
+
+test "pence are a price, in a menu that's priced in pounds" {
+  expect shown("Lotus\n\nSIDES - all £3\nPlain Naan\nPoppadom 80p\nMint Dip ..... 50p")
+    == ["# SIDES", "Plain Naan, 3", "Poppadom, 0.80", "Mint Dip, 0.50"]
 }
