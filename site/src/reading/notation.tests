@@ -97,3 +97,26 @@ test "pence are a price, in a menu that's priced in pounds" {
   expect shown("Lotus\n\nSIDES - all £3\nPlain Naan\nPoppadom 80p\nMint Dip ..... 50p")
     == ["# SIDES", "Plain Naan, 3", "Poppadom, 0.80", "Mint Dip, 0.50"]
 }
+
+test "in a menu that's priced in pounds, pence are read wherever cents would be" {
+  lines = each(
+    "Dip 80@",
+    "Dip ..... 80@/95@",
+    "Dip 80@ with mint",
+    "Dip ..... sm 50@ lg £1",
+    "Dip (80@ each)",
+    "Dip\n80@",
+    "Naan\n  add garlic 50@, cheese (2 slices) +75@",
+    "Naan (garlic 50@ extra)",
+    "Add dip (50@), egg £1",
+    "\nDIPS 60@\nMint\nMango",
+    "\nDIPS\nAll 60@.\nMint",
+  )
+  menu = "Lotus\n\nSIDES - all £3\nRice\n{lines}"
+  expect shown(menu.replace("@", each("p", "P"))) == shown(menu.replace("@", "¢"))
+}
+
+test "in any other menu, a p makes no price" {
+  menu = "Lotus\n\nSIDES - all {each("$3", "3", "€3", "3 €")}\nWings 6p\nDip ..... 50p"
+  expect verdicts(typed(menu)) == ["Wings 6p 3", "Dip held"]
+}
