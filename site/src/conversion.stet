@@ -45,7 +45,7 @@ fn item_of(entry: Entry, draft: Draft, notation: Notation) -> Item {
     name: draft.corrected(spot, :name, fields.name).trim(),
     description: draft.corrected(spot, :description, fields.description).trim(),
     symbols: read_symbols(draft.corrected(spot, :symbols, fields.symbols), notation),
-    asking: read_asking(price),
+    asking: read_asking(price, notation),
     is_price_loose: is_loose and price == fields.price,
     sizes: if are_sizes_erased { [] } else { read_sizes(sizes) },
   }

@@ -26,6 +26,11 @@ pub fn read_amount(word: Str) -> Cents? {
   100 * (try whole_number(whole)) + cents
 }
 
+// Reads "80p" or "+50p".
+pub fn read_pence(word: Str) -> Cents? {
+  digits(try word.trim_prefix("+").trim_suffix(".").lower_ascii().strip_suffix("p"))
+}
+
 // A comma is a decimal mark unless three digits follow it.
 fn split_at_decimal_mark(number: Str) -> (Str, Str?) {
   if number.cut_last(',') is (whole, some(part)) and part.size <= 2 { return (whole, part) }

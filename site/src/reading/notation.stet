@@ -1,13 +1,19 @@
 // Finds the ways of writing that a menu sets for itself, which its lines are then read by.
 import unicode
+import ../output/money { currency_in }
 import ./amounts { currency_signs }
 import ./legend { read_legend }
 import ./roles { Role }
 import ./scans { Line, scan_line }
 import ./tokens { is_one_symbol, is_space, starts_with_amount }
 
-// What the key explains with "=", beyond the symbols that any menu may have.
-pub data Notation { signs: List<Text> = [], capitals: List<Text> = [] }
+pub data Notation {
+  // What the key explains with "=", beyond the symbols that any menu may have.
+  signs: List<Text> = [],
+  capitals: List<Text> = [],
+  // Whether "80p" is a price.
+  has_pence: Bool = false,
+}
 
 // These hold a line together, so they can't be symbols.
 const punctuation = `()[],;:=.…/-–—"“”'‘’`
@@ -16,7 +22,7 @@ const raised_digits = "⁰¹²³⁴⁵⁶⁷⁸⁹"
 
 // `chosen` has the roles that the owner has chosen, by the lines' ids.
 pub fn notation_of(lines: [Line], chosen: Map<Int, Role>) -> Notation {
-  var notation = Notation {}
+  var notation = Notation { has_pence: is_in_pounds(lines) }
   for line in lines {
     role = chosen.get(line.id)
     if not line.text.has('=') or (role is not none and role != :legend) { continue }
@@ -30,6 +36,12 @@ pub fn notation_of(lines: [Line], chosen: Map<Int, Role>) -> Notation {
   }
 
   notation
+}
+
+// The sign needn't be beside a number, as in "All prices are in £".
+fn is_in_pounds(lines: [Line]) -> Bool {
+  lines.any(line => line.text.contains("£"))
+    and currency_in(lines.map(line => line.text).join("\n")) is :pound | :plain
 }
 
 // What stands alone before each "=" on a line that may be the key.

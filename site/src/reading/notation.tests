@@ -101,7 +101,7 @@ test "pence are a price, in a menu that's priced in pounds" {
 test "in a menu that's priced in pounds, pence are read wherever cents would be" {
   lines = each(
     "Dip 80@",
-    "Dip ..... 80@/95@",
+    "Dip ..... 80@/95@\nsmall / large",
     "Dip 80@ with mint",
     "Dip ..... sm 50@ lg £1",
     "Dip (80@ each)",

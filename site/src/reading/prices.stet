@@ -1,6 +1,7 @@
 // Finds the prices on a line, such as "9/13" or "sm 3.50 lg 5".
 import ../rules/menu { Asking, Price }
 import ./headings { serving_words }
+import ./notation { Notation }
 import ./remarks { starts_with_unit }
 import ./sizes { is_unit, size_length, size_name }
 import ./symbols { is_mark }
@@ -16,10 +17,10 @@ const counting_words = """
   """
 
 // Reads a field that's meant for prices.
-pub fn read_asking(text: Str) -> Asking {
+pub fn read_asking(text: Str, notation: Notation = Notation {}) -> Asking {
   if text.is_blank() { return :blank }
   if text.trim().equals_no_case_ascii("free") { return :prices([:amount(0)]) }
-  tokens = tokens_of(text)
+  tokens = tokens_of(text, notation)
   run = plain_runs(tokens, 0).last() else return :unreadable
   if run.to == tokens.size { :prices(run.prices) } else { :unreadable }
 }

@@ -1,6 +1,6 @@
 // Finds the remarks on a line of extras before its prices are read, so that no number in a remark
 // is taken for one.
-import ./amounts { currency_signs }
+import ./amounts { currency_signs, read_pence }
 import ./dishes { prose }
 import ./extra_prices { could_name, fillers, remark_length, stands_for_price, verbs }
 import ./prices { sized_run }
@@ -69,6 +69,7 @@ fn name_remark_length(before: [Token], rest: [Token]) -> Size? {
 fn has_sign(token: Token) -> Bool {
   token.is_surcharge()
     or token.text.contains("¢")
+    or (token.is_price() and read_pence(token.text) is not none)
     or currency_signs.any(sign => token.text.contains(sign))
 }
 

@@ -1,7 +1,7 @@
 // Cuts a typed line into words, amounts, symbols and punctuation.
 import unicode
 import ../rules/menu { Cents }
-import ./amounts { currency_signs, read_amount }
+import ./amounts { currency_signs, read_amount, read_pence }
 import ./notation { Notation }
 import ./sizes { is_size_word }
 
@@ -108,7 +108,7 @@ fn first_token(text: Str, gap: Gap, notation: Notation) -> (Size, Kind) {
     return (word.size + stars.size, :symbols(["{word}{stars}"]))
   }
 
-  (word.size, kind_of_word(word, gap))
+  (word.size, kind_of_word(word, gap, notation))
 }
 
 // Two stars are one symbol, and seldom mean what one star does.
@@ -206,8 +206,9 @@ fn ends_word(word: Str, next: Str, after: Str) -> Bool {
     or (next == "+" and starts_with_amount(after))
 }
 
-fn kind_of_word(word: Str, gap: Gap) -> Kind {
+fn kind_of_word(word: Str, gap: Gap, notation: Notation) -> Kind {
   if read_amount(word) is some(cents) { return :amount(cents) }
+  if notation.has_pence and read_pence(word) is some(pence) { return :amount(pence) }
   match word.lower_ascii()[..] {
     "mp" | "m.p." | "mkt" | "mkt." => :market
     "market" if gap == :leader => :market

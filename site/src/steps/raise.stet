@@ -82,7 +82,8 @@ view SectionChoice(name: Str, rows: [Row]) {
 // are.
 view PricesInWords() {
   live priced = work.menu.wording().filter(
-    text => tokens_of(text).any(token => token.kind is :amount(_) and not token.is_bare_number())
+    text => tokens_of(text, work.outline.notation)
+      .any(token => token.kind is :amount(_) and not token.is_bare_number())
   )
 
   if not @priced.is_empty() {

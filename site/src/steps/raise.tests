@@ -87,3 +87,13 @@ test "whichever tab sets the raise, both show the one that their prices have" {
     expect first.texts(css(".after")) == ["{100 + by}"] == second.texts(css(".after"))
   }
 }
+
+test "pence can be typed in a field and raised, and are pointed out in a sentence" {
+  tab = open_at("Dishes", "SIDES - all £3\nNaan\nPoppadom 80p\n  a second is 50p at lunch")
+  tab.type("Price of Naan", "95p")
+  expect previewed(tab) == ["Naan £0.95", "Poppadom £0.80"]
+  tab.click(css("[role=tab]", showing: "Raise"))
+  tab.click("Poppadom")
+  expect tab.texts(css(".after")) == ["£0.95"]
+  expect tab.has_text(css(".alert"), "check these yourself: “a second is 50p at lunch”.")
+}
