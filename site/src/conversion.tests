@@ -975,3 +975,20 @@ test "with no shared price, such a line is still a description" {
   expect shown("Lotus\n\nGRILL\nBurger ... 12\nAged Cheddar 12 month, on a toasted bun")[1..]
     == ["Burger, 12 - Aged Cheddar 12 month, on a toasted bun"]
 }
+
+test "letters at the end of a name with a choice stay as typed, and are explained at the foot" {
+  menu = """
+    Lotus
+
+    MAINS
+    Chicken or Tofu (V) ..... 12
+    Beef or Pork Satay† ..... 9
+    Tofu Salad (V) ..... 8
+
+    (V) = vegan
+    † = contains nuts
+    """
+  expect listed(menu)
+    == ["Chicken or Tofu (V), 12", "Beef or Pork Satay, 9 [Contains nuts]", "Tofu Salad, 8 [Vegan]"]
+  expect card_for(menu).legend.map(mark => "{mark.symbol} {mark.meaning}") == ["V Vegan"]
+}
