@@ -992,3 +992,41 @@ test "letters at the end of a name with a choice stay as typed, and are explaine
     == ["Chicken or Tofu (V), 12", "Beef or Pork Satay, 9 [Contains nuts]", "Tofu Salad, 8 [Vegan]"]
   expect card_for(menu).legend.map(mark => "{mark.symbol} {mark.meaning}") == ["V Vegan"]
 }
+
+// The _ is a name with its symbols.
+const lines_with_names: List<Text> = [
+  "_", "_ ..... 9", "_ 9", "_ - with rice $9", "_ stir fried ... 9", "_ with rice ... 9",
+  "Pho\n  add _ 3", "Pho (add _ 3)", "Pho - add _ 3",
+]
+
+test "no letters after a choice mark anything, though signs do, and the line is read as without them" (
+  picks: [u8; 4],
+  has_sign: Bool,
+) {
+  name =
+    pick(["Beef or Tofu", "BEEF OR TOFU", "Green Curry Beef or Tofu", "Beef Or Tofu (2)"], picks[0])
+  letters = pick(["(V)", "[vg]", "GF", "V, GF", "(V, GF)", "(V) (GF)", "GF*", "N"], picks[1])
+  (line, sign) = (pick(lines_with_names, picks[2]), if has_sign { "†" } else { "" })
+  menu = "Lotus\n\nMAINS - all 7\nRice\n{line}\n\nN = has nuts"
+  plain = read(typed(menu.replace("_", "{name}{sign}"))).1.items()
+  typed_name = "{name}{pick(["! @", " @!", "!  @"], picks[3]).replace("!", sign)}"
+  items = read(typed(menu.replace("_", typed_name.replace("@", letters)))).1.items()
+
+  expect items.map(it => (it.spot, it.symbols, it.asking))
+    == plain.map(it => (it.spot, it.symbols, it.asking))
+  expect items.any(item => "{item.name} {item.description}".contains(letters))
+}
+
+test "a name has a choice only by the word or, and then just the letters that follow it stay" {
+  (line, meant) = each(
+    ("Orange Pork (V) ... 9", "Orange Pork, 9 [Vegan]"),
+    ("Tofu (V) - rice or noodles ... 9", "Tofu, 9 [Vegan] - rice or noodles"),
+    ("(V) Rice or Noodles ... 9", "Rice or Noodles, 9 [Vegan]"),
+    ("Rice or Noodles ... 9 (V)", "Rice or Noodles, 9 [Vegan]"),
+    ("Beef or Tofu (V, †) ... 9", "Beef or Tofu (V, †), 9 [Has nuts]"),
+    ("Beef or Tofu (4 pcs) (V)† ... 9", "Beef or Tofu, 9 [Has nuts] - (4 pcs) (V)"),
+    ("Pho ... 9\nAdd ham 4 or tofu (V) 3", "Add tofu, 3 [Vegan]"),
+    ("Pho ... 9\nAdd rice or noodles 3 (V)", "Add rice or noodles, 3 [Vegan]"),
+  )
+  expect listed("Lotus\n\nMAINS\n{line}\n\n(V) = vegan\n† = has nuts").last() == meant
+}
