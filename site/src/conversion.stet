@@ -57,7 +57,9 @@ pub fn typed_legend(outline: Outline, menu: Menu) -> List<Mark> {
   // say.
   claim every mark in result { mark == typed_mark(mark.symbol, outline.legend) }
 
-  used = menu.items().flat_map(item => item.symbols + symbols_among_words(item, outline.notation))
+  used = menu.items().flat_map(
+    item => item.symbols + symbols_among_words("{item.name} {item.description}", outline.notation)
+  )
   var symbols = List<Text>()
   for symbol in outline.legend.map(mark => mark.symbol) + used {
     if not symbols.has(symbol) { symbols.push(symbol) }
@@ -82,9 +84,9 @@ fn typed_mark(symbol: Str, key: [Mark]) -> Mark {
   if meanings.size == 1 { first } else { Mark { symbol, meaning: meanings.join(" or ") } }
 }
 
-// These stay in the description as they were typed. They need explaining, but mark nothing.
-pub fn symbols_among_words(item: Item, notation: Notation) -> List<Text> {
-  tokens_of(item.description, notation)
+// These stay in a name or a description as they were typed. They need explaining, but mark nothing.
+pub fn symbols_among_words(text: Str, notation: Notation) -> List<Text> {
+  tokens_of(text, notation)
     .flat_map(token => if token.kind is :symbols(symbols) { symbols } else { [] })
 }
 

@@ -1009,12 +1009,21 @@ test "no letters after a choice mark anything, though signs do, and the line is 
   (line, sign) = (pick(lines_with_names, picks[2]), if has_sign { "†" } else { "" })
   menu = "Lotus\n\nMAINS - all 7\nRice\n{line}\n\nN = has nuts"
   plain = read(typed(menu.replace("_", "{name}{sign}"))).1.items()
-  typed_name = "{name}{pick(["! @", " @!", "!  @"], picks[3]).replace("!", sign)}"
+
+  // "GF† stir fried" is a remark on any dish, as "GF noodles" is, so there the sign goes first.
+  is_remark = (line.starts_with("_ stir") or line.starts_with("_ with")) and letters[0] is 'A'..='Z'
+  order = pick(["! @", if is_remark { "! @" } else { " @!" }, "!  @"], picks[3])
+  typed_name = "{name}{order.replace("!", sign)}"
   items = read(typed(menu.replace("_", typed_name.replace("@", letters)))).1.items()
 
   expect items.map(it => (it.spot, it.symbols, it.asking))
     == plain.map(it => (it.spot, it.symbols, it.asking))
-  expect items.any(item => "{item.name} {item.description}".contains(letters))
+
+  // A comma is dropped where a remark is parted from the name.
+  expect items.any(item => {
+    "{item.name} {item.description}".contains(letters)
+      or (is_remark and "{item.name}, {item.description}".contains(letters))
+  })
 }
 
 test "a name has a choice only by the word or, and then just the letters that follow it stay" {
@@ -1024,8 +1033,9 @@ test "a name has a choice only by the word or, and then just the letters that fo
     ("(V) Rice or Noodles ... 9", "Rice or Noodles, 9 [Vegan]"),
     ("Rice or Noodles ... 9 (V)", "Rice or Noodles, 9 [Vegan]"),
     ("Beef or Tofu (V, †) ... 9", "Beef or Tofu (V, †), 9 [Has nuts]"),
-    ("Beef or Tofu (4 pcs) (V)† ... 9", "Beef or Tofu, 9 [Has nuts] - (4 pcs) (V)"),
+    ("Beef or Tofu (4 pcs) (V)† ... 9", "Beef or Tofu (V), 9 [Has nuts] - 4 pcs"),
     ("Pho ... 9\nAdd ham 4 or tofu (V) 3", "Add tofu, 3 [Vegan]"),
+    ("Pho ... 9\nAdd ham or tofu (2) V, GF 3", "Add ham or tofu V, GF, 3 - 2"),
     ("Pho ... 9\nAdd rice or noodles 3 (V)", "Add rice or noodles, 3 [Vegan]"),
   )
   expect listed("Lotus\n\nMAINS\n{line}\n\n(V) = vegan\n† = has nuts").last() == meant

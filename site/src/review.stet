@@ -65,8 +65,7 @@ pub fn reason_for(hold: Hold) -> Text {
     :no_name => "It has no name."
     :no_price => "It has no price, and its section has none to share."
     :unreadable_price => "Its price can't be read. Type it like 9.50, 9/13 or MP."
-    :loose_price =>
-      "Its price ends its description, so it may be for a side. Type its price, or erase that to use the section's."
+    :loose_price => "Its price ends its description, so it may be for a side. Type its price, or erase that to use the section's."
     :unreadable_shared_price => "Its section's shared price can't be read."
     :other_sizes => "It has sizes of its own, so it needs prices of its own."
     :miscount(prices, sizes) =>

@@ -143,7 +143,9 @@ pub fn may_hide_price(scan: Scan) -> Bool {
     and not (is_extras_line(scan.tokens) or is_about_all(scan) or has_section_remarks(scan))
 }
 
-pub fn has_footer_word(scan: Scan) -> Bool { scan.tokens.any(token => token.is_one_of(footer_words)) }
+pub fn has_footer_word(scan: Scan) -> Bool {
+  scan.tokens.any(token => token.is_one_of(footer_words))
+}
 
 // "Coke/Sprite" is a dish, unless the heading has several prices that are waiting for names.
 fn lists_sizes_for(scan: Scan, heading: Scan) -> Bool {

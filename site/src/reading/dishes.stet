@@ -6,7 +6,9 @@ import ./notation { Notation }
 import ./prices { find_run, run_at, typed_prices }
 import ./sizes { is_size }
 import ./surcharges { hints_at_surcharge }
-import ./symbols { is_hedged, is_mark, is_mark_after_name, is_of_words, leading_marks, qualifies_marks }
+import ./symbols {
+  choice_in, is_hedged, is_mark, is_mark_after_name, is_of_words, leading_marks, qualifies_marks,
+}
 import ./times { is_part_of_hours }
 import ./tokens { Gap, Token, bracket_length, starts_with_amount, text_of, tokens_of, trimmed }
 
@@ -21,8 +23,13 @@ pub fn read_dish(tokens: [Token]) -> Fields {
   read_name(edit dish, before[..name_size])
   about = take_symbols_after_remarks(edit dish, before[name_size..])
   is_by_name = name_size > 0 and not before[name_size - 1].is_separator()
-  dish.description = prose(take_symbols(edit dish, about, is_by_name))
-  append(edit dish.description, ", ", after_price(take_symbols(edit dish, after, false)))
+  (marks, words) = split_off_marks(about, is_by_name)
+  end_name_with(edit dish, marks)
+  dish.description = prose(words)
+
+  (last_marks, last_words) = split_off_marks(after, false)
+  for token in last_marks { add_symbols(edit dish, token) }
+  append(edit dish.description, ", ", after_price(last_words))
   dish
 }
 
@@ -47,7 +54,9 @@ pub fn ends_in_loose_price(tokens: [Token]) -> Bool {
   last_word = tokens[..from].find_last_where(token => token.kind is :word) else return false
   prices.price != ""
     and not tokens[last_word + 1..=from].any(token => token.gap == :leader)
-    and tokens[to..].all(token => token.kind is not :word or is_mark(token) or token.is_one_of("each ea"))
+    and tokens[to..].all(
+      token => token.kind is not :word or is_mark(token) or token.is_one_of("each ea")
+    )
 }
 
 // The tokens that the prices take up, and the prices and sizes in them.
@@ -131,19 +140,27 @@ pub fn is_shouted(text: Str) -> Bool {
 // A bare "GF" after a name is a symbol. A lone "V" may be as in "Henry V", so it's one only if the
 // key explains it.
 pub fn read_name(edit dish: Fields, tokens: [Token]) {
-  last_word =
-    tokens.find_last_where(token => not is_mark_after_name(token) and not token.is_separator()) else 0
+  last_word = tokens.find_last_where(
+    token => not is_mark_after_name(token) and not token.is_separator()
+  ) else 0
   tail = tokens[min(last_word + 1, tokens.size)..]
-  has_codes = tail.any(token => token.is_key_capital or (token.kind is :word and token.text.size > 1))
-    or tokens.get(last_word)?.kind is some(:close)
+  has_codes = tail.any(
+    token => token.is_key_capital or (token.kind is :word and token.text.size > 1)
+  ) or tokens.get(last_word)?.kind is some(:close)
 
+  choice = choice_in(tokens) else tokens.size
   var name = List<Token>()
   for at, token in tokens {
-    if token.kind is :symbols(_) or (has_codes and at > last_word) {
+    is_symbol = token.kind is :symbols(_) or (has_codes and at > last_word)
+    if is_symbol and at > choice {
+      if add_signs(edit dish, token) { name.push(token) }
+    } else if is_symbol {
       add_symbols(edit dish, token)
     } else {
       // The space in "3. *Wonton" stays when the star goes.
-      gap = if at > 0 and tokens[at - 1].kind is :symbols(_) { Gap.space } else { token.gap }
+      is_after_gone =
+        at > 0 and tokens[at - 1].kind is :symbols(_) and name.last() != tokens[at - 1]
+      gap = if is_after_gone { Gap.space } else { token.gap }
       name.push(Token { ..token, gap })
     }
   }
@@ -151,7 +168,7 @@ pub fn read_name(edit dish: Fields, tokens: [Token]) {
   dish.name = text_of(trimmed(name))
 }
 
-fn add_symbols(edit dish: Fields, token: Token) {
+pub fn add_symbols(edit dish: Fields, token: Token) {
   match token.kind {
     :symbols(symbols) => append(edit dish.symbols, " ", symbols.join(" "))
     :word => append(edit dish.symbols, " ", token.text)
@@ -159,18 +176,41 @@ fn add_symbols(edit dish: Fields, token: Token) {
   }
 }
 
-// Gives the dish the symbols that `tokens` start with, and returns what follows them.
-fn take_symbols(edit dish: Fields, tokens: [Token], is_by_name: Bool) -> [Token] {
+// Gives the dish a token's symbols that aren't letters. Returns whether it has anything else.
+fn add_signs(edit dish: Fields, token: Token) -> Bool {
+  :symbols(symbols) = token.kind else return true
+  signs = symbols.filter(symbol => not symbol.chars.any(unicode.is_letter))
+  append(edit dish.symbols, " ", signs.join(" "))
+  signs.size < symbols.size
+}
+
+// Gives the dish some symbols that are parted from its name, by a wide gap or a remark.
+fn end_name_with(edit dish: Fields, marks: [Token]) {
+  if marks.is_empty() { return }
+  has_choice = choice_in(tokens_of(dish.name)) is not none
+  var kept = List<Token>()
+  for token in marks {
+    if not has_choice {
+      add_symbols(edit dish, token)
+    } else if add_signs(edit dish, token) {
+      kept.push(token)
+    }
+  }
+
+  append(edit dish.name, " ", text_of(trimmed(kept)))
+}
+
+// The symbols that `tokens` start with, and what follows them.
+fn split_off_marks(tokens: [Token], is_by_name: Bool) -> ([Token], [Token]) {
   var count: Size = 0
   for at, token in tokens {
     if token.is_separator() { continue }
     is_attached = at == count and (token.gap == :joined or (is_by_name and token.gap == :space))
     if not is_mark(token) or is_of_words(tokens[at..], is_attached) { break }
-    add_symbols(edit dish, token)
     count = at + 1
   }
 
-  tokens[count..]
+  (tokens[..count], tokens[count..])
 }
 
 // Gives the dish the symbols after any remarks in brackets that `tokens` start with, as in
@@ -180,7 +220,7 @@ fn take_symbols_after_remarks(edit dish: Fields, tokens: [Token]) -> List<Token>
   while bracket_length(rest) is some(length) {
     remarks.extend(rest[..length])
     marks = leading_marks(rest[length..], true)
-    for token in marks { add_symbols(edit dish, token) }
+    end_name_with(edit dish, marks)
     rest = rest[length + marks.size..]
   }
 

@@ -1,5 +1,5 @@
 // Reads extras, such as "Add tofu 2, shrimp +4" or "$2 extra for brown rice".
-import ./dishes { after_price, prose, read_name }
+import ./dishes { add_symbols, after_price, prose, read_name }
 import ./extra_prices {
   extra_prices, fillers, price_position, remark_length, stands_for_price, verbs,
 }
@@ -7,7 +7,7 @@ import ./fields { Fields, append }
 import ./prices { find_run }
 import ./remarks { as_symbols, mark_closing_counts, take_name_remarks }
 import ./sizes { capitalized }
-import ./symbols { leading_marks }
+import ./symbols { leading_marks, without_letters }
 import ./tokens { Token, bracket_length, trimmed }
 
 const openers = "{verbs} add-on add-ons extras additional"
@@ -96,6 +96,7 @@ fn first_extra(tokens: [Token]) -> (Fields, Size) {
   if name.size > 1 and name[name.size - 1].is_one_of("for add") { name.pop() }
 
   is_last = not any at in to..tokens.size { tokens[at].is_price() or stands_for_price(tokens, at) }
+  has_name_first = not is_name_after
   var extra = prices, rest = tokens[to..], more = List<Token>()
   while rest.first() is some(token) {
     if remark_length(rest) is some(length) {
@@ -126,7 +127,12 @@ fn first_extra(tokens: [Token]) -> (Fields, Size) {
     }
   }
 
-  read_name(edit extra, name + without_fillers(more))
+  // Symbols after the price aren't at the end of the name.
+  read_name(edit extra, if has_name_first { name } else { name + without_fillers(more) })
+  if has_name_first {
+    for token in more { add_symbols(edit extra, token) }
+  }
+
   extra.name = extra.name.trim_prefix("or ").trim_prefix("+")
   (extra, tokens.size - rest.size)
 }
@@ -189,7 +195,8 @@ pub fn split_off_extras(tokens: [Token]) -> (List<Token>, List<Fields>) {
     if is_interrupted and extras[extras.size - 1].description != "" { continue }
 
     // The only price in "Hero - sub roll, ham and cheese 12" is the dish's.
-    is_wordy = extras.any(extra => extra.name.has(',') or extra.name.words().list().size > 4)
+    names = extras.map(extra => without_letters(extra.name))
+    is_wordy = names.any(name => name.has(',') or name.words().list().size > 4)
 
     // So is the one in "Duck (+3)", if the owner makes that a dish.
     is_nameless = extras[0].name == ""

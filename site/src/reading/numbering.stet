@@ -2,7 +2,7 @@
 import ./dishes { read_dish }
 import ./headings { read_heading }
 import ./roles { Role }
-import ./scans { Scan }
+import ./scans { Scan, as_clue }
 import ./symbols { is_mark }
 import ./tokens { Token, text_of }
 
@@ -61,7 +61,8 @@ pub fn with_numbers_in_names(take scans: List<Scan>, numbered: [Size]) -> List<S
     }
 
     scan.tokens = scan.tokens[..from] + [number] + scan.tokens[to..]
-    (scan.dish, scan.heading) = (read_dish(scan.tokens), read_heading(scan.tokens))
+    (scan.dish, scan.heading) =
+      (as_clue(read_dish(scan.tokens)), as_clue(read_heading(scan.tokens)))
   }
 
   scans

@@ -55,7 +55,8 @@ fn Outline.query_prices(edit self, scans: [Scan], corrections: [Correction]) {
   var has_shared_price = false
   for edit entry in @entries {
     if entry.kind == :heading {
-      has_shared_price = not corrected_by(corrections, entry.spot, :price, entry.fields.price).is_blank()
+      has_shared_price =
+        not corrected_by(corrections, entry.spot, :price, entry.fields.price).is_blank()
     }
 
     if not has_shared_price { entry.loose_price = none }
@@ -152,7 +153,9 @@ fn add_description(edit entry: Entry, tokens: [Token]) {
 
   append(edit dish.description, " ", line.description)
   add_prices(edit dish, line.price, line.sizes)
-  if is_loose { entry.loose_price = LoosePrice { size: dish.description.size, whole } }
+  if is_loose {
+    entry.loose_price = LoosePrice { size: dish.description.size, whole }
+  }
 
   // The description goes on in the next line.
   if tokens.last()?.text == "," { dish.description.add(",") }
@@ -176,7 +179,8 @@ fn Outline.add_sizes(edit self, scan: Scan) {
   at = @last_dish() else @last_heading()
   if scan.has_price() and known_sizes(scan.tokens) is none {
     // In "Small ... 3", what would be a dish's name is the size.
-    line = scan.dish
+    (words, extras) = split_off_extras(scan.tokens)
+    line = read_dish(words)
     edit owner = @entries[at].fields
     add_prices(
       edit owner,
@@ -195,7 +199,7 @@ fn Outline.add_sizes(edit self, scan: Scan) {
     }
 
     append(edit owner.description, ", ", line.description)
-    @add_extras(scan.line.id, split_off_extras(scan.tokens).1, :dish_extra)
+    @add_extras(scan.line.id, extras, :dish_extra)
     return
   }
 

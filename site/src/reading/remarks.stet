@@ -89,7 +89,8 @@ fn ends_in_name(before: [Token], after: [Token]) -> Bool {
 
 // Whether a price comes before the next extra's name does.
 fn leads_to_price(tokens: [Token]) -> Bool {
-  var at: Size = 0
+  // The comma in "(2) V, GF 3" doesn't lead to another extra.
+  var at = leading_marks(tokens, true).size
   while tokens.get(at) is some(token) {
     is_counted = at > 0 and token.is_bare_number() and tokens[at - 1].is_one_of(counting_words)
     if (token.is_price() and not is_counted) or stands_for_price(tokens, at) { return true }

@@ -8,6 +8,7 @@ import ./notation { Notation, notation_of }
 import ./roles { Role }
 import ./sizes { size_length }
 import ./surcharges { mark_surcharge }
+import ./symbols { without_letters }
 import ./times { has_clock_time, join_times }
 import ./tokens { Token, is_space, text_of, tokens_of }
 
@@ -65,7 +66,12 @@ pub fn scan_line(line: Line, notation: Notation) -> Scan? {
   is_hours = hours is not none
   if hours is some(joined) { tokens = joined }
   words = split_off_extras(tokens).0
-  end_symbols = if inside is some(middle) { symbols_around(middle, line.text, notation) } else { "" }
+  end_symbols = if inside is some(middle) {
+    symbols_around(middle, line.text, notation)
+  } else {
+    ""
+  }
+
   is_marked_dish =
     end_symbols != "" and tokens.any(token => token.gap == :leader and token.is_price())
   Scan {
@@ -77,9 +83,15 @@ pub fn scan_line(line: Line, notation: Notation) -> Scan? {
     is_decorated: inside is not none and not is_marked_dish,
     end_symbols,
     is_hours,
-    dish: read_dish(words),
-    heading: read_heading(words),
+    dish: as_clue(read_dish(words)),
+    heading: as_clue(read_heading(words)),
   }
+}
+
+// The symbols that stay in "Chicken or Tofu (V, GF)" don't make it any less like a name.
+pub fn as_clue(take fields: Fields) -> Fields {
+  fields.name = without_letters(fields.name)
+  fields
 }
 
 fn symbols_around(middle: Str, line: Str, notation: Notation) -> Text {

@@ -1,5 +1,5 @@
 // Tells a dish's own symbols from those that are part of a remark, which mark nothing.
-import ./tokens { Token, is_usual_code }
+import ./tokens { Token, is_usual_code, text_of, tokens_of }
 
 // These make a symbol before them conditional, as in "(V) if you ask".
 const hedges = "on upon by if when available option optional possible without"
@@ -13,6 +13,26 @@ const qualifiers = "not non can may ask"
 pub fn is_mark(token: Token) -> Bool { token.kind is :symbols(_) or is_usual_code(token.text) }
 
 pub fn is_mark_after_name(token: Token) -> Bool { is_mark(token) or token.is_key_capital }
+
+// The position of the "or" in a name such as "Chicken or Tofu". Letters after it may be about just
+// one of the choices.
+pub fn choice_in(name: [Token]) -> Size? {
+  after_first = 1 + try name.find_where(token => token.kind is :word)
+  after_first + try name[after_first..].find_where(token => token.is_one_of("or"))
+}
+
+// A name without the letters that stayed in it after a choice.
+pub fn without_letters(name: Str) -> Text {
+  if not name.lower_ascii().contains(" or ") { return name }
+  words = tokens_of(name).filter(token => token.kind is not :symbols(_))
+  last = words.find_last_where(token => {
+    not (is_mark(token)
+      or token.is_separator()
+      or (token.is_capitalized() and token.text.char_count() == 1))
+  })
+
+  text_of(words[..1 + (last else return name)])
+}
 
 // The symbols after a price or a bracket, up to any that's part of a remark. One that's joined on,
 // as in "2† on request", never is.
@@ -62,7 +82,11 @@ fn after_marks(tokens: [Token]) -> [Token] {
   near = tokens[..1 + (tokens[1..].find_where(token => token.is_apart()) else tokens.size - 1)]
   var count: Size = 0
   for at, token in near {
-    if is_mark_after_name(token) { count = at + 1 } else if token.kind is not :comma | :slash { break }
+    if is_mark_after_name(token) {
+      count = at + 1
+    } else if token.kind is not :comma | :slash {
+      break
+    }
   }
 
   near[count..]

@@ -157,7 +157,9 @@ fn bracketed_codes(text: Str, notation: Notation) -> (Size, List<Text>)? {
 }
 
 pub fn is_one_symbol(text: Str, notation: Notation) -> Bool {
-  is_code(text) or notation.capitals.has(text) or (first_token(text, :space, notation) is (size, :symbols(_)) and size == text.size)
+  is_code(text)
+    or notation.capitals.has(text)
+    or (first_token(text, :space, notation) is (size, :symbols(_)) and size == text.size)
 }
 
 const usual_codes: List<Text> = ["v", "vg", "ve", "vgn", "gf", "df", "nf", "gfo", "vo"]
@@ -175,7 +177,12 @@ fn word_size(text: Str, notation: Notation) -> Size {
   var size = 0
   for grapheme in unicode.graphemes(text) {
     if size > 0 and ends_word(text[..size], grapheme, text[size + grapheme.size..]) { break }
-    if size > 0 and notation.sign_at(text[size..]) is not none and read_amount(text[..size + grapheme.size]) is none { break }
+    if size > 0
+        and notation.sign_at(text[size..]) is not none
+        and read_amount(text[..size + grapheme.size]) is none {
+      break
+    }
+
     size += grapheme.size
   }
 

@@ -2,6 +2,7 @@ import text_search
 import widgets/combobox
 import ../conversion { symbols_among_words }
 import ../rules/marks { Mark, Showing }
+import ../rules/menu { Item }
 import ../views/preview
 import ../work
 
@@ -25,8 +26,8 @@ pub view SymbolsStep() {
 
 view SymbolRow(mark: Mark) {
   live marked = work.items.filter(item => item.symbols.has(mark.symbol))
-  live mentioned =
-    work.items.filter(item => symbols_among_words(item, work.outline.notation).has(mark.symbol))
+  live named = work.items.filter(item => mentions(item.name, mark))
+  live described = work.items.filter(item => mentions(item.description, mark))
   live suggestions = usual_meanings.filter(
     meaning => meaning != mark.meaning and text_search.contains(meaning, mark.meaning)
   )
@@ -60,12 +61,23 @@ view SymbolRow(mark: Mark) {
         for showing in Showing.all { <option value={showing.name}>{showing.title}</option> }
       </select>
     </label>
-    <p class="uses">{uses(@marked.map(item => item.name), @mentioned.map(item => item.name))}</p>
+    <p class="uses">{uses(@marked, @named, @described)}</p>
   </li>
 }
 
-fn uses(marked: [Text], mentioned: [Text]) -> Text {
-  marks = if marked.is_empty() { "It marks no dish." } else { "On {marked.join(", ")}." }
-  if mentioned.is_empty() { return marks }
-  "{marks} It's also in the description of {mentioned.join(", ")}, where it stays as typed."
+fn mentions(text: Str, mark: Mark) -> Bool {
+  symbols_among_words(text, work.outline.notation).has(mark.symbol)
 }
+
+fn uses(marked: [Item], named: [Item], described: [Item]) -> Text {
+  var text = if marked.is_empty() { "It marks no dish." } else { "On {names(marked)}." }
+  for (field, items) in [("name", named), ("description", described)] {
+    if not items.is_empty() {
+      text.add(" It's also in the {field} of {names(items)}, where it stays as typed.")
+    }
+  }
+
+  text
+}
+
+fn names(items: [Item]) -> Text { items.map(item => item.name).join(", ") }

@@ -54,3 +54,17 @@ test "signs and capitals that the key explains are listed with their dishes" {
   expect tab.texts(css(".uses")) == ["On Satay.", "On Pad Thai.", "On Larb."]
   expect tab.texts(css(".menu-label")) == ["Contains peanuts", "Vegan", "Spicy"]
 }
+
+test "letters that stay in a name can be explained, and mark it once they're in its field" {
+  tab = open_at("Symbols", "Lotus\n\nMAINS\nChicken or Tofu (V) ..... 12")
+  expect tab.texts(css(".uses"))
+    == ["It marks no dish. It's also in the name of Chicken or Tofu (V), where it stays as typed."]
+  tab.type("Meaning of V", "Plant based")
+  tab.press("escape")
+  tab.type("How V is shown", "Label beside the dish")
+  expect tab.texts(css(".menu-foot dd")) == ["Plant based"] and tab.count(css(".menu-label")) == 0
+
+  tab.click(css("[role=tab]", showing: "Dishes"))
+  tab.type("Symbols of Chicken or Tofu (V)", "V")
+  expect tab.texts(css(".menu-label")) == ["Plant based"]
+}
