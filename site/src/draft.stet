@@ -61,13 +61,15 @@ fn Draft.has_work_to_follow(self) -> Bool {
     or @corrections.any(it => it.field == :symbols or it.spot.part > 0)
 }
 
-pub fn Draft.retype(edit self, text: Str) {
+// Replaces the text, and keeps the work that was done on it wherever that still applies. A caller
+// that has this draft's outline already can save reading it again.
+pub fn Draft.retype(edit self, text: Str, known: read Outline? = none) {
   if not @has_work_to_follow() {
     _ = @replace_lines(text)
     return
   }
 
-  before = @outline()
+  before = known else @outline()
   var prices = @chosen_prices(before)
   @strays = @gifts(before)
   retyped = @replace_lines(text)

@@ -1,5 +1,5 @@
 // What the owner sees of her work when she changes her text.
-import test_tabs { BrowserTab, css }
+import test_tabs { BrowserTab, css, open_tab }
 import ./helpers { open_at, words_in }
 
 with test_tabs
@@ -114,4 +114,16 @@ test "a dish whose price is retyped keeps its warning, and isn't raised" {
   tab.click("Download the price changes")
   expect tab.downloads()[0].text().lines()[1..]
     == ["STARTERS,Spring Rolls,,6.00,7.00,1.00", "STARTERS,Wings,,9.00,10.00,1.00"]
+}
+
+test "a typo that's fixed in one tab keeps the work of another, and either can dismiss the notice" {
+  (first, second) = (worked_on_starters(), open_tab("/"))
+  paste_over(second, starters.replace("Chiken", "Chicken"))
+  go_to(first, "Download")
+  for tab in [first, second] {
+    expect dishes(tab)[1] == "Chicken Satay 9 Contains nuts" and notices(tab).size == 1
+  }
+
+  first.click("Dismiss: {notices(first)[0]}")
+  expect notices(second) == []
 }

@@ -100,7 +100,11 @@ pub fn set_theme(theme: Theme) { @store.change(it => it.theme = theme) }
 
 pub fn set_currency(currency: Currency) { @store.change(it => it.currency = currency) }
 
-pub fn retype(text: Str) { @store.change(it => it.retype(text)) }
+pub fn retype(text: Str) {
+  // Another tab may have saved a newer draft than the one that's shown.
+  (shown, known) = (copy @draft, copy @outline)
+  @store.change(it => it.retype(text, known: if it == shown { known } else { none }))
+}
 
 // Undo may itself replace some work, so it can be undone in turn.
 pub action start_over() {
