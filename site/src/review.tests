@@ -119,3 +119,20 @@ test "wherever a label's symbol is shown as typed, the page has its meaning at t
   draft.correct(Correction { spot, field, was: entry.fields.get(field), now: "Plain / Satay†" })
   expect told(draft).0.ends_with("† has nuts")
 }
+
+test "no word, price or symbol is lost after a name with a choice and a sign from the key" (
+  jumble: Jumble,
+) {
+  var text = "SOUPS all £5\nPho\n", kept = List<Text>()
+  for number, line in jumble {
+    (typed, tracers) = line.typed(number)
+    sign = ["~", "°", "⁴", "∆", "!", "&", "%", "?"][number]
+    text.add("Beef or Tofu{sign} {typed}\n")
+    kept.extend(tracers)
+  }
+
+  var draft = Draft {}
+  draft.retype("{text}\n~ = a, ° = b, ⁴ = c, ∆ = d, ! = e, & = f, % = g, ? = h")
+  (page, off) = told(draft)
+  expect kept.filter(tracer => not page.contains(tracer) and not off.contains(tracer)) == []
+}

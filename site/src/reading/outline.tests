@@ -74,6 +74,8 @@ const pieces: List<Text> = [
   "Larb", "SOUPS", "add", "all", "served", "for", "each", "sm", "lg", "oz", "GF", "é", "9", "13.5",
   "$", "+", "MP", "/", "-", ",", ":", "=", "(", ")", "(V)", "*", "🌶️", "....", ".", " ", " ", " ",
   "\t", "\n", "\n", " extra", "per", "to", "11am", "PM", "11:30", "Hours", "\n\nTACOS $3\n",
+  " or ", "~", " N", "\n~ = hot, N = nuts\n", "£3", "80p", "\nCombo 1", "\nCombo 2",
+  "\nDuck Curry 18 ",
 ]
 
 test "any jumble can be read, whatever roles are chosen" (picks: [u8; 40], chosen: List<Role>) {
