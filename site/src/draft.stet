@@ -6,6 +6,7 @@ import ./gifts { Gift, Holder, Notice, gift_to, holders_in, notices_for, strays_
 import ./matching { Moves, changed_in_place, moves_between, only_change, sources_of }
 import ./output/layout { Theme }
 import ./output/money { Currency }
+import ./pushing { Pushed }
 import ./reading/dishes { read_symbols }
 import ./reading/fields { Field }
 import ./reading/outline { Outline, outline_of }
@@ -32,6 +33,8 @@ pub data Draft {
   deleted: List<Line> = [],
   // If she erases a line and next types in its place, it's still the same line.
   emptied: Emptied? = none,
+  // The line that she last typed in front of.
+  pushed: Pushed? = none,
   next_id: Int = 1,
   roles: Map<Int, Role> = Map(),
   corrections: List<Correction> = [],
@@ -59,25 +62,89 @@ pub fn Draft.outline(self) -> Outline {
 fn Draft.has_work_to_follow(self) -> Bool {
   not (@raise.chosen.is_empty() and @paused.is_empty() and @strays.is_empty())
     or @corrections.any(it => it.field == :symbols or it.spot.part > 0)
+    or @pushed?.choices.is_empty() == false
 }
 
 // Replaces the text, and keeps the work that was done on it wherever that still applies. A caller
 // that has this draft's outline already can save reading it again.
 pub fn Draft.retype(edit self, text: Str, known: read Outline? = none) {
+  typed: List<Text> = text.split('\n').list().map(line => "{line}")
+  if @pushed is some(pushed) and pushed.parting(@lines, typed) is some((at, rest)) {
+    // Go back, and do it as if she had pressed Enter first.
+    @unpush(at, prices_in(known else @outline()))
+    var texts = texts_of(@lines)
+    texts[at] = rest
+    @follow_text(texts)
+    texts.insert(at, "")
+    @follow_text(texts)
+    @follow_text(typed)
+  } else {
+    @follow_text(typed, known: known)
+  }
+}
+
+fn Draft.follow_text(edit self, typed: [Text], known: read Outline? = none) {
   if not @has_work_to_follow() {
-    _ = @replace_lines(text)
+    _ = @follow_pushed(typed, Map())
+    _ = @replace_lines(typed)
     return
   }
 
   before = known else @outline()
   var prices = @chosen_prices(before)
+  is_pushing = @follow_pushed(typed, prices)
   @strays = @gifts(before)
-  retyped = @replace_lines(text)
+  retyped = @replace_lines(typed)
 
   after = @outline()
   @follow_extras(moves_between(before, after), edit prices)
-  @follow_prices(prices, prices_in(after), retyped)
+  now = prices_in(after)
+  @follow_prices(prices, now, retyped)
   @strays = strays_among(@strays, @holders(after))
+
+  // Enter mustn't bring back a choice that some other change has ended.
+  if not is_pushing and edit @pushed is some(pushed) {
+    pushed.choices.retain(
+      it => it.spot.line == pushed.line.id and prices.get(it.spot) == now.get(it.spot)
+    )
+  }
+}
+
+// Returns whether the change is only to what's in front of a line.
+fn Draft.follow_pushed(edit self, typed: [Text], prices: Map<Spot, Text>) -> Bool {
+  at = only_change(typed, texts_of(@lines)) else return false
+  line = @lines[at]
+  if @pushed is some(it) and it.line.id == line.id {
+    if it.ends(line) and it.ends(Line { ..line, text: typed[at] }) { return true }
+    @pushed = none
+  }
+
+  if line.text.is_blank() or not typed[at].ends_with(line.text) { return false }
+  var pushed = Pushed { line, choices: @choices(prices), corrections: [], strays: [] }
+  pushed.corrections = @corrections.filter(it => pushed.has_extra(it.spot))
+  pushed.strays = @strays.filter(gift => pushed.has_extra(gift.spot))
+  @pushed = pushed
+  true
+}
+
+// Puts the pushed line back as it was. Every choice is paused, until its price is next read.
+fn Draft.unpush(edit self, at: Size, prices: Map<Spot, Text>) {
+  pushed = @pushed.take() else panic("a line was pushed")
+  others =
+    @choices(prices).filter(it => not pushed.has_extra(it.spot) and not pushed.choices.has(it))
+  (@raise.chosen, @paused) = ([], pushed.choices + others)
+  @corrections = @corrections.filter(it => not pushed.has_extra(it.spot)) + pushed.corrections
+  @strays = @strays.filter(gift => not pushed.has_extra(gift.spot)) + pushed.strays
+  @lines[at] = pushed.line
+}
+
+// Work on the pushed line's extras is newer than what was put aside for them.
+fn Draft.settle_pushed(edit self, spots: [Spot]) {
+  if @pushed is some(pushed) and spots.any(spot => pushed.has_extra(spot)) { @pushed = none }
+}
+
+fn Draft.choices(self, prices: Map<Spot, Text>) -> List<Choice> {
+  @raise.chosen.map(spot => Choice { spot, price: prices.get(spot) }) + @paused
 }
 
 // Where a symbol is kept once its extra has gone, and another has taken its spot.
@@ -162,6 +229,7 @@ pub fn Draft.notices(self, outline: Outline) -> List<Notice> {
 
 // A symbol that's on something else now belongs there. One that's gone may yet turn up.
 pub fn Draft.dismiss(edit self, notice: Notice) {
+  @settle_pushed([notice.gift.spot])
   @strays.retain(gift => gift != notice.gift)
   if notice.now_on is none { @strays.push(Gift { ..notice.gift, is_dismissed: true }) }
 }
@@ -169,8 +237,7 @@ pub fn Draft.dismiss(edit self, notice: Notice) {
 // A line keeps its id, and so the work that was done on it, if it's unchanged or its neighbors are.
 // A price may be typed on any line under its dish. So if some line's figures were retyped, this
 // returns the ids of all the lines that stayed, and otherwise none.
-fn Draft.replace_lines(edit self, text: Str) -> Set<Int> {
-  typed: List<Text> = text.split('\n').list().map(line => "{line}")
+fn Draft.replace_lines(edit self, typed: [Text]) -> Set<Int> {
   @follow_emptied(only_change(typed, texts_of(@lines)), typed)
   (earlier, texts, worked_on) = (@lines + @deleted, texts_of(@lines), @lines_with_work())
   var sources = sources_of(typed, texts, texts_of(@deleted)), are_figures_retyped = false
@@ -253,6 +320,7 @@ pub fn Draft.correct(edit self, correction: Correction) {
         == (old self).corrected(other.spot, other.field, other.was)
   }
 
+  @settle_pushed([correction.spot])
   @corrections.retain(other => other.spot != correction.spot or other.field != correction.field)
   if correction.now != correction.was { @corrections.push(correction) }
 
@@ -285,6 +353,11 @@ pub fn Draft.explained(self, was: Mark) -> Mark {
 pub fn Draft.choose(edit self, spots: [Spot], is_chosen: Bool) {
   claim every spot: Spot {
     @raise.chosen.has(spot) == if spots.has(spot) { is_chosen } else { old @raise.chosen.has(spot) }
+  }
+
+  @settle_pushed(spots)
+  if not is_chosen and edit @pushed is some(pushed) {
+    pushed.choices.retain(choice => not spots.has(choice.spot))
   }
 
   @paused.retain(choice => not spots.has(choice.spot))

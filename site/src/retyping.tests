@@ -127,3 +127,23 @@ test "a typo that's fixed in one tab keeps the work of another, and either can d
   first.click("Dismiss: {notices(first)[0]}")
   expect notices(second) == []
 }
+
+test "a dish that's typed at the start of a line, before Enter, takes none of its work" {
+  set_time_limit(120s)
+  menu = starters.replace("Chiken ", "")
+  tab = open_at("Dishes", menu)
+  tab.type("Symbols of Satay", "†")
+  raise_all_by_1(tab)
+  go_to(tab, "Paste")
+  tab.press_in("Your menu", "control+home")
+  for _ in 0..4 { tab.press("down") }
+  for key in "Soup ..... 5".chars {
+    tab.press(if key == ' ' { "space" } else { "{key}" })
+  }
+
+  tab.press("enter")
+  expect tab.value("Your menu") == menu.replace("Satay", "Soup ..... 5\nSatay")
+  go_to(tab, "Download")
+  expect dishes(tab) == ["Spring Rolls 7", "Soup 5", "Satay 9 Contains nuts", "Wings 10"]
+  expect notices(tab) == []
+}
