@@ -3,7 +3,7 @@ import unicode
 import ./amounts { currency_signs }
 import ./fields { Fields, append }
 import ./notation { Notation }
-import ./prices { find_run, run_at, typed_prices }
+import ./prices { as_typed, find_run, run_at }
 import ./sizes { is_size }
 import ./surcharges { hints_at_surcharge }
 import ./symbols {
@@ -63,19 +63,19 @@ pub fn ends_in_loose_price(tokens: [Token]) -> Bool {
 fn split_at_price(tokens: [Token]) -> (Size, Size, Fields) {
   run = find_run(tokens) else {
     from = unreadable_price(tokens) else tokens.size
-    return (from, tokens.size, Fields { price: text_of(tokens[from..]) })
+    return (from, tokens.size, as_typed(tokens[from..]))
   }
 
   if has_more_prices(tokens, run.to) {
-    return (run.from, tokens.size, Fields { price: text_of(tokens[run.from..]) })
+    return (run.from, tokens.size, as_typed(tokens[run.from..]))
   }
 
   // What may be a surcharge is kept as typed, so that the dish is held and not sold for that.
   if hints_at_surcharge(tokens[run.to..]) and not tokens[run.from].is_surcharge() {
-    return (run.from, run.to, Fields { price: text_of(tokens[run.from..run.to + 1]) })
+    return (run.from, run.to, as_typed(tokens[run.from..run.to + 1]))
   }
 
-  (run.from, run.to, Fields { price: typed_prices(run.prices), sizes: run.sizes.join(" / ") })
+  (run.from, run.to, run.fields(tokens))
 }
 
 // A line with another price further on may be two dishes, or have a slip as in "9/1O". Either way,

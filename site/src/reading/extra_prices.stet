@@ -1,9 +1,9 @@
 // Finds where an extra's prices start and end, on a line that may go on to another extra.
 import ./amounts { currency_signs, read_amount }
 import ./fields { Fields }
-import ./prices { find_run, read_asking, sized_run, typed_prices }
+import ./prices { as_typed, find_run, read_asking, sized_run, typed_prices }
 import ./sizes { is_size, size_length }
-import ./tokens { Token, bracket_length, starts_with_amount, text_of, trimmed }
+import ./tokens { Token, bracket_length, starts_with_amount, trimmed }
 
 pub const verbs = "add sub substitute swap"
 pub const fillers = "for extra more each only just an additional"
@@ -20,13 +20,13 @@ pub fn extra_prices(tokens: [Token]) -> (Size, Size, Fields) {
     // A remark may run straight on from the last price, as in "sm 1  lg 2 any kind".
     run = sized_run(tokens, from) else sized_run(tokens[..last + 1], from) else continue
     if trimmed(tokens[..from]).all(token => token.is_one_of(verbs)) { break }
-    return (from, run.to, Fields { price: typed_prices(run.prices), sizes: run.sizes.join(" / ") })
+    return (from, run.to, run.fields(tokens))
   }
 
   (from, to) = (start_of_prices(tokens, first), end_of_prices(tokens, first))
-  text = text_of(tokens[from..to])
-  price = if read_asking(text) is :prices(prices) { typed_prices(prices) } else { text }
-  (from, to, Fields { price })
+  var fields = as_typed(tokens[from..to])
+  if read_asking(fields.price) is :prices(prices) { fields.price = typed_prices(prices) }
+  (from, to, fields)
 }
 
 // The first number that isn't a count, as it is in "add 2 eggs" and "add 6 oz steak", or the end of

@@ -1,4 +1,5 @@
 // What was read of a heading, a dish or an extra. Each field is text that the owner can correct.
+import ./tokens { Token }
 
 pub type Field = name | description | symbols | price | sizes
 
@@ -8,6 +9,8 @@ pub data Fields {
   symbols: Text = "",
   price: Text = "",
   sizes: Text = "",
+  // The amounts in her text that `price` was read from.
+  amounts: List<Token> = [],
 }
 
 pub fn Fields.get(self, field: Field) -> Str {

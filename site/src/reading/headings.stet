@@ -3,7 +3,7 @@
 import unicode
 import ./dishes { prose, read_name }
 import ./fields { Fields }
-import ./prices { Run, plain_runs, run_at, typed_prices }
+import ./prices { Run, plain_runs, run_at }
 import ./sizes { capitalized, known_sizes, read_sizes, size_length }
 import ./symbols { is_hedged }
 import ./times { has_clock_time, is_weekday }
@@ -85,8 +85,7 @@ fn read_remarks(line: [Token], start: Size) -> Fields {
   tokens = line[start..]
   var remarks = Fields {}, parts = clauses(tokens)
   if shared_price(line, start) is some(run) {
-    remarks.price = typed_prices(run.prices)
-    remarks.sizes = run.sizes.join(" / ")
+    remarks = run.fields(line)
     parts = clauses(line[start..run.from]) + clauses(line[run.to..])
     parts.retain(part => not only_leads_to_price(part))
   }

@@ -153,6 +153,7 @@ fn add_description(edit entry: Entry, tokens: [Token]) {
 
   append(edit dish.description, " ", line.description)
   add_prices(edit dish, line.price, line.sizes)
+  dish.amounts.extend(line.amounts)
   if is_loose {
     entry.loose_price = LoosePrice { size: dish.description.size, whole }
   }
@@ -167,6 +168,7 @@ fn add_note(edit heading: Fields, note: Fields) {
 
   // Two prices that disagree are left unreadable, for the owner to settle.
   if note.price != heading.price { append(edit heading.price, " or ", note.price) }
+  heading.amounts.extend(note.amounts)
 }
 
 fn add_prices(edit fields: Fields, price: Str, sizes: Str) {
@@ -187,6 +189,7 @@ fn Outline.add_sizes(edit self, scan: Scan) {
       line.price,
       if line.sizes == "" { capitalized(line.name) } else { line.sizes },
     )
+    owner.amounts.extend(line.amounts)
 
     // In "Iced ... sm 3 / lg 5" it can't be, so it's kept with the description. So is the
     // "Small (GF)" of "Small (GF) 3", which doesn't mark the other sizes.

@@ -42,7 +42,7 @@ test "a line of prices keeps the extras that it ends in" {
 test "a line that the owner says is of prices keeps its other words" {
   scans = scan([Line { id: 1, text: "Tea" }, Line { id: 2, text: "Iced ... sm 3 / lg 5" }])
   expect outline_of(scans, [:dish, :sizes]).entries[1].fields
-    == Fields { name: "Tea", description: "Iced", price: "3/5", sizes: "Sm / Lg" }
+    is Fields { name: "Tea", description: "Iced", symbols: "", price: "3/5", sizes: "Sm / Lg", .. }
 }
 
 test "a description's number doesn't replace its dish's price" {
@@ -90,4 +90,30 @@ test "any jumble can be read, whatever roles are chosen" (picks: [u8; 40], chose
 test "hours aren't cut up, and give no price" {
   expect entries("Mel's\n\nMON - FRI 4 - 6PM\nBeer 4\nWings\n  served 11:30-2:30")
     == ["heading MON - FRI 4 - 6PM|||", "dish Beer||4|", "dish Wings|served 11:30-2:30||"]
+}
+
+// The menu, with brackets around each amount that something's price was read from.
+fn with_prices_marked(menu: Str) -> Text {
+  var lines: List<Text> = menu.lines().map(line => "{line}")
+  amounts = outline(menu).entries.flat_map(entry => entry.fields.amounts)
+  for amount in reverse amounts.sorted_by(it => it.origin.at) {
+    (line, from) = (copy lines[amount.origin.line - 1], amount.origin.at)
+    to = from + amount.text.size
+    lines[amount.origin.line - 1] = "{line[..from]}«{line[from..to]}»{line[to..]}"
+  }
+
+  lines.join("\n")
+}
+
+test "each price is traced to where it was typed, and no other number is" {
+  marked = each(
+    "GRILL\n6. Wings (6) ..... «6»\n  6 oz, or $6 at lunch",
+    "GRILL\n  • Crème 65 ..... «$ 65»  \n*Tartare ..... «14»*",
+    "== SOUPS all «5»/«8» ==\nAll «5»/«8» with 5 crackers\nPho",
+    "DRINKS\nTea ..... 8 oz «8» / 12 oz «12»\nCola ..... «3» 12 oz, «4» 20 oz",
+    "GRILL\nLemonade\nSmall «3»\n16 oz «4,50 €»\nHawaiian\nham, 2 eggs «16»",
+    "GRILL\nBurger «12» (add 2 eggs «2»)\n  add shrimp (5) «$5», ham «+2»/«3» each, up to 3",
+    "GRILL\nPho ..... -/«9»\n  add egg sm «1» lg «2»\nSnapper ..... MP",
+  )
+  expect with_prices_marked(marked.replace("«", "").replace("»", "")) == marked
 }

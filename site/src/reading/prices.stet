@@ -1,14 +1,36 @@
 // Finds the prices on a line, such as "9/13" or "sm 3.50 lg 5".
 import ../rules/menu { Asking, Price }
+import ./fields { Fields }
 import ./headings { serving_words }
 import ./notation { Notation }
 import ./remarks { starts_with_unit }
 import ./sizes { is_unit, size_length, size_name }
 import ./symbols { is_mark }
-import ./tokens { Token, tokens_of, trimmed }
+import ./tokens { Token, amounts_among, text_of, tokens_of, trimmed }
 
-// Prices that stand together, in the tokens `from..to`. `sizes` is empty unless each is labeled.
-pub data Run { from: Size, to: Size, prices: List<Price> = [], sizes: List<Text> = [] }
+// Prices that stand together, in the tokens `from..to`. `sizes` is empty unless each is labeled,
+// and `labels` has the position of each token that's part of a size.
+pub data Run {
+  from: Size,
+  to: Size,
+  prices: List<Price> = [],
+  sizes: List<Text> = [],
+  labels: List<Size> = [],
+}
+
+pub fn Run.fields(self, tokens: [Token]) -> Fields {
+  places = List.filled_by(@to - @from, at => @from + at).filter(at => not @labels.has(at))
+  Fields {
+    price: typed_prices(@prices),
+    sizes: @sizes.join(" / "),
+    amounts: amounts_among(places.map(at => tokens[at])),
+  }
+}
+
+// Prices that are kept as they were typed.
+pub fn as_typed(tokens: [Token]) -> Fields {
+  Fields { price: text_of(tokens), amounts: amounts_among(tokens) }
+}
 
 // The number after one of these words is a count or a time, as in "serves 2" and "until 3".
 const counting_words = """
@@ -235,7 +257,7 @@ fn labels_first(tokens: [Token], from: Size, label_length: fn([Token]) -> Size) 
     price_place = after_separator(tokens, at + label.size)
     price = price_at(tokens, price_place) else break
     if label.is_empty() { break }
-    run.add(size_name(label), price, price_place + 1)
+    run.add(label, at, price, price_place + 1)
     at = after_separator(tokens, run.to)
   }
 
@@ -247,15 +269,16 @@ fn labels_last(tokens: [Token], from: Size) -> Run {
   while price_at(tokens, at) is some(price) {
     label = tokens[at + 1..at + 1 + size_length(tokens[at + 1..])]
     if label.is_empty() { break }
-    run.add(size_name(label), price, at + 1 + label.size)
+    run.add(label, at + 1, price, at + 1 + label.size)
     at = after_separator(tokens, run.to)
   }
 
   run
 }
 
-fn Run.add(edit self, size: Str, price: Price, to: Size) {
-  @sizes.push(size)
+fn Run.add(edit self, label: [Token], label_at: Size, price: Price, to: Size) {
+  @sizes.push(size_name(label))
+  for at in 0..label.size { @labels.push(label_at + at) }
   @prices.push(price)
   @to = to
 }

@@ -10,7 +10,7 @@ import ./sizes { size_length }
 import ./surcharges { mark_surcharge }
 import ./symbols { without_letters }
 import ./times { has_clock_time, join_times }
-import ./tokens { Token, is_space, text_of, tokens_of }
+import ./tokens { Origin, Token, is_space, text_of, tokens_of }
 
 // A line keeps its id while the lines around it are edited. Ids start at 1.
 pub data Line { key id: Int, text: Text }
@@ -59,7 +59,9 @@ pub fn scan(lines: [Line], chosen: Map<Int, Role> = Map()) -> List<Scan> {
 
 pub fn scan_line(line: Line, notation: Notation) -> Scan? {
   inside = undecorated(line.text)
-  var tokens = tokens_of(inside else line.text, notation)
+  text = inside else line.text
+  start = Origin { line: line.id, at: line.text.cut_text(text).0.size }
+  var tokens = tokens_of(text, notation, start: start)
   if tokens.is_empty() { return none }
   mark_surcharge(edit tokens)
   hours = as_hours(tokens)

@@ -21,10 +21,14 @@ pub type Kind =
   | open
   | close
 
+// A line's id, and how many of its bytes come before something.
+pub data Origin { line: Int = 0, at: Size = 0 }
+
 pub data Token {
   text: Text,
   kind: Kind,
   gap: Gap,
+  origin: Origin = Origin {},
   // This stands for a plus sign that wasn't typed.
   is_marked_extra: Bool = false,
   // A lone capital that the key explains is a symbol at the end of a name, and a word elsewhere.
@@ -33,14 +37,21 @@ pub data Token {
   is_in_name: Bool = false,
 }
 
-pub fn tokens_of(line: Str, notation: Notation = Notation {}) -> List<Token> {
+// `start` is where `line` was typed.
+pub fn tokens_of(
+  line: Str,
+  notation: Notation = Notation {},
+  start: Origin = Origin {},
+) -> List<Token> {
   var tokens = List<Token>(), rest = without_bullet(line, notation)
+  end = start.at + unicode.split_suffix_where(line, is_space).0.size
   loop {
     gap = take_gap(edit rest)
     if rest.is_empty() { return tokens }
     (size, kind) = first_token(rest, gap, notation)
     text = rest[..size]
-    tokens.push(Token { text, kind, gap, is_key_capital: notation.capitals.has(text) })
+    origin = Origin { ..start, at: end - rest.size }
+    tokens.push(Token { text, kind, gap, origin, is_key_capital: notation.capitals.has(text) })
     rest = rest[size..]
   }
 }
@@ -241,6 +252,10 @@ pub fn text_of(tokens: [Token]) -> Text {
   }
 
   text
+}
+
+pub fn amounts_among(tokens: [Token]) -> List<Token> {
+  tokens.filter(token => token.kind is :amount(_))
 }
 
 pub fn Token.is_apart(self) -> Bool { @gap is :wide | :leader }
