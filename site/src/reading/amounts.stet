@@ -32,7 +32,7 @@ pub fn read_pence(word: Str) -> Cents? {
 }
 
 // A comma is a decimal mark unless three digits follow it.
-fn split_at_decimal_mark(number: Str) -> (Str, Str?) {
+pub fn split_at_decimal_mark(number: Str) -> (Str, Str?) {
   if number.cut_last(',') is (whole, some(part)) and part.size <= 2 { return (whole, part) }
   number.cut('.')
 }

@@ -1,0 +1,92 @@
+// Writes new prices into the owner's text, in her own way.
+import ./reading/amounts { currency_signs, split_at_decimal_mark }
+import ./reading/outline { Outline }
+import ./reading/remarks { starts_with_unit }
+import ./reading/scans { Line, Scan }
+import ./reading/tokens { Token }
+import ./rules/menu { Cents }
+
+// An amount as it was typed, such as "+$", "1.50" and "ea".
+data Spelling { before: Str, number: Str, after: Str }
+
+fn spelling_of(amount: Str) -> Spelling {
+  first = amount.bytes.find_where(c => c.is_digit()) else panic("an amount has a digit")
+  last = amount.bytes.find_last_where(c => c.is_digit()) else first
+  from = if amount[..first].ends_with(".") { first - 1 } else { first }
+  Spelling { before: amount[..from], number: amount[from..=last], after: amount[last + 1..] }
+}
+
+// The decimals of an amount that has a decimal comma.
+fn after_comma(amount: Str) -> Str? {
+  number = spelling_of(amount).number
+  (whole, decimals) = split_at_decimal_mark(number)
+  if number.get(whole.size) == ',' { decimals } else { none }
+}
+
+// Whether any price in the text has a decimal comma. "Pick 1,2 or 3" and "0,75 l" aren't prices.
+pub fn has_decimal_comma(scans: [Scan], outline: Outline) -> Bool {
+  amounts = outline.entries.flat_map(entry => entry.fields.amounts)
+  amounts.any(amount => after_comma(amount.text) is not none)
+    or scans.any(scan => any at in 0..scan.tokens.size {
+      starts_with_comma_price(scan.tokens[at..])
+    })
+}
+
+fn starts_with_comma_price(tokens: [Token]) -> Bool {
+  if tokens[0].kind is not :amount(_) { return false }
+  decimals = after_comma(tokens[0].text) else return false
+  is_measure = starts_with_unit(tokens[1..]) or tokens.get(1)?.is_one_of("l kg") == true
+  currency_signs.any(sign => tokens[0].text.contains(sign))
+    or (decimals.size == 2 and not is_measure)
+}
+
+// Writes `cents` in the way that `amount` was typed.
+pub fn respelled(amount: Str, cents: Cents, prefers_comma: Bool) -> Text {
+  Spelling { before, number, after } = spelling_of(amount)
+  figure = figure_like(number, cents, prefers_comma)
+  for (unit, sign) in [("¢", "$"), ("p", "£"), ("P", "£")] {
+    if after.strip_prefix(unit) is some(rest) {
+      return if cents < 100 { "{before}{cents}{after}" } else { "{before}{sign}{figure}{rest}" }
+    }
+  }
+
+  "{before}{figure}{after}"
+}
+
+fn figure_like(number: Str, cents: Cents, prefers_comma: Bool) -> Text {
+  (whole, decimals) = split_at_decimal_mark(number)
+  units = if whole.has(',') { (cents / 100).with_commas() } else { "{cents / 100}" }
+  if decimals is none and cents % 100 == 0 { return units }
+
+  fraction = (cents % 100).zero_pad(2)
+  has_comma = if decimals is none { prefers_comma } else { number[whole.size] == ',' }
+  if has_comma { return "{cents / 100},{fraction}" }
+  if whole == "" and cents < 100 { ".{fraction}" } else { "{units}.{fraction}" }
+}
+
+// New text for the bytes `from..to` of the line with this id.
+pub data Rewrite { line: Int, from: Size, to: Size, text: Text }
+
+pub fn rewrite_of(amount: Token, cents: Cents, prefers_comma: Bool) -> Rewrite {
+  from = amount.origin.at
+  text = respelled(amount.text, cents, prefers_comma)
+  Rewrite { line: amount.origin.line, from, to: from + amount.text.size, text }
+}
+
+pub fn rewritten(lines: [Line], rewrites: [Rewrite]) -> List<Line> {
+  lines.map(line => Line {
+    ..line,
+    text: spliced(line.text, rewrites.filter(it => it.line == line.id).sorted_by(it => it.from)),
+  })
+}
+
+fn spliced(line: Str, rewrites: [Rewrite]) -> Text {
+  var text = "", done: Size = 0
+  for rewrite in rewrites {
+    text.add(line[done..rewrite.from])
+    text.add(rewrite.text)
+    done = rewrite.to
+  }
+
+  "{text}{line[done..]}"
+}
