@@ -90,6 +90,11 @@ pub fn symbols_among_words(text: Str, notation: Notation) -> List<Text> {
     .flat_map(token => if token.kind is :symbols(symbols) { symbols } else { [] })
 }
 
+pub fn card_of(outline: Outline, draft: Draft) -> Card {
+  menu = menu_of(outline, draft)
+  publish(menu, typed_legend(outline, menu).map(mark => draft.explained(mark)), draft.raise)
+}
+
 // The card for a menu that nobody has corrected. Its lines' ids are their numbers.
 pub fn card_for(text: Str, raise: Raise = Raise {}) -> Card {
   var draft = Draft {}

@@ -3,6 +3,7 @@ import json { Json }
 import ./choices { Choice, Choices, prices_in }
 import ./conversion { menu_of }
 import ./gifts { Gift, Holder, Notice, gift_to, holders_in, notices_for, strays_among }
+import ./keeping { Kept }
 import ./matching { Moves, changed_in_place, moves_between, only_change, sources_of }
 import ./output/layout { Theme }
 import ./output/money { Currency }
@@ -44,6 +45,7 @@ pub data Draft {
   raise: Raise = Raise {},
   // Choices for the raise whose prices aren't on the menu for now.
   paused: List<Choice> = [],
+  kept: Kept? = none,
   theme: Theme = :trattoria,
   // With none, prices are written as they are in her text.
   currency: Currency? = none,

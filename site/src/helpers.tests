@@ -1,11 +1,13 @@
 import test_tabs { BrowserTab, css, open_tab }
 import ./conversion { card_for, menu_of }
 import ./draft { Draft }
+import ./keeping { diners_page, keep_prices }
 import ./reading/outline { Outline }
 import ./reading/prices { typed_prices }
 import ./rules/card { Listing }
 import ./rules/menu { Menu }
 import ./rules/quote { judge }
+import ./rules/raise { Amount }
 
 // The words in a page's body, with one space for each run of tags and spaces.
 pub fn words_in(html: Str) -> Text {
@@ -74,4 +76,20 @@ fn summary(listing: Listing) -> Text {
   marks = listing.marks.map(mark => " [{mark.meaning}]")
   description = if listing.description == "" { "" } else { " - {listing.description}" }
   "{listing.name}{offers.join("")}{marks.join("")}{description}"
+}
+
+// A menu with everything chosen, to be raised by an amount with no favorite endings.
+pub fn raised(menu: Str, cents: Int) -> Draft {
+  var draft = typed(menu)
+  (draft.raise.increase, draft.raise.endings) = (:amount(Amount.units(cents)), [])
+  draft.choose(draft.outline().entries.map(entry => entry.spot), true)
+  draft
+}
+
+// The draft once its new prices are kept, which must leave the page as it is.
+pub fn kept(draft: Draft) -> Draft {
+  var after = copy draft
+  expect keep_prices(edit after) and diners_page(after) == diners_page(draft)
+  expect after.raise.chosen == []
+  after
 }

@@ -6,7 +6,7 @@ import ./reading/scans { Line, Scan }
 import ./reading/tokens { Token }
 import ./rules/menu { Cents }
 
-// An amount as it was typed, such as "+$", "1.50" and "ea".
+// An amount as it was typed, such as "+$", "1.50" and "ea". It can't be "free".
 data Spelling { before: Str, number: Str, after: Str }
 
 fn spelling_of(amount: Str) -> Spelling {
@@ -18,6 +18,7 @@ fn spelling_of(amount: Str) -> Spelling {
 
 // The decimals of an amount that has a decimal comma.
 fn after_comma(amount: Str) -> Str? {
+  if not amount.has(',') { return none }
   number = spelling_of(amount).number
   (whole, decimals) = split_at_decimal_mark(number)
   if number.get(whole.size) == ',' { decimals } else { none }

@@ -1,0 +1,140 @@
+import ./helpers { kept, raised, typed, verdicts }
+import ./reading/fields { Field }
+
+fn lotus(lines: Str) -> Text { "Lotus\n\n{lines.replace(" / ", "\n")}" }
+
+fn Draft.type_in(edit self, name: Str, field: Field, now: Str) {
+  entry =
+    @outline().entries.first_where(it => it.fields.name == name) else panic("it's on the menu")
+  @correct(Correction { spot: entry.spot, field, was: entry.fields.get(field), now })
+}
+
+// Chooses only the price that's read at a line.
+fn Draft.choose_only(edit self, line: Int) { @raise.chosen = [Spot { line }] }
+
+test "each price is written in her way, where the old one stands" {
+  (cents, before, after) = each(
+    (
+      25,
+      "SIDES / Naan ..... £2.75 / Poppadom ..... 80p / Mint Dip ..... 40p",
+      "SIDES / Naan ..... £3.00 / Poppadom ..... £1.05 / Mint Dip ..... 65p",
+    ),
+    (
+      25,
+      "SIDES / Soup ..... 4,50 € / Bread ..... 2 €",
+      "SIDES / Soup ..... 4,75 € / Bread ..... 2,25 €",
+    ),
+    (
+      25,
+      "SIDES / Fries ..... $4 / add cheese +.75, bacon $2 extra",
+      "SIDES / Fries ..... $4.25 / add cheese +1.00, bacon $2.25 extra",
+    ),
+    (
+      50,
+      "SIDES / Fries ..... $4 / Dip ..... 75¢ / Water ..... free",
+      "SIDES / Fries ..... $4.50 / Dip ..... $1.25 / Water ..... free",
+    ),
+    (
+      100,
+      "== SOUPS all 5 == / All 5 with 5 crackers / Pho",
+      "== SOUPS all 6 == / All 6 with 5 crackers / Pho",
+    ),
+    (
+      100,
+      "DRINKS / Tea / 8 oz 8 / 12 oz 12 / Shake / milk, 2 scoops\t2 ",
+      "DRINKS / Tea / 8 oz 9 / 12 oz 13 / Shake / milk, 2 scoops\t3 ",
+    ),
+    (
+      100,
+      "BOWLS / Chicken 12 / with rice / Chicken 12 / with noodles",
+      "BOWLS / Chicken 13 / with rice / Chicken 13 / with noodles",
+    ),
+  )
+  draft = kept(raised(lotus(before), cents))
+  expect draft.text() == lotus(after) and draft.corrections == []
+}
+
+test "no other number changes, and what's held changes and stays held" {
+  grill =
+    "GRILL / 6. Wings (6) ..... 6 / Steak ..... 20 /   12 oz, or $20 at lunch / Snapper ..... MP"
+  soups = "SOUPS (cup/bowl) / Miso ..... 4/- / Wonton ..... 5/8/12"
+  menu = lotus("{grill} /  / {soups}")
+  draft = kept(raised(menu, 100))
+  expect draft.text()
+    == menu
+      .replace(". 6", ". 7")
+      .replace(". 20", ". 21")
+      .replace("4/-", "5/-")
+      .replace("5/8/12", "6/9/13")
+  expect verdicts(draft).last() == "Wonton held"
+}
+
+test "a shared price changes once, and its dishes go on sharing it" {
+  menu =
+    lotus("CURRIES - all $14, served with rice / Green Curry / Red Curry / Duck Curry ..... $14")
+  var draft = raised(menu, 100)
+  draft.choose_only(3)
+  draft = kept(draft)
+  expect draft.text() == menu.replace("all $14", "all $15") and draft.corrections == []
+  expect verdicts(draft) == ["Green Curry 15", "Red Curry 15", "Duck Curry 14"]
+}
+
+test "a size that the raise doesn't change stays as it was typed, and so does a line left out" {
+  menu = lotus("SOUPS (cup/bowl) all 3/4 / Pho ..... 6.5/9 / Miso ..... 4/7")
+  var draft = raised(menu, 0)
+  draft.raise.endings = [50]
+  draft.choose_role(5, :skip)
+  expect kept(draft).text() == menu.replace("6.5/9", "6.5/9.50")
+}
+
+test "a price that would change how anything else is read goes in its field, and no other does" {
+  bowls = "BOWLS / Chicken 12 / with rice / Chicken 12 / with noodles / Beef 9 / Tofu 8 / Tofu 8"
+  var draft = raised(lotus(bowls), 100)
+  draft.choose([Spot { line: 4 }], false)
+  draft = kept(draft)
+  expect verdicts(draft) == ["Chicken 12", "Chicken 13", "Beef 10", "Tofu 9", "Tofu 9"]
+  expect draft.text() == lotus(bowls).replace("9", "10").replace("8", "9")
+}
+
+test "a first dollar sign isn't written if that would put one on every price" {
+  var draft = raised(lotus("SIDES / Fries ..... 4 / Dip ..... 75¢"), 50)
+  is_set = each(false, true)
+  if is_set { draft.currency = :plain }
+  expect kept(draft).text()
+    == lotus("SIDES / Fries ..... 4.50 / Dip ..... {if is_set { "$1.25" } else { "75¢" }}")
+}
+
+test "a corrected price is raised in its field, and other work stays on neighboring lines" {
+  menu = lotus("GRILL / Chiken ..... 8 / Ribs ..... 12 / Steak ..... 1O / Corn ..... 3")
+  var draft = raised(menu, 100)
+  draft.type_in("Chiken", :name, "Chicken")
+  draft.type_in("Steak", :price, "10")
+  draft.type_in("Corn", :price, "4")
+  draft.choose_role(5, :dish)
+  after = kept(draft)
+  expect after.text() == menu.replace("8", "9").replace("12", "13")
+  expect verdicts(after) == ["Chicken 9", "Ribs 13", "Steak 11", "Corn 5"]
+  expect after.roles == draft.roles and after.raise == Raise { ..draft.raise, chosen: [] }
+}
+
+test "a correction that had lapsed doesn't come back with the new price" {
+  var draft = raised(lotus("GRILL / Ribs ..... 13"), 100)
+  draft.type_in("Ribs", :price, "20")
+  draft.retype(lotus("GRILL / Ribs ..... 12"))
+  draft.choose_only(4)
+  expect verdicts(kept(draft)) == ["Ribs 13"]
+}
+
+test "a chosen line that was cut isn't chosen when it's pasted back" {
+  var draft = raised(lotus("GRILL / Ribs ..... 12 / Corn ..... 3"), 100)
+  draft.retype(lotus("GRILL / Ribs ..... 12"))
+  draft = kept(draft)
+  draft.retype("{draft.text()}\nCorn ..... 3")
+  expect draft.raise.chosen == []
+}
+
+test "a raise to a price that's too long to read isn't kept" {
+  draft = raised(lotus("GRILL / Ribs ..... 12 / The Ranch ..... 999999"), 100)
+  var tried = copy draft
+  expect not keep_prices(edit tried) and tried == draft
+}
