@@ -8,7 +8,7 @@ import ./conversion { card_for }
 import ./output/money { Money }
 import ./steps { Step }
 import ./steps/dishes { DishesStep }
-import ./steps/download { DownloadStep, StraySymbols }
+import ./steps/download { DownloadStep, PriceChanges, StraySymbols }
 import ./steps/extras { ExtrasStep }
 import ./steps/paste { PasteStep }
 import ./steps/raise { RaiseStep }
@@ -73,6 +73,7 @@ view CurrentStep() {
     :download if work.is_empty => {
       <StraySymbols/>
       <NothingYet/>
+      if work.is_listing_kept { <PriceChanges/> }
     }
     _ if work.is_empty => <NothingYet/>
     :sections => <SectionsStep/>

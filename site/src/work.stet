@@ -5,6 +5,7 @@ import widgets/toasts
 import ./conversion { menu_of, typed_legend }
 import ./draft { Correction, Draft, Explanation }
 import ./gifts { Notice }
+import ./keeping { keep_prices, repricings_in }
 import ./output/layout { Theme }
 import ./output/money { Currency, currency_in, money_for }
 import ./reading/fields { Field, Fields }
@@ -46,6 +47,11 @@ pub live held_extras = @off_page.held_extras
 pub live unexplained = @legend.filter(mark => mark.needs_explaining())
 pub live notices = @draft.notices(@outline)
 pub live changes = changes_on(@card)
+pub live can_keep = not repricings_in(@menu, @draft.raise).is_empty()
+
+// The last step lists the raise that was last kept, until a new one would change the page.
+pub live is_listing_kept = @changes.is_empty() and @draft.kept is not none
+pub live listed_changes = if @is_listing_kept { @draft.kept?.changes else [] } else { @changes }
 pub live is_empty = @scans.is_empty()
 
 live readings = Map.of(@outline.entries, entry => (entry.spot, entry.fields))
@@ -104,6 +110,12 @@ pub fn retype(text: Str) {
   // Another tab may have saved a newer draft than the one that's shown.
   (shown, known) = (copy @draft, copy @outline)
   @store.change(it => it.retype(text, known: if it == shown { known } else { none }))
+}
+
+pub fn keep() {
+  if not @store.change(it => keep_prices(edit it)) {
+    toasts.show("Nothing was changed, since a price of a million or more can't be kept.")
+  }
 }
 
 // Undo may itself replace some work, so it can be undone in turn.

@@ -47,3 +47,4 @@ p { margin: 0; }
 .swatch:focus-visible { outline-offset: 5px; }
 
 .changes { --row-background: var(--sheet); }
+#typed-menu { outline: none; scroll-margin-block: 90px; }

@@ -26,11 +26,50 @@ pub view DownloadStep() {
       </p>
     </div>
   </section>
+  if work.can_keep or work.draft.kept is not none { <TypedMenu/> }
+  <PriceChanges/>
+}
+
+view TypedMenu() {
+  <section class="sheet">
+    <h3 id="typed-menu" tabindex="-1">"Your typed menu"</h3>
+    if work.can_keep {
+      <div class="row">
+        <button
+          on.click={
+            work.keep()
+            Window.focus("typed-menu")
+          }
+        >
+          <Icon name={icons.pencil_line}/>"Keep the new prices"
+        </button>
+        <p class="muted">"Writes them into your text, so that your next raise starts from them."</p>
+      </div>
+    }
+    if work.draft.kept is not none {
+      <div class="row">
+        <button on.click={Files.download(Files.from_bytes("menu.txt", "text/plain", work.text))}>
+          <Icon name={icons.download}/>"Download my typed menu"
+        </button>
+        <p class="muted">"Your text as it stands, for the document that you print from."</p>
+      </div>
+    }
+  </section>
+}
+
+pub view PriceChanges() {
   <section class="sheet">
     <h3>"The price changes"</h3>
-    if work.changes.is_empty() {
-      <p class="muted">"No prices were raised, so there's nothing to list."</p>
+    if work.listed_changes.is_empty() {
+      <p class="muted">
+        if work.is_listing_kept {
+          "The raise that you last kept changed no price on the page."
+        } else {
+          "No prices were raised, so there's nothing to list."
+        }
+      </p>
     } else {
+      if work.is_listing_kept { <p>"This is the list from the raise that you last kept."</p> }
       <div class="row">
         <button on.click={download_changes()}>
           <Icon name={icons.download}/>"Download the price changes"
@@ -50,7 +89,7 @@ fn download_page() {
 }
 
 fn download_changes() {
-  sheet = changes_file(work.changes, work.money.currency)
+  sheet = changes_file(work.listed_changes, work.money.currency)
   Files.download(Files.from_bytes("price-changes.csv", "text/csv", sheet))
 }
 
@@ -159,8 +198,8 @@ const columns: List<data_table.Column> = [
 
 view ChangesTable() {
   live money = Money { currency: work.money.currency }
-  live rows = List.filled_by(work.changes.size, at => {
-    change = work.changes[at]
+  live rows = List.filled_by(work.listed_changes.size, at => {
+    change = work.listed_changes[at]
     Row {
       id: "{at}",
       item: if change.size == "" { change.item } else { "{change.item} ({change.size})" },

@@ -1,0 +1,147 @@
+// What the owner sees when she keeps her new prices.
+import test_tabs { BrowserTab, css, open_tab }
+import ../helpers { open_at }
+
+with test_tabs
+
+fn go_to(tab: BrowserTab, step: Str) { tab.click(css("[role=tab]", showing: step)) }
+
+fn download(tab: BrowserTab, what: Str, name: Str) -> Text {
+  tab.click("Download {what}")
+  file = tab.downloads().last() else panic("a file was downloaded")
+  expect file.name == name
+  file.text()
+}
+
+fn typed_menu(tab: BrowserTab) -> Text { download(tab, "my typed menu", "menu.txt") }
+
+fn rows(tab: BrowserTab) -> List<Text> {
+  download(tab, "the price changes", "price-changes.csv").lines()[1..].map(row => "{row}")
+}
+
+// Every test of keeping checks that the diners' page is the same file afterwards.
+fn keep(tab: BrowserTab) {
+  go_to(tab, "Download")
+  page = download(tab, "the menu page", "menu.html")
+  tab.click("Keep the new prices")
+  expect download(tab, "the menu page", "menu.html") == page
+  expect not tab.is_visible("Keep the new prices")
+}
+
+fn raise_by(tab: BrowserTab, choice: Str, amount: Str) {
+  go_to(tab, "Raise")
+  for target in [choice, ".50", ".95", "Amount"] { tab.click(target) }
+  tab.type("Raise by", amount)
+}
+
+const lotus = """
+  Lotus
+
+  STARTERS
+  Spring Rolls ........ 6
+  Satay† ..... 9.50
+  add two skewers +4
+
+  SOUPS (cup/bowl)
+  Tom Yum ..... 6/10
+
+  † = contains nuts
+  """
+
+const raised_lotus = """
+  Lotus
+
+  STARTERS
+  Spring Rolls ........ 6.50
+  Satay† ..... 10.50
+  add two skewers +4.50
+
+  SOUPS (cup/bowl)
+  Tom Yum ..... 6.50/10.50
+
+  † = contains nuts
+  """
+
+const five_rows: List<Text> = [
+  "STARTERS,Spring Rolls,,6.00,6.50,0.50",
+  "STARTERS,Satay,,9.50,10.50,1.00",
+  "STARTERS,Add two skewers,,4.00,4.50,0.50",
+  "SOUPS,Tom Yum,Cup,6.00,6.50,0.50",
+  "SOUPS,Tom Yum,Bowl,10.00,10.50,0.50",
+]
+
+const kept_list = "This is the list from the raise that you last kept."
+
+// It's raised by 5 percent, up to .50 or .95.
+fn kept_lotus() -> BrowserTab {
+  tab = open_at("Raise", lotus)
+  tab.click("Choose all")
+  keep(tab)
+  tab
+}
+
+test "the new prices go into the text, and their list outlasts a reload" {
+  set_time_limit(120s)
+  tab = open_at("Download", lotus)
+  expect not tab.is_visible("Keep the new prices")
+  go_to(tab, "Raise")
+  tab.click("Choose all")
+  go_to(tab, "Download")
+  expect rows(tab) == five_rows
+  expect not tab.is_visible(kept_list) and not tab.is_visible("Download my typed menu")
+
+  keep(tab)
+  expect typed_menu(tab) == raised_lotus and rows(tab) == five_rows
+  tab.reload()
+  expect tab.value("Your menu") == raised_lotus
+  go_to(tab, "Raise")
+  expect tab.count(css(".prices input")) == 4 and tab.count(css(".prices input:checked")) == 0
+  go_to(tab, "Download")
+  expect rows(tab) == five_rows and tab.is_visible(kept_list)
+  expect tab.texts(css(".changes td")).filter(text => text != "")[..5]
+    == ["Spring Rolls", "STARTERS", "6.00", "6.50", "+0.50"]
+}
+
+test "the next raise starts from the kept prices" {
+  set_time_limit(120s)
+  tab = kept_lotus()
+  raise_by(tab, "Spring Rolls", "0.50")
+  go_to(tab, "Download")
+  expect rows(tab) == ["STARTERS,Spring Rolls,,6.50,7.00,0.50"] and not tab.is_visible(kept_list)
+  keep(tab)
+  expect typed_menu(tab) == raised_lotus.replace("........ 6.50", "........ 7.00")
+}
+
+test "a raise of only held prices can be kept" {
+  set_time_limit(120s)
+  tab = open_at("Raise", "SOUPS\nPho ..... 4\nWonton ..... 5/8")
+  raise_by(tab, "Wonton (held)", "1")
+  keep(tab)
+  expect typed_menu(tab) == "SOUPS\nPho ..... 4\nWonton ..... 6/9"
+  expect tab.is_visible("The raise that you last kept changed no price on the page.")
+}
+
+test "a raise that can't be kept says so" {
+  set_time_limit(120s)
+  tab = open_at("Raise", "GRILL\nThe Ranch ..... 999999")
+  tab.click("Choose all")
+  go_to(tab, "Download")
+  tab.click("Keep the new prices")
+  expect tab.is_visible("Nothing was changed, since a price of a million or more can't be kept.")
+}
+
+test "the kept list stays when the text is erased, and goes with Start over" {
+  set_time_limit(120s)
+  tab = kept_lotus()
+  go_to(tab, "Paste")
+  tab.type("Your menu", "")
+  go_to(tab, "Download")
+  expect rows(tab) == five_rows
+  go_to(tab, "Paste")
+  tab.paste("Your menu", lotus)
+  tab.click("Start over")
+  tab.paste("Your menu", lotus)
+  go_to(tab, "Download")
+  expect tab.is_visible("No prices were raised, so there's nothing to list.")
+  expect not tab.is_visible("Download my typed menu")
+}
