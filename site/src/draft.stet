@@ -14,12 +14,19 @@ import ./reading/outline { Outline, outline_of }
 import ./reading/roles { Role, roles_of }
 import ./reading/scans { Line, scan }
 import ./rules/marks { Mark }
-import ./rules/menu { Spot }
+import ./rules/menu { Price, Spot }
 import ./rules/raise { Raise }
 
 // A correction applies only while the field is still read as `was`. So if she retypes a price in
 // her menu, an older correction can't hide the new one.
-pub data Correction { spot: Spot, field: Field, was: Text, now: Text }
+pub data Correction {
+  spot: Spot,
+  field: Field,
+  was: Text,
+  now: Text,
+  // The old prices, if a raise was kept in this field and she's still to be told of that.
+  raised_from: List<Price>? = none,
+}
 
 // The same, for what a symbol means.
 pub data Explanation { was: Mark, now: Mark }
@@ -208,7 +215,7 @@ fn Draft.gifts(self, outline: Outline) -> List<Gift> {
   if not @corrections.any(it => it.field == :symbols) { return @strays }
   holders = @holders(outline)
   var gifts = copy @strays
-  for Correction { spot, field, was, now } in @corrections {
+  for Correction { spot, field, was, now, .. } in @corrections {
     if field != :symbols { continue }
     holder = holders.first_where(it => it.spot == spot) else continue
     for symbol in read_symbols(now, outline.notation) {
@@ -234,6 +241,13 @@ pub fn Draft.dismiss(edit self, notice: Notice) {
   @settle_pushed([notice.gift.spot])
   @strays.retain(gift => gift != notice.gift)
   if notice.now_on is none { @strays.push(Gift { ..notice.gift, is_dismissed: true }) }
+}
+
+pub fn Draft.dismiss_by_hand(edit self, spot: Spot) {
+  @settle_pushed([spot])
+  for edit correction in @corrections {
+    if correction.spot == spot { correction.raised_from = none }
+  }
 }
 
 // A line keeps its id, and so the work that was done on it, if it's unchanged or its neighbors are.
@@ -323,8 +337,12 @@ pub fn Draft.correct(edit self, correction: Correction) {
   }
 
   @settle_pushed([correction.spot])
+  // Her text is no less out of date if she goes on to change a kept price in its field.
+  raised_from = correction.raised_from else @corrections.first_where(
+    it => it.spot == correction.spot and it.field == correction.field and it.was == correction.was
+  )?.raised_from
   @corrections.retain(other => other.spot != correction.spot or other.field != correction.field)
-  if correction.now != correction.was { @corrections.push(correction) }
+  if correction.now != correction.was { @corrections.push(Correction { ..correction, raised_from }) }
 
   // The correction that could have brought these back is gone.
   if correction.field == :symbols {

@@ -72,7 +72,7 @@ fn with_new_prices(draft: Draft) -> Draft {
     // Where the text has the new price, this drops any old correction that would now apply again.
     is_typed = read_asking(typed, before.outline.notation) == :prices(repricing.now)
     now = if is_typed { typed } else { typed_prices(repricing.now) }
-    kept.correct(Correction { spot, field: :price, was: typed, now })
+    kept.correct(Correction { spot, field: :price, was: typed, now, raised_from: repricing.was })
   }
 
   (kept.raise.chosen, kept.paused, kept.pushed) = ([], [], none)

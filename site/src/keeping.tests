@@ -1,4 +1,6 @@
-import ./helpers { kept, raised, typed, verdicts }
+import ./by_hand { to_change_by_hand }
+import ./output/money { Money }
+import ./helpers { kept, raised, read, typed, verdicts }
 import ./reading/fields { Field }
 
 fn lotus(lines: Str) -> Text { "Lotus\n\n{lines.replace(" / ", "\n")}" }
@@ -137,4 +139,47 @@ test "a raise to a price that's too long to read isn't kept" {
   draft = raised(lotus("GRILL / Ribs ..... 12 / The Ranch ..... 999999"), 100)
   var tried = copy draft
   expect not keep_prices(edit tried) and tried == draft
+}
+
+fn Draft.by_hand(self) -> List<Text> {
+  (outline, menu) = read(self)
+  money = Money { currency: :plain, shows_cents: false }
+  to_change_by_hand(@corrections, outline, menu)
+    .map(it => it.text(money).trim_prefix("In your text, change ").replace("\u{a0}", " "))
+}
+
+test "whatever is kept in a field is listed, unless the text has its new price already" {
+  var draft = raised(lotus("SOUPS (cup/bowl) / Pho / Miso ..... 5/7 /   add egg 1, ham 1"), 100)
+  draft.type_in("SOUPS", :price, "3/4")
+  draft.type_in("Miso", :price, "4/6")
+  draft.type_in("Add ham", :price, "2")
+  draft.choose_role(4, :dish)
+  draft.choose(draft.outline().entries.map(entry => entry.spot), true)
+  draft = kept(draft)
+  expect draft.by_hand() == [
+    "the shared price of SOUPS by hand, from 3 / 4 to 4 / 5.",
+    "Add ham (SOUPS) by hand, from 2 to 3.",
+  ]
+
+  // It goes with its extra.
+  draft.retype(draft.text().replace("egg 2, ham 1", "ham 1, egg 2"))
+  expect draft.by_hand()[1..] == ["Add ham (SOUPS) by hand, from 2 to 3."]
+}
+
+test "a price stays listed through other changes and raises, and gives what its field says" {
+  menu = lotus("GRILL / Ribs ..... 12 / Steak ..... 1O")
+  var draft = raised(menu, 100)
+  draft.type_in("Steak", :price, "10")
+  draft = kept(draft)
+  for text in ["", draft.text().replace("Lotus", "Rosa's")] { draft.retype(text) }
+  draft.choose_only(4)
+  draft = kept(draft)
+  expect draft.by_hand() == ["Steak (GRILL) by hand, from 10 to 11."]
+  draft.type_in("Steak", :price, "15")
+  expect draft.by_hand() == ["Steak (GRILL) by hand, from 10 to 15."]
+
+  draft.dismiss_by_hand(Spot { line: 5 })
+  expect draft.by_hand() == [] and verdicts(draft)[1] == "Steak 15"
+  draft.choose_only(5)
+  expect kept(draft).by_hand() == ["Steak (GRILL) by hand, from 15 to 16."]
 }

@@ -11,7 +11,7 @@ pub data Held { item: Item, hold: Hold }
 
 pub fn Held.name(self) -> Str { name_of(@item) }
 
-fn name_of(item: Item) -> Str {
+pub fn name_of(item: Item) -> Str {
   if item.name == "" { "one with no name" } else { item.name }
 }
 

@@ -2,6 +2,7 @@
 // change it only by calling the functions here.
 import storage
 import widgets/toasts
+import ./by_hand { to_change_by_hand }
 import ./conversion { menu_of, typed_legend }
 import ./draft { Correction, Draft, Explanation }
 import ./gifts { Notice }
@@ -46,6 +47,7 @@ pub live extras = @menu.sections.flat_map(extras_in)
 pub live held_extras = @off_page.held_extras
 pub live unexplained = @legend.filter(mark => mark.needs_explaining())
 pub live notices = @draft.notices(@outline)
+pub live by_hand = to_change_by_hand(@price_corrections, @outline, @menu)
 pub live changes = changes_on(@card)
 pub live can_keep = not repricings_in(@menu, @draft.raise).is_empty()
 
@@ -83,6 +85,8 @@ pub fn correct(spot: Spot, field: Field, now: Str) {
 }
 
 pub fn dismiss(notice: Notice) { @store.change(it => it.dismiss(notice)) }
+
+pub fn dismiss_by_hand(spot: Spot) { @store.change(it => it.dismiss_by_hand(spot)) }
 
 pub fn explain(now: Mark) {
   was = copy (@typed_marks.first_where(mark => mark.symbol == now.symbol) else return)

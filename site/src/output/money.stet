@@ -47,6 +47,10 @@ pub fn Money.price(self, price: Price) -> Text {
   }
 }
 
+pub fn Money.prices(self, prices: [Price]) -> Text {
+  prices.map(price => @price(price)).join("\u{a0}/ ")
+}
+
 test "prices are written in the menu's currency" {
   expect Money { currency: :dollar }.price(:amount(905)) == "$9.05"
   expect Money { currency: :euro_after }.price(:amount(900)) == "9,00\u{a0}€"

@@ -13,6 +13,7 @@ import ../work
 
 pub view DownloadStep() {
   <StraySymbols/>
+  <PricesByHand/>
   <Unfinished/>
   <section class="sheet">
     <h3>"The menu page"</h3>
@@ -95,20 +96,30 @@ fn download_changes() {
 
 pub view StraySymbols() {
   for i, notice in work.notices key i {
-    <div class="reminder">
-      <p>{notice.text()}</p>
-      <button
-        class="small"
-        aria-label="Dismiss: {notice.text()}"
-        on.click={
-          work.dismiss(notice)
-          Window.focus("step-title")
-        }
-      >
-        "Dismiss"
-      </button>
-    </div>
+    <Notice text={notice.text()} on.dismiss={work.dismiss(notice)}/>
   }
+}
+
+view PricesByHand() {
+  for price in work.by_hand key price.spot {
+    <Notice text={price.text(work.money)} on.dismiss={work.dismiss_by_hand(price.spot)}/>
+  }
+}
+
+view Notice(text: Str, on.dismiss) {
+  <div class="reminder">
+    <p>{text}</p>
+    <button
+      class="small"
+      aria-label="Dismiss: {text}"
+      on.click={
+        on.dismiss()
+        Window.focus("step-title")
+      }
+    >
+      "Dismiss"
+    </button>
+  </div>
 }
 
 // What the owner should know before she publishes the page.

@@ -145,3 +145,52 @@ test "the kept list stays when the text is erased, and goes with Start over" {
   expect tab.is_visible("No prices were raised, so there's nothing to list.")
   expect not tab.is_visible("Download my typed menu")
 }
+
+fn dishes(tab: BrowserTab) -> List<Text> { tab.texts(css(".menu-dish")) }
+
+fn notices(tab: BrowserTab) -> List<Text> { tab.texts(css(".reminder p")) }
+
+// Pastes a new version over the old one in a single change, and goes to the last step.
+fn paste_over(tab: BrowserTab, menu: Str) {
+  go_to(tab, "Paste")
+  tab.press_in("Your menu", "control+a")
+  tab.paste("Your menu", menu)
+  go_to(tab, "Download")
+}
+
+test "a corrected price is listed to change by hand, until it's retyped or dismissed" {
+  set_time_limit(120s)
+  menu = "Lotus\n\nGRILL\nChiken ..... 8\nRibs ..... 12\nSteak ..... 1O\n\n† = contains nuts"
+  tab = open_at("Dishes", menu)
+  tab.type("Name of Chiken", "Chicken")
+  tab.type("Symbols of Chiken", "†")
+  tab.type("Price of Steak", "10")
+  raise_by(tab, "Choose all", "1")
+  keep(tab)
+  tab.reload()
+  go_to(tab, "Download")
+  text = typed_menu(tab)
+  expect text == menu.replace("8", "9").replace("12", "13")
+  notice = "In your text, change Steak (GRILL) by hand, from 10 to 11."
+  expect notices(tab) == [notice]
+  expect dishes(tab) == ["Chicken 9 Contains nuts", "Ribs 13", "Steak 11"]
+
+  if each(true, false) {
+    paste_over(tab, text.replace("1O", "11"))
+  } else {
+    tab.click("Dismiss: {notice}")
+  }
+
+  expect notices(tab) == [] and dishes(tab) == ["Chicken 9 Contains nuts", "Ribs 13", "Steak 11"]
+}
+
+test "the second of two namesakes is listed, and both keep their names" {
+  set_time_limit(120s)
+  menu = "Lotus\n\nBOWLS\nChicken 12\nwith rice\nChicken 12\nwith noodles"
+  tab = open_at("Raise", menu)
+  raise_by(tab, css(".prices tr:has(label) + tr label"), "1")
+  keep(tab)
+  expect dishes(tab) == ["Chicken 12 with rice", "Chicken 13 with noodles"]
+  expect notices(tab) == ["In your text, change Chicken (BOWLS) by hand, from 12 to 13."]
+  expect typed_menu(tab) == menu
+}

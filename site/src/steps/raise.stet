@@ -1,7 +1,7 @@
 import fields
 import extra/data_table
 import ../reading/tokens { tokens_of }
-import ../rules/menu { Item, Price, Section, Spot }
+import ../rules/menu { Item, Section, Spot }
 import ../views/preview
 import ../work
 import ./raise_settings { RaiseSettings }
@@ -116,12 +116,8 @@ fn row_for(item: Item, name: Str) -> Row? {
   Row {
     spot: item.spot,
     name: if work.off_page.has(item.spot) { "{name} (held)" } else { name },
-    before: written(prices),
-    after: written(prices.map(price => raise.price_for(item.spot, price))),
+    before: work.money.prices(prices),
+    after: work.money.prices(prices.map(price => raise.price_for(item.spot, price))),
     is_chosen: raise.chosen.has(item.spot),
   }
-}
-
-fn written(prices: [Price]) -> Text {
-  prices.map(price => work.money.price(price)).join("\u{a0}/ ")
 }
