@@ -3,7 +3,7 @@ import json { Json }
 import ./choices { Choice, Choices, prices_in }
 import ./conversion { menu_of }
 import ./gifts { Gift, Holder, Notice, gift_to, holders_in, notices_for, strays_among }
-import ./keeping { Kept }
+import ./keeping { Kept, Unkept }
 import ./matching { Moves, changed_in_place, moves_between, only_change, sources_of }
 import ./output/layout { Theme }
 import ./output/money { Currency }
@@ -53,6 +53,8 @@ pub data Draft {
   // Choices for the raise whose prices aren't on the menu for now.
   paused: List<Choice> = [],
   kept: Kept? = none,
+  // What Undo keeping puts back, until she makes any other change.
+  unkept: Unkept? = none,
   theme: Theme = :trattoria,
   // With none, prices are written as they are in her text.
   currency: Currency? = none,
@@ -337,12 +339,16 @@ pub fn Draft.correct(edit self, correction: Correction) {
   }
 
   @settle_pushed([correction.spot])
+
   // Her text is no less out of date if she goes on to change a kept price in its field.
-  raised_from = correction.raised_from else @corrections.first_where(
-    it => it.spot == correction.spot and it.field == correction.field and it.was == correction.was
-  )?.raised_from
+  raised_from = correction.raised_from
+    else @corrections.first_where(
+      it => it.spot == correction.spot and it.field == correction.field and it.was == correction.was
+    )?.raised_from
   @corrections.retain(other => other.spot != correction.spot or other.field != correction.field)
-  if correction.now != correction.was { @corrections.push(Correction { ..correction, raised_from }) }
+  if correction.now != correction.was {
+    @corrections.push(Correction { ..correction, raised_from })
+  }
 
   // The correction that could have brought these back is gone.
   if correction.field == :symbols {

@@ -1,15 +1,16 @@
 // Makes the raised prices the owner's own, in her text if they can go there and else in their
 // fields.
-import ./choices { prices_in }
+import ./choices { Choice, prices_in }
 import ./conversion { card_of, menu_of }
 import ./draft { Correction, Draft }
 import ./output/money { Currency, currency_in, money_for }
 import ./output/page { page_of }
+import ./pushing { Pushed }
 import ./reading/fields { Fields }
 import ./reading/outline { Outline, outline_of }
 import ./reading/prices { read_asking, typed_prices }
 import ./reading/roles { Role, roles_of }
-import ./reading/scans { scan }
+import ./reading/scans { Line, scan }
 import ./review { has_unused_price }
 import ./rewriting { Rewrite, has_decimal_comma, rewrite_of, rewritten }
 import ./rules/changes { Change, changes_on }
@@ -18,6 +19,16 @@ import ./rules/raise { Raise }
 
 // What's remembered of the last raise that she kept.
 pub data Kept { changes: List<Change> }
+
+// The parts of a draft that keeping changes, as they were before.
+pub data Unkept {
+  lines: List<Line>,
+  pushed: Pushed?,
+  corrections: List<Correction>,
+  chosen: List<Spot>,
+  paused: List<Choice>,
+  kept: Kept?,
+}
 
 // The prices at one spot, before and after the raise. `section` is its heading's spot.
 pub data Repricing { spot: Spot, section: Spot, was: List<Price>, now: List<Price> }
@@ -46,6 +57,12 @@ pub fn keep_prices(edit draft: Draft) -> Bool {
   if diners_page(kept) != diners_page(draft) { return false }
   draft = kept
   true
+}
+
+pub fn undo_keeping(edit draft: Draft) {
+  Unkept { lines, pushed, corrections, chosen, paused, kept } = draft.unkept.take() else return
+  raise = Raise { ..draft.raise, chosen }
+  draft = Draft { ..draft, lines, pushed, corrections, raise, paused, kept }
 }
 
 // The whole of menu.html.
@@ -77,6 +94,16 @@ fn with_new_prices(draft: Draft) -> Draft {
 
   (kept.raise.chosen, kept.paused, kept.pushed) = ([], [], none)
   kept.kept = Kept { changes: changes_on(card_of(before.outline, draft)) }
+  Draft { lines, pushed, corrections, paused, .. } = draft
+  kept.unkept = Unkept {
+    lines,
+    pushed,
+    corrections,
+    chosen: draft.raise.chosen,
+    paused,
+    kept: draft.kept,
+  }
+
   kept
 }
 

@@ -183,3 +183,9 @@ test "a price stays listed through other changes and raises, and gives what its 
   draft.choose_only(5)
   expect kept(draft).by_hand() == ["Steak (GRILL) by hand, from 15 to 16."]
 }
+
+test "keeping again, as a tab that's behind might, changes nothing" {
+  once = kept(raised(lotus("GRILL / Ribs ..... 12"), 100))
+  var twice = copy once
+  expect keep_prices(edit twice) and twice == once
+}

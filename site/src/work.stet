@@ -6,7 +6,7 @@ import ./by_hand { to_change_by_hand }
 import ./conversion { menu_of, typed_legend }
 import ./draft { Correction, Draft, Explanation }
 import ./gifts { Notice }
-import ./keeping { keep_prices, repricings_in }
+import ./keeping { keep_prices, repricings_in, undo_keeping }
 import ./output/layout { Theme }
 import ./output/money { Currency, currency_in, money_for }
 import ./reading/fields { Field, Fields }
@@ -77,43 +77,52 @@ pub fn dish_above(spot: Spot) -> Text? {
   if entry.kind == :dish { @draft.corrected(entry.spot, :name, entry.fields.name) } else { none }
 }
 
-pub fn choose_role(line: Int, role: Role) { @store.change(it => it.choose_role(line, role)) }
+// Every change goes through here, but for keeping, undoing that and starting over.
+fn change(make_change: pure fn(edit Draft)) {
+  @store.change(it => {
+    before: Draft? = if it.unkept is none { none } else { copy it }
+    make_change(edit it)
+    if before != it { it.unkept = none }
+  })
+}
+
+pub fn choose_role(line: Int, role: Role) { change(it => it.choose_role(line, role)) }
 
 pub fn correct(spot: Spot, field: Field, now: Str) {
   correction = Correction { spot, field, was: fields_at(spot).get(field), now }
-  @store.change(it => it.correct(correction))
+  change(it => it.correct(correction))
 }
 
-pub fn dismiss(notice: Notice) { @store.change(it => it.dismiss(notice)) }
+pub fn dismiss(notice: Notice) { change(it => it.dismiss(notice)) }
 
-pub fn dismiss_by_hand(spot: Spot) { @store.change(it => it.dismiss_by_hand(spot)) }
+pub fn dismiss_by_hand(spot: Spot) { change(it => it.dismiss_by_hand(spot)) }
 
 pub fn explain(now: Mark) {
   was = copy (@typed_marks.first_where(mark => mark.symbol == now.symbol) else return)
-  @store.change(it => it.explain(Explanation { was, now }))
+  change(it => it.explain(Explanation { was, now }))
 }
 
-pub fn choose(spots: [Spot], is_chosen: Bool) { @store.change(it => it.choose(spots, is_chosen)) }
+pub fn choose(spots: [Spot], is_chosen: Bool) { change(it => it.choose(spots, is_chosen)) }
 
-pub fn set_increase(increase: Increase) { @store.change(it => it.raise.increase = increase) }
+pub fn set_increase(increase: Increase) { change(it => it.raise.increase = increase) }
 
-pub fn set_rounding(rounding: Rounding) { @store.change(it => it.raise.rounding = rounding) }
+pub fn set_rounding(rounding: Rounding) { change(it => it.raise.rounding = rounding) }
 
 pub fn set_ending(ending: Ending, is_favorite: Bool) {
-  @store.change(it => {
+  change(it => {
     it.raise.endings.retain(other => other != ending)
     if is_favorite { it.raise.endings.push(ending) }
   })
 }
 
-pub fn set_theme(theme: Theme) { @store.change(it => it.theme = theme) }
+pub fn set_theme(theme: Theme) { change(it => it.theme = theme) }
 
-pub fn set_currency(currency: Currency) { @store.change(it => it.currency = currency) }
+pub fn set_currency(currency: Currency) { change(it => it.currency = currency) }
 
 pub fn retype(text: Str) {
   // Another tab may have saved a newer draft than the one that's shown.
   (shown, known) = (copy @draft, copy @outline)
-  @store.change(it => it.retype(text, known: if it == shown { known } else { none }))
+  change(it => it.retype(text, known: if it == shown { known } else { none }))
 }
 
 pub fn keep() {
@@ -121,6 +130,8 @@ pub fn keep() {
     toasts.show("Nothing was changed, since a price of a million or more can't be kept.")
   }
 }
+
+pub fn undo_keep() { @store.change(it => undo_keeping(edit it)) }
 
 // Undo may itself replace some work, so it can be undone in turn.
 pub action start_over() {
@@ -133,4 +144,6 @@ pub action start_over() {
   }
 }
 
-fn exchange(other: Draft) -> Draft { @store.change(it => replace(edit it, other)) }
+fn exchange(other: Draft) -> Draft {
+  @store.change(it => replace(edit it, Draft { ..other, unkept: none }))
+}

@@ -55,6 +55,19 @@ view TypedMenu() {
         <p class="muted">"Your text as it stands, for the document that you print from."</p>
       </div>
     }
+    if work.draft.unkept is not none {
+      <div class="row">
+        <button
+          on.click={
+            work.undo_keep()
+            Window.focus("typed-menu")
+          }
+        >
+          <Icon name={icons.undo_2}/>"Undo keeping"
+        </button>
+        <p class="muted">"The new prices are kept. You can undo that until your next change."</p>
+      </div>
+    }
   </section>
 }
 

@@ -102,7 +102,7 @@ test "the new prices go into the text, and their list outlasts a reload" {
     == ["Spring Rolls", "STARTERS", "6.00", "6.50", "+0.50"]
 }
 
-test "the next raise starts from the kept prices" {
+test "the next raise starts from the kept prices, and keeping it can be undone" {
   set_time_limit(120s)
   tab = kept_lotus()
   raise_by(tab, "Spring Rolls", "0.50")
@@ -110,6 +110,16 @@ test "the next raise starts from the kept prices" {
   expect rows(tab) == ["STARTERS,Spring Rolls,,6.50,7.00,0.50"] and not tab.is_visible(kept_list)
   keep(tab)
   expect typed_menu(tab) == raised_lotus.replace("........ 6.50", "........ 7.00")
+
+  tab.reload()
+  go_to(tab, "Download")
+  tab.click("Undo keeping")
+  expect typed_menu(tab) == raised_lotus and not tab.is_visible("Undo keeping")
+  go_to(tab, "Raise")
+  expect tab.texts(css(".prices label:has(:checked)")) == ["Spring Rolls"]
+  tab.click("Choose none")
+  go_to(tab, "Download")
+  expect rows(tab) == five_rows and tab.is_visible(kept_list)
 }
 
 test "a raise of only held prices can be kept" {
@@ -193,4 +203,31 @@ test "the second of two namesakes is listed, and both keep their names" {
   expect dishes(tab) == ["Chicken 12 with rice", "Chicken 13 with noodles"]
   expect notices(tab) == ["In your text, change Chicken (BOWLS) by hand, from 12 to 13."]
   expect typed_menu(tab) == menu
+}
+
+test "any other change ends the undo, in either tab, and a click that changes nothing doesn't" {
+  set_time_limit(120s)
+  (first, second) = (kept_lotus(), open_tab("/"))
+  go_to(second, "Raise")
+  second.click("Choose none")
+  expect first.is_visible("Undo keeping")
+
+  (step, control) =
+    each(("Raise", "Satay"), ("Raise", ".95"), ("Download", "Evening"), ("Paste", "Start over"))
+  go_to(second, step)
+  second.click(control)
+  if control == "Start over" { second.click("Undo") }
+  expect first.is_visible("Download my typed menu") and not first.is_visible("Undo keeping")
+}
+
+test "a raise that's kept in one tab is gone from another, which can undo that" {
+  set_time_limit(120s)
+  (first, second) = (open_at("Raise", lotus), open_tab("/"))
+  first.click("Choose all")
+  go_to(second, "Download")
+  keep(first)
+  expect not second.is_visible("Keep the new prices") and dishes(second) == dishes(first)
+  second.click("Undo keeping")
+  expect first.is_visible("Keep the new prices") and rows(first) == five_rows
+  expect not first.is_visible("Download my typed menu")
 }
