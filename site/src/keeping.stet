@@ -16,9 +16,18 @@ import ./rewriting { Rewrite, has_decimal_comma, rewrite_of, rewritten }
 import ./rules/changes { Change, changes_on }
 import ./rules/menu { Item, Menu, Price, Spot }
 import ./rules/raise { Raise }
+import ./rules/slips { Watch, tags_on, watches_for }
 
 // What's remembered of the last raise that she kept.
-pub data Kept { changes: List<Change> }
+pub data Kept { changes: List<Change>, watches: List<Watch> }
+
+pub fn set_dismissed(edit draft: Draft, watches: [Watch], is_dismissed: Bool) {
+  if edit draft.kept is some(kept) {
+    for edit watch in kept.watches {
+      if watches.has(watch) { watch.is_dismissed = is_dismissed }
+    }
+  }
+}
 
 // The parts of a draft that keeping changes, as they were before.
 pub data Unkept {
@@ -93,7 +102,9 @@ fn with_new_prices(draft: Draft) -> Draft {
   }
 
   (kept.raise.chosen, kept.paused, kept.pushed) = ([], [], none)
-  kept.kept = Kept { changes: changes_on(card_of(before.outline, draft)) }
+  card = card_of(before.outline, draft)
+  changes = changes_on(card)
+  kept.kept = Kept { changes, watches: watches_for(changes, tags_on(card)) }
   Draft { lines, pushed, corrections, paused, .. } = draft
   kept.unkept = Unkept {
     lines,

@@ -6,7 +6,7 @@ import ./by_hand { to_change_by_hand }
 import ./conversion { menu_of, typed_legend }
 import ./draft { Correction, Draft, Explanation }
 import ./gifts { Notice }
-import ./keeping { keep_prices, repricings_in, undo_keeping }
+import ./keeping { keep_prices, repricings_in, set_dismissed, undo_keeping }
 import ./output/layout { Theme }
 import ./output/money { Currency, currency_in, money_for }
 import ./reading/fields { Field, Fields }
@@ -19,6 +19,7 @@ import ./rules/changes { changes_on }
 import ./rules/marks { Mark }
 import ./rules/menu { Section, Spot }
 import ./rules/raise { Ending, Increase, Rounding }
+import ./rules/slips { Watch, recovered_among, slips_among, tags_on }
 
 pub const sample: Str = embed "sample.txt"
 
@@ -54,6 +55,9 @@ pub live can_keep = not repricings_in(@menu, @draft.raise).is_empty()
 // The last step lists the raise that was last kept, until a new one would change the page.
 pub live is_listing_kept = @changes.is_empty() and @draft.kept is not none
 pub live listed_changes = if @is_listing_kept { @draft.kept?.changes else [] } else { @changes }
+live watches = @draft.kept?.watches else []
+live tags = if @watches.is_empty() { [] } else { tags_on(@card) }
+pub live slips = slips_among(@watches, @tags)
 pub live is_empty = @scans.is_empty()
 
 live readings = Map.of(@outline.entries, entry => (entry.spot, entry.fields))
@@ -79,7 +83,10 @@ pub fn dish_above(spot: Spot) -> Text? {
 
 // Every change goes through here, but for keeping, undoing that and starting over.
 fn change(make_change: pure fn(edit Draft)) {
+  // A price that has recovered is watched again before the change that could take it back.
+  recovered = recovered_among(@watches, @tags)
   @store.change(it => {
+    set_dismissed(edit it, recovered, false)
     before: Draft? = if it.unkept is none { none } else { copy it }
     make_change(edit it)
     if before != it { it.unkept = none }
@@ -96,6 +103,8 @@ pub fn correct(spot: Spot, field: Field, now: Str) {
 pub fn dismiss(notice: Notice) { change(it => it.dismiss(notice)) }
 
 pub fn dismiss_by_hand(spot: Spot) { change(it => it.dismiss_by_hand(spot)) }
+
+pub fn dismiss_slips(watched: [Watch]) { change(it => set_dismissed(edit it, watched, true)) }
 
 pub fn explain(now: Mark) {
   was = copy (@typed_marks.first_where(mark => mark.symbol == now.symbol) else return)

@@ -21,6 +21,11 @@ p { margin: 0; }
   color: var(--attention);
 }
 
+.slips { flex-wrap: wrap; }
+.slips p { font-weight: 600; }
+.slips ul { display: grid; gap: 6px; width: 100%; margin: 0; padding: 0; }
+.slips li { display: flex; justify-content: space-between; align-items: center; gap: 12px; margin: 0; }
+
 .look { display: grid; grid-template-columns: minmax(0, 1fr) 9rem; gap: 12px; }
 
 .themes {

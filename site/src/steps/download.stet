@@ -14,6 +14,7 @@ import ../work
 pub view DownloadStep() {
   <StraySymbols/>
   <PricesByHand/>
+  if not work.slips.is_empty() { <Slips/> }
   <Unfinished/>
   <section class="sheet">
     <h3>"The menu page"</h3>
@@ -119,20 +120,44 @@ view PricesByHand() {
   }
 }
 
+// A pasted document can take every price back at once, so they share one notice.
+view Slips() {
+  <div class="reminder slips">
+    <p>"These are back at their old prices:"</p>
+    if work.slips.size > 1 {
+      <Dismiss label="Dismiss all" on.dismiss={work.dismiss_slips(copy work.slips)}>"Dismiss all"</Dismiss>
+    }
+    <ul>
+      for i, slip in work.slips key i {
+        (was, now) = (work.money.amount(slip.was), work.money.amount(slip.now))
+        text = "{slip.label.text()} is {was} again, not {now}."
+        <li>
+          <span>{text}</span>
+          <Dismiss label="Dismiss: {text}" on.dismiss={work.dismiss_slips([slip])}>"Dismiss"</Dismiss>
+        </li>
+      }
+    </ul>
+  </div>
+}
+
 view Notice(text: Str, on.dismiss) {
   <div class="reminder">
     <p>{text}</p>
-    <button
-      class="small"
-      aria-label="Dismiss: {text}"
-      on.click={
-        on.dismiss()
-        Window.focus("step-title")
-      }
-    >
-      "Dismiss"
-    </button>
+    <Dismiss label="Dismiss: {text}" on.dismiss={on.dismiss()}>"Dismiss"</Dismiss>
   </div>
+}
+
+view Dismiss(label: Str, children: view(), on.dismiss) {
+  <button
+    class="small"
+    aria-label={label}
+    on.click={
+      on.dismiss()
+      Window.focus("step-title")
+    }
+  >
+    children()
+  </button>
 }
 
 // What the owner should know before she publishes the page.

@@ -231,3 +231,51 @@ test "a raise that's kept in one tab is gone from another, which can undo that" 
   expect first.is_visible("Keep the new prices") and rows(first) == five_rows
   expect not first.is_visible("Download my typed menu")
 }
+
+fn slips(tab: BrowserTab) -> List<Text> { tab.texts(css(".slips li span")) }
+
+const five_slips: List<Text> = [
+  "Spring Rolls (STARTERS) is 6.00 again, not 6.50.",
+  "Satay (STARTERS) is 9.50 again, not 10.50.",
+  "Add two skewers (STARTERS) is 4.00 again, not 4.50.",
+  "Tom Yum (SOUPS, Cup) is 6.00 again, not 6.50.",
+  "Tom Yum (SOUPS, Bowl) is 10.00 again, not 10.50.",
+]
+
+test "pasting the old document chooses nothing, and names what's back at its old price" {
+  set_time_limit(120s)
+  tab = kept_lotus()
+  menu = typed_menu(tab)
+  expect notices(tab) == []
+  paste_over(tab, lotus)
+  tab.reload()
+  go_to(tab, "Raise")
+  expect tab.count(css(".prices input:checked")) == 0
+  go_to(tab, "Download")
+  expect dishes(tab)
+    == ["Spring Rolls 6.00", "Satay 9.50 Contains nuts", "Tom Yum Cup 6.00 Bowl 10.00"]
+  expect notices(tab) == ["These are back at their old prices:"] and slips(tab) == five_slips
+  expect rows(tab) == five_rows and typed_menu(tab) == lotus
+  paste_over(tab, menu)
+  expect notices(tab) == []
+}
+
+test "a slip that's dismissed stays so, until the price has left and come back" {
+  set_time_limit(120s)
+  tab = kept_lotus()
+  paste_over(tab, lotus)
+  tab.click("Dismiss: {five_slips[0]}")
+  expect slips(tab) == five_slips[1..]
+  tab.click("Dismiss all")
+  tab.reload()
+  for text in ["Lotus", lotus] { paste_over(tab, text) }
+  expect notices(tab) == []
+  for text in [lotus.replace("9.50", "10.50"), lotus] { paste_over(tab, text) }
+  expect slips(tab) == [five_slips[1]]
+
+  // Raising it again ends the notice too.
+  go_to(tab, "Raise")
+  tab.click("Satay")
+  go_to(tab, "Download")
+  expect notices(tab) == []
+}
