@@ -4,7 +4,9 @@ import ./choices { Choice, Choices, prices_in }
 import ./conversion { menu_of }
 import ./gifts { Gift, Holder, Notice, gift_to, holders_in, notices_for, strays_among }
 import ./keeping { Kept, Unkept }
-import ./matching { Moves, changed_in_place, moves_between, only_change, sources_of }
+import ./matching {
+  Moves, changed_in_place, moves_between, only_change, other_versions, sources_of,
+}
 import ./output/layout { Theme }
 import ./output/money { Currency }
 import ./pushing { Pushed }
@@ -257,8 +259,9 @@ pub fn Draft.dismiss_by_hand(edit self, spot: Spot) {
 // returns the ids of all the lines that stayed, and otherwise none.
 fn Draft.replace_lines(edit self, typed: [Text]) -> Set<Int> {
   @follow_emptied(only_change(typed, texts_of(@lines)), typed)
+  var are_figures_retyped = @follow_versions(typed)
   (earlier, texts, worked_on) = (@lines + @deleted, texts_of(@lines), @lines_with_work())
-  var sources = sources_of(typed, texts, texts_of(@deleted)), are_figures_retyped = false
+  var sources = sources_of(typed, texts, texts_of(@deleted))
   for (at, from) in changed_in_place(typed, texts, sources) {
     (was, now) = (figures_apart(texts[from]), figures_apart(typed[at]))
 
@@ -281,6 +284,16 @@ fn Draft.replace_lines(edit self, typed: [Text]) -> Set<Int> {
   @deleted = worth_keeping(@lines, in_use, worked) + worth_keeping(@deleted, in_use, worked)
   @lines = lines
   if are_figures_retyped { stayed } else { Set() }
+}
+
+// A line that's typed as it was before a raise was kept, or after, is still the same line. This
+// puts it in that version, and returns whether that changed any of the text.
+fn Draft.follow_versions(edit self, typed: [Text]) -> Bool {
+  kept = @kept else return false
+  versions = other_versions(typed, @lines, @deleted, kept.rewordings)
+  for edit line in @lines { line.text = versions.get(line.id) else continue }
+  for edit line in @deleted { line.text = versions.get(line.id) else continue }
+  @lines.any(line => versions.has(line.id))
 }
 
 fn texts_of(lines: [Line]) -> List<Text> { lines.map(line => line.text) }

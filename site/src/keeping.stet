@@ -3,6 +3,7 @@
 import ./choices { Choice, prices_in }
 import ./conversion { card_of, menu_of }
 import ./draft { Correction, Draft }
+import ./matching { Rewording }
 import ./output/money { Currency, currency_in, money_for }
 import ./output/page { page_of }
 import ./pushing { Pushed }
@@ -19,7 +20,12 @@ import ./rules/raise { Raise }
 import ./rules/slips { Watch, tags_on, watches_for }
 
 // What's remembered of the last raise that she kept.
-pub data Kept { changes: List<Change>, watches: List<Watch> }
+pub data Kept {
+  changes: List<Change>,
+  watches: List<Watch>,
+  // The latest for each line that any raise was kept in.
+  rewordings: List<Rewording>,
+}
 
 pub fn set_dismissed(edit draft: Draft, watches: [Watch], is_dismissed: Bool) {
   if edit draft.kept is some(kept) {
@@ -104,7 +110,12 @@ fn with_new_prices(draft: Draft) -> Draft {
   (kept.raise.chosen, kept.paused, kept.pushed) = ([], [], none)
   card = card_of(before.outline, draft)
   changes = changes_on(card)
-  kept.kept = Kept { changes, watches: watches_for(changes, tags_on(card)) }
+  kept.kept = Kept {
+    changes,
+    watches: watches_for(changes, tags_on(card)),
+    rewordings: rewordings_to(kept.lines, draft),
+  }
+
   Draft { lines, pushed, corrections, paused, .. } = draft
   kept.unkept = Unkept {
     lines,
@@ -116,6 +127,17 @@ fn with_new_prices(draft: Draft) -> Draft {
   }
 
   kept
+}
+
+fn rewordings_to(lines: [Line], draft: Draft) -> List<Rewording> {
+  var rewordings = copy (draft.kept?.rewordings else [])
+  for at, line in draft.lines {
+    if lines[at] == line { continue }
+    rewordings.retain(it => it.line != line.id)
+    rewordings.push(Rewording { line: line.id, was: line.text, now: lines[at].text })
+  }
+
+  rewordings
 }
 
 // A repricing, and the changes to the text that would make it.

@@ -189,3 +189,50 @@ test "keeping again, as a tab that's behind might, changes nothing" {
   var twice = copy once
   expect keep_prices(edit twice) and twice == once
 }
+
+fn Draft.ids(self) -> List<Int> { @lines.map(line => line.id) }
+
+// The first egg's new line is the second egg's old one.
+const eggs = "GRILL / Chiken ..... 8 /   add egg 1 / Ribs ..... 12 /   add egg 2 / Corn ..... 3"
+
+test "the old document keeps the work too, and so does the new one after it" {
+  var draft = raised(lotus(eggs), 100)
+  draft.type_in("Chiken", :name, "Chicken")
+  draft.type_in("Add egg", :symbols, "†")
+  draft = kept(draft)
+  (ids, new) = (draft.ids(), draft.text())
+  is_cleared_first = each(false, true)
+  for (text, dish) in [(lotus(eggs), "Chicken 8"), (new, "Chicken 9")] {
+    if is_cleared_first { draft.retype("") }
+    draft.retype(text)
+    expect draft.ids()[2..] == ids[2..] and verdicts(draft)[0] == dish
+    expect draft.notices(draft.outline()) == [] and draft.raise.chosen == []
+  }
+}
+
+test "so does any mixture of the two, even after a second raise" (is_old: [Bool; 5]) {
+  menu =
+    lotus("GRILL / Satay ..... 8 / Ribs ..... 12 / Corn ..... 3 / Steak ..... 20 / Fish ..... 9")
+  var draft = raised(menu, 100)
+  draft.choose([Spot { line: 5 }], false)
+  draft = kept(draft)
+  draft.choose_only(5)
+  draft = kept(draft)
+  draft.choose(draft.ids()[3..].map(line => Spot { line }), true)
+  (ids, was, now) = (draft.ids(), menu.lines(), draft.lines.map(line => line.text))
+  mixed =
+    List.filled_by(now.size, at => if at >= 3 and is_old[at - 3] { "{was[at]}" } else { now[at] })
+
+  // A price that goes back is retyped, so it's no longer chosen.
+  for text in [mixed, now] {
+    draft.retype(text.join("\n"))
+    expect draft.ids() == ids
+    expect draft.raise.chosen.map(spot => spot.line) == ids[3..].filter(id => not is_old[id - 4])
+  }
+}
+
+test "an old line that's pasted beside its new one takes none of its work" {
+  var draft = kept(raised(lotus("GRILL / Ribs ..... 12"), 100))
+  draft.retype(lotus("GRILL / Ribs ..... 12 / Ribs ..... 13"))
+  expect draft.ids() == [1, 2, 3, 5, 4]
+}

@@ -1,5 +1,6 @@
 // Finds which of the lines in a new text were there before, and which of the extras on them.
 import ./reading/outline { Outline }
+import ./reading/scans { Line }
 import ./rules/menu { Spot }
 
 // A line's text, and the nearest line above it that's in both the old text and the new just once.
@@ -111,6 +112,34 @@ fn places_between(above: (Int, Int), below: (Int, Int), at: Int) -> List<Int> {
   if at == above.0 + 1 or from_above == from_below { places.push(from_above) }
   if at == below.0 - 1 { places.push(from_below) }
   places
+}
+
+// A line's text before and after a raise was kept in it.
+pub data Rewording { line: Int, was: Text, now: Text }
+
+// The other text of each line that's `typed` in that, by its id. One line's old text may be another's
+// new one, so whichever version has more of the typed lines goes first.
+pub fn other_versions(typed: [Text], lines: [Line], deleted: [Line], rewordings: [Rewording]) -> Map<Int, Text> {
+  var found = Map<Int, Text>()
+  if rewordings.is_empty() { return found }
+  (earlier, by_line) = (lines + deleted, Map.of(rewordings, it => (it.line, it)))
+  texts = earlier.map(line => line.text)
+  others = earlier.map(line => match by_line.get(line.id) {
+    some(it) => if line.text == it.was { it.now } else { it.was }
+    none => line.text
+  })
+
+  present = sources_of(typed, texts[..lines.size], texts[lines.size..])
+  swapped = sources_of(typed, others[..lines.size], others[lines.size..])
+  is_mostly_other = swapped.count(it => it is not none) > present.count(it => it is not none)
+  taken = Set.of(present.filter_map(source => source))
+  for at, source in swapped {
+    from = source else continue
+    is_free = is_mostly_other or (present[at] is none and not taken.has(from))
+    if is_free and others[from] != texts[from] { found[earlier[from].id] = others[from] }
+  }
+
+  found
 }
 
 // The position of the one line that differs, if there's no other change.
