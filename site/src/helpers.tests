@@ -96,3 +96,28 @@ pub fn kept(draft: Draft) -> Draft {
   expect undone == Draft { ..draft, unkept: none }
   after
 }
+
+// The numbers that differ between two texts, such as ("9", "9.50"). Nothing else may.
+pub fn changed_numbers(before: Str, after: Str) -> List<(Text, Text)> {
+  (was, now) = (numbers_apart(before), numbers_apart(after))
+  expect was.0 == now.0
+  List.filled_by(was.1.size, at => (was.1[at], now.1[at])).filter(pair => pair.0 != pair.1)
+}
+
+// The text with a # for each number, and the numbers.
+fn numbers_apart(text: Str) -> (Text, List<Text>) {
+  var rest = "", numbers = List<Text>(), is_in_number = false
+  chars = text.char_list()
+  for at, c in chars {
+    is_mark = is_in_number and c is '.' | ',' and chars.get(at + 1)?.is_digit() == true
+    if c.is_digit() and not is_in_number {
+      rest.add("#")
+      numbers.push("")
+    }
+
+    is_in_number = c.is_digit() or is_mark
+    if is_in_number { numbers[numbers.size - 1].push_char(c) } else { rest.push_char(c) }
+  }
+
+  (rest, numbers)
+}

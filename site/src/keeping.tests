@@ -1,7 +1,9 @@
 import ./by_hand { to_change_by_hand }
 import ./output/money { Money }
-import ./helpers { kept, raised, read, typed, verdicts }
+import ./helpers { changed_numbers, kept, raised, read, typed, verdicts }
+import ./reading/amounts { read_amount }
 import ./reading/fields { Field }
+import ./rules/menu { Cents }
 
 fn lotus(lines: Str) -> Text { "Lotus\n\n{lines.replace(" / ", "\n")}" }
 
@@ -235,4 +237,72 @@ test "an old line that's pasted beside its new one takes none of its work" {
   var draft = kept(raised(lotus("GRILL / Ribs ..... 12"), 100))
   draft.retype(lotus("GRILL / Ribs ..... 12 / Ribs ..... 13"))
   expect draft.ids() == [1, 2, 3, 5, 4]
+}
+
+// Few numbers and few names, so that many of them are alike.
+const pieces: List<Text> = [
+  " 12", " Chicken", " ..... 12", " 12", " 3", " $3", "/12", " +3", " 2.50", " 2,50 €", " 11",
+  " add", " all", " SOUPS", " (", ")", ",", " rice", " for", " sm", " lg", " oz", " MP", " -", "  ",
+  "*", " extra", " 3pm", " to", " with",
+]
+
+type Picks = List<u8> where it.size <= 5
+
+data Jumbled { picks: Picks, is_set_apart: Bool, role: Role?, is_chosen: Bool }
+
+type Jumble = List<Jumbled> where it.size <= 8
+
+test "any jumble's raise is kept, and the menu is then read as it was but for those prices" (
+  jumble: Jumble,
+) {
+  set_time_limit(120s)
+  var text: Text = each("", "Joe's\n\nBOWLS\nChicken 12\n", "SOUPS (cup/bowl) all 3/12\nPho\n")
+  var roles = Map<Int, Role>(), passed_over = Set<Int>()
+  for line in jumble {
+    if line.is_set_apart { text.add("\n") }
+    text.add("{line.picks.map(pick => pieces[pick % pieces.size]).join("").trim_prefix(" ")}\n")
+    id = text.bytes.count(c => c == '\n')
+    if line.role is some(role) { roles[id] = role }
+    if not line.is_chosen { passed_over.add(id) }
+  }
+
+  cents: Cents = each(50, 100)
+  var draft = raised(text, cents)
+  draft.roles = roles
+  draft.raise.chosen =
+    draft.outline().entries.map(it => it.spot).filter(it => not passed_over.has(it.line))
+  var menu = read(draft).1
+  if repricings_in(menu, draft.raise).is_empty() { return }
+  after = kept(draft)
+
+  for edit section in menu.sections {
+    if section.dishes.any(dish => dish.item.asking is :blank) {
+      raise_by(edit section.heading, draft, cents)
+    }
+
+    for edit extra in section.extras { raise_by(edit extra, draft, cents) }
+    for edit dish in section.dishes {
+      raise_by(edit dish.item, draft, cents)
+      for edit extra in dish.extras { raise_by(edit extra, draft, cents) }
+    }
+  }
+
+  expect read(after).1 == menu
+  for (was, now) in changed_numbers(text, after.text()) {
+    expect read_amount(now) == read_amount(was).map(amount => amount + cents)
+  }
+
+  for line in draft.lines {
+    if roles.get(line.id) is some(:skip | :title | :footer | :legend) {
+      expect after.lines.has(line)
+    }
+  }
+}
+
+fn raise_by(edit item: Item, draft: Draft, cents: Cents) {
+  if draft.raise.chosen.has(item.spot) and edit item.asking is :prices(prices) {
+    for edit price in prices {
+      if price is :amount(was) and was > 0 { price = :amount(was + cents) }
+    }
+  }
 }

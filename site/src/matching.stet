@@ -117,9 +117,14 @@ fn places_between(above: (Int, Int), below: (Int, Int), at: Int) -> List<Int> {
 // A line's text before and after a raise was kept in it.
 pub data Rewording { line: Int, was: Text, now: Text }
 
-// The other text of each line that's `typed` in that, by its id. One line's old text may be another's
-// new one, so whichever version has more of the typed lines goes first.
-pub fn other_versions(typed: [Text], lines: [Line], deleted: [Line], rewordings: [Rewording]) -> Map<Int, Text> {
+// The other text of each line that's `typed` in that, by its id. One line's old text may be
+// another's new one, so whichever version has more of the typed lines goes first.
+pub fn other_versions(
+  typed: [Text],
+  lines: [Line],
+  deleted: [Line],
+  rewordings: [Rewording],
+) -> Map<Int, Text> {
   var found = Map<Int, Text>()
   if rewordings.is_empty() { return found }
   (earlier, by_line) = (lines + deleted, Map.of(rewordings, it => (it.line, it)))

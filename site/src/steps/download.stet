@@ -125,7 +125,9 @@ view Slips() {
   <div class="reminder slips">
     <p>"These are back at their old prices:"</p>
     if work.slips.size > 1 {
-      <Dismiss label="Dismiss all" on.dismiss={work.dismiss_slips(copy work.slips)}>"Dismiss all"</Dismiss>
+      <Dismiss label="Dismiss all" on.dismiss={work.dismiss_slips(copy work.slips)}>
+        "Dismiss all"
+      </Dismiss>
     }
     <ul>
       for i, slip in work.slips key i {
@@ -133,7 +135,9 @@ view Slips() {
         text = "{slip.label.text()} is {was} again, not {now}."
         <li>
           <span>{text}</span>
-          <Dismiss label="Dismiss: {text}" on.dismiss={work.dismiss_slips([slip])}>"Dismiss"</Dismiss>
+          <Dismiss label="Dismiss: {text}" on.dismiss={work.dismiss_slips([slip])}>
+            "Dismiss"
+          </Dismiss>
         </li>
       }
     </ul>

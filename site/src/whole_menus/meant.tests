@@ -221,3 +221,27 @@ fn Meant.words_for(self, at: Int, has_cents: Bool) -> List<Text> {
     [thing.name, symbols, thing.about, prices, labels]
   }
 }
+
+// Each number that keeping changes in the text, which was `typed` as those things, and what it
+// becomes. A corrected price stays, and so does a heading's that no dish shares.
+pub fn Meant.rewritten(self, typed: [Thing]) -> List<(Text, Text)> {
+  var numbers = List<(Text, Text)>()
+  for at, thing in @things {
+    is_as_typed =
+      typed.any(it => it.line == thing.line and it.part == thing.part and it.costs == thing.costs)
+    is_unused = thing.kind == :heading and @sharing(at).is_empty()
+    if not thing.is_chosen or not is_as_typed or is_unused { continue }
+    for cost in thing.costs {
+      :cents(was) = cost else continue
+      now = @rise.applied(was)
+      (before, after) =
+        ("{was / 100}.{(was % 100).zero_pad(2)}", "{now / 100}.{(now % 100).zero_pad(2)}")
+      if now == was { continue }
+      numbers.push(
+        (before.trim_suffix(".00"), if was % 100 == 0 { after.trim_suffix(".00") } else { after })
+      )
+    }
+  }
+
+  numbers
+}

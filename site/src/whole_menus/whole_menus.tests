@@ -4,7 +4,8 @@ import random
 import test_tabs { BrowserTab, css }
 import ../conversion { typed_legend }
 import ../draft { Correction, Draft, Explanation }
-import ../helpers { open_at, read, words_in }
+import ../helpers { changed_numbers, open_at, read, words_in }
+import ../keeping { diners_page, keep_prices }
 import ../output/changes_file { changes_file }
 import ../output/money { currency_in, money_for }
 import ../output/page { page_of }
@@ -84,6 +85,24 @@ test "a menu that mixes everything is right as it's typed, and after corrections
 
   for work in work_on(edit typing, edit dice) { do_in_draft(edit draft, work) }
   expect_as_meant(draft, typing.meant)
+}
+
+test "keeping such a menu's raise rewrites just its chosen prices, and leaves the page" (
+  rolls: [u8; 256],
+) {
+  set_time_limit(120s)
+  var dice = Dice { rolls, used: 64 * each(0..4) }, draft = Draft {}
+  var typing = made_up(edit dice)
+  typed = copy typing.meant.things
+  draft.retype(typing.lines.join("\n"))
+  for work in work_on(edit typing, edit dice) { do_in_draft(edit draft, work) }
+
+  (meant, text) = (typing.meant, draft.text())
+  expect keep_prices(edit draft)
+  expect words_in(diners_page(draft)) == meant.page()
+  expect changed_numbers(text, draft.text()).sorted() == meant.rewritten(typed).sorted()
+  sheet = changes_file(draft.kept?.changes else [], draft.currency else :plain)
+  expect rows_in(sheet, meant) == meant.changes()
 }
 
 // The rest does the same work through the steps themselves.
