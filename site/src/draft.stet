@@ -8,7 +8,7 @@ import ./matching {
   Moves, changed_in_place, moves_between, only_change, other_versions, sources_of,
 }
 import ./output/layout { Theme }
-import ./output/money { Currency }
+import ./output/money { Currency, currency_in }
 import ./pushing { Pushed }
 import ./reading/dishes { read_symbols }
 import ./reading/fields { Field }
@@ -65,6 +65,8 @@ pub data Draft {
 pub Draft is Json
 
 pub fn Draft.text(self) -> Text { @lines.map(line => line.text).join("\n") }
+
+pub fn Draft.page_currency(self) -> Currency { @currency else currency_in(@text()) }
 
 pub fn Draft.outline(self) -> Outline {
   scans = scan(@lines, @roles)

@@ -1,7 +1,7 @@
 import test_tabs { BrowserTab, css, open_tab }
 import ./conversion { card_for, menu_of }
 import ./draft { Draft }
-import ./keeping { diners_page, keep_prices, undo_keeping }
+import ./keeping { diners_page, keep_prices, undone }
 import ./reading/outline { Outline }
 import ./reading/prices { typed_prices }
 import ./rules/card { Listing }
@@ -91,9 +91,7 @@ pub fn kept(draft: Draft) -> Draft {
   var after = copy draft
   expect keep_prices(edit after) and diners_page(after) == diners_page(draft)
   expect after.raise.chosen == []
-  var undone = copy after
-  undo_keeping(edit undone)
-  expect undone == Draft { ..draft, unkept: none }
+  expect undone(after) == Draft { ..draft, unkept: none }
   after
 }
 

@@ -2,22 +2,21 @@
 // fields.
 import ./choices { Choice, prices_in }
 import ./conversion { card_of, menu_of }
-import ./draft { Correction, Draft }
+import ./draft { Correction, Draft, corrected_by }
 import ./matching { Rewording }
-import ./output/money { Currency, currency_in, money_for }
+import ./output/money { money_for }
 import ./output/page { page_of }
 import ./pushing { Pushed }
-import ./reading/fields { Fields }
-import ./reading/outline { Outline, outline_of }
 import ./reading/prices { read_asking, typed_prices }
-import ./reading/roles { Role, roles_of }
 import ./reading/scans { Line, scan }
 import ./review { has_unused_price }
-import ./rewriting { Rewrite, has_decimal_comma, rewrite_of, rewritten }
+import ./rewriting { has_decimal_comma, raised_lines }
+import ./rules/card { Card }
 import ./rules/changes { Change, changes_on }
 import ./rules/menu { Item, Menu, Price, Spot }
 import ./rules/raise { Raise }
 import ./rules/slips { Watch, tags_on, watches_for }
+import ./trials { writable }
 
 // What's remembered of the last raise that she kept.
 pub data Kept {
@@ -65,68 +64,106 @@ fn repricing_of(item: Item, section: Spot, raise: Raise) -> Repricing? {
   if now == was { none } else { Repricing { spot: item.spot, section, was, now } }
 }
 
+// Whether all that she has done is the same, but for her text, her choices and her price fields.
+spec fn has_same_work(after: Draft, before: Draft) -> Bool {
+  after.roles == before.roles
+    and after.explanations == before.explanations
+    and after.strays == before.strays
+    and after.raise == Raise { ..before.raise, chosen: after.raise.chosen }
+    and every it: Correction {
+      it.field == :price
+        or after.corrected(it.spot, it.field, it.was) == before.corrected(it.spot, it.field, it.was)
+    }
+}
+
 // Returns false, and changes nothing, if that would change the diners' page. It would if a new
 // price were too long to be read, even in its field.
 pub fn keep_prices(edit draft: Draft) -> Bool {
-  kept = with_new_prices(draft)
+  spec before = old draft
+
+  claim diners_page(draft) == diners_page(before)
+  claim has_same_work(draft, before)
+  claim draft == before or (result and draft.raise.chosen.is_empty() and draft.paused.is_empty())
+  claim draft == before or undone(draft) == Draft { ..before, unkept: none }
+
+  // No line comes, goes or moves, and none changes unless a chosen price was read from it.
+  claim draft.lines.size == before.lines.size and every at, line in before.lines {
+    draft.lines[at].id == line.id
+      and (draft.lines[at] == line or any entry in before.outline().entries {
+        before.raise.chosen.has(entry.spot)
+          and any amount in entry.fields.amounts { amount.origin.line == line.id }
+      })
+  }
+
+  outline = draft.outline()
+  repricings = repricings_in(menu_of(outline, draft), draft.raise)
+
+  // Another tab may have kept them already.
+  if repricings.is_empty() { return true }
+  prefers_comma = has_decimal_comma(scan(draft.lines, draft.roles), outline)
+  spots = writable(repricings, draft, prefers_comma)
+  raise = Raise { ..draft.raise, chosen: draft.raise.chosen.filter(spot => spots.has(spot)) }
+  lines = raised_lines(draft.lines, outline, raise, prefers_comma)
+  kept = Draft {
+    ..draft,
+    lines,
+    pushed: none,
+    corrections: corrections_for(repricings, Draft { ..draft, lines }),
+    raise: Raise { ..draft.raise, chosen: [] },
+    paused: [],
+    kept: record_of(card_of(outline, draft), rewordings_to(lines, draft)),
+    unkept: Unkept {
+      lines: draft.lines,
+      pushed: draft.pushed,
+      corrections: draft.corrections,
+      chosen: draft.raise.chosen,
+      paused: draft.paused,
+      kept: draft.kept,
+    },
+  }
+
   if diners_page(kept) != diners_page(draft) { return false }
   draft = kept
   true
 }
 
-pub fn undo_keeping(edit draft: Draft) {
-  Unkept { lines, pushed, corrections, chosen, paused, kept } = draft.unkept.take() else return
+pub fn undone(take draft: Draft) -> Draft {
+  Unkept { lines, pushed, corrections, chosen, paused, kept } = draft.unkept else return draft
   raise = Raise { ..draft.raise, chosen }
-  draft = Draft { ..draft, lines, pushed, corrections, raise, paused, kept }
+  Draft { ..draft, lines, pushed, corrections, raise, paused, kept, unkept: none }
 }
 
 // The whole of menu.html.
 pub fn diners_page(draft: Draft) -> Text {
   card = card_of(draft.outline(), draft)
-  page_of(card, draft.theme, money_for(card, currency_of(draft))).into_text()
+  page_of(card, draft.theme, money_for(card, draft.page_currency())).into_text()
 }
 
-fn currency_of(draft: Draft) -> Currency { draft.currency else currency_in(draft.text()) }
+// The corrections, once each new price that the text doesn't have is in its field.
+fn corrections_for(repricings: [Repricing], written: Draft) -> List<Correction> {
+  claim every it: Correction {
+    it.field == :price
+      or corrected_by(result, it.spot, it.field, it.was)
+        == written.corrected(it.spot, it.field, it.was)
+  }
 
-fn with_new_prices(draft: Draft) -> Draft {
-  before = reading_of(draft)
-  repricings = repricings_in(menu_of(before.outline, draft), draft.raise)
-
-  // Another tab may have kept them already.
-  if repricings.is_empty() { return draft }
-  var writings = List<Writing>()
-  add_harmless(edit writings, writings_for(repricings, draft, before.outline), draft, before)
-
-  var kept = with_writings(draft, writings)
-  for spot, typed in prices_in(kept.outline()) {
+  var draft = copy written
+  outline = written.outline()
+  for spot, typed in prices_in(outline) {
     repricing = repricings.first_where(it => it.spot == spot) else continue
 
     // Where the text has the new price, this drops any old correction that would now apply again.
-    is_typed = read_asking(typed, before.outline.notation) == :prices(repricing.now)
+    is_typed = read_asking(typed, outline.notation) == :prices(repricing.now)
     now = if is_typed { typed } else { typed_prices(repricing.now) }
-    kept.correct(Correction { spot, field: :price, was: typed, now, raised_from: repricing.was })
+    draft.correct(Correction { spot, field: :price, was: typed, now, raised_from: repricing.was })
   }
 
-  (kept.raise.chosen, kept.paused, kept.pushed) = ([], [], none)
-  card = card_of(before.outline, draft)
+  draft.corrections
+}
+
+fn record_of(card: Card, rewordings: [Rewording]) -> Kept {
   changes = changes_on(card)
-  kept.kept = Kept {
-    changes,
-    watches: watches_for(changes, tags_on(card)),
-    rewordings: rewordings_to(kept.lines, draft),
-  }
-
-  Draft { lines, pushed, corrections, paused, .. } = draft
-  kept.unkept = Unkept {
-    lines,
-    pushed,
-    corrections,
-    chosen: draft.raise.chosen,
-    paused,
-    kept: draft.kept,
-  }
-
-  kept
+  Kept { changes, watches: watches_for(changes, tags_on(card)), rewordings }
 }
 
 fn rewordings_to(lines: [Line], draft: Draft) -> List<Rewording> {
@@ -138,82 +175,4 @@ fn rewordings_to(lines: [Line], draft: Draft) -> List<Rewording> {
   }
 
   rewordings
-}
-
-// A repricing, and the changes to the text that would make it.
-data Writing { repricing: Repricing, rewrites: List<Rewrite> }
-
-// The writings for the prices that she hasn't corrected. Namesakes are grouped, since "Chicken 12"
-// twice can become "Chicken 13" twice, though either change alone makes both numbers part of names.
-fn writings_for(repricings: [Repricing], draft: Draft, outline: Outline) -> List<List<Writing>> {
-  prefers_comma = has_decimal_comma(scan(draft.lines, draft.roles), outline)
-  var groups = Map<(Spot, Text), List<Writing>>()
-  for entry in outline.entries {
-    repricing = repricings.first_where(it => it.spot == entry.spot) else continue
-    Fields { name, price, .. } = entry.fields
-    if draft.corrected(entry.spot, :price, price) != price { continue }
-    rewrites = entry.fields.amounts.filter_map(amount => {
-      :amount(was) = amount.kind else return none
-      :amount(now) = draft.raise.price_for(entry.spot, :amount(was)) else return none
-      if now == was { none } else { rewrite_of(amount, now, prefers_comma) }
-    })
-
-    groups.get_or_insert((repricing.section, name.lower_ascii()), [])
-      .push(Writing { repricing, rewrites })
-  }
-
-  groups.values()
-}
-
-fn with_writings(draft: Draft, writings: [Writing]) -> Draft {
-  Draft { ..draft, lines: rewritten(draft.lines, writings.flat_map(it => it.rewrites)) }
-}
-
-// Adds the writings that change how nothing else is read. Reading is slow, so they're tried all
-// together, and then by halves.
-fn add_harmless(
-  edit accepted: List<Writing>,
-  groups: [List<Writing>],
-  draft: Draft,
-  before: Reading,
-) {
-  together = accepted + groups.flat_map(group => group)
-  if is_harmless(together, draft, before) {
-    accepted = together
-  } else if groups.size > 1 {
-    add_harmless(edit accepted, groups[..groups.size / 2], draft, before)
-    add_harmless(edit accepted, groups[groups.size / 2..], draft, before)
-  } else if groups is [group] and group.size > 1 {
-    add_harmless(edit accepted, group.map(writing => [copy writing]), draft, before)
-  }
-}
-
-data Reading { roles: List<Role>, outline: Outline }
-
-fn reading_of(draft: Draft) -> Reading {
-  scans = scan(draft.lines, draft.roles)
-  roles = roles_of(scans, draft.roles)
-  Reading { roles, outline: outline_of(scans, roles, draft.corrections) }
-}
-
-// Whether the writings are read as their new prices, and all else is read as it was.
-fn is_harmless(writings: [Writing], draft: Draft, before: Reading) -> Bool {
-  written = with_writings(draft, writings)
-  if currency_of(written) != currency_of(draft) { return false }
-  after = reading_of(written)
-  (prices, spots) = (prices_in(after.outline), Set.of(writings.map(it => it.repricing.spot)))
-  without_prices(after, spots) == without_prices(before, spots) and writings.all(it => {
-    prices.get(it.repricing.spot) is some(price)
-      and read_asking(price, after.outline.notation) == :prices(it.repricing.now)
-  })
-}
-
-// Where the other prices stand on their lines doesn't matter either.
-fn without_prices(take reading: Reading, spots: Set<Spot>) -> Reading {
-  for edit entry in reading.outline.entries {
-    entry.fields.amounts = []
-    if spots.has(entry.spot) { entry.fields.price = "" }
-  }
-
-  reading
 }

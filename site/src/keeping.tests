@@ -3,6 +3,7 @@ import ./output/money { Money }
 import ./helpers { changed_numbers, kept, raised, read, typed, verdicts }
 import ./reading/amounts { read_amount }
 import ./reading/fields { Field }
+import ./reading/roles { Role }
 import ./rules/menu { Cents }
 
 fn lotus(lines: Str) -> Text { "Lotus\n\n{lines.replace(" / ", "\n")}" }

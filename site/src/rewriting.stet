@@ -3,8 +3,9 @@ import ./reading/amounts { currency_signs, split_at_decimal_mark }
 import ./reading/outline { Outline }
 import ./reading/remarks { starts_with_unit }
 import ./reading/scans { Line, Scan }
-import ./reading/tokens { Token }
+import ./reading/tokens { Origin, Token }
 import ./rules/menu { Cents }
+import ./rules/raise { Raise }
 
 // An amount as it was typed, such as "+$", "1.50" and "ea". It can't be "free".
 data Spelling { before: Str, number: Str, after: Str }
@@ -42,7 +43,7 @@ fn starts_with_comma_price(tokens: [Token]) -> Bool {
 }
 
 // Writes `cents` in the way that `amount` was typed.
-pub fn respelled(amount: Str, cents: Cents, prefers_comma: Bool) -> Text {
+fn respelled(amount: Str, cents: Cents, prefers_comma: Bool) -> Text {
   Spelling { before, number, after } = spelling_of(amount)
   figure = figure_like(number, cents, prefers_comma)
   for (unit, sign) in [("¢", "$"), ("p", "£"), ("P", "£")] {
@@ -66,15 +67,56 @@ fn figure_like(number: Str, cents: Cents, prefers_comma: Bool) -> Text {
 }
 
 // New text for the bytes `from..to` of the line with this id.
-pub data Rewrite { line: Int, from: Size, to: Size, text: Text }
+data Rewrite { line: Int, from: Size, to: Size, text: Text }
 
-pub fn rewrite_of(amount: Token, cents: Cents, prefers_comma: Bool) -> Rewrite {
-  from = amount.origin.at
-  text = respelled(amount.text, cents, prefers_comma)
-  Rewrite { line: amount.origin.line, from, to: from + amount.text.size, text }
+// The lines, with each amount that the raise changes written anew. `outline` was read from them.
+pub fn raised_lines(
+  lines: [Line],
+  outline: Outline,
+  raise: Raise,
+  prefers_comma: Bool,
+) -> List<Line> {
+  // No line comes, goes or moves, and none changes unless a chosen price was read from it.
+  claim result.size == lines.size and every at, line in lines {
+    result[at].id == line.id and (result[at] == line or has_chosen_price(line, outline, raise))
+  }
+
+  rewritten(lines, rewrites_for(outline, raise, prefers_comma))
 }
 
-pub fn rewritten(lines: [Line], rewrites: [Rewrite]) -> List<Line> {
+pub spec fn has_chosen_price(line: Line, outline: Outline, raise: Raise) -> Bool {
+  any entry in outline.entries {
+    raise.chosen.has(entry.spot)
+      and any amount in entry.fields.amounts { amount.origin.line == line.id }
+  }
+}
+
+fn rewrites_for(outline: Outline, raise: Raise, prefers_comma: Bool) -> List<Rewrite> {
+  // Each takes the place of just one amount, which a chosen price was read from.
+  claim every rewrite in result {
+    any entry in outline.entries {
+      raise.chosen.has(entry.spot) and any amount in entry.fields.amounts {
+        amount.origin == Origin { line: rewrite.line, at: rewrite.from }
+          and amount.text.size == rewrite.to - rewrite.from
+      }
+    }
+  }
+
+  outline.entries.flat_map(entry => entry.fields.amounts.filter_map(amount => {
+    :amount(was) = amount.kind else return none
+    :amount(now) = raise.price_for(entry.spot, :amount(was)) else return none
+    if now == was { return none }
+    Origin { line, at } = amount.origin
+    Rewrite {
+      line,
+      from: at,
+      to: at + amount.text.size,
+      text: respelled(amount.text, now, prefers_comma),
+    }
+  }))
+}
+
+fn rewritten(lines: [Line], rewrites: [Rewrite]) -> List<Line> {
   lines.map(line => Line {
     ..line,
     text: spliced(line.text, rewrites.filter(it => it.line == line.id).sorted_by(it => it.from)),

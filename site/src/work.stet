@@ -6,7 +6,7 @@ import ./by_hand { to_change_by_hand }
 import ./conversion { menu_of, typed_legend }
 import ./draft { Correction, Draft, Explanation }
 import ./gifts { Notice }
-import ./keeping { keep_prices, repricings_in, set_dismissed, undo_keeping }
+import ./keeping { keep_prices, repricings_in, set_dismissed, undone }
 import ./output/layout { Theme }
 import ./output/money { Currency, currency_in, money_for }
 import ./reading/fields { Field, Fields }
@@ -140,7 +140,7 @@ pub fn keep() {
   }
 }
 
-pub fn undo_keep() { @store.change(it => undo_keeping(edit it)) }
+pub fn undo_keep() { @store.change(it => it = undone(it)) }
 
 // Undo may itself replace some work, so it can be undone in turn.
 pub action start_over() {

@@ -29,10 +29,23 @@ fn tags_of(listing: Listing, section: Str, item: Str) -> List<Tag> {
 }
 
 // A kept change. `namesakes` is how many others with its label were left at its old price.
-pub data Watch { label: Label, was: Cents, now: Cents, namesakes: Int, is_dismissed: Bool = false }
+pub data Watch { label: Label, was: Cents, now: Cents, namesakes: Size, is_dismissed: Bool = false }
 
 // Namesakes that changed alike can't be told apart, so they have one watch.
 pub fn watches_for(changes: [Change], tags: [Tag]) -> List<Watch> {
+  // Every change is watched, and none has slipped on the page that the raise made.
+  claim every change in changes {
+    any watch in result {
+      watch.label == Label { section: change.section, item: change.item, size: change.size }
+        and watch.was == change.was
+        and not watch.is_dismissed
+    }
+  }
+
+  claim every watch in result {
+    if is_at(tags, watch.label, watch.now) { not watch.has_slipped(tags) }
+  }
+
   var watches = List<Watch>()
   for Change { section, item, size, was, now, .. } in changes {
     label = Label { section, item, size }
@@ -43,7 +56,9 @@ pub fn watches_for(changes: [Change], tags: [Tag]) -> List<Watch> {
   watches
 }
 
-fn count_at(tags: [Tag], label: Label, cents: Cents) -> Int {
+spec fn is_at(tags: [Tag], label: Label, cents: Cents) -> Bool { tags.has(Tag { cents, label }) }
+
+fn count_at(tags: [Tag], label: Label, cents: Cents) -> Size {
   tags.count(tag => tag.cents == cents and tag.label == label)
 }
 
@@ -53,6 +68,17 @@ fn Watch.has_slipped(self, tags: [Tag]) -> Bool {
 }
 
 pub fn slips_among(watches: [Watch], tags: [Tag]) -> List<Watch> {
+  // Nothing is named unless it's at its old price.
+  claim every slip in result {
+    watches.has(slip) and not slip.is_dismissed and is_at(tags, slip.label, slip.was)
+  }
+
+  // What's at its old price is named, unless that may be a namesake's.
+  claim every watch in watches {
+    is_plain = watch.namesakes == 0 or not is_at(tags, watch.label, watch.now)
+    if is_at(tags, watch.label, watch.was) and is_plain { watch.is_dismissed or result.has(watch) }
+  }
+
   watches.filter(watch => not watch.is_dismissed and watch.has_slipped(tags))
 }
 
