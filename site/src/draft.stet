@@ -89,7 +89,7 @@ pub fn Draft.retype(edit self, text: Str, known: read Outline? = none) {
     @unpush(at, prices_in(known else @outline()))
     var texts = texts_of(@lines)
     texts[at] = rest
-    @follow_text(texts)
+    if rest != @lines[at].text { @follow_text(texts) }
     texts.insert(at, "")
     @follow_text(texts)
     @follow_text(typed)
@@ -130,7 +130,11 @@ fn Draft.follow_pushed(edit self, typed: [Text], prices: Map<Spot, Text>) -> Boo
   at = only_change(typed, texts_of(@lines)) else return false
   line = @lines[at]
   if @pushed is some(it) and it.line.id == line.id {
-    if it.ends(line) and it.ends(Line { ..line, text: typed[at] }) { return true }
+    if it.ends(line) and it.ends(Line { ..line, text: typed[at] }) {
+      @pushed = Pushed { ..it, choices: it.choices_with(@choices(prices)) }
+      return true
+    }
+
     @pushed = none
   }
 
@@ -142,15 +146,15 @@ fn Draft.follow_pushed(edit self, typed: [Text], prices: Map<Spot, Text>) -> Boo
   true
 }
 
-// Puts the pushed line back as it was. Every choice is paused, until its price is next read.
+// Puts the pushed line back as it was, and then each choice whose price is read as it was.
 fn Draft.unpush(edit self, at: Size, prices: Map<Spot, Text>) {
   pushed = @pushed.take() else panic("a line was pushed")
-  others =
-    @choices(prices).filter(it => not pushed.has_extra(it.spot) and not pushed.choices.has(it))
-  (@raise.chosen, @paused) = ([], pushed.choices + others)
+  (@raise.chosen, @paused) = ([], pushed.choices_with(@choices(prices)))
   @corrections = @corrections.filter(it => not pushed.has_extra(it.spot)) + pushed.corrections
   @strays = @strays.filter(gift => not pushed.has_extra(gift.spot)) + pushed.strays
   @lines[at] = pushed.line
+  restored = prices_in(@outline())
+  @follow_prices(restored, restored, Set())
 }
 
 // Work on the pushed line's extras is newer than what was put aside for them.

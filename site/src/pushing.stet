@@ -17,6 +17,11 @@ pub data Pushed {
 
 pub fn Pushed.has_extra(self, spot: Spot) -> Bool { spot.line == @line.id and spot.part > 0 }
 
+// Its choices, and those made since. The line's extras may have changed places meanwhile.
+pub fn Pushed.choices_with(self, latest: [Choice]) -> List<Choice> {
+  @choices + latest.filter(it => not @has_extra(it.spot) and not @choices.has(it))
+}
+
 // Whether this is the line, with or without something in front of it.
 pub fn Pushed.ends(self, line: Line) -> Bool {
   line.id == @line.id and line.text.ends_with(@line.text)

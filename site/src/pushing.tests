@@ -84,6 +84,9 @@ test "typing at the start of any line and then Enter is just like Enter and then
 const grill = "GRILL\nRibs ... 6\nSatay ... 8\nWings ... 9"
 const satay = "Satay ... 8"
 
+// With this in front of it, the line is read as having a retyped price.
+const pasted = "Pho ... 5 (hot) "
+
 fn chosen_satay() -> Draft {
   var draft = typed(grill)
   draft.choose([Spot { line: 3 }], true)
@@ -109,7 +112,7 @@ test "a line that was renamed at its start keeps its work too" {
 
 test "other work can come before the Enter" {
   var draft = chosen_satay()
-  draft.type_before(2, satay, "Pho ... 5")
+  draft.retype(grill.replace(satay, "{pasted}{satay}"))
   draft.retype(draft.text().replace("Ribs ... 6", "Ribs ... 7"))
   draft.choose([Spot { line: 4 }], true)
   is_wanted = each(true, false)
@@ -136,4 +139,23 @@ test "a line that's cut, pasted in front of another and parted from it keeps its
   }
 
   expect draft.lines.map(line => line.id) == [1, 3, 2, 4] and draft.chosen() == ["Satay"]
+}
+
+test "a line that was given a number at its start leaves every choice as it was" {
+  var draft = chosen_satay()
+  draft.choose([Spot { line: 2 }], true)
+  draft.retype(grill.replace(satay, "12. {satay}"))
+  draft.type_before(2, "12. {satay}", "Pho ... 5")
+  draft.part(2, "12. {satay}")
+  expect draft.chosen() == ["Ribs", "12. Satay"]
+}
+
+test "a price that was chosen since she last typed at the start of its line stays chosen" {
+  (keys, line, name) = each(("x<", satay, "Satay"), ("Beef ", "Beef {satay}", "Beef Satay"))
+  var draft = typed(grill)
+  draft.type_before(2, satay, keys)
+  draft.choose([Spot { line: 3 }], true)
+  draft.retype(draft.text().replace(line, "{pasted}{line}"))
+  draft.part(2, line)
+  expect draft.chosen() == [name]
 }
