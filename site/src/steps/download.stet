@@ -40,7 +40,9 @@ view TypedMenu() {
         <button
           on.click={
             work.keep()
-            Window.focus("typed-menu")
+
+            // Any prices that are left for her to change are listed at the top.
+            Window.focus(if work.by_hand.is_empty() { "typed-menu" } else { "step-title" })
           }
         >
           <Icon name={icons.pencil_line}/>"Keep the new prices"

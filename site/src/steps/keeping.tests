@@ -203,6 +203,10 @@ test "the second of two namesakes is listed, and both keep their names" {
   expect dishes(tab) == ["Chicken 12 with rice", "Chicken 13 with noodles"]
   expect notices(tab) == ["In your text, change Chicken (BOWLS) by hand, from 12 to 13."]
   expect typed_menu(tab) == menu
+
+  // The focus goes up to the notice, which may be off the screen.
+  for button in ["Undo keeping", "Keep the new prices"] { tab.click(button) }
+  expect tab.is_focused(css("#step-title"))
 }
 
 test "any other change ends the undo, in either tab, and a click that changes nothing doesn't" {
