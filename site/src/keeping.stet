@@ -102,8 +102,8 @@ pub fn keep_prices(edit draft: Draft) -> Bool {
   if repricings.is_empty() { return true }
   prefers_comma = has_decimal_comma(scan(draft.lines, draft.roles), outline)
   spots = writable(repricings, draft, prefers_comma)
-  raise = Raise { ..draft.raise, chosen: draft.raise.chosen.filter(spot => spots.has(spot)) }
-  lines = raised_lines(draft.lines, outline, raise, prefers_comma)
+  in_text = repricings.filter(it => spots.has(it.spot))
+  lines = raised_lines(draft.lines, outline, in_text, prefers_comma)
   kept = Draft {
     ..draft,
     lines,

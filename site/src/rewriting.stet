@@ -1,11 +1,11 @@
 // Writes new prices into the owner's text, in her own way.
+import ./keeping { Repricing }
 import ./reading/amounts { currency_signs, split_at_decimal_mark }
 import ./reading/outline { Outline }
 import ./reading/remarks { starts_with_unit }
 import ./reading/scans { Line, Scan }
 import ./reading/tokens { Origin, Token }
-import ./rules/menu { Cents }
-import ./rules/raise { Raise }
+import ./rules/menu { Cents, Price }
 
 // An amount as it was typed, such as "+$", "1.50" and "ea". It can't be "free".
 data Spelling { before: Str, number: Str, after: Str }
@@ -69,51 +69,66 @@ fn figure_like(number: Str, cents: Cents, prefers_comma: Bool) -> Text {
 // New text for the bytes `from..to` of the line with this id.
 data Rewrite { line: Int, from: Size, to: Size, text: Text }
 
-// The lines, with each amount that the raise changes written anew. `outline` was read from them.
+// The lines, with each amount that's repriced written anew. `outline` was read from them.
 pub fn raised_lines(
   lines: [Line],
   outline: Outline,
-  raise: Raise,
+  repricings: [Repricing],
   prefers_comma: Bool,
 ) -> List<Line> {
-  // No line comes, goes or moves, and none changes unless a chosen price was read from it.
+  // No line comes, goes or moves, and none changes unless a repriced amount was read from it.
   claim result.size == lines.size and every at, line in lines {
-    result[at].id == line.id and (result[at] == line or has_chosen_price(line, outline, raise))
+    result[at].id == line.id
+      and (result[at] == line or has_repriced_amount(line, outline, repricings))
   }
 
-  rewritten(lines, rewrites_for(outline, raise, prefers_comma))
+  rewritten(lines, rewrites_for(outline, repricings, prefers_comma))
 }
 
-pub spec fn has_chosen_price(line: Line, outline: Outline, raise: Raise) -> Bool {
+pub spec fn has_repriced_amount(line: Line, outline: Outline, repricings: [Repricing]) -> Bool {
   any entry in outline.entries {
-    raise.chosen.has(entry.spot)
+    (any it in repricings { it.spot == entry.spot })
       and any amount in entry.fields.amounts { amount.origin.line == line.id }
   }
 }
 
-fn rewrites_for(outline: Outline, raise: Raise, prefers_comma: Bool) -> List<Rewrite> {
-  // Each takes the place of just one amount, which a chosen price was read from.
+fn rewrites_for(outline: Outline, repricings: [Repricing], prefers_comma: Bool) -> List<Rewrite> {
+  // Each takes the place of just one amount, which a repriced spot's price was read from.
   claim every rewrite in result {
     any entry in outline.entries {
-      raise.chosen.has(entry.spot) and any amount in entry.fields.amounts {
+      (any it in repricings { it.spot == entry.spot }) and any amount in entry.fields.amounts {
         amount.origin == Origin { line: rewrite.line, at: rewrite.from }
           and amount.text.size == rewrite.to - rewrite.from
       }
     }
   }
 
-  outline.entries.flat_map(entry => entry.fields.amounts.filter_map(amount => {
-    :amount(was) = amount.kind else return none
-    :amount(now) = raise.price_for(entry.spot, :amount(was)) else return none
-    if now == was { return none }
-    Origin { line, at } = amount.origin
-    Rewrite {
-      line,
-      from: at,
-      to: at + amount.text.size,
-      text: respelled(amount.text, now, prefers_comma),
-    }
-  }))
+  outline.entries.flat_map(entry => {
+    repricing = repricings.first_where(it => it.spot == entry.spot) else return []
+    amounts = entry.fields.amounts
+    amounts.filter_map(amount => {
+      now = try changed_to(amount, amounts, repricing)
+      Origin { line, at } = amount.origin
+      Rewrite {
+        line,
+        from: at,
+        to: at + amount.text.size,
+        text: respelled(amount.text, now, prefers_comma),
+      }
+    })
+  })
+}
+
+// The new price of one of a spot's `amounts`, if that differs. Sizes that cost the same go by their
+// order, which starts again where a note repeats its heading's prices.
+fn changed_to(amount: Token, amounts: [Token], repricing: Repricing) -> Cents? {
+  :amount(was) = amount.kind else return none
+  turn = try amounts.filter(it => it.kind == amount.kind).find(amount)
+  sizes =
+    List.filled_by(repricing.was.size, at => at).filter(at => repricing.was[at] == :amount(was))
+  if sizes.is_empty() { return none }
+  :amount(now) = repricing.now[sizes[turn % sizes.size]] else return none
+  if now == was { none } else { now }
 }
 
 fn rewritten(lines: [Line], rewrites: [Rewrite]) -> List<Line> {

@@ -1,6 +1,7 @@
 import ./helpers { typed }
 import ./reading/amounts { read_amount, read_pence }
 import ./reading/scans { scan }
+import ./rules/menu { Spot }
 
 test "a new price is written as the old one was" {
   (amount, cents, plain, among_commas) = each(
@@ -57,3 +58,14 @@ test "rewrites change their own bytes, in whatever order they come" {
 
   expect rewritten(lines, rewrites) == [lines[0], Line { id: 2, text: "é 1.50/30 1" }]
 }
+
+test "sizes that cost the same get their own new prices, in a heading and in its note" {
+  draft = typed("== SOUPS (S/M/L) all 6/6/9 ==\nAll 6/6/9 with rice\nPho")
+  (was, now) = ([600, 600, 900], [600, 750, 1000])
+  spot = Spot { line: 1 }
+  repricing = Repricing { spot, section: spot, was: was.map(amount_of), now: now.map(amount_of) }
+  expect raised_lines(draft.lines, draft.outline(), [repricing], false).map(line => line.text)
+    == ["== SOUPS (S/M/L) all 6/7.50/10 ==", "All 6/7.50/10 with rice", "Pho"]
+}
+
+fn amount_of(cents: Int) -> Price { :amount(Cents(cents)) }

@@ -9,7 +9,6 @@ import ./reading/roles { Role, roles_of }
 import ./reading/scans { scan }
 import ./rewriting { raised_lines }
 import ./rules/menu { Spot }
-import ./rules/raise { Raise }
 
 data Reading { roles: List<Role>, outline: Outline }
 
@@ -55,13 +54,12 @@ fn Trials.run(edit self, groups: [List<Repricing>]) {
 
 // Whether these are read as their new prices once they're written, and all else as it was.
 fn Trials.is_harmless(self, repricings: [Repricing]) -> Bool {
-  raise = Raise { ..@draft.raise, chosen: repricings.map(it => it.spot) }
-  lines = raised_lines(@draft.lines, @before.outline, raise, @prefers_comma)
+  lines = raised_lines(@draft.lines, @before.outline, repricings, @prefers_comma)
   written = Draft { ..@draft, lines }
   if written.page_currency() != @draft.page_currency() { return false }
 
   after = reading_of(written)
-  (prices, spots) = (prices_in(after.outline), Set.of(raise.chosen))
+  (prices, spots) = (prices_in(after.outline), Set.of(repricings.map(it => it.spot)))
   without_prices(after, spots) == without_prices(@before, spots) and repricings.all(it => {
     prices.get(it.spot) is some(price)
       and read_asking(price, after.outline.notation) == :prices(it.now)
