@@ -60,7 +60,7 @@ pub fn repricings_in(menu: Menu, raise: Raise) -> List<Repricing> {
 
 fn repricing_of(item: Item, section: Spot, raise: Raise) -> Repricing? {
   :prices(was) = item.asking else return none
-  now = was.map(price => raise.price_for(item.spot, price))
+  now = raise.prices_for(item.spot, was, item.new_asking)
   if now == was { none } else { Repricing { spot: item.spot, section, was, now } }
 }
 

@@ -41,15 +41,14 @@ pub data Card {
 spec fn shows(listing: Listing, item: Item, quote: Quote, legend: [Mark], raise: Raise) -> Bool {
   opaque
 
+  raised = raise.prices_for(quote.source, quote.prices, quote.new_asking)
   listing.spot == item.spot
     and listing.name == item.name
     and listing.description == item.description
     and listing.marks == marks_for(item.symbols, legend)
     and listing.offers.size == quote.prices.size
     and every i, offer in listing.offers {
-      offer.size == quote.sizes[i]
-        and offer.was == quote.prices[i]
-        and offer.now == raise.price_for(quote.source, offer.was)
+      offer.size == quote.sizes[i] and offer.was == quote.prices[i] and offer.now == raised[i]
     }
 }
 
@@ -222,6 +221,7 @@ fn extras_of(extras: [Item], sizes: [Text], legend: [Mark], raise: Raise) -> Lis
 fn listing_of(item: Item, quote: Quote, legend: [Mark], raise: Raise) -> Listing {
   claim shows(result, item, quote, legend, raise)
 
+  raised = raise.prices_for(quote.source, quote.prices, quote.new_asking)
   Listing {
     spot: item.spot,
     name: item.name,
@@ -230,7 +230,7 @@ fn listing_of(item: Item, quote: Quote, legend: [Mark], raise: Raise) -> Listing
     offers: List.filled_by(quote.prices.size, i => Offer {
       size: quote.sizes[i],
       was: quote.prices[i],
-      now: raise.price_for(quote.source, quote.prices[i]),
+      now: raised[i],
     }),
   }
 }
@@ -251,13 +251,15 @@ pub proof fn words_make_no_marks(
 }
 
 // Whatever was typed and chosen, a price on the card either stays as it was or goes up, and it goes
-// up only if the owner chose the line where it was typed.
+// up only if the owner chose the line where it was typed. What's free stays free, unless she
+// typed a price for it.
 pub proof fn prices_only_rise(item: Item, quote: Quote, legend: [Mark], raise: Raise) {
   claim every offer in listing_of(item, quote, legend, raise).offers {
     offer.now == offer.was
       or (raise.chosen.has(quote.source)
         and (offer.was, offer.now) is (:amount(was), :amount(now))
-        and 0 < was < now)
+        and was < now
+        and (was > 0 or quote.new_asking is :prices(_)))
   }
 }
 

@@ -53,3 +53,14 @@ test "an extra that isn't held is shown where it was typed, and is raised only i
     == [:amount(1500), :amount(100), :amount(1800), :amount(400)]
   expect listings[1].description == "fried" and listings[1].marks == [legend[0]]
 }
+
+test "a new price that's typed for a section goes to the dishes that share it, and to no other" {
+  var section = curries()
+  section.heading.new_asking = :prices([:amount(1925)])
+
+  // This was typed while the dish had a price of its own.
+  section.dishes[0].item.new_asking = :prices([:amount(2000)])
+  raise = Raise { chosen: [1, 2, 3].map(line => Spot { line }) }
+  plates = publish(Menu { sections: [section] }, legend, raise).courses[0].plates
+  expect plates.map(plate => plate.listing.offers[0].now) == [:amount(1925), :amount(1895)]
+}

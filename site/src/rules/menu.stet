@@ -23,6 +23,8 @@ pub data Item {
   // Whether its price is unreadable only in that it ends its description, and may be a side's.
   is_price_loose: Bool = false,
   sizes: List<Text> = [],
+  // What she typed over its new price in the Raise step.
+  new_asking: Asking = :blank,
 }
 
 pub data Dish { item: Item, extras: List<Item> = [] }

@@ -1,9 +1,10 @@
 // Works out what a dish costs in each size, or why it has to be held for review.
-import ./menu { Item, Price, Spot }
+import ./menu { Asking, Item, Price, Spot }
 
 // A price for each size. A dish that has no sizes has one, whose name is empty. `source` is where
-// the prices were typed, which is at the dish or at its section's heading.
-pub data Quote { source: Spot, sizes: List<Text>, prices: List<Price> }
+// the prices were typed, which is at the dish or at its section's heading. `new_asking` is that
+// one's too.
+pub data Quote { source: Spot, sizes: List<Text>, prices: List<Price>, new_asking: Asking }
   where sizes.size == prices.size
 
 pub type Hold =
@@ -67,15 +68,18 @@ pub fn judge(dish: Item, heading: Item) -> Verdict {
       and if dish.asking is :blank {
         heading.asking == :prices(quote.prices)
           and quote.source == heading.spot
+          and quote.new_asking == heading.new_asking
           and (heading.sizes.is_empty() or quote.sizes == heading.sizes)
       } else {
-        dish.asking == :prices(quote.prices) and quote.source == dish.spot
+        dish.asking == :prices(quote.prices)
+          and quote.source == dish.spot
+          and quote.new_asking == dish.new_asking
       }
   }
 
   if dish.name.is_blank() { return :held(:no_name) }
   match dish.asking {
-    :prices(own) => pair_up(dish.spot, own, sizes_of(dish, heading))
+    :prices(own) => pair_up(dish, own, sizes_of(dish, heading))
     :unreadable => :held(if dish.is_price_loose { :loose_price } else { :unreadable_price })
     :blank => share(heading, sizes_of(dish, heading))
   }
@@ -97,6 +101,7 @@ pub fn judge_extra(extra: Item, sizes: [Text]) -> Verdict {
 
   claim if result is :quoted(quote) {
     quote.source == extra.spot
+      and quote.new_asking == extra.new_asking
       and (extra.asking == :prices(quote.prices)
         or (extra.asking is :blank and quote.prices.is_empty()))
       and (quote.prices.size <= 1
@@ -108,11 +113,11 @@ pub fn judge_extra(extra: Item, sizes: [Text]) -> Verdict {
 
   if extra.name.is_blank() { return :held(:no_name) }
   match extra.asking {
-    :blank => pair_up(extra.spot, [], [])
+    :blank => pair_up(extra, [], [])
     :unreadable => :held(:unreadable_price)
-    :prices(own) if own.size == 1 => pair_up(extra.spot, own, [""])
-    :prices(own) if not extra.sizes.is_empty() => pair_up(extra.spot, own, extra.sizes)
-    :prices(own) => pair_up(extra.spot, own, sizes)
+    :prices(own) if own.size == 1 => pair_up(extra, own, [""])
+    :prices(own) if not extra.sizes.is_empty() => pair_up(extra, own, extra.sizes)
+    :prices(own) => pair_up(extra, own, sizes)
   }
 }
 
@@ -121,11 +126,11 @@ fn share(heading: Item, sizes: [Text]) -> Verdict {
     :blank => :held(:no_price)
     :unreadable => :held(:unreadable_shared_price)
     :prices(_) if not heading.sizes.is_empty() and sizes != heading.sizes => :held(:other_sizes)
-    :prices(shared) => pair_up(heading.spot, shared, sizes)
+    :prices(shared) => pair_up(heading, shared, sizes)
   }
 }
 
-fn pair_up(source: Spot, prices: [Price], sizes: [Text]) -> Verdict {
+fn pair_up(source: Item, prices: [Price], sizes: [Text]) -> Verdict {
   if prices.size != sizes.size { return :held(:miscount(prices.size, sizes.size)) }
-  :quoted(Quote { source, sizes, prices })
+  :quoted(Quote { source: source.spot, sizes, prices, new_asking: source.new_asking })
 }

@@ -1,5 +1,6 @@
 // Raises the prices that the owner chose, and rounds them to her favorite endings.
-import ./menu { Cents, Price, Spot }
+import ./menu { Asking, Cents, Price, Spot }
+import ./new_price { is_raise_of, judge_new }
 
 pub type Percent = Decimal(1) where 0 <= it <= 100, "Give a percentage from 0 to 100."
 pub type Amount = Decimal(2) where 0 <= it <= 1000, "Give an amount from 0 to 1,000."
@@ -22,7 +23,25 @@ spec fn is_favorite(cents: Int, endings: [Ending]) -> Bool {
   endings.is_empty() or any ending in endings { cents % 100 == ending }
 }
 
-// What a price that was typed at `source` becomes.
+// What the prices that were typed at `source` become, if she typed `new_asking` over their new
+// ones.
+pub fn Raise.prices_for(self, source: Spot, was: [Price], new_asking: Asking) -> List<Price> {
+  // Her own are used exactly, whatever the increase, the endings and the rounding are.
+  claim if @chosen.has(source) and new_asking is :prices(own) and is_raise_of(was, own) {
+    result == own
+  } else {
+    result.size == was.size and every at, price in was { result[at] == @price_for(source, price) }
+  }
+
+  // Whatever she types, no price falls or is lost, and none changes that she didn't choose.
+  claim is_raise_of(was, result)
+  claim @chosen.has(source) or result == was
+
+  if @chosen.has(source) and judge_new(new_asking, was) is :own(prices) { return prices }
+  was.map(price => @price_for(source, price))
+}
+
+// What a price that was typed at `source` is calculated to become.
 pub fn Raise.price_for(self, source: Spot, price: Price) -> Price {
   claim if @chosen.has(source) and price is :amount(cents) and cents > 0 {
     result == :amount(@raised(cents))

@@ -34,3 +34,20 @@ test "only chosen amounts change, and what's free stays free" {
 test "a small never ends up dearer than a large" (raise: Raise, small: u16, step: u8) {
   expect raise.raised(small) <= raise.raised(Int(small) + step)
 }
+
+test "no setting changes a new price that she typed, and it counts only if it's chosen" (
+  raise: Raise,
+) {
+  spot = Spot { line: 1 }
+  was: List<Price> = [:amount(600), :amount(1000)]
+  own: List<Price> = [:amount(600), :amount(1101)]
+  expect Raise { ..raise, chosen: [spot] }.prices_for(spot, was, :prices(own)) == own
+  expect Raise { ..raise, chosen: [] }.prices_for(spot, was, :prices(own)) == was
+}
+
+test "a new price that's refused leaves every size to be calculated" {
+  spot = Spot { line: 1 }
+  typed = each(Asking.unreadable, :prices([:amount(700), :amount(900)]), :prices([:amount(1100)]))
+  expect Raise { chosen: [spot] }.prices_for(spot, [:amount(600), :amount(1000)], typed)
+    == [:amount(650), :amount(1050)]
+}
