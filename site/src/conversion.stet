@@ -48,6 +48,7 @@ fn item_of(entry: Entry, draft: Draft, notation: Notation) -> Item {
     asking: read_asking(price, notation),
     is_price_loose: is_loose and price == fields.price,
     sizes: if are_sizes_erased { [] } else { read_sizes(sizes) },
+    new_asking: read_asking(draft.new_price(spot), notation),
   }
 }
 

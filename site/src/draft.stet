@@ -33,6 +33,10 @@ pub data Correction {
 // The same, for what a symbol means.
 pub data Explanation { was: Mark, now: Mark }
 
+// What she typed over a row's new price. It counts only while the row is chosen. It outlasts a
+// choice that a change to the text takes away, since that may come back, but not a fresh choice.
+pub data NewPrice { spot: Spot, text: Text }
+
 // A line that has been erased, and the position of the blank that it left.
 pub data Emptied { at: Int, line: Line }
 
@@ -54,6 +58,7 @@ pub data Draft {
   raise: Raise = Raise {},
   // Choices for the raise whose prices aren't on the menu for now.
   paused: List<Choice> = [],
+  new_prices: List<NewPrice> = [],
   kept: Kept? = none,
   // What Undo keeping puts back, until she makes any other change.
   unkept: Unkept? = none,
@@ -142,6 +147,7 @@ fn Draft.follow_pushed(edit self, typed: [Text], prices: Map<Spot, Text>) -> Boo
   var pushed = Pushed { line, choices: @choices(prices), corrections: [], strays: [] }
   pushed.corrections = @corrections.filter(it => pushed.has_extra(it.spot))
   pushed.strays = @strays.filter(gift => pushed.has_extra(gift.spot))
+  pushed.new_prices = @new_prices.filter(it => pushed.has_extra(it.spot))
   @pushed = pushed
   true
 }
@@ -152,6 +158,7 @@ fn Draft.unpush(edit self, at: Size, prices: Map<Spot, Text>) {
   (@raise.chosen, @paused) = ([], pushed.choices_with(@choices(prices)))
   @corrections = @corrections.filter(it => not pushed.has_extra(it.spot)) + pushed.corrections
   @strays = @strays.filter(gift => not pushed.has_extra(gift.spot)) + pushed.strays
+  @new_prices = @new_prices.filter(it => not pushed.has_extra(it.spot)) + pushed.new_prices
   @lines[at] = pushed.line
   restored = prices_in(@outline())
   @follow_prices(restored, restored, Set())
@@ -173,6 +180,7 @@ fn Draft.follow_extras(edit self, moves: Moves, edit prices: Map<Spot, Text>) {
   @corrections = @corrections.filter_map(it => Correction { ..it, spot: try moves.of(it.spot) })
   @raise.chosen = @raise.chosen.filter_map(spot => moves.of(spot))
   @paused = @paused.filter_map(it => Choice { ..it, spot: try moves.of(it.spot) })
+  @new_prices = @new_prices.filter_map(it => NewPrice { ..it, spot: try moves.of(it.spot) })
   for edit gift in @strays { gift.spot = moves.of(gift.spot) else nowhere }
   for spot, price in replace(edit prices, Map()) {
     if moves.of(spot) is some(to) { prices[to] = price }
@@ -400,7 +408,14 @@ pub fn Draft.choose(edit self, spots: [Spot], is_chosen: Bool) {
     @raise.chosen.has(spot) == if spots.has(spot) { is_chosen } else { old @raise.chosen.has(spot) }
   }
 
+  // Choosing a row that's chosen already leaves its new price. Any other row starts with none.
+  claim every spot: Spot {
+    is_left = not spots.has(spot) or (is_chosen and old @raise.chosen.has(spot))
+    @new_price(spot) == if is_left { (old self).new_price(spot) } else { "" }
+  }
+
   @settle_pushed(spots)
+  @new_prices.retain(it => not spots.has(it.spot) or (is_chosen and @raise.chosen.has(it.spot)))
   if not is_chosen and edit @pushed is some(pushed) {
     pushed.choices.retain(choice => not spots.has(choice.spot))
   }
@@ -408,4 +423,21 @@ pub fn Draft.choose(edit self, spots: [Spot], is_chosen: Bool) {
   @paused.retain(choice => not spots.has(choice.spot))
   @raise.chosen.retain(spot => not spots.has(spot))
   if is_chosen { @raise.chosen.extend(spots) }
+}
+
+pub fn Draft.new_price(self, spot: Spot) -> Text {
+  @new_prices.first_where(it => it.spot == spot)?.text else ""
+}
+
+pub fn Draft.set_new_price(edit self, spot: Spot, text: Str) {
+  claim @new_price(spot) == if text.is_blank() { "" } else { text }
+  claim every other: Spot {
+    other == spot or @new_price(other) == (old self).new_price(other)
+  }
+
+  claim identical(self, Draft { ..old self, new_prices: @new_prices, pushed: @pushed })
+
+  @settle_pushed([spot])
+  @new_prices.retain(it => it.spot != spot)
+  if not text.is_blank() { @new_prices.push(NewPrice { spot, text }) }
 }

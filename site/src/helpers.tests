@@ -5,7 +5,7 @@ import ./keeping { diners_page, keep_prices, undone }
 import ./reading/outline { Outline }
 import ./reading/prices { typed_prices }
 import ./rules/card { Listing }
-import ./rules/menu { Menu }
+import ./rules/menu { Menu, Spot }
 import ./rules/quote { judge }
 import ./rules/raise { Amount }
 
@@ -84,6 +84,11 @@ pub fn raised(menu: Str, cents: Int) -> Draft {
   (draft.raise.increase, draft.raise.endings) = (:amount(Amount.units(cents)), [])
   draft.choose(draft.outline().entries.map(entry => entry.spot), true)
   draft
+}
+
+// Where the first thing of this name was read.
+pub fn spot_named(draft: Draft, name: Str) -> Spot {
+  draft.outline().entries.first_where(it => it.fields.name == name)?.spot else panic("it's on the menu")
 }
 
 // The draft once its new prices are kept, which must leave the page as it is, and be undoable.

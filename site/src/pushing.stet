@@ -1,7 +1,7 @@
 // Follows a line while the owner types in front of it, so that it has its work once she presses
 // Enter. Until then the two are read as one line, which can disturb that work.
 import ./choices { Choice }
-import ./draft { Correction }
+import ./draft { Correction, NewPrice }
 import ./gifts { Gift }
 import ./reading/scans { Line }
 import ./rules/menu { Spot }
@@ -13,6 +13,7 @@ pub data Pushed {
   choices: List<Choice>,
   corrections: List<Correction>,
   strays: List<Gift>,
+  new_prices: List<NewPrice> = [],
 }
 
 pub fn Pushed.has_extra(self, spot: Spot) -> Bool { spot.line == @line.id and spot.part > 0 }

@@ -28,7 +28,8 @@ fn Draft.chosen(self) -> List<Text> {
   @items().filter(item => @raise.chosen.has(item.spot)).map(item => item.name)
 }
 
-// Every other thing has a symbol and is chosen, and the rest are renamed.
+// Every other thing has a symbol, is chosen and has a new price of her own, and the rest are
+// renamed.
 fn worked_on(first: Int) -> Draft {
   var draft = typed(lotus)
   for at, entry in draft.outline().entries {
@@ -36,6 +37,7 @@ fn worked_on(first: Int) -> Draft {
     if at % 2 == first {
       draft.correct(Correction { spot, field: :symbols, was: "", now: "†" })
       draft.choose([spot], true)
+      draft.set_new_price(spot, "{30 + at}")
     } else {
       draft.correct(Correction { spot, field: :name, was: entry.fields.name, now: "Dish {at}" })
     }
@@ -75,8 +77,8 @@ test "typing at the start of any line and then Enter is just like Enter and then
   }
 
   expect draft.text() == plain.text() and draft.lines[at + 1].id == at + 1
-  expect draft.items().map(it => (it.name, it.symbols))
-    == plain.items().map(it => (it.name, it.symbols))
+  expect draft.items().map(it => (it.name, it.symbols, it.new_asking))
+    == plain.items().map(it => (it.name, it.symbols, it.new_asking))
   expect draft.chosen() == plain.chosen()
   expect draft.notices(draft.outline()) == plain.notices(plain.outline())
 }
