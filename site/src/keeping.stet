@@ -2,7 +2,7 @@
 // fields.
 import ./choices { Choice, prices_in }
 import ./conversion { card_of, menu_of }
-import ./draft { Correction, Draft, corrected_by }
+import ./draft { Correction, Draft, NewPrice, corrected_by }
 import ./matching { Rewording }
 import ./output/money { money_for }
 import ./output/page { page_of }
@@ -41,6 +41,7 @@ pub data Unkept {
   corrections: List<Correction>,
   chosen: List<Spot>,
   paused: List<Choice>,
+  new_prices: List<NewPrice> = [],
   kept: Kept?,
 }
 
@@ -64,7 +65,8 @@ fn repricing_of(item: Item, section: Spot, raise: Raise) -> Repricing? {
   if now == was { none } else { Repricing { spot: item.spot, section, was, now } }
 }
 
-// Whether all that she has done is the same, but for her text, her choices and her price fields.
+// Whether all that she has done is the same, but for her text, her choices with their new prices,
+// and her price fields.
 spec fn has_same_work(after: Draft, before: Draft) -> Bool {
   after.roles == before.roles
     and after.explanations == before.explanations
@@ -84,6 +86,7 @@ pub fn keep_prices(edit draft: Draft) -> Bool {
   claim diners_page(draft) == diners_page(before)
   claim has_same_work(draft, before)
   claim draft == before or (result and draft.raise.chosen.is_empty() and draft.paused.is_empty())
+  claim draft == before or draft.new_prices.is_empty()
   claim draft == before or undone(draft) == Draft { ..before, unkept: none }
 
   // No line comes, goes or moves, and none changes unless a chosen price was read from it.
@@ -111,6 +114,7 @@ pub fn keep_prices(edit draft: Draft) -> Bool {
     corrections: corrections_for(repricings, Draft { ..draft, lines }),
     raise: Raise { ..draft.raise, chosen: [] },
     paused: [],
+    new_prices: [],
     kept: record_of(card_of(outline, draft), rewordings_to(lines, draft)),
     unkept: Unkept {
       lines: draft.lines,
@@ -118,6 +122,7 @@ pub fn keep_prices(edit draft: Draft) -> Bool {
       corrections: draft.corrections,
       chosen: draft.raise.chosen,
       paused: draft.paused,
+      new_prices: draft.new_prices,
       kept: draft.kept,
     },
   }
@@ -128,9 +133,10 @@ pub fn keep_prices(edit draft: Draft) -> Bool {
 }
 
 pub fn undone(take draft: Draft) -> Draft {
-  Unkept { lines, pushed, corrections, chosen, paused, kept } = draft.unkept else return draft
+  Unkept { lines, pushed, corrections, chosen, paused, new_prices, kept } =
+    draft.unkept else return draft
   raise = Raise { ..draft.raise, chosen }
-  Draft { ..draft, lines, pushed, corrections, raise, paused, kept, unkept: none }
+  Draft { ..draft, lines, pushed, corrections, raise, paused, new_prices, kept, unkept: none }
 }
 
 // The whole of menu.html.

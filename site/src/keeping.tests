@@ -1,6 +1,6 @@
 import ./by_hand { to_change_by_hand }
 import ./output/money { Money }
-import ./helpers { changed_numbers, kept, raised, read, typed, verdicts }
+import ./helpers { changed_numbers, kept, raised, read, spot_named, typed, verdicts }
 import ./reading/amounts { read_amount }
 import ./reading/fields { Field }
 import ./reading/roles { Role }
@@ -72,6 +72,33 @@ test "no other number changes, and what's held changes and stays held" {
       .replace("4/-", "5/-")
       .replace("5/8/12", "6/9/13")
   expect verdicts(draft).last() == "Wonton held"
+}
+
+test "a new price that she typed is written in the old one's way" {
+  (was, new, now) = each(
+    ("6/6", "6/7.5", "6/7.50"),
+    ("6/7", "7/7", "7/7"),
+    ("$6.00 / $9.00", "6,25 €/9", "$6.25 / $9.00"),
+    ("free/2", "0.50/2.10", "0.50/2.10"),
+    ("-/9", "-/9.10", "-/9.10"),
+    ("6/9", "6/9", "6/9"),
+    ("6/9", "5/12", "7/10"),
+  )
+  menu = lotus("SOUPS (cup/bowl) / Pho ..... @ / Miso ..... 3/4")
+  var draft = raised(menu.replace("@", was), 100)
+  draft.set_new_price(spot_named(draft, "Pho"), new)
+  draft = kept(draft)
+  expect draft.text() == menu.replace("@", now).replace("3/4", "4/5") and draft.corrections == []
+}
+
+test "one that she typed for a corrected price goes in its field, and the next raise starts from it" {
+  var draft = raised(lotus("GRILL / Steak ..... 1O"), 100)
+  draft.type_in("Steak", :price, "10")
+  draft.set_new_price(Spot { line: 4 }, "10.10")
+  draft = kept(draft)
+  expect draft.by_hand() == ["Steak (GRILL) by hand, from 10 to 10.10."]
+  draft.choose_only(4)
+  expect verdicts(kept(draft)) == ["Steak 11.10"]
 }
 
 test "a shared price changes once, and its dishes go on sharing it" {

@@ -7,11 +7,12 @@ import ./reading/scans { Line, Scan }
 import ./reading/tokens { Origin, Token }
 import ./rules/menu { Cents, Price }
 
-// An amount as it was typed, such as "+$", "1.50" and "ea". It can't be "free".
+// An amount as it was typed, such as "+$", "1.50" and "ea". "Free" counts as 0.
 data Spelling { before: Str, number: Str, after: Str }
 
 fn spelling_of(amount: Str) -> Spelling {
-  first = amount.bytes.find_where(c => c.is_digit()) else panic("an amount has a digit")
+  first = amount.bytes.find_where(c => c.is_digit())
+    else return Spelling { before: "", number: "0", after: "" }
   last = amount.bytes.find_last_where(c => c.is_digit()) else first
   from = if amount[..first].ends_with(".") { first - 1 } else { first }
   Spelling { before: amount[..from], number: amount[from..=last], after: amount[last + 1..] }

@@ -18,6 +18,7 @@ test "a new price is written as the old one was" {
     ("9ea.", 905, "9.05ea.", "9,05ea."),
     ("1,200", 126_000, "1,260", "1,260"),
     ("1,200", 126_050, "1,260.50", "1260,50"),
+    ("free", 50, "0.50", "0,50"),
     ("40p", 99, "99p", "99p"),
     ("+80P.", 105, "+£1.05.", "+£1,05."),
     ("75¢", 95, "95¢", "95¢"),
@@ -31,7 +32,8 @@ test "a new price is written as the old one was" {
 type Readable = Int where 1 <= it < 100_000_000
 
 test "a new price is read back as what it is" (cents: Readable, prefers_comma: Bool) {
-  amount = each("6", "$9.5", "+.75", "4,50 €", "€2.", "1,200", "1,200.05", "80p", "+75¢", "9ea")
+  amount =
+    each("6", "$9.5", "+.75", "4,50 €", "€2.", "1,200", "1,200.05", "80p", "+75¢", "9ea", "Free")
   text = respelled(amount, cents, prefers_comma)
   expect (read_amount(text) else read_pence(text)) == cents
 }
