@@ -24,8 +24,22 @@ pub fn open_at(step: Str, menu: Str) -> BrowserTab {
   tab
 }
 
+pub fn go_to(tab: BrowserTab, step: Str) { tab.click(css("[role=tab]", showing: step)) }
+
+pub fn download(tab: BrowserTab, what: Str, name: Str) -> Text {
+  tab.click("Download {what}")
+  file = tab.downloads().last() else panic("a file was downloaded")
+  expect file.name == name
+  file.text()
+}
+
 // Each dish in the preview, as its name and then its prices.
 pub fn previewed(tab: BrowserTab) -> List<Text> { tab.texts(css(".menu-line")) }
+
+// What's in each New field of the Raise step.
+pub fn new_prices(tab: BrowserTab) -> List<Text> {
+  tab.texts(css(".prices tr:has(.after) label")).map(row => tab.value("New price of {row}"))
+}
 
 pub fn read(draft: Draft) -> (Outline, Menu) {
   outline = draft.outline()
@@ -88,7 +102,8 @@ pub fn raised(menu: Str, cents: Int) -> Draft {
 
 // Where the first thing of this name was read.
 pub fn spot_named(draft: Draft, name: Str) -> Spot {
-  draft.outline().entries.first_where(it => it.fields.name == name)?.spot else panic("it's on the menu")
+  draft.outline().entries.first_where(it => it.fields.name == name)?.spot
+    else panic("it's on the menu")
 }
 
 // The draft once its new prices are kept, which must leave the page as it is, and be undoable.

@@ -19,7 +19,7 @@ pub table help_for(step: Step) -> Str {
   :sizes    => "A dish needs one price for each size. Type a dash, as in -/13, for a size that it doesn't come in."
   :extras   => "Add-ons and swaps are shown as surcharges, under their dish or at the end of their section."
   :symbols  => "Dietary marks come only from these. Nothing is ever guessed from a dish's description."
-  :raise    => "This step is optional. Only the prices that you choose will change. Your typed menu stays as it is, unless you keep them at the last step."
+  :raise    => "This step is optional. Only the prices that you choose will change, and you can type over any new one. Your typed menu stays as it is, unless you keep them at the last step."
   :download => "Put the file on your website, or send it to whoever looks after that."
 }
 

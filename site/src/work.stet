@@ -113,6 +113,8 @@ pub fn explain(now: Mark) {
 
 pub fn choose(spots: [Spot], is_chosen: Bool) { change(it => it.choose(spots, is_chosen)) }
 
+pub fn set_new_price(spot: Spot, text: Str) { change(it => it.set_new_price(spot, text)) }
+
 pub fn set_increase(increase: Increase) { change(it => it.raise.increase = increase) }
 
 pub fn set_rounding(rounding: Rounding) { change(it => it.raise.rounding = rounding) }

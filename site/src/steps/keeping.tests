@@ -1,17 +1,8 @@
 // What the owner sees when she keeps her new prices.
 import test_tabs { BrowserTab, css, open_tab }
-import ../helpers { open_at }
+import ../helpers { download, go_to, open_at }
 
 with test_tabs
-
-fn go_to(tab: BrowserTab, step: Str) { tab.click(css("[role=tab]", showing: step)) }
-
-fn download(tab: BrowserTab, what: Str, name: Str) -> Text {
-  tab.click("Download {what}")
-  file = tab.downloads().last() else panic("a file was downloaded")
-  expect file.name == name
-  file.text()
-}
 
 fn typed_menu(tab: BrowserTab) -> Text { download(tab, "my typed menu", "menu.txt") }
 

@@ -1,13 +1,24 @@
 import fields
 import extra/data_table
 import ../reading/tokens { tokens_of }
-import ../rules/menu { Item, Section, Spot }
+import ../rules/menu { Item, Price, Section, Spot }
+import ../rules/new_price { Fault, judge_new }
 import ../views/preview
 import ../work
 import ./raise_settings { RaiseSettings }
 
 // The prices that were typed at one spot. A section's shared price has one row for all its dishes.
-data Row { spot: Spot, name: Text, before: Text, after: Text, is_chosen: Bool }
+data Row {
+  spot: Spot,
+  name: Text,
+  before: Text,
+  after: Text,
+  is_chosen: Bool,
+  // What she typed over the new price, and why that isn't used if it isn't.
+  typed: Text,
+  problem: Text?,
+}
+
 Row is fields.Fields
 
 const columns: List<data_table.Column> = [
@@ -61,8 +72,36 @@ view Cell(row: Row, field: Str) {
       {row.name}
     </label>
     "before" => <span class="before" class.muted={row.is_chosen}>{row.before}</span>
-    else => if row.is_chosen { <strong class="after">{row.after}</strong> }
+    else => if row.is_chosen { <NewPrice row={row}/> }
   }
+}
+
+view NewPrice(row: Row) {
+  // A field that she has emptied stays so until she leaves it, so that she can go on typing.
+  var is_editing = false
+
+  live is_own = row.typed != "" and row.problem is none
+  live note_id: HtmlName = "new-price-{row.spot.line}-{row.spot.part}"
+
+  <input
+    class="after"
+    class.own={@is_own}
+    aria-label="New price of {row.name}"
+    aria-describedby={@note_id}
+    aria-invalid={row.problem is not none}
+    autocomplete="off"
+    placeholder={row.after}
+    value={if row.typed != "" or @is_editing { row.typed } else { row.after }}
+    on.focus={preview.follow(row.spot)}
+    on.input={
+      @is_editing = true
+      work.set_new_price(row.spot, value)
+    }
+    on.blur={@is_editing = false}
+  />
+  <small class="note" class.danger={row.problem is not none} id={@note_id} aria-live="polite">
+    if row.problem is some(problem) { {problem} } else if @is_own { "Your own" }
+  </small>
 }
 
 view SectionChoice(name: Str, rows: [Row]) {
@@ -113,11 +152,34 @@ fn row_for(item: Item, name: Str) -> Row? {
   :prices(prices) = item.asking else return none
   if not prices.any(price => price is :amount(cents) and cents > 0) { return none }
   raise = work.draft.raise
+  after = in_field(raise.prices_for(item.spot, prices, item.new_asking))
   Row {
     spot: item.spot,
     name: if work.off_page.has(item.spot) { "{name} (held)" } else { name },
     before: work.money.prices(prices),
-    after: work.money.prices(prices.map(price => raise.price_for(item.spot, price))),
+    after,
     is_chosen: raise.chosen.has(item.spot),
+    typed: work.draft.new_price(item.spot),
+    problem: match judge_new(item.new_asking, prices) {
+      :refused(fault) => "{reason_for(fault, prices)}, so {after} is used."
+      else => none
+    },
+  }
+}
+
+// She may change just one of these, so all have to be read back. "Free" and a no-break space aren't.
+fn in_field(prices: [Price]) -> Text {
+  prices
+    .map(price => if price == :amount(0) { work.money.amount(0) } else { work.money.price(price) })
+    .join("/")
+    .replace("\u{a0}", " ")
+}
+
+fn reason_for(fault: Fault, was: [Price]) -> Text {
+  match fault {
+    :unreadable => "This can't be read"
+    :miscount => "This row needs {was.size.with_noun("price", "prices")}"
+    :other_kind => "A dash or a market price can't be added or taken away here"
+    :lower => "This is below the price now"
   }
 }

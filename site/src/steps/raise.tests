@@ -1,5 +1,5 @@
 import test_tabs { css, open_tab }
-import ../helpers { open_at, previewed }
+import ../helpers { new_prices, open_at, previewed }
 
 with test_tabs
 
@@ -21,7 +21,7 @@ test "nothing changes until a price is chosen, and a shared price leaves a dish'
   expect tab.is_visible("0 prices on the page will change.")
   expect tab.texts(css(".before")) == ["14", "18", "3", "4"]
   tab.click("Shared by Green Curry, Red Curry")
-  expect tab.texts(css(".after")) == ["14.95"]
+  expect new_prices(tab) == ["14.95"]
   expect tab.is_visible("2 prices on the page will change.")
   expect previewed(tab)
     == ["Green Curry 14.95", "Red Curry 14.95", "Duck Curry 18.00", "Tea 4.00", "Wine Market price"]
@@ -32,16 +32,16 @@ test "the new prices follow the size of the raise, the endings and the rounding"
   tab = open_at("Raise", curries)
   tab.click("Choose all")
   tab.type("Raise by", "10")
-  expect tab.texts(css(".after")) == ["15.50", "19.95", "3.50", "4.50"]
+  expect new_prices(tab) == ["15.50", "19.95", "3.50", "4.50"]
   tab.click(".50")
-  expect tab.texts(css(".after")) == ["15.95", "19.95", "3.95", "4.95"]
+  expect new_prices(tab) == ["15.95", "19.95", "3.95", "4.95"]
   tab.type("Then round", "To the nearest ending")
-  expect tab.texts(css(".after")) == ["14.95", "19.95", "3.95", "4.95"]
+  expect new_prices(tab) == ["14.95", "19.95", "3.95", "4.95"]
   tab.click("Amount")
   tab.type("Raise by", "1.25")
   tab.type("Another ending", ".30")
   tab.click("Add")
-  expect tab.texts(css(".after")) == ["15.30", "19.30", "4.30", "5.30"]
+  expect new_prices(tab) == ["15.30", "19.30", "4.30", "5.30"]
   expect tab.texts(css(".menu-extras li")) == ["Add roti +4.30"]
 }
 
@@ -59,7 +59,7 @@ test "a raise that makes no sense changes nothing" {
   tab.click("Tea")
   for typed in ["-5", "500", "lots", ""] {
     tab.type("Raise by", typed)
-    expect tab.texts(css(".after")) == ["4.50"]
+    expect new_prices(tab) == ["4.50"]
   }
 }
 
@@ -84,7 +84,7 @@ test "whichever tab sets the raise, both show the one that their prices have" {
   for by in [7, 50, 7] {
     if each(true, false) { second.type("Raise by", "{by}") } else { first.type("Raise by", "{by}") }
     for tab in [first, second] { expect tab.value("Raise by").to_float() == F64(by) }
-    expect first.texts(css(".after")) == ["{100 + by}"] == second.texts(css(".after"))
+    expect new_prices(first) == ["{100 + by}"] == new_prices(second)
   }
 }
 
@@ -94,6 +94,6 @@ test "pence can be typed in a field and raised, and are pointed out in a sentenc
   expect previewed(tab) == ["Naan £0.95", "Poppadom £0.80"]
   tab.click(css("[role=tab]", showing: "Raise"))
   tab.click("Poppadom")
-  expect tab.texts(css(".after")) == ["£0.95"]
+  expect new_prices(tab) == ["£0.95"]
   expect tab.has_text(css(".alert"), "check these yourself: “a second is 50p at lunch”.")
 }
