@@ -18,6 +18,8 @@ pub data Thing {
   is_mistyped: Bool = false,
   sizes: List<Text> = [],
   is_chosen: Bool = false,
+  // What she typed over its new price, if that can be read.
+  own: List<Cost> = [],
 }
 
 pub data Rise {
@@ -42,6 +44,19 @@ fn Rise.applied(self, cents: Int) -> Int {
 }
 
 fn Rise.likes(self, cents: Int) -> Bool { @endings.is_empty() or @endings.has(cents % 100) }
+
+// What a thing's own prices become. Hers are used only if every size can go to them.
+fn Rise.costs_of(self, thing: Thing) -> List<Cost> {
+  if not thing.is_chosen { return thing.costs }
+  var is_usable = thing.own.size == thing.costs.size
+  for at, own in thing.own {
+    is_higher = (thing.costs.get(at), own) is (some(:cents(was)), :cents(now)) and now > was
+    if not is_higher and thing.costs.get(at) != own { is_usable = false }
+  }
+
+  if is_usable { return thing.own }
+  thing.costs.map(cost => if cost is :cents(cents) and cents > 0 { :cents(@applied(cents)) } else { cost })
+}
 
 pub data Sign { symbol: Text, meaning: Text, is_label: Bool = false }
 
@@ -134,13 +149,8 @@ fn Meant.old_offers(self, at: Int) -> List<Sold> {
 }
 
 fn Meant.offers(self, at: Int) -> List<Sold> {
-  @old_offers(at).map(it => match it.cost {
-    :cents(cents) if cents > 0 and @things[@source(at)].is_chosen => Sold {
-      ..it,
-      cost: :cents(@rise.applied(cents)),
-    }
-    else => it
-  })
+  (offers, costs) = (@old_offers(at), @rise.costs_of(@things[@source(at)]))
+  List.filled_by(offers.size, i => Sold { ..offers[i], cost: costs[i] })
 }
 
 fn Meant.figure(self, cents: Int) -> Text { "{cents / 100}{@point}{(cents % 100).zero_pad(2)}" }
@@ -231,9 +241,8 @@ pub fn Meant.rewritten(self, typed: [Thing]) -> List<(Text, Text)> {
       typed.any(it => it.line == thing.line and it.part == thing.part and it.costs == thing.costs)
     is_unused = thing.kind == :heading and @sharing(at).is_empty()
     if not thing.is_chosen or not is_as_typed or is_unused { continue }
-    for cost in thing.costs {
-      :cents(was) = cost else continue
-      now = @rise.applied(was)
+    for i, cost in @rise.costs_of(thing) {
+      (:cents(was), :cents(now)) = (thing.costs[i], cost) else continue
       (before, after) =
         ("{was / 100}.{(was % 100).zero_pad(2)}", "{now / 100}.{(now % 100).zero_pad(2)}")
       if now == was { continue }

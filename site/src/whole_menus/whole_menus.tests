@@ -4,7 +4,7 @@ import random
 import test_tabs { BrowserTab, css }
 import ../conversion { typed_legend }
 import ../draft { Correction, Draft, Explanation }
-import ../helpers { changed_numbers, open_at, read, words_in }
+import ../helpers { changed_numbers, go_to, open_at, read, words_in }
 import ../keeping { diners_page, keep_prices }
 import ../output/changes_file { changes_file }
 import ../output/money { currency_in, money_for }
@@ -50,6 +50,7 @@ fn do_in_draft(edit draft: Draft, work: Work) {
       draft.raise.rounding = if rise.is_nearest { :nearest } else { :up }
     }
     :choose(thing, _) => draft.choose([spot_of(thing)], true)
+    :type_new(thing, _, text) => draft.set_new_price(spot_of(thing), text)
     :set_currency(currency) => draft.currency = currency
     :retype(text) => draft.retype(text)
   }
@@ -106,7 +107,6 @@ test "keeping such a menu's raise rewrites just its chosen prices, and leaves th
 }
 
 // The rest does the same work through the steps themselves.
-fn go_to(tab: BrowserTab, step: Str) { tab.click(css("[role=tab]", showing: step)) }
 
 // The step that has a field, and the field's label there.
 table place_of(kind: Kind, field: Field) -> (Str, Str) {
@@ -171,6 +171,9 @@ fn do_in_tab(tab: BrowserTab, work: Work, lines: [Text]) {
     // What has no price to raise has no row.
     :choose(_, row) => for label in tab.texts(css(".prices label")) {
       if label.trim_suffix(" (held)") == row { tab.click(css(".prices label", text: label)) }
+    }
+    :type_new(_, row, text) => for label in tab.texts(css(".prices label")) {
+      if label.trim_suffix(" (held)") == row { tab.type("New price of {label}", text) }
     }
     :set_currency(currency) => {
       go_to(tab, "Download")

@@ -13,6 +13,7 @@ pub type Work =
   | set_rise(Rise)
   // `row` is how the Raise step names it.
   | choose(Thing, row: Text)
+  | type_new(Thing, row: Text, Text)
   | set_currency(Currency)
   | retype(Text)
 
@@ -113,9 +114,31 @@ fn raise(edit meant: Meant, edit dice: Dice) -> List<Work> {
     if dice.one_in(3) { continue }
     meant.things[at].is_chosen = true
     work.push(:choose(meant.things[at], row_of(meant, at)))
+    has_price = meant.things[at].costs.any(cost => cost is :cents(cents) and cents > 0)
+    if has_price and dice.one_in(3) {
+      text = type_new(edit meant.things[at], edit dice)
+      work.push(:type_new(meant.things[at], row_of(meant, at), text))
+    }
   }
 
   work
+}
+
+// Most of these can be used. Some are a cent too low, are other prices altogether, or are words.
+fn type_new(edit thing: Thing, edit dice: Dice) -> Text {
+  match dice.below(8) {
+    6 => return "a bit more"
+    7 => {
+      count = 1 + dice.below(3)
+      thing.own = dice.costs(count)
+    }
+    else => for cost in thing.costs {
+      step = [15, 0, 200, 7, 100, -1][dice.below(6)]
+      thing.own.push(if cost is :cents(cents) { :cents(cents + step) } else { cost })
+    }
+  }
+
+  typed_costs(thing.own, sign: dice.pick(["", "$"]))
 }
 
 fn row_of(meant: Meant, at: Int) -> Text {
