@@ -32,7 +32,10 @@ pub fn menu_of(outline: Outline, draft: Draft) -> Menu {
   Menu { title: title.trim(), intro: outline.intro, sections, footer: outline.footer }
 }
 
-fn item_of(entry: Entry, draft: Draft, notation: Notation) -> Item {
+pub fn item_of(entry: Entry, draft: Draft, notation: Notation) -> Item {
+  claim result.spot == entry.spot
+  claim result.new_asking == read_asking(draft.new_price(entry.spot), notation)
+
   Entry { spot, fields, .. } = entry
   price = draft.corrected(spot, :price, fields.price)
   is_loose = entry.loose_price is not none

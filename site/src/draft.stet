@@ -1,7 +1,7 @@
 // All that the owner has typed and chosen. Everything else is worked out from this.
 import json { Json }
 import ./choices { Choice, Choices, prices_in }
-import ./conversion { menu_of }
+import ./conversion { item_of, menu_of }
 import ./gifts { Gift, Holder, Notice, gift_to, holders_in, notices_for, strays_among }
 import ./keeping { Kept, Unkept }
 import ./matching {
@@ -12,7 +12,8 @@ import ./output/money { Currency, currency_in }
 import ./pushing { Pushed }
 import ./reading/dishes { read_symbols }
 import ./reading/fields { Field }
-import ./reading/outline { Outline, outline_of }
+import ./reading/notation { Notation }
+import ./reading/outline { Entry, Outline, outline_of }
 import ./reading/roles { Role, roles_of }
 import ./reading/scans { Line, scan }
 import ./rules/marks { Mark }
@@ -436,6 +437,15 @@ pub fn Draft.set_new_price(edit self, spot: Spot, text: Str) {
   }
 
   claim identical(self, Draft { ..old self, new_prices: @new_prices, pushed: @pushed })
+
+  // So every other heading, dish and extra is just as it was, and is raised as it was.
+  claim every entry: Entry {
+    every notation: Notation {
+      if item_of(entry, old self, notation) returns item {
+        entry.spot == spot or item_of(entry, self, notation) == item
+      }
+    }
+  }
 
   @settle_pushed([spot])
   @new_prices.retain(it => it.spot != spot)

@@ -51,6 +51,8 @@ pub data Repricing { spot: Spot, section: Spot, was: List<Price>, now: List<Pric
 // All that the raise would change, whether or not it's held. A heading's price counts only while a
 // dish shares it, since otherwise the Raise step doesn't show that it's chosen.
 pub fn repricings_in(menu: Menu, raise: Raise) -> List<Repricing> {
+  claim every it in result { raise.chosen.has(it.spot) }
+
   menu.sections.flat_map(section => {
     heading = section.heading.spot
     section.items()
@@ -60,6 +62,8 @@ pub fn repricings_in(menu: Menu, raise: Raise) -> List<Repricing> {
 }
 
 fn repricing_of(item: Item, section: Spot, raise: Raise) -> Repricing? {
+  claim if result is some(it) { raise.chosen.has(it.spot) }
+
   :prices(was) = item.asking else return none
   now = raise.prices_for(item.spot, was, item.new_asking)
   if now == was { none } else { Repricing { spot: item.spot, section, was, now } }

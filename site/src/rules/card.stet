@@ -2,6 +2,7 @@
 // The preview, the downloaded page and the list of changes are all drawn from it.
 import ./marks { Mark, marks_for, printed_key }
 import ./menu { Dish, Item, Menu, Price, Section, Spot }
+import ./new_price { is_raise_of }
 import ./quote { Quote, judge, judge_extra, sizes_of }
 import ./raise { Raise }
 
@@ -47,6 +48,7 @@ spec fn shows(listing: Listing, item: Item, quote: Quote, legend: [Mark], raise:
     and listing.description == item.description
     and listing.marks == marks_for(item.symbols, legend)
     and listing.offers.size == quote.prices.size
+    and listing.offers.size == raised.size
     and every i, offer in listing.offers {
       offer.size == quote.sizes[i] and offer.was == quote.prices[i] and offer.now == raised[i]
     }
@@ -260,6 +262,17 @@ pub proof fn prices_only_rise(item: Item, quote: Quote, legend: [Mark], raise: R
         and (offer.was, offer.now) is (:amount(was), :amount(now))
         and was < now
         and (was > 0 or quote.new_asking is :prices(_)))
+  }
+}
+
+// No percentage, amount or rounding touches a new price that she typed, on its way to the card.
+pub proof fn own_prices_are_exact(item: Item, quote: Quote, legend: [Mark], raise: Raise) {
+  spec offers = listing_of(item, quote, legend, raise).offers
+
+  claim if raise.chosen.has(quote.source)
+      and quote.new_asking is :prices(own)
+      and is_raise_of(quote.prices, own) {
+    offers.size == own.size and every i, offer in offers { offer.now == own[i] }
   }
 }
 

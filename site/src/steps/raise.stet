@@ -167,7 +167,8 @@ fn row_for(item: Item, name: Str) -> Row? {
   }
 }
 
-// She may change just one of these, so all have to be read back. "Free" and a no-break space aren't.
+// She may change just one of these, so all have to be read back. "Free" and a no-break space
+// aren't.
 fn in_field(prices: [Price]) -> Text {
   prices
     .map(price => if price == :amount(0) { work.money.amount(0) } else { work.money.price(price) })

@@ -55,7 +55,11 @@ fn Rise.costs_of(self, thing: Thing) -> List<Cost> {
   }
 
   if is_usable { return thing.own }
-  thing.costs.map(cost => if cost is :cents(cents) and cents > 0 { :cents(@applied(cents)) } else { cost })
+  thing.costs.map(cost => if cost is :cents(cents) and cents > 0 {
+    :cents(@applied(cents))
+  } else {
+    cost
+  })
 }
 
 pub data Sign { symbol: Text, meaning: Text, is_label: Bool = false }
