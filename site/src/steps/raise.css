@@ -32,6 +32,7 @@ p { margin-block: 0; }
   .prices :global(:is(table, thead, tbody)) { display: block; }
   .prices :global(tr:has(> :nth-child(3))) { display: grid; grid-template-columns: 3fr 2fr; }
   .prices :global(:is(th, td)) { height: auto; padding-block: 8px; align-content: center; }
+  .prices :global(td) { box-shadow: none; }
   .prices :global(:is(th, td):nth-child(2)) { padding-inline-end: 0; }
   .prices :global(:is(th, td):nth-child(3)) { display: none; }
   .prices :global(tr:has(input:checked) td:not(:nth-child(3))) { border-bottom: 0; }
