@@ -99,3 +99,16 @@ test "the latest one that she typed is there after typing at the start of its li
 
   expect prices(draft).replace("Pho 5, ", "") == as_typed.replace(was, "8.75")
 }
+
+test "it stays while a dish is typed above it a key at a time, with Enter first or last" {
+  (line, new) = (each("Satay", "Add ham"), "Pho ..... 5")
+  var draft = worked_on()
+  is_enter_first = each(true, false)
+  for size in 0..=new.size {
+    draft.retype(grill.replace(line, "{new[..size]}{if is_enter_first { "\n" } else { "" }}{line}"))
+  }
+
+  draft.retype(grill.replace(line, "{new}\n{line}"))
+  choose_all(edit draft)
+  expect prices(draft).replace("Pho 6, ", "") == as_typed
+}
