@@ -1,5 +1,7 @@
 import ../conversion { typed_legend }
 import ../helpers { listed, read, typed }
+import ../rules/menu { Menu }
+import ./dishes { read_symbols }
 
 test "a dish that's said not to be gluten free isn't labeled so" {
   menu = """
@@ -26,4 +28,78 @@ test "a dish that's said not to be gluten free isn't labeled so" {
 
   (outline, dishes) = read(typed(menu))
   expect typed_legend(outline, dishes).map(mark => mark.symbol) == ["GF"]
+}
+
+fn pick(choices: [Text], number: u8) -> Text { choices[number % choices.size] }
+
+const denying_words: List<Text> = [
+  "not", "Not", "NOT", "no", "No", "NO", "non", "NON", "can be made", "Can Be Made", "CAN BE MADE",
+]
+
+const letters: List<Text> = ["GF", "gf", "V", "N", "GF*", "V, GF", "GF/DF"]
+
+// The _ is the words, and the @ is the letters.
+const denials: List<Text> = [
+  "_ @", "_ (@)", "(_ @)", "[_ @]", "(_) @", "(_) (@)", "_: @", "_-(@)", "_  @",
+]
+
+// The _ is a denial, and the ! is a sign that marks what it follows.
+const places: List<Text> = [
+  "Cake! _ ..... 5", "LAVA CAKE! _ $5", "Cake! _", "Big Warm Chocolate Lava Cake! _",
+  "Cake! - _ ..... 5", "Cake! (2 pcs) _ ..... 5", "Cake! ..... 5 _", "Cake! _ with cream ..... 5",
+  "Cake or Pie! _ ..... 5", "Cake! ..... 5\n  _", "Cake ..... 5\n  add crumble! _ 1",
+  "Cake ..... 5\n  add crumble! 1 _", "Cake ..... 5 (add crumble! _ 1)",
+  "\nCAKES! _\nSponge ..... 5",
+]
+
+fn with_denial(place: Str, denial: Str, sign: Str) -> Menu {
+  lines = place.replace("!", sign).replace("_", denial)
+  read(typed("Lotus\n\nDESSERTS - all 4\nTart\n{lines}\n\nGF = gluten free\nN = has nuts")).1
+}
+
+fn words_of(text: Str) -> Text {
+  text.split_in(ascii_set(" ()[]:,-/")).filter(word => word != "").join(" ").lower_ascii()
+}
+
+test "letters that are denied mark nothing and are shown, and all else is read as without them" (
+  picks: [u8; 3],
+  has_sign: Bool,
+) {
+  set_time_limit(120s)
+  denial = pick(denials, picks[0])
+    .replace("_", pick(denying_words, picks[1]))
+    .replace("@", pick(letters, picks[2]))
+  sign = if has_sign { "†" } else { "" }
+  for place in places {
+    (items, plain) =
+      (with_denial(place, denial, sign).items(), with_denial(place, "", sign).items())
+    expect items.map(it => (it.spot, it.symbols, it.asking))
+      == plain.map(it => (it.spot, it.symbols, it.asking))
+    expect items.any(it => [it.name, it.description].any(text => {
+      words_of(text).contains(words_of(denial))
+    }))
+  }
+}
+
+test "the symbols beside a denial still mark the dish" {
+  (line, symbols) = each(
+    ("Cake (V) NOT GF ... 5", "V"),
+    ("Cake NOT GF† ... 5", "†"),
+    ("Cake (NOT GF) (V)† ... 5", "V †"),
+    ("Cake (V, NOT GF, †) ... 5", "V †"),
+    ("Cake ... 5 (V, NOT GF)", "V"),
+    ("Cake ... 5 (NOT GF)†", "†"),
+    ("Cake (2 pcs) (NOT GF)† ... 5", "†"),
+    ("Cake NOT GF   (N) ... 5", "N"),
+    ("Pinot GF ... 5", "GF"),
+    ("No Bake Cake (GF) ... 5", "GF"),
+  )
+  cake = with_denial(line, "", "").sections[0].dishes[1].item
+  expect cake.symbols.join(" ") == symbols
+  expect "{cake.name} {cake.description}".contains("NOT GF") == line.contains("NOT GF")
+}
+
+test "a denial in a Symbols field is shown as typed, and isn't a label" {
+  denial = each("not GF", "NOT (GF)", "(NOT GF)")
+  expect read_symbols("† {denial}") == ["†", denial]
 }
