@@ -91,7 +91,7 @@ fn typed_mark(symbol: Str, key: [Mark]) -> Mark {
 // These stay in a name or a description as they were typed. They need explaining, but mark nothing.
 pub fn symbols_among_words(text: Str, notation: Notation) -> List<Text> {
   tokens_of(text, notation)
-    .flat_map(token => if token.kind is :symbols(symbols) { symbols } else { [] })
+    .flat_map(token => token.denied + if token.kind is :symbols(symbols) { symbols } else { [] })
 }
 
 pub fn card_of(outline: Outline, draft: Draft) -> Card {

@@ -32,7 +32,7 @@ test "a dish that's said not to be gluten free isn't labeled so" {
 
 fn pick(choices: [Text], number: u8) -> Text { choices[number % choices.size] }
 
-const denying_words: List<Text> = [
+const negations: List<Text> = [
   "not", "Not", "NOT", "no", "No", "NO", "non", "NON", "can be made", "Can Be Made", "CAN BE MADE",
 ]
 
@@ -45,10 +45,20 @@ const denials: List<Text> = [
 
 // The _ is a denial, and the ! is a sign that marks what it follows.
 const places: List<Text> = [
-  "Cake! _ ..... 5", "LAVA CAKE! _ $5", "Cake! _", "Big Warm Chocolate Lava Cake! _",
-  "Cake! - _ ..... 5", "Cake! (2 pcs) _ ..... 5", "Cake! ..... 5 _", "Cake! _ with cream ..... 5",
-  "Cake or Pie! _ ..... 5", "Cake! ..... 5\n  _", "Cake ..... 5\n  add crumble! _ 1",
-  "Cake ..... 5\n  add crumble! 1 _", "Cake ..... 5 (add crumble! _ 1)",
+  "Cake! _ ..... 5",
+  "LAVA CAKE! _ $5",
+  "Cake! _",
+  "Big Warm Chocolate Lava Cake! _",
+  "Cake! - _ ..... 5",
+  "Cake! (2 pcs) _ ..... 5",
+  "Cake! ..... 5 _",
+  "Cake! _ with cream ..... 5",
+  "Cake or Pie! _ ..... 5",
+  "Cake! ..... 5\n  _",
+  "Cake!\n_\nPie ..... 5",
+  "Cake ..... 5\n  add crumble! _ 1",
+  "Cake ..... 5\n  add crumble! 1 _",
+  "Cake ..... 5 (add crumble! _ 1)",
   "\nCAKES! _\nSponge ..... 5",
 ]
 
@@ -67,7 +77,7 @@ test "letters that are denied mark nothing and are shown, and all else is read a
 ) {
   set_time_limit(120s)
   denial = pick(denials, picks[0])
-    .replace("_", pick(denying_words, picks[1]))
+    .replace("_", pick(negations, picks[1]))
     .replace("@", pick(letters, picks[2]))
   sign = if has_sign { "†" } else { "" }
   for place in places {
@@ -97,6 +107,11 @@ test "the symbols beside a denial still mark the dish" {
   cake = with_denial(line, "", "").sections[0].dishes[1].item
   expect cake.symbols.join(" ") == symbols
   expect "{cake.name} {cake.description}".contains("NOT GF") == line.contains("NOT GF")
+}
+
+test "a denial changes no other entry in the key, and no name's number" {
+  menu = "Lotus\n\nMAINS - all 7\nCombo 1 (NOT GF)\nCombo 2* (V)\n\n* = not GF, V = vegan"
+  expect listed(menu) == ["Combo 1 (NOT GF), 7", "Combo 2, 7 [Not GF] [Vegan]"]
 }
 
 test "a denial in a Symbols field is shown as typed, and isn't a label" {

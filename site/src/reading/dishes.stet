@@ -7,7 +7,8 @@ import ./prices { as_typed, find_run, run_at }
 import ./sizes { is_size }
 import ./surcharges { hints_at_surcharge }
 import ./symbols {
-  choice_in, is_hedged, is_mark, is_mark_after_name, is_of_words, leading_marks, qualifies_marks,
+  choice_in, is_hedged, is_lettered, is_mark, is_mark_after_name, is_of_words, leading_marks,
+  qualifies_marks,
 }
 import ./times { is_part_of_hours }
 import ./tokens { Gap, Token, bracket_length, starts_with_amount, text_of, tokens_of, trimmed }
@@ -28,7 +29,7 @@ pub fn read_dish(tokens: [Token]) -> Fields {
   dish.description = prose(words)
 
   (last_marks, last_words) = split_off_marks(after, false)
-  for token in last_marks { add_symbols(edit dish, token) }
+  for token in last_marks { add_last_symbols(edit dish, token) }
   append(edit dish.description, ", ", after_price(last_words))
   dish
 }
@@ -152,10 +153,8 @@ pub fn read_name(edit dish: Fields, tokens: [Token]) {
   var name = List<Token>()
   for at, token in tokens {
     is_symbol = token.kind is :symbols(_) or (has_codes and at > last_word)
-    if is_symbol and at > choice {
-      if add_signs(edit dish, token) { name.push(token) }
-    } else if is_symbol {
-      add_symbols(edit dish, token)
+    if is_symbol {
+      if add_name_symbols(edit dish, token, at > choice) { name.push(token) }
     } else {
       // The space in "3. *Wonton" stays when the star goes.
       is_after_gone =
@@ -168,7 +167,7 @@ pub fn read_name(edit dish: Fields, tokens: [Token]) {
   dish.name = text_of(trimmed(name))
 }
 
-pub fn add_symbols(edit dish: Fields, token: Token) {
+fn add_symbols(edit dish: Fields, token: Token) {
   match token.kind {
     :symbols(symbols) => append(edit dish.symbols, " ", symbols.join(" "))
     :word => append(edit dish.symbols, " ", token.text)
@@ -176,12 +175,24 @@ pub fn add_symbols(edit dish: Fields, token: Token) {
   }
 }
 
-// Gives the dish a token's symbols that aren't letters. Returns whether it has anything else.
-fn add_signs(edit dish: Fields, token: Token) -> Bool {
+// Gives the dish the symbols of a token that's after its price.
+pub fn add_last_symbols(edit dish: Fields, token: Token) {
+  add_symbols(edit dish, token)
+  if token.is_denial() { append(edit dish.description, ", ", token.text) }
+}
+
+// Gives the dish the symbols of a token that's by its name, but no letters after a choice. Returns
+// whether the token has anything else, and so has to stay in the name.
+fn add_name_symbols(edit dish: Fields, token: Token, is_after_choice: Bool) -> Bool {
+  if not is_after_choice {
+    add_symbols(edit dish, token)
+    return token.is_denial()
+  }
+
   :symbols(symbols) = token.kind else return true
-  signs = symbols.filter(symbol => not symbol.chars.any(unicode.is_letter))
+  signs = symbols.filter(symbol => not is_lettered(symbol))
   append(edit dish.symbols, " ", signs.join(" "))
-  signs.size < symbols.size
+  token.is_denial() or signs.size < symbols.size
 }
 
 // Gives the dish some symbols that are parted from its name, by a wide gap or a remark.
@@ -190,11 +201,7 @@ fn end_name_with(edit dish: Fields, marks: [Token]) {
   has_choice = choice_in(tokens_of(dish.name)) is not none
   var kept = List<Token>()
   for token in marks {
-    if not has_choice {
-      add_symbols(edit dish, token)
-    } else if add_signs(edit dish, token) {
-      kept.push(token)
-    }
+    if add_name_symbols(edit dish, token, has_choice) { kept.push(token) }
   }
 
   append(edit dish.name, " ", text_of(trimmed(kept)))
@@ -252,7 +259,7 @@ pub fn read_symbols(text: Str, notation: Notation = Notation {}) -> List<Text> {
   var found = List<Text>()
   for token in tokens_of(text, notation) {
     symbols: List<Text> = match token.kind {
-      :symbols(symbols) => symbols
+      :symbols(symbols) => if token.is_denial() { symbols + [token.text] } else { symbols }
       :comma | :slash | :open | :close => []
       else => [token.text]
     }

@@ -1,5 +1,5 @@
 // Reads extras, such as "Add tofu 2, shrimp +4" or "$2 extra for brown rice".
-import ./dishes { add_symbols, after_price, prose, read_name }
+import ./dishes { add_last_symbols, after_price, prose, read_name }
 import ./extra_prices {
   extra_prices, fillers, price_position, remark_length, stands_for_price, verbs,
 }
@@ -130,7 +130,7 @@ fn first_extra(tokens: [Token]) -> (Fields, Size) {
   // Symbols after the price aren't at the end of the name.
   read_name(edit extra, if has_name_first { name } else { name + without_fillers(more) })
   if has_name_first {
-    for token in more { add_symbols(edit extra, token) }
+    for token in more { add_last_symbols(edit extra, token) }
   }
 
   extra.name = extra.name.trim_prefix("or ").trim_prefix("+")

@@ -48,6 +48,7 @@ fn spells_out(mark: Mark) -> Bool {
 
 fn symbol_at(tokens: [Token], at: Size) -> Text? {
   token = tokens[at]
+  if token.is_denial() { return none }
   next = try tokens.get(at + 1)
   starts_clause = at == 0 or token.is_apart() or tokens[at - 1].kind is :comma | :slash | :dash
   match token.kind {

@@ -61,8 +61,10 @@ pub fn with_numbers_in_names(take scans: List<Scan>, numbered: [Size]) -> List<S
     }
 
     scan.tokens = scan.tokens[..from] + [number] + scan.tokens[to..]
-    (scan.dish, scan.heading) =
-      (as_clue(read_dish(scan.tokens)), as_clue(read_heading(scan.tokens)))
+    (scan.dish, scan.heading) = (
+      as_clue(read_dish(scan.tokens), scan.tokens),
+      as_clue(read_heading(scan.tokens), scan.tokens),
+    )
   }
 
   scans

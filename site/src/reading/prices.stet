@@ -186,7 +186,8 @@ fn could_be_price(tokens: [Token], at: Size) -> Bool {
   (before, number) = (tokens[at - 1], tokens[at])
   if at >= 2 and before.is_one_of("for") and starts_with_count(tokens[at - 2..]) { return true }
   ends_name = before.kind is :word | :symbols(_) | :close
-    and not (before.is_lowercase() or before.is_one_of("with {counting_words}"))
+    and (before.is_denial()
+      or not (before.is_lowercase() or before.is_one_of("with {counting_words}")))
   is_counting = tokens.get(at + 1) is some(next)
     and next.kind is :word
     and not is_mark(next)

@@ -161,6 +161,7 @@ fn Context.guess(self, scans: [Scan], at: Size) -> Role {
 
 fn Context.is_like_legend(self, scan: Scan, below: [Scan]) -> Bool {
   if scan.tokens.size > 1 and scan.tokens.all(is_mark) { return true }
+  if scan.is_only_denial() and not scan.is_set_apart() { return true }
   marks = read_legend(scan.tokens)
   if marks.is_empty() or scan.has_sure_price() { return false }
   if scan.is_hours and is_weekday(scan.tokens[0]) { return false }

@@ -85,13 +85,26 @@ pub fn scan_line(line: Line, notation: Notation) -> Scan? {
     is_decorated: inside is not none and not is_marked_dish,
     end_symbols,
     is_hours,
-    dish: as_clue(read_dish(words)),
-    heading: as_clue(read_heading(words)),
+    dish: as_clue(read_dish(words), words),
+    heading: as_clue(read_heading(words), words),
   }
 }
 
-// The symbols that stay in "Chicken or Tofu (V, GF)" don't make it any less like a name.
-pub fn as_clue(take fields: Fields) -> Fields {
+// The symbols that stay in "Chicken or Tofu (V, GF)" and "Cake NOT GF" don't make either any less
+// like a name. The `fields` were read from `tokens`.
+pub fn as_clue(take fields: Fields, tokens: [Token]) -> Fields {
+  for denial in tokens.filter(token => token.is_denial()) {
+    if denial.kind is :word {
+      for ending in [" {denial.text}", " ({denial.text})", " [{denial.text}]"] {
+        fields.name = fields.name.trim_suffix(ending)
+      }
+    } else {
+      // "(NOT GF)" counts for no more than "(GF)" would, wherever it is.
+      fields.name = fields.name.replace(denial.text, "").trim()
+      fields.description = fields.description.replace(denial.text, "").trim()
+    }
+  }
+
   fields.name = without_letters(fields.name)
   fields
 }
@@ -138,6 +151,10 @@ pub fn Scan.has_sure_price(self) -> Bool {
 }
 
 pub fn Scan.is_only_prices(self) -> Bool { @has_price() and @dish.name == "" }
+
+pub fn Scan.is_only_denial(self) -> Bool {
+  @tokens.filter(token => token.kind is not :open | :close) is [only] and only.is_denial()
+}
 
 pub fn Scan.is_priced_size(self) -> Bool {
   name = tokens_of(@dish.name)

@@ -1,4 +1,5 @@
 // Tells a dish's own symbols from those that are part of a remark, which mark nothing.
+import unicode
 import ./tokens { Token, is_usual_code, text_of, tokens_of }
 
 // These make a symbol before them conditional, as in "(V) if you ask".
@@ -13,6 +14,8 @@ const qualifiers = "not non can may ask"
 pub fn is_mark(token: Token) -> Bool { token.kind is :symbols(_) or is_usual_code(token.text) }
 
 pub fn is_mark_after_name(token: Token) -> Bool { is_mark(token) or token.is_key_capital }
+
+pub fn is_lettered(symbol: Str) -> Bool { symbol.chars.any(unicode.is_letter) }
 
 // The position of the "or" in a name such as "Chicken or Tofu". Letters after it may be about just
 // one of the choices.
@@ -73,8 +76,10 @@ pub fn is_hedged(tokens: [Token]) -> Bool {
 
 // Whether `tokens` start with words such as "can be made", which go on to a symbol.
 pub fn qualifies_marks(tokens: [Token]) -> Bool {
-  end = tokens.find_where(token => is_mark(token) or not token.is_lowercase()) else return false
-  tokens[0].is_one_of(qualifiers) and end > 0 and is_mark_after_name(tokens[end])
+  if not qualifiers.words().any(word => word == tokens[0].text.cut(' ').0) { return false }
+  end = tokens.first_where(token => is_mark(token) or token.is_denial() or not token.is_lowercase())
+    else return false
+  end.is_denial() or is_mark_after_name(end)
 }
 
 // What follows the symbols that `tokens` start with, as far as the next wide gap.

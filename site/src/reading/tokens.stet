@@ -2,6 +2,7 @@
 import unicode
 import ../rules/menu { Cents }
 import ./amounts { currency_signs, read_amount, read_pence }
+import ./denials { join_denials }
 import ./notation { Notation }
 import ./sizes { is_size_word }
 
@@ -35,6 +36,8 @@ pub data Token {
   is_key_capital: Bool = false,
   // This is a number that's known to be part of a name, as in "Combo 2".
   is_in_name: Bool = false,
+  // The symbols that it denies, as "not GF" does. They mark nothing, and it's shown as typed.
+  denied: List<Text> = [],
 }
 
 // `start` is where `line` was typed.
@@ -47,7 +50,7 @@ pub fn tokens_of(
   end = start.at + unicode.split_suffix_where(line, is_space).0.size
   loop {
     gap = take_gap(edit rest)
-    if rest.is_empty() { return tokens }
+    if rest.is_empty() { return join_denials(tokens, line, start.at) }
     (size, kind) = first_token(rest, gap, notation)
     text = rest[..size]
     origin = Origin { ..start, at: end - rest.size }
@@ -259,6 +262,8 @@ pub fn amounts_among(tokens: [Token]) -> List<Token> {
 }
 
 pub fn Token.is_apart(self) -> Bool { @gap is :wide | :leader }
+
+pub fn Token.is_denial(self) -> Bool { not @denied.is_empty() }
 
 pub fn Token.is_price(self) -> Bool { @kind is :amount(_) | :market }
 
