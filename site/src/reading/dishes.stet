@@ -3,7 +3,7 @@ import unicode
 import ./amounts { currency_signs }
 import ./fields { Fields, append }
 import ./notation { Notation }
-import ./prices { as_typed, find_run, run_at }
+import ./prices { as_typed, find_run, has_rival_price, is_dotted_slip, run_at }
 import ./sizes { is_size }
 import ./surcharges { hints_at_surcharge }
 import ./symbols {
@@ -62,12 +62,14 @@ pub fn ends_in_loose_price(tokens: [Token]) -> Bool {
 
 // The tokens that the prices take up, and the prices and sizes in them.
 fn split_at_price(tokens: [Token]) -> (Size, Size, Fields) {
-  run = find_run(tokens) else {
-    from = unreadable_price(tokens) else tokens.size
+  slip = tokens.find_where(is_dotted_slip)
+  run = find_run(tokens[..(slip else tokens.size)]) else {
+    from = slip else unreadable_price(tokens) else tokens.size
     return (from, tokens.size, as_typed(tokens[from..]))
   }
 
-  if has_more_prices(tokens, run.to) {
+  has_more = has_more_prices(tokens, run.to)
+  if has_more and run_at(tokens, run.from) is not none {
     return (run.from, tokens.size, as_typed(tokens[run.from..]))
   }
 
@@ -76,7 +78,10 @@ fn split_at_price(tokens: [Token]) -> (Size, Size, Fields) {
     return (run.from, run.to, as_typed(tokens[run.from..run.to + 1]))
   }
 
-  (run.from, run.to, run.fields(tokens))
+  // The question mark holds the dish, and its words are still there once she has typed its price.
+  var prices = run.fields(tokens)
+  if has_more or has_rival_price(tokens, run) { prices.price.add("?") }
+  (run.from, run.to, prices)
 }
 
 // A line with another price further on may be two dishes, or have a slip as in "9/1O". Either way,

@@ -1,4 +1,5 @@
 // What a dish costs when a dotted line leads straight to its price.
+import ../draft { Correction }
 import ../helpers { listed, typed, verdicts }
 
 test "the price at the end of a dotted line isn't passed over" {
@@ -70,6 +71,20 @@ test "another price on the line holds the dish, wherever it is" {
     "Larb (_ at dinner) ..... 12",
   )
   expect verdict_on(line.replace("_", each("$15", "15.50"))) == "Larb held"
+}
+
+test "a price that can't be read holds its dish, whatever else is on the line" {
+  expect verdict_on("Larb ..... $12pp {each("15 with 15", "..... with rice noodles")}")
+    == "Larb held"
+  expect verdict_on("Larb $9 ..... 12.5O") == "Larb held"
+}
+
+test "a dish that's held in this way has its words once its price is typed" {
+  var draft = typed("Lotus\n\nMAINS\nPad Thai† ..... $12 with shrimp $15")
+  entry = draft.outline().entries[1]
+  draft.correct(Correction { spot: entry.spot, field: :price, was: entry.fields.price, now: "12" })
+  expect verdicts(draft) == ["Pad Thai 12"]
+  expect (entry.fields.symbols, entry.fields.description) == ("†", "with shrimp $15")
 }
 
 test "a count, a measure, a size's price or an extra's doesn't hold it" {

@@ -3,7 +3,7 @@
 import unicode
 import ./dishes { prose, read_name }
 import ./fields { Fields }
-import ./prices { Run, plain_runs, run_at }
+import ./prices { Run, dotted_run, is_dotted_slip, plain_runs, run_at }
 import ./sizes { capitalized, known_sizes, read_sizes, size_length }
 import ./symbols { is_hedged }
 import ./times { has_clock_time, is_weekday }
@@ -103,7 +103,12 @@ fn read_remarks(line: [Token], start: Size) -> Fields {
 fn shared_price(tokens: [Token], start: Size) -> Run? {
   for from in start..tokens.size {
     lead = tokens[max(start, clause_start(tokens, from))..from]
-    run = shared_price_at(tokens, from, lead) else continue
+    run = shared_price_at(tokens, from, lead) else {
+      // No later number takes the place of the one that a dotted line leads to.
+      if dotted_run(tokens, from) is not none or is_dotted_slip(tokens[from]) { return none }
+      continue
+    }
+
     if tokens.get(run.to)?.is_one_of(surcharge_words) != true { return run }
   }
 

@@ -1,12 +1,13 @@
 // Finds the prices on a line, such as "9/13" or "sm 3.50 lg 5".
 import ../rules/menu { Asking, Price }
+import ./amounts { split_at_decimal_mark }
 import ./fields { Fields }
 import ./headings { serving_words }
 import ./notation { Notation }
-import ./remarks { starts_with_unit }
+import ./remarks { has_sign, starts_with_unit }
 import ./sizes { is_unit, size_length, size_name }
 import ./symbols { is_mark }
-import ./tokens { Token, amounts_among, text_of, tokens_of, trimmed }
+import ./tokens { Token, amounts_among, starts_with_amount, text_of, tokens_of, trimmed }
 
 // Prices that stand together, in the tokens `from..to`. `sizes` is empty unless each is labeled,
 // and `labels` has the position of each token that's part of a size.
@@ -63,7 +64,7 @@ fn typed_price(price: Price) -> Text {
 pub fn find_run(tokens: [Token]) -> Run? {
   var runs = List<Run>()
   for from in 0..tokens.size {
-    if run_at(tokens, from) is some(run) { runs.push(run) }
+    if (run_at(tokens, from) else dotted_run(tokens, from)) is some(run) { runs.push(run) }
   }
 
   if runs.first_where(run => tokens[run.from].is_apart()) is some(run) {
@@ -82,6 +83,48 @@ pub fn find_run(tokens: [Token]) -> Run? {
   }
 
   none
+}
+
+// The prices that a dotted line leads straight to at `from`, whatever follows them.
+pub fn dotted_run(tokens: [Token], from: Size) -> Run? {
+  if tokens[from].gap != :leader or starts_with_quantity(tokens[from..]) { return none }
+  plain_runs(tokens, from).last()
+}
+
+// Whether a dotted line leads to a price that can't be read, such as "12.5O" or "$25pp".
+pub fn is_dotted_slip(token: Token) -> Bool {
+  token.gap == :leader
+    and token.kind is :word
+    and starts_with_amount(token.text)
+    and (has_sign(token) or token.text.ends_with("O") or token.text.ends_with("pp"))
+}
+
+// As in "6 pcs", "1/2 lb" and "0,75 l", but not "$12 lb" or "12.50 lb".
+fn starts_with_quantity(tokens: [Token]) -> Bool {
+  if has_sign(tokens[0]) { return false }
+  if not tokens[0].is_bare_number() and tokens.get(1)?.text == "l" { return true }
+  is_fraction = tokens is [_, Token { kind: :slash, .. }, _, ..] and starts_with_unit(tokens[3..])
+  not has_cents(tokens[0]) and (is_fraction or starts_with_count(tokens))
+}
+
+fn has_cents(token: Token) -> Bool {
+  split_at_decimal_mark(token.text.trim_suffix(".")).1?.size == 2
+}
+
+// Whether a line has a price besides its `run`, where a dotted line leads straight to either. A
+// number among words is a price if it has a sign, or has cents and isn't a measure.
+pub fn has_rival_price(tokens: [Token], run: Run) -> Bool {
+  dotted = List
+    .filled_by(tokens.size, at => at)
+    .filter(at => dotted_run(tokens, at) is not none or is_dotted_slip(tokens[at]))
+  not dotted.is_empty() and any at in 0..tokens.size {
+    (token, after) = (tokens[at], tokens[at + 1..])
+    is_measure = starts_with_unit(after) or after.first()?.is_one_of("l kg") == true
+
+    // A dish may be numbered, as in "1.10 Larb".
+    is_money = has_sign(token) or (at > 0 and has_cents(token) and not is_measure)
+    (dotted.has(at) or (token.is_price() and is_money)) and not (run.from <= at < run.to)
+  }
 }
 
 // As in "6 pieces" and "3 for 10", but not "30 for 2".
@@ -233,7 +276,7 @@ pub fn sized_run(tokens: [Token], from: Size) -> Run? {
 
 fn labeled_run(tokens: [Token], from: Size) -> Run? {
   if sized_run(tokens, from) is some(run) { return run }
-  if from == 0 or not tokens[from].is_apart() { return none }
+  if from == 0 or not tokens[from].is_apart() or is_dotted_slip(tokens[from]) { return none }
 
   // Any short labels will do after a gap, as in "Fried rice ... tofu 11 / shrimp 13".
   free = labels_first(tokens, from, short_label_length)

@@ -66,7 +66,7 @@ fn name_remark_length(before: [Token], rest: [Token]) -> Size? {
   if is_past_prices or is_lone_number(rest) { none } else { remark_length(rest) }
 }
 
-fn has_sign(token: Token) -> Bool {
+pub fn has_sign(token: Token) -> Bool {
   token.is_surcharge()
     or token.text.contains("¢")
     or (token.is_price() and read_pence(token.text) is not none)
