@@ -36,7 +36,7 @@ fn reads_as_extras(tokens: [Token]) -> Bool {
   if is_priced_by_surcharge(tokens) { return true }
   words = tokens.filter(token => token.kind is not :open and not token.is_separator())
   [first, second, ..] = words[..] else return false
-  at = words.find_where(token => token.is_price()) else return false
+  at = words.find_where(token => token.is_price() or token.kind is :count(_)) else return false
   if words[at].has_plus_sign() or first.has_plus_sign() { return true }
   if at == 0 { return second.is_one_of("extra more") }
   first.is_one_of(openers)

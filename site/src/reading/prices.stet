@@ -130,8 +130,12 @@ pub fn has_rival_price(tokens: [Token], run: Run) -> Bool {
 // As in "6 pieces" and "3 for 10", but not "30 for 2".
 fn starts_with_count(tokens: [Token]) -> Bool {
   match tokens {
-    [Token { kind: :amount(count), .. }, link, Token { kind: :amount(price), .. }, ..]
-      if link.is_one_of("for") => count < price
+    [
+      Token { kind: :amount(count) | :count(count), .. },
+      link,
+      Token { kind: :amount(price), .. },
+      ..,
+    ] if link.is_one_of("for") => count < price
     else => starts_with_unit(tokens[1..])
   }
 }
@@ -227,6 +231,7 @@ fn starts_clause(tokens: [Token], at: Size) -> Bool {
 // in "3 for 10".
 fn could_be_price(tokens: [Token], at: Size) -> Bool {
   (before, number) = (tokens[at - 1], tokens[at])
+  if number.kind is :count(_) { return false }
   if at >= 2 and before.is_one_of("for") and starts_with_count(tokens[at - 2..]) { return true }
   ends_name = before.kind is :word | :symbols(_) | :close
     and (before.is_denial()

@@ -12,6 +12,8 @@ pub type Gap = joined | space | wide | leader
 pub type Kind =
   | word
   | amount(Cents)
+  // A number that's known not to be a price, and what it would be as one.
+  | count(Cents)
   | market
   | symbols(List<Text>)
   | dash
