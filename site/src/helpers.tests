@@ -115,6 +115,13 @@ pub fn kept(draft: Draft) -> Draft {
   after
 }
 
+// A menu's text once every price has gone up by 5 percent, to .50 or .95, and that's been kept.
+pub fn kept_with_all(menu: Str) -> Text {
+  var draft = typed(menu)
+  draft.choose(draft.outline().entries.map(entry => entry.spot), true)
+  kept(draft).text()
+}
+
 // The numbers that differ between two texts, such as ("9", "9.50"). Nothing else may.
 pub fn changed_numbers(before: Str, after: Str) -> List<(Text, Text)> {
   (was, now) = (numbers_apart(before), numbers_apart(after))

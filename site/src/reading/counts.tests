@@ -1,11 +1,4 @@
-import ../helpers { kept, read, shown, typed, verdicts }
-
-// Everything goes up by 5 percent, to .50 or .95.
-fn raised_text(menu: Str) -> Text {
-  var draft = typed(menu)
-  draft.choose(draft.outline().entries.map(entry => entry.spot), true)
-  kept(draft).text()
-}
+import ../helpers { kept_with_all, read, shown, typed, verdicts }
 
 test "how many come in an order isn't a price" {
   menu = """
@@ -29,7 +22,7 @@ test "how many come in an order isn't a price" {
     "Pork, 8",
     "Fries, 4 - per order",
   ]
-  expect raised_text(menu)
+  expect kept_with_all(menu)
     == menu.replace("$12", "$12.95").replace("$8", "$8.50").replace("4 per", "4.50 per")
 }
 
@@ -37,7 +30,7 @@ test "nor is how few or how many can be ordered" {
   menu = "Lotus\n\nSET MEALS\nBanquet ..... $25 pp (min 2)\nPizza ..... $12\nAdd any 2 toppings $3"
   expect shown(menu)
     == ["# SET MEALS", "Banquet, 25 - pp (min 2)", "Pizza, 12", "+ Add any 2 toppings, 3"]
-  expect raised_text(menu)
+  expect kept_with_all(menu)
     == menu.replace("$25", "$26.50").replace("$12", "$12.95").replace("$3", "$3.50")
 }
 
