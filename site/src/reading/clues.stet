@@ -6,6 +6,7 @@ import ./legend { read_legend }
 import ./prices { number_after_name, read_asking }
 import ./scans { Scan }
 import ./sizes { known_sizes }
+import ./symbols { is_mark }
 import ./tokens { trimmed }
 
 // These name a section, and may also name a dish.
@@ -30,7 +31,16 @@ pub fn names_section(scan: Scan) -> Bool {
   last = name.words().list().last() else return false
   is_known = section_words.words().any(word => word.equals_no_case_ascii(last))
   is_known
+    and not prices_lunch_and_dinner(scan)
     and (last == name or (scan.is_set_apart() and scan.is_in_title_case() and not scan.has_price()))
+}
+
+// In "Lunch $10 / Dinner $14", the two words are sizes.
+fn prices_lunch_and_dinner(scan: Scan) -> Bool {
+  words = scan.tokens.filter(token => token.kind is :word and not is_mark(token))
+  words.size == 2
+    and ["lunch", "dinner"].all(meal => words.any(word => word.is_one_of(meal)))
+    and scan.tokens.count(token => token.is_price()) >= 2
 }
 
 // Whether a name is followed by something like "all served with rice", "all 12" or "cup/bowl".
