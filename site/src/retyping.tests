@@ -147,3 +147,50 @@ test "a dish that's typed at the start of a line, before Enter, takes none of it
   expect dishes(tab) == ["Spring Rolls 7", "Soup 5", "Satay 9 Contains nuts", "Wings 10"]
   expect notices(tab) == []
 }
+
+// Puts the caret in the text, after the first `before` on the line that starts with it.
+fn click_after(tab: BrowserTab, before: Str) {
+  go_to(tab, "Paste")
+  line = tab.value("Your menu").lines().find_where(it => it.starts_with(before))
+    else panic("it's in the text")
+  tab.press_in("Your menu", "control+home")
+  for _ in 0..line { tab.press("down") }
+  for _ in 0..before.size { tab.press("right") }
+}
+
+test "a dish keeps its price when its line is split and joined, and stays out if it's left out" {
+  set_time_limit(120s)
+  duck = "Duck Curry - pineapple and basil"
+  menu = "Lotus\n\nCURRIES - all $14\nGreen Curry\n{duck}\nRed Curry"
+  tab = open_at("Dishes", menu)
+  tab.type("Price of Duck Curry", "18")
+  click_after(tab, "Duck Curry")
+  for (key, text) in [("enter", menu.replace("Curry -", "Curry\n -")), ("backspace", menu)] {
+    tab.press(key)
+    expect tab.value("Your menu") == text
+    expect dishes(tab) == ["Green Curry $14", "Duck Curry $18 pineapple and basil", "Red Curry $14"]
+  }
+
+  go_to(tab, "Sections")
+  tab.type("What is “{duck}”?", "Leave out")
+  click_after(tab, "Duck Curry")
+  tab.press("enter")
+  expect dishes(tab) == ["Green Curry $14", "Red Curry $14"]
+}
+
+test "a typed new price stays when its dish's description goes to the next line" {
+  set_time_limit(120s)
+  tab = open_at(
+    "Raise",
+    "Lotus\n\nSTARTERS\nEgg Roll ..... 1.95 - pork and cabbage\nSatay ..... 9.50",
+  )
+  tab.click("Choose all")
+  tab.type("New price of Egg Roll", "2.10")
+  click_after(tab, "Egg Roll ..... 1.95")
+  tab.press("enter")
+  expect dishes(tab) == ["Egg Roll 2.10 pork and cabbage", "Satay 10.50"]
+  go_to(tab, "Download")
+  tab.click("Download the price changes")
+  expect tab.downloads()[0].text().lines()[1..]
+    == ["STARTERS,Egg Roll,,1.95,2.10,0.15", "STARTERS,Satay,,9.50,10.50,1.00"]
+}
