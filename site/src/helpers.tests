@@ -1,5 +1,5 @@
 import test_tabs { BrowserTab, css, open_tab }
-import ./conversion { card_for, menu_of }
+import ./conversion { card_for, card_of, menu_of }
 import ./draft { Draft }
 import ./keeping { diners_page, keep_prices, undone }
 import ./reading/outline { Outline }
@@ -69,9 +69,11 @@ pub fn listed(menu: Str) -> List<Text> {
 }
 
 // All that's on such a card under its title, line by line. Nothing may be held.
-pub fn shown(menu: Str) -> List<Text> {
-  expect not verdicts(typed(menu)).any(verdict => verdict.ends_with(" held"))
-  card = card_for(menu)
+pub fn shown(menu: Str) -> List<Text> { shown_in(typed(menu)) }
+
+pub fn shown_in(draft: Draft) -> List<Text> {
+  expect not verdicts(draft).any(verdict => verdict.ends_with(" held"))
+  card = card_of(draft.outline(), draft)
   courses = card.courses.flat_map(course => {
     heading = "# {course.name}{if course.note == "" { "" } else { " - {course.note}" }}"
     plates = course.plates.flat_map(
