@@ -16,6 +16,7 @@ import ./reading/notation { Notation }
 import ./reading/outline { Entry, Outline, outline_of }
 import ./reading/roles { Role, roles_of }
 import ./reading/scans { Line, scan }
+import ./reflowing { Reflow, first_on, is_nameless, is_part_of, joined_from, reflow_to }
 import ./rules/marks { Mark }
 import ./rules/menu { Price, Spot }
 import ./rules/raise { Raise }
@@ -99,13 +100,27 @@ pub fn Draft.retype(edit self, text: Str, known: read Outline? = none) {
     texts.insert(at, "")
     @follow_text(texts)
     @follow_text(typed)
+  } else if @unjoined(typed) is some(texts) {
+    // Go back, and do it as if she had typed the dash before she joined the lines.
+    @follow_text(texts, known: known)
+    @follow_text(typed)
   } else {
     @follow_text(typed, known: known)
   }
 }
 
+// Joining "Pho" and "with beef" changes the dish's name until she parts the words. If that may be
+// the change, this gives the text with the two lines apart again.
+fn Draft.unjoined(self, typed: [Text]) -> List<Text>? {
+  if @deleted.is_empty() { return none }
+  at = try only_change(typed, texts_of(@lines))
+  if @lines_with_work().has(@lines[at].id) { return none }
+  typed[..at] + (try joined_from(@lines[at].text, typed[at], @deleted)) + typed[at + 1..]
+}
+
 fn Draft.follow_text(edit self, typed: [Text], known: read Outline? = none) {
-  if not @has_work_to_follow() {
+  reflow = @reflow_of_work(typed)
+  if reflow is none and not @has_work_to_follow() {
     _ = @follow_pushed(typed, Map())
     _ = @replace_lines(typed)
     return
@@ -115,10 +130,16 @@ fn Draft.follow_text(edit self, typed: [Text], known: read Outline? = none) {
   var prices = @chosen_prices(before)
   is_pushing = @follow_pushed(typed, prices)
   @strays = @gifts(before)
-  retyped = @replace_lines(typed)
+  retyped = if reflow is some(it) {
+    @reflow_lines(it, typed, before)
+  } else {
+    @replace_lines(typed)
+  }
 
   after = @outline()
-  @follow_extras(moves_between(before, after), edit prices)
+  moves = reflow.map(it => it.moves(before, after, @lines)) else moves_between(before, after)
+  if reflow is not none { @settle_pushed(moves.spots.keys()) }
+  @follow_extras(moves, edit prices)
   now = prices_in(after)
   @follow_prices(prices, now, retyped)
   @strays = strays_among(@strays, @holders(after))
@@ -129,6 +150,73 @@ fn Draft.follow_text(edit self, typed: [Text], known: read Outline? = none) {
       it => it.spot.line == pushed.line.id and prices.get(it.spot) == now.get(it.spot)
     )
   }
+}
+
+// The change, if it splits or joins lines that she has worked on.
+fn Draft.reflow_of_work(self, typed: [Text]) -> Reflow? {
+  reflow = try reflow_to(typed, @lines)
+  worked_on = @lines_with_work()
+  if reflow.was.any(line => worked_on.has(line.id)) { reflow } else { none }
+}
+
+// Replaces the lines. One that had work passes its id to the one that's read as it was, if any is.
+fn Draft.reflow_lines(edit self, reflow: Reflow, typed: [Text], before: Outline) -> Set<Int> {
+  first = reflow.was.first_where(line => not line.text.is_blank()) else panic("it has words")
+  if @roles.get(first.id) is some(role) and is_nameless(role) {
+    return @reflow_nameless(reflow, typed, first, role)
+  }
+
+  worked_on = @lines_with_work()
+  for line in reflow.was.filter(it => worked_on.has(it.id)) {
+    name = first_on(line, before) else continue
+    for text in reflow.now.filter(it => not it.is_blank()) {
+      var tried = copy self
+      retyped = tried.replace_lines_with(Line { ..line, text }, typed)
+      if first_on(line, tried.outline()) == name {
+        self = tried
+        return retyped
+      }
+    }
+  }
+
+  @replace_lines(typed)
+}
+
+// The `role` that she chose for the `first` line, such as "Leave out", goes to each piece of it.
+fn Draft.reflow_nameless(
+  edit self,
+  reflow: Reflow,
+  typed: [Text],
+  first: Line,
+  role: Role,
+) -> Set<Int> {
+  // Anything else that's joined to it is given the role that it had, to have again if they're
+  // parted.
+  scans = scan(@lines, @roles)
+  for at, had in roles_of(scans, @roles) {
+    line = scans[at].line
+    if line.id == first.id or not reflow.was.has(line) { continue }
+    if is_part_of(had, role) { _ = @roles.swap_remove(line.id) } else { @roles[line.id] = had }
+  }
+
+  text = reflow.now.first_where(it => not it.is_blank()) else panic("it has words")
+  retyped = @replace_lines_with(Line { ..first, text }, typed)
+  for line in reflow.made(@lines) {
+    if not line.text.is_blank() and is_part_of(@roles.get(line.id) else role, role) {
+      @roles[line.id] = role
+    }
+  }
+
+  retyped
+}
+
+// Replaces the lines, given what one of them has become.
+fn Draft.replace_lines_with(edit self, changed: Line, typed: [Text]) -> Set<Int> {
+  for edit line in @lines {
+    if line.id == changed.id { line.text = changed.text }
+  }
+
+  @replace_lines(typed)
 }
 
 // Returns whether the change is only to what's in front of a line.

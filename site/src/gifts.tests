@@ -110,7 +110,15 @@ const edits: List<Text> = [
   "Add rice 2, sauce 1",
 ]
 
-type Edit = change(u8, u8) | insert(u8, u8) | delete(u8) | move(u8, u8) | give(u8) | dismiss
+type Edit =
+  | change(u8, u8)
+  | insert(u8, u8)
+  | delete(u8)
+  | move(u8, u8)
+  | split(u8, u8)
+  | join(u8)
+  | give(u8)
+  | dismiss
 
 fn Draft.edited(self, edit_made: Edit) -> Text {
   var lines = @lines.map(line => line.text)
@@ -121,6 +129,15 @@ fn Draft.edited(self, edit_made: Edit) -> Text {
     :move(at, to) => {
       line = lines.remove(at % @lines.size)
       lines.insert(to % @lines.size, line)
+    }
+    :split(at, place) => {
+      line = lines.remove(at % @lines.size)
+      cut = place % (line.size + 1)
+      lines.insert(at % @lines.size, "{line[..cut]}\n{line[cut..]}")
+    }
+    :join(at) if lines.size > 1 => {
+      line = lines.remove(1 + at % (@lines.size - 1))
+      lines[at % (@lines.size - 1)].add(line)
     }
     else => {}
   }

@@ -50,7 +50,7 @@ fn places_of(lines: [Text], landmarks: Set<Text>) -> List<Place> {
 }
 
 // How many lines are the same at the start, and then how many at the end.
-fn unchanged_ends(lines: [Place], typed: [Place]) -> (Size, Size) {
+pub fn unchanged_ends<T: Equal>(lines: [T], typed: [T]) -> (Size, Size) {
   most = min(lines.size, typed.size)
   var start: Size = 0, end: Size = 0
   while start < most and lines[start] == typed[start] { start += 1 }
@@ -62,7 +62,7 @@ fn unchanged_ends(lines: [Place], typed: [Place]) -> (Size, Size) {
 }
 
 // Gives each line that has no source yet the first one that's free and just like it.
-fn pair_up<T: Key + Copy + Owned>(edit sources: [Size?], typed: [T], earlier: [T]) {
+pub fn pair_up<T: Key + Copy + Owned>(edit sources: [Size?], typed: [T], earlier: [T]) {
   taken = Set.of(sources.filter_map(source => source))
   var free = Map<T, List<Size>>()
   for at, line in reverse earlier {

@@ -61,8 +61,7 @@ fn expect_work_kept(before: Draft, after: Draft) {
     if entry.fields.symbols == was.fields.symbols { expect item.symbols == given.symbols }
     expect after.raise.chosen.has(entry.spot) == (entry.fields.price == was.fields.price)
     if entry.fields.price == was.fields.price {
-      expect (item.name, item.asking, item.new_asking)
-        == (item.name, given.asking, given.new_asking)
+      expect (item.asking, item.new_asking) == (given.asking, given.new_asking)
     }
   }
 }
