@@ -16,7 +16,9 @@ import ./reading/notation { Notation }
 import ./reading/outline { Entry, Outline, outline_of }
 import ./reading/roles { Role, roles_of }
 import ./reading/scans { Line, scan }
-import ./reflowing { Reflow, first_on, is_nameless, is_part_of, joined_from, reflow_to }
+import ./reflowing {
+  Reflow, first_on, is_part_of, joined_from, made_by, moves_in, reflowed, reflows_to,
+}
 import ./rules/marks { Mark }
 import ./rules/menu { Price, Spot }
 import ./rules/raise { Raise }
@@ -102,11 +104,21 @@ pub fn Draft.retype(edit self, text: Str, known: read Outline? = none) {
     @follow_text(typed)
   } else if @unjoined(typed) is some(texts) {
     // Go back, and do it as if she had typed the dash before she joined the lines.
-    @follow_text(texts, known: known)
-    @follow_text(typed)
+    @follow_breaks(texts, known: known)
+    @follow_breaks(typed)
   } else {
-    @follow_text(typed, known: known)
+    @follow_breaks(typed, known: known)
   }
+}
+
+// Follows the lines with work that she has split or joined, and then any other change.
+fn Draft.follow_breaks(edit self, typed: [Text], known: read Outline? = none) {
+  worked_on = @lines_with_work()
+  reflows = reflows_to(typed, @lines).filter(it => it.was.any(line => worked_on.has(line.id)))
+  if reflows.is_empty() { return @follow_text(typed, known: known) }
+  texts = reflowed(@lines, reflows)
+  @follow_text(texts, known: known, reflows: reflows)
+  if texts != typed { @follow_text(typed) }
 }
 
 // Joining "Pho" and "with beef" changes the dish's name until she parts the words. If that may be
@@ -118,9 +130,14 @@ fn Draft.unjoined(self, typed: [Text]) -> List<Text>? {
   typed[..at] + (try joined_from(@lines[at].text, typed[at], @deleted)) + typed[at + 1..]
 }
 
-fn Draft.follow_text(edit self, typed: [Text], known: read Outline? = none) {
-  reflow = @reflow_of_work(typed)
-  if reflow is none and not @has_work_to_follow() {
+// If there are `reflows`, they're the whole change.
+fn Draft.follow_text(
+  edit self,
+  typed: [Text],
+  known: read Outline? = none,
+  reflows: [Reflow] = [],
+) {
+  if reflows.is_empty() and not @has_work_to_follow() {
     _ = @follow_pushed(typed, Map())
     _ = @replace_lines(typed)
     return
@@ -130,15 +147,17 @@ fn Draft.follow_text(edit self, typed: [Text], known: read Outline? = none) {
   var prices = @chosen_prices(before)
   is_pushing = @follow_pushed(typed, prices)
   @strays = @gifts(before)
-  retyped = if reflow is some(it) {
-    @reflow_lines(it, typed, before)
-  } else {
-    @replace_lines(typed)
-  }
+  heirs = @heirs_in(reflows, typed, before)
+  retyped = @hand_down(heirs, reflows, typed)
 
   after = @outline()
-  moves = reflow.map(it => it.moves(before, after, @lines)) else moves_between(before, after)
-  if reflow is not none { @settle_pushed(moves.spots.keys()) }
+  moves = if reflows.is_empty() {
+    moves_between(before, after)
+  } else {
+    moves_in(reflows, before, after, @lines)
+  }
+
+  if not reflows.is_empty() { @settle_pushed(moves.spots.keys()) }
   @follow_extras(moves, edit prices)
   now = prices_in(after)
   @follow_prices(prices, now, retyped)
@@ -152,71 +171,72 @@ fn Draft.follow_text(edit self, typed: [Text], known: read Outline? = none) {
   }
 }
 
-// The change, if it splits or joins lines that she has worked on.
-fn Draft.reflow_of_work(self, typed: [Text]) -> Reflow? {
-  reflow = try reflow_to(typed, @lines)
+// The lines that keep their ids through the `reflows`, with their new texts. One that has a name
+// has to be read under it still, so its heirs are tried in turn. Reading is slow, so each turn
+// tries one for every reflow.
+fn Draft.heirs_in(self, reflows: [Reflow], typed: [Text], before: Outline) -> List<Line> {
   worked_on = @lines_with_work()
-  if reflow.was.any(line => worked_on.has(line.id)) { reflow } else { none }
-}
-
-// Replaces the lines. One that had work passes its id to the one that's read as it was, if any is.
-fn Draft.reflow_lines(edit self, reflow: Reflow, typed: [Text], before: Outline) -> Set<Int> {
-  first = reflow.was.first_where(line => not line.text.is_blank()) else panic("it has words")
-  if @roles.get(first.id) is some(role) and is_nameless(role) {
-    return @reflow_nameless(reflow, typed, first, role)
-  }
-
-  worked_on = @lines_with_work()
-  for line in reflow.was.filter(it => worked_on.has(it.id)) {
-    name = first_on(line, before) else continue
-    for text in reflow.now.filter(it => not it.is_blank()) {
-      var tried = copy self
-      retyped = tried.replace_lines_with(Line { ..line, text }, typed)
-      if first_on(line, tried.outline()) == name {
-        self = tried
-        return retyped
-      }
+  var heirs = List<Line>(), unsettled = List<List<Line>>()
+  for reflow in reflows {
+    lines = reflow.heirs(worked_on)
+    if reflow.shared_role(@roles) is not none {
+      heirs.push(lines[0])
+    } else {
+      unsettled.push(lines.filter(line => first_on(line, before) is not none))
     }
   }
 
-  @replace_lines(typed)
-}
-
-// The `role` that she chose for the `first` line, such as "Leave out", goes to each piece of it.
-fn Draft.reflow_nameless(
-  edit self,
-  reflow: Reflow,
-  typed: [Text],
-  first: Line,
-  role: Role,
-) -> Set<Int> {
-  // Anything else that's joined to it is given the role that it had, to have again if they're
-  // parted.
-  scans = scan(@lines, @roles)
-  for at, had in roles_of(scans, @roles) {
-    line = scans[at].line
-    if line.id == first.id or not reflow.was.has(line) { continue }
-    if is_part_of(had, role) { _ = @roles.swap_remove(line.id) } else { @roles[line.id] = had }
+  for turn in 0..(unsettled.map(lines => lines.size).max() else 0) {
+    tries = unsettled.filter_map(lines => lines.get(turn))
+    if tries.is_empty() { break }
+    var tried = copy self
+    heirs.extend(tries)
+    _ = tried.hand_down(heirs, reflows, typed)
+    after = tried.outline()
+    missed = tries.filter(line => first_on(line, after) != first_on(line, before))
+    heirs.retain(line => not missed.has(line))
+    unsettled.retain(lines => lines.any(line => missed.has(line)))
   }
 
-  text = reflow.now.first_where(it => not it.is_blank()) else panic("it has words")
-  retyped = @replace_lines_with(Line { ..first, text }, typed)
-  for line in reflow.made(@lines) {
-    if not line.text.is_blank() and is_part_of(@roles.get(line.id) else role, role) {
-      @roles[line.id] = role
+  heirs
+}
+
+// Replaces the lines, given what the `heirs` have become. A role such as "Leave out" goes to each
+// piece of its line.
+fn Draft.hand_down(edit self, heirs: [Line], reflows: [Reflow], typed: [Text]) -> Set<Int> {
+  shared_roles = reflows.map(it => it.shared_role(@roles))
+  @remember_roles(reflows)
+  for edit line in @lines {
+    line.text = heirs.first_where(it => it.id == line.id)?.text else continue
+  }
+
+  retyped = @replace_lines(typed)
+  for index, made in made_by(reflows, @lines) {
+    role = shared_roles[index] else continue
+    for line in made {
+      if not line.text.is_blank() and is_part_of(@roles.get(line.id) else role, role) {
+        @roles[line.id] = role
+      }
     }
   }
 
   retyped
 }
 
-// Replaces the lines, given what one of them has become.
-fn Draft.replace_lines_with(edit self, changed: Line, typed: [Text]) -> Set<Int> {
-  for edit line in @lines {
-    if line.id == changed.id { line.text = changed.text }
+// A dish that's joined to a line such as one that's left out is given the role that it had, so that
+// it isn't taken for a piece of that line if they're parted again. A real piece needs none.
+fn Draft.remember_roles(edit self, reflows: [Reflow]) {
+  joins = reflows.filter(it => it.was.size > 1 and it.shared_role(@roles) is not none)
+  if joins.is_empty() { return }
+  scans = scan(@lines, @roles)
+  roles = roles_of(scans, @roles)
+  for join in joins {
+    whole = join.shared_role(@roles) else panic("it has one")
+    for line in join.was.filter(it => not it.text.is_blank())[1..] {
+      had = roles[scans.find_where(it => it.line.id == line.id) else continue]
+      if is_part_of(had, whole) { _ = @roles.swap_remove(line.id) } else { @roles[line.id] = had }
+    }
   }
-
-  @replace_lines(typed)
 }
 
 // Returns whether the change is only to what's in front of a line.

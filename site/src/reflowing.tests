@@ -95,6 +95,20 @@ test "so it is whichever lines are joined, and whatever takes the place of the b
   expect_work_kept_through([spliced(at, at + 1, each("", " ", " - "))])
 }
 
+test "so it is when a paste does several of these at once, among other changes" {
+  changes = [
+    ("Duck Curry -", "Duck Curry\n-"),
+    ("Massaman\n", "Massaman: "),
+    ("1.95 - ", "1.95\n  "),
+    ("12 (add bacon 2)", "12\n  add bacon 2"),
+    ("Lotus", "Lotus Cafe\nOpen daily"),
+  ]
+
+  var versions: List<Text> = [lotus]
+  for (from, to) in changes { versions.push(versions[versions.size - 1].replace(from, to)) }
+  expect_work_kept_through(each(versions, versions[versions.size - 1..].list()))
+}
+
 test "a dish whose description runs into its name has its work once she has parted the two" {
   keys = each(["", " ", " -", " - "], ["", ":", ": "], ["", "\t"])
   expect_work_kept_through(keys.map(between => lotus.replace("Massaman\n", "Massaman{between}")))
