@@ -70,6 +70,10 @@ test "symbols after a name's brackets are the dish's, and none in a description 
   expect read_dish(tokens_of("{name} - {remark}{marks}{about}{price}")).symbols == ""
 }
 
+test "a sign after the price's brackets is the dish's" {
+  expect parts("Wings ..... 8 (4 pcs)†") == "Wings|†|4 pcs|8|"
+}
+
 test "a price that can't be read is kept, so that it isn't taken for a blank" {
   expect parts("Duck ..... 18.5O") == "Duck|||18.5O|"
   expect parts("Duck $18.555") == "Duck|||$18.555|"
