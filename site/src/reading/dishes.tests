@@ -74,6 +74,27 @@ test "a sign after the price's brackets is the dish's" {
   expect parts("Wings ..... 8 (4 pcs)†") == "Wings|†|4 pcs|8|"
 }
 
+test "signs that end the line after the price's brackets are read as they are straight after it" {
+  line = each("Wings ..... 8_", "Wings - hot $8/$12_", "Wings sm 8 lg 12_", "Wings 8*_")
+  brackets =
+    each(" (4 pcs)", "(6)", " [serves 2]", " (4 pcs) (with rice)", " (not GF)", " (V) (hot)")
+  signs = each("†", " †", "†^", " 🌶️", " (†)")
+  (after, before) = (line.replace("_", "{brackets}{signs}"), line.replace("_", "{signs}{brackets}"))
+  (dish, meant) = (read_dish(tokens_of(after)), read_dish(tokens_of(before)))
+  expect read_symbols(dish.symbols).sorted() == read_symbols(meant.symbols).sorted()
+  expect (dish.name, dish.description, dish.price) == (meant.name, meant.description, meant.price)
+}
+
+test "so is one after brackets that are around the price" {
+  expect parts("Wings ($8)†") == "Wings|†||8|"
+  expect parts("Wings ($8 each)†") == "Wings|†|each|8|"
+}
+
+test "letters there mark nothing, and nor does a sign that's among other words" {
+  ending = each("(4 pcs) (V)", "(4 pcs) GF", "(4 pcs)† with dip", "with rice (white)†", "- (hot)†")
+  expect read_dish(tokens_of("Wings ..... 8 {ending}")).symbols == ""
+}
+
 test "a price that can't be read is kept, so that it isn't taken for a blank" {
   expect parts("Duck ..... 18.5O") == "Duck|||18.5O|"
   expect parts("Duck $18.555") == "Duck|||$18.555|"
