@@ -7,17 +7,18 @@ import ./prices { as_typed, find_run, has_rival_price, is_dotted_slip, run_at }
 import ./sizes { is_size }
 import ./surcharges { hints_at_surcharge }
 import ./symbols {
-  choice_in, is_hedged, is_lettered, is_mark, is_mark_after_name, is_of_words, leading_marks,
-  qualifies_marks,
+  choice_in, is_hedged, is_lettered, is_mark, is_sign, is_mark_after_name, is_of_words,
+  leading_marks, qualifies_marks,
 }
 import ./times { is_part_of_hours }
 import ./tokens { Gap, Token, bracket_length, starts_with_amount, text_of, tokens_of, trimmed }
 
 const joining_words = "and with in of de la al con"
 
-pub fn read_dish(tokens: [Token]) -> Fields {
-  (from, to, prices) = split_at_price(tokens)
+pub fn read_dish(line: [Token]) -> Fields {
+  (from, to, prices) = split_at_price(line)
   var dish = prices
+  tokens = line[..(closing_signs(line, from, to) else line.size)]
   (before, after) = (tokens[..from], tokens[to..words_end(tokens, from, to)])
 
   name_size = name_length(before)
@@ -31,7 +32,23 @@ pub fn read_dish(tokens: [Token]) -> Fields {
   (last_marks, last_words) = split_off_marks(after, false)
   for token in last_marks { add_last_symbols(edit dish, token) }
   append(edit dish.description, ", ", after_price(last_words))
+  for token in line[tokens.size..] { add_symbols(edit dish, token) }
   dish
+}
+
+// Where the signs start that follow the price's brackets and end the line, as in "8 (4 pcs)†" and
+// "($8)†". The prices are in the tokens `from..to`.
+fn closing_signs(line: [Token], from: Size, to: Size) -> Size? {
+  end = 1 + try line.find_last_where(token => not is_sign(token) and not token.is_separator())
+  if end <= to or end == line.size or not is_sign(line[end]) { return none }
+  if from > 0 and bracket_length(line[from - 1..]) == end - from + 1 { return end }
+
+  var at = to
+  while at < end {
+    at += if line[at].kind is :symbols(_) { 1 } else { try bracket_length(line[at..]) }
+  }
+
+  end
 }
 
 // The closing bracket in "Duck ($3 extra)" goes with the price, as the opening one does.
