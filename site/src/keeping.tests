@@ -1,6 +1,6 @@
 import ./by_hand { to_change_by_hand }
 import ./output/money { Money }
-import ./helpers { changed_numbers, kept, raised, read, spot_named, typed, verdicts }
+import ./helpers { changed_numbers, kept, kept_with_all, raised, read, spot_named, typed, verdicts }
 import ./reading/amounts { read_amount }
 import ./reading/fields { Field }
 import ./reading/roles { Role }
@@ -57,6 +57,11 @@ test "each price is written in her way, where the old one stands" {
   )
   draft = kept(raised(lotus(before), cents))
   expect draft.text() == lotus(after) and draft.corrections == []
+}
+
+test "the dash that stands for no cents goes when there are some" {
+  menu = lotus("SIDES / Wings ..... 8 (4 pcs)† / Pie ..... 4,- /  / † = contains nuts")
+  expect kept_with_all(menu) == menu.replace("8", "8.50").replace("4,-", "4.50")
 }
 
 test "no other number changes, and what's held changes and stays held" {
