@@ -64,6 +64,27 @@ test "the dash that stands for no cents goes when there are some" {
   expect kept_with_all(menu) == menu.replace("8", "8.50").replace("4,-", "4.50")
 }
 
+// The @ is an amount, and the _ is what follows its figures.
+const dashed_prices: List<Text> = [
+  "SIDES / Pie ..... @_",
+  "SIDES / Pie @_ - with cream",
+  "SIDES / Pie ..... € @_†",
+  "SIDES / Pie ..... @_ €",
+  "SIDES / 1.- Pie ..... @_ (2 pcs)",
+  "SIDES / Rice ... 0 / Pie / @_",
+  "SIDES - all @_ / Pie",
+  "SIDES (cup/bowl) / Soup ..... @_/@_",
+  "SIDES / Soup ..... sm @_ lg @_",
+  "SIDES / Pie ..... @_ / add cream @_, nuts @_",
+]
+
+test "wherever a price has that dash, it stays with a whole price and goes with any other" {
+  (menu, dash) = (lotus(each(dashed_prices)), each(",-", ".-", ",–", ",--"))
+  (was, cents, now) = each(("4_", 100, "5_"), ("4_", 50, "4.50"), ("4.50_", 25, "4.75"))
+  draft = kept(raised(menu.replace("@_", was.replace("_", dash)), cents))
+  expect draft.text() == menu.replace("@_", now.replace("_", dash)) and draft.corrections == []
+}
+
 test "no other number changes, and what's held changes and stays held" {
   grill =
     "GRILL / 6. Wings (6) ..... 6 / Steak ..... 20 /   12 oz, or $20 at lunch / Snapper ..... MP"
