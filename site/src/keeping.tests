@@ -70,9 +70,10 @@ const dashed_prices: List<Text> = [
   "SIDES / Pie @_ - with cream",
   "SIDES / Pie ..... € @_†",
   "SIDES / Pie ..... @_ €",
-  "SIDES / 1.- Pie ..... @_ (2 pcs)",
+  "SIDES / 1.- Pie ..... @_ (2 pcs) / 2,- Tart ..... @_",
   "SIDES / Rice ... 0 / Pie / @_",
   "SIDES - all @_ / Pie",
+  "SIDES / Pie (@_) / Tart @_ with cream",
   "SIDES (cup/bowl) / Soup ..... @_/@_",
   "SIDES / Soup ..... sm @_ lg @_",
   "SIDES / Pie ..... @_ / add cream @_, nuts @_",

@@ -1,6 +1,6 @@
 // Writes new prices into the owner's text, in her own way.
 import ./keeping { Repricing }
-import ./reading/amounts { currency_signs, split_at_decimal_mark }
+import ./reading/amounts { currency_signs, no_cents_mark, split_at_decimal_mark }
 import ./reading/outline { Outline }
 import ./reading/remarks { starts_with_unit }
 import ./reading/scans { Line, Scan }
@@ -53,7 +53,10 @@ fn respelled(amount: Str, cents: Cents, prefers_comma: Bool) -> Text {
     }
   }
 
-  "{before}{figure}{after}"
+  // The ",-" of "4,-" says that there are no cents.
+  has_cents = split_at_decimal_mark(figure).1 is not none
+  dash = if has_cents { no_cents_mark(after) else "" } else { "" }
+  "{before}{figure}{after[dash.size..]}"
 }
 
 fn figure_like(number: Str, cents: Cents, prefers_comma: Bool) -> Text {

@@ -1,4 +1,5 @@
 // Reads one amount of money, as people type it.
+import unicode
 import ../rules/menu { Cents }
 
 // A longer number is more likely a phone number or a slip than a price.
@@ -24,6 +25,13 @@ pub fn read_amount(word: Str) -> Cents? {
 
   if whole == "" and fraction is not none { return cents }
   100 * (try whole_number(whole)) + cents
+}
+
+// The ",-" that `text` starts with, which stands for no cents after a number.
+pub fn no_cents_mark(text: Str) -> Str? {
+  if not (text.starts_with(",") or text.starts_with(".")) { return none }
+  dashes = unicode.split_prefix_where(text[1..], c => c is '-' | '–' | '—').0
+  if 1 <= dashes.char_count() <= 2 { text[..1 + dashes.size] } else { none }
 }
 
 // Reads "80p" or "+50p".

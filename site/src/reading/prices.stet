@@ -175,6 +175,7 @@ fn is_all_prices(tokens: [Token]) -> Bool {
 fn is_set_off(tokens: [Token], to: Size) -> Bool {
   next = tokens.get(to) else return true
   if next.kind is :slash and tokens.get(to + 1)?.is_price() is some(true) { return false }
+  if tokens[to - 1].is_dashed() { return true }
   if tokens[to..].all(token => is_mark(token) or token.is_separator()) { return true }
   next.is_apart() or next.is_one_of("each ea per") or not (next.kind is :word or next.is_price())
 }

@@ -1,7 +1,7 @@
 // Cuts a typed line into words, amounts, symbols and punctuation.
 import unicode
 import ../rules/menu { Cents }
-import ./amounts { currency_signs, read_amount, read_pence }
+import ./amounts { currency_signs, no_cents_mark, read_amount, read_pence }
 import ./denials { join_denials }
 import ./notation { Notation }
 import ./sizes { is_size_word }
@@ -53,7 +53,13 @@ pub fn tokens_of(
   loop {
     gap = take_gap(edit rest)
     if rest.is_empty() { return join_denials(tokens, line, start.at) }
-    (size, kind) = first_token(rest, gap, notation)
+    (word_end, kind) = first_token(rest, gap, notation)
+    size = if kind is :amount(_) {
+      amount_size(rest, word_end, tokens.is_empty())
+    } else {
+      word_end
+    }
+
     text = rest[..size]
     origin = Origin { ..start, at: end - rest.size }
     tokens.push(Token { text, kind, gap, origin, is_key_capital: notation.capitals.has(text) })
@@ -125,6 +131,25 @@ fn first_token(text: Str, gap: Gap, notation: Notation) -> (Size, Kind) {
   }
 
   (word.size, kind_of_word(word, gap, notation))
+}
+
+// The size of the amount that `text` starts with. It goes on past `word_end` in "4,-" and "4.- €",
+// but not in the "1.- Tacos" that starts a line.
+fn amount_size(text: Str, word_end: Size, is_first: Bool) -> Size {
+  number = text[..word_end].trim_suffix(".")
+  mark = no_cents_mark(text[number.size..]) else return word_end
+  end = number.size + mark.size
+  after = text[end..]
+  is_before_name = after.trim().first_chars(1).chars.any(unicode.is_upper)
+    or (mark.starts_with(".") and after.chars.any(unicode.is_letter))
+  is_run_on = starts_with_letter(after) or starts_with_digit(after)
+  if (is_first and is_before_name) or is_run_on or not number[number.size - 1].is_digit() {
+    return word_end
+  }
+
+  (spaces, rest) = unicode.split_prefix_where(after, is_space)
+  has_sign = rest.strip_prefix("€") is some(next) and not starts_with_digit(next)
+  if has_sign and spaces.char_count() <= 1 { end + spaces.size + "€".size } else { end }
 }
 
 // Two stars are one symbol, and seldom mean what one star does.
@@ -272,6 +297,11 @@ pub fn Token.is_price(self) -> Bool { @kind is :amount(_) | :market }
 // A whole number with no sign may be a count, or part of a name, as in "Chicken 65".
 pub fn Token.is_bare_number(self) -> Bool {
   not (@is_marked_extra or @is_in_name) and @text.trim_suffix(".").parse_digits(10) is not none
+}
+
+// Whether this is an amount such as "4,-".
+pub fn Token.is_dashed(self) -> Bool {
+  @kind is :amount(_) and @text.chars.any(c => c is '-' | '–' | '—')
 }
 
 pub fn Token.has_plus_sign(self) -> Bool { @is_marked_extra or @text.starts_with("+") }
