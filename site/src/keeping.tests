@@ -86,6 +86,12 @@ test "wherever a price has that dash, it stays with a whole price and goes with 
   expect draft.text() == menu.replace("@_", now.replace("_", dash)) and draft.corrections == []
 }
 
+test "a no-break space beside a currency sign is read as a space, and stays" {
+  menu = lotus("SOUPS / Tom Yum ..... 9,50\u{a0}€ / Pho ..... 8,50\u{a0}€")
+  expect verdicts(typed(menu)) == ["Tom Yum 9.50", "Pho 8.50"]
+  expect kept_with_all(menu) == menu.replace("9,50", "10,50").replace("8,50", "8,95")
+}
+
 test "no other number changes, and what's held changes and stays held" {
   grill =
     "GRILL / 6. Wings (6) ..... 6 / Steak ..... 20 /   12 oz, or $20 at lunch / Snapper ..... MP"
