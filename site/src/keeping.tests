@@ -92,6 +92,25 @@ test "a no-break space beside a currency sign is read as a space, and stays" {
   expect kept_with_all(menu) == menu.replace("9,50", "10,50").replace("8,50", "8,95")
 }
 
+test "so is any such space by any sign, wherever the price is" {
+  price = each("9,50_€", "€_9,50", "$_9", "£_9.50", "9,-_€")
+  lines = each(
+    "SOUPS / Pho ..... @",
+    "SOUPS / Pho @ with beef /  / $ = local",
+    "SOUPS - all @ / Pho",
+    "SOUPS (cup/bowl) / Pho / @/@",
+    "SOUPS / Pho ..... 20 / add egg @, ham +_2",
+  )
+  menu = lotus(lines.replace("@", price))
+  space = each("\u{a0}", "\u{202f}")
+  (odd, plain) = (menu.replace("_", space), menu.replace("_", " "))
+  expect read(typed(odd)).1.items().map(it => (it.symbols, it.asking))
+    == read(typed(plain)).1.items().map(it => (it.symbols, it.asking))
+  raised_text = kept_with_all(odd)
+  expect raised_text.replace(space, " ") == kept_with_all(plain)
+  expect raised_text.split_text(space).size == odd.split_text(space).size
+}
+
 test "no other number changes, and what's held changes and stays held" {
   grill =
     "GRILL / 6. Wings (6) ..... 6 / Steak ..... 20 /   12 oz, or $20 at lunch / Snapper ..... MP"
