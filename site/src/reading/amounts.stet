@@ -1,6 +1,7 @@
 // Reads one amount of money, as people type it.
 import unicode
 import ../rules/menu { Cents }
+import ./tokens { without_spaces }
 
 // A longer number is more likely a phone number or a slip than a price.
 const most_digits = 6
@@ -12,7 +13,7 @@ pub fn read_amount(word: Str) -> Cents? {
   var number = word.trim_prefix("+").trim_suffix(".").trim_suffix("ea")
   if number.strip_suffix("¢") is some(cents) { return digits(cents) }
   for sign in currency_signs {
-    number = number.trim().trim_prefix(sign).trim_suffix(sign).trim()
+    number = without_spaces(without_spaces(number).trim_prefix(sign).trim_suffix(sign))
   }
 
   (whole, fraction) = split_at_decimal_mark(number)

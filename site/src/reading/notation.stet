@@ -5,7 +5,7 @@ import ./amounts { currency_signs }
 import ./legend { read_legend }
 import ./roles { Role }
 import ./scans { Line, scan_line }
-import ./tokens { is_one_symbol, is_space, starts_with_amount }
+import ./tokens { is_one_symbol, is_space, starts_with_amount, without_spaces }
 
 pub data Notation {
   // What the key explains with "=", beyond the symbols that any menu may have.
@@ -73,7 +73,9 @@ pub fn Notation.sign_at(self, text: Str) -> Text? {
   is_of_amount = if sign == "+" {
     starts_with_amount(rest)
   } else {
-    currency_signs.has(sign) and starts_with_amount(rest.trim()) and not rest.starts_with(sign)
+    currency_signs.has(sign)
+      and starts_with_amount(without_spaces(rest))
+      and not rest.starts_with(sign)
   }
 
   if is_of_amount { none } else { sign }

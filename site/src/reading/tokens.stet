@@ -68,7 +68,7 @@ pub fn tokens_of(
 }
 
 fn without_bullet(line: Str, notation: Notation) -> Str {
-  text = unicode.trim_where(line, is_space)
+  text = without_spaces(line)
   if notation.sign_at(text) is not none { return text }
   for bullet in ["•", "◦", "▪", "· ", "- ", "– "] {
     if text.strip_prefix(bullet) is some(rest) and not rest.starts_with("/") { return rest }
@@ -80,6 +80,9 @@ fn without_bullet(line: Str, notation: Notation) -> Str {
 pub fn is_space(c: Char) -> Bool {
   c is ' ' | '\t' | '\r' | '\u{a0}' | '\u{2000}'..='\u{200b}' | '\u{202f}' | '\u{3000}' | '\u{feff}'
 }
+
+// The text without the spaces at its ends, which may be such as no-break spaces.
+pub fn without_spaces(text: Str) -> Str { unicode.trim_where(text, is_space) }
 
 fn take_gap(edit rest: Str) -> Gap {
   var gap = Gap.joined
