@@ -7,7 +7,10 @@ import ./tokens { Token }
 const denying_words: List<Text> = ["not", "no", "non"]
 
 // Makes one word of each denial, with its letters. `line` was typed from the byte `start` on.
-pub fn join_denials(tokens: [Token], line: Str, start: Size) -> List<Token> {
+pub fn join_denials(take tokens: List<Token>, line: Str, start: Size) -> List<Token> {
+  lower = line.lower_ascii()
+  if not (lower.contains("no") or lower.contains("made")) { return tokens }
+
   var joined = List<Token>()
   for at, token in tokens {
     // The key's next entry isn't denied in "* = not GF, V = vegan".

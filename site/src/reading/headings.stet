@@ -3,7 +3,7 @@
 import unicode
 import ./dishes { prose, read_name }
 import ./fields { Fields }
-import ./prices { Run, dotted_run, is_dotted_slip, plain_runs, run_at }
+import ./prices { Run, is_dotted_price, plain_runs, run_at }
 import ./sizes { capitalized, known_sizes, read_sizes, size_length }
 import ./symbols { is_hedged }
 import ./times { has_clock_time, is_weekday }
@@ -105,7 +105,7 @@ fn shared_price(tokens: [Token], start: Size) -> Run? {
     lead = tokens[max(start, clause_start(tokens, from))..from]
     run = shared_price_at(tokens, from, lead) else {
       // No later number takes the place of the one that a dotted line leads to.
-      if dotted_run(tokens, from) is not none or is_dotted_slip(tokens[from]) { return none }
+      if is_dotted_price(tokens, from) { return none }
       continue
     }
 

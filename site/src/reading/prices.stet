@@ -86,7 +86,7 @@ pub fn find_run(tokens: [Token]) -> Run? {
 }
 
 // The prices that a dotted line leads straight to at `from`, whatever follows them.
-pub fn dotted_run(tokens: [Token], from: Size) -> Run? {
+fn dotted_run(tokens: [Token], from: Size) -> Run? {
   if tokens[from].gap != :leader or starts_with_quantity(tokens[from..]) { return none }
   plain_runs(tokens, from).last()
 }
@@ -114,17 +114,22 @@ fn has_cents(token: Token) -> Bool {
 // Whether a line has a price besides its `run`, where a dotted line leads straight to either. A
 // number among words is a price if it has a sign, or has cents and isn't a measure.
 pub fn has_rival_price(tokens: [Token], run: Run) -> Bool {
-  dotted = List
-    .filled_by(tokens.size, at => at)
-    .filter(at => dotted_run(tokens, at) is not none or is_dotted_slip(tokens[at]))
-  not dotted.is_empty() and any at in 0..tokens.size {
-    (token, after) = (tokens[at], tokens[at + 1..])
-    is_measure = starts_with_unit(after) or after.first()?.is_one_of("l kg") == true
+  has_other = any at in 0..tokens.size { not (run.from <= at < run.to) and is_money(tokens, at) }
+  has_other and any at in 0..tokens.size { is_dotted_price(tokens, at) }
+}
 
-    // A dish may be numbered, as in "1.10 Larb".
-    is_money = has_sign(token) or (at > 0 and has_cents(token) and not is_measure)
-    (dotted.has(at) or (token.is_price() and is_money)) and not (run.from <= at < run.to)
-  }
+fn is_money(tokens: [Token], at: Size) -> Bool {
+  if is_dotted_price(tokens, at) { return true }
+  if not tokens[at].is_price() { return false }
+  is_measure = starts_with_unit(tokens[at + 1..]) or tokens.get(at + 1)?.is_one_of("l kg") == true
+
+  // A dish may be numbered, as in "1.10 Larb".
+  has_sign(tokens[at]) or (at > 0 and has_cents(tokens[at]) and not is_measure)
+}
+
+// Whether a dotted line leads straight to a price at `at`, even one that can't be read.
+pub fn is_dotted_price(tokens: [Token], at: Size) -> Bool {
+  dotted_run(tokens, at) is not none or is_dotted_slip(tokens[at])
 }
 
 // As in "6 pieces" and "3 for 10", but not "30 for 2".
