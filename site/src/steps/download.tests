@@ -192,3 +192,12 @@ test "a priced heading whose first dish has its own price is still a section, an
     "BURRITOS,Pollo Asado,,9.00,9.50,0.50",
   ]
 }
+
+test "a dish with a second price after its dotted line's is named, until its price is typed" {
+  mains = "MAINS\nPad Thai ..... $12 with shrimp $15\nLarb ..... $12 Green Curry ..... $14"
+  tab = open_at("Download", "Lotus\n\n{mains}\nBanquet ..... $25 pp (min 2)")
+  expect tab.texts(css(".reminder p")) == ["Held dishes are left off the page: Pad Thai, Larb."]
+  tab.click(css("[role=tab]", showing: "Dishes"))
+  tab.type("Price of Pad Thai", "12")
+  expect tab.texts(css(".menu-dish")) == ["Pad Thai $12 with shrimp $15", "Banquet $25 pp (min 2)"]
+}

@@ -68,3 +68,11 @@ test "letters that stay in a name can be explained, and mark it once they're in 
   tab.type("Symbols of Chicken or Tofu (V)", "V")
   expect tab.texts(css(".menu-label")) == ["Plant based"]
 }
+
+test "a dish that's typed NOT GF says so and has no label, and NOT needs no explaining" {
+  desserts = "DESSERTS\nCheesecake NOT GF ..... 5\nCake (NOT GF) ..... 5\nBrownie GF ..... 4"
+  tab = open_at("Symbols", "Lotus\n\n{desserts}\n\nGF = gluten free")
+  expect tab.texts(css(".menu-dish"))
+    == ["Cheesecake NOT GF 5", "Cake (NOT GF) 5", "Brownie 4 Gluten free"]
+  expect tab.count(css(".uses")) == 1 and tab.value("Meaning of GF") == "Gluten free"
+}
