@@ -323,7 +323,7 @@ test "an old line that's pasted beside its new one takes none of its work" {
 const pieces: List<Text> = [
   " 12", " Chicken", " ..... 12", " 12", " 3", " $3", "/12", " +3", " 2.50", " 2,50 €", " 11",
   " add", " all", " SOUPS", " (", ")", ",", " rice", " for", " sm", " lg", " oz", " MP", " -", "  ",
-  "*", " extra", " 3pm", " to", " with",
+  "*", " extra", " 3pm", " to", " with", " min", " (3 per order)", " NOT GF", " 3\u{a0}€",
 ]
 
 type Picks = List<u8> where it.size <= 5

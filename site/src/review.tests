@@ -53,6 +53,7 @@ const pieces: List<Text> = [
   " Z@", " #", " z@", " ....", " $#", "/#", " Z@", " +#", " add", " all", " (", ")", ",", " #",
   " ZZZ@", " served", " for", " each", " sm", " lg", " oz", " GF", " MP", "/", " -", ":", " =",
   " (V)", "*", ".", "  ", "\t", " extra", " per", " to", " or", " 11am", " z@", "!", " !", " (!)",
+  " NOT", " can be made", " (NOT GF, !)", " .... #", ",-", " min 2", " (3 per order)",
 ]
 
 type Picks = List<u8> where it.size <= 9

@@ -75,7 +75,8 @@ const pieces: List<Text> = [
   "$", "+", "MP", "/", "-", ",", ":", "=", "(", ")", "(V)", "*", "🌶️", "....", ".", " ", " ", " ",
   "\t", "\n", "\n", " extra", "per", "to", "11am", "PM", "11:30", "Hours", "\n\nTACOS $3\n",
   " or ", "~", " N", "\n~ = hot, N = nuts\n", "£3", "80p", "\nCombo 1", "\nCombo 2",
-  "\nDuck Curry 18 ",
+  "\nDuck Curry 18 ", " NOT ", "(NO GF)", " can be made ", ",-", ".-", " any ", " per order",
+  "\nLunch 9 Dinner ", "\u{a0}€",
 ]
 
 test "any jumble can be read, whatever roles are chosen" (picks: [u8; 40], chosen: List<Role>) {
