@@ -1,5 +1,8 @@
 # Reviews
 
+Bugs 4, 8, 10, 11, 12 and 13 have been fixed since, and so has the first input of bug 17. The owner
+is leaving the others for now, and on each question accepts what the page does.
+
 ## 2027-01-09, of 0b49f85
 
 I read the code and its claims, and drove the page in Chromium, where I saw each of these bugs. I
