@@ -64,7 +64,10 @@ test "a raise that makes no sense changes nothing" {
 }
 
 test "a price that stays in a name is pointed out" {
-  tab = open_at("Raise", "Pho $12, with beef ..... 14")
+  tab = open_at("Dishes", "Pho $12, with beef ..... 14")
+  expect previewed(tab) == []
+  tab.type("Price of Pho $12", "14")
+  tab.click(css("[role=tab]", showing: "Raise"))
   tab.click("Choose all")
   expect tab.has_text(css(".alert"), "check these yourself: “Pho $12”.")
 }
