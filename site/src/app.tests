@@ -1,5 +1,5 @@
 import test_tabs { css, open_tab }
-import ./helpers { open_at, previewed }
+import ./helpers { go_to, open_at, previewed }
 
 with test_tabs
 
@@ -65,7 +65,7 @@ test "on a phone every step fits, and the preview opens over it" {
   tab.click("Choose all")
   tab.resize(360, 740)
   for step in Step.all {
-    tab.click(css("[role=tab]", showing: step.label))
+    go_to(tab, step.label)
     expect not tab.overflows_horizontally(css("html"))
   }
 
@@ -91,7 +91,7 @@ test "work in two tabs at once is kept together" {
   second = open_tab("/")
   second.type("Your menu", "TACOS all 3\nPollo\nCarnitas\nFish ... 5")
   first.type("Price of Fish", "6")
-  second.click(css("[role=tab]", showing: "Dishes"))
+  go_to(second, "Dishes")
   second.type("Price of Pollo", "4")
   for tab in [first, second] { expect previewed(tab) == ["Pollo 4", "Carnitas 3", "Fish 6"] }
 }

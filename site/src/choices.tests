@@ -1,15 +1,14 @@
-import ./conversion { menu_of }
 import ./draft { Draft }
+import ./helpers { items_in, typed }
 import ./reading/scans { Line }
 import ./rules/menu { Item }
 
 fn priced_items(draft: Draft) -> List<Item> {
-  menu_of(draft.outline(), draft).items().filter(item => item.asking is :prices(_))
+  items_in(draft).filter(item => item.asking is :prices(_))
 }
 
 fn all_chosen(text: Str) -> Draft {
-  var draft = Draft {}
-  draft.retype(text)
+  var draft = typed(text)
   draft.choose(priced_items(draft).map(item => item.spot), true)
   draft
 }

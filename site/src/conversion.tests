@@ -1,5 +1,5 @@
 import ./draft { Correction }
-import ./helpers { listed, read, shown, typed, verdicts }
+import ./helpers { listed, pick, read, shown, typed, verdicts }
 import ./review { extras_in }
 import ./rules/menu { Price, Spot }
 
@@ -493,8 +493,6 @@ const heading_names: List<Text> = ["SOUPS", "BURRITOS", "RICE BOWLS", "SIDES", "
 const dish_names: List<Text> = ["Tom Yum", "Pollo", "Bean and Cheese", "Red curry", "BBQ Pork"]
 const initials: List<Text> = ["BLT", "PB&J"]
 const shouted_names: List<Text> = ["GRILLED CHEESE", "CLUB", "BLT", "ONION RINGS", "PB&J"]
-
-fn pick(names: [Text], number: Int) -> Text { names[number.floor_mod(names.size)] }
 
 table shared_heading(sharing: Sharing, name: Str) -> Text {
   :all     | _ => "{name} - all 6"

@@ -1,15 +1,9 @@
-fn typed(text: Str) -> Draft {
-  var draft = Draft {}
-  draft.retype(text)
-  draft
-}
-
-fn Draft.ids(self) -> List<Int> { @lines.map(line => line.id) }
+import ./helpers { ids_in, typed }
 
 test "a line that's retyped keeps its own id, even if another was just like it" {
   var draft = typed("SOUPS\nChicken 5\nCURRIES\nChicken 5")
   draft.retype("SOUPS\nBeef 6\nCURRIES\nChicken 5")
-  expect draft.ids() == [1, 2, 3, 4]
+  expect ids_in(draft) == [1, 2, 3, 4]
 }
 
 test "a line that's cut and pasted keeps its corrections" {
@@ -17,7 +11,7 @@ test "a line that's cut and pasted keeps its corrections" {
   draft.correct(Correction { spot: Spot { line: 1 }, field: :price, was: "9", now: "10" })
   draft.retype("Soup 5")
   draft.retype("Soup 5\nLarb 9")
-  expect draft.ids() == [2, 1]
+  expect ids_in(draft) == [2, 1]
   expect draft.corrected(Spot { line: 1 }, :price, "9") == "10"
 }
 
@@ -44,7 +38,7 @@ test "nor does one that was cut at another time" {
   var draft = typed("{soups}{curries}")
   draft.choose([Spot { line: 2 }], true)
   for text in [each(soups, curries), "", curries] { draft.retype(text) }
-  expect draft.ids()[..2] == [3, 4]
+  expect ids_in(draft)[..2] == [3, 4]
 }
 
 test "after any lines are cut and pasted back, the same ones are chosen" (
@@ -128,14 +122,14 @@ test "a line that changes between two that don't is the same line, however it's 
   at = each(0, 2, 3, 4, 5, 7, 9)
   new = each("{lines[at]}0", "{lines[at][..2]}x{lines[at][2..]}", "Fish ... 4")
   var draft = typed(starters), edited = copy lines
-  ids = draft.ids()
+  ids = ids_in(draft)
   if each(true, false) { draft.choose_role(ids[at], :dish) }
   for text in each([new], by_keys(lines[at], new)) {
     edited[at] = text
     draft.retype(edited.join("\n"))
   }
 
-  expect draft.ids() == ids
+  expect ids_in(draft) == ids
 }
 
 test "in a new version, just the lines that changed between two that didn't keep their ids" (
@@ -144,7 +138,7 @@ test "in a new version, just the lines that changed between two that didn't keep
   lines = starters.lines()
   changes = List.filled_by(lines.size, at => is_changed[at] and lines[at] != "")
   var draft = typed(starters)
-  ids = draft.ids()
+  ids = ids_in(draft)
   draft.retype(
     List.filled_by(lines.size, at => "{lines[at]}{if changes[at] { "0" } else { "" }}").join("\n")
   )
@@ -162,7 +156,7 @@ test "a line that's cut, and leaves a blank, keeps its id where it's pasted" {
   var draft = typed("Larb 9\nSoup 5\nPho 6")
   draft.choose([Spot { line: 2 }], true)
   for text in ["Larb 9\n\nPho 6", "Larb 9\n\nPho 6\nSoup 5"] { draft.retype(text) }
-  expect draft.ids()[3] == 2 and draft.raise.chosen == [Spot { line: 2 }]
+  expect ids_in(draft)[3] == 2 and draft.raise.chosen == [Spot { line: 2 }]
 }
 
 test "a menu that's typed out again from the top gets its work back" {
@@ -171,11 +165,11 @@ test "a menu that's typed out again from the top gets its work back" {
   for id in 2..=4 { draft.choose_role(id, :dish) }
   draft.choose([Spot { line: 4 }], true)
   for keys in by_keys("", text) { draft.retype(keys) }
-  expect draft.ids() == [1, 2, 3, 4] and draft.raise.chosen == [Spot { line: 4 }]
+  expect ids_in(draft) == [1, 2, 3, 4] and draft.raise.chosen == [Spot { line: 4 }]
 }
 
 test "where every line is between blanks, work doesn't slip onto the next dish" {
   var draft = typed("GRILL\n\nRibs 6\n\nSatay 8\n\nWings 9\n\nDRINKS")
   draft.retype("GRILL\n\nCorn 3\n\nRibs 7\n\nSatay 9\n\nWings 10\n\nDRINKS")
-  expect not draft.ids().any(id => id is 3 | 5 | 7)
+  expect not ids_in(draft).any(id => id is 3 | 5 | 7)
 }

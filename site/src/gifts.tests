@@ -1,31 +1,16 @@
-import ./conversion { menu_of }
 import ./draft { Correction, Draft }
+import ./helpers { items_in, type_in, typed }
 import ./reading/roles { Role }
-
-fn Draft.menu(self) -> Menu { menu_of(@outline(), self) }
 
 fn Draft.told(self) -> List<Text> { @notices(@outline()).map(notice => notice.text()) }
 
 fn Draft.marked(self) -> List<Text> {
-  @menu().items().filter(item => item.symbols.has("†")).map(item => item.name)
-}
-
-// Types in the Symbols field of the first thing that has this name.
-fn Draft.give(edit self, name: Str, symbols: Str) {
-  entry =
-    @outline().entries.first_where(it => it.fields.name == name) else panic("it's on the menu")
-  @correct(Correction {
-    spot: entry.spot,
-    field: :symbols,
-    was: entry.fields.symbols,
-    now: symbols,
-  })
+  items_in(self).filter(item => item.symbols.has("†")).map(item => item.name)
 }
 
 fn with_warning(text: Str, name: Str) -> Draft {
-  var draft = Draft {}
-  draft.retype(text)
-  draft.give(name, "†")
+  var draft = typed(text)
+  type_in(edit draft, name, :symbols, "†")
   draft
 }
 
@@ -48,7 +33,7 @@ test "the notice ends when she gives the symbol again, in her text or in its fie
   draft.retype("GRILL\nRibs ... 7\nSatay ... 10\nWings ... 9")
   expect draft.told().size == 1
   if each(true, false) {
-    draft.give("Satay", "†")
+    type_in(edit draft, "Satay", :symbols, "†")
   } else {
     draft.retype(draft.text().replace("Satay", "Satay†"))
   }
@@ -66,7 +51,7 @@ test "what she does in the steps themselves needs no notice" {
     expect draft.told() == []
   }
 
-  draft.give("Satay", "")
+  type_in(edit draft, "Satay", :symbols, "")
   draft.retype("")
   expect draft.told() == []
 }
@@ -78,8 +63,7 @@ test "a symbol that passes to a dish of the same name in another section is name
 }
 
 test "a saved symbol is named if its line is no longer read as it was then" {
-  var draft = Draft {}
-  draft.retype(grill)
+  var draft = typed(grill)
   draft.correct(Correction { spot: Spot { line: 3 }, field: :symbols, was: "V", now: "V †" })
   expect draft.told() == ["Satay's † is no longer on the menu."]
 }
@@ -92,7 +76,7 @@ test "a symbol stays with its extra when others on its line move, and is named i
   expect draft.marked() == [] and draft.told() == ["Add sauce's † is no longer on the menu."]
 }
 
-// The next test edits a menu at random. Its text never has a †, so each one was added.
+// Lines for editing a menu at random. None has a †, so each one on the menu was added.
 const edits: List<Text> = [
   "",
   "GRILL",
@@ -149,11 +133,11 @@ test "no edit takes a symbol from a name, or gives it to another, with no notice
   steps: [Edit; 12],
 ) {
   var draft = with_warning("{grill}\nAdd sauce 1, rice 2", "Satay")
-  draft.give("Add sauce", "†")
+  type_in(edit draft, "Add sauce", :symbols, "†")
   for step in steps {
-    items = draft.menu().items()
+    items = items_in(draft)
     if step is :give(at) and not items.is_empty() and items[at % items.size].name != "" {
-      draft.give(items[at % items.size].name, "†")
+      type_in(edit draft, items[at % items.size].name, :symbols, "†")
     } else if step is :dismiss {
       for notice in draft.notices(draft.outline()) { draft.dismiss(notice) }
       expect draft.told() == []

@@ -1,13 +1,18 @@
+// Helpers that several files of tests share.
 import test_tabs { BrowserTab, css, open_tab }
 import ./conversion { card_for, card_of, menu_of }
-import ./draft { Draft }
+import ./draft { Correction, Draft }
 import ./keeping { diners_page, keep_prices, undone }
-import ./reading/outline { Outline }
+import ./reading/fields { Field }
+import ./reading/outline { Entry, Outline }
 import ./reading/prices { typed_prices }
 import ./rules/card { Listing }
-import ./rules/menu { Menu, Spot }
+import ./rules/menu { Item, Menu, Spot }
 import ./rules/quote { judge }
 import ./rules/raise { Amount }
+
+// The choice that a generated number stands for.
+pub fn pick(choices: [Text], number: Int) -> Text { choices[number.floor_mod(choices.size)] }
 
 // The words in a page's body, with one space for each run of tags and spaces.
 pub fn words_in(html: Str) -> Text {
@@ -20,11 +25,26 @@ pub fn words_in(html: Str) -> Text {
 pub fn open_at(step: Str, menu: Str) -> BrowserTab {
   tab = open_tab("/")
   tab.paste("Your menu", menu)
-  tab.click(css("[role=tab]", showing: step))
+  go_to(tab, step)
   tab
 }
 
 pub fn go_to(tab: BrowserTab, step: Str) { tab.click(css("[role=tab]", showing: step)) }
+
+// Pastes a new version over the old one in a single change, and goes to the last step.
+pub fn paste_over(tab: BrowserTab, menu: Str) {
+  go_to(tab, "Paste")
+  tab.press_in("Your menu", "control+a")
+  if menu == "" { tab.press("backspace") } else { tab.paste("Your menu", menu) }
+  go_to(tab, "Download")
+}
+
+// Presses `choice` in the Raise step, and raises by an amount with no favorite endings.
+pub fn raise_by(tab: BrowserTab, choice: Str, amount: Str) {
+  go_to(tab, "Raise")
+  for target in [choice, ".50", ".95", "Amount"] { tab.click(target) }
+  tab.type("Raise by", amount)
+}
 
 pub fn download(tab: BrowserTab, what: Str, name: Str) -> Text {
   tab.click("Download {what}")
@@ -32,6 +52,18 @@ pub fn download(tab: BrowserTab, what: Str, name: Str) -> Text {
   expect file.name == name
   file.text()
 }
+
+// Downloads the list of changes, and gives the rows under its heads.
+pub fn rows(tab: BrowserTab) -> List<Text> {
+  go_to(tab, "Download")
+  download(tab, "the price changes", "price-changes.csv").lines()[1..].map(row => "{row}")
+}
+
+// What the last step warns of.
+pub fn notices(tab: BrowserTab) -> List<Text> { tab.texts(css(".reminder p")) }
+
+// Each dish in the preview, with all that's shown of it.
+pub fn dishes(tab: BrowserTab) -> List<Text> { tab.texts(css(".menu-dish")) }
 
 // Each dish in the preview, as its name and then its prices.
 pub fn previewed(tab: BrowserTab) -> List<Text> { tab.texts(css(".menu-line")) }
@@ -50,6 +82,20 @@ pub fn typed(text: Str) -> Draft {
   var draft = Draft {}
   draft.retype(text)
   draft
+}
+
+pub fn ids_in(draft: Draft) -> List<Int> { draft.lines.map(line => line.id) }
+
+pub fn items_in(draft: Draft) -> List<Item> { menu_of(draft.outline(), draft).items() }
+
+// Types in a field of the first thing that has this name.
+pub fn type_in(edit draft: Draft, name: Str, field: Field, now: Str) {
+  entry = entry_named(draft, name)
+  draft.correct(Correction { spot: entry.spot, field, was: entry.fields.get(field), now })
+}
+
+pub fn choose_all(edit draft: Draft) {
+  draft.choose(draft.outline().entries.map(entry => entry.spot), true)
 }
 
 pub fn verdicts(draft: Draft) -> List<Text> {
@@ -98,14 +144,15 @@ fn summary(listing: Listing) -> Text {
 pub fn raised(menu: Str, cents: Int) -> Draft {
   var draft = typed(menu)
   (draft.raise.increase, draft.raise.endings) = (:amount(Amount.units(cents)), [])
-  draft.choose(draft.outline().entries.map(entry => entry.spot), true)
+  choose_all(edit draft)
   draft
 }
 
 // Where the first thing of this name was read.
-pub fn spot_named(draft: Draft, name: Str) -> Spot {
-  draft.outline().entries.first_where(it => it.fields.name == name)?.spot
-    else panic("it's on the menu")
+pub fn spot_named(draft: Draft, name: Str) -> Spot { entry_named(draft, name).spot }
+
+fn entry_named(draft: Draft, name: Str) -> Entry {
+  draft.outline().entries.first_where(it => it.fields.name == name) else panic("it's on the menu")
 }
 
 // The draft once its new prices are kept, which must leave the page as it is, and be undoable.
@@ -120,7 +167,7 @@ pub fn kept(draft: Draft) -> Draft {
 // A menu's text once every price has gone up by 5 percent, to .50 or .95, and that's been kept.
 pub fn kept_with_all(menu: Str) -> Text {
   var draft = typed(menu)
-  draft.choose(draft.outline().entries.map(entry => entry.spot), true)
+  choose_all(edit draft)
   kept(draft).text()
 }
 

@@ -1,18 +1,14 @@
 import ./by_hand { to_change_by_hand }
 import ./output/money { Money }
-import ./helpers { changed_numbers, kept, kept_with_all, raised, read, spot_named, typed, verdicts }
+import ./helpers {
+  changed_numbers, choose_all, ids_in, kept, kept_with_all, raised, read, spot_named, type_in,
+  typed, verdicts,
+}
 import ./reading/amounts { read_amount }
-import ./reading/fields { Field }
 import ./reading/roles { Role }
 import ./rules/menu { Cents }
 
 fn lotus(lines: Str) -> Text { "Lotus\n\n{lines.replace(" / ", "\n")}" }
-
-fn Draft.type_in(edit self, name: Str, field: Field, now: Str) {
-  entry =
-    @outline().entries.first_where(it => it.fields.name == name) else panic("it's on the menu")
-  @correct(Correction { spot: entry.spot, field, was: entry.fields.get(field), now })
-}
 
 // Chooses only the price that's read at a line.
 fn Draft.choose_only(edit self, line: Int) { @raise.chosen = [Spot { line }] }
@@ -145,7 +141,7 @@ test "a new price that she typed is written in the old one's way" {
 
 test "one that she typed for a corrected price goes in its field, and the next raise starts from it" {
   var draft = raised(lotus("GRILL / Steak ..... 1O"), 100)
-  draft.type_in("Steak", :price, "10")
+  type_in(edit draft, "Steak", :price, "10")
   draft.set_new_price(Spot { line: 4 }, "10.10")
   draft = kept(draft)
   expect draft.by_hand() == ["Steak (GRILL) by hand, from 10 to 10.10."]
@@ -191,9 +187,9 @@ test "a first dollar sign isn't written if that would put one on every price" {
 test "a corrected price is raised in its field, and other work stays on neighboring lines" {
   menu = lotus("GRILL / Chiken ..... 8 / Ribs ..... 12 / Steak ..... 1O / Corn ..... 3")
   var draft = raised(menu, 100)
-  draft.type_in("Chiken", :name, "Chicken")
-  draft.type_in("Steak", :price, "10")
-  draft.type_in("Corn", :price, "4")
+  type_in(edit draft, "Chiken", :name, "Chicken")
+  type_in(edit draft, "Steak", :price, "10")
+  type_in(edit draft, "Corn", :price, "4")
   draft.choose_role(5, :dish)
   after = kept(draft)
   expect after.text() == menu.replace("8", "9").replace("12", "13")
@@ -203,7 +199,7 @@ test "a corrected price is raised in its field, and other work stays on neighbor
 
 test "a correction that had lapsed doesn't come back with the new price" {
   var draft = raised(lotus("GRILL / Ribs ..... 13"), 100)
-  draft.type_in("Ribs", :price, "20")
+  type_in(edit draft, "Ribs", :price, "20")
   draft.retype(lotus("GRILL / Ribs ..... 12"))
   draft.choose_only(4)
   expect verdicts(kept(draft)) == ["Ribs 13"]
@@ -232,11 +228,11 @@ fn Draft.by_hand(self) -> List<Text> {
 
 test "whatever is kept in a field is listed, unless the text has its new price already" {
   var draft = raised(lotus("SOUPS (cup/bowl) / Pho / Miso ..... 5/7 /   add egg 1, ham 1"), 100)
-  draft.type_in("SOUPS", :price, "3/4")
-  draft.type_in("Miso", :price, "4/6")
-  draft.type_in("Add ham", :price, "2")
+  type_in(edit draft, "SOUPS", :price, "3/4")
+  type_in(edit draft, "Miso", :price, "4/6")
+  type_in(edit draft, "Add ham", :price, "2")
   draft.choose_role(4, :dish)
-  draft.choose(draft.outline().entries.map(entry => entry.spot), true)
+  choose_all(edit draft)
   draft = kept(draft)
   expect draft.by_hand() == [
     "the shared price of SOUPS by hand, from 3 / 4 to 4 / 5.",
@@ -251,13 +247,13 @@ test "whatever is kept in a field is listed, unless the text has its new price a
 test "a price stays listed through other changes and raises, and gives what its field says" {
   menu = lotus("GRILL / Ribs ..... 12 / Steak ..... 1O")
   var draft = raised(menu, 100)
-  draft.type_in("Steak", :price, "10")
+  type_in(edit draft, "Steak", :price, "10")
   draft = kept(draft)
   for text in ["", draft.text().replace("Lotus", "Rosa's")] { draft.retype(text) }
   draft.choose_only(4)
   draft = kept(draft)
   expect draft.by_hand() == ["Steak (GRILL) by hand, from 10 to 11."]
-  draft.type_in("Steak", :price, "15")
+  type_in(edit draft, "Steak", :price, "15")
   expect draft.by_hand() == ["Steak (GRILL) by hand, from 10 to 15."]
 
   draft.dismiss_by_hand(Spot { line: 5 })
@@ -272,22 +268,20 @@ test "keeping again, as a tab that's behind might, changes nothing" {
   expect keep_prices(edit twice) and twice == once
 }
 
-fn Draft.ids(self) -> List<Int> { @lines.map(line => line.id) }
-
 // The first egg's new line is the second egg's old one.
 const eggs = "GRILL / Chiken ..... 8 /   add egg 1 / Ribs ..... 12 /   add egg 2 / Corn ..... 3"
 
 test "the old document keeps the work too, and so does the new one after it" {
   var draft = raised(lotus(eggs), 100)
-  draft.type_in("Chiken", :name, "Chicken")
-  draft.type_in("Add egg", :symbols, "†")
+  type_in(edit draft, "Chiken", :name, "Chicken")
+  type_in(edit draft, "Add egg", :symbols, "†")
   draft = kept(draft)
-  (ids, new) = (draft.ids(), draft.text())
+  (ids, new) = (ids_in(draft), draft.text())
   is_cleared_first = each(false, true)
   for (text, dish) in [(lotus(eggs), "Chicken 8"), (new, "Chicken 9")] {
     if is_cleared_first { draft.retype("") }
     draft.retype(text)
-    expect draft.ids()[2..] == ids[2..] and verdicts(draft)[0] == dish
+    expect ids_in(draft)[2..] == ids[2..] and verdicts(draft)[0] == dish
     expect draft.notices(draft.outline()) == [] and draft.raise.chosen == []
   }
 }
@@ -300,15 +294,15 @@ test "so does any mixture of the two, even after a second raise" (is_old: [Bool;
   draft = kept(draft)
   draft.choose_only(5)
   draft = kept(draft)
-  draft.choose(draft.ids()[3..].map(line => Spot { line }), true)
-  (ids, was, now) = (draft.ids(), menu.lines(), draft.lines.map(line => line.text))
+  draft.choose(ids_in(draft)[3..].map(line => Spot { line }), true)
+  (ids, was, now) = (ids_in(draft), menu.lines(), draft.lines.map(line => line.text))
   mixed =
     List.filled_by(now.size, at => if at >= 3 and is_old[at - 3] { "{was[at]}" } else { now[at] })
 
   // A price that goes back is retyped, so it's no longer chosen.
   for text in [mixed, now] {
     draft.retype(text.join("\n"))
-    expect draft.ids() == ids
+    expect ids_in(draft) == ids
     expect draft.raise.chosen.map(spot => spot.line) == ids[3..].filter(id => not is_old[id - 4])
   }
 }
@@ -316,7 +310,7 @@ test "so does any mixture of the two, even after a second raise" (is_old: [Bool;
 test "an old line that's pasted beside its new one takes none of its work" {
   var draft = kept(raised(lotus("GRILL / Ribs ..... 12"), 100))
   draft.retype(lotus("GRILL / Ribs ..... 12 / Ribs ..... 13"))
-  expect draft.ids() == [1, 2, 3, 5, 4]
+  expect ids_in(draft) == [1, 2, 3, 5, 4]
 }
 
 // Few numbers and few names, so that many of them are alike.

@@ -1,7 +1,7 @@
 // How a new price that the owner typed follows its row while she goes on working.
 import ./conversion { card_of }
 import ./draft { Correction, Draft }
-import ./helpers { raised, spot_named }
+import ./helpers { choose_all, raised, spot_named }
 import ./reading/prices { typed_prices }
 
 const grill = "GRILL\nRibs ... 6\nSatay ... 8\nAdd ham 2, egg 2\nWings ... 9"
@@ -18,10 +18,6 @@ fn worked_on() -> Draft {
 fn prices(draft: Draft) -> Text {
   listings = card_of(draft.outline(), draft).courses.flat_map(course => course.listings())
   listings.map(it => "{it.name} {typed_prices(it.offers.map(offer => offer.now))}").join(", ")
-}
-
-fn choose_all(edit draft: Draft) {
-  draft.choose(draft.outline().entries.map(it => it.spot), true)
 }
 
 test "it comes back with a line that's cut, erased, cleared or typed under" {

@@ -1,7 +1,5 @@
-import ./conversion { menu_of }
 import ./draft { Draft }
-import ./helpers { typed }
-import ./rules/menu { Item }
+import ./helpers { ids_in, items_in, typed }
 
 const lotus = """
   Lotus
@@ -22,10 +20,8 @@ const lotus = """
   Wings ..... 21/22
   """
 
-fn Draft.items(self) -> List<Item> { menu_of(@outline(), self).items() }
-
 fn Draft.chosen(self) -> List<Text> {
-  @items().filter(item => @raise.chosen.has(item.spot)).map(item => item.name)
+  items_in(self).filter(item => @raise.chosen.has(item.spot)).map(item => item.name)
 }
 
 // Every other thing has a symbol, is chosen and has a new price of her own, and the rest are
@@ -77,8 +73,8 @@ test "typing at the start of any line and then Enter is just like Enter and then
   }
 
   expect draft.text() == plain.text() and draft.lines[at + 1].id == at + 1
-  expect draft.items().map(it => (it.name, it.symbols, it.new_asking))
-    == plain.items().map(it => (it.name, it.symbols, it.new_asking))
+  expect items_in(draft).map(it => (it.name, it.symbols, it.new_asking))
+    == items_in(plain).map(it => (it.name, it.symbols, it.new_asking))
   expect draft.chosen() == plain.chosen()
   expect draft.notices(draft.outline()) == plain.notices(plain.outline())
 }
@@ -109,7 +105,7 @@ test "a line that was renamed at its start keeps its work too" {
   draft.type_before(2, "Beef {satay}", "Pho ... 5")
   draft.part(2, "Beef {satay}")
   expect draft.chosen() == ["Beef Satay"] and draft.notices(draft.outline()) == []
-  expect draft.items().filter(it => it.symbols == ["†"]).map(it => it.name) == ["Beef Satay"]
+  expect items_in(draft).filter(it => it.symbols == ["†"]).map(it => it.name) == ["Beef Satay"]
 }
 
 test "other work can come before the Enter" {
@@ -140,7 +136,7 @@ test "a line that's cut, pasted in front of another and parted from it keeps its
     draft.retype("GRILL\n{lines}\nWings ... 9")
   }
 
-  expect draft.lines.map(line => line.id) == [1, 3, 2, 4] and draft.chosen() == ["Satay"]
+  expect ids_in(draft) == [1, 3, 2, 4] and draft.chosen() == ["Satay"]
 }
 
 test "a line that was given a number at its start leaves every choice as it was" {

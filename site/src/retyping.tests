@@ -1,31 +1,13 @@
 // What the owner sees of her work when she changes her text.
-import test_tabs { BrowserTab, css, open_tab }
-import ./helpers { open_at, words_in }
+import test_tabs { BrowserTab, open_tab }
+import ./helpers { dishes, go_to, notices, open_at, paste_over, raise_by, rows, words_in }
 
 with test_tabs
-
-fn go_to(tab: BrowserTab, step: Str) { tab.click(css("[role=tab]", showing: step)) }
-
-fn dishes(tab: BrowserTab) -> List<Text> { tab.texts(css(".menu-dish")) }
-
-fn raise_all_by_1(tab: BrowserTab) {
-  go_to(tab, "Raise")
-  for target in ["Choose all", ".50", ".95", "Amount"] { tab.click(target) }
-  tab.type("Raise by", "1")
-}
-
-// Pastes a new version over the old one in a single change, and goes to the last step.
-fn paste_over(tab: BrowserTab, menu: Str) {
-  go_to(tab, "Paste")
-  tab.press_in("Your menu", "control+a")
-  if menu == "" { tab.press("backspace") } else { tab.paste("Your menu", menu) }
-  go_to(tab, "Download")
-}
 
 test "a price that's retyped on the line under its dish isn't raised" {
   menu = "Lotus\n\nPIZZA\nHawaiian\nham, pineapple 18\nCheese ..... 12"
   tab = open_at("Raise", menu)
-  raise_all_by_1(tab)
+  raise_by(tab, "Choose all", "1")
   expect dishes(tab) == ["Hawaiian 19 ham, pineapple", "Cheese 13"]
   paste_over(tab, menu.replace("18", "19"))
   expect dishes(tab) == ["Hawaiian 19 ham, pineapple", "Cheese 13"]
@@ -46,11 +28,9 @@ const starters = """
 fn worked_on_starters() -> BrowserTab {
   tab = open_at("Dishes", starters)
   tab.type("Symbols of Chiken Satay", "†")
-  raise_all_by_1(tab)
+  raise_by(tab, "Choose all", "1")
   tab
 }
-
-fn notices(tab: BrowserTab) -> List<Text> { tab.texts(css(".reminder p")) }
 
 test "a symbol that goes with its line is named at the last step, until it's back" {
   tab = worked_on_starters()
@@ -111,9 +91,7 @@ test "a dish whose price is retyped keeps its warning, and isn't raised" {
   paste_over(tab, starters.replace("8", "10"))
   expect dishes(tab) == ["Spring Rolls 7", "Chiken Satay 10 Contains nuts", "Wings 10"]
   expect notices(tab) == []
-  tab.click("Download the price changes")
-  expect tab.downloads()[0].text().lines()[1..]
-    == ["STARTERS,Spring Rolls,,6.00,7.00,1.00", "STARTERS,Wings,,9.00,10.00,1.00"]
+  expect rows(tab) == ["STARTERS,Spring Rolls,,6.00,7.00,1.00", "STARTERS,Wings,,9.00,10.00,1.00"]
 }
 
 test "a typo that's fixed in one tab keeps the work of another, and either can dismiss the notice" {
@@ -133,7 +111,7 @@ test "a dish that's typed at the start of a line, before Enter, takes none of it
   menu = starters.replace("Chiken ", "")
   tab = open_at("Dishes", menu)
   tab.type("Symbols of Satay", "†")
-  raise_all_by_1(tab)
+  raise_by(tab, "Choose all", "1")
   go_to(tab, "Paste")
   tab.press_in("Your menu", "control+home")
   for _ in 0..4 { tab.press("down") }
@@ -190,7 +168,5 @@ test "a typed new price stays when its dish's description goes to the next line"
   tab.press("enter")
   expect dishes(tab) == ["Egg Roll 2.10 pork and cabbage", "Satay 10.50"]
   go_to(tab, "Download")
-  tab.click("Download the price changes")
-  expect tab.downloads()[0].text().lines()[1..]
-    == ["STARTERS,Egg Roll,,1.95,2.10,0.15", "STARTERS,Satay,,9.50,10.50,1.00"]
+  expect rows(tab) == ["STARTERS,Egg Roll,,1.95,2.10,0.15", "STARTERS,Satay,,9.50,10.50,1.00"]
 }

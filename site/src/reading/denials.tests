@@ -1,5 +1,5 @@
 import ../conversion { typed_legend }
-import ../helpers { listed, read, typed }
+import ../helpers { listed, pick, read, typed }
 import ../rules/menu { Menu }
 import ./dishes { read_symbols }
 
@@ -29,8 +29,6 @@ test "a dish that's said not to be gluten free isn't labeled so" {
   (outline, dishes) = read(typed(menu))
   expect typed_legend(outline, dishes).map(mark => mark.symbol) == ["GF"]
 }
-
-fn pick(choices: [Text], number: u8) -> Text { choices[number % choices.size] }
 
 const negations: List<Text> = [
   "not", "Not", "NOT", "no", "No", "NO", "non", "NON", "can be made", "Can Be Made", "CAN BE MADE",

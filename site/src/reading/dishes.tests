@@ -1,3 +1,5 @@
+import ../helpers { pick }
+
 // A dish's name, symbols, description, prices and sizes, with a bar after each but the last.
 fn parts(line: Str) -> Text {
   dish = read_dish(tokens_of(line))
@@ -47,8 +49,6 @@ test "words, and symbols among them, mark nothing" {
   expect parts("THE BIG V beef, onion 9") == "THE BIG V||beef, onion|9|"
   expect parts("Steak Henry V ... 9") == "Steak Henry V|||9|"
 }
-
-fn pick(choices: [Text], number: u8) -> Text { choices[number % choices.size] }
 
 test "symbols after a name's brackets are the dish's, and none in a description is" (
   picks: [u8; 5],

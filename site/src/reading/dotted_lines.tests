@@ -1,6 +1,6 @@
 // What a dish costs when a dotted line leads straight to its price.
 import ../draft { Correction }
-import ../helpers { listed, typed, verdicts }
+import ../helpers { listed, pick, typed, verdicts }
 
 test "the price at the end of a dotted line isn't passed over" {
   menu = """
@@ -23,8 +23,6 @@ test "the price at the end of a dotted line isn't passed over" {
     "Wings, 6 pcs 8",
   ]
 }
-
-fn pick(choices: [Text], number: u8) -> Text { choices[number % choices.size] }
 
 // The _ is a dotted line and all that follows it.
 const places: List<Text> = [

@@ -1,5 +1,5 @@
 import test_tabs { css }
-import ../helpers { open_at, previewed }
+import ../helpers { dishes, open_at, previewed }
 
 with test_tabs
 
@@ -52,14 +52,14 @@ test "a dish whose price may be a side's says why it's held, until that's erased
   expect tab.value("Price of Green Curry") == "2?" and previewed(tab) == []
   for (typed, price) in [("", "$14"), ("2", "$2")] {
     tab.type("Price of Green Curry", typed)
-    expect tab.texts(css(".menu-dish")) == ["Green Curry {price} coconut milk, with brown rice $2"]
+    expect dishes(tab) == ["Green Curry {price} coconut milk, with brown rice $2"]
   }
 }
 
 test "that goes by the section's price as she has corrected it" {
-  (heading, typed, dishes) = each(("CURRIES", "14", 0), ("CURRIES - all $14", "", 1))
+  (heading, typed, shown) = each(("CURRIES", "14", 0), ("CURRIES - all $14", "", 1))
   tab = open_at("Sections", "Lotus\n\n{heading}\n{green_curry}")
-  expect previewed(tab).size == 1 - dishes
+  expect previewed(tab).size == 1 - shown
   tab.type("Shared price of CURRIES", typed)
-  expect previewed(tab).size == dishes
+  expect previewed(tab).size == shown
 }

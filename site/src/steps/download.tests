@@ -1,5 +1,5 @@
 import test_tabs { css }
-import ../helpers { open_at, previewed, words_in }
+import ../helpers { dishes, go_to, notices, open_at, previewed, rows, words_in }
 
 with test_tabs
 
@@ -10,7 +10,7 @@ fn without_spaces(text: Str) -> Text { text.replace(" ", "").replace("\n", "") }
 test "the downloaded page says just what the preview does" {
   tab = open_at("Sizes", sample)
   tab.click("Wonton Soup: Call them Small / Medium / Large")
-  tab.click(css("[role=tab]", showing: "Download"))
+  go_to(tab, "Download")
   tab.click("Download the menu page")
   [page] = tab.downloads()[..] else panic("one file was downloaded")
   expect page.name == "menu.html"
@@ -29,7 +29,7 @@ test "a heading's marks and an extra's are their own, in the preview and in the 
 
 test "the owner is told what's unfinished, and can go to it" {
   tab = open_at("Download", "SOUPS\nTom Yum* ... 5\n  add egg 1/2\nWonton ... 5/8")
-  expect tab.texts(css(".reminder p")) == [
+  expect notices(tab) == [
     "Held dishes are left off the page: Wonton.",
     "The page leaves off 1 held extra: Add egg (Tom Yum).",
     "Diners won't be told what these symbols mean: *",
@@ -43,7 +43,7 @@ test "extras and sections that are off the page with their held dishes are named
   menu = "PIZZA\nCheese ..... 9/13\n  add ham 3\nPepperoni ..... 10/14\nExtra cheese 2"
   tab = open_at("Download", menu)
   expect tab.count(css(".menu-course")) == 0
-  expect tab.texts(css(".reminder p")) == [
+  expect notices(tab) == [
     """
       Held dishes are left off the page: Cheese, Pepperoni.
       So are the extras that go with them: Add ham (Cheese), Extra cheese.
@@ -54,22 +54,21 @@ test "extras and sections that are off the page with their held dishes are named
   tab.click("Review sizes")
   tab.click("Pepperoni: Call them Small / Large")
   expect tab.texts(css(".menu-extras li")) == ["Extra cheese +2"]
-  tab.click(css("[role=tab]", showing: "Extras"))
+  go_to(tab, "Extras")
   expect tab.texts(css(".field-rows > li:first-child .waiting")).size == 1
   expect tab.count(css(".waiting")) == 1
-  tab.click(css("[role=tab]", showing: "Raise"))
+  go_to(tab, "Raise")
   expect tab.texts(css(".prices label"))
     == ["Cheese (held)", "Cheese: Add ham (held)", "Pepperoni", "Extra cheese"]
   tab.click("Next: Download")
-  expect tab.texts(css(".reminder p")) == [
+  expect notices(tab) == [
     "Held dishes are left off the page: Cheese. So are the extras that go with them: Add ham (Cheese).",
   ]
 }
 
 test "a price that would vanish with its heading is pointed out" {
   tab = open_at("Download", "Soup ... 5\n\n== Sunday Buffet 18 ==\nAll served with tea")
-  expect tab.texts(css(".reminder p"))
-    == ["No dish uses the price of Sunday Buffet, so it isn't shown."]
+  expect notices(tab) == ["No dish uses the price of Sunday Buffet, so it isn't shown."]
   tab.click("Review sections")
   tab.type("What is “== Sunday Buffet 18 ==”?", "Dish")
   expect previewed(tab) == ["Soup 5", "Sunday Buffet 18"] and tab.count(css(".step-count")) == 0
@@ -78,8 +77,7 @@ test "a price that would vanish with its heading is pointed out" {
 test "a line that's taken for sizes, and that no dish uses, is pointed out" {
   toppings = "TOPPINGS (small/large)\nAdd ham 1/2"
   tab = open_at("Download", "SOUPS (cup/bowl)\nPho ... 5/8\n\nDRINKS\nCoke/Sprite\n\n{toppings}")
-  expect tab.texts(css(".reminder p"))
-    == ["No dish comes in the sizes of DRINKS, so they aren't shown."]
+  expect notices(tab) == ["No dish comes in the sizes of DRINKS, so they aren't shown."]
   tab.click("Review sections")
   expect tab.texts(css(".sharing"))
     == ["No dish comes in the sizes Coke / Sprite, so they won't be shown."]
@@ -142,15 +140,14 @@ test "every dish under a shared price is on the page with its own marks, and is 
       † = contains peanuts
       """,
   )
-  expect tab.texts(css(".menu-dish")) == [
+  expect dishes(tab) == [
     "Tom Yum 6", "Wonton Soup 6", "Green Curry 14", "Massaman 14 Contains peanuts", "Duck Curry 18",
     "Pad Thai 12 Contains peanuts", "Drunken Noodles 12",
   ]
 
   tab.click("Choose all")
   tab.click("Next: Download")
-  tab.click("Download the price changes")
-  expect tab.downloads()[0].text().lines()[1..] == [
+  expect rows(tab) == [
     "SOUPS,Tom Yum,,6.00,6.50,0.50",
     "SOUPS,Wonton Soup,,6.00,6.50,0.50",
     "CURRIES,Green Curry,,14.00,14.95,0.95",
@@ -178,13 +175,12 @@ test "a priced heading whose first dish has its own price is still a section, an
       """,
   )
   expect tab.texts(css(".menu-course h2")) == ["TACOS", "BURRITOS"]
-  expect tab.texts(css(".menu-dish"))
+  expect dishes(tab)
     == ["Carnitas $3", "Pollo $3", "Carne Asada $11", "Bean and Cheese $9", "Pollo Asado $9"]
 
   tab.click("Choose all")
   tab.click("Next: Download")
-  tab.click("Download the price changes")
-  expect tab.downloads()[0].text().lines()[1..] == [
+  expect rows(tab) == [
     "TACOS,Carnitas,,3.00,3.50,0.50",
     "TACOS,Pollo,,3.00,3.50,0.50",
     "BURRITOS,Carne Asada,,11.00,11.95,0.95",
@@ -196,8 +192,8 @@ test "a priced heading whose first dish has its own price is still a section, an
 test "a dish with a second price after its dotted line's is named, until its price is typed" {
   mains = "MAINS\nPad Thai ..... $12 with shrimp $15\nLarb ..... $12 Green Curry ..... $14"
   tab = open_at("Download", "Lotus\n\n{mains}\nBanquet ..... $25 pp (min 2)")
-  expect tab.texts(css(".reminder p")) == ["Held dishes are left off the page: Pad Thai, Larb."]
-  tab.click(css("[role=tab]", showing: "Dishes"))
+  expect notices(tab) == ["Held dishes are left off the page: Pad Thai, Larb."]
+  go_to(tab, "Dishes")
   tab.type("Price of Pad Thai", "12")
-  expect tab.texts(css(".menu-dish")) == ["Pad Thai $12 with shrimp $15", "Banquet $25 pp (min 2)"]
+  expect dishes(tab) == ["Pad Thai $12 with shrimp $15", "Banquet $25 pp (min 2)"]
 }

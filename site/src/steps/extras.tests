@@ -1,5 +1,5 @@
 import test_tabs { css }
-import ../helpers { open_at, words_in }
+import ../helpers { dishes, open_at, words_in }
 
 with test_tabs
 
@@ -77,7 +77,7 @@ const lunches = """
 
 test "a price that's followed by just the word extra is a surcharge" {
   tab = open_at("Extras", lunches)
-  expect tab.texts(css(".menu-dish"))
+  expect dishes(tab)
     == ["Chicken Chow Mein $8.95", "Sweet & Sour Pork $8.95", "Fries $4.00 extra crispy"]
   expect tab.texts(css(".menu-course > .menu-extras li"))
     == ["Shrimp Lo Mein +$2.00", "Duck +$3.00"]
@@ -87,7 +87,7 @@ test "a surcharge is a dish's price if the owner makes it one" {
   tab = open_at("Sections", lunches)
   tab.type("What is “Shrimp Lo Mein $2 extra”?", "Dish")
   tab.type("What is “Duck ($3 extra)”?", "Dish")
-  expect tab.texts(css(".menu-dish"))[2..4] == ["Shrimp Lo Mein $2.00 extra", "Duck $3.00 extra"]
+  expect dishes(tab)[2..4] == ["Shrimp Lo Mein $2.00 extra", "Duck $3.00 extra"]
 }
 
 test "brackets between an extra's name and its price are a remark" {

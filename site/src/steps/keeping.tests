@@ -1,14 +1,10 @@
 // What the owner sees when she keeps her new prices.
 import test_tabs { BrowserTab, css, open_tab }
-import ../helpers { download, go_to, open_at }
+import ../helpers { dishes, download, go_to, notices, open_at, paste_over, raise_by, rows }
 
 with test_tabs
 
 fn typed_menu(tab: BrowserTab) -> Text { download(tab, "my typed menu", "menu.txt") }
-
-fn rows(tab: BrowserTab) -> List<Text> {
-  download(tab, "the price changes", "price-changes.csv").lines()[1..].map(row => "{row}")
-}
 
 // Every test of keeping checks that the diners' page is the same file afterwards.
 fn keep(tab: BrowserTab) {
@@ -17,12 +13,6 @@ fn keep(tab: BrowserTab) {
   tab.click("Keep the new prices")
   expect download(tab, "the menu page", "menu.html") == page
   expect not tab.is_visible("Keep the new prices")
-}
-
-fn raise_by(tab: BrowserTab, choice: Str, amount: Str) {
-  go_to(tab, "Raise")
-  for target in [choice, ".50", ".95", "Amount"] { tab.click(target) }
-  tab.type("Raise by", amount)
 }
 
 const lotus = """
@@ -145,18 +135,6 @@ test "the kept list stays when the text is erased, and goes with Start over" {
   go_to(tab, "Download")
   expect tab.is_visible("No prices were raised, so there's nothing to list.")
   expect not tab.is_visible("Download my typed menu")
-}
-
-fn dishes(tab: BrowserTab) -> List<Text> { tab.texts(css(".menu-dish")) }
-
-fn notices(tab: BrowserTab) -> List<Text> { tab.texts(css(".reminder p")) }
-
-// Pastes a new version over the old one in a single change, and goes to the last step.
-fn paste_over(tab: BrowserTab, menu: Str) {
-  go_to(tab, "Paste")
-  tab.press_in("Your menu", "control+a")
-  tab.paste("Your menu", menu)
-  go_to(tab, "Download")
 }
 
 test "a corrected price is listed to change by hand, until it's retyped or dismissed" {

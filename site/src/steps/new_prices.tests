@@ -1,6 +1,6 @@
 // What the owner sees when she types a new price herself.
 import test_tabs { BrowserTab, css, open_tab }
-import ../helpers { download, go_to, new_prices, open_at, previewed, words_in }
+import ../helpers { download, go_to, new_prices, open_at, paste_over, previewed, rows, words_in }
 import ../output/money { Currency }
 
 with test_tabs
@@ -36,11 +36,6 @@ fn notes(tab: BrowserTab) -> List<Text> { tab.texts(css(".prices .note")).filter
 
 fn extras(tab: BrowserTab) -> List<Text> { tab.texts(css(".menu-extras li")) }
 
-fn rows(tab: BrowserTab) -> List<Text> {
-  go_to(tab, "Download")
-  download(tab, "the price changes", "price-changes.csv").lines()[1..].map(row => "{row}")
-}
-
 fn kept_text(tab: BrowserTab) -> Text {
   go_to(tab, "Download")
   tab.click("Keep the new prices")
@@ -67,9 +62,7 @@ test "typed prices are marked as her own, and are on the page and in the list" {
 test "they stay through another raise, a new line, Choose all and a reload" {
   tab = with_two_typed()
   tab.type("Raise by", "20")
-  go_to(tab, "Paste")
-  tab.press_in("Your menu", "control+a")
-  tab.paste("Your menu", "Lotus\n\n{starters.replace("Egg Roll", "Wings ..... 9\nEgg Roll")}")
+  paste_over(tab, "Lotus\n\n{starters.replace("Egg Roll", "Wings ..... 9\nEgg Roll")}")
   go_to(tab, "Raise")
   tab.click("Choose all")
   tab.reload()

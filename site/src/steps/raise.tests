@@ -1,5 +1,5 @@
 import test_tabs { css, open_tab }
-import ../helpers { new_prices, open_at, previewed }
+import ../helpers { go_to, new_prices, open_at, previewed }
 
 with test_tabs
 
@@ -67,14 +67,14 @@ test "a price that stays in a name is pointed out" {
   tab = open_at("Dishes", "Pho $12, with beef ..... 14")
   expect previewed(tab) == []
   tab.type("Price of Pho $12", "14")
-  tab.click(css("[role=tab]", showing: "Raise"))
+  go_to(tab, "Raise")
   tab.click("Choose all")
   expect tab.has_text(css(".alert"), "check these yourself: “Pho $12”.")
 }
 
 test "a raise that's changed in another tab is the one that's shown" {
   (first, second) = (open_at("Raise", curries), open_tab("/"))
-  second.click(css("[role=tab]", showing: "Raise"))
+  go_to(second, "Raise")
   second.type("Raise by", "50")
   expect first.value("Raise by").to_float() == 50.0
 }
@@ -82,7 +82,7 @@ test "a raise that's changed in another tab is the one that's shown" {
 test "whichever tab sets the raise, both show the one that their prices have" {
   set_time_limit(120s)
   (first, second) = (open_at("Raise", "Soup ... 100"), open_tab("/"))
-  second.click(css("[role=tab]", showing: "Raise"))
+  go_to(second, "Raise")
   for target in ["Choose all", ".50", ".95", each("Percent", "Amount")] { first.click(target) }
   for by in [7, 50, 7] {
     if each(true, false) { second.type("Raise by", "{by}") } else { first.type("Raise by", "{by}") }
@@ -95,7 +95,7 @@ test "pence can be typed in a field and raised, and are pointed out in a sentenc
   tab = open_at("Dishes", "SIDES - all £3\nNaan\nPoppadom 80p\n  a second is 50p at lunch")
   tab.type("Price of Naan", "95p")
   expect previewed(tab) == ["Naan £0.95", "Poppadom £0.80"]
-  tab.click(css("[role=tab]", showing: "Raise"))
+  go_to(tab, "Raise")
   tab.click("Poppadom")
   expect new_prices(tab) == ["£0.95"]
   expect tab.has_text(css(".alert"), "check these yourself: “a second is 50p at lunch”.")

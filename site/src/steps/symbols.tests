@@ -1,5 +1,5 @@
 import test_tabs { css, role }
-import ../helpers { open_at }
+import ../helpers { dishes, go_to, open_at }
 
 with test_tabs
 
@@ -37,7 +37,7 @@ test "an explained symbol joins the key, and can be a label or be left off" {
 test "retyping the key beats an earlier explanation" {
   tab = open_at("Symbols", salads)
   tab.type("Meaning of *", "Hot")
-  tab.click(css("[role=tab]", showing: "Paste"))
+  go_to(tab, "Paste")
   tab.type("Your menu", salads.replace("* spicy", "* has nuts"))
   expect tab.texts(css(".menu-label")) == ["Has nuts", "Has nuts"]
 }
@@ -48,8 +48,8 @@ test "words such as vegan make no symbols" {
 }
 
 test "signs and capitals that the key explains are listed with their dishes" {
-  dishes = "MAINS\nSatay~ ..... 12\nPad Thai V ..... 11\nLarb° ..... 10\nEgg Roll (1) ..... 3"
-  tab = open_at("Symbols", "Lotus\n\n{dishes}\n\n~ = contains peanuts\nV = vegan\n° = spicy")
+  mains = "MAINS\nSatay~ ..... 12\nPad Thai V ..... 11\nLarb° ..... 10\nEgg Roll (1) ..... 3"
+  tab = open_at("Symbols", "Lotus\n\n{mains}\n\n~ = contains peanuts\nV = vegan\n° = spicy")
   expect tab.texts(css(".sign")) == ["~", "V", "°"]
   expect tab.texts(css(".uses")) == ["On Satay.", "On Pad Thai.", "On Larb."]
   expect tab.texts(css(".menu-label")) == ["Contains peanuts", "Vegan", "Spicy"]
@@ -64,7 +64,7 @@ test "letters that stay in a name can be explained, and mark it once they're in 
   tab.type("How V is shown", "Label beside the dish")
   expect tab.texts(css(".menu-foot dd")) == ["Plant based"] and tab.count(css(".menu-label")) == 0
 
-  tab.click(css("[role=tab]", showing: "Dishes"))
+  go_to(tab, "Dishes")
   tab.type("Symbols of Chicken or Tofu (V)", "V")
   expect tab.texts(css(".menu-label")) == ["Plant based"]
 }
@@ -72,7 +72,6 @@ test "letters that stay in a name can be explained, and mark it once they're in 
 test "a dish that's typed NOT GF says so and has no label, and NOT needs no explaining" {
   desserts = "DESSERTS\nCheesecake NOT GF ..... 5\nCake (NOT GF) ..... 5\nBrownie GF ..... 4"
   tab = open_at("Symbols", "Lotus\n\n{desserts}\n\nGF = gluten free")
-  expect tab.texts(css(".menu-dish"))
-    == ["Cheesecake NOT GF 5", "Cake (NOT GF) 5", "Brownie 4 Gluten free"]
+  expect dishes(tab) == ["Cheesecake NOT GF 5", "Cake (NOT GF) 5", "Brownie 4 Gluten free"]
   expect tab.count(css(".uses")) == 1 and tab.value("Meaning of GF") == "Gluten free"
 }

@@ -4,7 +4,7 @@ import random
 import test_tabs { BrowserTab, css }
 import ../conversion { typed_legend }
 import ../draft { Correction, Draft, Explanation }
-import ../helpers { changed_numbers, go_to, open_at, read, words_in }
+import ../helpers { changed_numbers, go_to, notices, open_at, read, words_in }
 import ../keeping { diners_page, keep_prices }
 import ../output/changes_file { changes_file }
 import ../output/money { currency_in, money_for }
@@ -15,7 +15,7 @@ import ../rules/card { publish }
 import ../rules/changes { changes_on }
 import ../rules/marks { Mark }
 import ../rules/menu { Spot }
-import ../rules/raise { Amount, Ending, Increase, Percent }
+import ../rules/raise { Amount, Ending, Percent }
 import ./meant { Kind, Meant, Rise, Thing }
 import ./working { Work, work_on }
 import ./typing { Dice, made_up }
@@ -202,7 +202,7 @@ test "the steps take such a menu to the same preview, reminders and downloads" w
   tab.reload()
   go_to(tab, "Download")
   expect without_spaces(tab.texts(css(".screen"))[0]) == without_spaces(meant.page())
-  reminders = tab.texts(css(".reminder p")).join(" ")
+  reminders = notices(tab).join(" ")
   expect meant.left_off([:heading, :dish, :dish_extra, :section_extra])
     .all(name => reminders.contains(name))
 

@@ -1,7 +1,7 @@
 // Makes up the owner's work on a menu, and changes the model to match.
 import ../output/money { Currency }
 import ../reading/fields { Field }
-import ./meant { Cost, Meant, Rise, Thing }
+import ./meant { Meant, Rise, Thing }
 import ./typing { Dice, Typing, typed_costs }
 
 pub type Work =
