@@ -11,6 +11,9 @@ import ./rules/menu { Item, Menu, Spot }
 import ./rules/quote { judge }
 import ./rules/raise { Amount }
 
+// How many of something a made-up menu has.
+pub type Count = Int where 0 <= it <= 3
+
 // The choice that a generated number stands for.
 pub fn pick(choices: [Text], number: Int) -> Text { choices[number.floor_mod(choices.size)] }
 
@@ -107,6 +110,13 @@ pub fn verdicts(draft: Draft) -> List<Text> {
 
     "{dish.item.name} {cost}"
   }))
+}
+
+// The price of a line that's made a dish under a shared price of 14, or else "held".
+pub fn verdict_under_shared_price(line: Str) -> Text {
+  var draft = typed("CURRIES - all 14\n{line}")
+  draft.roles[2] = :dish
+  verdicts(draft)[0].cut_last(' ').1 else panic("a verdict follows the name")
 }
 
 // The dishes and extras on the card of a menu that nobody has corrected.

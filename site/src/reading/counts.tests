@@ -1,4 +1,4 @@
-import ../helpers { kept_with_all, read, shown, typed, verdicts }
+import ../helpers { kept_with_all, read, shown, typed, verdict_under_shared_price, verdicts }
 
 test "how many come in an order isn't a price" {
   menu = """
@@ -83,4 +83,41 @@ test "with a sign, with cents or after a dotted line, it's still a price" {
     ("Tacos any 3 for 20", "Tacos any 3 for 20 held"),
   )
   expect verdicts(typed("Lotus\n\nMAINS - all 10\nRice\n{line}"))[1] == meant
+}
+
+test "a count at the end of a dotted line isn't the dish's price" {
+  menu = "WINGS - all 9\nBuffalo ... 6 pieces\nTacos ... 3 for 10\nPlatter ... 30 for 2"
+  expect verdicts(typed(menu)) == ["Buffalo held", "Tacos held", "Platter 30"]
+}
+
+const dishes_with_counts: List<Text> = [
+  "Wings 6 pcs", "Wings (6)", "Route 66 Burger", "2 Eggs", "Platter for 2", "Ribeye 12 oz",
+  "Ribeye 12oz", "Tacos - 2 soft tortillas", "Duck with 2 sides", "Tacos 3 tortillas",
+  "Market Salad", "Soup - ask your server", "Bread - gluten free",
+]
+
+test "a dish with a count and no price has its section's" {
+  expect verdict_under_shared_price(each(dishes_with_counts)) == "14"
+}
+
+test "wherever a count is on a dish's line, it's never the price" {
+  lead = each(" ", "\t", " ..... ", " - ", ", ")
+  count = each("6 pieces", "6 pc", "6 oz", "6 inch, toasted", "6 scoops")
+  (offer, meant) = each(("", "14"), (" 20", "20"), (" ..... 20", "20"), (" for $20", "20"))
+  expect [meant, "held"].has(verdict_under_shared_price("Wings{lead}{count}{offer}"))
+  expect ["20", "held"].has(verdict_under_shared_price("Wings{lead}6 for {each("20", "$20")}"))
+}
+
+test "a line with a count, or one that's no dish, holds nothing under a shared price" {
+  line = each(
+    "Comes With 1 side and a small drink",
+    "Two Skewers 6 oz each, with rice and salad",
+    "Fish Tacos 3 tortillas with slaw and lime",
+    "Fish Tacos - 2 soft tortillas",
+    "Serves 2 hungry people, or more",
+    "Add Chicken 3 to any of these",
+    "\nGolden Lotus 418 Alder Street, by the park",
+  )
+  menu = "Lotus\n\nCURRIES - all 14\nGreen Curry\n{line}"
+  expect verdicts(typed(menu)).all(verdict => verdict.ends_with(" 14"))
 }

@@ -1,3 +1,5 @@
+import ../conversion { card_for }
+import ../helpers { read, shown, typed, verdicts }
 import ./tokens { tokens_of }
 
 fn parts(read: Fields) -> Text { "{read.name}|{read.description}|{read.price}|{read.sizes}" }
@@ -51,4 +53,40 @@ test "ornaments come off a heading, but a star at one end is a symbol" {
   expect ["== Soups ==", "*** Soups ***", "## Soups"].all(line => undecorated(line) == "Soups")
   expect undecorated("-----") == ""
   expect undecorated("*Soups") is none
+}
+
+test "a heading's sizes may be in capitals, or be counts" {
+  menu = """
+    PIZZA (S/M/L)
+    Cheese ... 8/10/12
+    Calzone ... 9
+
+    WINGS 6 pc / 12 pc
+    Buffalo ... 8/14
+    Naked ... 7
+    """
+  expect verdicts(typed(menu)) == ["Cheese 8/10/12", "Calzone held", "Buffalo 8/14", "Naked held"]
+}
+
+test "however a heading gives its sizes, just the dishes with a price for each are shown" {
+  sizes = each(
+    "S/M/L",
+    "SM/LG",
+    "sm/lg",
+    "CUP/BOWL",
+    "Pt/Qt",
+    "GL/BTL",
+    "6 pc/12 pc",
+    "12 oz/16 oz/20 oz",
+    "10\"/14\"",
+    "Small/Large",
+  )
+  names = sizes.split('/').list()
+  heading = each("HOUSE (_)", "HOUSE _", "HOUSE - _", "HOUSE\t_", "HOUSE\n(_)", "HOUSE\n_")
+    .replace("_", names.join(each("/", " / ")))
+  menu = "Joe's\n\nSOUPS all 4\nPho\n\n{heading}\nOne ... 5\nTwo ... 5/6\nThree ... 5/6/7"
+  [_, course] = card_for(menu).courses[..] else panic("there are two sections")
+  [plate] = course.plates[..] else panic("one dish has a price for each size")
+  expect course.name == "HOUSE" and course.marks.is_empty()
+  expect plate.listing.offers.map(offer => offer.size).join("/").equals_no_case_ascii(sizes)
 }
