@@ -1,6 +1,6 @@
 // What the owner sees of her work when she changes her text.
 import test_tabs { BrowserTab, open_tab }
-import ./helpers { dishes, go_to, notices, open_at, paste_over, raise_by, rows, words_in }
+import ./helpers { dishes, download, go_to, notices, open_at, paste_over, raise_by, rows, words_in }
 
 with test_tabs
 
@@ -169,4 +169,34 @@ test "a typed new price stays when its dish's description goes to the next line"
   expect dishes(tab) == ["Egg Roll 2.10 pork and cabbage", "Satay 10.50"]
   go_to(tab, "Download")
   expect rows(tab) == ["STARTERS,Egg Roll,,1.95,2.10,0.15", "STARTERS,Satay,,9.50,10.50,1.00"]
+}
+
+test "a dish's work and its extra's outlast typing in front, a reload, two Enters and keeping" {
+  set_time_limit(120s)
+  satay = "Satay ..... 8 - pork (add sauce 1)"
+  menu = "Lotus\n\nGRILL\nRibs ..... 6\n{satay}\nWings ..... 9\n\n† = contains nuts"
+  tab = open_at("Dishes", menu)
+  tab.type("Symbols of Satay", "†")
+  go_to(tab, "Raise")
+  tab.click("Choose all")
+  tab.type("New price of Satay: Add sauce", "1.10")
+  paste_over(tab, menu.replace("Satay", "Pho ..... 5Satay"))
+  tab.reload()
+  for before in ["Pho ..... 5", "Satay ..... 8"] {
+    click_after(tab, before)
+    tab.press("enter")
+  }
+
+  go_to(tab, "Download")
+  expect dishes(tab)
+    == ["Ribs 6.50", "Pho 5.00", "Satay 8.50 pork Contains nuts Add sauce +1.10", "Wings 9.50"]
+  expect notices(tab) == []
+  tab.click("Keep the new prices")
+  expect download(tab, "my typed menu", "menu.txt").lines()[3..8] == [
+    "Ribs ..... 6.50",
+    "Pho ..... 5",
+    "Satay ..... 8.50",
+    " - pork (add sauce 1.10)",
+    "Wings ..... 9.50",
+  ]
 }

@@ -121,3 +121,30 @@ test "a line with a count, or one that's no dish, holds nothing under a shared p
   menu = "Lotus\n\nCURRIES - all 14\nGreen Curry\n{line}"
   expect verdicts(typed(menu)).all(verdict => verdict.ends_with(" 14"))
 }
+
+test "a dish and an extra have their own words for a count" {
+  menu = """
+    Lotus
+
+    MAINS - all $10
+    Rice
+    Platter serves 4
+    Wings max 2
+    Tacos (3 per plate)
+    Soup ..... $6
+      add ham $2, max 3
+      add egg $1, limit 2
+    Pie ..... $4
+    """
+  expect shown(menu) == [
+    "# MAINS",
+    "Rice, 10",
+    "Platter serves 4, 10",
+    "Wings max, 2",
+    "Tacos, 3 - per plate",
+    "Soup, 6",
+    "  + Add ham, 2 - max 3",
+    "  + Add egg, 1 - limit 2",
+    "Pie, 4",
+  ]
+}

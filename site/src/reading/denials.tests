@@ -1,4 +1,4 @@
-import ../conversion { typed_legend }
+import ../conversion { card_for, typed_legend }
 import ../helpers { listed, pick, read, typed }
 import ../rules/menu { Menu }
 import ./dishes { read_symbols }
@@ -115,4 +115,22 @@ test "a denial changes no other entry in the key, and no name's number" {
 test "a denial in a Symbols field is shown as typed, and isn't a label" {
   denial = each("not GF", "NOT (GF)", "(NOT GF)")
   expect read_symbols("† {denial}") == ["†", denial]
+}
+
+test "a denial covers its whole list, and what it denies is explained at the foot" {
+  menu = """
+    Lotus
+
+    DESSERTS
+    Cake NOT GF, DF or V ..... 5
+    Tart cannot be made GF ..... 6
+    Flan (V) (not GF) ..... 4
+
+    GF = gluten free
+    DF = dairy free
+    V = vegan
+    """
+  expect listed(menu)
+    == ["Cake NOT GF, DF or V, 5", "Tart cannot be made GF, 6", "Flan, 4 [Vegan] - not GF"]
+  expect card_for(menu).legend.map(mark => mark.symbol) == ["GF", "DF", "V"]
 }

@@ -105,3 +105,19 @@ test "a count, a measure, a size's price or an extra's doesn't hold it" {
   expect verdict_on(line).ends_with("Larb 12")
   expect verdict_on(each("Larb ..... 9 cup 12 bowl", "Larb sm ..... 9 lg ..... 12")) == "Larb 9/12"
 }
+
+test "which other numbers on a dotted line hold its dish is only a guess" {
+  menu = """
+    Lotus
+
+    MAINS
+    Crab ..... 12 lb or whole $30
+    Larb ..... 12 (15 with shrimp)
+    Clams ..... 12 (0.50 kg)
+    Plate ..... 3 tacos $10
+    Burger (was $15) ..... 12
+    """
+  expect listed(menu)
+    == ["Crab, 30 - 12 lb or whole", "Larb, 12 - 15 with shrimp", "Clams, 12 - 0.50 kg"]
+  expect verdicts(typed(menu))[3..] == ["Plate held", "Burger held"]
+}

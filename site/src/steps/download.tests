@@ -1,5 +1,5 @@
 import test_tabs { css }
-import ../helpers { dishes, go_to, notices, open_at, previewed, rows, words_in }
+import ../helpers { dishes, download, go_to, notices, open_at, previewed, rows, words_in }
 
 with test_tabs
 
@@ -196,4 +196,27 @@ test "a dish with a second price after its dotted line's is named, until its pri
   go_to(tab, "Dishes")
   tab.type("Price of Pad Thai", "12")
   expect dishes(tab) == ["Pad Thai $12 with shrimp $15", "Banquet $25 pp (min 2)"]
+}
+
+test "each dish and extra with a mistyped price is named, and the rest are on the page" {
+  menu = """
+    Lotus
+
+    MAINS - all $10
+    Rice
+    Duck 12.5O
+    Crab 1O
+    Feast ..... $25pp
+    Wine 8-12
+    Soup ..... $6
+      add egg 1, ham 1/1.5O
+    Pie ..... $4
+    """
+  tab = open_at("Download", menu)
+  expect notices(tab) == [
+    "Held dishes are left off the page: Duck, Crab 1O, Feast, Wine.",
+    "The page leaves off 1 held extra: Add ham (Soup).",
+  ]
+  expect words_in(download(tab, "the menu page", "menu.html"))
+    == "Lotus MAINS Rice $10 Soup $6 Add egg +$1 Pie $4"
 }

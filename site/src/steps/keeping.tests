@@ -252,3 +252,31 @@ test "a slip that's dismissed stays so, until the price has left and come back" 
   go_to(tab, "Download")
   expect notices(tab) == []
 }
+
+test "dismissing a notice ends the undo, and leaves the kept prices" {
+  set_time_limit(120s)
+  tab = open_at("Dishes", "Lotus\n\nGRILL\nRibs ..... 12\nSteak ..... 1O")
+  tab.type("Price of Steak", "10")
+  go_to(tab, "Raise")
+  tab.click("Choose all")
+  keep(tab)
+  tab.reload()
+  go_to(tab, "Download")
+  notice = "In your text, change Steak (GRILL) by hand, from 10.00 to 10.50."
+  expect notices(tab) == [notice] and tab.is_visible("Undo keeping")
+  tab.click("Dismiss: {notice}")
+  expect not tab.is_visible("Undo keeping") and dishes(tab) == ["Ribs 12.95", "Steak 10.50"]
+}
+
+test "an ending of her own needs two digits, and is listed and kept like any other" {
+  set_time_limit(120s)
+  tab = open_at("Raise", "Lotus\n\nMAINS\nLarb ..... €9.50")
+  for target in ["Choose all", ".50", ".95"] { tab.click(target) }
+  tab.type("Another ending", "9")
+  expect tab.is_disabled("Add")
+  tab.type("Another ending", ",80")
+  tab.click("Add")
+  expect dishes(tab) == ["Larb €10.80"] and rows(tab) == ["MAINS,Larb,,9.50,10.80,1.30"]
+  keep(tab)
+  expect typed_menu(tab) == "Lotus\n\nMAINS\nLarb ..... €10.80"
+}

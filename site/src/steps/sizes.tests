@@ -1,5 +1,5 @@
 import test_tabs { css }
-import ../helpers { open_at, previewed }
+import ../helpers { go_to, open_at, previewed }
 
 with test_tabs
 
@@ -43,4 +43,21 @@ test "three prices fit in their field" {
   tab.resize(1360, 800)
   expect tab.value("Price of Margherita") == "11.95/15.95/19.95"
   expect not tab.overflows_horizontally("Price of Margherita")
+}
+
+test "a dish is told why it can't share its section's price, or that it has no name" {
+  tab = open_at("Sizes", "Lotus\n\nSOUPS (cup/bowl) - all 5/8\nMiso\nPho\nUdon ..... 6/9")
+  tab.type("Own sizes of Pho", "Pint / Quart")
+  expect tab.texts(css(".hold p"))
+    == ["Held for review. It has sizes of its own, so it needs prices of its own."]
+
+  tab.type("Shared price of SOUPS", "5/x")
+  go_to(tab, "Dishes")
+  tab.type("Name of Udon", "")
+  go_to(tab, "Sizes")
+  expect tab.texts(css(".hold p")) == [
+    "Held for review. Its section's shared price can't be read.",
+    "Held for review. Its section's shared price can't be read.",
+    "Held for review. It has no name.",
+  ]
 }
