@@ -1,5 +1,17 @@
-// Reads a draft's text, and applies the owner's corrections to make her menu and her key.
+// The way from a draft to the diners' page. Each stage is one function:
+//
+//   read_lines    gives each typed line a role
+//   outline_of    gathers the lines into headings, dishes and extras, whose fields are text
+//   menu_of       applies the owner's corrections, and reads the fields
+//   typed_legend  finds the symbols, and what her key says of them
+//   card_from     applies her meanings and the raise, and leaves off what's held
+//   menu_file     writes menu.html
+//
+// `diners_page` runs them all. work.stet runs the same ones, but keeps each result, so that a key
+// that she presses reruns only the stages that it changes.
 import ./draft { Draft }
+import ./output/money { Money, money_for }
+import ./output/page { page_of }
 import ./reading/dishes { read_symbols }
 import ./reading/notation { Notation }
 import ./reading/outline { Entry, Outline, title_spot }
@@ -10,6 +22,22 @@ import ./rules/card { Card, publish }
 import ./rules/marks { Mark }
 import ./rules/menu { Dish, Item, Menu, Section }
 import ./rules/raise { Raise }
+
+// The whole of menu.html.
+pub fn diners_page(draft: Draft) -> Text { menu_file(card_of(draft.outline(), draft), draft) }
+
+pub fn card_of(outline: Outline, draft: Draft) -> Card {
+  menu = menu_of(outline, draft)
+  card_from(menu, typed_legend(outline, menu), draft)
+}
+
+// The card for a menu that nobody has corrected. Its lines' ids are their numbers.
+pub fn card_for(text: Str, raise: Raise = Raise {}) -> Card {
+  var draft = Draft {}
+  draft.retype(text)
+  draft.raise = raise
+  card_of(draft.outline(), draft)
+}
 
 pub fn menu_of(outline: Outline, draft: Draft) -> Menu {
   var sections = List<Section>()
@@ -94,16 +122,17 @@ pub fn symbols_among_words(text: Str, notation: Notation) -> List<Text> {
     .flat_map(token => token.denied + if token.kind is :symbols(symbols) { symbols } else { [] })
 }
 
-pub fn card_of(outline: Outline, draft: Draft) -> Card {
-  menu = menu_of(outline, draft)
-  publish(menu, typed_legend(outline, menu).map(mark => draft.explained(mark)), draft.raise)
+// The `typed` marks, with any meanings that she has given them since.
+pub fn legend_of(typed: [Mark], draft: Draft) -> List<Mark> {
+  typed.map(mark => draft.explained(mark))
 }
 
-// The card for a menu that nobody has corrected. Its lines' ids are their numbers.
-pub fn card_for(text: Str, raise: Raise = Raise {}) -> Card {
-  var draft = Draft {}
-  draft.retype(text)
-  outline = draft.outline()
-  menu = menu_of(outline, draft)
-  publish(menu, typed_legend(outline, menu), raise)
+pub fn card_from(menu: Menu, typed: [Mark], draft: Draft) -> Card {
+  publish(menu, legend_of(typed, draft), draft.raise)
+}
+
+pub fn money_of(card: Card, draft: Draft) -> Money { money_for(card, draft.page_currency()) }
+
+pub fn menu_file(card: Card, draft: Draft) -> Text {
+  page_of(card, draft.theme, money_of(card, draft)).into_text()
 }

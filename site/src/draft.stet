@@ -14,8 +14,8 @@ import ./reading/dishes { read_symbols }
 import ./reading/fields { Field }
 import ./reading/notation { Notation }
 import ./reading/outline { Entry, Outline, outline_of }
-import ./reading/roles { Role, roles_of }
-import ./reading/scans { Line, scan }
+import ./reading/roles { Reading, Role, read_lines }
+import ./reading/scans { Line }
 import ./reflowing {
   Reflow, first_on, is_part_of, joined_from, made_by, moves_in, reflowed, reflows_to,
 }
@@ -77,10 +77,9 @@ pub fn Draft.text(self) -> Text { @lines.map(line => line.text).join("\n") }
 
 pub fn Draft.page_currency(self) -> Currency { @currency else currency_in(@text()) }
 
-pub fn Draft.outline(self) -> Outline {
-  scans = scan(@lines, @roles)
-  outline_of(scans, roles_of(scans, @roles), @corrections)
-}
+pub fn Draft.reading(self) -> Reading { read_lines(@lines, @roles) }
+
+pub fn Draft.outline(self) -> Outline { outline_of(@reading(), @corrections) }
 
 // Reading the menu is slow, so it's only done for a change that could disturb some work.
 fn Draft.has_work_to_follow(self) -> Bool {
@@ -228,8 +227,7 @@ fn Draft.hand_down(edit self, heirs: [Line], reflows: [Reflow], typed: [Text]) -
 fn Draft.remember_roles(edit self, reflows: [Reflow]) {
   joins = reflows.filter(it => it.was.size > 1 and it.shared_role(@roles) is not none)
   if joins.is_empty() { return }
-  scans = scan(@lines, @roles)
-  roles = roles_of(scans, @roles)
+  Reading { scans, roles } = @reading()
   for join in joins {
     whole = join.shared_role(@roles) else panic("it has one")
     for line in join.was.filter(it => not it.text.is_blank())[1..] {

@@ -1,11 +1,12 @@
 // Helpers that several files of tests share.
 import test_tabs { BrowserTab, css, open_tab }
-import ./conversion { card_for, card_of, menu_of }
+import ./conversion { card_for, card_of, diners_page, menu_of }
 import ./draft { Correction, Draft }
-import ./keeping { diners_page, keep_prices, undone }
+import ./keeping { keep_prices, undone }
 import ./reading/fields { Field }
 import ./reading/outline { Entry, Outline }
 import ./reading/prices { typed_prices }
+import ./reading/scans { Line }
 import ./rules/card { Listing }
 import ./rules/menu { Item, Menu, Spot }
 import ./rules/quote { judge }
@@ -79,6 +80,12 @@ pub fn new_prices(tab: BrowserTab) -> List<Text> {
 pub fn read(draft: Draft) -> (Outline, Menu) {
   outline = draft.outline()
   (outline, menu_of(outline, draft))
+}
+
+// The lines of a text, with their numbers as their ids.
+pub fn lines_of(text: Str) -> List<Line> {
+  texts = text.lines()
+  List.filled_by(texts.size, at => Line { id: at + 1, text: texts[at] })
 }
 
 pub fn typed(text: Str) -> Draft {

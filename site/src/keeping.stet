@@ -1,14 +1,12 @@
 // Makes the raised prices the owner's own, in her text if they can go there and else in their
 // fields.
 import ./choices { Choice, prices_in }
-import ./conversion { card_of, menu_of }
+import ./conversion { card_of, diners_page, menu_of }
 import ./draft { Correction, Draft, NewPrice, corrected_by }
 import ./matching { Rewording }
-import ./output/money { money_for }
-import ./output/page { page_of }
 import ./pushing { Pushed }
 import ./reading/prices { read_asking, typed_prices }
-import ./reading/scans { Line, scan }
+import ./reading/scans { Line, scan_lines }
 import ./review { has_unused_price }
 import ./rewriting { has_decimal_comma, raised_lines }
 import ./rules/card { Card }
@@ -107,7 +105,7 @@ pub fn keep_prices(edit draft: Draft) -> Bool {
 
   // Another tab may have kept them already.
   if repricings.is_empty() { return true }
-  prefers_comma = has_decimal_comma(scan(draft.lines, draft.roles), outline)
+  prefers_comma = has_decimal_comma(scan_lines(draft.lines, draft.roles), outline)
   spots = writable(repricings, draft, prefers_comma)
   in_text = repricings.filter(it => spots.has(it.spot))
   lines = raised_lines(draft.lines, outline, in_text, prefers_comma)
@@ -141,12 +139,6 @@ pub fn undone(take draft: Draft) -> Draft {
     draft.unkept else return draft
   raise = Raise { ..draft.raise, chosen }
   Draft { ..draft, lines, pushed, corrections, raise, paused, new_prices, kept, unkept: none }
-}
-
-// The whole of menu.html.
-pub fn diners_page(draft: Draft) -> Text {
-  card = card_of(draft.outline(), draft)
-  page_of(card, draft.theme, money_for(card, draft.page_currency())).into_text()
 }
 
 // The corrections, once each new price that the text doesn't have is in its field.

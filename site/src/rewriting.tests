@@ -1,6 +1,5 @@
 import ./helpers { typed }
 import ./reading/amounts { read_amount, read_pence }
-import ./reading/scans { scan }
 import ./rules/menu { Spot }
 
 test "a new price is written as the old one was" {
@@ -48,7 +47,7 @@ test "only a price shows that she writes a decimal comma" {
     ("Wine 0,75 l ..... 20", false),
   )
   draft = typed("SIDES\nBread ..... 2\n{line}")
-  expect has_decimal_comma(scan(draft.lines), draft.outline()) == has_comma
+  expect has_decimal_comma(draft.reading().scans, draft.outline()) == has_comma
 }
 
 test "rewrites change their own bytes, in whatever order they come" {

@@ -5,24 +5,23 @@ import ./keeping { Repricing }
 import ./reading/fields { Fields }
 import ./reading/outline { Outline, outline_of }
 import ./reading/prices { read_asking }
-import ./reading/roles { Role, roles_of }
-import ./reading/scans { scan }
+import ./reading/roles { Role }
 import ./rewriting { raised_lines }
 import ./rules/menu { Spot }
 
-data Reading { roles: List<Role>, outline: Outline }
+// What a trial has to leave as it was.
+data Understood { roles: List<Role>, outline: Outline }
 
-fn reading_of(draft: Draft) -> Reading {
-  scans = scan(draft.lines, draft.roles)
-  roles = roles_of(scans, draft.roles)
-  Reading { roles, outline: outline_of(scans, roles, draft.corrections) }
+fn understood(draft: Draft) -> Understood {
+  reading = draft.reading()
+  Understood { roles: reading.roles, outline: outline_of(reading, draft.corrections) }
 }
 
-data Trials { draft: Draft, before: Reading, prefers_comma: Bool, passed: List<Repricing> = [] }
+data Trials { draft: Draft, before: Understood, prefers_comma: Bool, passed: List<Repricing> = [] }
 
 // The spots whose prices she hasn't corrected, and can be written with all else read as before.
 pub fn writable(repricings: [Repricing], draft: Draft, prefers_comma: Bool) -> Set<Spot> {
-  var trials = Trials { draft, before: reading_of(draft), prefers_comma }
+  var trials = Trials { draft, before: understood(draft), prefers_comma }
 
   // Namesakes are tried together. "Chicken 12" twice can become "Chicken 13" twice, though either
   // change alone makes both numbers parts of names.
@@ -58,7 +57,7 @@ fn Trials.is_harmless(self, repricings: [Repricing]) -> Bool {
   written = Draft { ..@draft, lines }
   if written.page_currency() != @draft.page_currency() { return false }
 
-  after = reading_of(written)
+  after = understood(written)
   (prices, spots) = (prices_in(after.outline), Set.of(repricings.map(it => it.spot)))
   without_prices(after, spots) == without_prices(@before, spots) and repricings.all(it => {
     prices.get(it.spot) is some(price)
@@ -67,11 +66,11 @@ fn Trials.is_harmless(self, repricings: [Repricing]) -> Bool {
 }
 
 // Where the other prices stand on their lines doesn't matter either.
-fn without_prices(take reading: Reading, spots: Set<Spot>) -> Reading {
-  for edit entry in reading.outline.entries {
+fn without_prices(take menu: Understood, spots: Set<Spot>) -> Understood {
+  for edit entry in menu.outline.entries {
     entry.fields.amounts = []
     if spots.has(entry.spot) { entry.fields.price = "" }
   }
 
-  reading
+  menu
 }

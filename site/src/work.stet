@@ -3,18 +3,16 @@
 import storage
 import widgets/toasts
 import ./by_hand { to_change_by_hand }
-import ./conversion { menu_of, typed_legend }
+import ./conversion { card_from, legend_of, menu_file, menu_of, money_of, typed_legend }
 import ./draft { Correction, Draft, Explanation }
 import ./gifts { Notice }
 import ./keeping { keep_prices, repricings_in, set_dismissed, undone }
 import ./output/layout { Theme }
-import ./output/money { Currency, currency_in, money_for }
+import ./output/money { Currency }
 import ./reading/fields { Field, Fields }
 import ./reading/outline { outline_of, title_spot }
-import ./reading/roles { Role, roles_of }
-import ./reading/scans { scan }
+import ./reading/roles { Role, read_lines }
 import ./review { extras_in, has_unused_price, has_unused_sizes, left_off }
-import ./rules/card { publish }
 import ./rules/changes { changes_on }
 import ./rules/marks { Mark }
 import ./rules/menu { Section, Spot }
@@ -31,15 +29,20 @@ live chosen_roles = @draft.roles
 live price_corrections = @draft.corrections.filter(it => it.field == :price)
 
 pub live text = @draft.text()
-pub live scans = scan(@lines, @chosen_roles)
-pub live roles = roles_of(@scans, @chosen_roles)
-pub live outline = outline_of(@scans, @roles, @price_corrections)
+
+// The stages of `diners_page`, which conversion.stet lists. The first two are slow, so they're
+// given only the parts of the draft that they go by.
+pub live reading = read_lines(@lines, @chosen_roles)
+pub live outline = outline_of(@reading, @price_corrections)
 pub live menu = menu_of(@outline, @draft)
-pub live items = @menu.items()
 live typed_marks = typed_legend(@outline, @menu)
-pub live legend = @typed_marks.map(mark => @draft.explained(mark))
-pub live card = publish(@menu, @legend, @draft.raise)
-pub live money = money_for(@card, @draft.currency else currency_in(@text))
+pub live card = card_from(@menu, @typed_marks, @draft)
+
+pub fn page() -> Text { menu_file(@card, @draft) }
+
+pub live items = @menu.items()
+pub live legend = legend_of(@typed_marks, @draft)
+pub live money = money_of(@card, @draft)
 pub live with_unused_price = @menu.sections.filter(has_unused_price)
 pub live with_unused_sizes = @menu.sections.filter(has_unused_sizes)
 pub live off_page = left_off(@menu)
@@ -58,21 +61,23 @@ pub live listed_changes = if @is_listing_kept { @draft.kept?.changes else [] } e
 live watches = @draft.kept?.watches else []
 live tags = if @watches.is_empty() { [] } else { tags_on(@card) }
 pub live slips = slips_among(@watches, @tags)
-pub live is_empty = @scans.is_empty()
+pub live is_empty = @reading.scans.is_empty()
 
-live readings = Map.of(@outline.entries, entry => (entry.spot, entry.fields))
+live fields_by_spot = Map.of(@outline.entries, entry => (entry.spot, entry.fields))
 
 // What was read at a spot, before any corrections. A row that's about to go has nothing.
 pub fn fields_at(spot: Spot) -> Fields {
   if spot == title_spot { return Fields { name: @outline.title } }
-  @readings.get(spot) else Fields {}
+  @fields_by_spot.get(spot) else Fields {}
 }
 
 pub fn section_at(line: Int) -> Section? {
   @menu.sections.first_where(section => section.heading.spot.line == line)
 }
 
-pub fn role_of(line: Int) -> Role? { @roles[try @scans.find_where(scan => scan.line.id == line)] }
+pub fn role_of(line: Int) -> Role? {
+  @reading.roles[try @reading.scans.find_where(scan => scan.line.id == line)]
+}
 
 // The name of the last dish before a spot, if that's in the same section.
 pub fn dish_above(spot: Spot) -> Text? {

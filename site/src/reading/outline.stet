@@ -10,7 +10,7 @@ import ./legend { read_legend }
 import ./notation { Notation }
 import ./numbering { numbered_dishes, with_numbers_in_names }
 import ./prices { doubtful_price, number_after_name }
-import ./roles { Role }
+import ./roles { Reading, Role }
 import ./scans { Scan }
 import ./sizes { capitalized, known_sizes, read_sizes }
 import ./tokens { Token, text_of }
@@ -40,10 +40,10 @@ const no_heading = Spot { line: 0 }
 pub const title_spot = Spot { line: -1 }
 
 // Of the owner's corrections, only those to a section's price change how anything else is read.
-pub fn outline_of(lines: [Scan], roles: [Role], corrections: [Correction] = []) -> Outline {
-  scans = with_numbers_in_names(lines, numbered_dishes(lines, roles))
+pub fn outline_of(reading: Reading, corrections: [Correction] = []) -> Outline {
+  scans = with_numbers_in_names(reading.scans, numbered_dishes(reading.scans, reading.roles))
   var outline = Outline { notation: scans.first()?.notation else Notation {} }
-  for at, scan in scans { outline.add_line(scan, roles[at]) }
+  for at, scan in scans { outline.add_line(scan, reading.roles[at]) }
   outline.query_prices(scans, corrections)
   outline
 }

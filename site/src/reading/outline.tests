@@ -1,11 +1,8 @@
-import ./roles { roles_of }
-import ./scans { Line, scan }
+import ../helpers { lines_of }
+import ./roles { read_lines }
+import ./scans { scan_lines }
 
-fn outline(text: Str) -> Outline {
-  typed = text.lines()
-  scans = scan(List.filled_by(typed.size, at => Line { id: at + 1, text: typed[at] }))
-  outline_of(scans, roles_of(scans, Map()))
-}
+fn outline(text: Str) -> Outline { outline_of(read_lines(lines_of(text))) }
 
 fn entries(text: Str) -> List<Text> {
   outline(text).entries.map(entry => {
@@ -40,8 +37,8 @@ test "a line of prices keeps the extras that it ends in" {
 }
 
 test "a line that the owner says is of prices keeps its other words" {
-  scans = scan([Line { id: 1, text: "Tea" }, Line { id: 2, text: "Iced ... sm 3 / lg 5" }])
-  expect outline_of(scans, [:dish, :sizes]).entries[1].fields
+  scans = scan_lines(lines_of("Tea\nIced ... sm 3 / lg 5"))
+  expect outline_of(Reading { scans, roles: [:dish, :sizes] }).entries[1].fields
     is Fields { name: "Tea", description: "Iced", symbols: "", price: "3/5", sizes: "Sm / Lg", .. }
 }
 
@@ -80,10 +77,9 @@ const pieces: List<Text> = [
 ]
 
 test "any jumble can be read, whatever roles are chosen" (picks: [u8; 40], chosen: List<Role>) {
-  typed = picks.map(pick => pieces[pick % pieces.size]).join("").lines().map(line => "{line}")
-  scans = scan(List.filled_by(typed.size, at => Line { id: at + 1, text: typed[at] }))
-  roles = roles_of(scans, Map.of(List.filled_by(chosen.size, at => at), at => (at + 1, chosen[at])))
-  read = outline_of(scans, roles).entries
+  lines = lines_of(picks.map(pick => pieces[pick % pieces.size]).join(""))
+  roles = Map.of(List.filled_by(chosen.size, at => at), at => (at + 1, chosen[at]))
+  read = outline_of(read_lines(lines, roles)).entries
   expect read.is_empty() or read[0].kind == :heading
   expect Set.of(read.map(entry => entry.spot)).size == read.size
 }

@@ -9,7 +9,7 @@ import ./extras { is_extras_line }
 import ./headings { is_size_list, read_note }
 import ./legend { is_remark_on_codes, read_legend }
 import ./numbering { could_be_numbered_dish, numbered_dishes, with_numbers_in_names }
-import ./scans { Scan }
+import ./scans { Line, Scan, scan_lines }
 import ./sizes { known_sizes }
 import ./symbols { is_mark }
 import ./times { is_weekday }
@@ -45,8 +45,17 @@ type Context {
   sure_dishes: Set<Int> = Set(),
 }
 
-// The role of each scan. `chosen` has the owner's choices, by the lines' ids.
-pub fn roles_of(scans: [Scan], chosen: Map<Int, Role>) -> List<Role> {
+// Each line that has something on it, and its role at the same position.
+pub data Reading { scans: List<Scan>, roles: List<Role> }
+
+// `chosen` has the roles that the owner has chosen, by the lines' ids.
+pub fn read_lines(lines: [Line], chosen: Map<Int, Role> = Map()) -> Reading {
+  scans = scan_lines(lines, chosen)
+  roles = roles_of(scans, chosen)
+  Reading { scans, roles }
+}
+
+fn roles_of(scans: [Scan], chosen: Map<Int, Role>) -> List<Role> {
   roles = guess_roles(scans, chosen)
   as_dishes = List.filled_by(scans.size, at => {
     is_guess = not chosen.has(scans[at].line.id)

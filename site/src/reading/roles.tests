@@ -1,11 +1,11 @@
-import ./scans { Line, scan }
+import ../helpers { lines_of }
 
 // Each line of `marked` is a role's name, a bar and what was typed. This puts the guesses there.
 fn guessed(marked: Str, chosen: Map<Int, Role> = Map()) -> Text {
   typed = marked.lines().map(line => line.cut('|').1 else "")
-  scans = scan(List.filled_by(typed.size, at => Line { id: at + 1, text: typed[at] }))
+  Reading { scans, roles } = read_lines(lines_of(typed.join("\n")), chosen)
   var lines = typed.map(text => if text == "" { "" } else { "{" ".repeat(13)}|{text}" })
-  for at, role in roles_of(scans, chosen) {
+  for at, role in roles {
     lines[scans[at].line.id - 1] = "{role.name.pad_end(13)}|{scans[at].line.text}"
   }
 
@@ -277,9 +277,7 @@ test "a priced line that falls short of the rule for headings is a dish" {
     "\nBURRITO 9\nCarne Asada ... 11\nTORTA 8\nPollo",
     "\nBLT - bacon, lettuce 9\nCarne Asada ... 11\nPollo",
   )
-  typed = "MAINS\nSteak 20\n{lines}".lines()
-  scans = scan(List.filled_by(typed.size, at => Line { id: at + 1, text: typed[at] }))
-  expect roles_of(scans, Map())[2] == :dish
+  expect read_lines(lines_of("MAINS\nSteak 20\n{lines}")).roles[2] == :dish
 }
 
 test "hours may describe a dish or head a section, and a line with a price isn't hours" {

@@ -36,7 +36,7 @@ pub data Scan {
 
 // Scans each line that has something on it. The roles that the owner has `chosen` may say which
 // lines are the key.
-pub fn scan(lines: [Line], chosen: Map<Int, Role> = Map()) -> List<Scan> {
+pub fn scan_lines(lines: [Line], chosen: Map<Int, Role> = Map()) -> List<Scan> {
   notation = notation_of(lines, chosen)
   var scans = List<Scan>(), blanks: Size = 0
   for at, line in lines {

@@ -4,7 +4,6 @@ import extra/data_table
 import ../output/changes_file { changes_file }
 import ../output/layout { Theme }
 import ../output/money { Currency, Money }
-import ../output/page { page_of }
 import ../reading/outline { title_spot }
 import ../rules/menu { Section }
 import ../steps { Step }
@@ -101,8 +100,7 @@ pub view PriceChanges() {
 fn dish_count() -> Int { work.card.courses.sum(course => course.plates.size) }
 
 fn download_page() {
-  page = page_of(work.card, work.draft.theme, work.money)
-  Files.download(Files.from_bytes("menu.html", "text/html", page.text()))
+  Files.download(Files.from_bytes("menu.html", "text/html", work.page()))
 }
 
 fn download_changes() {

@@ -1,5 +1,8 @@
 import test_tabs { css }
-import ../helpers { dishes, download, go_to, notices, open_at, previewed, rows, words_in }
+import ../conversion { diners_page }
+import ../helpers {
+  dishes, download, go_to, notices, open_at, previewed, raise_by, raised, rows, type_in, words_in,
+}
 
 with test_tabs
 
@@ -17,6 +20,20 @@ test "the downloaded page says just what the preview does" {
   expect without_spaces(words_in(page.text())) == without_spaces(tab.texts(css(".screen"))[0])
   expect page.text().contains("Wonton Soup") and not page.text().contains("Crab Fried Noodles")
   expect tab.is_visible("It has 15 dishes, in one file that needs nothing else.")
+}
+
+test "the downloaded page is the very file that the claim on keeping is about" {
+  tab = open_at("Dishes", sample)
+  tab.type("Price of Massaman", "15")
+  raise_by(tab, "Choose all", "1")
+  go_to(tab, "Download")
+  tab.click("Evening")
+  tab.type("Write prices as", "£9.50")
+
+  var draft = raised(sample, 100)
+  type_in(edit draft, "Massaman", :price, "15")
+  (draft.theme, draft.currency) = (:evening, :pound)
+  expect download(tab, "the menu page", "menu.html") == diners_page(draft)
 }
 
 test "a heading's marks and an extra's are their own, in the preview and in the page" {

@@ -9,8 +9,9 @@ import ../work
 data Row { line: Line, role: Role }
 
 pub view SectionsStep() {
-  live rows =
-    List.filled_by(work.scans.size, at => Row { line: work.scans[at].line, role: work.roles[at] })
+  live rows = List.filled_by(work.reading.scans.size, at => {
+    Row { line: work.reading.scans[at].line, role: work.reading.roles[at] }
+  })
 
   // The rows are one list, so that a row keeps the focus when it becomes a heading.
   <ol class="lines">

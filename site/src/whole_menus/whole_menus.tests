@@ -2,16 +2,13 @@
 import csv
 import random
 import test_tabs { BrowserTab, css }
-import ../conversion { typed_legend }
+import ../conversion { card_of, diners_page, menu_file, typed_legend }
 import ../draft { Correction, Draft, Explanation }
 import ../helpers { changed_numbers, go_to, notices, open_at, read, words_in }
-import ../keeping { diners_page, keep_prices }
+import ../keeping { keep_prices }
 import ../output/changes_file { changes_file }
-import ../output/money { currency_in, money_for }
-import ../output/page { page_of }
 import ../reading/fields { Field }
 import ../review { left_off }
-import ../rules/card { publish }
 import ../rules/changes { changes_on }
 import ../rules/marks { Mark }
 import ../rules/menu { Spot }
@@ -63,10 +60,9 @@ fn rows_in(sheet: Str, meant: Meant) -> List<List<Text>> {
 
 fn expect_as_meant(draft: Draft, meant: Meant) {
   (outline, menu) = read(draft)
-  card = publish(menu, typed_legend(outline, menu).map(mark => draft.explained(mark)), draft.raise)
-  money = money_for(card, draft.currency else currency_in(draft.text()))
-  expect words_in(page_of(card, draft.theme, money).into_text()) == meant.page()
-  expect rows_in(changes_file(changes_on(card), money.currency), meant) == meant.changes()
+  card = card_of(outline, draft)
+  expect words_in(menu_file(card, draft)) == meant.page()
+  expect rows_in(changes_file(changes_on(card), draft.page_currency()), meant) == meant.changes()
 
   off = left_off(menu)
   extras = (off.held_extras + off.waiting_extras).map(extra => extra.item.name)
