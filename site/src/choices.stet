@@ -13,21 +13,23 @@ pub fn prices_in(outline: Outline) -> Map<Spot, Text> {
 }
 
 // The choices once the prices that were read as `before` are read as `after`. A price that
-// changes on one of the `retyped` lines loses its choice for good, even if it's changed back.
+// changes on a line that's `maybe_retyped` loses its choice for good, even if it's changed back.
 pub fn Choices.followed(
   self,
   before: Map<Spot, Text>,
   after: Map<Spot, Text>,
-  retyped: Set<Int>,
+  maybe_retyped: Set<Int>,
 ) -> Choices {
   // No price is raised but the very one that was chosen.
   claim every spot in result.chosen {
     (@chosen.has(spot) and before.get(spot) == after.get(spot))
-      or (not retyped.has(spot.line)
+      or (not maybe_retyped.has(spot.line)
         and any choice in @paused { choice.spot == spot and choice.price == after.get(spot) })
   }
 
-  claim every choice in result.paused { @paused.has(choice) or not retyped.has(choice.spot.line) }
+  claim every choice in result.paused {
+    @paused.has(choice) or not maybe_retyped.has(choice.spot.line)
+  }
 
   // A price that's still read as before stays chosen.
   claim every spot in @chosen {
@@ -37,10 +39,11 @@ pub fn Choices.followed(
   active = @chosen
     .map(spot => Choice { spot, price: before.get(spot) })
     .filter(
-      it => not retyped.has(it.spot.line)
+      it => not maybe_retyped.has(it.spot.line)
         or (it.price is not none and after.get(it.spot) == it.price)
     )
-  waiting = @paused.filter(it => not retyped.has(it.spot.line) or after.get(it.spot) != it.price)
+  waiting =
+    @paused.filter(it => not maybe_retyped.has(it.spot.line) or after.get(it.spot) != it.price)
   made = active + waiting
   Choices {
     chosen: made.filter(it => after.get(it.spot) == it.price).map(it => it.spot),

@@ -4,9 +4,8 @@ import ./choices { Choice, Choices, prices_in }
 import ./conversion { item_of, menu_of }
 import ./gifts { Gift, Holder, Notice, gift_to, holders_in, notices_for, strays_among }
 import ./keeping { Kept, Unkept }
-import ./matching {
-  Moves, changed_in_place, moves_between, only_change, other_versions, sources_of,
-}
+import ./line_ids { Replaced, replace_lines }
+import ./matching { Moves, moves_between, only_change }
 import ./output/layout { Theme }
 import ./output/money { Currency, currency_in }
 import ./pushing { Pushed }
@@ -15,7 +14,7 @@ import ./reading/fields { Field }
 import ./reading/notation { Notation }
 import ./reading/outline { Entry, Outline, outline_of }
 import ./reading/roles { Reading, Role, read_lines }
-import ./reading/scans { Line }
+import ./reading/scans { Line, texts_of }
 import ./reflowing {
   Reflow, first_on, is_part_of, joined_from, made_by, moves_in, reflowed, reflows_to,
 }
@@ -138,16 +137,16 @@ fn Draft.follow_text(
 ) {
   if reflows.is_empty() and not @has_work_to_follow() {
     _ = @follow_pushed(typed, Map())
-    _ = @replace_lines(typed)
+    _ = replace_lines(edit self, typed)
     return
   }
 
   before = known else @outline()
-  var prices = @chosen_prices(before)
+  var prices = @known_prices(before)
   is_pushing = @follow_pushed(typed, prices)
   @strays = @gifts(before)
   heirs = @heirs_in(reflows, typed, before)
-  retyped = @hand_down(heirs, reflows, typed)
+  replaced = @hand_down(heirs, reflows, typed)
 
   after = @outline()
   moves = if reflows.is_empty() {
@@ -159,7 +158,7 @@ fn Draft.follow_text(
   if not reflows.is_empty() { @settle_pushed(moves.spots.keys()) }
   @follow_extras(moves, edit prices)
   now = prices_in(after)
-  @follow_prices(prices, now, retyped)
+  @follow_prices(prices, now, replaced.maybe_retyped())
   @strays = strays_among(@strays, @holders(after))
 
   // Enter mustn't bring back a choice that some other change has ended.
@@ -202,14 +201,14 @@ fn Draft.heirs_in(self, reflows: [Reflow], typed: [Text], before: Outline) -> Li
 
 // Replaces the lines, given what the `heirs` have become. A role such as "Leave out" goes to each
 // piece of its line.
-fn Draft.hand_down(edit self, heirs: [Line], reflows: [Reflow], typed: [Text]) -> Set<Int> {
+fn Draft.hand_down(edit self, heirs: [Line], reflows: [Reflow], typed: [Text]) -> Replaced {
   shared_roles = reflows.map(it => it.shared_role(@roles))
   @remember_roles(reflows)
   for edit line in @lines {
     line.text = heirs.first_where(it => it.id == line.id)?.text else continue
   }
 
-  retyped = @replace_lines(typed)
+  replaced = replace_lines(edit self, typed)
   for index, made in made_by(reflows, @lines) {
     role = shared_roles[index] else continue
     for line in made {
@@ -219,7 +218,7 @@ fn Draft.hand_down(edit self, heirs: [Line], reflows: [Reflow], typed: [Text]) -
     }
   }
 
-  retyped
+  replaced
 }
 
 // A dish that's joined to a line such as one that's left out is given the role that it had, so that
@@ -301,7 +300,7 @@ pub fn Draft.choose_role(edit self, line: Int, role: Role) {
   }
 
   before = @outline()
-  var prices = @chosen_prices(before)
+  var prices = @known_prices(before)
   gifts = @gifts(before)
   @roles[line] = role
 
@@ -312,8 +311,9 @@ pub fn Draft.choose_role(edit self, line: Int, role: Role) {
   @strays = strays_among(gifts, @holders(after))
 }
 
-// A draft that was saved before choices could be paused may have some on its deleted lines.
-fn Draft.chosen_prices(self, outline: Outline) -> Map<Spot, Text> {
+// How each price is read, whether or not it's chosen. A draft that was saved before choices could
+// be paused may have some on its deleted lines, and then their prices are included.
+fn Draft.known_prices(self, outline: Outline) -> Map<Spot, Text> {
   var prices = prices_in(outline)
   if @raise.chosen.all(spot => prices.has(spot)) { return prices }
   for spot, price in prices_in(Draft { ..self, lines: @lines + @deleted }.outline()) {
@@ -327,9 +327,10 @@ fn Draft.follow_prices(
   edit self,
   before: Map<Spot, Text>,
   after: Map<Spot, Text>,
-  retyped: Set<Int>,
+  maybe_retyped: Set<Int>,
 ) {
-  choices = Choices { chosen: @raise.chosen, paused: @paused }.followed(before, after, retyped)
+  choices =
+    Choices { chosen: @raise.chosen, paused: @paused }.followed(before, after, maybe_retyped)
   (@raise.chosen, @paused) = (choices.chosen, choices.paused)
 }
 
@@ -375,87 +376,7 @@ pub fn Draft.dismiss_by_hand(edit self, spot: Spot) {
   }
 }
 
-// A line keeps its id, and so the work that was done on it, if it's unchanged or its neighbors are.
-// A price may be typed on any line under its dish. So if some line's figures were retyped, this
-// returns the ids of all the lines that stayed, and otherwise none.
-fn Draft.replace_lines(edit self, typed: [Text]) -> Set<Int> {
-  @follow_emptied(only_change(typed, texts_of(@lines)), typed)
-  var are_figures_retyped = @follow_versions(typed)
-  (earlier, texts, worked_on) = (@lines + @deleted, texts_of(@lines), @lines_with_work())
-  var sources = sources_of(typed, texts, texts_of(@deleted))
-  for (at, from) in changed_in_place(typed, texts, sources) {
-    (was, now) = (figures_apart(texts[from]), figures_apart(typed[at]))
-
-    // A deleted line may come back in place of one that has no work, or be typed again at the end.
-    is_replaced = not worked_on.has(earlier[from].id) and was.words != now.words
-    if sources[at] is not none and (is_replaced or at == typed.size - 1) { continue }
-    sources[at] = from
-    if was.figures != now.figures { are_figures_retyped = true }
-  }
-
-  var lines = List<Line>()
-  for at, source in sources {
-    lines.push(Line { id: source.map(from => earlier[from].id) else @next_id, text: typed[at] })
-    if source is none { @next_id += 1 }
-  }
-
-  in_use = Set.of(lines.map(line => line.id))
-  stayed = Set.of(@lines.map(line => line.id).filter(id => in_use.has(id)))
-  worked = Set.of(earlier.filter(line => worked_on.has(line.id)).map(line => line.text))
-  @deleted = worth_keeping(@lines, in_use, worked) + worth_keeping(@deleted, in_use, worked)
-  @lines = lines
-  if are_figures_retyped { stayed } else { Set() }
-}
-
-// A line that's typed as it was before a raise was kept, or after, is still the same line. This
-// puts it in that version, and returns whether that changed any of the text.
-fn Draft.follow_versions(edit self, typed: [Text]) -> Bool {
-  kept = @kept else return false
-  versions = other_versions(typed, @lines, @deleted, kept.rewordings)
-  for edit line in @lines { line.text = versions.get(line.id) else continue }
-  for edit line in @deleted { line.text = versions.get(line.id) else continue }
-  @lines.any(line => versions.has(line.id))
-}
-
-fn texts_of(lines: [Line]) -> List<Text> { lines.map(line => line.text) }
-
-data Parted { words: Text = "", figures: Text = "" }
-
-fn figures_apart(line: Str) -> Parted {
-  var parted = Parted {}
-  for c in line.chars {
-    if c.is_digit() {
-      parted.figures.push_char(c)
-    } else if c is not '.' | ',' | ' ' {
-      parted.words.push_char(c)
-    }
-  }
-
-  parted
-}
-
-// If the change is to a line that she has just erased, this puts that back to be changed instead.
-fn Draft.follow_emptied(edit self, changed: Size?, typed: [Text]) {
-  emptied = @emptied.take()
-  at = changed else return
-  if emptied is some(it) and it.at == at {
-    @deleted.retain(line => line.id != it.line.id)
-    @lines[at] = it.line
-  }
-
-  if typed[at].is_blank() and not @lines[at].text.is_blank() {
-    @emptied = Emptied { at, line: @lines[at] }
-  }
-}
-
-// Lines that are deleted together are all kept if one has work, or has a twin that does. The others
-// show which twin it is.
-fn worth_keeping(lines: [Line], in_use: Set<Int>, worked: Set<Text>) -> List<Line> {
-  gone = lines.filter(line => not in_use.has(line.id))
-  if gone.any(line => worked.has(line.text)) { gone } else { [] }
-}
-
-fn Draft.lines_with_work(self) -> Set<Int> {
+pub fn Draft.lines_with_work(self) -> Set<Int> {
   spots = @corrections.map(it => it.spot) + @raise.chosen + @paused.map(it => it.spot)
   Set.of(@roles.keys() + spots.map(spot => spot.line))
 }

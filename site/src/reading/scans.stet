@@ -16,6 +16,8 @@ import ./tokens { Origin, Token, is_space, text_of, tokens_of }
 // A line keeps its id while the lines around it are edited. Ids start at 1.
 pub data Line { key id: Int, text: Text }
 
+pub fn texts_of(lines: [Line]) -> List<Text> { lines.map(line => line.text) }
+
 pub data Scan {
   line: Line,
   notation: Notation,
