@@ -1,4 +1,5 @@
 // Keeps each choice for the raise with the price that it was made for, while the text changes.
+import ./draft { Draft }
 import ./reading/outline { Outline }
 import ./rules/menu { Spot }
 
@@ -49,4 +50,33 @@ pub fn Choices.followed(
     chosen: made.filter(it => after.get(it.spot) == it.price).map(it => it.spot),
     paused: made.filter(it => after.get(it.spot) != it.price),
   }
+}
+
+// How each price is read, whether or not it's chosen. A draft that was saved before choices could
+// be paused may have some on its deleted lines, and then their prices are included.
+pub fn known_prices(draft: Draft, outline: Outline) -> Map<Spot, Text> {
+  var prices = prices_in(outline)
+  if draft.raise.chosen.all(spot => prices.has(spot)) { return prices }
+  for spot, price in prices_in(Draft { ..draft, lines: draft.lines + draft.deleted }.outline()) {
+    if not prices.has(spot) { prices[spot] = price }
+  }
+
+  prices
+}
+
+// Each choice, paused or not, with the price that it was made for.
+pub fn choices_in(draft: Draft, prices: Map<Spot, Text>) -> List<Choice> {
+  draft.raise.chosen.map(spot => Choice { spot, price: prices.get(spot) }) + draft.paused
+}
+
+pub fn follow_prices(
+  edit draft: Draft,
+  before: Map<Spot, Text>,
+  after: Map<Spot, Text>,
+  maybe_retyped: Set<Int>,
+) {
+  choices = Choices { chosen: draft.raise.chosen, paused: draft.paused }.followed(
+    before, after, maybe_retyped,
+  )
+  (draft.raise.chosen, draft.paused) = (choices.chosen, choices.paused)
 }

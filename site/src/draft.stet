@@ -1,15 +1,14 @@
 // All that the owner has typed and chosen. Everything else is worked out from this.
 import json { Json }
-import ./choices { Choice, Choices, prices_in }
+import ./choices { Choice, follow_prices, known_prices, prices_in }
 import ./conversion { item_of, menu_of }
-import ./gifts { Gift, Holder, Notice, gift_to, holders_in, notices_for, strays_among }
+import ./gifts { Gift, Notice, gifts_in, holders_in, strays_among }
 import ./keeping { Kept, Unkept }
 import ./line_ids { Replaced, replace_lines }
 import ./matching { Moves, moves_between, only_change }
 import ./output/layout { Theme }
 import ./output/money { Currency, currency_in }
-import ./pushing { Pushed }
-import ./reading/dishes { read_symbols }
+import ./pushing { Pushed, drop_ended_choices, follow_pushed, settle_pushed, unpush }
 import ./reading/fields { Field }
 import ./reading/notation { Notation }
 import ./reading/outline { Entry, Outline, outline_of }
@@ -93,7 +92,7 @@ pub fn Draft.retype(edit self, text: Str, known: read Outline? = none) {
   typed: List<Text> = text.split('\n').list().map(line => "{line}")
   if @pushed is some(pushed) and pushed.parting(@lines, typed) is some((at, rest)) {
     // Go back, and do it as if she had pressed Enter first.
-    @unpush(at, prices_in(known else @outline()))
+    unpush(edit self, at, prices_in(known else @outline()))
     var texts = texts_of(@lines)
     texts[at] = rest
     if rest != @lines[at].text { @follow_text(texts) }
@@ -136,15 +135,15 @@ fn Draft.follow_text(
   reflows: [Reflow] = [],
 ) {
   if reflows.is_empty() and not @has_work_to_follow() {
-    _ = @follow_pushed(typed, Map())
+    _ = follow_pushed(edit self, typed, Map())
     _ = replace_lines(edit self, typed)
     return
   }
 
   before = known else @outline()
-  var prices = @known_prices(before)
-  is_pushing = @follow_pushed(typed, prices)
-  @strays = @gifts(before)
+  var prices = known_prices(self, before)
+  is_pushing = follow_pushed(edit self, typed, prices)
+  @strays = gifts_in(self, before)
   heirs = @heirs_in(reflows, typed, before)
   replaced = @hand_down(heirs, reflows, typed)
 
@@ -155,18 +154,12 @@ fn Draft.follow_text(
     moves_in(reflows, before, after, @lines)
   }
 
-  if not reflows.is_empty() { @settle_pushed(moves.spots.keys()) }
+  if not reflows.is_empty() { settle_pushed(edit @pushed, moves.spots.keys()) }
   @follow_extras(moves, edit prices)
   now = prices_in(after)
-  @follow_prices(prices, now, replaced.maybe_retyped())
-  @strays = strays_among(@strays, @holders(after))
-
-  // Enter mustn't bring back a choice that some other change has ended.
-  if not is_pushing and edit @pushed is some(pushed) {
-    pushed.choices.retain(
-      it => it.spot.line == pushed.line.id and prices.get(it.spot) == now.get(it.spot)
-    )
-  }
+  follow_prices(edit self, prices, now, replaced.maybe_retyped())
+  @strays = strays_among(@strays, holders_in(menu_of(after, self)))
+  if not is_pushing { drop_ended_choices(edit @pushed, prices, now) }
 }
 
 // The lines that keep their ids through the `reflows`, with their new texts. One that has a name
@@ -236,49 +229,6 @@ fn Draft.remember_roles(edit self, reflows: [Reflow]) {
   }
 }
 
-// Returns whether the change is only to what's in front of a line.
-fn Draft.follow_pushed(edit self, typed: [Text], prices: Map<Spot, Text>) -> Bool {
-  at = only_change(typed, texts_of(@lines)) else return false
-  line = @lines[at]
-  if @pushed is some(it) and it.line.id == line.id {
-    if it.ends(line) and it.ends(Line { ..line, text: typed[at] }) {
-      @pushed = Pushed { ..it, choices: it.choices_with(@choices(prices)) }
-      return true
-    }
-
-    @pushed = none
-  }
-
-  if line.text.is_blank() or not typed[at].ends_with(line.text) { return false }
-  var pushed = Pushed { line, choices: @choices(prices), corrections: [], strays: [] }
-  pushed.corrections = @corrections.filter(it => pushed.has_extra(it.spot))
-  pushed.strays = @strays.filter(gift => pushed.has_extra(gift.spot))
-  pushed.new_prices = @new_prices.filter(it => pushed.has_extra(it.spot))
-  @pushed = pushed
-  true
-}
-
-// Puts the pushed line back as it was, and then each choice whose price is read as it was.
-fn Draft.unpush(edit self, at: Size, prices: Map<Spot, Text>) {
-  pushed = @pushed.take() else panic("a line was pushed")
-  (@raise.chosen, @paused) = ([], pushed.choices_with(@choices(prices)))
-  @corrections = @corrections.filter(it => not pushed.has_extra(it.spot)) + pushed.corrections
-  @strays = @strays.filter(gift => not pushed.has_extra(gift.spot)) + pushed.strays
-  @new_prices = @new_prices.filter(it => not pushed.has_extra(it.spot)) + pushed.new_prices
-  @lines[at] = pushed.line
-  restored = prices_in(@outline())
-  @follow_prices(restored, restored, Set())
-}
-
-// Work on the pushed line's extras is newer than what was put aside for them.
-fn Draft.settle_pushed(edit self, spots: [Spot]) {
-  if @pushed is some(pushed) and spots.any(spot => pushed.has_extra(spot)) { @pushed = none }
-}
-
-fn Draft.choices(self, prices: Map<Spot, Text>) -> List<Choice> {
-  @raise.chosen.map(spot => Choice { spot, price: prices.get(spot) }) + @paused
-}
-
 // Where a symbol is kept once its extra has gone, and another has taken its spot.
 const nowhere = Spot { line: 0, part: -1 }
 
@@ -300,77 +250,26 @@ pub fn Draft.choose_role(edit self, line: Int, role: Role) {
   }
 
   before = @outline()
-  var prices = @known_prices(before)
-  gifts = @gifts(before)
+  var prices = known_prices(self, before)
+  gifts = gifts_in(self, before)
   @roles[line] = role
 
   // Nothing was retyped, so a price that's now read in another way stays chosen.
   after = @outline()
   for spot, price in prices_in(after) { prices[spot] = price }
-  @follow_prices(prices, prices_in(after), Set())
-  @strays = strays_among(gifts, @holders(after))
-}
-
-// How each price is read, whether or not it's chosen. A draft that was saved before choices could
-// be paused may have some on its deleted lines, and then their prices are included.
-fn Draft.known_prices(self, outline: Outline) -> Map<Spot, Text> {
-  var prices = prices_in(outline)
-  if @raise.chosen.all(spot => prices.has(spot)) { return prices }
-  for spot, price in prices_in(Draft { ..self, lines: @lines + @deleted }.outline()) {
-    if not prices.has(spot) { prices[spot] = price }
-  }
-
-  prices
-}
-
-fn Draft.follow_prices(
-  edit self,
-  before: Map<Spot, Text>,
-  after: Map<Spot, Text>,
-  maybe_retyped: Set<Int>,
-) {
-  choices =
-    Choices { chosen: @raise.chosen, paused: @paused }.followed(before, after, maybe_retyped)
-  (@raise.chosen, @paused) = (choices.chosen, choices.paused)
-}
-
-fn Draft.holders(self, outline: Outline) -> List<Holder> { holders_in(menu_of(outline, self)) }
-
-// Each symbol that she has added. One that hasn't strayed belongs to what's at its spot.
-fn Draft.gifts(self, outline: Outline) -> List<Gift> {
-  if not @corrections.any(it => it.field == :symbols) { return @strays }
-  holders = @holders(outline)
-  var gifts = copy @strays
-  for Correction { spot, field, was, now, .. } in @corrections {
-    if field != :symbols { continue }
-    holder = holders.first_where(it => it.spot == spot) else continue
-    for symbol in read_symbols(now, outline.notation) {
-      has_strayed = @strays.any(it => it.spot == spot and it.symbol == symbol)
-      if not (has_strayed or read_symbols(was, outline.notation).has(symbol)) {
-        gifts.push(gift_to(holder, symbol, holders))
-      }
-    }
-  }
-
-  gifts
-}
-
-// She needs no telling about a line while she's leaving it out.
-pub fn Draft.notices(self, outline: Outline) -> List<Notice> {
-  left_out = @lines.map(line => line.id).filter(id => @roles.get(id) == :skip)
-  gifts = @gifts(outline).filter(gift => not left_out.has(gift.spot.line))
-  if gifts.is_empty() { [] } else { notices_for(gifts, @holders(outline)) }
+  follow_prices(edit self, prices, prices_in(after), Set())
+  @strays = strays_among(gifts, holders_in(menu_of(after, self)))
 }
 
 // A symbol that's on something else now belongs there. One that's gone may yet turn up.
 pub fn Draft.dismiss(edit self, notice: Notice) {
-  @settle_pushed([notice.gift.spot])
+  settle_pushed(edit @pushed, [notice.gift.spot])
   @strays.retain(gift => gift != notice.gift)
   if notice.now_on is none { @strays.push(Gift { ..notice.gift, is_dismissed: true }) }
 }
 
 pub fn Draft.dismiss_by_hand(edit self, spot: Spot) {
-  @settle_pushed([spot])
+  settle_pushed(edit @pushed, [spot])
   for edit correction in @corrections {
     if correction.spot == spot { correction.raised_from = none }
   }
@@ -393,7 +292,7 @@ pub fn Draft.correct(edit self, correction: Correction) {
         == (old self).corrected(other.spot, other.field, other.was)
   }
 
-  @settle_pushed([correction.spot])
+  settle_pushed(edit @pushed, [correction.spot])
 
   // Her text is no less out of date if she goes on to change a kept price in its field.
   raised_from = correction.raised_from
@@ -442,7 +341,7 @@ pub fn Draft.choose(edit self, spots: [Spot], is_chosen: Bool) {
     @new_price(spot) == if is_left { (old self).new_price(spot) } else { "" }
   }
 
-  @settle_pushed(spots)
+  settle_pushed(edit @pushed, spots)
   @new_prices.retain(it => not spots.has(it.spot) or (is_chosen and @raise.chosen.has(it.spot)))
   if not is_chosen and edit @pushed is some(pushed) {
     pushed.choices.retain(choice => not spots.has(choice.spot))
@@ -474,7 +373,7 @@ pub fn Draft.set_new_price(edit self, spot: Spot, text: Str) {
     }
   }
 
-  @settle_pushed([spot])
+  settle_pushed(edit @pushed, [spot])
   @new_prices.retain(it => it.spot != spot)
   if not text.is_blank() { @new_prices.push(NewPrice { spot, text }) }
 }

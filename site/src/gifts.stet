@@ -1,4 +1,8 @@
 // Follows the symbols that the owner added in the steps, so that she's told if one goes astray.
+import ./conversion { menu_of }
+import ./draft { Correction, Draft }
+import ./reading/dishes { read_symbols }
+import ./reading/outline { Outline }
 import ./rules/menu { Item, Menu, Spot }
 
 // A heading, a dish or an extra. `under` is the name of its section, or of an extra's dish.
@@ -24,13 +28,32 @@ fn holder_of(item: Item, under: Str) -> Holder {
 // was `under` if something else had the same name.
 pub data Gift { spot: Spot, symbol: Text, name: Text, under: Text?, is_dismissed: Bool = false }
 
-pub fn gift_to(holder: Holder, symbol: Str, holders: [Holder]) -> Gift {
+fn gift_to(holder: Holder, symbol: Str, holders: [Holder]) -> Gift {
   claim result.spot == holder.spot and result.symbol == symbol and not result.is_dismissed
   claim result.is_for(holder)
 
   has_twin = holders.any(other => other.name == holder.name and other.spot != holder.spot)
   under: Text? = if has_twin and holder.under != "" { holder.under } else { none }
   Gift { spot: holder.spot, symbol, name: holder.name, under }
+}
+
+// Each symbol that she has added. One that hasn't strayed belongs to what's at its spot.
+pub fn gifts_in(draft: Draft, outline: Outline) -> List<Gift> {
+  if not draft.corrections.any(it => it.field == :symbols) { return draft.strays }
+  holders = holders_in(menu_of(outline, draft))
+  var gifts = copy draft.strays
+  for Correction { spot, field, was, now, .. } in draft.corrections {
+    if field != :symbols { continue }
+    holder = holders.first_where(it => it.spot == spot) else continue
+    for symbol in read_symbols(now, outline.notation) {
+      has_strayed = draft.strays.any(it => it.spot == spot and it.symbol == symbol)
+      if not (has_strayed or read_symbols(was, outline.notation).has(symbol)) {
+        gifts.push(gift_to(holder, symbol, holders))
+      }
+    }
+  }
+
+  gifts
 }
 
 fn Gift.is_for(self, holder: Holder) -> Bool {
@@ -64,7 +87,7 @@ pub fn strays_among(gifts: [Gift], holders: [Holder]) -> List<Gift> {
 // A symbol that's now on something else, or else on nothing.
 pub data Notice { gift: Gift, now_on: Holder? }
 
-pub fn notices_for(gifts: [Gift], holders: [Holder]) -> List<Notice> {
+fn notices_for(gifts: [Gift], holders: [Holder]) -> List<Notice> {
   // There's no notice while what was given the symbol has it.
   claim every notice in result {
     gifts.has(notice.gift) and if notice.now_on is some(holder) { not notice.gift.is_for(holder) }
@@ -73,6 +96,13 @@ pub fn notices_for(gifts: [Gift], holders: [Holder]) -> List<Notice> {
   gifts
     .filter(gift => not gift.is_dismissed and not gift.is_in_place(holders))
     .map(gift => Notice { gift, now_on: gift.holder(holders) })
+}
+
+// She needs no telling about a line while she's leaving it out.
+pub fn notices_in(draft: Draft, outline: Outline) -> List<Notice> {
+  left_out = draft.lines.map(line => line.id).filter(id => draft.roles.get(id) == :skip)
+  gifts = gifts_in(draft, outline).filter(gift => not left_out.has(gift.spot.line))
+  if gifts.is_empty() { [] } else { notices_for(gifts, holders_in(menu_of(outline, draft))) }
 }
 
 // Whatever the menu becomes, the owner is told of a symbol unless what she gave it to still has it,

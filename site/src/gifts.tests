@@ -1,8 +1,8 @@
 import ./draft { Correction, Draft }
-import ./helpers { items_in, type_in, typed }
+import ./helpers { items_in, symbol_notices, type_in, typed }
 import ./reading/roles { Role }
 
-fn Draft.told(self) -> List<Text> { @notices(@outline()).map(notice => notice.text()) }
+fn Draft.told(self) -> List<Text> { symbol_notices(self).map(notice => notice.text()) }
 
 fn Draft.marked(self) -> List<Text> {
   items_in(self).filter(item => item.symbols.has("†")).map(item => item.name)
@@ -21,7 +21,7 @@ test "a symbol that's lost again after it was dismissed and came back is named a
   for _ in 0..2 {
     draft.retype("")
     expect draft.told() == ["Satay's † is no longer on the menu."]
-    draft.dismiss(draft.notices(draft.outline())[0])
+    draft.dismiss(symbol_notices(draft)[0])
     draft.retype("Joe's")
     expect draft.told() == []
     draft.retype(grill)
@@ -139,14 +139,14 @@ test "no edit takes a symbol from a name, or gives it to another, with no notice
     if step is :give(at) and not items.is_empty() and items[at % items.size].name != "" {
       type_in(edit draft, items[at % items.size].name, :symbols, "†")
     } else if step is :dismiss {
-      for notice in draft.notices(draft.outline()) { draft.dismiss(notice) }
+      for notice in symbol_notices(draft) { draft.dismiss(notice) }
       expect draft.told() == []
     }
 
-    (before, known) = (draft.marked(), draft.notices(draft.outline()))
+    (before, known) = (draft.marked(), symbol_notices(draft))
     gave = known.map(notice => notice.gift.name) + draft.strays.map(gift => gift.name)
     draft.retype(draft.edited(step))
-    (after, notices) = (draft.marked(), draft.notices(draft.outline()))
+    (after, notices) = (draft.marked(), symbol_notices(draft))
     for name in before {
       // One that she has already been told of goes by the name that she gave it to.
       was_told = known.any(notice => notice.now_on?.name == name)

@@ -2,6 +2,7 @@
 import test_tabs { BrowserTab, css, open_tab }
 import ./conversion { card_for, card_of, diners_page, menu_of }
 import ./draft { Correction, Draft }
+import ./gifts { Notice, notices_in }
 import ./keeping { keep_prices, undone }
 import ./reading/fields { Field }
 import ./reading/outline { Entry, Outline }
@@ -97,6 +98,9 @@ pub fn typed(text: Str) -> Draft {
 pub fn ids_in(draft: Draft) -> List<Int> { draft.lines.map(line => line.id) }
 
 pub fn items_in(draft: Draft) -> List<Item> { menu_of(draft.outline(), draft).items() }
+
+// The symbols that she added and has to be told of.
+pub fn symbol_notices(draft: Draft) -> List<Notice> { notices_in(draft, draft.outline()) }
 
 // Types in a field of the first thing that has this name.
 pub fn type_in(edit draft: Draft, name: Str, field: Field, now: Str) {

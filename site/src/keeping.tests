@@ -1,8 +1,8 @@
 import ./by_hand { to_change_by_hand }
 import ./output/money { Money }
 import ./helpers {
-  changed_numbers, choose_all, ids_in, kept, kept_with_all, raised, read, spot_named, type_in,
-  typed, verdicts,
+  changed_numbers, choose_all, ids_in, kept, kept_with_all, raised, read, spot_named,
+  symbol_notices, type_in, typed, verdicts,
 }
 import ./reading/amounts { read_amount }
 import ./reading/roles { Role }
@@ -282,7 +282,7 @@ test "the old document keeps the work too, and so does the new one after it" {
     if is_cleared_first { draft.retype("") }
     draft.retype(text)
     expect ids_in(draft)[2..] == ids[2..] and verdicts(draft)[0] == dish
-    expect draft.notices(draft.outline()) == [] and draft.raise.chosen == []
+    expect symbol_notices(draft) == [] and draft.raise.chosen == []
   }
 }
 

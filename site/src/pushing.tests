@@ -1,5 +1,5 @@
 import ./draft { Draft }
-import ./helpers { ids_in, items_in, typed }
+import ./helpers { ids_in, items_in, symbol_notices, typed }
 
 const lotus = """
   Lotus
@@ -76,7 +76,7 @@ test "typing at the start of any line and then Enter is just like Enter and then
   expect items_in(draft).map(it => (it.name, it.symbols, it.new_asking))
     == items_in(plain).map(it => (it.name, it.symbols, it.new_asking))
   expect draft.chosen() == plain.chosen()
-  expect draft.notices(draft.outline()) == plain.notices(plain.outline())
+  expect symbol_notices(draft) == symbol_notices(plain)
 }
 
 const grill = "GRILL\nRibs ... 6\nSatay ... 8\nWings ... 9"
@@ -104,7 +104,7 @@ test "a line that was renamed at its start keeps its work too" {
   draft.correct(Correction { spot: Spot { line: 3 }, field: :symbols, was: "", now: "†" })
   draft.type_before(2, "Beef {satay}", "Pho ... 5")
   draft.part(2, "Beef {satay}")
-  expect draft.chosen() == ["Beef Satay"] and draft.notices(draft.outline()) == []
+  expect draft.chosen() == ["Beef Satay"] and symbol_notices(draft) == []
   expect items_in(draft).filter(it => it.symbols == ["†"]).map(it => it.name) == ["Beef Satay"]
 }
 

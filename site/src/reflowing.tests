@@ -1,6 +1,6 @@
 import ./conversion { item_of }
 import ./draft { Correction, Draft }
-import ./helpers { shown_in, spot_named, typed }
+import ./helpers { shown_in, spot_named, symbol_notices, typed }
 import ./reading/outline { Entry }
 
 const lotus = """
@@ -74,7 +74,7 @@ fn expect_work_kept_through(texts: [Text]) {
   expect_work_kept(before, draft)
   draft.retype(lotus)
   expect_work_kept(before, draft)
-  expect draft.notices(draft.outline()) == []
+  expect symbol_notices(draft) == []
 }
 
 fn spliced(from: Size, to: Size, text: Str) -> Text {

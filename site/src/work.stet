@@ -5,7 +5,7 @@ import widgets/toasts
 import ./by_hand { to_change_by_hand }
 import ./conversion { card_from, legend_of, menu_file, menu_of, money_of, typed_legend }
 import ./draft { Correction, Draft, Explanation }
-import ./gifts { Notice }
+import ./gifts { Notice, notices_in }
 import ./keeping { keep_prices, repricings_in, set_dismissed, undone }
 import ./output/layout { Theme }
 import ./output/money { Currency }
@@ -50,7 +50,7 @@ pub live held = @off_page.dishes
 pub live extras = @menu.sections.flat_map(extras_in)
 pub live held_extras = @off_page.held_extras
 pub live unexplained = @legend.filter(mark => mark.needs_explaining())
-pub live notices = @draft.notices(@outline)
+pub live notices = notices_in(@draft, @outline)
 pub live by_hand = to_change_by_hand(@price_corrections, @outline, @menu)
 pub live changes = changes_on(@card)
 pub live can_keep = not repricings_in(@menu, @draft.raise).is_empty()
