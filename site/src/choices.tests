@@ -1,4 +1,5 @@
 import ./draft { Draft }
+import ./following { choose_role, retype }
 import ./helpers { items_in, typed }
 import ./reading/scans { Line }
 import ./rules/menu { Item }
@@ -50,11 +51,11 @@ test "wherever a price is typed, it's no longer chosen once it's retyped" {
   (price, owner) = each(owners)
   var draft = all_chosen(lotus)
   first_edit = each(lotus, "", lotus.replace(price, ""), lotus.replace(price, "3"))
-  for text in [first_edit, lotus.replace(price, "30")] { draft.retype(text) }
+  for text in [first_edit, lotus.replace(price, "30")] { retype(edit draft, text) }
   expect unchosen(draft).has(owner)
 
   draft.choose(priced_items(draft).map(item => item.spot), true)
-  draft.retype("{draft.text()}\nRice ..... 2")
+  retype(edit draft, "{draft.text()}\nRice ..... 2")
   expect unchosen(draft) == ["Rice"]
 }
 
@@ -64,10 +65,10 @@ test "a price is still chosen after any line is cut and pasted back, or typed un
   (above, below) = (lines[..at].join("\n"), lines[at + 1..].map(line => "\n{line}").join(""))
   var draft = all_chosen(lotus)
   for middle in each([""], ["\n"], ["\n{lines[at]}\n1", "\n{lines[at]}\n12"]) {
-    draft.retype("{above}{middle}{below}")
+    retype(edit draft, "{above}{middle}{below}")
   }
 
-  draft.retype(lotus)
+  retype(edit draft, lotus)
   expect unchosen(draft) == []
 }
 
@@ -76,9 +77,9 @@ test "a dish that's left out for a while is still chosen, unless its price was r
   var draft = all_chosen(lotus)
   satay =
     draft.lines.first_where(line => line.text.starts_with("Satay"))?.id else panic("it's there")
-  draft.choose_role(satay, :skip)
-  draft.retype(lotus.replace("13", price).replace("Lotus", "Lotus Cafe"))
-  draft.choose_role(satay, :dish)
+  choose_role(edit draft, satay, :skip)
+  retype(edit draft, lotus.replace("13", price).replace("Lotus", "Lotus Cafe"))
+  choose_role(edit draft, satay, :dish)
   expect unchosen(draft) == if is_retyped { ["Satay"] } else { [] }
 }
 
@@ -86,21 +87,21 @@ test "a line that was cut in a draft from before choices were paused comes back 
   cut = Line { id: 2, text: "Soup 5" }
   var draft = Draft { lines: [Line { id: 1, text: "Larb ... 9" }], deleted: [cut], next_id: 3 }
   draft.choose([Spot { line: 2 }], true)
-  draft.retype("Larb ... 9\nSoup 5")
+  retype(edit draft, "Larb ... 9\nSoup 5")
   expect unchosen(draft) == ["Larb"]
 }
 
 test "a price that's retyped isn't chosen even if it's changed back" {
   (price, owner) = each(owners)
   var draft = all_chosen(lotus)
-  for text in [lotus.replace(price, each("30", "1")), lotus] { draft.retype(text) }
+  for text in [lotus.replace(price, each("30", "1")), lotus] { retype(edit draft, text) }
   expect unchosen(draft) == [owner]
 }
 
 test "nor is one that's retyped as it was in an older version, where it was chosen" {
   var draft = all_chosen("GRILL\nRibs ... 6\nSatay ... 8\nWings ... 9")
   for price in ["10", "1", "", "8"] {
-    draft.retype("GRILL\nRibs ... 7\nSatay ... {price}\nWings ... 9")
+    retype(edit draft, "GRILL\nRibs ... 7\nSatay ... {price}\nWings ... 9")
   }
 
   expect unchosen(draft) == ["Ribs", "Satay"]
@@ -109,9 +110,9 @@ test "nor is one that's retyped as it was in an older version, where it was chos
 test "a price stays chosen while the words on its line are retyped" {
   word = each("SOUPS", "CURRIES", "Satay", "egg", "pineapple", "Larb", "Small", "Wings")
   var draft = all_chosen(lotus)
-  for kept in reverse 0..word.size { draft.retype(lotus.replace(word, word[..kept])) }
-  for kept in 1..=word.size { draft.retype(lotus.replace(word, word[..kept])) }
-  draft.retype(lotus.replace("Satay", "Satay 65").replace("Larb", "Larb Gai"))
+  for kept in reverse 0..word.size { retype(edit draft, lotus.replace(word, word[..kept])) }
+  for kept in 1..=word.size { retype(edit draft, lotus.replace(word, word[..kept])) }
+  retype(edit draft, lotus.replace("Satay", "Satay 65").replace("Larb", "Larb Gai"))
   expect unchosen(draft) == []
 }
 
@@ -126,6 +127,6 @@ test "a choice stays with its extra when others on its line come, go or move" {
   )
   var draft = all_chosen("GRILL\nSatay ... 8\nAdd ham 2, egg 2")
   draft.choose([Spot { line: 3, part: 2 }], false)
-  draft.retype("GRILL\nSatay ... 8\nAdd {extras}")
+  retype(edit draft, "GRILL\nSatay ... 8\nAdd {extras}")
   expect unchosen(draft) == others.map(name => "{name}")
 }

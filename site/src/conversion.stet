@@ -10,6 +10,7 @@
 // `diners_page` runs them all. work.stet runs the same ones, but keeps each result, so that a key
 // that she presses reruns only the stages that it changes.
 import ./draft { Draft }
+import ./following { retype }
 import ./output/money { Money, money_for }
 import ./output/page { page_of }
 import ./reading/dishes { read_symbols }
@@ -34,7 +35,7 @@ pub fn card_of(outline: Outline, draft: Draft) -> Card {
 // The card for a menu that nobody has corrected. Its lines' ids are their numbers.
 pub fn card_for(text: Str, raise: Raise = Raise {}) -> Card {
   var draft = Draft {}
-  draft.retype(text)
+  retype(edit draft, text)
   draft.raise = raise
   card_of(draft.outline(), draft)
 }

@@ -1,22 +1,18 @@
-// All that the owner has typed and chosen. Everything else is worked out from this.
+// All that the owner has typed and chosen, which is what's saved. conversion.stet works out the
+// page from it, and following.stet keeps it in step with her text.
 import json { Json }
-import ./choices { Choice, follow_prices, known_prices, prices_in }
-import ./conversion { item_of, menu_of }
-import ./gifts { Gift, Notice, gifts_in, holders_in, strays_among }
+import ./choices { Choice }
+import ./conversion { item_of }
+import ./gifts { Gift, Notice }
 import ./keeping { Kept, Unkept }
-import ./line_ids { Replaced, replace_lines }
-import ./matching { Moves, moves_between, only_change }
 import ./output/layout { Theme }
 import ./output/money { Currency, currency_in }
-import ./pushing { Pushed, drop_ended_choices, follow_pushed, settle_pushed, unpush }
+import ./pushing { Pushed, settle_pushed }
 import ./reading/fields { Field }
 import ./reading/notation { Notation }
 import ./reading/outline { Entry, Outline, outline_of }
 import ./reading/roles { Reading, Role, read_lines }
-import ./reading/scans { Line, texts_of }
-import ./reflowing {
-  Reflow, first_on, is_part_of, joined_from, made_by, moves_in, reflowed, reflows_to,
-}
+import ./reading/scans { Line }
 import ./rules/marks { Mark }
 import ./rules/menu { Price, Spot }
 import ./rules/raise { Raise }
@@ -79,188 +75,6 @@ pub fn Draft.reading(self) -> Reading { read_lines(@lines, @roles) }
 
 pub fn Draft.outline(self) -> Outline { outline_of(@reading(), @corrections) }
 
-// Reading the menu is slow, so it's only done for a change that could disturb some work.
-fn Draft.has_work_to_follow(self) -> Bool {
-  not (@raise.chosen.is_empty() and @paused.is_empty() and @strays.is_empty())
-    or @corrections.any(it => it.field == :symbols or it.spot.part > 0)
-    or @pushed?.choices.is_empty() == false
-}
-
-// Replaces the text, and keeps the work that was done on it wherever that still applies. A caller
-// that has this draft's outline already can save reading it again.
-pub fn Draft.retype(edit self, text: Str, known: read Outline? = none) {
-  typed: List<Text> = text.split('\n').list().map(line => "{line}")
-  if @pushed is some(pushed) and pushed.parting(@lines, typed) is some((at, rest)) {
-    // Go back, and do it as if she had pressed Enter first.
-    unpush(edit self, at, prices_in(known else @outline()))
-    var texts = texts_of(@lines)
-    texts[at] = rest
-    if rest != @lines[at].text { @follow_text(texts) }
-    texts.insert(at, "")
-    @follow_text(texts)
-    @follow_text(typed)
-  } else if @unjoined(typed) is some(texts) {
-    // Go back, and do it as if she had typed the dash before she joined the lines.
-    @follow_breaks(texts, known: known)
-    @follow_breaks(typed)
-  } else {
-    @follow_breaks(typed, known: known)
-  }
-}
-
-// Follows the lines with work that she has split or joined, and then any other change.
-fn Draft.follow_breaks(edit self, typed: [Text], known: read Outline? = none) {
-  worked_on = @lines_with_work()
-  reflows = reflows_to(typed, @lines).filter(it => it.was.any(line => worked_on.has(line.id)))
-  if reflows.is_empty() { return @follow_text(typed, known: known) }
-  texts = reflowed(@lines, reflows)
-  @follow_text(texts, known: known, reflows: reflows)
-  if texts != typed { @follow_text(typed) }
-}
-
-// Joining "Pho" and "with beef" changes the dish's name until she parts the words. If that may be
-// the change, this gives the text with the two lines apart again.
-fn Draft.unjoined(self, typed: [Text]) -> List<Text>? {
-  if @deleted.is_empty() { return none }
-  at = try only_change(typed, texts_of(@lines))
-  if @lines_with_work().has(@lines[at].id) { return none }
-  typed[..at] + (try joined_from(@lines[at].text, typed[at], @deleted)) + typed[at + 1..]
-}
-
-// If there are `reflows`, they're the whole change.
-fn Draft.follow_text(
-  edit self,
-  typed: [Text],
-  known: read Outline? = none,
-  reflows: [Reflow] = [],
-) {
-  if reflows.is_empty() and not @has_work_to_follow() {
-    _ = follow_pushed(edit self, typed, Map())
-    _ = replace_lines(edit self, typed)
-    return
-  }
-
-  before = known else @outline()
-  var prices = known_prices(self, before)
-  is_pushing = follow_pushed(edit self, typed, prices)
-  @strays = gifts_in(self, before)
-  heirs = @heirs_in(reflows, typed, before)
-  replaced = @hand_down(heirs, reflows, typed)
-
-  after = @outline()
-  moves = if reflows.is_empty() {
-    moves_between(before, after)
-  } else {
-    moves_in(reflows, before, after, @lines)
-  }
-
-  if not reflows.is_empty() { settle_pushed(edit @pushed, moves.spots.keys()) }
-  @follow_extras(moves, edit prices)
-  now = prices_in(after)
-  follow_prices(edit self, prices, now, replaced.maybe_retyped())
-  @strays = strays_among(@strays, holders_in(menu_of(after, self)))
-  if not is_pushing { drop_ended_choices(edit @pushed, prices, now) }
-}
-
-// The lines that keep their ids through the `reflows`, with their new texts. One that has a name
-// has to be read under it still, so its heirs are tried in turn. Reading is slow, so each turn
-// tries one for every reflow.
-fn Draft.heirs_in(self, reflows: [Reflow], typed: [Text], before: Outline) -> List<Line> {
-  worked_on = @lines_with_work()
-  var heirs = List<Line>(), unsettled = List<List<Line>>()
-  for reflow in reflows {
-    lines = reflow.heirs(worked_on)
-    if reflow.shared_role(@roles) is not none {
-      heirs.push(lines[0])
-    } else {
-      unsettled.push(lines.filter(line => first_on(line, before) is not none))
-    }
-  }
-
-  for turn in 0..(unsettled.map(lines => lines.size).max() else 0) {
-    tries = unsettled.filter_map(lines => lines.get(turn))
-    if tries.is_empty() { break }
-    var tried = copy self
-    heirs.extend(tries)
-    _ = tried.hand_down(heirs, reflows, typed)
-    after = tried.outline()
-    missed = tries.filter(line => first_on(line, after) != first_on(line, before))
-    heirs.retain(line => not missed.has(line))
-    unsettled.retain(lines => lines.any(line => missed.has(line)))
-  }
-
-  heirs
-}
-
-// Replaces the lines, given what the `heirs` have become. A role such as "Leave out" goes to each
-// piece of its line.
-fn Draft.hand_down(edit self, heirs: [Line], reflows: [Reflow], typed: [Text]) -> Replaced {
-  shared_roles = reflows.map(it => it.shared_role(@roles))
-  @remember_roles(reflows)
-  for edit line in @lines {
-    line.text = heirs.first_where(it => it.id == line.id)?.text else continue
-  }
-
-  replaced = replace_lines(edit self, typed)
-  for index, made in made_by(reflows, @lines) {
-    role = shared_roles[index] else continue
-    for line in made {
-      if not line.text.is_blank() and is_part_of(@roles.get(line.id) else role, role) {
-        @roles[line.id] = role
-      }
-    }
-  }
-
-  replaced
-}
-
-// A dish that's joined to a line such as one that's left out is given the role that it had, so that
-// it isn't taken for a piece of that line if they're parted again. A real piece needs none.
-fn Draft.remember_roles(edit self, reflows: [Reflow]) {
-  joins = reflows.filter(it => it.was.size > 1 and it.shared_role(@roles) is not none)
-  if joins.is_empty() { return }
-  Reading { scans, roles } = @reading()
-  for join in joins {
-    whole = join.shared_role(@roles) else panic("it has one")
-    for line in join.was.filter(it => not it.text.is_blank())[1..] {
-      had = roles[scans.find_where(it => it.line.id == line.id) else continue]
-      if is_part_of(had, whole) { _ = @roles.swap_remove(line.id) } else { @roles[line.id] = had }
-    }
-  }
-}
-
-// Where a symbol is kept once its extra has gone, and another has taken its spot.
-const nowhere = Spot { line: 0, part: -1 }
-
-fn Draft.follow_extras(edit self, moves: Moves, edit prices: Map<Spot, Text>) {
-  @corrections = @corrections.filter_map(it => Correction { ..it, spot: try moves.of(it.spot) })
-  @raise.chosen = @raise.chosen.filter_map(spot => moves.of(spot))
-  @paused = @paused.filter_map(it => Choice { ..it, spot: try moves.of(it.spot) })
-  @new_prices = @new_prices.filter_map(it => NewPrice { ..it, spot: try moves.of(it.spot) })
-  for edit gift in @strays { gift.spot = moves.of(gift.spot) else nowhere }
-  for spot, price in replace(edit prices, Map()) {
-    if moves.of(spot) is some(to) { prices[to] = price }
-  }
-}
-
-pub fn Draft.choose_role(edit self, line: Int, role: Role) {
-  if not @has_work_to_follow() {
-    @roles[line] = role
-    return
-  }
-
-  before = @outline()
-  var prices = known_prices(self, before)
-  gifts = gifts_in(self, before)
-  @roles[line] = role
-
-  // Nothing was retyped, so a price that's now read in another way stays chosen.
-  after = @outline()
-  for spot, price in prices_in(after) { prices[spot] = price }
-  follow_prices(edit self, prices, prices_in(after), Set())
-  @strays = strays_among(gifts, holders_in(menu_of(after, self)))
-}
-
 // A symbol that's on something else now belongs there. One that's gone may yet turn up.
 pub fn Draft.dismiss(edit self, notice: Notice) {
   settle_pushed(edit @pushed, [notice.gift.spot])
@@ -275,6 +89,7 @@ pub fn Draft.dismiss_by_hand(edit self, spot: Spot) {
   }
 }
 
+// The ids of the lines that she has given a role, a correction or a choice for the raise.
 pub fn Draft.lines_with_work(self) -> Set<Int> {
   spots = @corrections.map(it => it.spot) + @raise.chosen + @paused.map(it => it.spot)
   Set.of(@roles.keys() + spots.map(spot => spot.line))

@@ -1,4 +1,5 @@
 import ./draft { Correction, Draft }
+import ./following { choose_role, retype }
 import ./helpers { items_in, symbol_notices, type_in, typed }
 import ./reading/roles { Role }
 
@@ -19,23 +20,23 @@ const grill = "GRILL\nRibs ... 6\nSatay ... 8\nWings ... 9"
 test "a symbol that's lost again after it was dismissed and came back is named again" {
   var draft = with_warning(grill, "Satay")
   for _ in 0..2 {
-    draft.retype("")
+    retype(edit draft, "")
     expect draft.told() == ["Satay's † is no longer on the menu."]
     draft.dismiss(symbol_notices(draft)[0])
-    draft.retype("Joe's")
+    retype(edit draft, "Joe's")
     expect draft.told() == []
-    draft.retype(grill)
+    retype(edit draft, grill)
   }
 }
 
 test "the notice ends when she gives the symbol again, in her text or in its field" {
   var draft = with_warning(grill, "Satay")
-  draft.retype("GRILL\nRibs ... 7\nSatay ... 10\nWings ... 9")
+  retype(edit draft, "GRILL\nRibs ... 7\nSatay ... 10\nWings ... 9")
   expect draft.told().size == 1
   if each(true, false) {
     type_in(edit draft, "Satay", :symbols, "†")
   } else {
-    draft.retype(draft.text().replace("Satay", "Satay†"))
+    retype(edit draft, draft.text().replace("Satay", "Satay†"))
   }
 
   expect draft.told() == []
@@ -43,22 +44,22 @@ test "the notice ends when she gives the symbol again, in her text or in its fie
 
 test "what she does in the steps themselves needs no notice" {
   var draft = with_warning(grill, "Satay")
-  draft.retype("{grill}\nCorn ... 3")
+  retype(edit draft, "{grill}\nCorn ... 3")
   draft.correct(Correction { spot: Spot { line: 3 }, field: :name, was: "Satay", now: "Skewers" })
   expect draft.told() == []
   for role in [Role.skip, Role.dish] {
-    draft.choose_role(3, role)
+    choose_role(edit draft, 3, role)
     expect draft.told() == []
   }
 
   type_in(edit draft, "Satay", :symbols, "")
-  draft.retype("")
+  retype(edit draft, "")
   expect draft.told() == []
 }
 
 test "a symbol that passes to a dish of the same name in another section is named" {
   var draft = with_warning("SOUPS\nChicken ... 5\n\nCURRIES\nChicken ... 5", "Chicken")
-  draft.retype("HOT CURRIES\nChicken ... 5")
+  retype(edit draft, "HOT CURRIES\nChicken ... 5")
   expect draft.told() == ["The † given to Chicken (SOUPS) is now on Chicken (HOT CURRIES)."]
 }
 
@@ -70,9 +71,9 @@ test "a saved symbol is named if its line is no longer read as it was then" {
 
 test "a symbol stays with its extra when others on its line move, and is named if that goes" {
   var draft = with_warning("GRILL\nSatay ... 8\nAdd sauce 1, rice 2", "Add sauce")
-  draft.retype("GRILL\nSatay ... 8\nAdd rice 2, sauce 1")
+  retype(edit draft, "GRILL\nSatay ... 8\nAdd rice 2, sauce 1")
   expect draft.marked() == ["Add sauce"] and draft.told() == []
-  draft.retype("GRILL\nSatay ... 8\nAdd rice 2, egg 1, ham 1")
+  retype(edit draft, "GRILL\nSatay ... 8\nAdd rice 2, egg 1, ham 1")
   expect draft.marked() == [] and draft.told() == ["Add sauce's † is no longer on the menu."]
 }
 
@@ -145,7 +146,7 @@ test "no edit takes a symbol from a name, or gives it to another, with no notice
 
     (before, known) = (draft.marked(), symbol_notices(draft))
     gave = known.map(notice => notice.gift.name) + draft.strays.map(gift => gift.name)
-    draft.retype(draft.edited(step))
+    retype(edit draft, draft.edited(step))
     (after, notices) = (draft.marked(), symbol_notices(draft))
     for name in before {
       // One that she has already been told of goes by the name that she gave it to.

@@ -2,6 +2,7 @@
 import test_tabs { BrowserTab, css, open_tab }
 import ./conversion { card_for, card_of, diners_page, menu_of }
 import ./draft { Correction, Draft }
+import ./following { retype }
 import ./gifts { Notice, notices_in }
 import ./keeping { keep_prices, undone }
 import ./reading/fields { Field }
@@ -91,7 +92,7 @@ pub fn lines_of(text: Str) -> List<Line> {
 
 pub fn typed(text: Str) -> Draft {
   var draft = Draft {}
-  draft.retype(text)
+  retype(edit draft, text)
   draft
 }
 

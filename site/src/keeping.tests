@@ -1,4 +1,5 @@
 import ./by_hand { to_change_by_hand }
+import ./following { choose_role, retype }
 import ./output/money { Money }
 import ./helpers {
   changed_numbers, choose_all, ids_in, kept, kept_with_all, raised, read, spot_named,
@@ -163,7 +164,7 @@ test "a size that the raise doesn't change stays as it was typed, and so does a 
   menu = lotus("SOUPS (cup/bowl) all 3/4 / Pho ..... 6.5/9 / Miso ..... 4/7")
   var draft = raised(menu, 0)
   draft.raise.endings = [50]
-  draft.choose_role(5, :skip)
+  choose_role(edit draft, 5, :skip)
   expect kept(draft).text() == menu.replace("6.5/9", "6.5/9.50")
 }
 
@@ -190,7 +191,7 @@ test "a corrected price is raised in its field, and other work stays on neighbor
   type_in(edit draft, "Chiken", :name, "Chicken")
   type_in(edit draft, "Steak", :price, "10")
   type_in(edit draft, "Corn", :price, "4")
-  draft.choose_role(5, :dish)
+  choose_role(edit draft, 5, :dish)
   after = kept(draft)
   expect after.text() == menu.replace("8", "9").replace("12", "13")
   expect verdicts(after) == ["Chicken 9", "Ribs 13", "Steak 11", "Corn 5"]
@@ -200,16 +201,16 @@ test "a corrected price is raised in its field, and other work stays on neighbor
 test "a correction that had lapsed doesn't come back with the new price" {
   var draft = raised(lotus("GRILL / Ribs ..... 13"), 100)
   type_in(edit draft, "Ribs", :price, "20")
-  draft.retype(lotus("GRILL / Ribs ..... 12"))
+  retype(edit draft, lotus("GRILL / Ribs ..... 12"))
   draft.choose_only(4)
   expect verdicts(kept(draft)) == ["Ribs 13"]
 }
 
 test "a chosen line that was cut isn't chosen when it's pasted back" {
   var draft = raised(lotus("GRILL / Ribs ..... 12 / Corn ..... 3"), 100)
-  draft.retype(lotus("GRILL / Ribs ..... 12"))
+  retype(edit draft, lotus("GRILL / Ribs ..... 12"))
   draft = kept(draft)
-  draft.retype("{draft.text()}\nCorn ..... 3")
+  retype(edit draft, "{draft.text()}\nCorn ..... 3")
   expect draft.raise.chosen == []
 }
 
@@ -231,7 +232,7 @@ test "whatever is kept in a field is listed, unless the text has its new price a
   type_in(edit draft, "SOUPS", :price, "3/4")
   type_in(edit draft, "Miso", :price, "4/6")
   type_in(edit draft, "Add ham", :price, "2")
-  draft.choose_role(4, :dish)
+  choose_role(edit draft, 4, :dish)
   choose_all(edit draft)
   draft = kept(draft)
   expect draft.by_hand() == [
@@ -240,7 +241,7 @@ test "whatever is kept in a field is listed, unless the text has its new price a
   ]
 
   // It goes with its extra.
-  draft.retype(draft.text().replace("egg 2, ham 1", "ham 1, egg 2"))
+  retype(edit draft, draft.text().replace("egg 2, ham 1", "ham 1, egg 2"))
   expect draft.by_hand()[1..] == ["Add ham (SOUPS) by hand, from 2 to 3."]
 }
 
@@ -249,7 +250,7 @@ test "a price stays listed through other changes and raises, and gives what its 
   var draft = raised(menu, 100)
   type_in(edit draft, "Steak", :price, "10")
   draft = kept(draft)
-  for text in ["", draft.text().replace("Lotus", "Rosa's")] { draft.retype(text) }
+  for text in ["", draft.text().replace("Lotus", "Rosa's")] { retype(edit draft, text) }
   draft.choose_only(4)
   draft = kept(draft)
   expect draft.by_hand() == ["Steak (GRILL) by hand, from 10 to 11."]
@@ -279,8 +280,8 @@ test "the old document keeps the work too, and so does the new one after it" {
   (ids, new) = (ids_in(draft), draft.text())
   is_cleared_first = each(false, true)
   for (text, dish) in [(lotus(eggs), "Chicken 8"), (new, "Chicken 9")] {
-    if is_cleared_first { draft.retype("") }
-    draft.retype(text)
+    if is_cleared_first { retype(edit draft, "") }
+    retype(edit draft, text)
     expect ids_in(draft)[2..] == ids[2..] and verdicts(draft)[0] == dish
     expect symbol_notices(draft) == [] and draft.raise.chosen == []
   }
@@ -301,7 +302,7 @@ test "so does any mixture of the two, even after a second raise" (is_old: [Bool;
 
   // A price that goes back is retyped, so it's no longer chosen.
   for text in [mixed, now] {
-    draft.retype(text.join("\n"))
+    retype(edit draft, text.join("\n"))
     expect ids_in(draft) == ids
     expect draft.raise.chosen.map(spot => spot.line) == ids[3..].filter(id => not is_old[id - 4])
   }
@@ -309,7 +310,7 @@ test "so does any mixture of the two, even after a second raise" (is_old: [Bool;
 
 test "an old line that's pasted beside its new one takes none of its work" {
   var draft = kept(raised(lotus("GRILL / Ribs ..... 12"), 100))
-  draft.retype(lotus("GRILL / Ribs ..... 12 / Ribs ..... 13"))
+  retype(edit draft, lotus("GRILL / Ribs ..... 12 / Ribs ..... 13"))
   expect ids_in(draft) == [1, 2, 3, 5, 4]
 }
 

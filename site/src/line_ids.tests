@@ -1,18 +1,19 @@
 import ./draft { Correction }
+import ./following { choose_role, retype }
 import ./helpers { ids_in, typed }
 import ./rules/menu { Spot }
 
 test "a line that's retyped keeps its own id, even if another was just like it" {
   var draft = typed("SOUPS\nChicken 5\nCURRIES\nChicken 5")
-  draft.retype("SOUPS\nBeef 6\nCURRIES\nChicken 5")
+  retype(edit draft, "SOUPS\nBeef 6\nCURRIES\nChicken 5")
   expect ids_in(draft) == [1, 2, 3, 4]
 }
 
 test "a line that's cut and pasted keeps its corrections" {
   var draft = typed("Larb 9\nSoup 5")
   draft.correct(Correction { spot: Spot { line: 1 }, field: :price, was: "9", now: "10" })
-  draft.retype("Soup 5")
-  draft.retype("Soup 5\nLarb 9")
+  retype(edit draft, "Soup 5")
+  retype(edit draft, "Soup 5\nLarb 9")
   expect ids_in(draft) == [2, 1]
   expect draft.corrected(Spot { line: 1 }, :price, "9") == "10"
 }
@@ -21,8 +22,8 @@ test "a correction doesn't jump to a line that's just like its own, when both ar
   text = "SOUPS\nChicken 5\nCURRIES\nChicken 5"
   var draft = typed(text)
   draft.correct(Correction { spot: Spot { line: 4 }, field: :price, was: "5", now: "12" })
-  draft.retype("")
-  draft.retype(text)
+  retype(edit draft, "")
+  retype(edit draft, text)
   expect draft.lines.map(line => draft.corrected(Spot { line: line.id }, :price, "5"))
     == ["5", "5", "5", "12"]
 }
@@ -30,8 +31,8 @@ test "a correction doesn't jump to a line that's just like its own, when both ar
 test "a line that's pasted without its twin doesn't get that one's corrections" {
   var draft = typed("SOUPS\nChicken 5\nCURRIES\nChicken 5")
   draft.correct(Correction { spot: Spot { line: 2 }, field: :symbols, was: "", now: "GF" })
-  draft.retype("")
-  draft.retype("CURRIES\nChicken 5")
+  retype(edit draft, "")
+  retype(edit draft, "CURRIES\nChicken 5")
   expect draft.corrected(Spot { line: draft.lines[1].id }, :symbols, "") == ""
 }
 
@@ -39,7 +40,7 @@ test "nor does one that was cut at another time" {
   (soups, curries) = ("SOUPS\nChicken 5\n", "CURRIES\nChicken 5\n")
   var draft = typed("{soups}{curries}")
   draft.choose([Spot { line: 2 }], true)
-  for text in [each(soups, curries), "", curries] { draft.retype(text) }
+  for text in [each(soups, curries), "", curries] { retype(edit draft, text) }
   expect ids_in(draft)[..2] == [3, 4]
 }
 
@@ -52,8 +53,8 @@ test "after any lines are cut and pasted back, the same ones are chosen" (
   for at, line in lines { draft.choose([Spot { line: at + 2 }], line.1) }
   from = 1 + cut.0 % texts.size
   to = min(from + cut.1, texts.size)
-  draft.retype((texts[..from] + texts[to..]).join("\n"))
-  draft.retype(texts.join("\n"))
+  retype(edit draft, (texts[..from] + texts[to..]).join("\n"))
+  retype(edit draft, texts.join("\n"))
   expect draft.lines[1..].map(line => draft.raise.chosen.has(Spot { line: line.id }))
     == lines.map(line => line.1)
 }
@@ -74,8 +75,8 @@ test "in a new version of the menu, a line has the work that was done in its own
 
   kept = numbers.filter(at => parts[at].place is not none).sorted_by(at => parts[at].place else 0)
   sections = kept.map(at => section_text(at, if parts[at].is_edited { "Larb" } else { "Pho" }))
-  if is_cleared_first { draft.retype("") }
-  draft.retype("{each("Joe's", "Joe's Place")}\n{sections.join("\n")}")
+  if is_cleared_first { retype(edit draft, "") }
+  retype(edit draft, "{each("Joe's", "Joe's Place")}\n{sections.join("\n")}")
   pasted = draft.lines.filter(line => line.text == "Chicken 5")
   expect pasted.map(line => draft.raise.chosen.has(Spot { line: line.id }))
     == kept.map(at => parts[at].is_chosen)
@@ -93,7 +94,7 @@ test "after any edits, the text is what was typed and no two lines share an id" 
         some(false) => "Soup\r"
       })
       .join("\n")
-    draft.retype(text)
+    retype(edit draft, text)
     draft.choose([Spot { line: draft.lines[0].id }], true)
     expect draft.text() == text
     ids = (draft.lines + draft.deleted).map(line => line.id)
@@ -119,10 +120,10 @@ test "a line that changes between two that don't is the same line, however it's 
   new = each("{lines[at]}0", "{lines[at][..2]}x{lines[at][2..]}", "Fish ... 4")
   var draft = typed(starters), edited = copy lines
   ids = ids_in(draft)
-  if each(true, false) { draft.choose_role(ids[at], :dish) }
+  if each(true, false) { choose_role(edit draft, ids[at], :dish) }
   for text in each([new], by_keys(lines[at], new)) {
     edited[at] = text
-    draft.retype(edited.join("\n"))
+    retype(edit draft, edited.join("\n"))
   }
 
   expect ids_in(draft) == ids
@@ -135,8 +136,9 @@ test "in a new version, just the lines that changed between two that didn't keep
   changes = List.filled_by(lines.size, at => is_changed[at] and lines[at] != "")
   var draft = typed(starters)
   ids = ids_in(draft)
-  draft.retype(
-    List.filled_by(lines.size, at => "{lines[at]}{if changes[at] { "0" } else { "" }}").join("\n")
+  retype(
+    edit draft,
+    List.filled_by(lines.size, at => "{lines[at]}{if changes[at] { "0" } else { "" }}").join("\n"),
   )
   for at in 0..lines.size {
     is_beside_change = (at > 0 and changes[at - 1]) or changes.get(at + 1) == true
@@ -151,21 +153,21 @@ test "in a new version, just the lines that changed between two that didn't keep
 test "a line that's cut, and leaves a blank, keeps its id where it's pasted" {
   var draft = typed("Larb 9\nSoup 5\nPho 6")
   draft.choose([Spot { line: 2 }], true)
-  for text in ["Larb 9\n\nPho 6", "Larb 9\n\nPho 6\nSoup 5"] { draft.retype(text) }
+  for text in ["Larb 9\n\nPho 6", "Larb 9\n\nPho 6\nSoup 5"] { retype(edit draft, text) }
   expect ids_in(draft)[3] == 2 and draft.raise.chosen == [Spot { line: 2 }]
 }
 
 test "a menu that's typed out again from the top gets its work back" {
   text = "TACOS all 3\nPollo\nPollo Asado\nFish ... 12"
   var draft = typed(text)
-  for id in 2..=4 { draft.choose_role(id, :dish) }
+  for id in 2..=4 { choose_role(edit draft, id, :dish) }
   draft.choose([Spot { line: 4 }], true)
-  for keys in by_keys("", text) { draft.retype(keys) }
+  for keys in by_keys("", text) { retype(edit draft, keys) }
   expect ids_in(draft) == [1, 2, 3, 4] and draft.raise.chosen == [Spot { line: 4 }]
 }
 
 test "where every line is between blanks, work doesn't slip onto the next dish" {
   var draft = typed("GRILL\n\nRibs 6\n\nSatay 8\n\nWings 9\n\nDRINKS")
-  draft.retype("GRILL\n\nCorn 3\n\nRibs 7\n\nSatay 9\n\nWings 10\n\nDRINKS")
+  retype(edit draft, "GRILL\n\nCorn 3\n\nRibs 7\n\nSatay 9\n\nWings 10\n\nDRINKS")
   expect not ids_in(draft).any(id => id is 3 | 5 | 7)
 }

@@ -1,6 +1,7 @@
 // How a new price that the owner typed follows its row while she goes on working.
 import ./conversion { card_of }
 import ./draft { Correction, Draft }
+import ./following { choose_role, retype }
 import ./helpers { choose_all, raised, spot_named }
 import ./reading/prices { typed_prices }
 
@@ -32,21 +33,21 @@ test "it comes back with a line that's cut, erased, cleared or typed under" {
     [lines[..0].list()],
     [lines[..=at] + ["1"] + below],
   ) {
-    draft.retype(text.join("\n"))
+    retype(edit draft, text.join("\n"))
   }
 
-  draft.retype(grill)
+  retype(edit draft, grill)
   expect prices(draft) == as_typed
 }
 
 test "Choose all leaves it, even while its line is left out or cut" {
   var draft = worked_on()
   satay = spot_named(draft, "Satay")
-  draft.choose_role(satay.line, :skip)
-  draft.retype(grill.replace("Add ham 2, egg 2\n", ""))
+  choose_role(edit draft, satay.line, :skip)
+  retype(edit draft, grill.replace("Add ham 2, egg 2\n", ""))
   choose_all(edit draft)
-  draft.retype(grill)
-  draft.choose_role(satay.line, :dish)
+  retype(edit draft, grill)
+  choose_role(edit draft, satay.line, :dish)
   choose_all(edit draft)
   expect prices(draft) == as_typed
 }
@@ -60,15 +61,15 @@ test "it stays with its extra when others on its line come, go or move" {
     ("ham 2, eggs 2", "Add ham 3, Add eggs 2.10"),
   )
   var draft = worked_on()
-  draft.retype(grill.replace("ham 2, egg 2", extras))
+  retype(edit draft, grill.replace("ham 2, egg 2", extras))
   choose_all(edit draft)
   expect prices(draft) == "Ribs 7, Satay 8.25, {expected}, Wings 10"
 }
 
 test "it goes with the choice when the old price is retyped, even if that's changed back" {
   var draft = worked_on()
-  draft.retype(grill.replace("8", "7"))
-  draft.retype(grill)
+  retype(edit draft, grill.replace("8", "7"))
+  retype(edit draft, grill)
   expect prices(draft) == as_typed.replace("8.25", "8")
   choose_all(edit draft)
   expect prices(draft) == as_typed.replace("8.25", "9")
@@ -87,10 +88,10 @@ test "the latest one that she typed is there after typing at the start of its li
   (name, line, was) =
     each(("Satay", "Satay ... 8", "8.25"), ("Add egg", "Add ham 2, egg 2", "2.10"))
   var draft = worked_on()
-  for text in [grill.replace(line, "x{line}"), grill] { draft.retype(text) }
+  for text in [grill.replace(line, "x{line}"), grill] { retype(edit draft, text) }
   draft.set_new_price(spot_named(draft, name), "8.75")
   for front in ["Pho ... 5 (hot) ", "Pho ... 5 (hot) \n"] {
-    draft.retype(grill.replace(line, "{front}{line}"))
+    retype(edit draft, grill.replace(line, "{front}{line}"))
   }
 
   expect prices(draft).replace("Pho 5, ", "") == as_typed.replace(was, "8.75")
@@ -101,10 +102,13 @@ test "it stays while a dish is typed above it a key at a time, with Enter first 
   var draft = worked_on()
   is_enter_first = each(true, false)
   for size in 0..=new.size {
-    draft.retype(grill.replace(line, "{new[..size]}{if is_enter_first { "\n" } else { "" }}{line}"))
+    retype(
+      edit draft,
+      grill.replace(line, "{new[..size]}{if is_enter_first { "\n" } else { "" }}{line}"),
+    )
   }
 
-  draft.retype(grill.replace(line, "{new}\n{line}"))
+  retype(edit draft, grill.replace(line, "{new}\n{line}"))
   choose_all(edit draft)
   expect prices(draft).replace("Pho 6, ", "") == as_typed
 }

@@ -1,4 +1,5 @@
 import ./draft { Draft }
+import ./following { retype }
 import ./helpers { ids_in, items_in, symbol_notices, typed }
 
 const lotus = """
@@ -47,14 +48,14 @@ fn Draft.type_before(edit self, at: Size, line: Str, keys: Str) {
   for key in keys.chars {
     if key == '<' { front.truncate(front.size - 1) } else { front.push_char(key) }
     lines[at] = "{front}{line}"
-    @retype(lines.join("\n"))
+    retype(edit self, lines.join("\n"))
   }
 }
 
 fn Draft.part(edit self, at: Size, line: Str) {
   var lines = @lines.map(it => it.text)
   lines[at] = "{lines[at].trim_suffix(line)}\n{line}"
-  @retype(lines.join("\n"))
+  retype(edit self, lines.join("\n"))
 }
 
 test "typing at the start of any line and then Enter is just like Enter and then typing" {
@@ -69,7 +70,7 @@ test "typing at the start of any line and then Enter is just like Enter and then
   draft.type_before(at, lines[at], keys)
   draft.part(at, lines[at])
   for front in ["", new] {
-    plain.retype((lines[..at] + [front] + lines[at..]).join("\n"))
+    retype(edit plain, (lines[..at] + [front] + lines[at..]).join("\n"))
   }
 
   expect draft.text() == plain.text() and draft.lines[at + 1].id == at + 1
@@ -110,8 +111,8 @@ test "a line that was renamed at its start keeps its work too" {
 
 test "other work can come before the Enter" {
   var draft = chosen_satay()
-  draft.retype(grill.replace(satay, "{pasted}{satay}"))
-  draft.retype(draft.text().replace("Ribs ... 6", "Ribs ... 7"))
+  retype(edit draft, grill.replace(satay, "{pasted}{satay}"))
+  retype(edit draft, draft.text().replace("Ribs ... 6", "Ribs ... 7"))
   draft.choose([Spot { line: 4 }], true)
   is_wanted = each(true, false)
   if not is_wanted { draft.choose([Spot { line: 3 }], false) }
@@ -125,7 +126,7 @@ test "Enter doesn't choose a price that was retyped meanwhile, even if it was ch
   draft.type_before(2, "Larb", "Pho")
   (price, chosen) = each(("6", "Larb"), ("17", "Ribs"))
   text = draft.text()
-  for version in [text.replace(price, "30"), text] { draft.retype(version) }
+  for version in [text.replace(price, "30"), text] { retype(edit draft, version) }
   draft.part(2, "Larb")
   expect draft.chosen() == [chosen]
 }
@@ -133,7 +134,7 @@ test "Enter doesn't choose a price that was retyped meanwhile, even if it was ch
 test "a line that's cut, pasted in front of another and parted from it keeps its own work" {
   var draft = chosen_satay()
   for lines in ["Ribs ... 6", "{satay}Ribs ... 6", "{satay}\nRibs ... 6"] {
-    draft.retype("GRILL\n{lines}\nWings ... 9")
+    retype(edit draft, "GRILL\n{lines}\nWings ... 9")
   }
 
   expect ids_in(draft) == [1, 3, 2, 4] and draft.chosen() == ["Satay"]
@@ -142,7 +143,7 @@ test "a line that's cut, pasted in front of another and parted from it keeps its
 test "a line that was given a number at its start leaves every choice as it was" {
   var draft = chosen_satay()
   draft.choose([Spot { line: 2 }], true)
-  draft.retype(grill.replace(satay, "12. {satay}"))
+  retype(edit draft, grill.replace(satay, "12. {satay}"))
   draft.type_before(2, "12. {satay}", "Pho ... 5")
   draft.part(2, "12. {satay}")
   expect draft.chosen() == ["Ribs", "12. Satay"]
@@ -153,7 +154,7 @@ test "a price that was chosen since she last typed at the start of its line stay
   var draft = typed(grill)
   draft.type_before(2, satay, keys)
   draft.choose([Spot { line: 3 }], true)
-  draft.retype(draft.text().replace(line, "{pasted}{line}"))
+  retype(edit draft, draft.text().replace(line, "{pasted}{line}"))
   draft.part(2, line)
   expect draft.chosen() == [name]
 }

@@ -1,5 +1,6 @@
 import ./conversion { item_of }
 import ./draft { Correction, Draft }
+import ./following { choose_role, retype }
 import ./helpers { shown_in, spot_named, symbol_notices, typed }
 import ./reading/outline { Entry }
 
@@ -70,9 +71,9 @@ fn expect_work_kept(before: Draft, after: Draft) {
 fn expect_work_kept_through(texts: [Text]) {
   before = worked_on()
   var draft = copy before
-  for text in texts { draft.retype(text) }
+  for text in texts { retype(edit draft, text) }
   expect_work_kept(before, draft)
-  draft.retype(lotus)
+  retype(edit draft, lotus)
   expect_work_kept(before, draft)
   expect symbol_notices(draft) == []
 }
@@ -120,7 +121,7 @@ const without_duck: List<Text> = ["# CURRIES", "Green Curry, 14", "Red Curry, 14
 
 fn duck_left_out() -> Draft {
   var draft = typed(curries)
-  draft.choose_role(spot_named(draft, "Duck Curry").line, :skip)
+  choose_role(edit draft, spot_named(draft, "Duck Curry").line, :skip)
   draft
 }
 
@@ -128,7 +129,7 @@ test "wherever a line that's left out is split, none of it is on the page" {
   at = each(0..=duck.size)
   var draft = duck_left_out()
   for text in [curries.replace(duck, "{duck[..at]}\n{duck[at..]}"), curries] {
-    draft.retype(text)
+    retype(edit draft, text)
     expect shown_in(draft) == without_duck
   }
 }
@@ -136,33 +137,33 @@ test "wherever a line that's left out is split, none of it is on the page" {
 test "the dish after it is back on the page, if it's joined to it by mistake and parted again" {
   var draft = duck_left_out()
   joined = curries.replace("{duck}\n", duck)
-  for text in [joined, joined.replace("Lotus", "Lotus Cafe")] { draft.retype(text) }
+  for text in [joined, joined.replace("Lotus", "Lotus Cafe")] { retype(edit draft, text) }
   expect shown_in(draft) == without_duck[..2]
-  draft.retype(curries.replace("Lotus", "Lotus Cafe"))
+  retype(edit draft, curries.replace("Lotus", "Lotus Cafe"))
   expect shown_in(draft) == without_duck
 }
 
 test "its description is off the page when it is, and back when it's back, whatever went before" {
   split = curries.replace("Duck Curry", "Duck Curry\n")
   var draft = typed(split)
-  draft.choose_role(6, each(:description, :skip))
-  draft.choose_role(5, :skip)
+  choose_role(edit draft, 6, each(:description, :skip))
+  choose_role(edit draft, 5, :skip)
   for text in [curries, split, curries] {
-    draft.retype(text)
+    retype(edit draft, text)
     expect shown_in(draft) == without_duck
   }
 
-  draft.choose_role(5, :dish)
-  draft.retype(split)
+  choose_role(edit draft, 5, :dish)
+  retype(edit draft, split)
   expect shown_in(draft) == shown_in(typed(split))
 }
 
 test "a line keeps the role that she chose for it" {
   menu = "Lotus\n\nCURRIES - all $14\nGreen Curry\nmassaman - with potato\nThai Basil, lime"
   var draft = typed(menu)
-  draft.choose_role(5, :dish)
-  draft.choose_role(6, :description)
-  draft.retype(menu.replace("massaman", "massaman\n"))
-  draft.retype(draft.text().replace("Basil,", "Basil\n,"))
+  choose_role(edit draft, 5, :dish)
+  choose_role(edit draft, 6, :description)
+  retype(edit draft, menu.replace("massaman", "massaman\n"))
+  retype(edit draft, draft.text().replace("Basil,", "Basil\n,"))
   expect shown_in(draft)[2..] == ["massaman, 14 - with potato Thai Basil lime"]
 }

@@ -2,6 +2,7 @@
 // names.
 import ./conversion { menu_of, typed_legend }
 import ./draft { Correction, Draft }
+import ./following { retype }
 import ./helpers { words_in }
 import ./output/money { Money }
 import ./output/page { page_of }
@@ -93,7 +94,7 @@ test "every word, price and symbol is on the page, named as left off, or left ou
   }
 
   var draft = Draft { roles }
-  draft.retype(text)
+  retype(edit draft, text)
   (page, off) = told(draft)
   expect kept.filter(tracer => not page.contains(tracer) and not off.contains(tracer)) == []
   expect left_out.filter(tracer => page.contains(tracer)) == []
@@ -103,7 +104,7 @@ test "a dish keeps the symbols at the ends of its line, even those that could be
   (first, last) = (each("", "*", "* ", "**", "★ ", "# "), each("", "*", " **", " ★", " #"))
   line = "{first}Tartare{each(" ..... 14", " $14", "")}{last}"
   var draft = Draft { roles: Map.of([2], id => (id, Role.dish)) }
-  draft.retype("GRILL all 9\n{line}")
+  retype(edit draft, "GRILL all 9\n{line}")
   page = told(draft).0.words().list()
   expect [first.trim(), last.trim()].all(symbol => symbol == "" or page.has(symbol))
 }
@@ -112,7 +113,7 @@ test "wherever a label's symbol is shown as typed, the page has its meaning at t
   field = each(Field.name, Field.description, Field.sizes)
   spot = each(Spot { line: 1 }, Spot { line: 2 }, Spot { line: 2, part: 1 })
   var draft = Draft {}
-  draft.retype("SOUPS\nPho ... 5/8 (add egg 1/2)\n\nSALADS\nLarb† ... 9\n\n† = has nuts")
+  retype(edit draft, "SOUPS\nPho ... 5/8 (add egg 1/2)\n\nSALADS\nLarb† ... 9\n\n† = has nuts")
   draft.correct(Correction { spot: Spot { line: 1 }, field: :sizes, was: "", now: "Cup / Bowl" })
   entry =
     draft.outline().entries.first_where(it => it.spot == spot) else panic("the spot is on the menu")
@@ -133,7 +134,7 @@ test "no word, price or symbol is lost after a name with a choice and a sign fro
   }
 
   var draft = Draft {}
-  draft.retype("{text}\n~ = a, ° = b, ⁴ = c, ∆ = d, ! = e, & = f, % = g, ? = h")
+  retype(edit draft, "{text}\n~ = a, ° = b, ⁴ = c, ∆ = d, ! = e, & = f, % = g, ? = h")
   (page, off) = told(draft)
   expect kept.filter(tracer => not page.contains(tracer) and not off.contains(tracer)) == []
 }

@@ -5,6 +5,7 @@ import widgets/toasts
 import ./by_hand { to_change_by_hand }
 import ./conversion { card_from, legend_of, menu_file, menu_of, money_of, typed_legend }
 import ./draft { Correction, Draft, Explanation }
+import ./following
 import ./gifts { Notice, notices_in }
 import ./keeping { keep_prices, repricings_in, set_dismissed, undone }
 import ./output/layout { Theme }
@@ -98,7 +99,9 @@ fn change(make_change: pure fn(edit Draft)) {
   })
 }
 
-pub fn choose_role(line: Int, role: Role) { change(it => it.choose_role(line, role)) }
+pub fn choose_role(line: Int, role: Role) {
+  change(it => following.choose_role(edit it, line, role))
+}
 
 pub fn correct(spot: Spot, field: Field, now: Str) {
   correction = Correction { spot, field, was: fields_at(spot).get(field), now }
@@ -138,7 +141,7 @@ pub fn set_currency(currency: Currency) { change(it => it.currency = currency) }
 pub fn retype(text: Str) {
   // Another tab may have saved a newer draft than the one that's shown.
   (shown, known) = (copy @draft, copy @outline)
-  change(it => it.retype(text, known: if it == shown { known } else { none }))
+  change(it => following.retype(edit it, text, known: if it == shown { known } else { none }))
 }
 
 pub fn keep() {

@@ -1,4 +1,5 @@
 import ../conversion { card_for }
+import ../following { choose_role }
 import ../helpers { listed, shown, typed, verdicts }
 
 test "a sign, or a capital at the end of a name, marks its dish if the key explains it" {
@@ -84,7 +85,7 @@ test "nothing but a line of the key with an = makes a symbol" {
 
   var draft = typed("{menu}° = spicy")
   expect verdicts(draft)[0] == "Larb N 9"
-  draft.choose_role(8, :skip)
+  choose_role(edit draft, 8, :skip)
   expect verdicts(draft)[0] == "Larb° N 9"
 }
 

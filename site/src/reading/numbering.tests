@@ -1,3 +1,4 @@
+import ../following { choose_role }
 import ../helpers { pick, shown, typed, verdicts }
 
 test "lines that differ only in a final number are names, and share their heading's price" {
@@ -50,7 +51,7 @@ test "numbered names with no price to share are held, and don't take the last se
 
 test "a numbered name keeps its number when the other is left out" {
   var draft = typed("Lotus\n\nCOMBOS - all 12\nCombo 1\nCombo 2")
-  draft.choose_role(5, :skip)
+  choose_role(edit draft, 5, :skip)
   expect verdicts(draft) == ["Combo 1 12"]
 }
 

@@ -4,6 +4,7 @@ import random
 import test_tabs { BrowserTab, css }
 import ../conversion { card_of, diners_page, menu_file, typed_legend }
 import ../draft { Correction, Draft, Explanation }
+import ../following { retype }
 import ../helpers { changed_numbers, go_to, notices, open_at, read, words_in }
 import ../keeping { keep_prices }
 import ../output/changes_file { changes_file }
@@ -49,7 +50,7 @@ fn do_in_draft(edit draft: Draft, work: Work) {
     :choose(thing, _) => draft.choose([spot_of(thing)], true)
     :type_new(thing, _, text) => draft.set_new_price(spot_of(thing), text)
     :set_currency(currency) => draft.currency = currency
-    :retype(text) => draft.retype(text)
+    :retype(text) => retype(edit draft, text)
   }
 }
 
@@ -77,7 +78,7 @@ test "a menu that mixes everything is right as it's typed, and after corrections
   // Each place to start in the rolls gives another menu.
   var dice = Dice { rolls, used: 32 * each(0..8) }, draft = Draft {}
   var typing = made_up(edit dice)
-  draft.retype(typing.lines.join("\n"))
+  retype(edit draft, typing.lines.join("\n"))
   expect_as_meant(draft, typing.meant)
 
   for work in work_on(edit typing, edit dice) { do_in_draft(edit draft, work) }
@@ -91,7 +92,7 @@ test "keeping such a menu's raise rewrites just its chosen prices, and leaves th
   var dice = Dice { rolls, used: 64 * each(0..4) }, draft = Draft {}
   var typing = made_up(edit dice)
   typed = copy typing.meant.things
-  draft.retype(typing.lines.join("\n"))
+  retype(edit draft, typing.lines.join("\n"))
   for work in work_on(edit typing, edit dice) { do_in_draft(edit draft, work) }
 
   (meant, text) = (typing.meant, draft.text())

@@ -1,6 +1,8 @@
 // What the owner sees of her work when she changes her text.
 import test_tabs { BrowserTab, open_tab }
-import ./helpers { dishes, download, go_to, notices, open_at, paste_over, raise_by, rows, words_in }
+import ../helpers {
+  dishes, download, go_to, notices, open_at, paste_over, raise_by, rows, words_in,
+}
 
 with test_tabs
 
