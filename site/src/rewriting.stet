@@ -1,11 +1,11 @@
 // Writes new prices into the owner's text, in her own way.
 import ./keeping { Repricing }
-import ./reading/amounts { currency_signs, no_cents_mark, split_at_decimal_mark }
+import ./reading/amounts { has_currency_sign, no_cents_mark, split_at_decimal_mark }
 import ./reading/outline { Outline }
 import ./reading/remarks { starts_with_unit }
 import ./reading/scans { Line, Scan }
 import ./reading/tokens { Origin, Token }
-import ./rules/menu { Cents, Price }
+import ./rules/menu { Cents }
 
 // An amount as it was typed, such as "+$", "1.50" and "ea". "Free" counts as 0.
 data Spelling { before: Str, number: Str, after: Str }
@@ -39,8 +39,7 @@ fn starts_with_comma_price(tokens: [Token]) -> Bool {
   if tokens[0].kind is not :amount(_) { return false }
   decimals = after_comma(tokens[0].text) else return false
   is_measure = starts_with_unit(tokens[1..]) or tokens.get(1)?.is_one_of("l kg") == true
-  currency_signs.any(sign => tokens[0].text.contains(sign))
-    or (decimals.size == 2 and not is_measure)
+  has_currency_sign(tokens[0].text) or (decimals.size == 2 and not is_measure)
 }
 
 // Writes `cents` in the way that `amount` was typed.

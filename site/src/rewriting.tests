@@ -1,6 +1,6 @@
 import ./helpers { typed }
 import ./reading/amounts { read_amount, read_pence }
-import ./rules/menu { Spot }
+import ./rules/menu { Price, Spot }
 
 test "a new price is written as the old one was" {
   (amount, cents, plain, among_commas) = each(

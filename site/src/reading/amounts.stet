@@ -8,6 +8,8 @@ const most_digits = 6
 
 pub const currency_signs: List<Text> = ["$", "€", "£"]
 
+pub fn has_currency_sign(text: Str) -> Bool { currency_signs.any(sign => text.contains(sign)) }
+
 // Reads "9", "9.5", "$9.50", "9,50 €", "+2", ".75", "75¢" or "1,200".
 pub fn read_amount(word: Str) -> Cents? {
   var number = word.trim_prefix("+").trim_suffix(".").trim_suffix("ea")

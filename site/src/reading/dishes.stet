@@ -1,17 +1,15 @@
 // Takes a dish's line apart into its name, symbols, description, prices and sizes.
 import unicode
-import ./amounts { currency_signs }
 import ./fields { Fields, append }
 import ./notation { Notation }
-import ./prices { as_typed, find_run, has_rival_price, is_dotted_slip, run_at }
-import ./sizes { is_size }
+import ./prices { as_typed, find_run, has_rival_price, run_at }
 import ./surcharges { hints_at_surcharge }
 import ./symbols {
-  choice_in, is_hedged, is_lettered, is_mark, is_sign, is_mark_after_name, is_of_words,
+  choice_in, is_hedged, is_lettered, is_mark, is_unlettered_mark, is_mark_after_name, is_of_words,
   leading_marks, qualifies_marks,
 }
-import ./times { is_part_of_hours }
 import ./tokens { Gap, Token, bracket_length, starts_with_amount, text_of, tokens_of, trimmed }
+import ./typos { closing_typo, is_dotted_typo }
 
 const joining_words = "and with in of de la al con"
 
@@ -39,8 +37,9 @@ pub fn read_dish(line: [Token]) -> Fields {
 // Where the signs start that follow the price's brackets and end the line, as in "8 (4 pcs)†" and
 // "($8)†". The prices are in the tokens `from..to`.
 fn closing_signs(line: [Token], from: Size, to: Size) -> Size? {
-  end = 1 + try line.find_last_where(token => not is_sign(token) and not token.is_separator())
-  if end <= to or end == line.size or not is_sign(line[end]) { return none }
+  end = 1
+    + try line.find_last_where(token => not is_unlettered_mark(token) and not token.is_separator())
+  if end <= to or end == line.size or not is_unlettered_mark(line[end]) { return none }
   if from > 0 and bracket_length(line[from - 1..]) == end - from + 1 { return end }
 
   var at = to
@@ -79,9 +78,9 @@ pub fn ends_in_loose_price(tokens: [Token]) -> Bool {
 
 // The tokens that the prices take up, and the prices and sizes in them.
 fn split_at_price(tokens: [Token]) -> (Size, Size, Fields) {
-  slip = tokens.find_where(is_dotted_slip)
-  run = find_run(tokens[..(slip else tokens.size)]) else {
-    from = slip else unreadable_price(tokens) else tokens.size
+  typo = tokens.find_where(is_dotted_typo)
+  run = find_run(tokens[..(typo else tokens.size)]) else {
+    from = typo else closing_typo(tokens) else tokens.size
     return (from, tokens.size, as_typed(tokens[from..]))
   }
 
@@ -101,7 +100,7 @@ fn split_at_price(tokens: [Token]) -> (Size, Size, Fields) {
   (run.from, run.to, prices)
 }
 
-// A line with another price further on may be two dishes, or have a slip as in "9/1O". Either way,
+// A line with another price further on may be two dishes, or have a typo as in "9/1O". Either way,
 // the owner has to decide.
 fn has_more_prices(tokens: [Token], from: Size) -> Bool {
   if tokens[from..] is [Token { kind: :slash, .. }, next, ..] and starts_with_amount(next.text) {
@@ -109,26 +108,6 @@ fn has_more_prices(tokens: [Token], from: Size) -> Bool {
   }
 
   any at in from..tokens.size { tokens[at].is_price() and run_at(tokens, at) is not none }
-}
-
-// Finds a slip such as "12.5O", or "ask" at the end of a dotted line. It has to count as the dish's
-// own price, or else the dish would quietly take its section's.
-fn unreadable_price(tokens: [Token]) -> Size? {
-  if tokens.find_last_where(token => token.gap == :leader) is some(at) and at > 0 {
-    is_short = tokens.size - at <= 2 and not is_part_of_hours(tokens[tokens.size - 1], tokens)
-    is_slip = starts_with_amount(tokens[at].text) and not is_part_of_hours(tokens[at], tokens)
-    if is_short or is_slip { return at }
-  }
-
-  at = try tokens.find_last_where(token => token.kind is :word)
-  last = tokens[at]
-  is_money = last.text.has('.')
-    or last.text.has('-')
-    or last.is_apart()
-    or currency_signs.any(sign => last.text.contains(sign))
-  is_time = last.text.lower_ascii().trim_suffix(".").ends_with("m")
-  is_slip = at > 0 and starts_with_amount(last.text) and is_money and not is_size(last)
-  if is_slip and not (is_time or is_part_of_hours(last, tokens)) { at } else { none }
 }
 
 pub fn name_length(tokens: [Token]) -> Size {

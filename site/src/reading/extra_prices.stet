@@ -1,9 +1,9 @@
 // Finds where an extra's prices start and end, on a line that may go on to another extra.
-import ./amounts { currency_signs, read_amount }
 import ./fields { Fields }
 import ./prices { as_typed, find_run, read_asking, sized_run, typed_prices }
-import ./sizes { is_size, size_length }
-import ./tokens { Token, bracket_length, starts_with_amount, trimmed }
+import ./sizes { size_length }
+import ./tokens { Token, bracket_length, trimmed }
+import ./typos { is_typo_in_extras }
 
 pub const verbs = "add sub substitute swap"
 pub const fillers = "for extra more each only just an additional"
@@ -76,17 +76,10 @@ fn end_of_prices(tokens: [Token], first: Size) -> Size {
   to
 }
 
-// Whether this is a slip such as "1.5O", or the dash in "-/2".
+// Whether this is a typo such as "1.5O", or the dash in "-/2".
 pub fn stands_for_price(tokens: [Token], at: Size) -> Bool {
-  token = tokens[at]
-  if token.kind is :dash {
-    return tokens[max(at - 1, 0)..min(at + 2, tokens.size)].any(other => other.kind is :slash)
-  }
-
-  text = token.text.trim_prefix("+").trim_suffix(".")
-  is_money = text.has('.') or text.ends_with("O") or currency_signs.any(sign => text.contains(sign))
-  is_slip = token.kind is :word and starts_with_amount(text) and read_amount(text) is none
-  is_slip and is_money and not is_size(token)
+  if tokens[at].kind is not :dash { return is_typo_in_extras(tokens[at]) }
+  tokens[max(at - 1, 0)..min(at + 2, tokens.size)].any(other => other.kind is :slash)
 }
 
 pub fn could_name(token: Token) -> Bool {

@@ -53,7 +53,7 @@ fn proposed_by(line: Str) -> Notation {
     word = words.last_where(other => other != "") else continue
     if word.char_count() == 1 and word.chars.all(unicode.is_upper) {
       proposed.capitals.push(word)
-    } else if word.chars.all(is_sign) and not is_one_symbol(word, Notation {}) {
+    } else if word.chars.all(could_be_symbol) and not is_one_symbol(word, Notation {}) {
       proposed.signs.push(word)
     }
   }
@@ -61,7 +61,7 @@ fn proposed_by(line: Str) -> Notation {
   proposed
 }
 
-fn is_sign(c: Char) -> Bool {
+fn could_be_symbol(c: Char) -> Bool {
   raised_digits.chars.any(digit => digit == c)
     or (unicode.is_punctuation_or_symbol(c) and not punctuation.chars.any(other => other == c))
 }

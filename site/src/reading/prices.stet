@@ -1,13 +1,13 @@
 // Finds the prices on a line, such as "9/13" or "sm 3.50 lg 5".
 import ../rules/menu { Asking, Price }
-import ./amounts { split_at_decimal_mark }
 import ./fields { Fields }
 import ./headings { serving_words }
 import ./notation { Notation }
-import ./remarks { has_sign, starts_with_unit }
+import ./remarks { starts_with_unit }
 import ./sizes { is_unit, size_length, size_name }
 import ./symbols { is_mark }
-import ./tokens { Token, amounts_among, starts_with_amount, text_of, tokens_of, trimmed }
+import ./tokens { Token, amounts_among, text_of, tokens_of, trimmed }
+import ./typos { is_dotted_typo, is_whole_number_typo }
 
 // Prices that stand together, in the tokens `from..to`. `sizes` is empty unless each is labeled,
 // and `labels` has the position of each token that's part of a size.
@@ -91,24 +91,12 @@ fn dotted_run(tokens: [Token], from: Size) -> Run? {
   plain_runs(tokens, from).last()
 }
 
-// Whether a dotted line leads to a price that can't be read, such as "12.5O" or "$25pp".
-pub fn is_dotted_slip(token: Token) -> Bool {
-  token.gap == :leader
-    and token.kind is :word
-    and starts_with_amount(token.text)
-    and (has_sign(token) or token.text.ends_with("O") or token.text.ends_with("pp"))
-}
-
 // As in "6 pcs", "1/2 lb" and "0,75 l", but not "$12 lb" or "12.50 lb".
 fn starts_with_quantity(tokens: [Token]) -> Bool {
-  if has_sign(tokens[0]) { return false }
+  if tokens[0].has_money_sign() { return false }
   if not tokens[0].is_bare_number() and tokens.get(1)?.text == "l" { return true }
   is_fraction = tokens is [_, Token { kind: :slash, .. }, _, ..] and starts_with_unit(tokens[3..])
-  not has_cents(tokens[0]) and (is_fraction or starts_with_count(tokens))
-}
-
-fn has_cents(token: Token) -> Bool {
-  split_at_decimal_mark(token.text.trim_suffix(".")).1?.size == 2
+  not tokens[0].has_cents() and (is_fraction or starts_with_count(tokens))
 }
 
 // Whether a line has a price besides its `run`, where a dotted line leads straight to either. A
@@ -124,12 +112,12 @@ fn is_money(tokens: [Token], at: Size) -> Bool {
   is_measure = starts_with_unit(tokens[at + 1..]) or tokens.get(at + 1)?.is_one_of("l kg") == true
 
   // A dish may be numbered, as in "1.10 Larb".
-  has_sign(tokens[at]) or (at > 0 and has_cents(tokens[at]) and not is_measure)
+  tokens[at].has_money_sign() or (at > 0 and tokens[at].has_cents() and not is_measure)
 }
 
 // Whether a dotted line leads straight to a price at `at`, even one that can't be read.
 pub fn is_dotted_price(tokens: [Token], at: Size) -> Bool {
-  dotted_run(tokens, at) is not none or is_dotted_slip(tokens[at])
+  dotted_run(tokens, at) is not none or is_dotted_typo(tokens[at])
 }
 
 // As in "6 pieces" and "3 for 10", but not "30 for 2".
@@ -190,10 +178,11 @@ fn is_set_off(tokens: [Token], to: Size) -> Bool {
 pub fn doubtful_price(tokens: [Token]) -> Text? {
   for at in 1..tokens.size {
     token = tokens[at]
-    is_slip = token.text.ends_with("O") and token.text.trim_suffix("O").to_int() is not none
     is_word = token.text == "AQ"
       or (token.is_one_of("market free") and at == last_word(tokens) and starts_clause(tokens, at))
-    if is_slip or is_word or (token.is_bare_number() and could_be_price(tokens, at)) {
+    if is_whole_number_typo(token)
+        or is_word
+        or (token.is_bare_number() and could_be_price(tokens, at)) {
       return token.text
     }
   }
@@ -287,7 +276,7 @@ pub fn sized_run(tokens: [Token], from: Size) -> Run? {
 
 fn labeled_run(tokens: [Token], from: Size) -> Run? {
   if sized_run(tokens, from) is some(run) { return run }
-  if from == 0 or not tokens[from].is_apart() or is_dotted_slip(tokens[from]) { return none }
+  if from == 0 or not tokens[from].is_apart() or is_dotted_typo(tokens[from]) { return none }
 
   // Any short labels will do after a gap, as in "Fried rice ... tofu 11 / shrimp 13".
   free = labels_first(tokens, from, short_label_length)

@@ -1,6 +1,5 @@
 // Finds the remarks on a line of extras before its prices are read, so that no number in a remark
 // is taken for one.
-import ./amounts { currency_signs, read_pence }
 import ./dishes { prose }
 import ./extra_prices { could_name, fillers, remark_length, stands_for_price, verbs }
 import ./prices { sized_run }
@@ -54,7 +53,9 @@ pub fn as_symbols(marks: [Token]) -> List<Token> {
 fn name_remark_length(before: [Token], rest: [Token]) -> Size? {
   length = try bracket_length(rest)
   after = rest[length..]
-  if rest[..length].any(has_sign) or not ends_in_name(before, after) { return none }
+  if rest[..length].any(it => it.has_money_sign()) or not ends_in_name(before, after) {
+    return none
+  }
 
   // In "(sm) 1 (lg) 2", the brackets have sizes.
   if sized_run(rest, 0) is not none { return none }
@@ -64,13 +65,6 @@ fn name_remark_length(before: [Token], rest: [Token]) -> Size? {
   is_past_prices =
     before.any(token => token.is_price()) and not after.any(token => token.is_price())
   if is_past_prices or is_lone_number(rest) { none } else { remark_length(rest) }
-}
-
-pub fn has_sign(token: Token) -> Bool {
-  token.is_surcharge()
-    or token.text.contains("¢")
-    or (token.is_price() and read_pence(token.text) is not none)
-    or currency_signs.any(sign => token.text.contains(sign))
 }
 
 fn is_lone_number(tokens: [Token]) -> Bool { bracket_length(tokens) == 3 and tokens[1].is_price() }
@@ -102,8 +96,8 @@ fn leads_to_price(tokens: [Token]) -> Bool {
 
     // Other brackets are another remark, or else another extra's price, as in "or egg (1.50)".
     length = bracket_length(tokens[at..]) else 1
-    is_skipped =
-      not tokens[at..at + length].any(has_sign) and (at > 0 or remark_length(tokens) is not none)
+    is_skipped = not tokens[at..at + length].any(it => it.has_money_sign())
+      and (at > 0 or remark_length(tokens) is not none)
     at += if is_skipped { length } else { 1 }
   }
 
@@ -134,7 +128,7 @@ pub fn mark_closing_counts(edit tokens: [Token]) {
 fn is_count(tokens: [Token], end: Size, at: Size) -> Bool {
   (number, between, after) = (tokens[at], tokens[end..at], tokens[at + 1..])
   is_column = end > 0 and between.size == 1 and between[0].kind is :slash
-  if has_sign(number) or number.kind is :market or is_column { return false }
+  if number.has_money_sign() or number.kind is :market or is_column { return false }
 
   lead: read Token? = trimmed(between).last()
   is_led = lead?.is_one_of(counting_words) == true
@@ -153,7 +147,7 @@ fn is_count(tokens: [Token], end: Size, at: Size) -> Bool {
 
   // "2, 3 strips" and "$2 3 strips" have a count, and "2 3 weekdays" has two columns.
   if is_after_price {
-    return is_before_noun and (not between.is_empty() or has_sign(tokens[end - 1]))
+    return is_before_noun and (not between.is_empty() or tokens[end - 1].has_money_sign())
   }
 
   if between is [link] and link.is_one_of("or and to") { return is_before_noun }

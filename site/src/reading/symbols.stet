@@ -18,7 +18,9 @@ pub fn is_mark_after_name(token: Token) -> Bool { is_mark(token) or token.is_key
 pub fn is_lettered(symbol: Str) -> Bool { symbol.chars.any(unicode.is_letter) }
 
 // Whether a token is of symbols such as † and *, and has no letters.
-pub fn is_sign(token: Token) -> Bool { token.kind is :symbols(_) and not is_lettered(token.text) }
+pub fn is_unlettered_mark(token: Token) -> Bool {
+  token.kind is :symbols(_) and not is_lettered(token.text)
+}
 
 // The position of the "or" in a name such as "Chicken or Tofu". Letters after it may be about just
 // one of the choices.

@@ -1,7 +1,9 @@
 // Cuts a typed line into words, amounts, symbols and punctuation.
 import unicode
 import ../rules/menu { Cents }
-import ./amounts { currency_signs, no_cents_mark, read_amount, read_pence }
+import ./amounts {
+  currency_signs, has_currency_sign, no_cents_mark, read_amount, read_pence, split_at_decimal_mark,
+}
 import ./denials { join_denials }
 import ./notation { Notation }
 import ./sizes { is_size_word }
@@ -151,8 +153,8 @@ fn amount_size(text: Str, word_end: Size, is_first: Bool) -> Size {
   }
 
   (spaces, rest) = unicode.split_prefix_where(after, is_space)
-  has_sign = rest.strip_prefix("€") is some(next) and not starts_with_digit(next)
-  if has_sign and spaces.char_count() <= 1 { end + spaces.size + "€".size } else { end }
+  euro_follows = rest.strip_prefix("€") is some(next) and not starts_with_digit(next)
+  if euro_follows and spaces.char_count() <= 1 { end + spaces.size + "€".size } else { end }
 }
 
 // Two stars are one symbol, and seldom mean what one star does.
@@ -237,10 +239,10 @@ fn ends_word(word: Str, next: Str, after: Str) -> Bool {
   ends_in_digit = word[word.size - 1].is_digit()
   if next.chars.any(is_space) {
     // One space doesn't part a sign from its number, as in "$ 9" and "9,50 €".
-    is_sign = word == "+" or currency_signs.has(word)
+    is_money_sign = word == "+" or currency_signs.has(word)
     sign_follows =
       ends_in_digit and after.starts_with("€") and not starts_with_digit(after["€".size..])
-    return not (sign_follows or (is_sign and starts_with_amount(after)))
+    return not (sign_follows or (is_money_sign and starts_with_amount(after)))
   }
 
   // A number such as "9,50", "11:30" or "11am-3pm" is one word.
@@ -310,6 +312,16 @@ pub fn Token.is_dashed(self) -> Bool {
 pub fn Token.has_plus_sign(self) -> Bool { @is_marked_extra or @text.starts_with("+") }
 
 pub fn Token.is_surcharge(self) -> Bool { @is_price() and @has_plus_sign() }
+
+// Whether it's written as only money is, as "$9", "+2", "75¢" and "80p" are.
+pub fn Token.has_money_sign(self) -> Bool {
+  @is_surcharge()
+    or @text.contains("¢")
+    or (@is_price() and read_pence(@text) is not none)
+    or has_currency_sign(@text)
+}
+
+pub fn Token.has_cents(self) -> Bool { split_at_decimal_mark(@text.trim_suffix(".")).1?.size == 2 }
 
 pub fn Token.is_separator(self) -> Bool { @kind is :dash | :slash | :comma | :colon | :equals }
 
