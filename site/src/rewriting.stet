@@ -1,8 +1,8 @@
 // Writes new prices into the owner's text, in her own way.
 import ./keeping { Repricing }
 import ./reading/amounts { has_currency_sign, no_cents_mark, split_at_decimal_mark }
+import ./reading/counts { is_decimal_measure }
 import ./reading/outline { Outline }
-import ./reading/remarks { starts_with_unit }
 import ./reading/scans { Line, Scan }
 import ./reading/tokens { Origin, Token }
 import ./rules/menu { Cents }
@@ -38,8 +38,7 @@ pub fn has_decimal_comma(scans: [Scan], outline: Outline) -> Bool {
 fn starts_with_comma_price(tokens: [Token]) -> Bool {
   if tokens[0].kind is not :amount(_) { return false }
   decimals = after_comma(tokens[0].text) else return false
-  is_measure = starts_with_unit(tokens[1..]) or tokens.get(1)?.is_one_of("l kg") == true
-  has_currency_sign(tokens[0].text) or (decimals.size == 2 and not is_measure)
+  has_currency_sign(tokens[0].text) or (decimals.size == 2 and not is_decimal_measure(tokens, 0))
 }
 
 // Writes `cents` in the way that `amount` was typed.

@@ -1,4 +1,5 @@
 // Finds where an extra's prices start and end, on a line that may go on to another extra.
+import ./counts { is_count_in_extra_name }
 import ./fields { Fields }
 import ./prices { as_typed, find_run, read_asking, sized_run, typed_prices }
 import ./sizes { size_length }
@@ -9,7 +10,7 @@ pub const verbs = "add sub substitute swap"
 pub const fillers = "for extra more each only just an additional"
 
 // These may stand between two prices, as in "1 or 2" and "1  n/a  2", and name no extra.
-const linking_words = "or and to ea per n a na x free"
+const words_between_prices = "or and to ea per n a na x free"
 
 // The tokens that the first extra's prices take up, and the prices and sizes in them. Prices that
 // can't all be read are kept as typed, so that the extra is held.
@@ -29,24 +30,15 @@ pub fn extra_prices(tokens: [Token]) -> (Size, Size, Fields) {
   (from, to, fields)
 }
 
-// The first number that isn't a count, as it is in "add 2 eggs" and "add 6 oz steak", or the end of
-// a name, as in "add Chicken 65 .... 4". The last number is neither.
+// The first number that isn't part of the extra's name.
 pub fn price_position(tokens: [Token]) -> Size? {
   for at, token in tokens {
-    if token.is_price() and not (token.is_bare_number() and is_in_name(tokens, at)) { return at }
+    if token.is_price() and not (token.is_bare_number() and is_count_in_extra_name(tokens, at)) {
+      return at
+    }
   }
 
   none
-}
-
-fn is_in_name(tokens: [Token], at: Size) -> Bool {
-  if not tokens[at + 1..].any(token => token.is_price()) { return false }
-  next = tokens[at + 1..].first_where(token => token.kind is not :symbols(_)) else return false
-  if next.is_price() { return next.gap == :leader and not tokens[at].is_apart() }
-  is_before_word =
-    next.kind is :word and not next.is_one_of(fillers) and not stands_for_price(tokens, at + 1)
-  is_first = at == 0 or tokens[at - 1].is_one_of(verbs) or tokens[at - 1].is_separator()
-  (is_before_word and is_first) or size_length(tokens[at..]) == 2
 }
 
 fn start_of_prices(tokens: [Token], first: Size) -> Size {
@@ -83,7 +75,7 @@ pub fn stands_for_price(tokens: [Token], at: Size) -> Bool {
 }
 
 pub fn could_name(token: Token) -> Bool {
-  token.kind is :word and not token.is_one_of("{fillers} {linking_words}")
+  token.kind is :word and not token.is_one_of("{fillers} {words_between_prices}")
 }
 
 // Whether the number that `rest` starts with is the next extra's count or price, as in "add ham 2,

@@ -5,7 +5,7 @@ import ./extra_prices {
 }
 import ./fields { Fields, append }
 import ./prices { find_run }
-import ./remarks { as_symbols, mark_closing_counts, take_name_remarks }
+import ./remarks { as_symbols, make_words_of_closing_counts, take_name_remarks }
 import ./sizes { capitalized }
 import ./symbols { leading_marks, without_letters }
 import ./tokens { Token, bracket_length, trimmed }
@@ -62,7 +62,7 @@ fn is_priced_by_surcharge(line: [Token]) -> Bool {
 pub fn read_extras(line: [Token]) -> List<Fields> {
   (kept, remarks) = take_name_remarks(line)
   var tokens = kept
-  mark_closing_counts(edit tokens)
+  make_words_of_closing_counts(edit tokens)
 
   var extras = List<Fields>(), from: Size = 0
   while not trimmed(tokens[from..]).all(token => token.kind is :open | :close) {

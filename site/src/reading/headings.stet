@@ -1,6 +1,7 @@
 // Reads headings and notes, which may give a price or sizes for a whole section, as in
 // "CURRIES - all 14.50, served with rice" and "Soups (cup/bowl)".
 import unicode
+import ./counts { is_count_after_all }
 import ./dishes { prose, read_name }
 import ./fields { Fields }
 import ./prices { Run, is_dotted_price, plain_runs, run_at }
@@ -126,13 +127,7 @@ fn shared_price_at(tokens: [Token], from: Size, lead: [Token]) -> Run? {
 
   // In "all 14 with rice", nothing but a space follows the price.
   if lead.is_empty() or not only_leads_to_price(lead) { return none }
-  plain_runs(tokens, from).last_where(run => not is_count(tokens, run))
-}
-
-// As in "all 3 sauces are mild".
-fn is_count(tokens: [Token], run: Run) -> Bool {
-  tokens[run.to - 1].is_bare_number()
-    and tokens.get(run.to)?.is_one_of("with and {serving_words}") == false
+  plain_runs(tokens, from).last_where(run => not is_count_after_all(tokens, run.to - 1))
 }
 
 // Whether a clause such as "all curries are" says nothing once its price has gone.

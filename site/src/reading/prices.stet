@@ -1,10 +1,12 @@
 // Finds the prices on a line, such as "9/13" or "sm 3.50 lg 5".
 import ../rules/menu { Asking, Price }
+import ./counts {
+  is_count_after_dots, is_count_in_dish, is_decimal_measure, leads_to_count, may_count_next_word,
+  starts_with_count, surely_counts_next_word,
+}
 import ./fields { Fields }
-import ./headings { serving_words }
 import ./notation { Notation }
-import ./remarks { starts_with_unit }
-import ./sizes { is_unit, size_length, size_name }
+import ./sizes { size_length, size_name }
 import ./symbols { is_mark }
 import ./tokens { Token, amounts_among, text_of, tokens_of, trimmed }
 import ./typos { is_dotted_typo, is_whole_number_typo }
@@ -32,12 +34,6 @@ pub fn Run.fields(self, tokens: [Token]) -> Fields {
 pub fn as_typed(tokens: [Token]) -> Fields {
   Fields { price: text_of(tokens), amounts: amounts_among(tokens) }
 }
-
-// The number after one of these words is a count or a time, as in "serves 2" and "until 3".
-const counting_words = """
-  serves feeds for of no number choose pick any under over until till to at after before from since
-  est and or top last level
-  """
 
 // Reads a field that's meant for prices.
 pub fn read_asking(text: Str, notation: Notation = Notation {}) -> Asking {
@@ -87,16 +83,8 @@ pub fn find_run(tokens: [Token]) -> Run? {
 
 // The prices that a dotted line leads straight to at `from`, whatever follows them.
 fn dotted_run(tokens: [Token], from: Size) -> Run? {
-  if tokens[from].gap != :leader or starts_with_quantity(tokens[from..]) { return none }
+  if tokens[from].gap != :leader or is_count_after_dots(tokens[from..]) { return none }
   plain_runs(tokens, from).last()
-}
-
-// As in "6 pcs", "1/2 lb" and "0,75 l", but not "$12 lb" or "12.50 lb".
-fn starts_with_quantity(tokens: [Token]) -> Bool {
-  if tokens[0].has_money_sign() { return false }
-  if not tokens[0].is_bare_number() and tokens.get(1)?.text == "l" { return true }
-  is_fraction = tokens is [_, Token { kind: :slash, .. }, _, ..] and starts_with_unit(tokens[3..])
-  not tokens[0].has_cents() and (is_fraction or starts_with_count(tokens))
 }
 
 // Whether a line has a price besides its `run`, where a dotted line leads straight to either. A
@@ -109,28 +97,15 @@ pub fn has_rival_price(tokens: [Token], run: Run) -> Bool {
 fn is_money(tokens: [Token], at: Size) -> Bool {
   if is_dotted_price(tokens, at) { return true }
   if not tokens[at].is_price() { return false }
-  is_measure = starts_with_unit(tokens[at + 1..]) or tokens.get(at + 1)?.is_one_of("l kg") == true
 
   // A dish may be numbered, as in "1.10 Larb".
-  tokens[at].has_money_sign() or (at > 0 and tokens[at].has_cents() and not is_measure)
+  tokens[at].has_money_sign()
+    or (at > 0 and tokens[at].has_cents() and not is_decimal_measure(tokens, at))
 }
 
 // Whether a dotted line leads straight to a price at `at`, even one that can't be read.
 pub fn is_dotted_price(tokens: [Token], at: Size) -> Bool {
   dotted_run(tokens, at) is not none or is_dotted_typo(tokens[at])
-}
-
-// As in "6 pieces" and "3 for 10", but not "30 for 2".
-fn starts_with_count(tokens: [Token]) -> Bool {
-  match tokens {
-    [
-      Token { kind: :amount(count) | :count(count), .. },
-      link,
-      Token { kind: :amount(price), .. },
-      ..,
-    ] if link.is_one_of("for") => count < price
-    else => starts_with_unit(tokens[1..])
-  }
 }
 
 fn is_plain_price(tokens: [Token], run: Run) -> Bool {
@@ -141,28 +116,9 @@ fn is_plain_price(tokens: [Token], run: Run) -> Bool {
 
 // The longest run that starts at `from`, and is set off from what follows it.
 pub fn run_at(tokens: [Token], from: Size) -> Run? {
-  if is_count(tokens, from) { return none }
+  if is_count_in_dish(tokens, from) { return none }
   if labeled_run(tokens, from) is some(run) and is_set_off(tokens, run.to) { return run }
   plain_runs(tokens, from).last_where(run => is_set_off(tokens, run.to))
-}
-
-fn is_count(tokens: [Token], at: Size) -> Bool {
-  token = tokens[at]
-  if not token.is_bare_number() or token.is_apart() { return false }
-  if at == 0 {
-    return token.text.ends_with(".") or not is_all_prices(tokens)
-  }
-
-  // The number ends a name, as in "Chicken 65 .... 12".
-  is_named = tokens.get(at + 1) is some(next) and next.is_apart() and next.is_price()
-  is_bracketed = tokens[at - 1].kind is :open and tokens.get(at + 1)?.kind is some(:close)
-  is_named or is_bracketed or tokens[at - 1].is_one_of(counting_words)
-}
-
-fn is_all_prices(tokens: [Token]) -> Bool {
-  tokens.all(
-    token => token.kind is not :word or token.is_one_of("each ea") or size_length([token]) > 0
-  )
 }
 
 fn is_set_off(tokens: [Token], to: Size) -> Bool {
@@ -190,9 +146,6 @@ pub fn doubtful_price(tokens: [Token]) -> Text? {
   none
 }
 
-// A number can't count one of these words.
-const linking_words = "with in on over and plus is has serves {serving_words}"
-
 // The number after two or more capitalized words that start a line, as in "Duck Curry 18 with
 // pineapple", unless it's known for a count.
 pub fn number_after_name(tokens: [Token]) -> Text? {
@@ -200,20 +153,9 @@ pub fn number_after_name(tokens: [Token]) -> Text? {
   name = trimmed(tokens[..at]).filter(token => token.kind is not :symbols(_))
   words = name.filter(token => not token.is_one_of("& and"))
   if words.size < 2 or not words.all(word => word.is_capitalized()) { return none }
-  if not tokens[at].is_bare_number() or name[name.size - 1].is_one_of("with {counting_words}") {
-    return none
-  }
+  if not tokens[at].is_bare_number() or leads_to_count(name[name.size - 1]) { return none }
 
-  // A description may start with a count, as in "Fish Tacos - 2 soft tortillas".
-  is_counting = tokens.get(at + 1) is some(next)
-    and not next.is_one_of(linking_words)
-    and (tokens[at - 1].is_separator() or is_unit(next) or is_plural(next))
-  if is_counting { none } else { tokens[at].text }
-}
-
-fn is_plural(token: Token) -> Bool {
-  word = token.text.lower_ascii().trim_suffix(".")
-  word.ends_with("s") and not (word.ends_with("ss") or word.ends_with("us"))
+  if surely_counts_next_word(tokens, at) { none } else { tokens[at].text }
 }
 
 fn last_word(tokens: [Token]) -> Size? { tokens.find_last_where(token => token.kind is :word) }
@@ -229,13 +171,9 @@ fn could_be_price(tokens: [Token], at: Size) -> Bool {
   if number.kind is :count(_) { return false }
   if at >= 2 and before.is_one_of("for") and starts_with_count(tokens[at - 2..]) { return true }
   ends_name = before.kind is :word | :symbols(_) | :close
-    and (before.is_denial()
-      or not (before.is_lowercase() or before.is_one_of("with {counting_words}")))
-  is_counting = tokens.get(at + 1) is some(next)
-    and next.kind is :word
-    and not is_mark(next)
-    and (is_unit(next) or next.text.ends_with("s") or not next.is_lowercase())
-  (number.is_apart() or ends_name or before.is_one_of("from")) and not is_counting
+    and (before.is_denial() or not (before.is_lowercase() or leads_to_count(before)))
+  (number.is_apart() or ends_name or before.is_one_of("from"))
+    and not may_count_next_word(tokens, at)
 }
 
 // Each way to read unlabeled prices from `from` on, shortest first.

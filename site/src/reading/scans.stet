@@ -1,6 +1,6 @@
 // What can be seen of each typed line, before anything is decided about what it's for.
 import unicode
-import ./counts { mark_counts }
+import ./counts { mark_sure_counts }
 import ./dishes { is_shouted, read_dish }
 import ./extras { is_extras_line, split_off_extras }
 import ./fields { Fields }
@@ -66,7 +66,7 @@ pub fn scan_line(line: Line, notation: Notation) -> Scan? {
   start = Origin { line: line.id, at: line.text.cut_text(text).0.size }
   var tokens = tokens_of(text, notation, start: start)
   if tokens.is_empty() { return none }
-  mark_counts(edit tokens)
+  mark_sure_counts(edit tokens)
   mark_surcharge(edit tokens)
   hours = as_hours(tokens)
   is_hours = hours is not none
