@@ -67,18 +67,19 @@ pub fn item_of(entry: Entry, draft: Draft, notation: Notation) -> Item {
 
   Entry { spot, fields, .. } = entry
   price = draft.corrected(spot, :price, fields.price)
-  is_loose = entry.loose_price is not none
+  asking = read_asking(price, notation)
+  doubt = if asking is :unreadable and price == fields.price { fields.doubt } else { none }
 
   // The sizes in "with rice sm 2 lg 3" go with its prices, if those are erased.
   sizes = draft.corrected(spot, :sizes, fields.sizes)
-  are_sizes_erased = is_loose and price.is_blank() and sizes == fields.sizes
+  are_sizes_erased = fields.doubt == :loose and price.is_blank() and sizes == fields.sizes
   Item {
     spot,
     name: draft.corrected(spot, :name, fields.name).trim(),
     description: draft.corrected(spot, :description, fields.description).trim(),
     symbols: read_symbols(draft.corrected(spot, :symbols, fields.symbols), notation),
-    asking: read_asking(price, notation),
-    is_price_loose: is_loose and price == fields.price,
+    asking,
+    doubt,
     sizes: if are_sizes_erased { [] } else { read_sizes(sizes) },
     new_asking: read_asking(draft.new_price(spot), notation),
   }

@@ -69,7 +69,7 @@ fn Trials.is_harmless(self, repricings: [Repricing]) -> Bool {
 fn without_prices(take menu: Understood, spots: Set<Spot>) -> Understood {
   for edit entry in menu.outline.entries {
     entry.fields.amounts = []
-    if spots.has(entry.spot) { entry.fields.price = "" }
+    if spots.has(entry.spot) { (entry.fields.price, entry.fields.doubt) = ("", none) }
   }
 
   menu

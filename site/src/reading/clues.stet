@@ -1,9 +1,10 @@
 // Clues to a line's role that don't depend on what was decided about the lines above it.
 import ./dishes { is_shouted }
+import ./doubts { number_after_name }
 import ./extras { is_extras_line, split_off_extras }
 import ./headings { is_size_list, serving_words, sharing_words }
 import ./legend { read_legend }
-import ./prices { number_after_name, read_asking }
+import ./prices { read_asking }
 import ./scans { Scan }
 import ./sizes { known_sizes }
 import ./symbols { is_mark }

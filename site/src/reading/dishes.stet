@@ -1,15 +1,13 @@
 // Takes a dish's line apart into its name, symbols, description, prices and sizes.
 import unicode
+import ./doubts { split_at_price }
 import ./fields { Fields, append }
 import ./notation { Notation }
-import ./prices { as_typed, find_run, has_rival_price, run_at }
-import ./surcharges { hints_at_surcharge }
 import ./symbols {
   choice_in, is_hedged, is_lettered, is_mark, is_unlettered_mark, is_mark_after_name, is_of_words,
   leading_marks, qualifies_marks,
 }
-import ./tokens { Gap, Token, bracket_length, starts_with_amount, text_of, tokens_of, trimmed }
-import ./typos { closing_typo, is_dotted_typo }
+import ./tokens { Gap, Token, bracket_length, text_of, tokens_of, trimmed }
 
 const joining_words = "and with in of de la al con"
 
@@ -63,51 +61,6 @@ pub fn read_description(tokens: [Token]) -> Fields {
   dish.description = prose(tokens[..from])
   append(edit dish.description, " ", after_price(tokens[to..]))
   dish
-}
-
-// Whether a description's words run on to a price with no dotted line, as in "with brown rice $2".
-pub fn ends_in_loose_price(tokens: [Token]) -> Bool {
-  (from, to, prices) = split_at_price(tokens)
-  last_word = tokens[..from].find_last_where(token => token.kind is :word) else return false
-  prices.price != ""
-    and not tokens[last_word + 1..=from].any(token => token.gap == :leader)
-    and tokens[to..].all(
-      token => token.kind is not :word or is_mark(token) or token.is_one_of("each ea")
-    )
-}
-
-// The tokens that the prices take up, and the prices and sizes in them.
-fn split_at_price(tokens: [Token]) -> (Size, Size, Fields) {
-  typo = tokens.find_where(is_dotted_typo)
-  run = find_run(tokens[..(typo else tokens.size)]) else {
-    from = typo else closing_typo(tokens) else tokens.size
-    return (from, tokens.size, as_typed(tokens[from..]))
-  }
-
-  has_more = has_more_prices(tokens, run.to)
-  if has_more and run_at(tokens, run.from) is not none {
-    return (run.from, tokens.size, as_typed(tokens[run.from..]))
-  }
-
-  // What may be a surcharge is kept as typed, so that the dish is held and not sold for that.
-  if hints_at_surcharge(tokens[run.to..]) and not tokens[run.from].is_surcharge() {
-    return (run.from, run.to, as_typed(tokens[run.from..run.to + 1]))
-  }
-
-  // The question mark holds the dish, and its words are still there once she has typed its price.
-  var prices = run.fields(tokens)
-  if has_more or has_rival_price(tokens, run) { prices.price.add("?") }
-  (run.from, run.to, prices)
-}
-
-// A line with another price further on may be two dishes, or have a typo as in "9/1O". Either way,
-// the owner has to decide.
-fn has_more_prices(tokens: [Token], from: Size) -> Bool {
-  if tokens[from..] is [Token { kind: :slash, .. }, next, ..] and starts_with_amount(next.text) {
-    return true
-  }
-
-  any at in from..tokens.size { tokens[at].is_price() and run_at(tokens, at) is not none }
 }
 
 pub fn name_length(tokens: [Token]) -> Size {

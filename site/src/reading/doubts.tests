@@ -1,6 +1,6 @@
 // Which prices are in doubt, and so hold their dishes.
 import ../draft { Correction }
-import ../helpers { listed, pick, shown, typed, verdict_under_shared_price, verdicts }
+import ../helpers { listed, pick, read, shown, typed, verdict_under_shared_price, verdicts }
 
 test "a dish with a price of its own isn't sold at its section's" {
   menu = """
@@ -131,4 +131,28 @@ test "a name and then a number is held, wherever it is under a shared price and 
 test "with no shared price, such a line is still a description" {
   expect shown("Lotus\n\nGRILL\nBurger ... 12\nAged Cheddar 12 month, on a toasted bun")[1..]
     == ["Burger, 12 - Aged Cheddar 12 month, on a toasted bun"]
+}
+
+test "each kind of doubt is written in the price field as saved corrections expect it" {
+  (lines, doubt, price) = each(
+    ("Duck ..... 12.5O", Doubt.garbled, "12.5O"),
+    ("Duck ..... 3    Tea ..... 2.50", Doubt.garbled, "3 Tea 2.50"),
+    ("Duck ..... 9\n  add ham 1/1.5O", Doubt.garbled, "1/1.5O"),
+    ("Duck $3 extra per order", Doubt.surcharge, "$3 extra"),
+    ("All 12\nDuck", Doubt.disputed, "14 or 12"),
+    ("Duck ..... $12 with shrimp $15", Doubt.rivaled, "12?"),
+    ("Duck 18 with rice", Doubt.hidden, "18?"),
+    ("Duck\n  with brown rice $2.50", Doubt.loose, "2.50?"),
+  )
+  (outline, menu) = read(typed("Lotus\n\nMAINS - all 14\n{lines}"))
+  [entry] = outline.entries.filter(it => it.fields.doubt is not none)[..] else panic("there's one")
+  expect entry.fields.doubt == doubt and entry.fields.price == price
+  expect menu.items().filter(it => it.asking is :unreadable).map(it => it.spot) == [entry.spot]
+}
+
+test "a description that goes on after a loose price is whole, or has just that taken out" {
+  (heading, meant) =
+    each(("MAINS - all 14", "mild, with rice $2, and lime"), ("MAINS", "mild, with rice, and lime"))
+  menu = "Lotus\n\n{heading}\nDuck\n  mild,\n  with rice $2,\n  and lime"
+  expect typed(menu).outline().entries[1].fields.description == meant
 }

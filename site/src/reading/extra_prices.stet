@@ -1,9 +1,10 @@
 // Finds where an extra's prices start and end, on a line that may go on to another extra.
 import ./counts { is_count_in_extra_name }
+import ./doubts { doubted }
 import ./fields { Fields }
-import ./prices { as_typed, find_run, read_asking, sized_run, typed_prices }
+import ./prices { find_run, read_asking, sized_run, typed_prices }
 import ./sizes { size_length }
-import ./tokens { Token, bracket_length, trimmed }
+import ./tokens { Token, amounts_among, bracket_length, text_of, trimmed }
 import ./typos { is_typo_in_extras }
 
 pub const verbs = "add sub substitute swap"
@@ -12,8 +13,7 @@ pub const fillers = "for extra more each only just an additional"
 // These may stand between two prices, as in "1 or 2" and "1  n/a  2", and name no extra.
 const words_between_prices = "or and to ea per n a na x free"
 
-// The tokens that the first extra's prices take up, and the prices and sizes in them. Prices that
-// can't all be read are kept as typed, so that the extra is held.
+// The tokens that the first extra's prices take up, and the prices and sizes in them.
 pub fn extra_prices(tokens: [Token]) -> (Size, Size, Fields) {
   first = price_position(tokens) else return (tokens.size, tokens.size, Fields {})
   last = tokens.find_last_where(token => token.is_price()) else first
@@ -25,9 +25,12 @@ pub fn extra_prices(tokens: [Token]) -> (Size, Size, Fields) {
   }
 
   (from, to) = (start_of_prices(tokens, first), end_of_prices(tokens, first))
-  var fields = as_typed(tokens[from..to])
-  if read_asking(fields.price) is :prices(prices) { fields.price = typed_prices(prices) }
-  (from, to, fields)
+  typed = tokens[from..to]
+
+  // Pence are kept as typed too, but hold nothing, since the field is read with the menu's
+  // notation.
+  :prices(prices) = read_asking(text_of(typed)) else return (from, to, doubted(typed, :garbled))
+  (from, to, Fields { price: typed_prices(prices), amounts: amounts_among(typed) })
 }
 
 // The first number that isn't part of the extra's name.

@@ -1,4 +1,5 @@
 // What was read of a heading, a dish or an extra. Each field is text that the owner can correct.
+import ../rules/doubt { Doubt }
 import ./tokens { Token }
 
 pub type Field = name | description | symbols | price | sizes
@@ -9,6 +10,8 @@ pub data Fields {
   symbols: Text = "",
   price: Text = "",
   sizes: Text = "",
+  // Why `price` is written so that it can't be read.
+  doubt: Doubt? = none,
   // The amounts in her text that `price` was read from.
   amounts: List<Token> = [],
 }

@@ -1,15 +1,15 @@
 // Gathers the lines, by their roles, into headings, dishes and extras.
-import ../draft { Correction, corrected_by }
+import ../draft { Correction }
 import ../rules/marks { Mark }
 import ../rules/menu { Spot }
-import ./dishes { ends_in_loose_price, prose, read_description, read_dish }
+import ./dishes { prose, read_description, read_dish }
+import ./doubts { add_shared_price, doubt_dishes, ends_in_loose_price }
 import ./extras { read_extras, split_off_extras }
 import ./fields { Fields, append }
 import ./headings { plain_note, read_heading, read_note }
 import ./legend { read_legend }
 import ./notation { Notation }
 import ./numbering { numbered_dishes, with_numbers_in_names }
-import ./prices { doubtful_price, number_after_name }
 import ./roles { Reading, Role }
 import ./scans { Scan }
 import ./sizes { capitalized, known_sizes, read_sizes }
@@ -17,11 +17,20 @@ import ./tokens { Token, text_of }
 
 pub type Kind = heading | dish | dish_extra | section_extra
 
-// A price that ends a line of a dish's description, and so may be a side's. `whole` is what the
-// description's first `size` bytes would be if the price were left in it.
-pub data LoosePrice { size: Size, whole: Text }
+pub data Entry {
+  spot: Spot,
+  kind: Kind,
+  fields: Fields,
+  // The description with the price left in, if that ended one of its lines. It's there only until
+  // `doubt_dishes` has chosen between the two.
+  uncut_description: Text? = none,
+}
 
-pub data Entry { spot: Spot, kind: Kind, fields: Fields, loose_price: LoosePrice? = none }
+// Adds to a dish's description, or to a heading's note.
+fn Entry.describe(edit self, separator: Str, words: Str) {
+  append(edit @fields.description, separator, words)
+  if edit @uncut_description is some(uncut) { append(edit uncut, separator, words) }
+}
 
 // The first entry is a heading, and a dish's extras come after it and before the next heading.
 pub data Outline {
@@ -44,36 +53,8 @@ pub fn outline_of(reading: Reading, corrections: [Correction] = []) -> Outline {
   scans = with_numbers_in_names(reading.scans, numbered_dishes(reading.scans, reading.roles))
   var outline = Outline { notation: scans.first()?.notation else Notation {} }
   for at, scan in scans { outline.add_line(scan, reading.roles[at]) }
-  outline.query_prices(scans, corrections)
+  doubt_dishes(edit outline.entries, scans, corrections)
   outline
-}
-
-// A dish with no price takes its section's. So what may be its own is put there with a question
-// mark, which holds the dish until the owner has settled it.
-fn Outline.query_prices(edit self, scans: [Scan], corrections: [Correction]) {
-  places = Map.of(List.filled_by(scans.size, at => at), at => (scans[at].line.id, at))
-  var has_shared_price = false
-  for edit entry in @entries {
-    if entry.kind == :heading {
-      has_shared_price =
-        not corrected_by(corrections, entry.spot, :price, entry.fields.price).is_blank()
-    }
-
-    if not has_shared_price { entry.loose_price = none }
-    if entry.loose_price is some(LoosePrice { size, whole }) {
-      entry.fields.description = "{whole}{entry.fields.description[size..]}"
-      entry.fields.price.add("?")
-    }
-
-    if entry.kind != :dish or entry.fields.price != "" { continue }
-    scan = scans[places.get(entry.spot.line) else panic("a dish has a line")]
-    words = split_off_extras(scan.tokens).0
-    if doubtful_price(words) is some(price) {
-      entry.fields.price = "{price}?"
-    } else if has_shared_price and number_after_name(words) is some(price) {
-      entry.fields.price = "{price}?"
-    }
-  }
 }
 
 fn Outline.add_line(edit self, scan: Scan, role: Role) {
@@ -140,40 +121,38 @@ fn Outline.add_extras(edit self, id: Int, extras: [Fields], wanted: Kind) {
   for index, extra in extras { @add(Spot { line: id, part: index + 1 }, kind, extra) }
 }
 
-fn add_description(edit entry: Entry, tokens: [Token]) {
-  edit dish = entry.fields
-  is_loose = dish.price == "" and ends_in_loose_price(tokens)
-  var whole = dish.description
-  append(edit whole, " ", prose(tokens))
-  line = if dish.price == "" {
-    read_description(tokens)
+fn add_description(edit dish: Entry, tokens: [Token]) {
+  if dish.fields.price != "" {
+    dish.describe(" ", prose(tokens))
   } else {
-    Fields { description: prose(tokens) }
-  }
+    if ends_in_loose_price(tokens) {
+      var uncut = copy dish.fields.description
+      append(edit uncut, " ", prose(tokens))
+      dish.uncut_description = uncut
+    }
 
-  append(edit dish.description, " ", line.description)
-  add_prices(edit dish, line.price, line.sizes)
-  dish.amounts.extend(line.amounts)
-  if is_loose {
-    entry.loose_price = LoosePrice { size: dish.description.size, whole }
+    line = read_description(tokens)
+    append(edit dish.fields.description, " ", line.description)
+    add_prices(edit dish.fields, line, line.sizes)
   }
 
   // The description goes on in the next line.
-  if tokens.last()?.text == "," { dish.description.add(",") }
+  if tokens.last()?.text == "," { dish.describe("", ",") }
 }
 
 fn add_note(edit heading: Fields, note: Fields) {
   append(edit heading.description, " · ", note.description)
   append(edit heading.sizes, " / ", note.sizes)
-
-  // Two prices that disagree are left unreadable, for the owner to settle.
-  if note.price != heading.price { append(edit heading.price, " or ", note.price) }
+  add_shared_price(edit heading, note.price)
   heading.amounts.extend(note.amounts)
 }
 
-fn add_prices(edit fields: Fields, price: Str, sizes: Str) {
-  append(edit fields.price, "/", price)
+// Adds the prices that were read on another `line`, which are for these `sizes`.
+fn add_prices(edit fields: Fields, line: Fields, sizes: Str) {
+  append(edit fields.price, "/", line.price)
   append(edit fields.sizes, " / ", sizes)
+  fields.amounts.extend(line.amounts)
+  if fields.doubt is none { fields.doubt = line.doubt }
 }
 
 fn Outline.add_sizes(edit self, scan: Scan) {
@@ -183,32 +162,31 @@ fn Outline.add_sizes(edit self, scan: Scan) {
     // In "Small ... 3", what would be a dish's name is the size.
     (words, extras) = split_off_extras(scan.tokens)
     line = read_dish(words)
-    edit owner = @entries[at].fields
+    edit owner = @entries[at]
     add_prices(
-      edit owner,
-      line.price,
+      edit owner.fields,
+      line,
       if line.sizes == "" { capitalized(line.name) } else { line.sizes },
     )
-    owner.amounts.extend(line.amounts)
 
     // In "Iced ... sm 3 / lg 5" it can't be, so it's kept with the description. So is the
     // "Small (GF)" of "Small (GF) 3", which doesn't mark the other sizes.
     if line.name == "" {
-      append(edit owner.symbols, " ", line.symbols)
+      append(edit owner.fields.symbols, " ", line.symbols)
     } else if line.symbols != "" {
-      append(edit owner.description, ", ", "{line.name} ({line.symbols})")
+      owner.describe(", ", "{line.name} ({line.symbols})")
     } else if line.sizes != "" {
-      append(edit owner.description, ", ", line.name)
+      owner.describe(", ", line.name)
     }
 
-    append(edit owner.description, ", ", line.description)
+    owner.describe(", ", line.description)
     @add_extras(scan.line.id, extras, :dish_extra)
     return
   }
 
   sizes = (known_sizes(scan.tokens) else read_sizes(prose(scan.tokens))).join(" / ")
   if @entries[at].kind == :heading or @lacks_sizes(@entries[at].fields) {
-    add_prices(edit @entries[at].fields, "", sizes)
+    append(edit @entries[at].fields.sizes, " / ", sizes)
   } else {
     // New columns partway through a section start a new one, which has no name.
     @add(Spot { line: scan.line.id }, :heading, Fields { sizes })

@@ -1,15 +1,12 @@
 // Finds the prices on a line, such as "9/13" or "sm 3.50 lg 5".
 import ../rules/menu { Asking, Price }
-import ./counts {
-  is_count_after_dots, is_count_in_dish, is_decimal_measure, leads_to_count, may_count_next_word,
-  starts_with_count, surely_counts_next_word,
-}
+import ./counts { is_count_after_dots, is_count_in_dish, starts_with_count }
 import ./fields { Fields }
 import ./notation { Notation }
 import ./sizes { size_length, size_name }
 import ./symbols { is_mark }
-import ./tokens { Token, amounts_among, text_of, tokens_of, trimmed }
-import ./typos { is_dotted_typo, is_whole_number_typo }
+import ./tokens { Token, amounts_among, tokens_of }
+import ./typos { is_dotted_typo }
 
 // Prices that stand together, in the tokens `from..to`. `sizes` is empty unless each is labeled,
 // and `labels` has the position of each token that's part of a size.
@@ -28,11 +25,6 @@ pub fn Run.fields(self, tokens: [Token]) -> Fields {
     sizes: @sizes.join(" / "),
     amounts: amounts_among(places.map(at => tokens[at])),
   }
-}
-
-// Prices that are kept as they were typed.
-pub fn as_typed(tokens: [Token]) -> Fields {
-  Fields { price: text_of(tokens), amounts: amounts_among(tokens) }
 }
 
 // Reads a field that's meant for prices.
@@ -87,22 +79,6 @@ fn dotted_run(tokens: [Token], from: Size) -> Run? {
   plain_runs(tokens, from).last()
 }
 
-// Whether a line has a price besides its `run`, where a dotted line leads straight to either. A
-// number among words is a price if it has a sign, or has cents and isn't a measure.
-pub fn has_rival_price(tokens: [Token], run: Run) -> Bool {
-  has_other = any at in 0..tokens.size { not (run.from <= at < run.to) and is_money(tokens, at) }
-  has_other and any at in 0..tokens.size { is_dotted_price(tokens, at) }
-}
-
-fn is_money(tokens: [Token], at: Size) -> Bool {
-  if is_dotted_price(tokens, at) { return true }
-  if not tokens[at].is_price() { return false }
-
-  // A dish may be numbered, as in "1.10 Larb".
-  tokens[at].has_money_sign()
-    or (at > 0 and tokens[at].has_cents() and not is_decimal_measure(tokens, at))
-}
-
 // Whether a dotted line leads straight to a price at `at`, even one that can't be read.
 pub fn is_dotted_price(tokens: [Token], at: Size) -> Bool {
   dotted_run(tokens, at) is not none or is_dotted_typo(tokens[at])
@@ -127,53 +103,6 @@ fn is_set_off(tokens: [Token], to: Size) -> Bool {
   if tokens[to - 1].is_dashed() { return true }
   if tokens[to..].all(token => is_mark(token) or token.is_separator()) { return true }
   next.is_apart() or next.is_one_of("each ea per") or not (next.kind is :word or next.is_price())
-}
-
-// What may be the price on a dish's line where none could be read, as in "Duck 18 with rice",
-// "Duck 1O" and "Duck - Market".
-pub fn doubtful_price(tokens: [Token]) -> Text? {
-  for at in 1..tokens.size {
-    token = tokens[at]
-    is_word = token.text == "AQ"
-      or (token.is_one_of("market free") and at == last_word(tokens) and starts_clause(tokens, at))
-    if is_whole_number_typo(token)
-        or is_word
-        or (token.is_bare_number() and could_be_price(tokens, at)) {
-      return token.text
-    }
-  }
-
-  none
-}
-
-// The number after two or more capitalized words that start a line, as in "Duck Curry 18 with
-// pineapple", unless it's known for a count.
-pub fn number_after_name(tokens: [Token]) -> Text? {
-  at = try tokens.find_where(token => token.is_price())
-  name = trimmed(tokens[..at]).filter(token => token.kind is not :symbols(_))
-  words = name.filter(token => not token.is_one_of("& and"))
-  if words.size < 2 or not words.all(word => word.is_capitalized()) { return none }
-  if not tokens[at].is_bare_number() or leads_to_count(name[name.size - 1]) { return none }
-
-  if surely_counts_next_word(tokens, at) { none } else { tokens[at].text }
-}
-
-fn last_word(tokens: [Token]) -> Size? { tokens.find_last_where(token => token.kind is :word) }
-
-fn starts_clause(tokens: [Token], at: Size) -> Bool {
-  tokens[at].is_apart() or tokens[at - 1].is_separator() or tokens[at - 1].kind is :open
-}
-
-// A number that ends a name may be a price, unless the next word is what it counts. So may the 10
-// in "3 for 10".
-fn could_be_price(tokens: [Token], at: Size) -> Bool {
-  (before, number) = (tokens[at - 1], tokens[at])
-  if number.kind is :count(_) { return false }
-  if at >= 2 and before.is_one_of("for") and starts_with_count(tokens[at - 2..]) { return true }
-  ends_name = before.kind is :word | :symbols(_) | :close
-    and (before.is_denial() or not (before.is_lowercase() or leads_to_count(before)))
-  (number.is_apart() or ends_name or before.is_one_of("from"))
-    and not may_count_next_word(tokens, at)
 }
 
 // Each way to read unlabeled prices from `from` on, shortest first.

@@ -1,4 +1,5 @@
 // A menu as the owner means it, once her typing has been read and corrected.
+import ./doubt { Doubt }
 
 pub type Cents = Int where it >= 0
 
@@ -20,8 +21,8 @@ pub data Item {
   description: Text = "",
   symbols: List<Text> = [],
   asking: Asking = :blank,
-  // Whether its price is unreadable only in that it ends its description, and may be a side's.
-  is_price_loose: Bool = false,
+  // Why its price can't be read, unless she has typed over that.
+  doubt: Doubt? = none,
   sizes: List<Text> = [],
   // What she typed over its new price in the Raise step.
   new_asking: Asking = :blank,

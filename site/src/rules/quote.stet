@@ -1,4 +1,5 @@
 // Works out what a dish costs in each size, or why it has to be held for review.
+import ./doubt { hold_for }
 import ./menu { Asking, Item, Price, Spot }
 
 // A price for each size. A dish that has no sizes has one, whose name is empty. `source` is where
@@ -80,7 +81,7 @@ pub fn judge(dish: Item, heading: Item) -> Verdict {
   if dish.name.is_blank() { return :held(:no_name) }
   match dish.asking {
     :prices(own) => pair_up(dish, own, sizes_of(dish, heading))
-    :unreadable => :held(if dish.is_price_loose { :loose_price } else { :unreadable_price })
+    :unreadable => :held(hold_for(dish.doubt))
     :blank => share(heading, sizes_of(dish, heading))
   }
 }
