@@ -89,52 +89,86 @@ fn is_verb(word: Str) -> Bool { verbs.words().any(verb => verb.equals_no_case_as
 // The first extra, and how many tokens it takes up.
 fn first_extra(tokens: [Token]) -> (Fields, Size) {
   (from, to, prices) = extra_prices(tokens)
-  var name = name_words(tokens[..from])
-
-  // The price comes first in "add $2 for shrimp".
-  var is_name_after = trimmed(name).all(token => token.is_one_of(verbs))
-  if name.size > 1 and name[name.size - 1].is_one_of("for add") { name.pop() }
-
   is_last = not any at in to..tokens.size { tokens[at].is_price() or stands_for_price(tokens, at) }
-  has_name_first = not is_name_after
-  var extra = prices, rest = tokens[to..], more = List<Token>()
-  while rest.first() is some(token) {
-    if remark_length(rest) is some(length) {
-      start = rest.find_where(other => other.kind is :open) else panic("a remark has a bracket")
-      append(edit extra.description, ", ", prose(rest[start..length]))
-      rest = rest[length..]
-    } else if is_name_after {
-      rest = rest[1..]
-      is_name_after = token.kind is not :comma | :close
-      if is_name_after { more.push(token) } else if not is_last { break }
-    } else if is_last {
-      marks = leading_marks(rest, false)
-      if marks.is_empty() and starts_remark(rest) {
-        append(edit extra.description, ", ", after_price(without_stray_brackets(rest)))
-        rest = rest[rest.size..]
-      } else {
-        more.extend(as_symbols(marks))
-        rest = rest[max(marks.size, 1)..]
-      }
-    } else {
-      if token.kind is :symbols(_) {
-        more.push(token)
-      } else if not token.is_one_of(fillers) {
-        break
-      }
+  var extra = prices, name = name_words(tokens[..from]), tail = Tail { rest: tokens[to..] }
 
-      rest = rest[1..]
-    }
-  }
-
-  // Symbols after the price aren't at the end of the name.
-  read_name(edit extra, if has_name_first { name } else { name + without_fillers(more) })
-  if has_name_first {
-    for token in more { add_last_symbols(edit extra, token) }
+  // As in "add $2 for shrimp".
+  is_price_first = trimmed(name).all(token => token.is_one_of(verbs))
+  if name.size > 1 and name[name.size - 1].is_one_of("for add") { name.pop() }
+  if is_price_first {
+    var words = tail.take_name()
+    if is_last { words.append(tail.take_line_end()) }
+    extra.description = tail.remarks
+    read_name(edit extra, name + without_fillers(words))
+  } else {
+    marks = if is_last { tail.take_line_end() } else { tail.take_until_next_extra() }
+    extra.description = tail.remarks
+    read_name(edit extra, name)
+    for mark in marks { add_last_symbols(edit extra, mark) }
   }
 
   extra.name = extra.name.trim_prefix("or ").trim_prefix("+")
-  (extra, tokens.size - rest.size)
+  (extra, tokens.size - tail.rest.size)
+}
+
+// What's still to be read after an extra's price, and the remarks that were found on the way.
+type Tail { rest: [Token], remarks: Text = "" }
+
+// Takes any remarks in brackets that come next, and gives the token after them.
+fn Tail.past_remarks(edit self) -> Token? {
+  while remark_length(@rest) is some(length) {
+    start = @rest.find_where(other => other.kind is :open) else panic("a remark has a bracket")
+    append(edit @remarks, ", ", prose(@rest[start..length]))
+    @rest = @rest[length..]
+  }
+
+  @rest.first()
+}
+
+// Takes a name that follows its price, up to a comma or a closing bracket.
+fn Tail.take_name(edit self) -> List<Token> {
+  var words = List<Token>()
+  while @past_remarks() is some(token) {
+    @rest = @rest[1..]
+    if token.kind is :comma | :close { break }
+    words.push(token)
+  }
+
+  words
+}
+
+// Takes what's left of an extra that another follows, and returns the symbols in that.
+fn Tail.take_until_next_extra(edit self) -> List<Token> {
+  var marks = List<Token>()
+  while @past_remarks() is some(token) {
+    if token.kind is :symbols(_) {
+      marks.push(token)
+    } else if not token.is_one_of(fillers) {
+      break
+    }
+
+    @rest = @rest[1..]
+  }
+
+  marks
+}
+
+// Takes all that follows a line's last extra, and returns the symbols that come before any words.
+// The words are a remark.
+fn Tail.take_line_end(edit self) -> List<Token> {
+  var marks = List<Token>()
+  while @past_remarks() is not none {
+    next = leading_marks(@rest, false)
+    if next.is_empty() and starts_remark(@rest) {
+      append(edit @remarks, ", ", after_price(without_stray_brackets(@rest)))
+      @rest = @rest[@rest.size..]
+    } else {
+      marks.extend(as_symbols(next))
+      @rest = @rest[max(next.size, 1)..]
+    }
+  }
+
+  marks
 }
 
 // The tokens without their brackets and plus signs. The words on each side of one stay apart.

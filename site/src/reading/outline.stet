@@ -64,7 +64,8 @@ fn Outline.add_line(edit self, scan: Scan, role: Role) {
     :title => @intro.push(text_of(tokens))
     :note | :description if @entries.is_empty() => @intro.push(text_of(tokens))
     :heading | :note | :dish | :description => @add_words(scan, role)
-    :sizes => @add_sizes(scan)
+    :sizes if scan.has_price() and known_sizes(scan.tokens) is none => @add_priced_size(scan)
+    :sizes => @add_size_names(scan)
     :dish_extra => @add_extras(id, read_extras(tokens), :dish_extra)
     :section_extra => @add_extras(id, read_extras(tokens), :section_extra)
     :legend if not read_legend(tokens).is_empty() => @legend.append(read_legend(tokens))
@@ -155,36 +156,39 @@ fn add_prices(edit fields: Fields, line: Fields, sizes: Str) {
   if fields.doubt is none { fields.doubt = line.doubt }
 }
 
-fn Outline.add_sizes(edit self, scan: Scan) {
+// The position of what a line of sizes is about, which is the latest dish or else its heading.
+fn Outline.owner_of_sizes(edit self) -> Size {
   @open_section()
-  at = @last_dish() else @last_heading()
-  if scan.has_price() and known_sizes(scan.tokens) is none {
-    // In "Small ... 3", what would be a dish's name is the size.
-    (words, extras) = split_off_extras(scan.tokens)
-    line = read_dish(words)
-    edit owner = @entries[at]
-    add_prices(
-      edit owner.fields,
-      line,
-      if line.sizes == "" { capitalized(line.name) } else { line.sizes },
-    )
+  @last_dish() else @last_heading()
+}
 
-    // In "Iced ... sm 3 / lg 5" it can't be, so it's kept with the description. So is the
-    // "Small (GF)" of "Small (GF) 3", which doesn't mark the other sizes.
-    if line.name == "" {
-      append(edit owner.fields.symbols, " ", line.symbols)
-    } else if line.symbols != "" {
-      owner.describe(", ", "{line.name} ({line.symbols})")
-    } else if line.sizes != "" {
-      owner.describe(", ", line.name)
-    }
+// Adds a line such as "Small ... 3", where what would be a dish's name is the size.
+fn Outline.add_priced_size(edit self, scan: Scan) {
+  (words, extras) = split_off_extras(scan.tokens)
+  line = read_dish(words)
+  at = @owner_of_sizes()
+  edit owner = @entries[at]
+  sizes = if line.sizes == "" { capitalized(line.name) } else { line.sizes }
+  add_prices(edit owner.fields, line, sizes)
 
-    owner.describe(", ", line.description)
-    @add_extras(scan.line.id, extras, :dish_extra)
-    return
+  // In "Iced ... sm 3 / lg 5" the name isn't a size, so it's kept with the description. So is the
+  // "Small (GF)" of "Small (GF) 3", which doesn't mark the other sizes.
+  if line.name == "" {
+    append(edit owner.fields.symbols, " ", line.symbols)
+  } else if line.symbols != "" {
+    owner.describe(", ", "{line.name} ({line.symbols})")
+  } else if line.sizes != "" {
+    owner.describe(", ", line.name)
   }
 
+  owner.describe(", ", line.description)
+  @add_extras(scan.line.id, extras, :dish_extra)
+}
+
+// Adds a line such as "Cup / Bowl", which has no prices.
+fn Outline.add_size_names(edit self, scan: Scan) {
   sizes = (known_sizes(scan.tokens) else read_sizes(prose(scan.tokens))).join(" / ")
+  at = @owner_of_sizes()
   if @entries[at].kind == :heading or @lacks_sizes(@entries[at].fields) {
     append(edit @entries[at].fields.sizes, " / ", sizes)
   } else {
