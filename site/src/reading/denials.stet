@@ -1,6 +1,7 @@
 // Finds letters that are denied, as in "NOT GF" and "can be made (V)". That's settled as a line is
 // cut up, so that nothing that reads it afterwards can take them for symbols.
 import unicode
+import ./fields { Fields }
 import ./symbols { is_lettered, is_mark_after_name }
 import ./tokens { Token }
 
@@ -87,4 +88,21 @@ fn start_of_wrapped_words(tokens: [Token]) -> Size? {
 fn denies(text: Str) -> Bool {
   words = unicode.split_where(text, c => not unicode.is_word_char(c))
   words.last_where(word => word != "") is some(word) and denying_words.has(word.lower_ascii())
+}
+
+// Takes the denials out of the `fields` that were read from `tokens`, for guessing the line's role.
+// They can't be dropped before it's read, since a denial may be what ends a name.
+pub fn drop_denials(edit fields: Fields, tokens: [Token]) {
+  for denial in tokens {
+    if not denial.is_denial() { continue }
+    if denial.kind is :word {
+      for ending in [" {denial.text}", " ({denial.text})", " [{denial.text}]"] {
+        fields.name = fields.name.trim_suffix(ending)
+      }
+    } else {
+      // "(NOT GF)" counts for no more than "(GF)" would, wherever it is.
+      fields.name = fields.name.replace(denial.text, "").trim()
+      fields.description = fields.description.replace(denial.text, "").trim()
+    }
+  }
 }

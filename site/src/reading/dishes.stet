@@ -2,10 +2,11 @@
 import unicode
 import ./doubts { split_at_price }
 import ./fields { Fields, append }
+import ./marking { mark_after_name, mark_after_price, mark_with }
 import ./notation { Notation }
 import ./symbols {
-  choice_in, is_hedged, is_lettered, is_mark, is_unlettered_mark, is_mark_after_name, is_of_words,
-  leading_marks, qualifies_marks,
+  choice_in, is_hedged, is_mark, is_unlettered_mark, is_mark_after_name, is_of_words, leading_marks,
+  qualifies_marks,
 }
 import ./tokens { Gap, Token, bracket_length, text_of, tokens_of, trimmed }
 
@@ -14,22 +15,35 @@ const joining_words = "and with in of de la al con"
 pub fn read_dish(line: [Token]) -> Fields {
   (from, to, prices) = split_at_price(line)
   var dish = prices
-  tokens = line[..(closing_signs(line, from, to) else line.size)]
-  (before, after) = (tokens[..from], tokens[to..words_end(tokens, from, to)])
+  read_before_price(edit dish, line[..from])
 
-  name_size = name_length(before)
-  read_name(edit dish, before[..name_size])
-  about = take_symbols_after_remarks(edit dish, before[name_size..])
-  is_by_name = name_size > 0 and not before[name_size - 1].is_separator()
-  (marks, words) = split_off_marks(about, is_by_name)
-  end_name_with(edit dish, marks)
-  dish.description = prose(words)
-
-  (last_marks, last_words) = split_off_marks(after, false)
-  for token in last_marks { add_last_symbols(edit dish, token) }
-  append(edit dish.description, ", ", after_price(last_words))
-  for token in line[tokens.size..] { add_symbols(edit dish, token) }
+  end = closing_signs(line, from, to) else line.size
+  (marks, words) = split_off_marks(line[to..words_end(line[..end], from, to)], false)
+  mark_after_price(edit dish, marks)
+  mark_after_price(edit dish, line[end..])
+  append(edit dish.description, ", ", after_price(words))
   dish
+}
+
+// Reads the name, and then the description. Symbols that come between the two are the dish's, even
+// after remarks in brackets, as in "Satay (4 pcs)† on skewers".
+fn read_before_price(edit dish: Fields, tokens: [Token]) {
+  name_size = name_length(tokens)
+  read_name(edit dish, tokens[..name_size])
+
+  var remarks = List<Token>(), rest = tokens[name_size..]
+  while bracket_length(rest) is some(length) {
+    remarks.extend(rest[..length])
+    marks = leading_marks(rest[length..], true)
+    mark_after_name(edit dish, marks)
+    rest = rest[length + marks.size..]
+  }
+
+  about = remarks + rest
+  is_by_name = name_size > 0 and not tokens[name_size - 1].is_separator()
+  (marks, words) = split_off_marks(about, is_by_name)
+  mark_after_name(edit dish, marks)
+  dish.description = prose(words)
 }
 
 // Where the signs start that follow the price's brackets and end the line, as in "8 (4 pcs)†" and
@@ -108,7 +122,7 @@ pub fn read_name(edit dish: Fields, tokens: [Token]) {
   for at, token in tokens {
     is_symbol = token.kind is :symbols(_) or (has_codes and at > last_word)
     if is_symbol {
-      if add_name_symbols(edit dish, token, at > choice) { name.push(token) }
+      if mark_with(edit dish, token, at > choice) { name.push(token) }
     } else {
       // The space in "3. *Wonton" stays when the star goes.
       is_after_gone =
@@ -119,46 +133,6 @@ pub fn read_name(edit dish: Fields, tokens: [Token]) {
   }
 
   dish.name = text_of(trimmed(name))
-}
-
-fn add_symbols(edit dish: Fields, token: Token) {
-  match token.kind {
-    :symbols(symbols) => append(edit dish.symbols, " ", symbols.join(" "))
-    :word => append(edit dish.symbols, " ", token.text)
-    else => {}
-  }
-}
-
-// Gives the dish the symbols of a token that's after its price.
-pub fn add_last_symbols(edit dish: Fields, token: Token) {
-  add_symbols(edit dish, token)
-  if token.is_denial() { append(edit dish.description, ", ", token.text) }
-}
-
-// Gives the dish the symbols of a token that's by its name, but no letters after a choice. Returns
-// whether the token has anything else, and so has to stay in the name.
-fn add_name_symbols(edit dish: Fields, token: Token, is_after_choice: Bool) -> Bool {
-  if not is_after_choice {
-    add_symbols(edit dish, token)
-    return token.is_denial()
-  }
-
-  :symbols(symbols) = token.kind else return true
-  signs = symbols.filter(symbol => not is_lettered(symbol))
-  append(edit dish.symbols, " ", signs.join(" "))
-  token.is_denial() or signs.size < symbols.size
-}
-
-// Gives the dish some symbols that are parted from its name, by a wide gap or a remark.
-fn end_name_with(edit dish: Fields, marks: [Token]) {
-  if marks.is_empty() { return }
-  has_choice = choice_in(tokens_of(dish.name)) is not none
-  var kept = List<Token>()
-  for token in marks {
-    if add_name_symbols(edit dish, token, has_choice) { kept.push(token) }
-  }
-
-  append(edit dish.name, " ", text_of(trimmed(kept)))
 }
 
 // The symbols that `tokens` start with, and what follows them.
@@ -172,20 +146,6 @@ fn split_off_marks(tokens: [Token], is_by_name: Bool) -> ([Token], [Token]) {
   }
 
   (tokens[..count], tokens[count..])
-}
-
-// Gives the dish the symbols after any remarks in brackets that `tokens` start with, as in
-// "(4 pcs)†", and returns the other tokens.
-fn take_symbols_after_remarks(edit dish: Fields, tokens: [Token]) -> List<Token> {
-  var remarks = List<Token>(), rest = tokens
-  while bracket_length(rest) is some(length) {
-    remarks.extend(rest[..length])
-    marks = leading_marks(rest[length..], true)
-    end_name_with(edit dish, marks)
-    rest = rest[length + marks.size..]
-  }
-
-  remarks + rest
 }
 
 pub fn after_price(tokens: [Token]) -> Text {

@@ -1,9 +1,10 @@
 // Reads extras, such as "Add tofu 2, shrimp +4" or "$2 extra for brown rice".
-import ./dishes { add_last_symbols, after_price, prose, read_name }
+import ./dishes { after_price, prose, read_name }
 import ./extra_prices {
   extra_prices, fillers, price_position, remark_length, stands_for_price, verbs,
 }
 import ./fields { Fields, append }
+import ./marking { mark_after_price }
 import ./prices { find_run }
 import ./remarks { as_symbols, make_words_of_closing_counts, take_name_remarks }
 import ./sizes { capitalized }
@@ -104,7 +105,7 @@ fn first_extra(tokens: [Token]) -> (Fields, Size) {
     marks = if is_last { tail.take_line_end() } else { tail.take_until_next_extra() }
     extra.description = tail.remarks
     read_name(edit extra, name)
-    for mark in marks { add_last_symbols(edit extra, mark) }
+    mark_after_price(edit extra, marks)
   }
 
   extra.name = extra.name.trim_prefix("or ").trim_prefix("+")

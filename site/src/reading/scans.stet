@@ -1,6 +1,7 @@
 // What can be seen of each typed line, before anything is decided about what it's for.
 import unicode
 import ./counts { mark_sure_counts }
+import ./denials { drop_denials }
 import ./dishes { is_shouted, read_dish }
 import ./extras { is_extras_line, split_off_extras }
 import ./fields { Fields }
@@ -97,18 +98,7 @@ pub fn scan_line(line: Line, notation: Notation) -> Scan? {
 // The symbols that stay in "Chicken or Tofu (V, GF)" and "Cake NOT GF" don't make either any less
 // like a name. The `fields` were read from `tokens`.
 pub fn as_clue(take fields: Fields, tokens: [Token]) -> Fields {
-  for denial in tokens.filter(token => token.is_denial()) {
-    if denial.kind is :word {
-      for ending in [" {denial.text}", " ({denial.text})", " [{denial.text}]"] {
-        fields.name = fields.name.trim_suffix(ending)
-      }
-    } else {
-      // "(NOT GF)" counts for no more than "(GF)" would, wherever it is.
-      fields.name = fields.name.replace(denial.text, "").trim()
-      fields.description = fields.description.replace(denial.text, "").trim()
-    }
-  }
-
+  drop_denials(edit fields, tokens)
   fields.name = without_letters(fields.name)
   fields
 }
