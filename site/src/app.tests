@@ -1,5 +1,5 @@
 import test_tabs { css, open_tab }
-import ./helpers { go_to, open_at, previewed }
+import ./helpers { go_to, open_at, previewed, rows, words_in }
 
 with test_tabs
 
@@ -11,6 +11,39 @@ test "the example is shown until a menu is pasted" {
   expect tab.texts(css(".menu h1")) == ["Rosa's"]
   expect tab.texts(css(".menu-line h3")) == ["Minestrone", "Fish Soup"]
   expect tab.texts(css(".menu-price")) == ["5", "8"]
+}
+
+test "the menu in README.md gives the page and the list that it shows" {
+  menu = """
+    Lotus Kitchen
+
+    SOUPS (cup/bowl)
+    Tom Yum* ..... 6/10
+      lemongrass and lime
+
+    CURRIES - all $14, served with rice
+    Green Curry
+    Duck Curry ..... $18
+
+    * = spicy
+    """
+  tab = open_at("Raise", menu)
+  tab.click("Choose all")
+  tab.click("Next: Download")
+
+  // Each price has its size again, which only a screen reader sees.
+  expect words_in(helpers.download(tab, "the menu page", "menu.html"))
+    == """
+      Lotus Kitchen SOUPS CURRIES
+      SOUPS Cup Bowl Tom Yum Cup $6.50 Bowl $10.50 lemongrass and lime Spicy
+      CURRIES Served with rice Green Curry $14.95 Duck Curry $18.95
+      """.replace("\n", " ")
+  expect rows(tab) == [
+    "SOUPS,Tom Yum,Cup,6.00,6.50,0.50",
+    "SOUPS,Tom Yum,Bowl,10.00,10.50,0.50",
+    "CURRIES,Green Curry,,14.00,14.95,0.95",
+    "CURRIES,Duck Curry,,18.00,18.95,0.95",
+  ]
 }
 
 test "the menu outlasts a reload, and starting over can be undone" {
