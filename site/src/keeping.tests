@@ -352,13 +352,13 @@ test "any jumble's raise is kept, and the menu is then read as it was but for th
 
   for edit section in menu.sections {
     if section.dishes.any(dish => dish.item.asking is :blank) {
-      raise_by(edit section.heading, draft, cents)
+      add_to_prices(edit section.heading, draft, cents)
     }
 
-    for edit extra in section.extras { raise_by(edit extra, draft, cents) }
+    for edit extra in section.extras { add_to_prices(edit extra, draft, cents) }
     for edit dish in section.dishes {
-      raise_by(edit dish.item, draft, cents)
-      for edit extra in dish.extras { raise_by(edit extra, draft, cents) }
+      add_to_prices(edit dish.item, draft, cents)
+      for edit extra in dish.extras { add_to_prices(edit extra, draft, cents) }
     }
   }
 
@@ -374,7 +374,7 @@ test "any jumble's raise is kept, and the menu is then read as it was but for th
   }
 }
 
-fn raise_by(edit item: Item, draft: Draft, cents: Cents) {
+fn add_to_prices(edit item: Item, draft: Draft, cents: Cents) {
   if draft.raise.chosen.has(item.spot) and edit item.asking is :prices(prices) {
     for edit price in prices {
       if price is :amount(was) and was > 0 { price = :amount(was + cents) }
